@@ -1,0 +1,15 @@
+// A part of a text, as the bytes from `start` up to but not including `end`.
+pub data Span { start: Size, end: Size } where start < end
+
+pub fn Span.has(self, position: Int) -> Bool { @start <= position < @end }
+
+pub fn Span.contains(self, other: Span) -> Bool { @start <= other.start and other.end <= @end }
+
+// Whether it's inside the text, and doesn't cut a character in two.
+pub fn Span.fits(self, text: Str) -> Bool { text.slice(@start, @end) is not none }
+
+pub fn Span.read(self, text: Str) -> Str {
+  from text
+
+  text[@start..@end]
+}
