@@ -1,0 +1,71 @@
+fn found(phrase: Str, text: Str) -> List<Text> {
+  Folded(text).find(key_of(phrase), text).map(span => Text(span.read(text)))
+}
+
+test "capitals, spacing and line breaks make no difference" {
+  typed = each(
+    "MARIA OKONKWO",
+    "maria  okonkwo",
+    "Maria\r\n\tOkonkwo",
+    "MariaOkonkwo",
+    "M a r i a Okonkwo",
+    "Maria\u{a0}Okon-\nkwo",
+    "Maria\u{200b} Okon\u{ad}kwo",
+  )
+  expect found("Maria Okonkwo", "To: {typed}, today") == [typed]
+  expect found(typed, "To: Maria Okonkwo, today") == ["Maria Okonkwo"]
+}
+
+test "nor do accents, curly quotes, ligatures or another alphabet's capitals" {
+  expect found("José", "JOSE, Jose\u{301} and josé") == ["JOSE", "Jose\u{301}", "josé"]
+  expect found("O'Neill", "Mr O’NEILL") == ["O’NEILL"]
+  expect found("Griffin Straße", "Griﬃn STRASSE") == ["Griﬃn STRASSE"]
+  expect found("Οδυσσεύς", "ΟΔΥΣΣΕΥΣ") == ["ΟΔΥΣΣΕΥΣ"]
+  expect found("Işık İpek", "IŞIK ipek") == ["IŞIK ipek"]
+}
+
+test "every place is found once, even where two overlap" {
+  expect found("ana", "banana") == ["ana", "ana"]
+  expect found("s", "ß") == ["ß"]
+}
+
+test "different letters don't match, and a phrase with none is nowhere" {
+  expect found("Maria", "Marla, Mar.ia").is_empty()
+  expect found(each("", " ", "-"), "a - b").is_empty()
+}
+
+test "a match is inside a word only if its letters or its digits run on" {
+  expect is_inside_word("planning", Span { start: 2, end: 5 })
+  expect is_inside_word("ANNUAL", Span { start: 0, end: 3 })
+  expect is_inside_word("1975", Span { start: 2, end: 4 })
+  expect not is_inside_word("Ann's", Span { start: 0, end: 3 })
+  expect not is_inside_word("MrWu", Span { start: 2, end: 4 })
+  expect not is_inside_word("aged7", Span { start: 4, end: 5 })
+  expect not is_inside_word("我是李明啊", Span { start: 6, end: 12 })
+}
+
+type Spacing = nothing | space | line_break | paragraph | tab
+
+test "any phrase is found after it's retyped with other capitals and spacing" (
+  phrase: Text,
+  habits: List<(Bool, Spacing)>,
+  before: Text,
+) {
+  var retyped = ""
+  for i, char in phrase.char_list() {
+    (is_capital, spacing) = habits.get(i) else (false, Spacing.nothing)
+    retyped.add(if is_capital { unicode.upper("{char}") } else { unicode.lower("{char}") })
+    retyped.add(["", " ", "\n", "\r\n\r\n", "\t"][Int(spacing)])
+  }
+
+  expect found("x{phrase}y", "{before}X{retyped}Y.").has("X{retyped}Y")
+}
+
+test "every character has the same key as its capital and its small form" {
+  for code in 0..0x1_f000 {
+    char = Char.of(code) else continue
+    if unicode.lower_char(char) == char and unicode.upper("{char}") == "{char}" { continue }
+    expect key_of(unicode.upper("{char}")) == key_of("{char}")
+    expect key_of(unicode.lower("{char}")) == key_of("{char}")
+  }
+}
