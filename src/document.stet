@@ -1,4 +1,8 @@
-// One typed document.
+// One typed document, with the decisions that have been made about its text.
+import ../share/reasons { Reason }
+import ../share/span { Span }
+import ./carrying
+import ./redaction { Mark }
 
 // A form shows the message that follows each `where`.
 pub type Title = Text
@@ -11,12 +15,41 @@ pub type Body = Text
 // A document as it's typed.
 pub data Wording { title: Title, body: Body }
 
+// A supervisor's decision that a repeat may be shown, though the same words are withheld elsewhere
+// for these reasons.
+pub data Clearance { span: Span, reasons: List<Reason> }
+
 // The title and the body are kept as one text, so a title is marked, checked for repeats and
 // redacted by the same code as the rest.
-pub data Document { id: Int, text: Text }
+pub data Document {
+  id: Int,
+  text: Text,
+  version: Int = 1,  // This goes up whenever the text changes.
+  marks: List<Mark> = [],
+  clearances: List<Clearance> = [],
+} where marks.all(mark => mark.span.fits(text))
 
 const title_end = "\n\n"
 
 pub fn Wording.as_text(self) -> Text { "{@title}{title_end}{@body}" }
 
 pub fn Document.title(self) -> Str { @text.cut_text(title_end).0 }
+
+pub fn Document.wording(self) -> Wording {
+  (title, body) = @text.cut_text(title_end)
+  Wording { title: Text(title), body: Text(body else "") }
+}
+
+// Each repeat was cleared in the light of the old text, so it has to be looked at again.
+pub fn Document.retyped(self, text: Str) -> Document {
+  claim result.clearances.is_empty() and result.version > @version
+
+  Document { id: @id, text, version: @version + 1, marks: carrying.carry(@marks, @text, text) }
+}
+
+// Some words that are withheld, wherever they came from.
+pub data Phrase { text: Text, reason: Reason }
+
+pub fn Document.marked_phrases(self) -> List<Phrase> {
+  @marks.map(mark => Phrase { text: mark.span.read(@text), reason: mark.reason })
+}
