@@ -1,13 +1,128 @@
 // A file of documents that are checked and released together.
-import ./document { Document, Wording }
+import calls
+import unicode
+import ../share/reasons { Reason }
+import ../share/span { Span }
+import ./document { Document, Phrase, Wording }
+import ./redaction { Mark }
 
-// The first document is the cover sheet, which has the file's title and its description.
-pub data CaseFile { documents: List<Document> } where documents.size > 0
+pub data CaseFile {
+  // The first is the cover sheet, which has the file's title and its description.
+  documents: List<Document>,
+  next_document_id: Int = cover_id + 1,
+
+  // What was marked in text that has since been edited or removed. Repeats of it are still found,
+  // or else moving a paragraph would quietly release the name in it.
+  remembered: List<Phrase> = [],
+} where documents.size > 0
+
+// A part of a document, as it was in one version of its text.
+pub data Place { document_id: Int, version: Int, span: Span }
 
 pub const cover_id = 1
+
+// The whole file is checked for repeats after each change, and these limits keep that quick.
+const max_documents = 100
+const max_characters = 300_000
+const max_marks = 3_000
 
 pub fn CaseFile.new(cover: Wording) -> CaseFile {
   CaseFile { documents: [Document { id: cover_id, text: cover.as_text() }] }
 }
 
 pub fn CaseFile.title(self) -> Str { @documents[0].title() }
+
+pub fn CaseFile.mark_count(self) -> Int { @documents.sum(it => it.marks.size) }
+
+pub fn CaseFile.document(self, id: Int) -> read Document { @documents[@position_of(id)] }
+
+pub fn CaseFile.position_of(self, document_id: Int) -> Size {
+  @documents.find_where(it => it.id == document_id)
+    else fail calls.not_found("That document is no longer in this file.")
+}
+
+// ## Documents
+
+// Returns the new document's id.
+pub fn CaseFile.add_document(edit self, wording: Wording) -> Int {
+  if @documents.size >= max_documents {
+    fail calls.invalid(
+      "A file can have {max_documents} documents. Start another file for the rest."
+    )
+  }
+
+  (id, text) = (@next_document_id, wording.as_text())
+  @check_room_for(text.char_count())
+  @documents.push(Document { id, text })
+  @next_document_id += 1
+  id
+}
+
+pub fn CaseFile.retype_document(edit self, id: Int, wording: Wording) {
+  (position, text) = (@position_of(id), wording.as_text())
+  @check_room_for(text.char_count() - @documents[position].text.char_count())
+  was_marked = @documents[position].marked_phrases()
+  @documents[position] = @documents[position].retyped(text)
+  still_marked = @documents[position].marked_phrases()
+  @remember(was_marked.filter(phrase => not still_marked.has(phrase)))
+}
+
+pub fn CaseFile.remove_document(edit self, id: Int) {
+  position = @position_of(id)
+  if position == 0 { fail calls.invalid("A file has to keep its cover sheet.") }
+  removed = @documents.remove(position)
+  @remember(removed.marked_phrases())
+}
+
+fn CaseFile.remember(edit self, phrases: [Phrase]) {
+  for phrase in phrases {
+    if not @remembered.has(phrase) { @remembered.push(phrase) }
+  }
+}
+
+fn CaseFile.check_room_for(self, characters: Int) {
+  if @documents.sum(it => it.text.char_count()) + characters > max_characters {
+    fail calls.invalid(
+      "A file can have {max_characters.with_commas()} characters. Start another file for the rest."
+    )
+  }
+}
+
+// ## Marks
+
+// Gives the position of the place's document. A span means nothing in another version of the text,
+// where it would hide the wrong words.
+pub fn CaseFile.locate(self, place: Place) -> Size {
+  position = @position_of(place.document_id)
+  if @documents[position].version != place.version {
+    fail calls.invalid("Someone has just edited that document. Check its text and try again.")
+  }
+
+  if not place.span.fits(@documents[position].text) {
+    fail calls.invalid("That passage isn't in the document.")
+  }
+
+  position
+}
+
+pub fn CaseFile.add_mark(edit self, place: Place, reason: Reason) {
+  position = @locate(place)
+  if unicode.trim(place.span.read(@documents[position].text)).is_empty() {
+    fail calls.invalid("Select some words to withhold.")
+  }
+
+  mark = Mark { span: place.span, reason }
+  if @documents[position].marks.has(mark) { return }
+  if @mark_count() >= max_marks {
+    fail calls.invalid(
+      "A file can have {max_marks.with_commas()} marks. Use fewer and longer ones, or split the file."
+    )
+  }
+
+  @documents[position].marks.push(mark)
+}
+
+pub fn CaseFile.remove_mark(edit self, place: Place, reason: Reason) {
+  position = @locate(place)
+  @documents[position].marks.retain(mark => mark != Mark { span: place.span, reason })
+}

@@ -1,0 +1,67 @@
+// The documents have the ids 2, 3 and so on.
+pub fn file_with(bodies: [Str]) -> CaseFile {
+  var file = CaseFile(Wording { title: "File", body: "" })
+  for body in bodies { _ = file.add_document(memo(body)) }
+
+  file
+}
+
+pub fn memo(body: Str) -> Wording { Wording { title: "Memo", body: Text(body) } }
+
+// Where `phrase` first comes in that document.
+pub fn place_of(file: CaseFile, document_id: Int, phrase: Str) -> Place {
+  found = file.document(document_id)
+  start = found.text.find_bytes(phrase) else panic("the phrase is in the document")
+  Place { document_id, version: found.version, span: Span { start, end: start + phrase.size } }
+}
+
+pub fn mark(edit file: CaseFile, document_id: Int, phrase: Str, reason: Reason = :personal) {
+  file.add_mark(place_of(file, document_id, phrase), reason)
+}
+
+test "a passage is marked once for each reason, and each mark is removed by itself" {
+  var file = file_with(["Ask Jo Wu"])
+  for reason in [Reason.personal, Reason.source, Reason.personal] {
+    mark(edit file, 2, "Jo Wu", reason)
+  }
+
+  expect file.mark_count() == 2
+  file.remove_mark(place_of(file, 2, "Jo Wu"), :personal)
+  expect file.document(2).marked_phrases() == [Phrase { text: "Jo Wu", reason: :source }]
+}
+
+test "a mark is refused if it's blank, outside the text, or cuts a character in two" {
+  var file = file_with(["Zoë Wu"])
+  (start, end) = each((10, 11), (11, 14), (6, 9))
+  place = Place { document_id: 2, version: 1, span: Span { start, end } }
+  expect file.add_mark(place, :personal) fails e and e.kind is :invalid
+}
+
+test "a mark is refused if the text has changed since it was selected" {
+  var file = file_with(["Ask Jo Wu"])
+  place = place_of(file, 2, "Jo Wu")
+  file.retype_document(2, memo("Please ask Jo Wu"))
+  expect file.add_mark(place, :personal) fails e and e.message.contains("just edited")
+}
+
+test "the cover sheet stays, and a removed document's id isn't used again" {
+  var file = file_with(["One"])
+  expect file.remove_document(cover_id) fails e and e.message.contains("cover sheet")
+  file.remove_document(2)
+  expect file.add_document(memo("Two")) == 3
+}
+
+test "a full file takes no more text, documents or marks" {
+  var long = file_with([])
+  for _ in 0..6 { _ = long.add_document(memo("x".repeat(49_990))) }
+  expect long.add_document(memo("x".repeat(50))) fails e and e.message.contains("300,000")
+  long.retype_document(2, memo("x".repeat(50_000)))
+  expect long.retype_document(3, memo("x".repeat(50_000))) fails e and e.message.contains("300,000")
+
+  var many = file_with(["x"; 99])
+  expect many.add_document(memo("x")) fails e and e.message.contains("100 documents")
+
+  long.documents[1].marks =
+    List.filled_by(3_000, i => Mark { span: Span { start: i, end: i + 1 }, reason: :legal })
+  expect mark(edit long, 3, "Memo") fails e and e.message.contains("3,000 marks")
+}

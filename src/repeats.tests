@@ -1,0 +1,130 @@
+import ./case_file { file_with, mark, memo, place_of }
+import ./document { Wording }
+import ./redaction { redact, written }
+
+fn open_places(file: CaseFile) -> List<Place> {
+  all(file).filter(it => not it.is_cleared).map(it => it.place)
+}
+
+// Each open repeat, as its document's id and its text.
+fn open_texts(file: CaseFile) -> List<Text> {
+  open_places(file)
+    .map(it => "{it.document_id}: {it.span.read(file.document(it.document_id).text)}")
+}
+
+fn public_text(file: CaseFile, id: Int) -> Text {
+  written(redact(file.document(id).text, file.document(id).marks))
+}
+
+// Jo Wu is marked in document 2, and repeated in document 3.
+fn one_repeat() -> CaseFile {
+  var file = file_with(["Ask Jo Wu.", "JO\nWU knows."])
+  mark(edit file, 2, "Jo Wu")
+  file
+}
+
+test "repeats are found in the same document, in the others and in titles" {
+  var file = file_with(["Ask Jo Wu, or jo  wu.", "JO\nWU knows."])
+  file.retype_document(1, Wording { title: "The JoWu case", body: "" })
+  expect count_open(file) == 0
+  mark(edit file, 2, "Jo Wu")
+  expect open_texts(file) == ["1: JoWu", "2: jo  wu", "3: JO\nWU"]
+}
+
+test "a repeat stays open until all of it is hidden" {
+  var file = one_repeat()
+  mark(edit file, 3, "JO")
+  expect open_texts(file) == ["3: JO\nWU"]
+  mark(edit file, 3, "WU knows", :legal)
+  expect count_open(file) == 0
+}
+
+test "a detail is found inside other words, unless it has only one or two characters" {
+  var file = file_with(["Ann, 42, is planning for 1942 or 42."])
+  mark(edit file, 2, "Ann")
+  mark(edit file, 2, "42")
+  expect open_texts(file) == ["2: ann", "2: 42"]
+  expect all(file).map(it => it.is_inside_word) == [true, false]
+}
+
+test "withholding a repeat marks it for each of the detail's reasons" {
+  var file = one_repeat()
+  mark(edit file, 2, "Jo Wu", :source)
+  decide(edit file, open_places(file), :withhold)
+  expect public_text(file, 3) == "Memo\n\n[personal+source] knows." and count_open(file) == 0
+}
+
+test "clearing a repeat settles only that place, until it's reopened" {
+  var file = file_with(["Rose", "Rose Street. Rose said so."])
+  mark(edit file, 2, "Rose")
+  street = place_of(file, 3, "Rose")
+  decide(edit file, [street], :clear)
+  expect count_open(file) == 1 and not open_places(file).has(street)
+  decide(edit file, [street], :reopen)
+  expect count_open(file) == 2
+}
+
+test "a cleared repeat opens again if its document is edited, or its detail gets a new reason" {
+  var file = one_repeat()
+  decide(edit file, open_places(file), :clear)
+  file.retype_document(2, memo("Please ask Jo Wu."))
+  expect count_open(file) == 0
+  if each(true, false) {
+    file.retype_document(3, memo("JO\nWU knows, and told the police."))
+  } else {
+    mark(edit file, 2, "Jo Wu", :source)
+  }
+
+  expect open_texts(file) == ["3: JO\nWU"]
+}
+
+test "only an open repeat can be withheld or cleared" {
+  var file = one_repeat()
+  expect decide(edit file, [place_of(file, 3, "knows")], :clear) fails _
+  places = open_places(file)
+  decide(edit file, places, each(:withhold, :clear))
+  expect decide(edit file, places, each(:withhold, :clear)) fails e
+    and e.message.contains("already")
+}
+
+test "a detail is forgotten when its last mark is removed, but not when its text is" {
+  var unmarked = one_repeat(), retyped = one_repeat(), shortened = one_repeat()
+  unmarked.remove_mark(place_of(unmarked, 2, "Jo Wu"), :personal)
+  retyped.retype_document(2, memo("Ask."))
+  shortened.remove_document(2)
+  expect [unmarked, retyped, shortened].map(count_open) == [0, 1, 1]
+}
+
+table Word | text: Str {
+  name     | "Jo Wu"
+  shouted  | "JO\nWU"
+  squeezed | "jowu"
+  first    | "Jo "
+  last     | " Wu"
+  filler   | " went home"
+  stop     | ".\n\n"
+}
+
+fn sentence(words: [Word]) -> Text { words.map(it => it.text).join("") }
+
+test "however a file is edited, withholding every repeat leaves no trace of the detail" (
+  first: List<Word>,
+  second: List<Word>,
+  edits: List<(Bool, List<Word>)>,
+) {
+  var file = file_with(["Jo Wu{sentence(first)}", sentence(second)])
+  mark(edit file, 2, "Jo Wu")
+  for (is_first, words) in edits {
+    file.retype_document(if is_first { 2 } else { 3 }, memo(sentence(words)))
+  }
+
+  decide(edit file, open_places(file), :withhold)
+  expect count_open(file) == 0
+  for id in [2, 3] {
+    expect not public_text(file, id)
+      .lower_ascii()
+      .replace(" ", "")
+      .replace("\n", "")
+      .contains("jowu")
+  }
+}
