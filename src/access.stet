@@ -5,7 +5,7 @@ import server/backend { Staff, User }
 import server/private_rows { Private }
 import ../share/roles { Role }
 import ./case_file { CaseFile }
-import ./state { State }
+import ./state { Entry, State }
 
 // Everyone who has an account works in the office, so any user may read. A visitor's query has no
 // User to pass.
@@ -14,6 +14,14 @@ fn open<T>(_reader: User, stored: Private<T>) -> read T {
 
   stored.read(private_rows.read_as(stored.owner)) else panic("the reader is for this row's owner")
 }
+
+pub fn file(db: State, user: User, id: Str) -> CaseFile {
+  stored =
+    db.files.get(id) else fail calls.not_found("That file doesn't exist, or has been deleted.")
+  open(user, stored)
+}
+
+pub fn entry(user: User, stored: Private<Entry>) -> Entry { open(user, stored) }
 
 // Gives something for each file, newest first.
 pub fn map_files<T: Owned>(db: State, user: User, describe: fn(Str, CaseFile) -> T) -> List<T> {

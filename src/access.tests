@@ -11,7 +11,9 @@ test "each route keeps users apart" with scenarios {
   set_time_limit(5m)
   access_test.run(play, set_up_users, [
     :shared("/_calls/reset/*"),
+    :shared("/_calls/documents/*"),
     :shared("/_calls/files/*"),
+    :shared("/_calls/history/*"),
   ])
 }
 

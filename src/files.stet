@@ -1,10 +1,10 @@
 // The office's list of files.
 import server/backend { Tx, User }
-import server/private_rows { Private }
 import ./access
 import ./case_file { CaseFile }
 import ./document { Wording }
-import ./state { office, State }
+import ./history
+import ./state { State }
 
 pub data ListedFile { key id: Text, title: Text }
 
@@ -15,6 +15,6 @@ export query list(user: User, db: State) -> List<ListedFile> {
 // Returns the new file's id.
 export mutation start(_user: User, edit db: State, edit tx: Tx, cover: Wording) -> Text {
   id = tx.new_id()
-  db.files.insert(id, Private(office, CaseFile(cover)))
+  history.save(edit db, tx, id, CaseFile(cover), "started the file")
   id
 }

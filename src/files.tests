@@ -1,7 +1,17 @@
 import test_tabs { css, open_tab }
-import server/scenarios { anonymous }
+import server/scenarios { TestClient, anonymous }
+import ./case_file { memo }
+import ./documents
 import ./main { play }
 import ./people { officer }
+
+// Returns the file's id. Its documents have the ids 2, 3 and so on.
+pub fn new_file(typist: TestClient, bodies: [Str], title: Str = "Inquiry") -> Text {
+  id = typist.send(Server.files.start(Wording { title: Text(title), body: "" }))
+  for body in bodies { _ = typist.send(Server.documents.add(id, memo(body))) }
+
+  id
+}
 
 test "an officer starts files, and their colleagues see them, newest first"
     with scenarios, test_tabs {

@@ -1,17 +1,52 @@
 // These tests break each rule in `State.rules` on purpose. The mutations never do, so nothing else
 // would notice if a rule were weakened or removed.
+import ./case_file { file_with }
 
-// Returns whether the rules let `user_id` make this edit.
-fn is_allowed(user_id: Str, role: Int = 0, make_edit: fn(edit State)) -> Bool {
-  before = State {}
-  var after = copy before, tx = saved_state.fake_tx(user_id, Moment.epoch(), role)
+const officer = Role.officer.rank()
+const supervisor = Role.supervisor.rank()
+
+// Saves a file and a line of history, without any of the mutations' checks.
+fn force_save(edit db: State, id: Str, file: CaseFile, author: Str = "ann") {
+  db.files.put(id, Private(office, file))
+  db.history.put((id, db.revision(id) + 1), entry_by(author))
+}
+
+fn entry_by(author: Str, action: Str = "did something") -> Private<Entry> {
+  Private(author, Entry { at: Moment.epoch(), action, open_repeats: 0 })
+}
+
+fn sample_state() -> State {
+  var db = State {}
+  force_save(edit db, "draft", file_with(["Ask Jo Wu."]))
+  db
+}
+
+// Returns the name of the rule that Ann would break by this edit, if she had this rank.
+fn broken_by(rank: Int, make_edit: fn(edit State)) -> Text? {
+  before = sample_state()
+  var after = copy before, tx = saved_state.fake_tx("ann", Moment.epoch(), rank)
   make_edit(edit after)
   saved_state.run_rules(before, after, edit tx)
-  tx.broken_rule is none  // It's an Error, whose text() is the rule's message, or else its name.
+  tx.broken_rule.map(rule => "{rule.text()}")
 }
 
 test "only a supervisor can set someone else's name" {
-  expect is_allowed("ann", current => current.names.put("ann", "Ann"))
-  expect not is_allowed("bo", current => current.names.put("ann", "Ann"))
-  expect is_allowed("bo", Role.supervisor.rank(), current => current.names.put("ann", "Ann"))
+  expect broken_by(officer, db => db.names.put("ann", "Ann")) is none
+  expect broken_by(supervisor, db => db.names.put("bo", "Bo")) is none
+  expect broken_by(officer, db => db.names.put("bo", "Bo"))
+    == "only a supervisor can set someone else's name"
+}
+
+test "every change is in the history, under its author's name, and stays there" {
+  expect broken_by(officer, db => force_save(edit db, "draft", file_with([]))) is none
+  expect broken_by(
+    supervisor,
+    db => db.files.put(each("draft", "new"), Private(office, file_with([]))),
+  ) == "every change to a file is in its history"
+  expect broken_by(supervisor, db => force_save(edit db, "draft", file_with([]), "bo"))
+    == "nobody writes history in someone else's name"
+  expect broken_by(supervisor, db => db.history.put(("draft", 1), entry_by("ann", "did nothing")))
+    == "history is never rewritten"
+  expect broken_by(supervisor, db => db.history.remove(("draft", 1)))
+    == "history is never rewritten"
 }

@@ -1,0 +1,53 @@
+// Typing, editing and removing the documents in a file.
+import calls { Edit, Seen }
+import server/backend { Tx, User }
+import ./access
+import ./document { Wording }
+import ./history { quote }
+import ./state { State }
+
+export query wording(user: User, db: State, file_id: Text, id: Int) -> Wording {
+  access.file(db, user, file_id).document(id).wording()
+}
+
+// Returns the new document's id.
+export mutation add(user: User, edit db: State, edit tx: Tx, file_id: Text, typed: Wording) -> Int {
+  var file = access.file(db, user, file_id)
+  id = file.add_document(typed)
+  history.save(edit db, tx, file_id, file, "added {quote(typed.title)}")
+  id
+}
+
+export mutation retype(
+  user: User,
+  edit db: State,
+  edit tx: Tx,
+  file_id: Text,
+  id: Int,
+  change: Edit<Wording>,
+) -> Wording {
+  var file = access.file(db, user, file_id)
+  saved = file.document(id).wording()
+  typed = change.over(saved)
+
+  // An edit reopens the repeats that were cleared, so saving the form as it was mustn't count.
+  if typed == saved { return typed }
+  file.retype_document(id, typed)
+  history.save(edit db, tx, file_id, file, "edited {quote(typed.title)}")
+  typed
+}
+
+export mutation remove(
+  user: User,
+  edit db: State,
+  edit tx: Tx,
+  file_id: Text,
+  id: Int,
+  version: Seen<Int>,
+) {
+  var file = access.file(db, user, file_id)
+  version.check_unchanged(file.document(id).version)
+  action = "removed {quote(file.document(id).title())}"
+  file.remove_document(id)
+  history.save(edit db, tx, file_id, file, action)
+}
