@@ -5,6 +5,8 @@
 :root {
   --font-serif: Charter, "Bitstream Charter", "Iowan Old Style", Georgia, serif;
   --font-heading: var(--font-serif);
+  --paper: light-dark(#fffefa, #1f1e1c);
+  --below-bar: 4.5rem;
 }
 
 .sign-in { width: 100%; max-width: 24rem; margin-inline: auto }
@@ -18,4 +20,39 @@
 .with-aside { display: grid; grid-template-columns: minmax(0, 1fr); gap: 2rem; align-items: start }
 @media (min-width: 60rem) {
   .with-aside { grid-template-columns: minmax(0, 1fr) 20rem }
+}
+
+.reading-width { width: 100%; max-width: 48rem; overflow-wrap: anywhere }
+
+/* A list of documents, beside the one that's open. On a small screen it's a row above it. */
+.with-contents { display: grid; grid-template-columns: minmax(0, 1fr); gap: 1.5rem; align-items: start }
+.contents-list { display: flex; gap: 0.25rem; overflow: auto; padding: 2px }
+.contents-list > a { flex: none }
+.contents-list > a:not(.button) {
+  display: grid;
+  align-content: start;
+  max-width: 14rem;
+  padding: 0.5rem 0.75rem;
+  border-radius: var(--radius);
+  color: inherit;
+  text-decoration: none;
+  overflow-wrap: anywhere;
+}
+.contents-list > a:not(.button):is(:hover, [aria-current]) { background: var(--accent) }
+.contents-list > a[aria-current] > span { font-weight: 600 }
+.contents-list small { color: var(--muted-foreground) }
+@media (min-width: 72rem) {
+  .with-contents { grid-template-columns: 14rem minmax(0, 1fr) }
+  .contents-list { flex-direction: column; position: sticky; top: var(--below-bar); max-height: 80dvh }
+  .contents-list > .button { margin-top: 0.5rem }
+}
+
+/* A document, as a sheet of paper. */
+.typed { font-family: var(--font-serif); font-size: 1.0625rem; line-height: 1.75; white-space: pre-wrap; overflow-wrap: anywhere }
+.paper {
+  padding: clamp(1.25rem, 3.5vw, 3rem);
+  border: 1px solid var(--border);
+  border-radius: 3px;
+  background: var(--paper);
+  box-shadow: 0 1px 2px #0000000f, 0 8px 24px -12px #0000002b;
 }

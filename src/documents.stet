@@ -2,9 +2,24 @@
 import calls { Edit, Seen }
 import server/backend { Tx, User }
 import ./access
+import ./case_file { cover_id }
 import ./document { Wording }
 import ./history { quote }
 import ./state { State }
+
+pub data ShownDocument { id: Int, version: Int, is_cover: Bool, text: Text }
+
+// With no id, this gives the cover sheet.
+export query one(user: User, db: State, file_id: Text, id: Int?) -> ShownDocument {
+  file = access.file(db, user, file_id)
+  found = file.document(id else cover_id)
+  ShownDocument {
+    id: found.id,
+    version: found.version,
+    is_cover: found.id == cover_id,
+    text: found.text,
+  }
+}
 
 export query wording(user: User, db: State, file_id: Text, id: Int) -> Wording {
   access.file(db, user, file_id).document(id).wording()

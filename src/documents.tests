@@ -1,3 +1,4 @@
+import test_tabs { css }
 import server/scenarios { TestClient, kill, start }
 import ./case_file { memo }
 import ./files { new_file }
@@ -50,5 +51,50 @@ test "a document is added once, even if it's sent again after the server is kill
     start([])
     expect same_call.send(Server.documents.add(file, memo("One"))) == 2
     expect history_of(ann, file) == ["ann added “Memo”", "ann started the file"]
+  })
+}
+
+// ## Through the page
+
+test "an officer types a document, corrects it and removes it" with scenarios, test_tabs {
+  play(() => {
+    ann = officer("ann")
+    tab = ann.open_tab("/files/{new_file(ann, [])}")
+    expect not tab.is_visible("Remove")
+    tab.click("Add a document")
+    tab.type("Title", " ")
+    tab.type("Text", "Dear Sir")
+    tab.click("Add to the file")
+    expect tab.is_visible("Enter a title of up to 200 characters, on one line.")
+    tab.type("Title", "Letter")
+    tab.click("Add to the file")
+    expect tab.texts(css(".paper")) == ["Letter Dear Sir"]
+    expect tab.texts(css(".file-totals")) == ["1 document · 0 marks"]
+
+    tab.click("Edit text")
+    tab.type("Text", "Dear Madam")
+    tab.click("Save")
+    expect tab.texts(css(".paper")) == ["Letter Dear Madam"]
+
+    tab.click("Remove")
+    tab.click("Remove it")
+    expect tab.texts(css(".contents-list a > span")) == ["Cover sheet"]
+    tab.click("History")
+    expect tab.texts(css("main li p")) == [
+      "ann removed “Letter”",
+      "ann edited “Letter”",
+      "ann added “Letter”",
+      "ann started the file",
+    ]
+  })
+}
+
+test "a long history comes in pages" with scenarios, test_tabs {
+  play(() => {
+    ann = officer("ann")
+    tab = ann.open_tab("/files/{new_file(ann, ["Text"; 51])}/history")
+    expect tab.count(css("main li")) == 50
+    tab.click("Older changes")
+    expect tab.texts(css("main li p")) == ["ann added “Memo”", "ann started the file"]
   })
 }

@@ -4,12 +4,41 @@ import ./access
 import ./case_file { CaseFile }
 import ./document { Wording }
 import ./history
+import ./repeats
 import ./state { State }
 
 pub data ListedFile { key id: Text, title: Text }
 
 export query list(user: User, db: State) -> List<ListedFile> {
   access.map_files(db, user, (id, file) => ListedFile { id, title: file.title() })
+}
+
+pub data ListedDocument { id: Int, title: Text, marks: Int, open_repeats: Int }
+
+// `documents` starts with the cover sheet.
+pub data Overview {
+  id: Text,
+  title: Text,
+  documents: List<ListedDocument>,
+  marks: Int,
+  open_repeats: Int,
+}
+
+export query overview(user: User, db: State, id: Text) -> Overview {
+  file = access.file(db, user, id)
+  open = repeats.all(file).filter(it => not it.is_cleared)
+  Overview {
+    id,
+    title: file.title(),
+    documents: file.documents.map(listed => ListedDocument {
+      id: listed.id,
+      title: listed.title(),
+      marks: listed.marks.size,
+      open_repeats: open.count(it => it.place.document_id == listed.id),
+    }),
+    marks: file.mark_count(),
+    open_repeats: open.size,
+  }
 }
 
 // Returns the new file's id.

@@ -3,7 +3,10 @@ import calls { CallError }
 import site
 import ./layout { Layout }
 import ./account_screen
+import ./document_forms
+import ./document_screen
 import ./files_screen
+import ./history_screen
 import ./people_screen
 import ./reset_screens
 import ./sign_in { SignInForm }

@@ -20,7 +20,7 @@ view FilesScreen() at "/files" in Office {
       <button class="primary">"Start the file"</button>
     </form>
     <ul class="list">
-      for file in @listed { <li>{file.title}</li> }
+      for file in @listed { <li><a href="/files/{file.id}">{file.title}</a></li> }
     </ul>
   </main>
 }

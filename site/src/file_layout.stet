@@ -1,0 +1,34 @@
+// The heading and the steps that go round each of a file's screens.
+import icons { Icon }
+import router
+import ../../src/files
+import ./layout { Office }
+
+pub view FileLayout(file_id: Text, children: view()) at "/files/{file_id}" in Office {
+  live file = await Server.files.overview(file_id)
+  live step = router.segments().get(2) else "documents"
+
+  <title>{@file.title}</title>
+  <main class="flow file">
+    <header>
+      <hgroup>
+        <h1>{@file.title}</h1>
+        <p class="file-totals">
+          "{(@file.documents.size - 1).with_noun("document", "documents")} · "
+          {@file.marks.with_noun("mark", "marks")}
+        </p>
+      </hgroup>
+    </header>
+    <nav class="steps" aria-label="This file">
+      <a href="/files/{file_id}" aria-current={if @step == "documents" { "page" }}>
+        <Icon name={icons.highlighter}/>
+        "Documents"
+      </a>
+      <a href="/files/{file_id}/history" aria-current={if @step == "history" { "page" }}>
+        <Icon name={icons.clock}/>
+        "History"
+      </a>
+    </nav>
+    children()
+  </main>
+}
