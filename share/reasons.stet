@@ -14,3 +14,5 @@ pub table Reason | label: Str            | meaning: Str {
 
 // Gives each of the reasons once, in the table's order.
 pub fn in_order(reasons: [Reason]) -> List<Reason> { Reason.all.filter(it => reasons.has(it)) }
+
+pub fn labels(reasons: [Reason]) -> Text { reasons.map(it => it.label).join(", ") }

@@ -1,7 +1,7 @@
 // A part of a text, as the bytes from `start` up to but not including `end`.
 pub data Span { start: Size, end: Size } where start < end
 
-pub fn Span.has(self, position: Int) -> Bool { @start <= position < @end }
+pub fn Span.overlaps(self, other: Span) -> Bool { @start < other.end and other.start < @end }
 
 pub fn Span.contains(self, other: Span) -> Bool { @start <= other.start and other.end <= @end }
 

@@ -56,3 +56,14 @@
   background: var(--paper);
   box-shadow: 0 1px 2px #0000000f, 0 8px 24px -12px #0000002b;
 }
+.paper h2 { display: inline; font-size: 1.5rem; line-height: 1.4 }
+
+/* How the office sees what's withheld, what's repeated and what's been cleared. */
+.run-withheld, .run-repeat, .run-cleared { border-radius: 2px; padding-block: 0.1em }
+.run-withheld { background: var(--ink); color: var(--on-ink); box-shadow: 0 0 0 1px var(--ink) }
+.run-repeat { background: light-dark(#fde9a8, #5c4508); color: inherit; border-bottom: 2px solid light-dark(#b7791f, #f0b429) }
+.run-cleared { background: light-dark(#e3f4e6, #1b3523); color: inherit; border-bottom: 2px dotted light-dark(#2f855a, #68d391) }
+.paper span { scroll-margin-block: 8rem 40dvh }
+.paper .picked { border-radius: 2px; outline: 2px solid var(--primary-text); outline-offset: 1px }
+.legend { --gap: 0.5rem; font-size: 0.8rem }
+.legend span { padding-inline: 0.4em }

@@ -14,6 +14,7 @@ test "each route keeps users apart" with scenarios {
     :shared("/_calls/documents/*"),
     :shared("/_calls/files/*"),
     :shared("/_calls/history/*"),
+    :shared("/_calls/marks/*"),
   ])
 }
 

@@ -105,9 +105,13 @@ pub fn CaseFile.locate(self, place: Place) -> Size {
   position
 }
 
+pub fn CaseFile.text_at(self, place: Place) -> Str {
+  place.span.read(@documents[@locate(place)].text)
+}
+
 pub fn CaseFile.add_mark(edit self, place: Place, reason: Reason) {
   position = @locate(place)
-  if unicode.trim(place.span.read(@documents[position].text)).is_empty() {
+  if unicode.trim(@text_at(place)).is_empty() {
     fail calls.invalid("Select some words to withhold.")
   }
 

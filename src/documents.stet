@@ -1,23 +1,40 @@
 // Typing, editing and removing the documents in a file.
 import calls { Edit, Seen }
 import server/backend { Tx, User }
+import ../share/span { Span }
 import ./access
 import ./case_file { cover_id }
 import ./document { Wording }
 import ./history { quote }
+import ./redaction { Mark }
+import ./repeats
 import ./state { State }
 
-pub data ShownDocument { id: Int, version: Int, is_cover: Bool, text: Text }
+pub data ShownDocument {
+  id: Int,
+  version: Int,
+  is_cover: Bool,
+  text: Text,
+  marks: List<Mark>,  // in the order that they start
+  hidden: List<Span>,
+  open_repeats: List<Span>,
+  cleared: List<Span>,
+}
 
 // With no id, this gives the cover sheet.
 export query one(user: User, db: State, file_id: Text, id: Int?) -> ShownDocument {
   file = access.file(db, user, file_id)
   found = file.document(id else cover_id)
+  here = repeats.all(file).filter(it => it.place.document_id == found.id)
   ShownDocument {
     id: found.id,
     version: found.version,
     is_cover: found.id == cover_id,
     text: found.text,
+    marks: found.marks.sorted_by(mark => mark.span.start),
+    hidden: redaction.hidden_stretches(found.text, found.marks),
+    open_repeats: here.filter(it => not it.is_cleared).map(it => it.place.span),
+    cleared: here.filter(it => it.is_cleared).map(it => it.place.span),
   }
 }
 

@@ -6,6 +6,7 @@ import ./account_mail
 import ./documents
 import ./files
 import ./history
+import ./marks
 import ./people
 import ./reset
 import ./state { database }
@@ -22,6 +23,7 @@ pub fn add(edit router: backend.Router) {
   documents.add_routes(edit router)
   files.add_routes(edit router)
   history.add_routes(edit router)
+  marks.add_routes(edit router)
   people.add_routes(edit router)
   reset.add_routes(edit router)
   backend.add_sign_out(edit router, database)

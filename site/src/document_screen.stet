@@ -6,6 +6,7 @@ import widgets/dialog
 import ../../src/documents { ShownDocument }
 import ../../src/files { Overview }
 import ./file_layout { FileLayout }
+import ./marking { Marking }
 
 view CoverScreen(file_id: Text) at "/files/{file_id}" in FileLayout {
   live file = await Server.files.overview(file_id)
@@ -24,10 +25,16 @@ view DocumentScreen(file_id: Text, id: Int) at "/files/{file_id}/documents/{id}"
 view Desk(file: Overview, shown: ShownDocument) {
   <div class="with-contents">
     <Contents file={file} current={shown.id}/>
-    <div class="stack">
-      <DocumentButtons file_id={file.id} shown={shown}/>
-      <article class="paper typed">{shown.text}</article>
-    </div>
+    <Marking key={shown.version} file_id={file.id} shown={shown}>
+      <div class="row">
+        <p class="row legend">
+          <span class="run-withheld">"Withheld"</span>
+          <span class="run-repeat">"Repeat"</span>
+          <span class="run-cleared">"Cleared"</span>
+        </p>
+        <DocumentButtons file_id={file.id} shown={shown}/>
+      </div>
+    </Marking>
   </div>
 }
 

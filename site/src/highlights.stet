@@ -1,0 +1,32 @@
+// Cuts a document into runs, each of which is drawn in one way.
+import ../../share/span { Span }
+import ../../src/documents { ShownDocument }
+
+// Where two of these overlap, the later one shows.
+pub type Tone = plain | cleared | repeat | withheld
+
+// `source` is the whole of the stretch or the repeat that this run is a part of.
+pub data Run { span: Span, tone: Tone, source: Span, is_picked: Bool }
+
+pub fn title_end(shown: ShownDocument) -> Size { shown.text.find('\n') else shown.text.size }
+
+pub fn runs(shown: ShownDocument, picked: Span?) -> List<Run> {
+  layers = shown.cleared.map(span => (Tone.cleared, span))
+    + shown.open_repeats.map(span => (Tone.repeat, span))
+    + shown.hidden.map(span => (Tone.withheld, span))
+
+  var edges: List<Size> = [title_end(shown), shown.text.size]
+  for (_, span) in layers { edges.extend([span.start, span.end]) }
+  if picked is some(span) { edges.extend([span.start, span.end]) }
+
+  var cut = List<Run>(), start: Size = 0
+  for end in edges.sorted() {
+    if end == start { continue }
+    span = Span { start, end }
+    (tone, source) = layers.last_where(it => it.1.contains(span)) else (Tone.plain, span)
+    cut.push(Run { span, tone, source, is_picked: picked?.contains(span) == true })
+    start = end
+  }
+
+  cut
+}

@@ -1,0 +1,56 @@
+// Marking passages to withhold.
+import server/backend { Tx, User }
+import ../share/reasons { Reason }
+import ../share/span { Span }
+import ./access
+import ./case_file { Place }
+import ./document { Body }
+import ./history { quote }
+import ./matching { Folded }
+import ./state { State }
+
+// Where a phrase is in a document, for someone who would sooner type it than select it.
+export query find(
+  user: User,
+  db: State,
+  file_id: Text,
+  document_id: Int,
+  phrase: Body,
+) -> List<Place> {
+  file = access.file(db, user, file_id)
+  searched = file.document(document_id)
+  spans = Folded(searched.text).find(matching.key_of(phrase), searched.text)
+  spans.map(span => Place { document_id, version: searched.version, span })
+}
+
+export mutation add(
+  user: User,
+  edit db: State,
+  edit tx: Tx,
+  file_id: Text,
+  place: Place,
+  reason: Reason,
+) {
+  var file = access.file(db, user, file_id)
+  marks_before = file.mark_count()
+  file.add_mark(place, reason)
+  if file.mark_count() == marks_before { return }
+  action = "marked {quote(file.text_at(place))} as {reason.label}"
+  history.save(edit db, tx, file_id, file, action)
+}
+
+export mutation remove(
+  user: User,
+  edit db: State,
+  edit tx: Tx,
+  file_id: Text,
+  place: Place,
+  reason: Reason,
+) {
+  var file = access.file(db, user, file_id)
+  marks_before = file.mark_count()
+  file.remove_mark(place, reason)
+  if file.mark_count() == marks_before { return }
+  action = "removed the {reason.label} mark from {quote(file.text_at(place))}"
+  history.save(edit db, tx, file_id, file, action)
+}

@@ -1,0 +1,118 @@
+import test_tabs { BrowserTab, css }
+import server/scenarios { TestClient, becomes_true, wait }
+import ./documents { history_of, retype_as }
+import ./files { new_file }
+import ./main { play }
+import ./people { officer }
+
+// Marks the first place in that document that has the phrase.
+pub fn mark_as(
+  marker: TestClient,
+  file_id: Str,
+  document_id: Int,
+  phrase: Str,
+  reason: Reason = :personal,
+) {
+  places = marker.send(Server.marks.find(file_id, document_id, Text(phrase)))
+  marker.send(Server.marks.add(file_id, places[0], reason))
+}
+
+fn open_memo(reader: TestClient, file_id: Str) -> BrowserTab {
+  reader.open_tab("/files/{file_id}/documents/2")
+}
+
+fn find_next(tab: BrowserTab, phrase: Str) {
+  tab.type("Find a phrase", phrase)
+  tab.click("Find next")
+}
+
+test "an officer finds a phrase and marks it, and its repeats light up" with scenarios, test_tabs {
+  play(() => {
+    ann = officer("ann")
+    tab = open_memo(ann, new_file(ann, ["Zoë Wu rang. Ask ZOË\nWU or zoe wu.", "Zoë Wu left."]))
+    find_next(tab, "Bo")
+    expect tab.is_visible("That isn't in this document.")
+    find_next(tab, "zoë wu")
+    tab.click("Find next")
+    expect tab.is_visible("2 of 3")
+    tab.click("Withhold as Confidential source")
+
+    expect tab.texts(css(".paper .run-withheld")) == ["ZOË WU"]
+    expect tab.texts(css(".paper .run-repeat")) == ["Zoë Wu", "zoe wu"]
+    expect tab.texts(css(".marks small")) == ["Confidential source"]
+    expect tab.texts(css(".contents-list small"))
+      == ["0 marks", "1 mark · 2 repeats", "0 marks · 1 repeat"]
+    expect tab.texts(css(".file-totals")) == ["2 documents · 1 mark"]
+  })
+}
+
+test "a passage that's selected with the pointer is marked by a number key"
+    with scenarios, test_tabs {
+  play(() => {
+    ann = officer("ann")
+    file = new_file(ann, ["Zoë 😀 Wu has bad asthma today."])
+    mark_as(ann, file, 2, "has")
+    mark_as(ann, file, 2, "today")
+    tab = open_memo(ann, file)
+
+    // The run between the two marks starts at byte 22, though the browser counts it as 19.
+    between = css("#at-22")
+    tab.point_at(between, 1.0, 8.0)
+    tab.pointer_down()
+    tab.point_at(between, tab.bounding_box(between).width - 1.0, 8.0)
+    tab.pointer_up()
+    tab.press("2")
+    made = ann.send(Server.documents.one(file, 2)).marks[1]
+    expect made.span == Span { start: 23, end: 33 } and made.reason is :medical
+    expect not tab.is_visible("Cancel")
+  })
+}
+
+test "a mark is removed, and Undo brings it back" with scenarios, test_tabs {
+  play(() => {
+    ann = officer("ann")
+    file = new_file(ann, ["Ask Jo Wu about the lease."])
+    mark_as(ann, file, 2, "Jo Wu")
+    mark_as(ann, file, 2, "lease", :commercial)
+    tab = open_memo(ann, file)
+    tab.click(css(".paper .run-withheld", text: "Jo Wu"))
+    expect tab.texts(css(".marks small")) == ["Personal details"]
+    tab.click("Remove the Personal details mark from Jo Wu")
+    expect tab.texts(css(".paper .run-withheld")) == ["lease"]
+    tab.click("Undo")
+    expect tab.texts(css(".paper .run-withheld")) == ["Jo Wu", "lease"]
+  })
+}
+
+test "a mark that arrives after a colleague's edit is refused, and hides nothing"
+    with scenarios, test_tabs {
+  play(() => {
+    (ann, bo) = (officer("ann"), officer("bo"))
+    file = new_file(ann, ["Ask Jo Wu."])
+    tab = open_memo(ann, file)
+    find_next(tab, "Jo Wu")
+    tab.set_network(:late_request(3s))
+    tab.click("Withhold as Personal details")
+    retype_as(bo, file, 2, "Please go and ask Jo Wu.")
+    expect becomes_true(
+      15s,
+      () => tab.has_text(css("body"), "Someone has just edited that document."),
+    )
+    wait(15s)  // The page has sent it again, and the first try is still on its way.
+    expect ann.send(Server.documents.one(file, 2)).marks.is_empty()
+  })
+}
+
+test "a mark is made once, even if its reply is lost" with scenarios, test_tabs {
+  play(() => {
+    ann = officer("ann")
+    file = new_file(ann, ["Ask Jo Wu."])
+    tab = open_memo(ann, file)
+    find_next(tab, "Jo Wu")
+    tab.set_network(:lost_reply(1))
+    tab.click("Withhold as Medical")
+    wait(20s)
+    expect history_of(ann, file)[..2] == ["ann marked “Jo Wu” as Medical", "ann added “Memo”"]
+    expect tab.texts(css(".paper .run-withheld")) == ["Jo Wu"]
+  })
+}
