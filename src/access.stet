@@ -1,7 +1,7 @@
 // Who may see and do what. Queries and mutations get their rows from these functions, and don't
 // test the user themselves.
 import calls
-import server/backend { Staff, User }
+import server/backend { Staff, Tx, User }
 import server/private_rows { Private }
 import ../share/roles { Role }
 import ./case_file { CaseFile }
@@ -29,6 +29,11 @@ pub fn map_files<T: Owned>(db: State, user: User, describe: fn(Str, CaseFile) ->
 }
 
 pub fn is_supervisor(rank: Int) -> Bool { rank >= Role.supervisor.rank() }
+
+// This asks `tx` for the role, as `State.rules` does, so that a proof can tell that they agree.
+pub fn check_is_supervisor(tx: Tx, action: Str) {
+  if not is_supervisor(tx.role) { fail calls.forbidden("Only a supervisor can {action}.") }
+}
 
 pub fn check_is_admin(staff: Staff) {
   if staff.role < Role.admin.rank() { fail calls.forbidden("Only an admin can give out roles.") }

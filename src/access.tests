@@ -15,6 +15,7 @@ test "each route keeps users apart" with scenarios {
     :shared("/_calls/files/*"),
     :shared("/_calls/history/*"),
     :shared("/_calls/marks/*"),
+    :shared("/_calls/review/list"),
   ])
 }
 
@@ -49,7 +50,7 @@ fn set_up_users(name: Str) -> Customer {
   Customer {
     people: [user],
     staff: [copy admin, copy boss],  // They may see every user's data.
-    staff_only: ["/_calls/people/*"],
+    staff_only: ["/_calls/people/*", "/_calls/review/decide"],
     refused: [(signed_out, "/_calls/account/my_role"), (boss, only_for_admins)],
     leavers: [(leaver, admin.new_call(Server.people.set_disabled(leaver_id, true)))],
   }

@@ -22,11 +22,14 @@ pub data Overview {
   documents: List<ListedDocument>,
   marks: Int,
   open_repeats: Int,
+  cleared_repeats: Int,
+  may_decide: Bool,
 }
 
 export query overview(user: User, db: State, id: Text) -> Overview {
   file = access.file(db, user, id)
-  open = repeats.all(file).filter(it => not it.is_cleared)
+  found = repeats.all(file)
+  open = found.filter(it => not it.is_cleared)
   Overview {
     id,
     title: file.title(),
@@ -38,6 +41,8 @@ export query overview(user: User, db: State, id: Text) -> Overview {
     }),
     marks: file.mark_count(),
     open_repeats: open.size,
+    cleared_repeats: found.size - open.size,
+    may_decide: access.is_supervisor(user.role),
   }
 }
 

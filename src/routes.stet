@@ -9,6 +9,7 @@ import ./history
 import ./marks
 import ./people
 import ./reset
+import ./review
 import ./state { database }
 
 pub fn config() -> http.Config {
@@ -26,6 +27,7 @@ pub fn add(edit router: backend.Router) {
   marks.add_routes(edit router)
   people.add_routes(edit router)
   reset.add_routes(edit router)
+  review.add_routes(edit router)
   backend.add_sign_out(edit router, database)
   router.background(() => account_mail.send_links(database))
 }

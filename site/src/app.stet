@@ -9,6 +9,7 @@ import ./files_screen
 import ./history_screen
 import ./people_screen
 import ./reset_screens
+import ./review_screen
 import ./sign_in { SignInForm }
 
 // The page's settings, which an ordinary app leaves as they are.

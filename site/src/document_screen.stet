@@ -5,7 +5,7 @@ import router
 import widgets/dialog
 import ../../src/documents { ShownDocument }
 import ../../src/files { Overview }
-import ./file_layout { FileLayout }
+import ./file_layout { document_label, FileLayout }
 import ./marking { Marking }
 
 view CoverScreen(file_id: Text) at "/files/{file_id}" in FileLayout {
@@ -45,9 +45,7 @@ view Contents(file: Overview, current: Int) {
         href="/files/{file.id}/documents/{listed.id}"
         aria-current={if listed.id == current { "page" }}
       >
-        <span>
-          if position == 0 { "Cover sheet" } else { "{position}. {listed.title}" }
-        </span>
+        <span>{document_label(position, listed.title)}</span>
         <small>
           {listed.marks.with_noun("mark", "marks")}
           if listed.open_repeats > 0 {

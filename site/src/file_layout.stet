@@ -24,6 +24,11 @@ pub view FileLayout(file_id: Text, children: view()) at "/files/{file_id}" in Of
         <Icon name={icons.highlighter}/>
         "Documents"
       </a>
+      <a href="/files/{file_id}/repeats" aria-current={if @step == "repeats" { "page" }}>
+        <Icon name={icons.scan_search}/>
+        "Repeats"
+        if @file.open_repeats > 0 { <span class="badge warning">"{@file.open_repeats}"</span> }
+      </a>
       <a href="/files/{file_id}/history" aria-current={if @step == "history" { "page" }}>
         <Icon name={icons.clock}/>
         "History"
@@ -31,4 +36,8 @@ pub view FileLayout(file_id: Text, children: view()) at "/files/{file_id}" in Of
     </nav>
     children()
   </main>
+}
+
+pub fn document_label(position: Int, title: Str) -> Text {
+  if position == 0 { "Cover sheet" } else { "{position}. {title}" }
 }

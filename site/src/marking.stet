@@ -1,5 +1,6 @@
 // A document beside the tools for marking it.
 import icons { Icon }
+import router
 import widgets/shortcuts
 import widgets/toasts
 import ../../share/reasons { Reason }
@@ -11,7 +12,9 @@ import ./paper { Paper }
 
 // Draw this with a key that has the document's version, since a span belongs to just one text.
 pub view Marking(file_id: Text, shown: ShownDocument, children: view()) {
-  var picked: Span? = none
+  // A link from the list of repeats starts with that repeat picked.
+  var picked: Span? =
+    (shown.open_repeats + shown.cleared).first_where(it => router.fragment() == "at-{it.start}")
 
   // The browser highlights a selection itself, and would lose it if the text were redrawn.
   var is_selection = false

@@ -1,0 +1,100 @@
+// A supervisor's review of the repeats in a file.
+import server/backend { Tx, User }
+import ../share/reasons { Reason }
+import ./access
+import ./case_file { CaseFile, Place }
+import ./context
+import ./history { quote }
+import ./matching
+import ./repeats { Decision, Repeat }
+import ./state { State }
+
+// A repeat with the words on either side of it. `position` is its document's place in the file.
+pub data Excerpt {
+  place: Place,
+  position: Int,
+  document_title: Text,
+  before: Text,
+  text: Text,
+  after: Text,
+  is_inside_word: Bool,
+  is_cleared: Bool,
+}
+
+// The repeats of one withheld detail. `total` also counts those that there wasn't room to list.
+pub data Group { detail: Text, reasons: List<Reason>, total: Int, excerpts: List<Excerpt> }
+
+pub data RepeatList { groups: List<Group> = [], listed: Int = 0, total: Int = 0 }
+
+const max_listed = 200
+
+// Lists the open repeats, or else the cleared ones.
+export query list(user: User, db: State, file_id: Text, are_cleared: Bool) -> RepeatList {
+  file = access.file(db, user, file_id)
+  var found = RepeatList {}
+  for detail in repeats.details(file) {
+    wanted =
+      detail.repeats.filter(it => it.is_cleared == are_cleared).sorted_by(it => it.is_inside_word)
+    excerpts = wanted[..min(wanted.size, max_listed - found.listed)].map(it => Excerpt(file, it))
+    found.total += wanted.size
+    found.listed += excerpts.size
+    if excerpts.is_empty() { continue }
+    found.groups.push(Group {
+      detail: detail.text,
+      reasons: detail.reasons,
+      total: wanted.size,
+      excerpts,
+    })
+  }
+
+  found
+}
+
+fn Excerpt.new(file: CaseFile, repeat: Repeat) -> Excerpt {
+  position = file.locate(repeat.place)
+  source = file.documents[position]
+  span = repeat.place.span
+  Excerpt {
+    place: repeat.place,
+    position,
+    document_title: source.title(),
+    before: context.lead_in(source.text[..span.start]),
+    text: span.read(source.text),
+    after: context.lead_out(source.text[span.end..]),
+    is_inside_word: repeat.is_inside_word,
+    is_cleared: repeat.is_cleared,
+  }
+}
+
+// This takes each place, so it never decides a repeat that the supervisor wasn't shown.
+export mutation decide(
+  user: User,
+  edit db: State,
+  edit tx: Tx,
+  file_id: Text,
+  places: List<Place>,
+  decision: Decision,
+) {
+  access.check_is_supervisor(tx, "decide on a repeat")
+  var file = access.file(db, user, file_id)
+  if places.is_empty() { return }
+  repeats.decide(edit file, places, decision)
+  action = "{past_tense(decision)} {describe(file, places)}"
+  history.save(edit db, tx, file_id, file, action)
+}
+
+table past_tense(decision: Decision) -> Str {
+  :withhold => "withheld"
+  :clear    => "cleared"
+  :reopen   => "reopened"
+}
+
+fn describe(file: CaseFile, places: [Place]) -> Text {
+  var quotes = Map<Text, Text>()
+  for place in places {
+    text = file.text_at(place)
+    _ = quotes.get_or_insert(matching.key_of(text), quote(text))
+  }
+
+  "{places.size.with_noun("repeat", "repeats")} of {quotes.values().join(", ")}"
+}

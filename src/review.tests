@@ -1,0 +1,130 @@
+import tasks
+import test_tabs { css, in_row }
+import server/scenarios { TestClient }
+import ./documents { history_of, retype_as }
+import ./files { new_file }
+import ./main { play }
+import ./marks { mark_as }
+import ./people { officer, supervisor }
+
+pub fn open_repeats(reader: TestClient, file_id: Str) -> List<Place> {
+  groups = reader.send(Server.review.list(file_id, false)).groups
+  groups.flat_map(group => group.excerpts.map(it => it.place))
+}
+
+// Jo Wu is marked in document 2, and repeated in document 3.
+pub fn file_with_a_repeat(typist: TestClient) -> Text {
+  file = new_file(typist, ["Ask Jo Wu.", "JO\nWU knows."])
+  mark_as(typist, file, 2, "Jo Wu")
+  file
+}
+
+test "a supervisor works through the repeats, singly and together" with scenarios, test_tabs {
+  play(() => {
+    sam = supervisor("sam")
+    file = new_file(sam, [
+      "Ann met Rose.",
+      "ANN cannot do the planning. Tell A n n.",
+      "ROSE Street, said rose.",
+    ])
+    mark_as(sam, file, 2, "Ann")
+    mark_as(sam, file, 2, "Rose", :source)
+    tab = sam.open_tab("/files/{file}/repeats")
+    expect tab.texts(css("article hgroup p"))
+      == ["Personal details · 4 repeats", "Confidential source · 2 repeats"]
+    expect tab.texts(css("mark")) == ["ANN", "A n n", "ann", "ann", "ROSE", "rose"]
+    expect tab.texts(css(".excerpt"))[2]
+      == "Memo ANN cannot do the planning. Tell A n n. 2. Memo · Inside another word"
+    expect tab.is_visible("To decide (6)") and tab.texts(css(".steps .badge")) == ["6"]
+
+    tab.click(in_row("Ann", "Withhold 2 whole matches"))
+    tab.click("Clear 2 inside other words")
+    tab.click(in_row("ROSE", "Clear"))
+    tab.click(in_row("rose", "Withhold"))
+    expect tab.is_visible("There are no repeats left to decide.")
+
+    tab.click("Cleared (3)")
+    expect tab.texts(css("mark")) == ["ann", "ann", "ROSE"]
+    tab.click(in_row("ROSE", "Reopen"))
+    expect tab.is_visible("To decide (1)")
+    expect history_of(sam, file)[..5] == [
+      "sam reopened 1 repeat of “ROSE”",
+      "sam withheld 1 repeat of “rose”",
+      "sam cleared 1 repeat of “ROSE”",
+      "sam cleared 2 repeats of “ann”",
+      "sam withheld 2 repeats of “ANN”",
+    ]
+
+    tab.visit("/files/{file}/documents/3")
+    expect tab.texts(css(".paper .run-withheld")) == ["ANN", "A n n"]
+    expect tab.texts(css(".paper .run-cleared")) == ["ann", "ann"]
+  })
+}
+
+test "an officer sees the repeats, but can't decide on one" with scenarios, test_tabs {
+  play(() => {
+    ann = officer("ann")
+    file = file_with_a_repeat(ann)
+    tab = ann.open_tab("/files/{file}/repeats")
+    expect tab.texts(css("mark")) == ["JO WU"] and tab.count(css("li button")) == 0
+    for decision in Decision.all {
+      expect ann.send(Server.review.decide(file, open_repeats(ann, file), decision)) fails e
+        and e.message == "Only a supervisor can decide on a repeat."
+    }
+  })
+}
+
+test "a repeat links to its place in the document" with scenarios, test_tabs {
+  play(() => {
+    ann = officer("ann")
+    tab = ann.open_tab("/files/{file_with_a_repeat(ann)}/repeats")
+    tab.click("2. Memo")
+    expect tab.texts(css(".picked")) == ["JO WU"]
+  })
+}
+
+test "of two supervisors who decide on a repeat at once, just one succeeds" with scenarios {
+  play(() => {
+    deciders = [(supervisor("sam"), Decision.withhold), (supervisor("sue"), Decision.clear)]
+    sam = deciders[0].0
+    file = file_with_a_repeat(sam)
+    places = open_repeats(sam, file)
+    replies = simulate(only: [], () => {
+      tasks.map_index(
+        2,
+        i => deciders[i].0.post_call(Server.review.decide(file, places, deciders[i].1)),
+      )
+    })
+
+    expect replies.count(it => it.contains("Someone has already dealt with that repeat.")) == 1
+    after = sam.send(Server.files.overview(file))
+    expect (after.marks, after.cleared_repeats)
+      == if replies[0].status() == 200 { (2, 0) } else { (1, 1) }
+  })
+}
+
+test "nothing is decided if one of the documents has been edited since it was shown"
+    with scenarios {
+  play(() => {
+    sam = supervisor("sam")
+    file = new_file(sam, ["Rose", "Rose Street", "Rose Lane"])
+    mark_as(sam, file, 2, "Rose")
+    shown = open_repeats(sam, file)
+    retype_as(sam, file, 4, "Rose lied")
+    expect sam.send(Server.review.decide(file, shown, :clear)) fails e
+      and e.message.contains("just edited")
+    expect open_repeats(sam, file).size == 2
+  })
+}
+
+test "a long list of repeats is cut short, but all of them are counted" with scenarios, test_tabs {
+  play(() => {
+    sam = supervisor("sam")
+    file = new_file(sam, ["Rose. ".repeat(204)])
+    mark_as(sam, file, 2, "Rose")
+    tab = sam.open_tab("/files/{file}/repeats")
+    expect tab.has_text(css(".alert"), "These are the first 200 of 203.")
+    tab.click("Withhold 200 whole matches")
+    expect tab.count(css("mark")) == 3
+  })
+}
