@@ -50,7 +50,7 @@ fn set_up_users(name: Str) -> Customer {
   Customer {
     people: [user],
     staff: [copy admin, copy boss],  // They may see every user's data.
-    staff_only: ["/_calls/people/*", "/_calls/review/decide"],
+    staff_only: ["/_calls/people/*", "/_calls/practice/*", "/_calls/review/decide"],
     refused: [(signed_out, "/_calls/account/my_role"), (boss, only_for_admins)],
     leavers: [(leaver, admin.new_call(Server.people.set_disabled(leaver_id, true)))],
   }

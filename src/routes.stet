@@ -8,6 +8,7 @@ import ./files
 import ./history
 import ./marks
 import ./people
+import ./practice
 import ./reset
 import ./review
 import ./state { database }
@@ -26,6 +27,7 @@ pub fn add(edit router: backend.Router) {
   history.add_routes(edit router)
   marks.add_routes(edit router)
   people.add_routes(edit router)
+  practice.add_routes(edit router)
   reset.add_routes(edit router)
   review.add_routes(edit router)
   backend.add_sign_out(edit router, database)
