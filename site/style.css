@@ -6,6 +6,8 @@
   --font-serif: Charter, "Bitstream Charter", "Iowan Old Style", Georgia, serif;
   --font-heading: var(--font-serif);
   --paper: light-dark(#fffefa, #1f1e1c);
+  --ink: light-dark(#22252b, #d9d6cf);
+  --on-ink: light-dark(#fff, #17181b);
   --below-bar: 4.5rem;
 }
 
@@ -64,6 +66,6 @@
 .run-repeat { background: light-dark(#fde9a8, #5c4508); color: inherit; border-bottom: 2px solid light-dark(#b7791f, #f0b429) }
 .run-cleared { background: light-dark(#e3f4e6, #1b3523); color: inherit; border-bottom: 2px dotted light-dark(#2f855a, #68d391) }
 .paper span { scroll-margin-block: 8rem 40dvh }
-.paper .picked { border-radius: 2px; outline: 2px solid var(--primary-text); outline-offset: 1px }
+.paper .picked { border-radius: 2px; outline: 2px solid var(--primary-text) }
 .legend { --gap: 0.5rem; font-size: 0.8rem }
 .legend span { padding-inline: 0.4em }

@@ -1,4 +1,4 @@
-.file { --gap: 1.25rem; padding-inline: max(1rem, (100% - 84rem) / 2) }
+.file { --gap: 1.25rem }
 h1 { overflow-wrap: anywhere }
 
 .steps { display: flex; gap: 1.75rem; border-bottom: 1px solid var(--border); overflow-x: auto }

@@ -7,12 +7,21 @@ h3 { font: 600 0.9rem var(--font-sans) }
 .hint { padding: 0.9rem; border: 1px dashed var(--border); border-radius: var(--radius); color: var(--muted-foreground) }
 
 .picker { display: grid; gap: 0.5rem; padding: 0.75rem; border-color: var(--primary-text) }
-.picker blockquote { max-height: 5rem; overflow: auto; font-family: var(--font-serif); color: var(--foreground); overflow-wrap: anywhere }
+.picker blockquote {
+  max-height: 5rem;
+  padding: 0.5rem 0.75rem;
+  border-radius: var(--radius);
+  background: var(--muted);
+  color: var(--foreground);
+  font: 1rem var(--font-serif);
+  overflow: auto;
+  overflow-wrap: anywhere;
+}
 .choices { display: grid }
 .choices button { justify-content: space-between }
 
 .marks li { flex-wrap: nowrap; padding-block: 0.4rem }
-.marks .plain { flex: 1; display: grid; min-width: 0; text-align: start }
+.marks .plain { flex: 1; display: grid; grid-template-columns: minmax(0, 1fr); gap: 0; min-width: 0; text-align: start }
 .marks .plain span { overflow: hidden; font-family: var(--font-serif); white-space: nowrap; text-overflow: ellipsis }
 .marks small { color: var(--muted-foreground) }
 

@@ -1,4 +1,4 @@
-.review { max-width: 62rem; outline: none }
+.review { outline: none }
 header { margin-bottom: 0.5rem }
 hgroup { flex: 1 1 14rem; min-width: 0 }
 h2 { overflow: hidden; font-size: 1.15rem; line-height: 1.7; white-space: nowrap; text-overflow: ellipsis }
