@@ -21,6 +21,16 @@ pub fn file(db: State, user: User, id: Str) -> CaseFile {
   open(user, stored)
 }
 
+pub fn file_to_change(db: State, user: User, id: Str) -> CaseFile {
+  if db.releases.has(id) {
+    fail calls.invalid(
+      "This file has been released. To change it, a supervisor has to withdraw it."
+    )
+  }
+
+  file(db, user, id)
+}
+
 pub fn entry(user: User, stored: Private<Entry>) -> Entry { open(user, stored) }
 
 // Gives something for each file, newest first.

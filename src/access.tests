@@ -15,6 +15,7 @@ test "each route keeps users apart" with scenarios {
     :shared("/_calls/files/*"),
     :shared("/_calls/history/*"),
     :shared("/_calls/marks/*"),
+    :shared("/_calls/releasing/ask_for_review"),
     :shared("/_calls/review/list"),
   ])
 }
@@ -50,7 +51,12 @@ fn set_up_users(name: Str) -> Customer {
   Customer {
     people: [user],
     staff: [copy admin, copy boss],  // They may see every user's data.
-    staff_only: ["/_calls/people/*", "/_calls/practice/*", "/_calls/review/decide"],
+    staff_only: [
+      "/_calls/people/*",
+      "/_calls/practice/*",
+      "/_calls/releasing/* except /_calls/releasing/ask_for_review",
+      "/_calls/review/decide",
+    ],
     refused: [(signed_out, "/_calls/account/my_role"), (boss, only_for_admins)],
     leavers: [(leaver, admin.new_call(Server.people.set_disabled(leaver_id, true)))],
   }

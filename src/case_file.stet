@@ -4,12 +4,19 @@ import unicode
 import ../share/reasons { Reason }
 import ../share/span { Span }
 import ./document { Document, Phrase, Wording }
-import ./redaction { Mark }
+import ./redaction { Mark, Passage }
+
+pub type Note = Text
+  where not it.is_blank() and it.char_count() <= 1_000, "Say why, in up to 1,000 characters."
+
+// How far the office has got with a file that isn't public.
+pub type Stage = drafting | in_review | sent_back(Note) | withdrawn(Note)
 
 pub data CaseFile {
   // The first is the cover sheet, which has the file's title and its description.
   documents: List<Document>,
   next_document_id: Int = cover_id + 1,
+  stage: Stage = :drafting,
 
   // What was marked in text that has since been edited or removed. Repeats of it are still found,
   // or else moving a paragraph would quietly release the name in it.
@@ -39,6 +46,10 @@ pub fn CaseFile.document(self, id: Int) -> read Document { @documents[@position_
 pub fn CaseFile.position_of(self, document_id: Int) -> Size {
   @documents.find_where(it => it.id == document_id)
     else fail calls.not_found("That document is no longer in this file.")
+}
+
+pub fn CaseFile.public_copy(self) -> List<List<Passage>> {
+  @documents.map(it => redaction.redact(it.text, it.marks))
 }
 
 // ## Documents

@@ -6,7 +6,7 @@ import ./redaction { Mark }
 
 // A form shows the message that follows each `where`.
 pub type Title = Text
-  where not it.is_blank() and it.char_count() <= 200 and not it.has_controls(),
+  where not it.is_blank() and it.char_count() <= 200 and not it.has('\n'),
     "Enter a title of up to 200 characters, on one line."
 
 pub type Body = Text

@@ -44,7 +44,7 @@ export query wording(user: User, db: State, file_id: Text, id: Int) -> Wording {
 
 // Returns the new document's id.
 export mutation add(user: User, edit db: State, edit tx: Tx, file_id: Text, typed: Wording) -> Int {
-  var file = access.file(db, user, file_id)
+  var file = access.file_to_change(db, user, file_id)
   id = file.add_document(typed)
   history.save(edit db, tx, file_id, file, "added {quote(typed.title)}")
   id
@@ -58,7 +58,7 @@ export mutation retype(
   id: Int,
   change: Edit<Wording>,
 ) -> Wording {
-  var file = access.file(db, user, file_id)
+  var file = access.file_to_change(db, user, file_id)
   saved = file.document(id).wording()
   typed = change.over(saved)
 
@@ -77,7 +77,7 @@ export mutation remove(
   id: Int,
   version: Seen<Int>,
 ) {
-  var file = access.file(db, user, file_id)
+  var file = access.file_to_change(db, user, file_id)
   version.check_unchanged(file.document(id).version)
   action = "removed {quote(file.document(id).title())}"
   file.remove_document(id)

@@ -7,6 +7,24 @@ import ./history
 import ./repeats
 import ./state { State }
 
+pub table Status | label: Str {
+  drafting       | "Draft"
+  sent_back      | "Sent back"
+  withdrawn      | "Withdrawn"
+  in_review      | "In review"
+  released       | "Released"
+}
+
+fn status_of(db: State, id: Str, file: CaseFile) -> Status {
+  if db.releases.has(id) { return :released }
+  match file.stage {
+    :drafting => :drafting
+    :in_review => :in_review
+    :sent_back(_) => :sent_back
+    :withdrawn(_) => :withdrawn
+  }
+}
+
 pub data ListedFile { key id: Text, title: Text }
 
 export query list(user: User, db: State) -> List<ListedFile> {
@@ -19,6 +37,10 @@ pub data ListedDocument { id: Int, title: Text, marks: Int, open_repeats: Int }
 pub data Overview {
   id: Text,
   title: Text,
+  revision: Int,
+  status: Status,
+  note: Text?,           // why it was sent back or withdrawn
+  release_number: Int?,  // none if it has never been released
   documents: List<ListedDocument>,
   marks: Int,
   open_repeats: Int,
@@ -33,6 +55,14 @@ export query overview(user: User, db: State, id: Text) -> Overview {
   Overview {
     id,
     title: file.title(),
+    revision: db.revision(id),
+    status: status_of(db, id, file),
+    note: if not db.releases.has(id) and file.stage is :sent_back(note) | :withdrawn(note) {
+      Text(note)
+    } else {
+      none
+    },
+    release_number: db.release_numbers.get(id),
     documents: file.documents.map(listed => ListedDocument {
       id: listed.id,
       title: listed.title(),
@@ -48,7 +78,5 @@ export query overview(user: User, db: State, id: Text) -> Overview {
 
 // Returns the new file's id.
 export mutation start(_user: User, edit db: State, edit tx: Tx, cover: Wording) -> Text {
-  id = tx.new_id()
-  history.save(edit db, tx, id, CaseFile(cover), "started the file")
-  id
+  history.save_new(edit db, edit tx, CaseFile(cover), "started the file")
 }

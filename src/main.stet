@@ -17,8 +17,9 @@ import ./people
 import ./routes
 import ./state { database }
 
-// Only access.open, which needs a signed-in user, can look inside a saved file.
-claim never uses private_rows.read_as except [access.open]
+// Apart from the rules, only access.open can look inside a saved file, and it needs a signed-in
+// user.
+claim never uses private_rows.read_as except [access.open, state.State.rules]
 
 fn main() {
   system.private_file_modes()  // so that this machine's other users can't read what it saves

@@ -31,7 +31,7 @@ export mutation add(
   place: Place,
   reason: Reason,
 ) {
-  var file = access.file(db, user, file_id)
+  var file = access.file_to_change(db, user, file_id)
   marks_before = file.mark_count()
   file.add_mark(place, reason)
   if file.mark_count() == marks_before { return }
@@ -47,7 +47,7 @@ export mutation remove(
   place: Place,
   reason: Reason,
 ) {
-  var file = access.file(db, user, file_id)
+  var file = access.file_to_change(db, user, file_id)
   marks_before = file.mark_count()
   file.remove_mark(place, reason)
   if file.mark_count() == marks_before { return }

@@ -11,9 +11,7 @@ import ./state { State }
 // Returns the new file's id.
 export mutation add(_user: User, edit db: State, edit tx: Tx) -> Text {
   access.check_is_supervisor(tx, "add a practice file")
-  id = tx.new_id()
-  history.save(edit db, tx, id, practice_file(), "added this practice file")
-  id
+  history.save_new(edit db, edit tx, practice_file(), "added this practice file")
 }
 
 fn practice_file() -> CaseFile {

@@ -76,7 +76,7 @@ export mutation decide(
   decision: Decision,
 ) {
   access.check_is_supervisor(tx, "decide on a repeat")
-  var file = access.file(db, user, file_id)
+  var file = access.file_to_change(db, user, file_id)
   if places.is_empty() { return }
   repeats.decide(edit file, places, decision)
   action = "{past_tense(decision)} {describe(file, places)}"

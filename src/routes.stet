@@ -9,6 +9,7 @@ import ./history
 import ./marks
 import ./people
 import ./practice
+import ./releasing
 import ./reset
 import ./review
 import ./state { database }
@@ -28,6 +29,7 @@ pub fn add(edit router: backend.Router) {
   marks.add_routes(edit router)
   people.add_routes(edit router)
   practice.add_routes(edit router)
+  releasing.add_routes(edit router)
   reset.add_routes(edit router)
   review.add_routes(edit router)
   backend.add_sign_out(edit router, database)

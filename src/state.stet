@@ -6,6 +6,8 @@ import server/saved_state
 import server/store
 import ../share/roles { Role }
 import ./case_file { CaseFile }
+import ./redaction { Passage }
+import ./repeats
 
 // A form shows the message that follows each `where`.
 pub type UserName = Text
@@ -14,6 +16,15 @@ pub type UserName = Text
 // A line of a file's history. `open_repeats` is how many the change left. That saves the list of
 // files from searching each of them, and nothing is decided by it.
 pub data Entry { at: Moment, action: Text, open_repeats: Int }
+
+// All that visitors can learn of a file. The first document is its cover sheet.
+pub data Release { number: Int, at: Moment, documents: List<List<Passage>> }
+
+pub data ReleaseIndexes { number: store.Index<Int> }
+
+pub ReleaseIndexes is store.Indexes<Text, Release> {
+  fn add_keys(edit self, _file_id: Text, release: Release) { @number.add_unique(release.number) }
+}
 
 // The owner of every file, since the whole office shares them.
 pub const office = "office"
@@ -25,6 +36,10 @@ pub type State {
 
   // By file id and revision. An entry may quote withheld text, and its owner is its author.
   pub history: store.Table<(Text, Int), Private<Entry>> = store.Table(),
+
+  // These are by file id. A file keeps its number while its release is withdrawn.
+  pub releases: store.Table<Text, Release, store.InMemory, ReleaseIndexes> = store.Table(),
+  pub release_numbers: store.Table<Text, Int> = store.Table(),
 }
 
 pub State is store.Tables
@@ -52,13 +67,11 @@ pub State is saved_state.Stored {
   // This runs after every change, whichever mutation, job or sign-up made it. If a rule is broken,
   // nothing is saved.
   fn rules(before: State, after: State, edit tx: saved_state.Tx) {
-    State { names, files, history } = after
+    State { names, files, history, releases, release_numbers: _ } = after
+    is_supervisor = tx.role >= Role.supervisor.rank()
 
     only_own_name = names.all_changes(before.names, (member_id, _, _) => member_id == tx.user_id)
-    tx.guard_rule(
-      "only a supervisor can set someone else's name",
-      only_own_name or tx.role >= Role.supervisor.rank(),
-    )
+    tx.guard_rule("only a supervisor can set someone else's name", only_own_name or is_supervisor)
 
     is_recorded =
       files.all_changes(before.files, (id, _, _) => after.revision(id) > before.revision(id))
@@ -72,5 +85,52 @@ pub State is saved_state.Stored {
     is_fixed = history.all_old_rows(before.history, _ => false)
     kept_fixed = tx.keeps_rule("history is never rewritten", is_fixed)
     proved require kept_fixed
+
+    clears_nothing = files.all_changes(before.files, (_, old_file, new_file) => {
+      clears_nothing_new(inside(old_file), inside(new_file))
+    })
+
+    tx.guard_rule("only a supervisor clears a repeat", is_supervisor or clears_nothing)
+
+    same_releases = releases.all_changes(before.releases, (_, _, _) => false)
+    kept_supervised =
+      tx.keeps_rule("only a supervisor releases or withdraws", is_supervisor or same_releases)
+    proved require kept_supervised
+
+    is_reviewed = releases.all_changes(before.releases, (id, _, release) => {
+      release is none or (inside(files.get(id)) is some(file) and repeats.count_open(file) == 0)
+    })
+
+    kept_reviewed = tx.keeps_rule("no file is released with an open repeat", is_reviewed)
+    proved require kept_reviewed
+
+    is_redacted = releases.all_changes(before.releases, (id, _, new_release) => {
+      release = new_release else return true
+      inside(files.get(id)) is some(file) and release.documents == file.public_copy()
+    })
+
+    kept_redacted = tx.keeps_rule("what's released is the file's public copy", is_redacted)
+    proved require kept_redacted
+
+    is_frozen =
+      files.all_changes(before.files, (id, old_file, _) => old_file is none or not releases.has(id))
+    kept_frozen = tx.keeps_rule("a released file doesn't change", is_frozen)
+    proved require kept_frozen
   }
+}
+
+// Only the rules may call this, as main.stet claims.
+fn inside(row: Private<CaseFile>?) -> CaseFile? {
+  stored = try row
+  stored.read(private_rows.read_as(stored.owner))
+}
+
+// Whether each clearance was there before, and on the same text.
+fn clears_nothing_new(old_file: CaseFile?, new_file: CaseFile?) -> Bool {
+  file = new_file else return true
+  earlier = old_file?.documents else []
+  file.documents.all(now => {
+    was = earlier.first_where(it => it.id == now.id and it.text == now.text)
+    now.clearances.all(clearance => was?.clearances.has(clearance) == true)
+  })
 }

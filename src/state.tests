@@ -1,6 +1,6 @@
 // These tests break each rule in `State.rules` on purpose. The mutations never do, so nothing else
 // would notice if a rule were weakened or removed.
-import ./case_file { file_with }
+import ./case_file { file_with, mark, place_of }
 
 const officer = Role.officer.rank()
 const supervisor = Role.supervisor.rank()
@@ -15,9 +15,29 @@ fn entry_by(author: Str, action: Str = "did something") -> Private<Entry> {
   Private(author, Entry { at: Moment.epoch(), action, open_repeats: 0 })
 }
 
+fn force_release(edit db: State, id: Str, file: CaseFile) {
+  number = db.releases.size() + 1
+  db.releases.put(id, Release { number, at: Moment.epoch(), documents: file.public_copy() })
+}
+
+fn with_a_repeat() -> CaseFile {
+  var file = file_with(["Rose lives on ROSE Street."])
+  mark(edit file, 2, "Rose")
+  file
+}
+
+fn reviewed() -> CaseFile {
+  var file = with_a_repeat()
+  street = place_of(file, 2, "ROSE")
+  repeats.decide(edit file, [street], :clear)
+  file
+}
+
 fn sample_state() -> State {
   var db = State {}
-  force_save(edit db, "draft", file_with(["Ask Jo Wu."]))
+  force_save(edit db, "draft", with_a_repeat())
+  for id in ["ready", "public"] { force_save(edit db, id, reviewed()) }
+  force_release(edit db, "public", reviewed())
   db
 }
 
@@ -49,4 +69,27 @@ test "every change is in the history, under its author's name, and stays there" 
     == "history is never rewritten"
   expect broken_by(supervisor, db => db.history.remove(("draft", 1)))
     == "history is never rewritten"
+}
+
+test "only a supervisor clears a repeat, releases or withdraws" {
+  expect broken_by(supervisor, db => force_save(edit db, "draft", reviewed())) is none
+  expect broken_by(officer, db => force_save(edit db, each("draft", "new"), reviewed()))
+    == "only a supervisor clears a repeat"
+  expect broken_by(supervisor, db => force_release(edit db, "ready", reviewed())) is none
+  expect broken_by(officer, db => force_release(edit db, "ready", reviewed()))
+    == "only a supervisor releases or withdraws"
+  expect broken_by(officer, db => db.releases.remove("public"))
+    == "only a supervisor releases or withdraws"
+}
+
+test "a release is the public copy of a reviewed file, which then doesn't change" {
+  expect broken_by(
+    supervisor,
+    db => force_release(edit db, each("draft", "missing"), with_a_repeat()),
+  ) == "no file is released with an open repeat"
+  unmarked = file_with(["Rose lives on ROSE Street."])
+  expect broken_by(supervisor, db => force_release(edit db, each("ready", "public"), unmarked))
+    == "what's released is the file's public copy"
+  expect broken_by(supervisor, db => force_save(edit db, "public", unmarked))
+    == "a released file doesn't change"
 }

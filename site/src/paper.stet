@@ -50,8 +50,11 @@ pub view Paper(
   </article>
 }
 
+// A click on one is only a shortcut. The keyboard picks a passage with the field that finds a
+// phrase.
 view RunText(shown: ShownDocument, run: Run, ...span) {
   <span
+    role="presentation"
     id="at-{run.span.start}"
     class="run-{run.tone.name}"
     class.picked={run.is_picked}

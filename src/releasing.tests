@@ -1,0 +1,127 @@
+import tasks
+import server/scenarios { TestClient }
+import ./case_file { memo }
+import ./documents { history_of, retype_as }
+import ./files { new_file, Status }
+import ./main { play }
+import ./marks { mark_as }
+import ./people { officer, supervisor }
+import ./review { file_with_a_repeat, open_repeats }
+
+pub fn as_it_is(reader: TestClient, file_id: Str) -> Seen<Int> {
+  Seen.of(reader.send(Server.files.overview(file_id)).revision)
+}
+
+pub fn release_as(boss: TestClient, file_id: Str) {
+  boss.send(Server.releasing.release(file_id, as_it_is(boss, file_id)))
+}
+
+pub fn withdraw_as(boss: TestClient, file_id: Str) {
+  boss.send(Server.releasing.withdraw(file_id, as_it_is(boss, file_id), "A name was missed."))
+}
+
+fn status_of(reader: TestClient, file_id: Str) -> Status {
+  reader.send(Server.files.overview(file_id)).status
+}
+
+test "a file is released only once each repeat is withheld or cleared" with scenarios {
+  play(() => {
+    sam = supervisor("sam")
+    file = file_with_a_repeat(sam)
+    expect release_as(sam, file) fails e
+      and e.message == "This file still has 1 repeat to withhold or clear."
+    sam.send(Server.review.decide(file, open_repeats(sam, file), each(:withhold, :clear)))
+    release_as(sam, file)
+    expect status_of(sam, file) is :released
+  })
+}
+
+test "a repeat that comes after the review stops the release" with scenarios {
+  play(() => {
+    (ann, sam) = (officer("ann"), supervisor("sam"))
+    file = file_with_a_repeat(ann)
+    sam.send(Server.review.decide(file, open_repeats(sam, file), :clear))
+    match each(0..4) {
+      0 => _ = ann.send(Server.documents.add(file, memo("jo wu again")))
+      1 => retype_as(ann, file, 1, "About Jo Wu")
+      2 => retype_as(ann, file, 3, "JO\nWU knows too much.")
+      else => mark_as(ann, file, 2, "Memo")
+    }
+
+    expect release_as(sam, file) fails e and e.message.contains("still has 1 repeat")
+  })
+}
+
+test "a change that the supervisor hasn't seen stops the release" with scenarios {
+  play(() => {
+    (ann, sam) = (officer("ann"), supervisor("sam"))
+    file = new_file(ann, ["Harmless"])
+    seen = as_it_is(sam, file)
+    retype_as(ann, file, 2, "Jo Wu did it")
+    expect sam.send(Server.releasing.release(file, seen)) fails e
+      and e.message.contains("since you read it")
+  })
+}
+
+test "if a release races a new document, just one of them happens" with scenarios {
+  play(() => {
+    (ann, sam) = (officer("ann"), supervisor("sam"))
+    file = new_file(ann, ["Ask Jo Wu."])
+    mark_as(ann, file, 2, "Jo Wu")
+    seen = as_it_is(sam, file)
+    replies = simulate(only: [], () => tasks.map_index(2, i => if i == 0 {
+      sam.post_call(Server.releasing.release(file, seen))
+    } else {
+      ann.post_call(Server.documents.add(file, memo("Jo Wu did it")))
+    }))
+
+    expect replies.count(it => it.status() == 200) == 1
+    after = sam.send(Server.files.overview(file))
+    expect (after.status is :released) == (after.open_repeats == 0)
+  })
+}
+
+test "a file is released once, even if the server crashes or its disk fails" with scenarios {
+  play(() => {
+    sam = supervisor("sam")
+    file = new_file(sam, [])
+    (same_call, seen) = (sam.with_header("idempotency-key", "k1"), as_it_is(sam, file))
+    _ = simulate(() => same_call.post_call(Server.releasing.release(file, seen)))
+    same_call.send(Server.releasing.release(file, seen))
+    expect history_of(sam, file) == ["sam released the file", "sam started the file"]
+  })
+}
+
+test "a released file can't be changed until it's withdrawn" with scenarios {
+  play(() => {
+    sam = supervisor("sam")
+    file = file_with_a_repeat(sam)
+    places = open_repeats(sam, file)
+    sam.send(Server.review.decide(file, places, :clear))
+    release_as(sam, file)
+    replies = [
+      sam.post_call(Server.documents.add(file, memo("More"))),
+      sam.post_call(Server.documents.remove(file, 2, Seen.of(1))),
+      sam.post_call(Server.marks.add(file, places[0], :legal)),
+      sam.post_call(Server.marks.remove(file, places[0], :personal)),
+      sam.post_call(Server.review.decide(file, places, :reopen)),
+      sam.post_call(Server.releasing.ask_for_review(file)),
+    ]
+    expect replies.all(it => it.contains("This file has been released"))
+    expect retype_as(sam, file, 2, "Changed") fails e and e.message.contains("has been released")
+    withdraw_as(sam, file)
+    retype_as(sam, file, 2, "Changed")
+  })
+}
+
+test "an officer can't release a file, send one back or withdraw one" with scenarios {
+  play(() => {
+    (ann, sam) = (officer("ann"), supervisor("sam"))
+    file = new_file(ann, [])
+    ann.send(Server.releasing.ask_for_review(file))
+    expect ann.send(Server.releasing.send_back(file, "No")) fails e and e.kind is :forbidden
+    expect release_as(ann, file) fails e and e.message == "Only a supervisor can release a file."
+    release_as(sam, file)
+    expect withdraw_as(ann, file) fails e and e.kind is :forbidden
+  })
+}
