@@ -69,3 +69,7 @@
 .paper .picked { border-radius: 2px; outline: 2px solid var(--primary-text) }
 .legend { --gap: 0.5rem; font-size: 0.8rem }
 .legend span { padding-inline: 0.4em }
+
+@media print {
+  .screen-only { display: none }
+}

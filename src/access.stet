@@ -5,7 +5,22 @@ import server/backend { Staff, Tx, User }
 import server/private_rows { Private }
 import ../share/roles { Role }
 import ./case_file { CaseFile }
-import ./state { Entry, State }
+import ./state { Entry, Release, State }
+
+// ## What anyone may read
+
+pub fn release(db: State, number: Int) -> Release {
+  (_, found) = db.releases.find(it => it.number, number)
+    else fail calls.not_found("That release doesn't exist, or has been withdrawn.")
+  found
+}
+
+// Gives something for each release, from the highest number down.
+pub fn map_releases<T: Owned>(db: State, describe: fn(Release) -> T) -> List<T> {
+  db.releases.all_by(it => it.number).reversed().map(row => describe(row.value()))
+}
+
+// ## What the office may read and change
 
 // Everyone who has an account works in the office, so any user may read. A visitor's query has no
 // User to pass.
@@ -37,6 +52,8 @@ pub fn entry(user: User, stored: Private<Entry>) -> Entry { open(user, stored) }
 pub fn map_files<T: Owned>(db: State, user: User, describe: fn(Str, CaseFile) -> T) -> List<T> {
   db.files.all().reversed().map(row => describe(row.key(), open(user, row.value())))
 }
+
+// ## Roles
 
 pub fn is_supervisor(rank: Int) -> Bool { rank >= Role.supervisor.rank() }
 

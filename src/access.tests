@@ -15,6 +15,7 @@ test "each route keeps users apart" with scenarios {
     :shared("/_calls/files/*"),
     :shared("/_calls/history/*"),
     :shared("/_calls/marks/*"),
+    :shared("/_calls/reading_room/*"),
     :shared("/_calls/releasing/ask_for_review"),
     :shared("/_calls/review/list"),
   ])

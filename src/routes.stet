@@ -9,6 +9,7 @@ import ./history
 import ./marks
 import ./people
 import ./practice
+import ./reading_room
 import ./releasing
 import ./reset
 import ./review
@@ -29,6 +30,7 @@ pub fn add(edit router: backend.Router) {
   marks.add_routes(edit router)
   people.add_routes(edit router)
   practice.add_routes(edit router)
+  reading_room.add_routes(edit router)
   releasing.add_routes(edit router)
   reset.add_routes(edit router)
   review.add_routes(edit router)

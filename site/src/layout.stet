@@ -27,6 +27,10 @@ pub view Layout(children: view()) {
             <Icon name={icons.folder_lock}/>
             "Files"
           </a>
+          <a href="/" aria-current={if @section is "" | "releases" { "page" }}>
+            <Icon name={icons.book_open}/>
+            "Reading room"
+          </a>
           if me.is_supervisor {
             <a href="/people" aria-current={if @section == "people" { "page" }}>
               <Icon name={icons.users}/>
@@ -36,7 +40,7 @@ pub view Layout(children: view()) {
         </nav>
         <div class="row end"><AccountMenu me={me}/></div>
       } else {
-        <a class="button ghost end" href="/files">"Staff sign-in"</a>
+        <a class="button ghost end screen-only" href="/files">"Staff sign-in"</a>
       }
     </header>
     children()

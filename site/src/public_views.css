@@ -1,0 +1,32 @@
+/* A placeholder is as wide as its reasons, whatever it stands for. */
+.withheld {
+  position: relative;
+  margin-inline: 0.1em;
+  padding: 0.3em 0.6em;
+  border-radius: 2px;
+  background: var(--ink);
+  color: var(--on-ink);
+  font: 600 0.7rem var(--font-sans);
+  letter-spacing: 0.05em;
+  text-transform: uppercase;
+  vertical-align: 0.15em;
+  display: inline-block;
+  print-color-adjust: exact;
+}
+
+article { scroll-margin-top: var(--below-bar) }
+article p { margin-top: 1rem }
+
+.tallies { --gap: 0.9rem }
+.tallies h3 { display: flex; align-items: center; gap: 0.4rem; font: 600 0.95rem var(--font-sans) }
+
+@media screen and (min-width: 60rem) {
+  .with-aside { grid-template-columns: minmax(0, 1fr) 14rem; gap: 1.5rem }
+  .tallies { position: sticky; top: var(--below-bar) }
+}
+
+@media print {
+  .with-contents, .with-aside, .stack { display: block }
+  .contents-list { display: none }
+  .paper { padding: 0; border: 0; box-shadow: none; break-after: page }
+}

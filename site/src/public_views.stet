@@ -1,0 +1,68 @@
+// Draws a public copy, for visitors and for the office's preview.
+import icons { Icon }
+import ../../share/reasons
+import ../../src/public_text { Piece, PublicCopy }
+
+pub view Pieces(pieces: [Piece]) {
+  for i, piece in pieces key i {
+    match piece {
+      :text(text) => "{text}"
+      :withheld(why) => <span class="withheld">
+        <span class="sr-only">"Withheld: "</span>{reasons.labels(why)}
+      </span>
+    }
+  }
+}
+
+pub fn as_plain_text(pieces: [Piece]) -> Text {
+  parts = pieces.map(piece => match piece {
+    :text(text) => Text(text)
+    :withheld(why) => "[Withheld: {reasons.labels(why)}]"
+  })
+
+  parts.join("")
+}
+
+pub view CopyReader(contents: PublicCopy) {
+  <div class="with-contents">
+    <nav class="contents-list" aria-label="Contents">
+      for position, shown in contents.documents key position {
+        <a href="#document-{position}">
+          <span>
+            if position == 0 {
+              "Cover sheet"
+            } else {
+              "{position}. " <Pieces pieces={shown.title}/>
+            }
+          </span>
+        </a>
+      }
+    </nav>
+    <div class="with-aside">
+      <div class="stack">
+        for position, shown in contents.documents key position {
+          <article id="document-{position}" class="paper typed">
+            <h2><Pieces pieces={shown.title}/></h2>
+            if not shown.body.is_empty() { <p><Pieces pieces={shown.body}/></p> }
+          </article>
+        }
+      </div>
+      <Tallies contents={contents}/>
+    </div>
+  </div>
+}
+
+view Tallies(contents: PublicCopy) {
+  <aside class="stack tallies" aria-label="What's withheld">
+    <h3><Icon name={icons.eye_off}/>"What's withheld"</h3>
+    if contents.tallies.is_empty() { <p class="muted">"Nothing. This file is shown in full."</p> }
+    for tally in contents.tallies {
+      <div>
+        <p class="tally">
+          <b>{tally.reason.label}</b> " · {tally.stretches.with_noun("place", "places")}"
+        </p>
+        <p class="muted">{tally.reason.meaning}</p>
+      </div>
+    }
+  </aside>
+}

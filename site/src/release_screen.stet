@@ -1,0 +1,38 @@
+// A released file, as visitors read it.
+import browser
+import icons { Icon }
+import locale
+import ../../src/reading_room { ShownRelease }
+import ./layout { Layout }
+import ./public_views { as_plain_text, CopyReader, Pieces }
+
+view ReleaseScreen(number: Int) at "/releases/{number}" in Layout {
+  live release = await Server.reading_room.one(number)
+  live title = @release.contents.documents[0].title
+
+  // If the release is withdrawn, it goes from the screens that have it open too.
+  task live { await Server.follow_changes() }
+
+  <title>{as_plain_text(@title)}</title>
+  <main class="flow">
+    <header>
+      <hgroup>
+        <h1><Pieces pieces={@title}/></h1>
+        <p>"Release {number} · {locale.date_time(@release.at)}"</p>
+      </hgroup>
+      <div class="row screen-only">
+        <button class="ghost" on.click={download(@release)}>
+          <Icon name={icons.download}/>"Download"
+        </button>
+        <button class="ghost" on.click={Window.print()}><Icon name={icons.printer}/>"Print"</button>
+      </div>
+    </header>
+    <CopyReader contents={@release.contents}/>
+  </main>
+}
+
+fn download(release: ShownRelease) {
+  texts =
+    release.contents.documents.map(it => "{as_plain_text(it.title)}\n\n{as_plain_text(it.body)}\n")
+  Files.download(File([texts.join("\n* * *\n\n")], "release-{release.number}.txt"))
+}

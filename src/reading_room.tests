@@ -1,0 +1,87 @@
+import test_tabs { css, open_tab }
+import server/scenarios { TestClient, anonymous, becomes_true, kill, start }
+import ./files { new_file }
+import ./main { play }
+import ./marks { mark_as }
+import ./people { supervisor }
+import ./releasing { release_as, withdraw_as }
+import ./review { open_repeats }
+
+// Jo Wu is withheld from the title and from both documents.
+fn released_file(boss: TestClient) -> Text {
+  file = new_file(
+    boss,
+    ["The ferry hit Jo Wu, who has asthma, at noon.", "JO WU took the late ferry."],
+    "About Jo Wu",
+  )
+  mark_as(boss, file, 2, "Jo Wu")
+  mark_as(boss, file, 2, "Wu, who has asthma", :medical)
+  boss.send(Server.review.decide(file, open_repeats(boss, file), :withhold))
+  release_as(boss, file)
+  file
+}
+
+test "a visitor reads and downloads a release, and is never sent what's withheld"
+    with scenarios, test_tabs {
+  play(() => {
+    expect open_tab("/").is_visible("Nothing has been released yet.")
+    sam = supervisor("sam")
+    _ = released_file(sam)
+    _ = new_file(sam, [], "Unreleased")
+    tab = open_tab("/")
+    expect tab.is_visible("1 released file") and tab.has_text(css("article small"), "2 documents")
+    tab.click(css("article a"))
+    expect tab.texts(css(".paper")) == [
+      "About Withheld: Personal details",
+      "Memo The ferry hit Withheld: Personal details, Medical, at noon.",
+      "Memo Withheld: Personal details took the late ferry.",
+    ]
+    expect tab.texts(css(".tally")) == ["Personal details · 3 places", "Medical · 1 place"]
+
+    tab.click("Download")
+    expect tab.downloads()[0]
+      .text()
+      .contains("Memo\n\nThe ferry hit [Withheld: Personal details, Medical], at noon.")
+    for secret in ["Jo Wu", "JO WU", "asthma", "Unreleased"] {
+      expect not tab.received_text().contains(secret)
+    }
+  })
+}
+
+test "a withdrawn release leaves an open screen, and its correction has the same address"
+    with scenarios, test_tabs {
+  play(() => {
+    sam = supervisor("sam")
+    file = released_file(sam)
+    tab = open_tab("/releases/1")
+    withdraw_as(sam, file)
+    expect becomes_true(
+      15s,
+      () => tab.is_visible("That release doesn't exist, or has been withdrawn."),
+    )
+    expect anonymous().send(Server.reading_room.list(1)).total == 0
+
+    release_as(sam, new_file(sam, []))
+    mark_as(sam, file, 2, "noon", :security)
+    release_as(sam, file)
+    kill()
+    start([])
+    tab.reload()
+    expect tab.texts(css("#document-1"))
+      == ["Memo The ferry hit Withheld: Personal details, Medical, at Withheld: Security."]
+  })
+}
+
+test "the releases come in pages, with the highest number first" with scenarios, test_tabs {
+  play(() => {
+    sam = supervisor("sam")
+    for number in 1..=21 { release_as(sam, new_file(sam, [], "File {number}")) }
+    tab = open_tab("/")
+    expect tab.count(css("article")) == 20 and tab.texts(css("h3"))[0] == "File 21"
+    tab.click("Next page")
+    expect tab.texts(css("h3")) == ["File 1"] and not tab.is_visible("Next page")
+    for page in [Int.max_value(), -Int.max_value()] {
+      expect anonymous().send(Server.reading_room.list(page)).releases.is_empty()
+    }
+  })
+}
