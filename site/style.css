@@ -26,6 +26,19 @@
 
 .reading-width { width: 100%; max-width: 48rem; overflow-wrap: anywhere }
 
+/* A sentence about a file's state, with the button that goes with it. */
+.notice {
+  display: flex;
+  flex-wrap: wrap;
+  align-items: center;
+  gap: 0.5rem 1rem;
+  padding: 0.75rem 1rem;
+  border: 1px solid var(--border);
+  border-radius: var(--radius);
+  background: var(--card);
+}
+.notice p { flex: 1 1 18rem; overflow-wrap: anywhere }
+
 /* A list of documents, beside the one that's open. On a small screen it's a row above it. */
 .with-contents { display: grid; grid-template-columns: minmax(0, 1fr); gap: 1.5rem; align-items: start }
 .contents-list { display: flex; gap: 0.25rem; overflow: auto; padding: 2px }
@@ -71,5 +84,5 @@
 .legend span { padding-inline: 0.4em }
 
 @media print {
-  .screen-only { display: none }
+  .screen-only, .notice { display: none }
 }

@@ -17,6 +17,7 @@ test "each route keeps users apart" with scenarios {
     :shared("/_calls/marks/*"),
     :shared("/_calls/reading_room/*"),
     :shared("/_calls/releasing/ask_for_review"),
+    :shared("/_calls/releasing/preview"),
     :shared("/_calls/review/list"),
   ])
 }
@@ -55,7 +56,7 @@ fn set_up_users(name: Str) -> Customer {
     staff_only: [
       "/_calls/people/*",
       "/_calls/practice/*",
-      "/_calls/releasing/* except /_calls/releasing/ask_for_review",
+      "/_calls/releasing/* except /_calls/releasing/ask_for_review /_calls/releasing/preview",
       "/_calls/review/decide",
     ],
     refused: [(signed_out, "/_calls/account/my_role"), (boss, only_for_admins)],

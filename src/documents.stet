@@ -14,6 +14,7 @@ pub data ShownDocument {
   id: Int,
   version: Int,
   is_cover: Bool,
+  may_change: Bool,
   text: Text,
   marks: List<Mark>,  // in the order that they start
   hidden: List<Span>,
@@ -30,6 +31,7 @@ export query one(user: User, db: State, file_id: Text, id: Int?) -> ShownDocumen
     id: found.id,
     version: found.version,
     is_cover: found.id == cover_id,
+    may_change: not db.releases.has(file_id),
     text: found.text,
     marks: found.marks.sorted_by(mark => mark.span.start),
     hidden: redaction.hidden_stretches(found.text, found.marks),

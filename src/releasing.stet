@@ -4,6 +4,7 @@ import server/backend { Tx, User }
 import ./access
 import ./case_file { Note }
 import ./history
+import ./public_text { PublicCopy }
 import ./repeats
 import ./state { Release, State }
 
@@ -23,6 +24,13 @@ export mutation send_back(user: User, edit db: State, edit tx: Tx, file_id: Text
 
   file.stage = :sent_back(note)
   history.save(edit db, tx, file_id, file, "sent the file back: {note}")
+}
+
+pub data Preview { revision: Int, contents: PublicCopy }
+
+export query preview(user: User, db: State, file_id: Text) -> Preview {
+  file = access.file(db, user, file_id)
+  Preview { revision: db.revision(file_id), contents: PublicCopy(file.public_copy()) }
 }
 
 // `revision` is the one that the supervisor was shown, so they can't release a change unread.

@@ -1,5 +1,6 @@
 import tasks
-import server/scenarios { TestClient }
+import test_tabs { css }
+import server/scenarios { TestClient, becomes_true }
 import ./case_file { memo }
 import ./documents { history_of, retype_as }
 import ./files { new_file, Status }
@@ -123,5 +124,59 @@ test "an officer can't release a file, send one back or withdraw one" with scena
     expect release_as(ann, file) fails e and e.message == "Only a supervisor can release a file."
     release_as(sam, file)
     expect withdraw_as(ann, file) fails e and e.kind is :forbidden
+  })
+}
+
+// ## Through the page
+
+test "a file is sent back, reviewed, released and withdrawn" with scenarios, test_tabs {
+  play(() => {
+    (ann, sam) = (officer("ann"), supervisor("sam"))
+    file = file_with_a_repeat(ann)
+    (desk, boss) = (ann.open_tab("/files/{file}"), sam.open_tab("/files/{file}/copy"))
+    desk.click("Ask for a review")
+    expect desk.is_visible("In review") and not desk.is_visible("Send back")
+    expect becomes_true(15s, () => boss.is_visible("Send back"))
+    boss.click("Send back")
+    boss.type("What needs to be done?", "Page 2 is missing.")
+    boss.click("Send it back")
+    expect becomes_true(15s, () => desk.is_visible("Sent back: Page 2 is missing."))
+
+    expect boss.is_visible("This copy can't be released yet. It shows 1 repeat of what's withheld.")
+    expect not boss.is_visible("Release this copy")
+    boss.click("Go to the repeats")
+    boss.click("Withhold")
+    boss.click("Public copy")
+    previewed = boss.texts(css(".paper"))
+    expect previewed[2] == "Memo Withheld: Personal details knows."
+    boss.click("Release this copy")
+    boss.click("Release it")
+    expect becomes_true(15s, () => desk.is_visible("Released"))
+    expect not desk.is_visible("Edit text") and not desk.is_visible("Add a document")
+    boss.click("Open in the reading room")
+    expect boss.texts(css(".paper")) == previewed
+
+    boss.back()
+    boss.click("Withdraw the release")
+    boss.type("Why is it being withdrawn?", "A name was missed.")
+    boss.click("Withdraw it")
+    expect boss.is_visible("Withdrawn: A name was missed.")
+  })
+}
+
+test "Release is refused once if a colleague has changed the copy on the screen"
+    with scenarios, test_tabs {
+  play(() => {
+    (ann, sam) = (officer("ann"), supervisor("sam"))
+    file = new_file(ann, ["Harmless"])
+    expect not ann.open_tab("/files/{file}/copy").is_visible("Release this copy")
+    tab = sam.open_tab("/files/{file}/copy")
+    retype_as(ann, file, 2, "Jo Wu did it")
+    expect becomes_true(15s, () => tab.is_visible("Jo Wu did it"))
+    for status in [Status.drafting, Status.released] {
+      tab.click("Release this copy")
+      tab.click("Release it")
+      expect status_of(sam, file) == status
+    }
   })
 }

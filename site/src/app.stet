@@ -8,6 +8,7 @@ import ./document_screen
 import ./files_screen
 import ./history_screen
 import ./people_screen
+import ./preview_screen
 import ./reading_room_screen
 import ./release_screen
 import ./reset_screens

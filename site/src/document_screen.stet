@@ -32,7 +32,7 @@ view Desk(file: Overview, shown: ShownDocument) {
           <span class="run-repeat">"Repeat"</span>
           <span class="run-cleared">"Cleared"</span>
         </p>
-        <DocumentButtons file_id={file.id} shown={shown}/>
+        if shown.may_change { <DocumentButtons file_id={file.id} shown={shown}/> }
       </div>
     </Marking>
   </div>
@@ -55,9 +55,11 @@ view Contents(file: Overview, current: Int) {
         </small>
       </a>
     }
-    <a class="button" href="/files/{file.id}/documents/new">
-      <Icon name={icons.plus}/>"Add a document"
-    </a>
+    if file.status is not :released {
+      <a class="button" href="/files/{file.id}/documents/new">
+        <Icon name={icons.plus}/>"Add a document"
+      </a>
+    }
   </nav>
 }
 

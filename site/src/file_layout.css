@@ -20,3 +20,7 @@ h1 { overflow-wrap: anywhere }
   .steps { gap: 0.75rem; justify-content: space-between }
   .steps :global(svg) { display: none }
 }
+
+@media print {
+  .steps { display: none }
+}

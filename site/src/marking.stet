@@ -31,6 +31,7 @@ pub view Marking(file_id: Text, shown: ShownDocument, children: view()) {
     overlap if running
 
     span = @picked else return
+    if not shown.may_change { return }
     await Server.marks.add(file_id, place_in(shown, span), reason)
     if @picked == span { @picked = none }
   }
@@ -53,13 +54,13 @@ pub view Marking(file_id: Text, shown: ShownDocument, children: view()) {
     </div>
     <aside class="stack" aria-label="Marking">
       <PhraseFinder file_id={file_id} shown={shown} after={@picked} on.find={pick(value)}/>
-      if @picked is some(picked) {
+      if shown.may_change and @picked is some(picked) {
         <ReasonPicker
           passage={picked.read(shown.text)}
           on.choose={withhold(value)}
           on.cancel={@picked = none}
         />
-      } else {
+      } else if shown.may_change {
         <p class="hint">
           "Select a passage in the text, or find it above, and then say why it's withheld."
         </p>
@@ -153,13 +154,15 @@ view MarkList(file_id: Text, shown: ShownDocument, within: Span?, on.show: Span)
           <span>{text}</span>
           <small>{mark.reason.label}</small>
         </button>
-        <button
-          class="ghost icon small"
-          aria-label="Remove the {mark.reason.label} mark from {text.first_chars(60)}"
-          on.click={remove_mark(file_id, place_in(shown, mark.span), mark.reason)}
-        >
-          <Icon name={icons.x}/>
-        </button>
+        if shown.may_change {
+          <button
+            class="ghost icon small"
+            aria-label="Remove the {mark.reason.label} mark from {text.first_chars(60)}"
+            on.click={remove_mark(file_id, place_in(shown, mark.span), mark.reason)}
+          >
+            <Icon name={icons.x}/>
+          </button>
+        }
       </li>
     }
   </ul>

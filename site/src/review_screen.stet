@@ -29,7 +29,11 @@ view ReviewScreen(
       </div>
     </div>
     for group in @found.groups key group.detail {
-      <RepeatGroup file_id={file_id} group={group} may_decide={@file.may_decide}/>
+      <RepeatGroup
+        file_id={file_id}
+        group={group}
+        may_decide={@file.may_decide and @file.status is not :released}
+      />
     }
     if @found.listed < @found.total {
       <p class="alert">
