@@ -2,7 +2,8 @@
 import ../share/reasons { Reason }
 import ./redaction { Passage }
 
-pub type Piece = text(Text) | withheld(List<Reason>)
+// A hit is text that matches a search.
+pub type Piece = text(Text) | hit(Text) | withheld(List<Reason>)
 
 pub data PublicDocument { title: List<Piece>, body: List<Piece> }
 
@@ -12,7 +13,7 @@ pub fn PublicDocument.new(passages: [Passage]) -> PublicDocument {
 }
 
 // The title runs to the first line break that's shown.
-pub fn split_title(passages: [Passage]) -> (List<Passage>, List<Passage>) {
+fn split_title(passages: [Passage]) -> (List<Passage>, List<Passage>) {
   at = passages.find_where(it => it.text.has('\n')) else return (passages, [])
   (title_end, rest) = passages[at].text.cut('\n')
   body_start = Passage { text: (rest else "").trim_prefix("\n"), reasons: passages[at].reasons }

@@ -2,7 +2,8 @@
 import server/backend { User }
 import server/private_rows
 import ./access
-import ./public_text { PublicCopy, PublicDocument }
+import ./public_text { Piece, PublicCopy, PublicDocument }
+import ./search { Query, Term }
 import ./state { Release, State }
 
 const page_size = 20
@@ -32,11 +33,56 @@ fn page_of<T: Copy + Owned>(items: [T], page: Int) -> (List<T>, Bool) {
   (items[(page - 1) * page_size..end], end < items.size)
 }
 
-pub data ShownRelease { number: Int, at: Moment, contents: PublicCopy }
+pub data ShownRelease { number: Int, at: Moment, contents: PublicCopy, hits: Int }
 
-export query one(_user: User?, db: State, number: Int) -> ShownRelease by anyone {
+// Gives a release, with whatever matches `query` highlighted.
+export query one(_user: User?, db: State, number: Int, query: Query) -> ShownRelease by anyone {
   claim never uses private_rows.read_as
 
-  release = access.release(db, number)
-  ShownRelease { number, at: release.at, contents: PublicCopy(release.documents) }
+  (release, terms) = (access.release(db, number), search.terms_of(query))
+  var contents = PublicCopy(release.documents)
+  found = contents.documents.map(it => search.highlight(it, terms))
+  contents.documents = found.map(it => it.shown)
+  ShownRelease { number, at: release.at, contents, hits: found.sum(it => it.hits) }
+}
+
+// A document that matches a search. `position` is its place in the release.
+pub data Match {
+  number: Int,
+  position: Int,
+  file_title: List<Piece>,
+  title: List<Piece>,
+  snippet: List<Piece>,
+  hits: Int,
+}
+
+pub data Results { matches: List<Match>, total: Int, has_more: Bool }
+
+// The documents with the most hits come first.
+export query find(_user: User?, db: State, query: Query, page: Int) -> Results by anyone {
+  claim never uses private_rows.read_as
+
+  terms = search.terms_of(query)
+  if terms.is_empty() { return Results { matches: [], total: 0, has_more: false } }
+  all = access.map_releases(db, release => matches_in(release, terms)).flat_map(it => it)
+  (matches, has_more) = page_of(all.sorted_by(it => -it.hits), page)
+  Results { matches, total: all.size, has_more }
+}
+
+fn matches_in(release: Release, terms: [Term]) -> List<Match> {
+  var matches = List<Match>()
+  for position, passages in release.documents {
+    found = search.highlight(PublicDocument(passages), terms)
+    if not found.has_every_term { continue }
+    matches.push(Match {
+      number: release.number,
+      position,
+      file_title: PublicDocument(release.documents[0]).title,
+      title: found.shown.title,
+      snippet: search.snippet(found.shown.body),
+      hits: found.hits,
+    })
+  }
+
+  matches
 }

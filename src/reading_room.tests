@@ -85,3 +85,33 @@ test "the releases come in pages, with the highest number first" with scenarios,
     }
   })
 }
+
+test "a visitor searches, and follows a result to its highlighted release"
+    with scenarios, test_tabs {
+  play(() => {
+    sam = supervisor("sam")
+    file = released_file(sam)
+    release_as(sam, new_file(sam, ["A train.", "A ferry."], "Later"))
+    _ = new_file(sam, ["An unreleased ferry."])
+    tab = open_tab("/")
+    tab.type("Search the releases", "ferry t")
+    tab.click("Search")
+    expect tab.is_visible("2 documents match")
+    expect tab.texts(css("article p")) == [
+      "Withheld: Personal details took the late ferry.",
+      "The ferry hit Withheld: Personal details, Medical, at noon.",
+    ]
+    expect tab.texts(css("article small"))[0]
+      == "3 matches · Release 1: About Withheld: Personal details"
+
+    tab.click(css("article:first-of-type a"))
+    expect tab.is_visible("5 matches in this file for ferry t")
+    expect tab.texts(css(".paper mark")) == ["T", "ferry", "t", "t", "ferry"]
+
+    tab.visit("/?q=asthma")
+    expect tab.is_visible("No released document shows all of those words.")
+    withdraw_as(sam, file)
+    tab.visit("/?q=ferry")
+    expect tab.texts(css("article p")) == ["A ferry."]
+  })
+}

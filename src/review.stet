@@ -27,6 +27,7 @@ pub data Group { detail: Text, reasons: List<Reason>, total: Int, excerpts: List
 pub data RepeatList { groups: List<Group> = [], listed: Int = 0, total: Int = 0 }
 
 const max_listed = 200
+const context_size = 110
 
 // Lists the open repeats, or else the cleared ones.
 export query list(user: User, db: State, file_id: Text, are_cleared: Bool) -> RepeatList {
@@ -58,9 +59,9 @@ fn Excerpt.new(file: CaseFile, repeat: Repeat) -> Excerpt {
     place: repeat.place,
     position,
     document_title: source.title(),
-    before: context.lead_in(source.text[..span.start]),
+    before: context.lead_in(source.text[..span.start], context_size),
     text: span.read(source.text),
-    after: context.lead_out(source.text[span.end..]),
+    after: context.lead_out(source.text[span.end..], context_size),
     is_inside_word: repeat.is_inside_word,
     is_cleared: repeat.is_cleared,
   }

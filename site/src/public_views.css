@@ -14,6 +14,8 @@
   print-color-adjust: exact;
 }
 
+mark { border-radius: 2px; background: light-dark(#fde9a8, #5c4508); color: inherit }
+
 article { scroll-margin-top: var(--below-bar) }
 article p { margin-top: 1rem }
 

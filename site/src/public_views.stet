@@ -7,6 +7,7 @@ pub view Pieces(pieces: [Piece]) {
   for i, piece in pieces key i {
     match piece {
       :text(text) => "{text}"
+      :hit(text) => <mark>{text}</mark>
       :withheld(why) => <span class="withheld">
         <span class="sr-only">"Withheld: "</span>{reasons.labels(why)}
       </span>
@@ -16,7 +17,7 @@ pub view Pieces(pieces: [Piece]) {
 
 pub fn as_plain_text(pieces: [Piece]) -> Text {
   parts = pieces.map(piece => match piece {
-    :text(text) => Text(text)
+    :text(text) | :hit(text) => Text(text)
     :withheld(why) => "[Withheld: {reasons.labels(why)}]"
   })
 

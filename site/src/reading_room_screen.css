@@ -3,6 +3,11 @@
 .welcome h1 { font-size: clamp(2rem, 5vw, 2.75rem) }
 .welcome p { max-width: 32rem; margin: 0.5rem auto 0; font-size: 1.05rem }
 
+form { gap: 0.5rem; max-width: none; text-align: center }
+.search-line { display: flex; gap: 0.5rem }
+.search-line input { flex: 1; min-width: 0; height: 3rem; padding-inline: 1rem; font-size: 1.05rem }
+.search-line button { height: 3rem; padding-inline: 1.25rem }
+
 h2 { margin-top: 1rem; font: 600 0.9rem var(--font-sans); color: var(--muted-foreground) }
 
 .card { position: relative; display: grid; gap: 0.5rem }

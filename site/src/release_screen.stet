@@ -3,11 +3,12 @@ import browser
 import icons { Icon }
 import locale
 import ../../src/reading_room { ShownRelease }
+import ../../src/search { Query }
 import ./layout { Layout }
 import ./public_views { as_plain_text, CopyReader, Pieces }
 
-view ReleaseScreen(number: Int) at "/releases/{number}" in Layout {
-  live release = await Server.reading_room.one(number)
+view ReleaseScreen(number: Int, q: Query = "") at "/releases/{number}" in Layout {
+  live release = await Server.reading_room.one(number, q)
   live title = @release.contents.documents[0].title
 
   // If the release is withdrawn, it goes from the screens that have it open too.
@@ -27,6 +28,12 @@ view ReleaseScreen(number: Int) at "/releases/{number}" in Layout {
         <button class="ghost" on.click={Window.print()}><Icon name={icons.printer}/>"Print"</button>
       </div>
     </header>
+    if not q.is_blank() {
+      <div class="notice">
+        <p>"{@release.hits.with_noun("match", "matches")} in this file for " <b>{q}</b></p>
+        <a href="/?q={q}">"Back to the results"</a>
+      </div>
+    }
     <CopyReader contents={@release.contents}/>
   </main>
 }
