@@ -1,9 +1,15 @@
 import server/access_test { Customer }
-import server/scenarios { anonymous }
+import server/scenarios { Reply, TestClient, anonymous }
 import server/two_worlds
 import ./account { signed_in }
+import ./case_file { memo }
+import ./files { new_file }
 import ./main { play }
+import ./marks { mark_as }
 import ./people { invited, officer }
+import ./releasing { release_as }
+import ./reading_room
+import ./documents
 
 // This finds each export by itself, and fails if someone can use one that isn't for their role, or
 // can see what isn't shared with them.
@@ -34,6 +40,48 @@ test "only supervisors can tell what a colleague's email address is" with scenar
       () => admin.post_call(Server.people.invite("Ann", "ann@example.com", :officer)),
       () => admin.post_call(Server.people.invite("Ann", "amy@example.com", :officer)),
     )
+  })
+}
+
+test "a visitor can't tell what was withheld, how long it was or how it was marked" with scenarios {
+  set_time_limit(5m)
+  two_worlds.run(play, worlds => {
+    admin = signed_in("admin")
+    file = new_file(admin, [])
+    _ = worlds.secretly_either(
+      owner: admin,
+      outsiders: [anonymous()],
+      () => add_with_secret(admin, file, "Jo"),
+      () => add_with_secret(admin, file, "Bartholomew Witnessworth\nMontgomery"),
+    )
+    release_as(admin, file)
+    for query in ["jo", "bartholomew", "witness", `"was jo"`, `"was that"`, "morning"] {
+      _ = anonymous().send(Server.reading_room.find(Text(query), 1))
+      _ = anonymous().send(Server.reading_room.one(1, Text(query)))
+    }
+  })
+}
+
+// Adds a document, and marks each word of its secret.
+fn add_with_secret(typist: TestClient, file_id: Str, secret: Str) -> Reply {
+  reply =
+    typist.post_call(Server.documents.add(file_id, memo("The witness was {secret} that morning.")))
+  for word in secret.words() { mark_as(typist, file_id, 2, word) }
+
+  reply
+}
+
+test "a visitor can't tell that an unreleased file exists" with scenarios {
+  set_time_limit(5m)
+  two_worlds.run(play, worlds => {
+    admin = signed_in("admin")
+    _ = worlds.secretly(
+      owner: admin,
+      outsiders: [anonymous()],
+      () => admin.post_call(Server.files.start(memo("Ferry"))),
+    )
+    release_as(admin, new_file(admin, ["Ferry"]))
+    _ = anonymous().send(Server.reading_room.find("ferry", 1))
   })
 }
 

@@ -1,7 +1,8 @@
 // What visitors can ask for. It's all worked out from the releases, which have no withheld text.
 import server/backend { User }
-import server/private_rows
+import server/private_rows { Private }
 import ./access
+import ./case_file { CaseFile }
 import ./public_text { Piece, PublicCopy, PublicDocument }
 import ./search { Query, Term }
 import ./state { Release, State }
@@ -85,4 +86,21 @@ fn matches_in(release: Release, terms: [Term]) -> List<Match> {
   }
 
   matches
+}
+
+// Nothing calls this. It proves that a visitor's search gives the same results whatever the
+// office's own copy of a file says.
+pub fn search_ignores_files(
+  edit db: State,
+  query: Query,
+  page: Int,
+  file_id: Str,
+  other_file: Private<CaseFile>,
+) -> Bool {
+  claim result
+
+  before = find(none, db, query, page) catch _ { return false }
+  db.files.put(file_id, other_file)
+  after = find(none, db, query, page) catch _ { return false }
+  before == after
 }
