@@ -1,6 +1,8 @@
-// The office's list of files.
+// The office's list of files, and an overview of each.
+import fields
 import server/backend { Tx, User }
 import ./access
+import ./account
 import ./case_file { CaseFile }
 import ./document { Wording }
 import ./history
@@ -25,10 +27,34 @@ fn status_of(db: State, id: Str, file: CaseFile) -> Status {
   }
 }
 
-pub data ListedFile { key id: Text, title: Text }
+pub data ListedFile {
+  key id: Text,
+  title: Text,
+  status: Status,
+  documents: Int,  // not counting the cover sheet
+  marks: Int,
+  open_repeats: Int,
+  changed_at: Moment,
+  changed_by: Text,
+}
+
+pub ListedFile is fields.Fields
 
 export query list(user: User, db: State) -> List<ListedFile> {
-  access.map_files(db, user, (id, file) => ListedFile { id, title: file.title() })
+  access.map_files(db, user, (id, file) => {
+    stored = db.history.get((id, db.revision(id))) else panic("every file has a history")
+    latest = access.entry(user, stored)
+    ListedFile {
+      id,
+      title: file.title(),
+      status: status_of(db, id, file),
+      documents: file.documents.size - 1,
+      marks: file.mark_count(),
+      open_repeats: latest.open_repeats,
+      changed_at: latest.at,
+      changed_by: account.name_of(db, stored.owner),
+    }
+  })
 }
 
 pub data ListedDocument { id: Int, title: Text, marks: Int, open_repeats: Int }
