@@ -18,7 +18,7 @@ test "each route keeps users apart" with scenarios {
   access_test.run(play, set_up_users, [
     :shared("/_calls/reset/*"),
     :shared("/_calls/documents/*"),
-    :shared("/_calls/files/*"),
+    :shared("/_calls/files/* except /_calls/files/delete"),
     :shared("/_calls/history/*"),
     :shared("/_calls/marks/*"),
     :shared("/_calls/reading_room/*"),
@@ -102,6 +102,7 @@ fn set_up_users(name: Str) -> Customer {
     people: [user],
     staff: [copy admin, copy boss],  // They may see every user's data.
     staff_only: [
+      "/_calls/files/delete",
       "/_calls/people/*",
       "/_calls/practice/*",
       "/_calls/releasing/* except /_calls/releasing/ask_for_review /_calls/releasing/preview",

@@ -1,4 +1,5 @@
 // The office's list of files, and an overview of each.
+import calls { Seen }
 import fields
 import server/backend { Tx, User }
 import ./access
@@ -105,4 +106,17 @@ export query overview(user: User, db: State, id: Text) -> Overview {
 // Returns the new file's id.
 export mutation start(_user: User, edit db: State, edit tx: Tx, cover: Wording) -> Text {
   history.save_new(edit db, edit tx, CaseFile(cover), "started the file")
+}
+
+// The file's history goes too, since it quotes the text.
+export mutation delete(user: User, edit db: State, edit tx: Tx, id: Text, revision: Seen<Int>) {
+  access.check_is_supervisor(tx, "delete a file")
+  _ = access.file_to_change(db, user, id)
+  if db.release_numbers.has(id) {
+    fail calls.invalid("This file has been public, so it's kept as a record of that.")
+  }
+
+  revision.check_unchanged(db.revision(id))
+  db.files.remove(id)
+  for key in db.history.all().under(id).keys() { db.history.remove(key) }
 }

@@ -1,11 +1,11 @@
 import test_tabs { css, open_tab }
 import server/scenarios { TestClient, anonymous, becomes_true }
 import ./case_file { memo }
-import ./documents
+import ./documents { history_of }
 import ./main { play }
 import ./marks { mark_as }
 import ./people { officer, supervisor }
-import ./releasing { release_as }
+import ./releasing { as_it_is, release_as, withdraw_as }
 import ./review { open_repeats }
 
 // Returns the file's id. Its documents have the ids 2, 3 and so on.
@@ -59,5 +59,33 @@ test "a visitor is asked to sign in, and can't list or start files" with scenari
     expect anonymous().send(Server.files.list()) fails e and e.kind is :signed_out
     expect anonymous().send(Server.files.start(Wording { title: "Mine", body: "" })) fails e
       and e.kind is :signed_out
+  })
+}
+
+test "a supervisor deletes a file with its history, and an officer can't"
+    with scenarios, test_tabs {
+  play(() => {
+    ann = officer("ann")
+    (file, other) = (new_file(ann, ["Text"]), new_file(ann, []))
+    expect not ann.open_tab("/files/{file}").is_visible("Delete file")
+    expect ann.send(Server.files.delete(file, as_it_is(ann, file))) fails e and e.kind is :forbidden
+
+    tab = supervisor("sam").open_tab("/files/{file}")
+    tab.click("Delete file")
+    tab.click("Delete it")
+    expect tab.address() == "/files" and tab.count(css("tbody tr")) == 1
+    expect history_of(ann, file).is_empty() and history_of(ann, other) == ["ann started the file"]
+  })
+}
+
+test "a file isn't deleted if it has just changed, or has ever been public" with scenarios {
+  play(() => {
+    sam = supervisor("sam")
+    file = new_file(sam, ["Text"])
+    expect sam.send(Server.files.delete(file, Seen.of(1))) fails e and e.code == "changed_elsewhere"
+    release_as(sam, file)
+    withdraw_as(sam, file)
+    expect sam.send(Server.files.delete(file, as_it_is(sam, file))) fails e
+      and e.message.contains("has been public")
   })
 }

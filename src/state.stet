@@ -73,8 +73,10 @@ pub State is saved_state.Stored {
     only_own_name = names.all_changes(before.names, (member_id, _, _) => member_id == tx.user_id)
     tx.guard_rule("only a supervisor can set someone else's name", only_own_name or is_supervisor)
 
-    is_recorded =
-      files.all_changes(before.files, (id, _, _) => after.revision(id) > before.revision(id))
+    is_recorded = files.all_changes(
+      before.files,
+      (id, _, _) => not files.has(id) or after.revision(id) > before.revision(id),
+    )
     kept_recorded = tx.keeps_rule("every change to a file is in its history", is_recorded)
     proved require kept_recorded
 
@@ -82,9 +84,20 @@ pub State is saved_state.Stored {
     kept_signed = tx.keeps_rule("nobody writes history in someone else's name", is_signed)
     proved require kept_signed
 
-    is_fixed = history.all_old_rows(before.history, _ => false)
+    is_fixed = history.all_changes(
+      before.history,
+      (key, old_entry, _) => old_entry is none or not files.has(key.0),
+    )
     kept_fixed = tx.keeps_rule("history is never rewritten", is_fixed)
     proved require kept_fixed
+
+    may_delete = files.all_changes(before.files, (id, _, _) => {
+      files.has(id) or (is_supervisor and not before.release_numbers.has(id))
+    })
+
+    kept_records =
+      tx.keeps_rule("only a supervisor deletes, and never what's been public", may_delete)
+    proved require kept_records
 
     clears_nothing = files.all_changes(before.files, (_, old_file, new_file) => {
       clears_nothing_new(inside(old_file), inside(new_file))

@@ -17,6 +17,7 @@ fn entry_by(author: Str, action: Str = "did something") -> Private<Entry> {
 
 fn force_release(edit db: State, id: Str, file: CaseFile) {
   number = db.releases.size() + 1
+  db.release_numbers.put(id, number)
   db.releases.put(id, Release { number, at: Moment.epoch(), documents: file.public_copy() })
 }
 
@@ -92,4 +93,17 @@ test "a release is the public copy of a reviewed file, which then doesn't change
     == "what's released is the file's public copy"
   expect broken_by(supervisor, db => force_save(edit db, "public", unmarked))
     == "a released file doesn't change"
+}
+
+fn force_delete(edit db: State, id: Str) {
+  db.files.remove(id)
+  db.history.remove((id, 1))
+  db.releases.remove(id)
+}
+
+test "only a supervisor deletes a file, and never one that's been public" {
+  rule = "only a supervisor deletes, and never what's been public"
+  expect broken_by(supervisor, db => force_delete(edit db, "draft")) is none
+  expect broken_by(officer, db => force_delete(edit db, "draft")) == rule
+  expect broken_by(supervisor, db => force_delete(edit db, "public")) == rule
 }

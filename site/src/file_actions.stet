@@ -1,6 +1,7 @@
 // Where a file has got to, and the buttons that move it on.
 import calls
 import icons { Icon }
+import router
 import widgets/dialog
 import ../../src/case_file { Note }
 import ../../src/files { Overview, Status }
@@ -32,6 +33,7 @@ pub view StatusNotice(file: Overview) {
 
 pub view FileActions(file: Overview) {
   <div class="row">
+    if file.may_decide and file.release_number is none { <Delete file={file}/> }
     match file.status {
       :in_review => if file.may_decide { <SendBack file={file}/> }
       :released => if file.may_decide { <Withdraw file={file}/> }
@@ -40,6 +42,27 @@ pub view FileActions(file: Overview) {
       </button>
     }
   </div>
+}
+
+view Delete(file: Overview) {
+  live decision = calls.deciding_on(file.revision)
+
+  action delete() {
+    skip if running
+
+    detail = "Its documents, its marks and its history can't be brought back."
+    if await dialog.confirm(
+      "Delete this file?",
+      detail: detail,
+      accept: "Delete it",
+      is_destructive: true,
+    ) {
+      await Server.files.delete(file.id, @decision.seen)
+      router.push("/files")
+    }
+  }
+
+  <button class="ghost" on.click={delete()}>"Delete file"</button>
 }
 
 view SendBack(file: Overview) {
