@@ -37,7 +37,7 @@
   border-radius: var(--radius);
   background: var(--card);
 }
-.notice p { flex: 1 1 18rem; overflow-wrap: anywhere }
+.notice p { flex: 1 1 18rem; max-width: none; margin: 0; overflow-wrap: anywhere }
 
 /* A list of documents, beside the one that's open. On a small screen it's a row above it. */
 .with-contents { display: grid; grid-template-columns: minmax(0, 1fr); gap: 1.5rem; align-items: start }
@@ -75,7 +75,7 @@
 
 /* How the office sees what's withheld, what's repeated and what's been cleared. */
 .run-withheld, .run-repeat, .run-cleared { border-radius: 2px; padding-block: 0.1em }
-.run-withheld { background: var(--ink); color: var(--on-ink); box-shadow: 0 0 0 1px var(--ink) }
+.run-withheld { background: var(--ink); color: var(--on-ink) }
 .run-repeat { background: light-dark(#fde9a8, #5c4508); color: inherit; border-bottom: 2px solid light-dark(#b7791f, #f0b429) }
 .run-cleared { background: light-dark(#e3f4e6, #1b3523); color: inherit; border-bottom: 2px dotted light-dark(#2f855a, #68d391) }
 .paper span { scroll-margin-block: 8rem 40dvh }

@@ -33,5 +33,6 @@ h3 { font: 600 0.9rem var(--font-sans) }
 /* On a small screen the reasons come up over the text, so that nobody has to scroll to them. */
 @media (max-width: 59.99rem) {
   .picker { position: fixed; z-index: 50; inset: auto 0.5rem 0.5rem; box-shadow: 0 0 32px #0005 }
+  aside:has(.picker) { padding-bottom: 16rem }
   .choices { grid-template-columns: 1fr 1fr }
 }

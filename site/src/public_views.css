@@ -17,9 +17,17 @@
 mark { border-radius: 2px; background: light-dark(#fde9a8, #5c4508); color: inherit }
 
 article { scroll-margin-top: var(--below-bar) }
-article p { margin-top: 1rem }
+article p { max-width: none; margin-block: 1rem 0 }
+article::before {
+  content: attr(data-label);
+  display: block;
+  margin-bottom: 0.5rem;
+  color: var(--muted-foreground);
+  font: 0.8rem var(--font-sans);
+}
 
 .tallies { --gap: 0.9rem }
+.tallies p { margin: 0 }
 .tallies h3 { display: flex; align-items: center; gap: 0.4rem; font: 600 0.95rem var(--font-sans) }
 
 @media screen and (min-width: 60rem) {

@@ -42,7 +42,11 @@ pub view CopyReader(contents: PublicCopy) {
     <div class="with-aside">
       <div class="stack">
         for position, shown in contents.documents key position {
-          <article id="document-{position}" class="paper typed">
+          <article
+            id="document-{position}"
+            class="paper typed"
+            data-label={if position == 0 { "Cover sheet" } else { "Document {position}" }}
+          >
             <h2><Pieces pieces={shown.title}/></h2>
             if not shown.body.is_empty() { <p><Pieces pieces={shown.body}/></p> }
           </article>

@@ -44,7 +44,7 @@ view SearchForm(query: Str) {
         aria-label="Search the releases"
         placeholder="Search every released document"
       />
-      <button class="primary"><Icon name={icons.search}/>"Search"</button>
+      <button class="primary">"Search"</button>
     </div>
     <small class="muted">
       "Put a phrase in “quotes” to match it exactly. Withheld text is never searched."
