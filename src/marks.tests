@@ -26,6 +26,17 @@ fn find_next(tab: BrowserTab, phrase: Str) {
   tab.click("Find next")
 }
 
+fn drag_across(tab: BrowserTab, target: Str) {
+  (run, paper) = (tab.bounding_box(target), tab.bounding_box(css(".paper")))
+  tab.point_at(target, 1.0, 8.0)
+  tab.pointer_down()
+  for distance in [run.width / 2.0, run.width - 1.0] {
+    tab.point_at(css(".paper"), run.x - paper.x + distance, run.y - paper.y + 8.0)
+  }
+
+  tab.pointer_up()
+}
+
 test "an officer finds a phrase and marks it, and its repeats light up" with scenarios, test_tabs {
   play(() => {
     ann = officer("ann")
@@ -56,15 +67,22 @@ test "a passage that's selected with the pointer is marked by a number key"
     tab = open_memo(ann, file)
 
     // The run between the two marks starts at byte 22, though the browser counts it as 19.
-    between = css("#at-22")
-    tab.point_at(between, 1.0, 8.0)
-    tab.pointer_down()
-    tab.point_at(between, tab.bounding_box(between).width - 1.0, 8.0)
-    tab.pointer_up()
+    drag_across(tab, css("#at-22"))
     tab.press("2")
     made = ann.send(Server.documents.one(file, 2)).marks[1]
     expect made.span == Span { start: 23, end: 33 } and made.reason is :medical
     expect not tab.is_visible("Cancel")
+  })
+}
+
+test "a selection starts where it's dragged from, even after a phrase was found"
+    with scenarios, test_tabs {
+  play(() => {
+    ann = officer("ann")
+    tab = open_memo(ann, new_file(ann, ["Please ask Jo Wu"]))
+    find_next(tab, "ask")
+    drag_across(tab, css("#at-16"))
+    expect tab.texts(css("blockquote")) == ["Jo Wu"] and tab.count(css(".picked")) == 0
   })
 }
 

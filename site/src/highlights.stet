@@ -10,21 +10,27 @@ pub data Run { span: Span, tone: Tone, source: Span, is_picked: Bool }
 
 pub fn title_end(shown: ShownDocument) -> Size { shown.text.find('\n') else shown.text.size }
 
-pub fn runs(shown: ShownDocument, picked: Span?) -> List<Run> {
+pub fn runs(shown: ShownDocument, pointed_at: Span?, is_picked: Bool) -> List<Run> {
   layers = shown.cleared.map(span => (Tone.cleared, span))
     + shown.open_repeats.map(span => (Tone.repeat, span))
     + shown.hidden.map(span => (Tone.withheld, span))
 
   var edges: List<Size> = [title_end(shown), shown.text.size]
   for (_, span) in layers { edges.extend([span.start, span.end]) }
-  if picked is some(span) { edges.extend([span.start, span.end]) }
+  if pointed_at is some(span) { edges.extend([span.start, span.end]) }
 
   var cut = List<Run>(), start: Size = 0
   for end in edges.sorted() {
     if end == start { continue }
     span = Span { start, end }
     (tone, source) = layers.last_where(it => it.1.contains(span)) else (Tone.plain, span)
-    cut.push(Run { span, tone, source, is_picked: picked?.contains(span) == true })
+    cut.push(Run {
+      span,
+      tone,
+      source,
+      is_picked: is_picked and pointed_at?.contains(span) == true,
+    })
+
     start = end
   }
 

@@ -16,14 +16,15 @@ pub view Marking(file_id: Text, shown: ShownDocument, children: view()) {
   var picked: Span? =
     (shown.open_repeats + shown.cleared).first_where(it => router.fragment() == "at-{it.start}")
 
-  // The browser highlights a selection itself, and would lose it if the text were redrawn.
-  var is_selection = false
+  // The last passage that was found or clicked on. It outlasts being picked, since the browser
+  // would lose its place in a new selection if the text were cut up differently meanwhile.
+  var pointed_at = @picked
   var listener = shortcuts.Listener()
   live commands =
     Reason.all.map(it => shortcuts.Command { id: it, label: it.label, keys: key_for(it) })
 
   fn pick(span: Span?) {
-    (@picked, @is_selection) = (span, false)
+    (@picked, @pointed_at) = (span, span)
     if span is some(found) { Window.scroll_into_view("at-{found.start}") }
   }
 
@@ -47,8 +48,8 @@ pub view Marking(file_id: Text, shown: ShownDocument, children: view()) {
       <Paper
         shown={shown}
         picked={@picked}
-        is_outlined={not @is_selection}
-        on.select={(@picked, @is_selection) = (value, true)}
+        pointed_at={@pointed_at}
+        on.select={@picked = value}
         on.point={pick(value)}
       />
     </div>

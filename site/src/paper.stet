@@ -9,11 +9,11 @@ import ./highlights { Run }
 pub view Paper(
   shown: ShownDocument,
   picked: Span?,
-  is_outlined: Bool,
+  pointed_at: Span?,
   on.select: Span,
   on.point: Span?,
 ) {
-  live runs = highlights.runs(shown, if is_outlined { picked } else { none })
+  live runs = highlights.runs(shown, pointed_at, is_picked: picked == pointed_at)
   live title_end = highlights.title_end(shown)
   var has_selection = false
 
