@@ -1,6 +1,7 @@
 // Finds the places where something that's withheld in a file would still show, and settles them.
 // Repeats are never saved, so they're always those of the current text.
 import calls
+import unicode
 import ../share/reasons { Reason }
 import ./case_file { CaseFile, Place }
 import ./document { Clearance, Document }
@@ -19,13 +20,20 @@ const shortest_found_inside_words = 3
 pub fn details(file: CaseFile) -> List<Detail> {
   var by_key = Map<Text, Detail>()
   for phrase in file.documents.flat_map(it => it.marked_phrases()) + file.remembered {
-    edit detail = by_key.get_or_insert(matching.key_of(phrase.text), Detail { text: phrase.text })
+    text = without_outer_punctuation(phrase.text)
+    edit detail = by_key.get_or_insert(matching.key_of(text), Detail { text })
     detail.reasons = reasons.in_order(detail.reasons + [phrase.reason])
   }
 
   for searched in file.documents { add_repeats(edit by_key, searched) }
 
   by_key.values()
+}
+
+// Someone who selects a name may catch the comma after it, which mustn't stop it being found.
+fn without_outer_punctuation(phrase: Str) -> Str {
+  bare = unicode.trim_where(phrase, it => it.is_space() or `.,;:!?()[]"'“”‘’`.contains("{it}"))
+  if bare.is_empty() { phrase } else { bare }
 }
 
 fn add_repeats(edit by_key: Map<Text, Detail>, searched: Document) {

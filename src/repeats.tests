@@ -31,6 +31,12 @@ test "repeats are found in the same document, in the others and in titles" {
   expect open_texts(file) == ["1: JoWu", "2: jo  wu", "3: JO\nWU"]
 }
 
+test "punctuation that was marked along with a name doesn't stop it being found" {
+  var file = file_with(["Ask (Jo Wu), now.", "JO WU knows."])
+  mark(edit file, 2, "(Jo Wu),")
+  expect open_texts(file) == ["3: JO WU"]
+}
+
 test "a repeat stays open until all of it is hidden" {
   var file = one_repeat()
   mark(edit file, 3, "JO")
