@@ -1,0 +1,86 @@
+#!/usr/bin/env python3
+"""Takes a file that's at the limits through the built server, from typing to a visitor's search."""
+import http.cookiejar
+import json
+import os
+import subprocess
+import time
+import urllib.error
+import urllib.request
+import uuid
+
+URL = os.environ["URL"]
+ADMIN = {"email": "admin@example.com", "password": "a-long-password"}
+DOCUMENTS, LINES = 6, 500  # That's 3,000 marks, in nearly 300,000 characters.
+
+office = urllib.request.build_opener(urllib.request.HTTPCookieProcessor(http.cookiejar.CookieJar()))
+visitor = urllib.request.build_opener()
+slowest = {}
+
+
+def call(caller, name, **arguments):
+    headers = {"Content-Type": "application/json", "Idempotency-Key": str(uuid.uuid4())}
+    request = urllib.request.Request(f"{URL}/_calls/{name}", json.dumps(arguments).encode(), headers)
+    began = time.monotonic()
+    try:
+        reply = caller.open(request, timeout=60).read()
+    except urllib.error.HTTPError as error:
+        raise SystemExit(f"{name}: {error.code} {error.read().decode()}")
+    slowest[name] = max(slowest.get(name, 0), time.monotonic() - began)
+    return json.loads(reply or "null")
+
+
+def wait_for_server():
+    for _ in range(300):
+        try:
+            return visitor.open(f"{URL}/healthz", timeout=5)
+        except OSError:
+            time.sleep(0.1)
+    raise SystemExit("The server didn't start.")
+
+
+def line(number):
+    return f"Witness{number:03} told the inquiry that the gangway had been rusting for years before it fell in October.\n"
+
+
+def type_and_mark():
+    """Each document has the same names, and they're marked in the first."""
+    file_id = call(office, "files/start", cover={"title": "Large", "body": ""})
+    typed = {"title": "Memo", "body": "".join(map(line, range(LINES)))}
+    ids = [call(office, "documents/add", file_id=file_id, typed=typed) for _ in range(DOCUMENTS)]
+    for number in range(LINES):
+        start = len("Memo\n\n") + number * len(line(0))
+        place = {"document_id": ids[0], "version": 1, "span": {"start": start, "end": start + 10}}
+        call(office, "marks/add", file_id=file_id, place=place, reason="source")
+    return file_id
+
+
+def review_and_release(file_id):
+    assert call(office, "files/overview", id=file_id)["open_repeats"] == (DOCUMENTS - 1) * LINES
+    while groups := call(office, "review/list", file_id=file_id, are_cleared=False)["groups"]:
+        places = [excerpt["place"] for group in groups for excerpt in group["excerpts"]]
+        call(office, "review/decide", file_id=file_id, places=places, decision="withhold")
+    revision = call(office, "releasing/preview", file_id=file_id)["revision"]
+    call(office, "releasing/release", file_id=file_id, revision=revision)
+
+
+def check_public_copy():
+    release = call(visitor, "reading_room/one", number=1, query="gangway")
+    assert release["hits"] == DOCUMENTS * LINES and "Witness" not in json.dumps(release)
+    assert call(visitor, "reading_room/find", query="gangway", page=1)["total"] == DOCUMENTS
+    assert call(visitor, "reading_room/find", query="witness", page=1)["total"] == 0
+
+
+settings = {**os.environ, "ADMIN_EMAIL": ADMIN["email"], "ADMIN_PASSWORD": ADMIN["password"]}
+server = subprocess.Popen([os.environ["PROGRAM"]], env=settings, stderr=open("server.log", "w"))
+try:
+    wait_for_server()
+    call(office, "account/sign_in", **ADMIN)
+    review_and_release(type_and_mark())
+    check_public_copy()
+finally:
+    server.terminate()
+    server.wait()
+
+for name, seconds in slowest.items():
+    print(f"{name}: at most {seconds * 1000:.0f} ms")
