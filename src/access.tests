@@ -10,6 +10,7 @@ import ./people { invited, officer }
 import ./releasing { release_as }
 import ./reading_room
 import ./documents
+import ./reset
 
 // This finds each export by itself, and fails if someone can use one that isn't for their role, or
 // can see what isn't shared with them.
@@ -55,11 +56,17 @@ test "a visitor can't tell what was withheld, how long it was or how it was mark
       () => add_with_secret(admin, file, "Bartholomew Witnessworth\nMontgomery"),
     )
     release_as(admin, file)
+    guess_reset_code()
     for query in ["jo", "bartholomew", "witness", `"was jo"`, `"was that"`, "morning"] {
       _ = anonymous().send(Server.reading_room.find(Text(query), 1))
       _ = anonymous().send(Server.reading_room.one(1, Text(query)))
     }
   })
+}
+
+// two_worlds makes a visitor's other calls by itself, but can't make up a code for this one.
+fn guess_reset_code() {
+  _ = anonymous().post_call(Server.reset.set_password("a-guess", "a-password"))
 }
 
 // Adds a document, and marks each word of its secret.
@@ -81,6 +88,7 @@ test "a visitor can't tell that an unreleased file exists" with scenarios {
       () => admin.post_call(Server.files.start(memo("Ferry"))),
     )
     release_as(admin, new_file(admin, ["Ferry"]))
+    guess_reset_code()
     _ = anonymous().send(Server.reading_room.find("ferry", 1))
   })
 }

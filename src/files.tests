@@ -35,7 +35,13 @@ test "the list has each file's figures and their totals, with the latest change 
     (ann, sam) = (officer("ann"), supervisor("sam"))
     roses = new_file(ann, ["Rose", "rose, rose", "ROSE", "Thorn"], "Roses")
     release_as(sam, new_file(ann, ["Text"], "Bridges"))
-    for title in ["Piers", "Ferries"] { _ = new_file(ann, [], title) }
+    piers = new_file(ann, [], "Piers")
+    release_as(sam, piers)
+    withdraw_as(sam, piers)
+    tolls = new_file(ann, [], "Tolls")
+    ann.send(Server.releasing.ask_for_review(tolls))
+    sam.send(Server.releasing.send_back(tolls, "It's empty."))
+    _ = new_file(ann, [], "Ferries")
     mark_as(ann, roses, 2, "Rose")
     sam.send(Server.review.decide(roses, open_repeats(sam, roses)[..1], :clear))
     ann.send(Server.releasing.ask_for_review(roses))
@@ -43,11 +49,12 @@ test "the list has each file's figures and their totals, with the latest change 
     tab = sam.open_tab("/files")
 
     // Of the four repeats, counting the one in the title, one has been cleared.
-    expect tab.texts(css(".stats dd")) == ["2", "1", "3", "1"]
+    expect tab.texts(css(".stats dd")) == ["3", "1", "3", "1"]
     expect tab.texts(css("tbody tr")) == [
       "Roses In review 4 1 3 now by ann",
       "Ferries Draft 0 0 0 now by ann",
-      "Piers Draft 0 0 0 now by ann",
+      "Tolls Sent back 0 0 0 now by sam",
+      "Piers Withdrawn 0 0 0 now by sam",
       "Bridges Released 1 0 0 now by sam",
     ]
   })

@@ -86,6 +86,23 @@ test "a selection starts where it's dragged from, even after a phrase was found"
   })
 }
 
+test "a repeat that's half marked shows what's left, and a stretch has its own reasons"
+    with scenarios, test_tabs {
+  play(() => {
+    ann = officer("ann")
+    file = new_file(ann, ["Ask Jo Wu about the lease.", "Jo Wu"])
+    mark_as(ann, file, 3, "Jo Wu")
+    mark_as(ann, file, 2, "Ask Jo", :legal)
+    mark_as(ann, file, 2, "Jo")
+    mark_as(ann, file, 2, "lease", :commercial)
+    tab = open_memo(ann, file)
+    expect tab.texts(css(".paper .run-repeat")) == ["Wu"]
+    expect tab.attribute(css(".paper span", text: "Jo"), "data-tip")
+      == "Personal details, Legal advice"
+    expect tab.attribute(css(".paper span", text: "lease"), "data-tip") == "Commercial"
+  })
+}
+
 test "a mark is removed, and Undo brings it back" with scenarios, test_tabs {
   play(() => {
     ann = officer("ann")

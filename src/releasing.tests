@@ -180,3 +180,19 @@ test "Release is refused once if a colleague has changed the copy on the screen"
     }
   })
 }
+
+test "a released file's screens offer no way to change it" with scenarios, test_tabs {
+  play(() => {
+    sam = supervisor("sam")
+    file = file_with_a_repeat(sam)
+    sam.send(Server.review.decide(file, open_repeats(sam, file), :clear))
+    release_as(sam, file)
+    tab = sam.open_tab("/files/{file}/repeats")
+    tab.click("Cleared (1)")
+    expect tab.texts(css("mark")) == ["JO WU"] and not tab.is_visible("Reopen")
+    tab.visit("/files/{file}/documents/2")
+    tab.click(css(".paper .run-withheld"))
+    expect not tab.is_visible("Withhold as Medical")
+    expect not tab.is_visible("Remove the Personal details mark from Jo Wu")
+  })
+}
