@@ -49,6 +49,12 @@ pub fn CaseFile.position_of(self, document_id: Int) -> Size {
 }
 
 pub fn CaseFile.public_copy(self) -> List<List<Passage>> {
+  // The rule about releases calls this too, so only these claims would notice a mistake in it.
+  claim result.size == @documents.size
+  claim every i, typed in @documents {
+    if redaction.redact(typed.text, typed.marks) returns redacted { result[i] == redacted }
+  }
+
   @documents.map(it => redaction.redact(it.text, it.marks))
 }
 
