@@ -4,6 +4,7 @@
 - **Which reasons does the office use?** The brief names none. There's a fixed list of eight, in share/reasons.stet. Reasons are public, so a typed one could give away what it hides.
 - **Is part of a detail a repeat?** We took it that it isn't. Marking "Maria Okonkwo" doesn't find "Ms Okonkwo" until "Okonkwo" is marked somewhere too.
 - **Does a release need two people?** We took it that it doesn't. A supervisor may release a file that they typed and marked themselves.
+- **Should a very short detail be looked for inside other words?** We took it that one of one or two characters shouldn't, since an initial would have thousands of repeats. So "Wu" is found in "Mr WU" and "MrWu", but not in "MRWU". A longer detail is found anywhere.
 
 ## Rules that always hold
 Who may see and do what:
@@ -25,5 +26,29 @@ Releasing:
 - A supervisor releases only the version of the file that they were shown.
 - A released file can't change, so the public copy is always the copy of that file.
 - Every change to a file is in its history, under the name of whoever made it, and nobody can rewrite that.
+- A file that has ever been public can't be deleted.
 
 ## Other rules
+Marks:
+- A file's title and description are its cover sheet, which is marked and released like any document, and can't be removed.
+- Marks also merge if they touch, or have only spacing between them, unless that has a blank line in it.
+- Anyone in the office may remove any mark, and may mark a repeat by hand like any other passage.
+- When a document is edited, a mark moves with its words, and covers whatever replaced them.
+
+Repeats:
+- Matching also ignores accents, hyphens, invisible characters, the style of quotes, and punctuation at either end of a mark.
+- Repeats are looked for within one file, and not across files.
+- A repeat counts as marked only when all of it is hidden. Withholding one gives it all of the detail's reasons.
+- Clearing covers one place. It lapses if that document is edited, or if the detail is marked for a new reason.
+- A detail is still looked for after its marked text has been edited away or removed. Otherwise, removing its last mark ends that.
+- The list shows 200 repeats at a time. The buttons that decide several cover only those that are listed.
+
+Releases:
+- A supervisor may release a file whether or not anyone asked for a review.
+- A withdrawn release disappears at once. If the file is released again, it has the same number and address.
+- A search finds the documents that show every word, each as the start of a word, with the most hits first. A phrase in quotes has to match whole words, and never matches across a hidden stretch. Reasons aren't searched.
+
+Limits and storage:
+- A document's text has up to 50,000 characters. A file has up to 100 documents, 300,000 characters and 3,000 marks.
+- Deleting a file deletes its history.
+- A document that's being typed may be kept on that device until it's saved.
