@@ -1,10 +1,7 @@
 # Notes
 
 ## Open questions
-- **Which reasons does the office use?** The brief names none. There's a fixed list of eight, in share/reasons.stet. Reasons are public, so a typed one could give away what it hides.
-- **Is part of a detail a repeat?** We took it that it isn't. Marking "Maria Okonkwo" doesn't find "Ms Okonkwo" until "Okonkwo" is marked somewhere too.
-- **Does a release need two people?** We took it that it doesn't. A supervisor may release a file that they typed and marked themselves.
-- **Should a very short detail be looked for inside other words?** We took it that one of one or two characters shouldn't, since an initial would have thousands of repeats. So "Wu" is found in "Mr WU" and "MrWu", but not in "MRWU". A longer detail is found anywhere.
+None.
 
 ## Rules that always hold
 Who may see and do what:
@@ -30,6 +27,7 @@ Releasing:
 
 ## Other rules
 Marks:
+- There's a fixed list of eight reasons, in share/reasons.stet. Reasons are public, so a typed one could give away what it hides.
 - A file's title and description are its cover sheet, which is marked and released like any document, and can't be removed.
 - Marks also merge if they touch, or have only spacing between them, unless that has a blank line in it.
 - Anyone in the office may remove any mark, and may mark a repeat by hand like any other passage.
@@ -37,6 +35,8 @@ Marks:
 
 Repeats:
 - Matching also ignores accents, hyphens, invisible characters, the style of quotes, and punctuation at either end of a mark.
+- Part of a detail isn't a repeat. Marking "Maria Okonkwo" doesn't find "Ms Okonkwo" until "Okonkwo" is marked somewhere too.
+- A detail of one or two characters isn't looked for inside words. So "Wu" is found in "Mr WU" and "MrWu", but not in "MRWU". A longer detail is found anywhere.
 - Repeats are looked for within one file, and not across files.
 - A repeat counts as marked only when all of it is hidden. Withholding one gives it all of the detail's reasons.
 - Clearing covers one place. It lapses if that document is edited, or if the detail is marked for a new reason.
@@ -44,7 +44,7 @@ Repeats:
 - The list shows 200 repeats at a time. The buttons that decide several cover only those that are listed.
 
 Releases:
-- A supervisor may release a file whether or not anyone asked for a review.
+- A supervisor may release a file whether or not anyone asked for a review, and even if they typed and marked it themselves.
 - A withdrawn release disappears at once. If the file is released again, it has the same number and address.
 - A search finds the documents that show every word, each as the start of a word, with the most hits first. A phrase in quotes has to match whole words, and never matches across a hidden stretch. Reasons aren't searched.
 
