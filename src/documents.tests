@@ -1,9 +1,13 @@
 import test_tabs { css }
 import server/scenarios { TestClient, kill, start }
+import ../share/reasons
 import ./case_file { memo }
 import ./files { new_file }
 import ./main { play }
+import ./marks { mark_as }
 import ./people { officer }
+import ./review { open_repeats }
+import ./releasing
 
 pub fn retype_as(typist: TestClient, file_id: Str, id: Int, body: Str) {
   saved = typist.send(Server.documents.wording(file_id, id))
@@ -12,6 +16,17 @@ pub fn retype_as(typist: TestClient, file_id: Str, id: Int, body: Str) {
 
 pub fn history_of(reader: TestClient, file_id: Str) -> List<Text> {
   reader.send(Server.history.list(file_id, none)).lines.map(it => "{it.author} {it.action}")
+}
+
+// The public copy of the first document's text, as in "Ask [Personal details]."
+fn public_body(reader: TestClient, file_id: Str) -> Text {
+  pieces = reader.send(Server.releasing.preview(file_id)).contents.documents[1].body
+  pieces
+    .map(piece => match piece {
+      :text(text) | :hit(text) => text
+      :withheld(why) => "[{reasons.labels(why)}]"
+    })
+    .join("")
 }
 
 test "the history says who made each change, and leaves out an edit that changed nothing"
@@ -54,6 +69,79 @@ test "a document is added once, even if it's sent again after the server is kill
   })
 }
 
+// ## Editing marked text
+
+test "a save that would show a marked word is refused, and changes nothing" with scenarios {
+  (text, marked, edited) = each(
+    (
+      "She lives at Flat 2, 14 Elm Road with her son.",
+      "Flat 2, 14 Elm Road",
+      "She lives at 14 Elm Road, FLAT 2 with her son.",
+    ),
+    (
+      "Dana Reys saw it.\n\nThe gate was open all night long.",
+      "Dana Reys",
+      "The gate was open all night long.\n\nDana Reyes saw it.",
+    ),
+  )
+  play(() => {
+    ann = officer("ann")
+    file = new_file(ann, [text])
+    mark_as(ann, file, 2, marked, :source)
+    (shown, lines) = (ann.send(Server.documents.one(file, 2)), history_of(ann, file))
+    expect retype_as(ann, file, 2, edited) fails e and e.message.contains("“{marked}”")
+    expect ann.send(Server.documents.one(file, 2)) == shown and history_of(ann, file) == lines
+  })
+}
+
+test "a title and the cover sheet can't be made to show a marked word either" with scenarios {
+  play(() => {
+    ann = officer("ann")
+    saved = Wording { title: "About Reyes Dana", body: "Ask Wu Jo now." }
+    file = ann.send(Server.files.start(saved))
+    for id in [cover_id, ann.send(Server.documents.add(file, saved))] {
+      mark_as(ann, file, id, "Reyes Dana")
+      mark_as(ann, file, id, "Wu Jo")
+      for (typed, quoted) in [
+        (Wording { ..saved, title: "About Dana Reyes" }, "“Reyes Dana”"),
+        (Wording { ..saved, body: "Ask Jo Wu now." }, "“Wu Jo”"),
+        (Wording { title: "Wu: About Reyes Dana", body: "Ask Jo now." }, "“Wu Jo”"),
+      ] {
+        expect ann.send(Server.documents.retype(file, id, Edit.of(saved, typed))) fails e
+          and e.message.contains(quoted)
+      }
+    }
+  })
+}
+
+test "marked words can be deleted, and are still looked for" with scenarios {
+  play(() => {
+    ann = officer("ann")
+    file = new_file(ann, ["The gate was open. Dana Reyes saw it."])
+    mark_as(ann, file, 2, "Dana Reyes")
+    retype_as(ann, file, 2, "The gate was open.")
+    expect ann.send(Server.documents.one(file, 2)).marks.is_empty()
+    _ = ann.send(Server.documents.add(file, memo("DANA REYES left.")))
+    expect open_repeats(ann, file).size == 1
+  })
+}
+
+test "a marked word can be typed again, if its mark loses nothing" with scenarios {
+  play(() => {
+    ann = officer("ann")
+    named = new_file(ann, ["Dana Reyes saw it."])
+    mark_as(ann, named, 2, "Dana Reyes")
+    retype_as(ann, named, 2, "Dana Reyes saw it. Later DANA REYES left.")
+    expect public_body(ann, named) == "[Personal details] saw it. Later DANA REYES left."
+    expect open_repeats(ann, named).size == 1
+
+    van = new_file(ann, ["The gate was open. He saw the man in the van."])
+    mark_as(ann, van, 2, "the man in the van")
+    retype_as(ann, van, 2, "The gate was open all the time. He saw the man in the van.")
+    expect public_body(ann, van) == "The gate was open all the time. He saw [Personal details]."
+  })
+}
+
 // ## Through the page
 
 test "an officer types a document, corrects it and removes it" with scenarios, test_tabs {
@@ -86,6 +174,30 @@ test "an officer types a document, corrects it and removes it" with scenarios, t
       "ann added “Letter”",
       "ann started the file",
     ]
+  })
+}
+
+test "a refused save stays in the form, and is accepted once the mark is removed"
+    with scenarios, test_tabs {
+  play(() => {
+    ann = officer("ann")
+    file = new_file(ann, ["The witness Reyes Dana saw it."])
+    mark_as(ann, file, 2, "Reyes Dana")
+    lines = history_of(ann, file)
+    tab = ann.open_tab("/files/{file}/documents/2/edit")
+    tab.type("Text", "The witness Dana Reyes saw it.")
+    tab.click("Save")
+    expect public_body(ann, file) == "The witness [Personal details] saw it."
+    expect history_of(ann, file) == lines
+    expect tab.is_visible(
+      "This would show words from the marked passage “Reyes Dana”, so nothing was saved. Make the changes in separate saves, or else remove that mark and mark the words again afterward."
+    )
+    expect tab.value("Text") == "The witness Dana Reyes saw it."
+
+    place = ann.send(Server.marks.find(file, 2, "Reyes Dana"))[0]
+    ann.send(Server.marks.remove(file, place, :personal))
+    tab.click("Save")
+    expect tab.texts(css(".paper")) == ["Memo The witness Dana Reyes saw it."]
   })
 }
 
