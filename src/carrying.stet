@@ -3,6 +3,7 @@ import diff
 import unicode
 import ../share/span { Span }
 import ./redaction { Mark }
+import ./words
 
 // A run of the old text, and the run that took its place. Either may be empty.
 data Replacement { old_start: Int, old_end: Int, new_start: Int, new_end: Int }
@@ -49,4 +50,9 @@ fn moved_start(start: Int, changes: [Replacement]) -> Int {
 fn moved_end(end: Int, changes: [Replacement]) -> Int {
   change = changes.last_where(it => it.old_start < end) else return end
   change.new_end + max(0, end - change.old_end)
+}
+
+// The keys of the words that a public copy shows.
+pub fn shown_words(text: Str, marks: [Mark]) -> List<Text> {
+  redaction.redact(text, marks).flat_map(passage => words.keys(passage.text))
 }

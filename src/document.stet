@@ -3,6 +3,7 @@ import ../share/reasons { Reason }
 import ../share/span { Span }
 import ./carrying
 import ./redaction { Mark }
+import ./words
 
 // A form shows the message that follows each `where`.
 pub type Title = Text
@@ -44,7 +45,29 @@ pub fn Document.wording(self) -> Wording {
 pub fn Document.retyped(self, text: Str) -> Document {
   claim result.clearances.is_empty() and result.version > @version
 
+  // A word only shows more often than it did if no mark has lost it.
+  claim if succeeds {
+    every mark in @marks {
+      every word: Text {
+        result.times_shown(word) <= @times_shown(word)
+          or @times_marked(mark, word) == 0
+          or (any kept in result.marks {
+            kept.reason == mark.reason
+              and result.times_marked(kept, word) >= @times_marked(mark, word)
+          })
+      }
+    }
+  }
+
   Document { id: @id, text, version: @version + 1, marks: carrying.carry(@marks, @text, text) }
+}
+
+spec fn Document.times_shown(self, word: Str) -> Int {
+  carrying.shown_words(@text, @marks).count(it => it == word)
+}
+
+spec fn Document.times_marked(self, mark: Mark, word: Str) -> Int {
+  words.keys(mark.span.read(@text)).count(it => it == word)
 }
 
 // Some words that are withheld, wherever they came from.
