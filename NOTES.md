@@ -16,6 +16,8 @@ What's kept from the public:
 - Withheld text never affects a visitor's search results.
 - A placeholder shows only its reasons. It doesn't tell how long the text was, or how many marks it had.
 - Overlapping marks merge into one hidden stretch.
+- A save never takes a word out of a mark and leaves it showing more often than before in that document's public copy. Such a save is refused. That includes titles and the cover sheet. A word is a run of letters or digits, whatever its capitals and accents.
+- A refused save leaves the file exactly as it was, and its history too.
 
 Releasing:
 - A repeat is found anywhere in the file, whatever its capitals, spacing and line breaks.
@@ -32,6 +34,8 @@ Marks:
 - Marks also merge if they touch, or have only spacing between them, unless that has a blank line in it.
 - Anyone in the office may remove any mark, and may mark a repeat by hand like any other passage.
 - When a document is edited, a mark moves with its words, and covers whatever replaced them.
+- After a refused save, what was typed stays in the form. The message quotes one marked passage, up to 80 characters of it, and says to make the changes in separate saves, or else to remove that mark and mark the words again afterward.
+- If a mark hides only part of a word, both that part and the whole word count as its words.
 
 Repeats:
 - Matching also ignores accents, hyphens, invisible characters, the style of quotes, and punctuation at either end of a mark.

@@ -3,24 +3,41 @@ import diff
 import unicode
 import ../share/span { Span }
 import ./redaction { Mark }
-import ./words
 
 // A run of the old text, and the run that took its place. Either may be empty.
 data Replacement { old_start: Int, old_end: Int, new_start: Int, new_end: Int }
 
-// A mark moves with its words. If they were retyped, it covers whatever replaced them, since it's
-// safer to hide too much. It only goes if nothing is left of it.
-pub fn carry(marks: [Mark], before: Str, after: Str) -> List<Mark> {
+// A mark in the old text, and where it is in the new one, if it's anywhere.
+pub data Carried { mark: Mark, span: Span? }
+
+// Two versions of a text can't always tell where words went, so this may be wrong.
+// `Document.retyped` checks that it does no harm.
+pub fn carry(marks: [Mark], before: Str, after: Str) -> List<Carried> {
+  claim result.size == marks.size and every i, mark in marks { result[i].mark == mark }
+
   changes = replacements(before, after)
-  var carried = List<Mark>()
-  for mark in marks {
-    (start, end) = (moved_start(mark.span.start, changes), moved_end(mark.span.end, changes))
-    if start >= end or unicode.trim(after[start..end]).is_empty() { continue }
-    moved = Mark { span: Span { start, end }, reason: mark.reason }
-    if not carried.has(moved) { carried.push(moved) }
+  marks.map(mark => Carried { mark, span: in_place(mark.span, changes, after) })
+}
+
+pub fn new_marks(carried: [Carried]) -> List<Mark> {
+  claim every one in carried {
+    if one.span is some(span) { result.has(Mark { span, reason: one.mark.reason }) }
   }
 
-  carried
+  var marks = Set<Mark>()
+  for one in carried {
+    if one.span is some(span) { marks.add(Mark { span, reason: one.mark.reason }) }
+  }
+
+  marks.keys()
+}
+
+// A mark stays with its words as the text around them changes. If they were retyped, it covers
+// whatever replaced them, since it's safer to hide too much. It only goes if nothing is left of it.
+fn in_place(span: Span, changes: [Replacement], after: Str) -> Span? {
+  (start, end) = (moved_start(span.start, changes), moved_end(span.end, changes))
+  if start >= end or unicode.trim(after[start..end]).is_empty() { return none }
+  Span { start, end }
 }
 
 fn replacements(before: Str, after: Str) -> List<Replacement> {
@@ -50,9 +67,4 @@ fn moved_start(start: Int, changes: [Replacement]) -> Int {
 fn moved_end(end: Int, changes: [Replacement]) -> Int {
   change = changes.last_where(it => it.old_start < end) else return end
   change.new_end + max(0, end - change.old_end)
-}
-
-// The keys of the words that a public copy shows.
-pub fn shown_words(text: Str, marks: [Mark]) -> List<Text> {
-  redaction.redact(text, marks).flat_map(passage => words.keys(passage.text))
 }

@@ -4,7 +4,7 @@ import ./redaction { redact, written }
 fn after_edit(before: Str, phrase: Str, after: Str) -> Text {
   start = before.find_bytes(phrase) else panic("the phrase is in the text")
   mark = Mark { span: Span { start, end: start + phrase.size }, reason: :personal }
-  written(redact(after, carry([mark], before, after)))
+  written(redact(after, new_marks(carry([mark], before, after))))
 }
 
 test "a mark stays on its words when the text around them changes" {
@@ -47,7 +47,7 @@ test "after any edit, a mark still fits the text" (
 ) {
   span = Span { start: head.size, end: head.size + marked.size + 1 }
   edited = each("{after}", "{head}{after}{tail}", "{after}{marked}")
-  for mark in carry([Mark { span, reason: :legal }], "{head}x{marked}{tail}", edited) {
+  for mark in new_marks(carry([Mark { span, reason: :legal }], "{head}x{marked}{tail}", edited)) {
     expect mark.span.fits(edited)
   }
 }

@@ -76,6 +76,8 @@ pub fn CaseFile.add_document(edit self, wording: Wording) -> Int {
 }
 
 pub fn CaseFile.retype_document(edit self, id: Int, wording: Wording) {
+  claim if fails { identical(self, old self) }
+
   (position, text) = (@position_of(id), wording.as_text())
   @check_room_for(text.char_count() - @documents[position].text.char_count())
   was_marked = @documents[position].marked_phrases()

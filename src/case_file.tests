@@ -56,7 +56,8 @@ test "a full file takes no more text, documents or marks" {
   for _ in 0..6 { _ = long.add_document(memo("x".repeat(49_990))) }
   expect long.add_document(memo("x".repeat(50))) fails e and e.message.contains("300,000")
   long.retype_document(2, memo("x".repeat(50_000)))
-  expect long.retype_document(3, memo("x".repeat(50_000))) fails e and e.message.contains("300,000")
+  expect long.retype_document(3, memo("x".repeat(50_000))) fails calls.CallError(e)
+    and e.message.contains("300,000")
 
   var many = file_with(["x"; 99])
   expect many.add_document(memo("x")) fails e and e.message.contains("100 documents")

@@ -1,7 +1,7 @@
 // One typed document, with the decisions that have been made about its text.
 import ../share/reasons { Reason }
 import ../share/span { Span }
-import ./carrying
+import ./carrying { Carried }
 import ./redaction { Mark }
 import ./words
 
@@ -41,33 +41,70 @@ pub fn Document.wording(self) -> Wording {
   Wording { title: Text(title), body: Text(body else "") }
 }
 
+// Why an edit is refused: it would show a word of this marked passage.
+pub data Uncovered { passage: Text }
+
 // Each repeat was cleared in the light of the old text, so it has to be looked at again.
 pub fn Document.retyped(self, text: Str) -> Document {
-  claim result.clearances.is_empty() and result.version > @version
+  claim if succeeds { result.clearances.is_empty() and result.version > @version }
 
   // A word only shows more often than it did if no mark has lost it.
   claim if succeeds {
     every mark in @marks {
       every word: Text {
         result.times_shown(word) <= @times_shown(word)
-          or @times_marked(mark, word) == 0
+          or @times_in(mark.span, word) == 0
           or (any kept in result.marks {
             kept.reason == mark.reason
-              and result.times_marked(kept, word) >= @times_marked(mark, word)
+              and result.times_in(kept.span, word) >= @times_in(mark.span, word)
           })
       }
     }
   }
 
-  Document { id: @id, text, version: @version + 1, marks: carrying.carry(@marks, @text, text) }
+  carried = carrying.carry(@marks, @text, text)
+  edited = Document { id: @id, text, version: @version + 1, marks: carrying.new_marks(carried) }
+  check_nothing_uncovered(self, edited, carried)
+  edited
 }
 
-spec fn Document.times_shown(self, word: Str) -> Int {
-  carrying.shown_words(@text, @marks).count(it => it == word)
+// Fails if a mark has lost one of its words, and the public copy shows that word more often.
+fn check_nothing_uncovered(before: Document, after: Document, carried: [Carried]) {
+  claim if succeeds {
+    every one in carried { is_safe(one, before, after) }
+  }
+
+  shown_more = words.surplus(after.shown_words(), before.shown_words())
+  if shown_more.is_empty() { return }
+  (old_words, new_words) = (words.of(before.text), words.of(after.text))
+  for one in carried {
+    passage = one.mark.span.read(before.text)
+    kept = if one.span is some(span) { words.keys(span.read(after.text)) } else { [] }
+    lost = words.surplus(words.keys(passage), kept)
+
+    // A mark may hide just a part of a word, and then it's the whole word that would show.
+    kept_whole = if one.span is some(span) { words.touched(new_words, span) } else { [] }
+    lost_whole = words.surplus(words.touched(old_words, one.mark.span), kept_whole)
+    if lost.union(lost_whole).any(word => shown_more.has(word)) { fail Uncovered { passage } }
+  }
 }
 
-spec fn Document.times_marked(self, mark: Mark, word: Str) -> Int {
-  words.keys(mark.span.read(@text)).count(it => it == word)
+spec fn is_safe(one: Carried, before: Document, after: Document) -> Bool {
+  every word: Text {
+    kept = if one.span is some(span) { after.times_in(span, word) } else { 0 }
+    kept >= before.times_in(one.mark.span, word)
+      or after.times_shown(word) <= before.times_shown(word)
+  }
+}
+
+fn Document.shown_words(self) -> List<Text> {
+  redaction.redact(@text, @marks).flat_map(passage => words.keys(passage.text))
+}
+
+spec fn Document.times_shown(self, word: Str) -> Int { words.times(@shown_words(), word) }
+
+spec fn Document.times_in(self, span: Span, word: Str) -> Int {
+  words.times(words.keys(span.read(@text)), word)
 }
 
 // Some words that are withheld, wherever they came from.

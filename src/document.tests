@@ -1,4 +1,4 @@
-import ./redaction { redact }
+import ./redaction { redact, written }
 
 // Each spelling says which word it is, so these tests don't rely on src/words.stet.
 table Spelling | text: Str | word: Str {
@@ -84,13 +84,62 @@ fn times_withheld(typed: Document, reason: Reason, word: Str) -> Int {
   typed.marked_phrases().filter(it => it.reason == reason).sum(it => times_in(it.text, word))
 }
 
+fn is_uncovered(mark: Mark, before: Document, after: Document) -> Bool {
+  Spelling.all.any(it => {
+    times_withheld(after, mark.reason, it.word) < times_withheld(before, mark.reason, it.word)
+      and times_public(after, it.word) > times_public(before, it.word)
+  })
+}
+
 test "no save takes a word out of a mark and leaves it showing more often" (clauses: Clauses) {
   before = original(clauses)
-  after = before.retyped(edited(clauses))
-  for mark in before.marks {
-    for word in Spelling.all.map(it => it.word) {
-      expect times_public(after, word) <= times_public(before, word)
-        or times_withheld(after, mark.reason, word) >= times_withheld(before, mark.reason, word)
-    }
+  after = before.retyped(edited(clauses)) catch Uncovered(_) { return }
+  expect not before.marks.any(mark => is_uncovered(mark, before, after))
+}
+
+test "a save is only refused for a mark that would lose a word that then shows more often" (
+  clauses: Clauses,
+) {
+  (before, text) = (original(clauses), edited(clauses))
+  unchecked = Document {
+    id: 2,
+    text,
+    marks: carrying.new_marks(carrying.carry(before.marks, before.text, text)),
   }
+
+  if before.marks.first_where(it => is_uncovered(it, before, unchecked)) is some(mark) {
+    expect before.retyped(text) fails e and e.passage == mark.span.read(before.text)
+  } else {
+    expect before.retyped(text).marks == unchecked.marks
+  }
+}
+
+// Marks the first `phrase` in `before`, and gives the public copy once `after` is saved.
+fn saved(before: Str, phrase: Str, after: Str) -> Text {
+  start = before.find_bytes(phrase) else panic("the phrase is in the text")
+  mark = Mark { span: Span { start, end: start + phrase.size }, reason: :personal }
+  written(redact(after, Document { id: 2, text: before, marks: [mark] }.retyped(after).marks))
+}
+
+test "a mark that has a word twice can't let one of them out" {
+  expect saved("Ask Wu Jo Wu about it now", "Wu Jo Wu", "Ask Wu Jo about it now, WÚ") fails _
+}
+
+test "a word that was partly marked can't come out whole" {
+  expect saved(
+    "Ask MsDana Reyes about it now",
+    "Dana Reyes",
+    "Ask Reyes about it now, MsDana",
+  ) fails _
+  expect saved(
+    "我是李明啊。门整夜都开着没有关。李明走了。",
+    "李明",
+    "门整夜都开着没有关。李明走了。我是李明啊。",
+  ) fails _
+}
+
+test "a mark can lose a word that shows no more often than it did" {
+  expect saved("The cat saw the man go", "the man", "The cat saw a man go")
+    == "The cat saw [personal] go"
+  expect saved("Ask Jo Smyth now", "Jo Smyth", "Ask Jo Smith now, Jo") == "Ask [personal] now, Jo"
 }

@@ -4,7 +4,7 @@ import server/backend { Tx, User }
 import ../share/span { Span }
 import ./access
 import ./case_file { cover_id }
-import ./document { Wording }
+import ./document { Uncovered, Wording }
 import ./history { quote }
 import ./redaction { Mark }
 import ./repeats
@@ -60,13 +60,20 @@ export mutation retype(
   id: Int,
   change: Edit<Wording>,
 ) -> Wording {
+  claim if fails { identical(db, old db) }
+
   var file = access.file_to_change(db, user, file_id)
   saved = file.document(id).wording()
   typed = change.over(saved)
 
   // An edit reopens the repeats that were cleared, so saving the form as it was mustn't count.
   if typed == saved { return typed }
-  file.retype_document(id, typed)
+  file.retype_document(id, typed) catch Uncovered(uncovered) {
+    fail calls.invalid(
+      "This would show words from the marked passage {quote(uncovered.passage)}, so nothing was saved. Make the changes in separate saves, or else remove that mark and mark the words again afterward."
+    )
+  }
+
   history.save(edit db, tx, file_id, file, "edited {quote(typed.title)}")
   typed
 }

@@ -1,5 +1,5 @@
 import ./case_file { file_with, mark, memo, place_of }
-import ./document { Wording }
+import ./document { Uncovered, Wording }
 import ./redaction { redact, written }
 
 fn open_places(file: CaseFile) -> List<Place> {
@@ -121,7 +121,10 @@ test "however a file is edited, withholding every repeat leaves no trace of the 
   var file = file_with(["Jo Wu{sentence(first)}", sentence(second)])
   mark(edit file, 2, "Jo Wu")
   for (is_first, words) in edits {
-    file.retype_document(if is_first { 2 } else { 3 }, memo(sentence(words)))
+    unedited = copy file
+    file.retype_document(if is_first { 2 } else { 3 }, memo(sentence(words))) catch Uncovered(_) {
+      expect file == unedited
+    }
   }
 
   decide(edit file, open_places(file), :withhold)

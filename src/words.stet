@@ -21,3 +21,32 @@ pub fn of(text: Str) -> List<Word> {
 }
 
 pub fn keys(text: Str) -> List<Text> { of(text).map(it => it.key) }
+
+// The keys of the words that are wholly or partly in the span. `all` is a text's words, in order.
+pub fn touched(all: [Word], span: Span) -> List<Text> {
+  rest = all[all.partition_point(it => it.span.end <= span.start)..]
+  rest[..rest.partition_point(it => it.span.start < span.end)].map(it => it.key)
+}
+
+// The keys that come more often in `these` than in `those`.
+pub fn surplus(these: [Text], those: [Text]) -> Set<Text> {
+  claim every key: Text { result.has(key) == (times(these, key) > times(those, key)) }
+
+  (here, there) = (tally(these), tally(those))
+  Set.of(here.keys().filter(key => (here.get(key) else 0) > (there.get(key) else 0)))
+}
+
+fn tally(all: [Text]) -> Map<Text, Int> {
+  claim every key: Text { (result.get(key) else 0) == times(all, key) }
+
+  var counts = Map<Text, Int>()
+  for done, next in all {
+    invariant every key: Text { (counts.get(key) else 0) == times(all[..done], key) }
+
+    counts.get_or_insert(next, 0) += 1
+  }
+
+  counts
+}
+
+pub spec fn times(all: [Text], key: Str) -> Int { all.count(it => it == key) }
