@@ -1,13 +1,14 @@
 import test_tabs { css }
-import server/scenarios { TestClient, kill, start }
+import server/scenarios { TestClient, anonymous, kill, start }
 import ../share/reasons
 import ./case_file { memo }
 import ./files { new_file }
 import ./main { play }
 import ./marks { mark_as }
-import ./people { officer }
+import ./people { officer, supervisor }
 import ./review { open_repeats }
-import ./releasing
+import ./releasing { release_as }
+import ./reading_room
 
 pub fn retype_as(typist: TestClient, file_id: Str, id: Int, body: Str) {
   saved = typist.send(Server.documents.wording(file_id, id))
@@ -110,6 +111,25 @@ test "a title and the cover sheet can't be made to show a marked word either" wi
         expect ann.send(Server.documents.retype(file, id, Edit.of(saved, typed))) fails e
           and e.message.contains(quoted)
       }
+    }
+  })
+}
+
+test "a name that's moved in one save and corrected in the next is never public" with scenarios {
+  play(() => {
+    sam = supervisor("sam")
+    file = new_file(sam, ["Dana Reys saw it.\n\nThe gate was open all night long."])
+    mark_as(sam, file, 2, "Dana Reys", :source)
+    for name in ["Dana Reys", "Dana Reyes"] {
+      retype_as(sam, file, 2, "The gate was open all night long.\n\n{name} saw it.")
+      expect public_body(sam, file)
+        == "The gate was open all night long.\n\n[Confidential source] saw it."
+      expect open_repeats(sam, file).is_empty()
+    }
+
+    release_as(sam, file)
+    for (query, total) in [("dana", 0), ("reyes", 0), ("gate", 1)] {
+      expect anonymous().send(Server.reading_room.find(Text(query), 1)).total == total
     }
   })
 }
