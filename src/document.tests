@@ -143,3 +143,56 @@ test "a mark can lose a word that shows no more often than it did" {
     == "The cat saw [personal] go"
   expect saved("Ask Jo Smyth now", "Jo Smyth", "Ask Jo Smith now, Jo") == "Ask [personal] now, Jo"
 }
+
+// ## Moving marked text
+
+// Each place where the passage stands as whole words.
+fn places(passage: Str, text: Str) -> List<Span> {
+  padded = " {text} "
+  var found = List<Span>()
+  for start in 0..text.size {
+    end = start + passage.size
+    if text.slice(start, end) == passage
+        and " ,-\n".has(padded[start])
+        and " ,-\n".has(padded[end + 1]) {
+      found.push(Span { start, end })
+    }
+  }
+
+  found
+}
+
+// Where the mark belongs in `text`, if its passage stands just once there and in `before`.
+fn expected_mark(mark: Mark, before: Document, text: Str) -> Mark? {
+  passage = mark.span.read(before.text)
+  if places(passage, before.text).size != 1 { return none }
+  [span] = places(passage, text) else return none
+  Mark { ..mark, span }
+}
+
+test "a passage that stands once before and after keeps its mark, whatever else changes" (
+  clauses: Clauses,
+) {
+  (drawn, text) = (original(clauses), edited(clauses))
+  before = Document {
+    ..drawn,
+    marks: drawn.marks.filter(it => expected_mark(it, drawn, text) is not none),
+  }
+
+  after = before.retyped(text)
+  for mark in before.marks.filter_map(it => expected_mark(it, before, text)) {
+    expect after.marks.any(it => it.reason == mark.reason and it.span.contains(mark.span))
+  }
+}
+
+test "if such passages are only moved, their marks hide nothing else" (drawn: Clauses) {
+  clauses = drawn.map(it => Clause { ..it, change: :unchanged })
+  (all, text) = (original(clauses), edited(clauses))
+  before = Document {
+    ..all,
+    marks: all.marks.filter(it => expected_mark(it, all, text) is not none),
+  }
+
+  expect before.retyped(text).marks
+    == before.marks.filter_map(it => expected_mark(it, before, text))
+}
