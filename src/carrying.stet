@@ -3,20 +3,27 @@ import diff
 import unicode
 import ../share/span { Span }
 import ./redaction { Mark }
+import ./words { Word }
 
 // A run of the old text, and the run that took its place. Either may be empty.
 data Replacement { old_start: Int, old_end: Int, new_start: Int, new_end: Int }
 
-// A mark in the old text, and where it is in the new one, if it's anywhere.
-pub data Carried { mark: Mark, span: Span? }
+// A mark in the old text, and where it is in the new one, if it's anywhere. One that has moved also
+// covers a `correction` that was typed where it stood.
+pub data Carried { mark: Mark, span: Span?, correction: Span? = none }
+
+data Version { text: Str, words: List<Word> }
+
+// `typed` has the keys of the words that come more often after the edit.
+data Comparison { before: Version, after: Version, changes: List<Replacement>, typed: Set<Text> }
 
 // Two versions of a text can't always tell where words went, so this may be wrong.
 // `Document.retyped` checks that it does no harm.
 pub fn carry(marks: [Mark], before: Str, after: Str) -> List<Carried> {
   claim result.size == marks.size and every i, mark in marks { result[i].mark == mark }
 
-  changes = replacements(before, after)
-  marks.map(mark => Carried { mark, span: in_place(mark.span, changes, after) })
+  comparison = Comparison(before, after)
+  marks.map(mark => comparison.follow(mark))
 }
 
 pub fn new_marks(carried: [Carried]) -> List<Mark> {
@@ -27,10 +34,80 @@ pub fn new_marks(carried: [Carried]) -> List<Mark> {
   var marks = Set<Mark>()
   for one in carried {
     if one.span is some(span) { marks.add(Mark { span, reason: one.mark.reason }) }
+    if one.correction is some(span) { marks.add(Mark { span, reason: one.mark.reason }) }
   }
 
   marks.keys()
 }
+
+fn Comparison.new(before: Str, after: Str) -> Comparison {
+  (old_words, new_words) = (words.of(before), words.of(after))
+  Comparison {
+    changes: replacements(before, after),
+    typed: words.surplus(new_words.map(it => it.key), old_words.map(it => it.key)),
+    before: Version { text: before, words: old_words },
+    after: Version { text: after, words: new_words },
+  }
+}
+
+fn Comparison.follow(self, mark: Mark) -> Carried {
+  stayed = in_place(mark.span, @changes, @after.text)
+  is_untouched = stayed is some(span) and span.read(@after.text) == mark.span.read(@before.text)
+  if is_untouched { return Carried { mark, span: stayed } }
+  moved = @moved_to(mark.span) else return Carried { mark, span: stayed }
+  if stayed is some(span) and @may_be_correction(mark.span, span) {
+    return if span.contains(moved) {
+      Carried { mark, span }
+    } else {
+      Carried { mark, span: moved, correction: span }
+    }
+  }
+
+  Carried { mark, span: moved }
+}
+
+// ## A passage that has moved
+
+// Where the passage is now, provided that it stands just once in each version.
+fn Comparison.moved_to(self, marked: Span) -> Span? {
+  _ = try @only_place(marked, @before)
+  @only_place(marked, @after)
+}
+
+// A passage only starts or ends inside a word if it was marked that way. So "Ann" doesn't stand in
+// "Annual".
+fn Comparison.only_place(self, marked: Span, version: Version) -> Span? {
+  passage = marked.read(@before.text)
+  may_start_inside = words.is_inside(@before.words, marked.start)
+  may_end_inside = words.is_inside(@before.words, marked.end)
+  var found: Span? = none, from = 0
+  while version.text.bytes[from..].find_bytes(passage) is some(distance) {
+    span = Span { start: from + distance, end: from + distance + passage.size }
+    from = span.start + 1
+    if not may_start_inside and words.is_inside(version.words, span.start) { continue }
+    if not may_end_inside and words.is_inside(version.words, span.end) { continue }
+    if found is not none { return none }
+    found = span
+  }
+
+  found
+}
+
+// If "Smyth" is corrected to "Smith", and "Smyth" is typed somewhere else, that looks like a move.
+// So new words in a passage's old place stay hidden, unless it left along with the words beside it.
+fn Comparison.may_be_correction(self, marked: Span, stayed: Span) -> Bool {
+  not @left_with_others(marked)
+    and words.touched(@after.words, stayed).any(it => @typed.has(it.key))
+}
+
+fn Comparison.left_with_others(self, marked: Span) -> Bool {
+  change = @changes.first_where(it => it.old_start <= marked.start and marked.end <= it.old_end)
+    else return false
+  removed = Span { start: change.old_start, end: change.old_end }
+  words.touched(@before.words, removed).size > words.touched(@before.words, marked).size
+}
+
+// ## A passage that has stayed
 
 // A mark stays with its words as the text around them changes. If they were retyped, it covers
 // whatever replaced them, since it's safer to hide too much. It only goes if nothing is left of it.

@@ -25,17 +25,59 @@ test "a mark goes when its words are deleted" {
   expect after_edit("Ask Jo Wu now", "Jo Wu", "Ask now") == "Ask now"
 }
 
-type Word = the | cat | sat | down
+test "a moved passage takes its mark, and leaves none on the text that took its place" {
+  expect after_edit("Jo met Bo today", "Jo", "Bo met Jo today") == "Bo met [personal] today"
+  expect after_edit("It was seen by Jo Wu.", "Jo Wu", "Jo Wu saw it all happen.")
+    == "[personal] saw it all happen."
+  expect after_edit(
+    "Jo Wu saw it.\n\nThe gate was open all night.",
+    "Jo Wu",
+    "Update:\n\nThe gate was open all night.\n\nJo Wu saw it.",
+  ) == "Update:\n\nThe gate was open all night.\n\n[personal] saw it."
+}
+
+// Moves `first` to the end of a longer text, and gives what the public copy has there.
+fn after_move(first: Str, phrase: Str, moved: Str) -> Text {
+  rest = "The gate was open all night long, and nobody came to shut it.\n"
+  after_edit("{first}\n{rest}", phrase, "{rest}{moved}").trim_prefix(rest)
+}
+
+test "a passage only stands inside a longer word if it was marked inside one" {
+  expect after_move("Ann, Annual", "Ann", "Ann, Annual") == "[personal], Annual"
+  expect after_move("Ann", "Ann", "Annual MaryAnn") == "Annual MaryAnn"
+  expect after_move("MrWu left", "Wu", "MrWu left") == "Mr[personal] left"
+  expect after_move("我是李明啊", "李明", "我是李明啊") == "我是[personal]啊"
+}
+
+test "a passage isn't followed if it stands twice, before or after" {
+  expect after_move("Jo, Jo", "Jo", "Jo") == "Jo"
+  expect after_move("Jo Jo", "Jo Jo", "Jo Jo Jo") == "Jo Jo Jo"
+  expect after_move("Jo, JO", "Jo", "Jo, JO") == "[personal], JO"
+}
+
+test "a correction stays hidden, though the old spelling is still somewhere in the text" {
+  expect after_edit("Ask Smyth now.", "Smyth", "Ask Smith now. Not Smyth.")
+    == "Ask [personal] now. Not [personal]."
+  expect after_edit(
+    "Jo Smyth saw it all at noon.",
+    "Jo Smyth",
+    "Jo Smith heard it all at noon. Not Jo Smyth.",
+  ) == "[personal] it all at noon. Not [personal]."
+  expect after_edit("At Flat 2 now", "Flat 2", "At Flat 2B now") == "At [personal] now"
+  expect after_edit("Ref A123 now", "123", "Ref A9123 now") == "Ref [personal] now"
+}
+
+type Filler = the | cat | sat | down
 
 test "an edit that keeps a marked word never leaves just part of it marked" (
-  before: (List<Word>, List<Word>),
-  after: (List<Word>, List<Word>),
+  before: (List<Filler>, List<Filler>),
+  after: (List<Filler>, List<Filler>),
 ) {
   shown = after_edit(around_name(before), "Zoë", around_name(after))
   expect shown.contains("Zoë") or not (shown.contains("Z") or shown.contains("ë"))
 }
 
-fn around_name(words: (List<Word>, List<Word>)) -> Text {
+fn around_name(words: (List<Filler>, List<Filler>)) -> Text {
   "{words.0.map(it => it.name).join(" ")} Zoë {words.1.map(it => it.name).join(" ")}"
 }
 

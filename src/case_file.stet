@@ -81,7 +81,9 @@ pub fn CaseFile.retype_document(edit self, id: Int, wording: Wording) {
   (position, text) = (@position_of(id), wording.as_text())
   @check_room_for(text.char_count() - @documents[position].text.char_count())
   was_marked = @documents[position].marked_phrases()
-  @documents[position] = @documents[position].retyped(text)
+  edited = @documents[position].retyped(text)
+  @check_room_for_marks(edited.marks.size - was_marked.size)
+  @documents[position] = edited
   still_marked = @documents[position].marked_phrases()
   @remember(was_marked.filter(phrase => not still_marked.has(phrase)))
 }
@@ -136,16 +138,19 @@ pub fn CaseFile.add_mark(edit self, place: Place, reason: Reason) {
 
   mark = Mark { span: place.span, reason }
   if @documents[position].marks.has(mark) { return }
-  if @mark_count() >= max_marks {
-    fail calls.invalid(
-      "A file can have {max_marks.with_commas()} marks. Use fewer and longer ones, or split the file."
-    )
-  }
-
+  @check_room_for_marks(1)
   @documents[position].marks.push(mark)
 }
 
 pub fn CaseFile.remove_mark(edit self, place: Place, reason: Reason) {
   position = @locate(place)
   @documents[position].marks.retain(mark => mark != Mark { span: place.span, reason })
+}
+
+fn CaseFile.check_room_for_marks(self, added: Int) {
+  if @mark_count() + added > max_marks {
+    fail calls.invalid(
+      "A file can have {max_marks.with_commas()} marks. Use fewer and longer ones, or split the file."
+    )
+  }
 }

@@ -66,3 +66,14 @@ test "a full file takes no more text, documents or marks" {
     List.filled_by(3_000, i => Mark { span: Span { start: i, end: i + 1 }, reason: :legal })
   expect mark(edit long, 3, "Memo") fails e and e.message.contains("3,000 marks")
 }
+
+test "an edit that makes two marks of one can't take a file past its limit" {
+  var file = file_with(["Ask Smyth now.", "x".repeat(2_999)])
+  file.documents[2].marks =
+    List.filled_by(2_999, i => Mark { span: Span { start: i, end: i + 1 }, reason: :legal })
+  mark(edit file, 2, "Smyth")
+  expect file.retype_document(2, memo("Ask Smith now. Not Smyth.")) fails calls.CallError(e)
+    and e.message.contains("3,000 marks")
+  file.retype_document(2, memo("Ask Smith now."))
+  expect file.mark_count() == 3_000
+}

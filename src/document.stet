@@ -83,8 +83,14 @@ fn check_nothing_uncovered(before: Document, after: Document, carried: [Carried]
     lost = words.surplus(words.keys(passage), kept)
 
     // A mark may hide just a part of a word, and then it's the whole word that would show.
-    kept_whole = if one.span is some(span) { words.touched(new_words, span) } else { [] }
-    lost_whole = words.surplus(words.touched(old_words, one.mark.span), kept_whole)
+    kept_whole = if one.span is some(span) {
+      words.touched(new_words, span).map(it => it.key)
+    } else {
+      []
+    }
+
+    lost_whole =
+      words.surplus(words.touched(old_words, one.mark.span).map(it => it.key), kept_whole)
     if lost.union(lost_whole).any(word => shown_more.has(word)) { fail Uncovered { passage } }
   }
 }

@@ -22,10 +22,17 @@ pub fn of(text: Str) -> List<Word> {
 
 pub fn keys(text: Str) -> List<Text> { of(text).map(it => it.key) }
 
-// The keys of the words that are wholly or partly in the span. `all` is a text's words, in order.
-pub fn touched(all: [Word], span: Span) -> List<Text> {
+// The words that are wholly or partly in the span. `all` is a text's words, in order.
+pub fn touched(all: [Word], span: Span) -> [Word] {
+  from all
+
   rest = all[all.partition_point(it => it.span.end <= span.start)..]
-  rest[..rest.partition_point(it => it.span.start < span.end)].map(it => it.key)
+  rest[..rest.partition_point(it => it.span.start < span.end)]
+}
+
+// Whether the position has letters or digits of one word on both sides.
+pub fn is_inside(all: [Word], position: Size) -> Bool {
+  all.get(all.partition_point(it => it.span.end <= position)) is some(word) and word.span.start < position
 }
 
 // The keys that come more often in `these` than in `those`.
