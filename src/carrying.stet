@@ -3,7 +3,7 @@ import diff
 import unicode
 import ../share/span { Span }
 import ./redaction { Mark }
-import ./words { Word }
+import ./words { Counts, Word }
 
 // A run of the old text, and the run that took its place. Either may be empty.
 data Replacement { old_start: Int, old_end: Int, new_start: Int, new_end: Int }
@@ -44,7 +44,7 @@ fn Comparison.new(before: Str, after: Str) -> Comparison {
   (old_words, new_words) = (words.of(before), words.of(after))
   Comparison {
     changes: replacements(before, after),
-    typed: words.surplus(new_words.map(it => it.key), old_words.map(it => it.key)),
+    typed: Counts(new_words.map(it => it.key)).surplus(Counts(old_words.map(it => it.key))),
     before: Version { text: before, words: old_words },
     after: Version { text: after, words: new_words },
   }

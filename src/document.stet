@@ -3,7 +3,7 @@ import ../share/reasons { Reason }
 import ../share/span { Span }
 import ./carrying { Carried }
 import ./redaction { Mark }
-import ./words
+import ./words { Counts, Word }
 
 // A form shows the message that follows each `where`.
 pub type Title = Text
@@ -41,6 +41,15 @@ pub fn Document.wording(self) -> Wording {
   Wording { title: Text(title), body: Text(body else "") }
 }
 
+// Some words that are withheld, wherever they came from.
+pub data Phrase { text: Text, reason: Reason }
+
+pub fn Document.marked_phrases(self) -> List<Phrase> {
+  @marks.map(mark => Phrase { text: mark.span.read(@text), reason: mark.reason })
+}
+
+// ## Editing
+
 // Why an edit is refused: it would show a word of this marked passage.
 pub data Uncovered { passage: Text }
 
@@ -64,58 +73,62 @@ pub fn Document.retyped(self, text: Str) -> Document {
 
   carried = carrying.carry(@marks, @text, text)
   edited = Document { id: @id, text, version: @version + 1, marks: carrying.new_marks(carried) }
-  check_nothing_uncovered(self, edited, carried)
+  shown_more = Counts(edited.shown_words()).surplus(Counts(@shown_words()))
+  check_none_lost(shown_more, carried, self, edited)
   edited
 }
 
-// Fails if a mark has lost one of its words, and the public copy shows that word more often.
-fn check_nothing_uncovered(before: Document, after: Document, carried: [Carried]) {
+// Fails if a mark has lost one of the `watched` words.
+fn check_none_lost(watched: Set<Text>, carried: [Carried], before: Document, after: Document) {
   claim if succeeds {
-    every one in carried { is_safe(one, before, after) }
+    every one in carried { keeps_all(watched, one, before, after) }
   }
 
-  shown_more = words.surplus(after.shown_words(), before.shown_words())
-  if shown_more.is_empty() { return }
-  (old_words, new_words) = (words.of(before.text), words.of(after.text))
-  for one in carried {
-    passage = one.mark.span.read(before.text)
-    kept = if one.span is some(span) { words.keys(span.read(after.text)) } else { [] }
-    lost = words.surplus(words.keys(passage), kept)
+  old_words = words.of(before.text).filter(it => watched.has(it.key))
+  new_words = words.of(after.text).filter(it => watched.has(it.key))
 
-    // A mark may hide just a part of a word, and then it's the whole word that would show.
-    kept_whole = if one.span is some(span) {
-      words.touched(new_words, span).map(it => it.key)
-    } else {
-      []
+  // Thousands of marks may have come to cover one long replacement, which is only counted once.
+  var kept = Map<Span?, Counts>()
+  for done, one in carried {
+    invariant every i in 0..done { keeps_all(watched, carried[i], before, after) }
+    invariant every span, counts in kept {
+      every word: Text { counts.of(word) == after.times_in(span, word) }
     }
 
-    lost_whole =
-      words.surplus(words.touched(old_words, one.mark.span).map(it => it.key), kept_whole)
-    if lost.union(lost_whole).any(word => shown_more.has(word)) { fail Uncovered { passage } }
+    if not kept.has(one.span) { kept[one.span] = Counts(after.words_in(one.span)) }
+    lost = Counts(before.words_in(one.mark.span)).surplus(kept[one.span])
+    if lost.any(word => watched.has(word)) or loses_partly_marked_word(one, old_words, new_words) {
+      fail Uncovered { passage: one.mark.span.read(before.text) }
+    }
   }
 }
 
-spec fn is_safe(one: Carried, before: Document, after: Document) -> Bool {
-  every word: Text {
-    kept = if one.span is some(span) { after.times_in(span, word) } else { 0 }
-    kept >= before.times_in(one.mark.span, word)
-      or after.times_shown(word) <= before.times_shown(word)
-  }
+// A mark may hide just a part of a word, and then it's the whole word that would show.
+fn loses_partly_marked_word(one: Carried, old_words: [Word], new_words: [Word]) -> Bool {
+  had = words.touched(old_words, one.mark.span)
+  has = if one.span is some(span) { words.touched(new_words, span) } else { [] }
+  had.any(word => {
+    not one.mark.span.contains(word.span)
+      and had.count(it => it.key == word.key) > has.count(it => it.key == word.key)
+  })
 }
 
 fn Document.shown_words(self) -> List<Text> {
   redaction.redact(@text, @marks).flat_map(passage => words.keys(passage.text))
 }
 
-spec fn Document.times_shown(self, word: Str) -> Int { words.times(@shown_words(), word) }
+fn Document.words_in(self, span: Span?) -> List<Text> { words.keys(span?.read(@text) else "") }
 
-spec fn Document.times_in(self, span: Span, word: Str) -> Int {
-  words.times(words.keys(span.read(@text)), word)
+spec fn keeps_all(watched: Set<Text>, one: Carried, before: Document, after: Document) -> Bool {
+  every word: Text {
+    if watched.has(word) {
+      after.times_in(one.span, word) >= before.times_in(one.mark.span, word)
+    }
+  }
 }
 
-// Some words that are withheld, wherever they came from.
-pub data Phrase { text: Text, reason: Reason }
+spec fn Document.times_shown(self, word: Str) -> Int { words.times(@shown_words(), word) }
 
-pub fn Document.marked_phrases(self) -> List<Phrase> {
-  @marks.map(mark => Phrase { text: mark.span.read(@text), reason: mark.reason })
+spec fn Document.times_in(self, span: Span?, word: Str) -> Int {
+  words.times(@words_in(span), word)
 }

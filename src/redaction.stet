@@ -114,9 +114,8 @@ pub fn reasons_for(stretch: Span, marks: [Mark]) -> List<Reason> {
       == (any mark in marks { mark.reason == reason and stretch.contains(mark.span) })
   }
 
-  Reason.all.filter(
-    reason => marks.any(mark => mark.reason == reason and stretch.contains(mark.span))
-  )
+  inside = marks.filter(mark => stretch.contains(mark.span))
+  Reason.all.filter(reason => inside.any(mark => mark.reason == reason))
 }
 
 // ## What must never happen

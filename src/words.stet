@@ -35,25 +35,31 @@ pub fn is_inside(all: [Word], position: Size) -> Bool {
   all.get(all.partition_point(it => it.span.end <= position)) is some(word) and word.span.start < position
 }
 
-// The keys that come more often in `these` than in `those`.
-pub fn surplus(these: [Text], those: [Text]) -> Set<Text> {
-  claim every key: Text { result.has(key) == (times(these, key) > times(those, key)) }
+// ## Counting
 
-  (here, there) = (tally(these), tally(those))
-  Set.of(here.keys().filter(key => (here.get(key) else 0) > (there.get(key) else 0)))
-}
+// How often each key comes.
+pub type Counts { by_key: Map<Text, Size> }
 
-fn tally(all: [Text]) -> Map<Text, Int> {
-  claim every key: Text { (result.get(key) else 0) == times(all, key) }
+pub fn Counts.new(all: [Text]) -> Counts {
+  claim every key: Text { result.of(key) == times(all, key) }
 
-  var counts = Map<Text, Int>()
+  var by_key = Map<Text, Size>()
   for done, next in all {
-    invariant every key: Text { (counts.get(key) else 0) == times(all[..done], key) }
+    invariant every key: Text { (by_key.get(key) else 0) == times(all[..done], key) }
 
-    counts.get_or_insert(next, 0) += 1
+    by_key.get_or_insert(next, 0) += 1
   }
 
-  counts
+  Counts { by_key }
+}
+
+pub fn Counts.of(self, key: Str) -> Int { @by_key.get(key) else 0 }
+
+// The keys that come more often here than in `other`.
+pub fn Counts.surplus(self, other: Counts) -> Set<Text> {
+  claim every key: Text { result.has(key) == (@of(key) > other.of(key)) }
+
+  Set.of(@by_key.keys().filter(key => @of(key) > other.of(key)))
 }
 
 pub spec fn times(all: [Text], key: Str) -> Int { all.count(it => it == key) }

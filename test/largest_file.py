@@ -18,6 +18,10 @@ visitor = urllib.request.build_opener()
 slowest = {}
 
 
+class Refused(Exception):
+    pass
+
+
 def call(caller, name, **arguments):
     headers = {"Content-Type": "application/json", "Idempotency-Key": str(uuid.uuid4())}
     request = urllib.request.Request(f"{URL}/_calls/{name}", json.dumps(arguments).encode(), headers)
@@ -25,7 +29,7 @@ def call(caller, name, **arguments):
     try:
         reply = caller.open(request, timeout=60).read()
     except urllib.error.HTTPError as error:
-        raise SystemExit(f"{name}: {error.code} {error.read().decode()}")
+        raise Refused(f"{name}: {error.code} {error.read().decode()}")
     slowest[name] = max(slowest.get(name, 0), time.monotonic() - began)
     return json.loads(reply or "null")
 
@@ -52,14 +56,46 @@ def type_and_mark():
         start = len("Memo\n\n") + number * len(line(0))
         place = {"document_id": ids[0], "version": 1, "span": {"start": start, "end": start + 10}}
         call(office, "marks/add", file_id=file_id, place=place, reason="source")
-    return file_id
+    return file_id, ids
 
 
-def review_and_release(file_id):
-    assert call(office, "files/overview", id=file_id)["open_repeats"] == (DOCUMENTS - 1) * LINES
+def withhold_repeats(file_id, expected):
+    assert call(office, "files/overview", id=file_id)["open_repeats"] == expected
     while groups := call(office, "review/list", file_id=file_id, are_cleared=False)["groups"]:
         places = [excerpt["place"] for group in groups for excerpt in group["excerpts"]]
         call(office, "review/decide", file_id=file_id, places=places, decision="withhold")
+
+
+def retype(file_id, document_id, body):
+    was = call(office, "documents/wording", file_id=file_id, id=document_id)
+    call(office, "documents/retype", file_id=file_id, id=document_id, change={"was": was, "now": {**was, "body": body}})
+
+
+def move_every_line(file_id, document_id):
+    """That's refused if the names change too, since their marks can't then be followed."""
+    body = "".join(map(line, [*range(LINES // 2, LINES), *range(LINES // 2)]))
+    try:
+        retype(file_id, document_id, "".join(line(n)[11:-1] + f" WITNESS{n:03}\n" for n in range(LINES)))
+        raise SystemExit("A save that shows marked names was accepted.")
+    except Refused as refusal:
+        assert "marked passage “Witness" in str(refusal), refusal
+    retype(file_id, document_id, body)
+    overview = call(office, "files/overview", id=file_id)
+    assert (overview["marks"], overview["open_repeats"]) == (DOCUMENTS * LINES, 0)
+
+
+def replace_every_mark_at_once():
+    """One document has all the marks, and they all come to cover the same long replacement."""
+    body = "Dana went there " * (DOCUMENTS * LINES)
+    file_id = call(office, "files/start", cover={"title": "Dense", "body": f"Note.\n{body}"})
+    places = call(office, "marks/find", file_id=file_id, document_id=1, phrase="Dana")
+    call(office, "marks/add", file_id=file_id, place=places[0], reason="source")
+    withhold_repeats(file_id, len(places) - 1)
+    retype(file_id, 1, f"New note.\n{body.upper()}")
+    assert "DANA" not in json.dumps(call(office, "releasing/preview", file_id=file_id))
+
+
+def release_file(file_id):
     revision = call(office, "releasing/preview", file_id=file_id)["revision"]
     call(office, "releasing/release", file_id=file_id, revision=revision)
 
@@ -76,8 +112,12 @@ server = subprocess.Popen([os.environ["PROGRAM"]], env=settings, stderr=open("se
 try:
     wait_for_server()
     call(office, "account/sign_in", **ADMIN)
-    review_and_release(type_and_mark())
+    large, documents = type_and_mark()
+    withhold_repeats(large, (DOCUMENTS - 1) * LINES)
+    move_every_line(large, documents[0])
+    release_file(large)
     check_public_copy()
+    replace_every_mark_at_once()
 finally:
     server.terminate()
     server.wait()
