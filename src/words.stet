@@ -32,7 +32,8 @@ pub fn touched(all: [Word], span: Span) -> [Word] {
 
 // Whether the position has letters or digits of one word on both sides.
 pub fn is_inside(all: [Word], position: Size) -> Bool {
-  all.get(all.partition_point(it => it.span.end <= position)) is some(word) and word.span.start < position
+  all.get(all.partition_point(it => it.span.end <= position)) is some(word)
+    and word.span.start < position
 }
 
 // ## Counting
