@@ -30,10 +30,12 @@ fn Folded.add(edit self, char: Char, source: Span) {
 
 // Hyphens are ignored because a typist may split a word with one at the end of a line.
 fn is_ignored(char: Char) -> Bool {
-  char.is_space()
-    or is_accent(char)
-    or unicode.category(char) is :dash_punctuation | :control
-    or unicode.is_default_ignorable(char)
+  is_unseen(char) or is_accent(char) or unicode.category(char) is :dash_punctuation
+}
+
+// Whether it's spacing, a line break or an invisible character.
+pub fn is_unseen(char: Char) -> Bool {
+  char.is_space() or unicode.category(char) is :control or unicode.is_default_ignorable(char)
 }
 
 fn is_accent(char: Char) -> Bool { char is '\u{300}'..='\u{36f}' }

@@ -32,8 +32,13 @@ pub fn details(file: CaseFile) -> List<Detail> {
 
 // Someone who selects a name may catch the comma after it, which mustn't stop it being found.
 fn without_outer_punctuation(phrase: Str) -> Str {
-  bare = unicode.trim_where(phrase, it => it.is_space() or `.,;:!?()[]"'“”‘’`.contains("{it}"))
+  bare = unicode.trim_where(phrase, it => is_punctuation(it) or matching.is_unseen(it))
   if bare.is_empty() { phrase } else { bare }
+}
+
+// Unicode counts these three as symbols, but they're typed as brackets and quotes.
+fn is_punctuation(char: Char) -> Bool {
+  char is '<' | '>' | '`' or unicode.category(char).label.starts_with("P")
 }
 
 fn add_repeats(edit by_key: Map<Text, Detail>, searched: Document) {

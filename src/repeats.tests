@@ -32,9 +32,36 @@ test "repeats are found in the same document, in the others and in titles" {
 }
 
 test "punctuation that was marked along with a name doesn't stop it being found" {
-  var file = file_with(["Ask (Jo Wu), now.", "JO WU knows."])
-  mark(edit file, 2, "(Jo Wu),")
+  marked = each(
+    "(Jo Wu),",
+    "«Jo Wu»",
+    "„Jo Wu“",
+    "<Jo Wu>",
+    "`Jo Wu`",
+    "*Jo Wu*",
+    "Jo Wu…",
+    "Jo Wu，",
+    "Jo Wu,—",
+    "Jo Wu,\u{200b}",
+    "\u{7}(Jo Wu",
+  )
+  var file = file_with(["Ask {marked} now.", "JO WU knows."])
+  mark(edit file, 2, marked)
   expect open_texts(file) == ["3: JO WU"]
+}
+
+test "that goes for all of Unicode's punctuation" {
+  for range in (unicode.category_ranges("P") else panic("P is a category")).chunks(2) {
+    for code in range[0]..=range[1] {
+      char = Char.of(code) else panic("it's a character")
+      expect without_outer_punctuation("{char}Jo{char}Wu{char}") == "Jo{char}Wu"
+    }
+  }
+}
+
+test "a detail keeps its signs and accents, and its punctuation if it has nothing else" {
+  phrase = each("$184,500", "+44", "Jose\u{301}", "?!")
+  expect without_outer_punctuation(phrase) == phrase
 }
 
 test "a repeat stays open until all of it is hidden" {
