@@ -42,8 +42,8 @@ fn is_accent(char: Char) -> Bool { char is '\u{300}'..='\u{36f}' }
 
 fn plain_form(char: Char) -> Char {
   match char {
-    '‘' | '’' | 'ʼ' => '\''
-    '“' | '”' => '"'
+    '‘'..='\u{201f}' | '"' | '`' | 'ʼ' | '«' | '»' | '‹' | '›' | '⹂' | '「'..='』'
+      | '\u{301d}'..='\u{301f}' => '\''
     'ı' => 'i'  // Its capital is I.
     else => char
   }

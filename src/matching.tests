@@ -24,6 +24,18 @@ test "nor do accents, curly quotes, ligatures or another alphabet's capitals" {
   expect found("Işık İpek", "IŞIK ipek") == ["IŞIK ipek"]
 }
 
+test "any style of quotes matches any other" {
+  expect found("Jo „Tiger“ Wu", "Jo 'Tiger' Wu, Jo «Tiger» Wu").size == 2
+  for range in (unicode.property_ranges("Quotation_Mark") else panic("it's a property")).chunks(2) {
+    for code in range[0]..=range[1] {
+      char = Char.of(code) else panic("it's a character")
+      expect key_of("O{char}Neill") == "o'neill"
+    }
+  }
+
+  expect key_of(each("O`Neill", "OʼNeill")) == "o'neill"
+}
+
 test "every place is found once, even where two overlap" {
   expect found("ana", "banana") == ["ana", "ana"]
   expect found("s", "ß") == ["ß"]
