@@ -48,6 +48,16 @@ pub fn Document.marked_phrases(self) -> List<Phrase> {
   @marks.map(mark => Phrase { text: mark.span.read(@text), reason: mark.reason })
 }
 
+// Two details can share a place, as "Weis" and "Weiss" do in "Weiß". Clearing it for one of them
+// mustn't reopen it for the other.
+pub fn Document.clear(edit self, span: Span, why: [Reason]) {
+  earlier = @clearances.filter(it => it.span == span).flat_map(it => it.reasons)
+  @reopen(span)
+  @clearances.push(Clearance { span, reasons: reasons.in_order(earlier + why) })
+}
+
+pub fn Document.reopen(edit self, span: Span) { @clearances.retain(it => it.span != span) }
+
 // ## Editing
 
 // Why an edit is refused: it would show a word of this marked passage.

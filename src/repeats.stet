@@ -76,12 +76,13 @@ pub fn decide(edit file: CaseFile, places: [Place], decision: Decision) {
     why = waiting.swap_remove(place)
       else fail calls.invalid("Someone has already dealt with that repeat. Check the list again.")
 
-    file.documents[position].clearances.retain(it => it.span != place.span)
     match decision {
-      :withhold => for reason in why { file.add_mark(place, reason) }
-      :clear =>
-        file.documents[position].clearances.push(Clearance { span: place.span, reasons: why })
-      :reopen => {}
+      :withhold => {
+        file.documents[position].reopen(place.span)
+        for reason in why { file.add_mark(place, reason) }
+      }
+      :clear => file.documents[position].clear(place.span, why)
+      :reopen => file.documents[position].reopen(place.span)
     }
   }
 }

@@ -111,6 +111,17 @@ test "a cleared repeat opens again if its document is edited, or its detail gets
   expect open_texts(file) == ["3: JO\nWU"]
 }
 
+test "a place that has two details can be cleared for one and then the other" {
+  var file = file_with(["Weis and Weiss", "Weiß"])
+  for (name, reason) in [("Weiss", Reason.personal), ("Weis", Reason.source)] {
+    mark(edit file, 2, name, reason)
+    expect open_texts(file) == ["3: Weiß"]
+    decide(edit file, open_places(file), :clear)
+  }
+
+  expect count_open(file) == 0
+}
+
 test "only an open repeat can be withheld or cleared" {
   var file = one_repeat()
   expect decide(edit file, [place_of(file, 3, "knows")], :clear) fails _
