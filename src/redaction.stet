@@ -1,5 +1,4 @@
 // Turns a text and its marks into a public copy.
-import unicode
 import ../share/reasons { Reason }
 import ../share/span { Span }
 
@@ -16,6 +15,7 @@ pub fn hidden_stretches(text: Str, marks: [Mark]) -> List<Span> {
   claim are_apart(result)
   claim every mark in marks { is_within(mark.span, result) }
   claim every stretch in result { is_justified(stretch, text, marks) }
+  claim every i in 1..result.size { not is_spacing(text, result[i - 1].end, result[i].start) }
   claim never panics
 
   var stretches = List<Span>()
@@ -28,6 +28,9 @@ pub fn hidden_stretches(text: Str, marks: [Mark]) -> List<Span> {
     }
 
     invariant every stretch in stretches { is_justified(stretch, text, marks) }
+    invariant every i in 1..stretches.size {
+      not is_spacing(text, stretches[i - 1].end, stretches[i].start)
+    }
 
     add_span(edit stretches, text, mark.span)
   }
@@ -45,18 +48,31 @@ spec fn is_within(span: Span, stretches: [Span]) -> Bool {
   any stretch in stretches { stretch.start <= span.start and span.end <= stretch.end }
 }
 
-// Whether each of its bytes is marked, or else is only spacing.
+// Whether it runs from a mark to a mark, and each of its bytes is marked or else is only spacing.
 spec fn is_justified(stretch: Span, text: Str, marks: [Mark]) -> Bool {
-  every position in stretch.start..stretch.end {
-    (any mark in marks { mark.span.start <= position < mark.span.end })
-      or is_in_spacing(text, position)
+  (any mark in marks { mark.span.start == stretch.start })
+    and (any mark in marks { mark.span.end == stretch.end })
+    and (every position in stretch.start..stretch.end {
+      (any mark in marks { mark.span.start <= position < mark.span.end })
+        or is_in_spacing(position, text, marks)
+    })
+}
+
+// Whether it's in some spacing that has a mark at each end.
+spec fn is_in_spacing(position: Int, text: Str, marks: [Mark]) -> Bool {
+  any earlier in marks {
+    any later in marks {
+      earlier.span.end <= position < later.span.start
+        and is_spacing(text, earlier.span.end, later.span.start)
+    }
   }
 }
 
-spec fn is_in_spacing(text: Str, position: Int) -> Bool {
-  any gap: Span {
-    gap.start <= position < gap.end and is_mere_spacing(text, gap)
-  }
+// The claims' own account of spacing: white space and byte order marks, with no blank line.
+spec fn is_spacing(text: Str, start: Size, end: Size) -> Bool {
+  text.slice(start, end) is some(between)
+    and (every char in between.chars { char.is_space() or char == '\u{feff}' })
+    and between.bytes.count_of('\n') <= 1
 }
 
 fn add_span(edit stretches: List<Span>, text: Str, span: Span) {
@@ -78,8 +94,10 @@ fn runs_into(earlier: Span, later: Span, text: Str) -> Bool {
 // Two placeholders with only a space between them would tell how many words a name has. A blank
 // line is kept, so that a title stays apart from the text below it.
 fn is_mere_spacing(text: Str, gap: Span) -> Bool {
+  claim result == is_spacing(text, gap.start, gap.end)
+
   between = text.slice(gap.start, gap.end) else return false
-  unicode.trim(between).is_empty() and between.count("\n") < 2
+  between.chars.all(it => it.is_space() or it == '\u{feff}') and between.count("\n") < 2
 }
 
 pub fn redact(text: Str, marks: [Mark]) -> List<Passage> {

@@ -34,6 +34,13 @@ test "a name that's marked word by word doesn't show how many words it has" {
   expect written(redact("Jo\n\nWu.", [mark(0, 2), mark(4, 6)])) == "[personal]\n\n[personal]."
 }
 
+test "any kind of spacing joins two marks, and nothing else does" {
+  (between, expected) =
+    each((" \t\r\n ", 1), ("\u{a0}\u{3000}\u{feff}", 1), ("\n \n", 2), (" - ", 2), (",", 2))
+  marks = [mark(0, 2), mark(2 + between.size, 4 + between.size)]
+  expect hidden_stretches("Jo{between}Wu", marks).size == expected
+}
+
 test "the copy is the same whatever was withheld, and however long it was" (
   before: Text,
   secret: Text,
