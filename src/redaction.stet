@@ -103,10 +103,7 @@ fn is_mere_spacing(text: Str, gap: Span) -> Bool {
 pub fn redact(text: Str, marks: [Mark]) -> List<Passage> {
   spec hidden = hidden_stretches(text, marks)
   claim result.size == hidden.size + 1
-  claim every i in 0..result.size {
-    result[i].text == text[gap_start(hidden, i)..gap_end(hidden, i, text.size)]
-  }
-
+  claim every i in 0..result.size { shown_text(text, hidden, i) == result[i].text }
   claim every i in 0..hidden.size { result[i].reasons == reasons_for(hidden[i], marks) }
   claim result[hidden.size].reasons.is_empty()
 
@@ -126,11 +123,32 @@ fn gap_end(stretches: [Span], i: Int, text_size: Int) -> Int {
   if i < stretches.size { stretches[i].start } else { text_size }
 }
 
-pub fn reasons_for(stretch: Span, marks: [Mark]) -> List<Reason> {
-  claim every reason: Reason {
-    result.has(reason)
-      == (any mark in marks { mark.reason == reason and stretch.contains(mark.span) })
+// The claims' own account of where passage `i` starts and ends. Keep it apart from the code's.
+spec fn shown_range(text: Str, hidden: [Span], i: Int) -> (Size, Size) {
+  require 0 <= i <= hidden.size
+
+  if hidden.is_empty() { return (0, text.size) }
+  if i == 0 { return (0, hidden[0].start) }
+  if i == hidden.size { return (hidden[i - 1].end, text.size) }
+  (hidden[i - 1].end, hidden[i].start)
+}
+
+spec fn shown_text(text: Str, hidden: [Span], i: Int) -> Str? {
+  require 0 <= i <= hidden.size
+
+  (start, end) = shown_range(text, hidden, i)
+  text.slice(start, end)
+}
+
+spec fn is_marked_for(reason: Reason, stretch: Span, marks: [Mark]) -> Bool {
+  any mark in marks {
+    mark.reason == reason and stretch.start <= mark.span.start and mark.span.end <= stretch.end
   }
+}
+
+pub fn reasons_for(stretch: Span, marks: [Mark]) -> List<Reason> {
+  // Each comes once, in the table's order, so they don't tell how many marks there were, or where.
+  claim result == Reason.all.filter(reason => is_marked_for(reason, stretch, marks))
 
   inside = marks.filter(mark => stretch.contains(mark.span))
   Reason.all.filter(reason => inside.any(mark => mark.reason == reason))
@@ -138,7 +156,7 @@ pub fn reasons_for(stretch: Span, marks: [Mark]) -> List<Reason> {
 
 // ## What must never happen
 
-// No marked byte is in any of the gaps, which are all that `redact` copies.
+// No marked byte is in any of the ranges that `redact` copies.
 pub proof fn marked_text_is_never_shown(
   text: Str,
   marks: [Mark],
@@ -150,7 +168,7 @@ pub proof fn marked_text_is_never_shown(
 
   require marks.has(mark), mark.span.start <= position < mark.span.end, 0 <= i <= hidden.size
 
-  claim not (gap_start(hidden, i) <= position < gap_end(hidden, i, text.size))
+  claim not (shown_range(text, hidden, i).0 <= position < shown_range(text, hidden, i).1)
 }
 
 // Two marks that overlap or touch never get a placeholder each.
@@ -158,7 +176,7 @@ pub proof fn overlapping_marks_merge(text: Str, marks: [Mark], first: Mark, seco
   require marks.has(first), marks.has(second)
   require first.span.start <= second.span.end, second.span.start <= first.span.end
   claim any stretch in hidden_stretches(text, marks) {
-    stretch.contains(first.span) and stretch.contains(second.span)
+    is_within(first.span, [stretch]) and is_within(second.span, [stretch])
   }
 }
 
@@ -176,15 +194,48 @@ pub proof fn a_copy_tells_nothing_of_what_is_hidden(
 
   require hidden.size == other.size
   require every i in 0..=hidden.size {
-    text.slice(gap_start(hidden, i), gap_end(hidden, i, text.size)) is some(shown)
-      and other_text.slice(gap_start(other, i), gap_end(other, i, other_text.size)) == shown
+    shown_text(text, hidden, i) == shown_text(other_text, other, i)
   }
 
   require every i in 0..hidden.size {
-    reasons_for(hidden[i], marks) == reasons_for(other[i], other_marks)
+    every reason: Reason {
+      is_marked_for(reason, hidden[i], marks) == is_marked_for(reason, other[i], other_marks)
+    }
   }
 
   claim if redact(text, marks) returns one_copy {
     if redact(other_text, other_marks) returns other_copy { one_copy == other_copy }
   }
+}
+
+// The same for one secret, in terms of nothing but the text and its marks. Whatever the secret is,
+// and however many marks cover it, the copy has just what's before it and what's after it.
+pub proof fn a_secret_leaves_only_its_surroundings(text: Str, marks: [Mark], secret: Span) {
+  require secret.end <= text.size
+  require every mark in marks {
+    secret.start <= mark.span.start and mark.span.end <= secret.end
+  }
+
+  require every position in secret.start..secret.end {
+    any mark in marks { mark.span.start <= position < mark.span.end }
+  }
+
+  claim if redact(text, marks) returns passages {
+    passages.size == 2
+      and passages[0].text == text.bytes[..secret.start]
+      and passages[0].reasons == Reason.all.filter(reason => marks.any(it => it.reason == reason))
+      and passages[1].text == text.bytes[secret.end..]
+      and passages[1].reasons.is_empty()
+  }
+
+  spec hidden = hidden_stretches(text, marks)
+  prove any mark in marks { mark.span.start <= secret.start < mark.span.end }
+  prove every stretch in hidden { secret.start <= stretch.start and stretch.end <= secret.end }
+  prove hidden.size > 0 and hidden[0].start == secret.start
+
+  // The byte after the first stretch isn't marked, so it isn't in the secret.
+  prove every mark in marks { not (mark.span.start <= hidden[0].end < mark.span.end) }
+  prove hidden[0].end == secret.end
+  prove if hidden.size > 1 { hidden[0].end < hidden[1].start }
+  prove hidden.size == 1
 }
