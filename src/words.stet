@@ -1,23 +1,80 @@
 // Splits a text into words, and compares how often they come. A word is a run of letters or digits.
 import unicode
 import ../share/span { Span }
+import ./characters
 import ./matching
 
 // Two words are the same if they have the same key, which has no capitals or accents.
 pub data Word { span: Span, key: Text }
 
 pub fn of(text: Str) -> List<Word> {
-  var found = List<Word>(), rest = text
-  while not rest.is_empty() {
-    (_, from_word) = unicode.split_prefix_where(rest, it => not unicode.is_word_char(it))
-    (run, after_word) = unicode.split_prefix_where(from_word, unicode.is_word_char)
-    (start, end) = (text.size - from_word.size, text.size - after_word.size)
-    key = matching.key_of(run)
-    if not key.is_empty() { found.push(Word { span: Span { start, end }, key }) }
-    rest = after_word
+  claim are_the_words(result, text)
+
+  var found = List<Word>(), start: Size = 0
+  while start < text.size {
+    invariant text.is_boundary(start)
+    invariant start == text.size or not follows_letter(text, start)
+    invariant are_in_order(found)
+    invariant every word in found { word.span.end <= start and is_word_of(text, word) }
+    invariant every word: Word {
+      if is_word_of(text, word) and word.span.start < start { found.has(word) }
+    }
+
+    end = characters.run_end(text, start, unicode.is_word_char)
+    prove every span: Span {
+      if is_run(text, span) and start <= span.start <= end {
+        span.start == start and span.end == end
+      }
+    }
+
+    if start < end {
+      key = matching.key_of(text[start..end])
+      if not key.is_empty() { found.push(Word { span: Span { start, end }, key }) }
+    }
+
+    start = if end < text.size { characters.read(text, end).1 } else { end }
   }
 
   found
+}
+
+// Whether the list has each of the text's words once, in order, and nothing else.
+pub spec fn are_the_words(all: [Word], text: Str) -> Bool {
+  are_in_order(all)
+    and (every word in all { is_word_of(text, word) })
+    and (every word: Word {
+      if is_word_of(text, word) { all.has(word) }
+    })
+}
+
+pub spec fn are_in_order(all: [Word]) -> Bool {
+  every later in 0..all.size {
+    every earlier in 0..later { all[earlier].span.end <= all[later].span.start }
+  }
+}
+
+// A run of nothing but accents has no key, and isn't a word.
+pub spec fn is_word_of(text: Str, word: Word) -> Bool {
+  is_run(text, word.span)
+    and text.slice(word.span.start, word.span.end) is some(letters)
+    and word.key == matching.key_of(letters)
+    and not word.key.is_empty()
+}
+
+// Whether it has only letters or digits, and there are no more on either side of it.
+spec fn is_run(text: Str, span: Span) -> Bool {
+  text.is_boundary(span.start)
+    and text.is_boundary(span.end)
+    and characters.all_pass(text, span.start, span.end, unicode.is_word_char)
+    and not follows_letter(text, span.start)
+    and not characters.is_at(text, span.end, unicode.is_word_char)
+}
+
+spec fn follows_letter(text: Str, position: Int) -> Bool {
+  any before in 0..position {
+    characters.is_at(text, before, unicode.is_word_char)
+      and (every inside in before + 1..position { not text.is_boundary(inside) })
+  }
 }
 
 pub fn keys(text: Str) -> List<Text> { of(text).map(it => it.key) }
