@@ -1,31 +1,68 @@
 // Finds a phrase in a text, however either of them was typed.
 import unicode
 import ../share/span { Span }
+import ./characters
+
+part proofs/matching
 
 // A text without its capitals, accents, spacing, line breaks, hyphens and invisible characters.
 // `sources` says where each byte of `letters` came from.
-pub type Folded { pub readonly letters: Text = "", sources: List<Span> = [] }
+pub type Folded { text: Str, letters: Text, sources: List<Span> }
+  claim @letters.bytes == key_between(@text, 0, @text.size) and @sources.size == @letters.size
+  claim every i, source in @sources { is_source(source, i, @text) }
 
 pub fn Folded.new(text: Str) -> Folded {
-  var folded = Folded {}
-  for (start, char) in unicode.char_indices(text) {
-    source = Span { start, end: start + char.utf8_size() }
-    if Int(char) < 128 {
-      folded.add(unicode.lower_char(char), source)
-    } else {
-      for part in unicode.nfkd(unicode.fold_full(unicode.nfkd("{char}"))).chars {
-        folded.add(part, source)
-      }
+  claim result.text == text
+
+  var letters = "", sources = List<Span>(), start: Size = 0
+  while start < text.size {
+    invariant start <= text.size and letters.bytes == key_between(text, 0, start)
+    invariant sources.size == letters.size
+    invariant every i, source in sources { is_source(source, i, text) }
+
+    (char, end) = characters.read(text, start)
+    prove every inside in start + 1..end + 1 {
+      key_between(text, 0, inside) == key_between(text, 0, start + 1)
     }
+
+    if Int(char) < 128 { letters.add(ascii_keys[Int(char)]) } else { letters.add(fold(char)) }
+    sources.grow_by(letters.size - sources.size, Span { start, end })
+    start = end
   }
 
-  folded
+  Folded { text, letters, sources }
 }
 
-fn Folded.add(edit self, char: Char, source: Span) {
-  if is_ignored(char) { return }
-  @letters.push_char(plain_form(char))
-  @sources.grow_by(@letters.size - @sources.size, source)
+const ascii_keys: List<Text> = List.filled_by(128, code => fold(Char(u8(code))))
+
+fn fold(char: Char) -> Text {
+  var key = ""
+  for part in unicode.nfkd(unicode.fold_full(unicode.nfkd("{char}"))).chars {
+    if not is_ignored(part) { key.push_char(plain_form(part)) }
+  }
+
+  key
+}
+
+// The keys of the characters that start in this range, one after another.
+pub spec fn key_between(text: Str, start: Int, end: Int) -> [u8] {
+  decreases max(0, end - start)
+
+  if end <= start { [] } else { key_between(text, start, end - 1) + key_at(text, end - 1) }
+}
+
+spec fn key_at(text: Str, position: Int) -> [u8] {
+  opaque
+
+  char = characters.starting_at(text, position) else return []
+  if Int(char) < 128 { ascii_keys[Int(char)].bytes } else { fold(char).bytes }
+}
+
+// Whether it's the character that gives byte `i` of the text's key.
+spec fn is_source(source: Span, i: Int, text: Str) -> Bool {
+  key_between(text, 0, source.start).size <= i < key_between(text, 0, source.start + 1).size
+    and text.is_boundary(source.end)
+    and (every inside in source.start + 1..source.end { not text.is_boundary(inside) })
 }
 
 // Hyphens are ignored because a typist may split a word with one at the end of a line.
@@ -50,17 +87,41 @@ fn plain_form(char: Char) -> Char {
 }
 
 // Two phrases are the same detail if they have the same key.
-pub fn key_of(phrase: Str) -> Text { Folded(phrase).letters }
+pub fn key_of(phrase: Str) -> Text {
+  claim result.bytes == key_between(phrase, 0, phrase.size)
 
-// Gives every place that has this key, in order, even where two overlap. `text` is the one that was
-// folded.
-pub fn Folded.find(self, key: Str, text: Str) -> List<Span> {
+  Folded(phrase).letters
+}
+
+// Gives every place that has this key, in order, even where two overlap.
+pub fn Folded.find(self, key: Str) -> List<Span> {
+  claim every span: Span {
+    if spells(@text, span, key) { result.has(span) }
+  }
+
+  claim every span in result { has_key(@text, span, key) }
+
   var found = List<Span>(), from = 0
+  prove every span: Span {
+    if spells(@text, span, key) { @leads_to(span, key) }
+  } by {
+    a_place_is_in_the_letters(self, span, key)
+  }
+
   if key.is_empty() { return found }
   while @letters.bytes[from..].find_bytes(key) is some(distance) {
+    invariant every span: Span {
+      if spells(@text, span, key) and key_between(@text, 0, span.start).size < from {
+        found.has(span)
+      }
+    }
+
+    invariant every span in found { has_key(@text, span, key) }
+
     at = from + distance
-    end = past_accents(text, @sources[at + key.size - 1].end)
+    end = characters.run_end(@text, @sources[at + key.size - 1].end, is_accent)
     span = Span { start: @sources[at].start, end }
+    proof a_match_has_the_key(self, at, span, key)
 
     // One character may fold to several, as ß does to ss, and so have the key twice.
     if found.last() != span { found.push(span) }
@@ -70,11 +131,25 @@ pub fn Folded.find(self, key: Str, text: Str) -> List<Span> {
   found
 }
 
-fn past_accents(text: Str, position: Size) -> Size {
-  var rest = text[position..]
-  while first_char(rest) is some(char) and is_accent(char) { _ = rest.next_char() }
+// The key may begin or end partway through a character, as "Weis" does in "Weiß".
+pub spec fn has_key(text: Str, span: Span, key: Str) -> Bool {
+  whole = key_between(text, span.start, span.end)
+  any at in 0..whole.size { appears_at(whole, key, at) }
+}
 
-  text.size - rest.size
+// Whether the span has just this key. It starts with a character that counts, and ends with one and
+// all of its accents.
+pub spec fn spells(text: Str, span: Span, key: Str) -> Bool {
+  any last in span.start..span.end { spells_up_to(last, text, span, key) }
+}
+
+spec fn spells_up_to(last: Int, text: Str, span: Span, key: Str) -> Bool {
+  key_between(text, span.start, last + 1) == key.bytes
+    and key_at(text, span.start).size > 0
+    and key_at(text, last).size > 0
+    and characters.all_pass(text, last + 1, span.end, is_accent)
+    and text.is_boundary(span.end)
+    and not characters.is_at(text, span.end, is_accent)
 }
 
 // Whether it's only part of a longer word or number, as "Ann" is in "planning".

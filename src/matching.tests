@@ -1,5 +1,5 @@
 fn found(phrase: Str, text: Str) -> List<Text> {
-  Folded(text).find(key_of(phrase), text).map(span => Text(span.read(text)))
+  Folded(text).find(key_of(phrase)).map(span => Text(span.read(text)))
 }
 
 test "capitals, spacing and line breaks make no difference" {
@@ -26,12 +26,7 @@ test "nor do accents, curly quotes, ligatures or another alphabet's capitals" {
 
 test "any style of quotes matches any other" {
   expect found("Jo „Tiger“ Wu", "Jo 'Tiger' Wu, Jo «Tiger» Wu").size == 2
-  for range in (unicode.property_ranges("Quotation_Mark") else panic("it's a property")).chunks(2) {
-    for code in range[0]..=range[1] {
-      char = Char.of(code) else panic("it's a character")
-      expect key_of("O{char}Neill") == "o'neill"
-    }
-  }
+  for char in chars_with("Quotation_Mark") { expect key_of("O{char}Neill") == "o'neill" }
 
   expect key_of(each("O`Neill", "OʼNeill")) == "o'neill"
 }
@@ -80,4 +75,30 @@ test "every character has the same key as its capital and its small form" {
     expect key_of(unicode.upper("{char}")) == key_of("{char}")
     expect key_of(unicode.lower("{char}")) == key_of("{char}")
   }
+}
+
+// The claims take each character's key as it comes, so these tests go through them all.
+test "no spacing, line break, hyphen or invisible character counts" {
+  for char in chars_with(each("White_Space", "Cc", "Pd", "Default_Ignorable_Code_Point")) {
+    expect key_of("Jo{char}Wu") == "jowu"
+  }
+}
+
+test "every letter and digit that can be seen counts" {
+  for char in chars_with(each("L", "Nd", "Nl")) {
+    expect key_of("{char}").is_empty() == unicode.is_default_ignorable(char)
+  }
+
+  plain = "abcdefghijklmnopqrstuvwxyz0123456789"
+  expect key_of(plain) == plain
+}
+
+// The characters that are in a Unicode category, or have a property.
+pub fn chars_with(name: Str) -> List<Char> {
+  var chars = List<Char>()
+  for range in (unicode.property_ranges(name) else panic("Unicode has that name")).chunks(2) {
+    for code in range[0]..=range[1] { chars.push(Char.of(code) else panic("it's a character")) }
+  }
+
+  chars
 }

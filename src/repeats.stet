@@ -46,7 +46,7 @@ fn add_repeats(edit by_key: Map<Text, Detail>, searched: Document) {
   hidden = redaction.hidden_stretches(searched.text, searched.marks)
   cleared_for = Map.of(searched.clearances, it => (it.span, it.reasons))
   for key, edit detail in by_key {
-    for span in folded.find(key, searched.text) {
+    for span in folded.find(key) {
       is_inside_word = matching.is_inside_word(searched.text, span)
       if is_inside_word and key.char_count() < shortest_found_inside_words { continue }
       if hidden.any(stretch => stretch.contains(span)) { continue }

@@ -51,11 +51,8 @@ test "punctuation that was marked along with a name doesn't stop it being found"
 }
 
 test "that goes for all of Unicode's punctuation" {
-  for range in (unicode.category_ranges("P") else panic("P is a category")).chunks(2) {
-    for code in range[0]..=range[1] {
-      char = Char.of(code) else panic("it's a character")
-      expect without_outer_punctuation("{char}Jo{char}Wu{char}") == "Jo{char}Wu"
-    }
+  for char in matching.chars_with("P") {
+    expect without_outer_punctuation("{char}Jo{char}Wu{char}") == "Jo{char}Wu"
   }
 }
 

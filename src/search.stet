@@ -54,7 +54,7 @@ fn find_terms(text: Str, terms: [Term], edit found: Set<Term>) -> List<Span> {
   folded = Folded(text)
   var hits = List<Span>()
   for term in terms {
-    spans = folded.find(term.key, text).filter(span => is_hit(text, span, term))
+    spans = folded.find(term.key).filter(span => is_hit(text, span, term))
     if not spans.is_empty() { found.add(term) }
     hits.extend(spans)
   }
