@@ -45,7 +45,15 @@ pub fn Document.wording(self) -> Wording {
 pub data Phrase { text: Text, reason: Reason }
 
 pub fn Document.marked_phrases(self) -> List<Phrase> {
+  claim every phrase: Phrase { result.has(phrase) == @has_mark_on(phrase) }
+
   @marks.map(mark => Phrase { text: mark.span.read(@text), reason: mark.reason })
+}
+
+pub spec fn Document.has_mark_on(self, phrase: Phrase) -> Bool {
+  any mark in @marks {
+    mark.reason == phrase.reason and @text.slice(mark.span.start, mark.span.end) == phrase.text
+  }
 }
 
 // Two details can share a place, as "Weis" and "Weiss" do in "Weiß". Clearing it for one of them

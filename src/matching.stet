@@ -7,7 +7,7 @@ part proofs/matching
 
 // A text without its capitals, accents, spacing, line breaks, hyphens and invisible characters.
 // `sources` says where each byte of `letters` came from.
-pub type Folded { text: Str, letters: Text, sources: List<Span> }
+pub type Folded { pub readonly text: Str, letters: Text, sources: List<Span> }
   claim @letters.bytes == key_between(@text, 0, @text.size) and @sources.size == @letters.size
   claim every i, source in @sources { is_source(source, i, @text) }
 

@@ -44,7 +44,7 @@ spec fn are_apart(spans: [Span]) -> Bool {
   }
 }
 
-spec fn is_within(span: Span, stretches: [Span]) -> Bool {
+pub spec fn is_within(span: Span, stretches: [Span]) -> Bool {
   any stretch in stretches { stretch.start <= span.start and span.end <= stretch.end }
 }
 

@@ -4,9 +4,10 @@ import calls
 import unicode
 import ../share/reasons { Reason }
 import ./case_file { CaseFile, Place }
-import ./document { Clearance, Document }
+import ./document { Document, Phrase }
 import ./matching { Folded }
 import ./redaction
+import ../share/span { Span }
 
 // Something that's withheld, as it was first typed, with every reason that it's been marked for.
 pub data Detail { text: Text, reasons: List<Reason> = [], repeats: List<Repeat> = [] }
@@ -18,16 +19,52 @@ pub data Repeat { place: Place, is_inside_word: Bool, is_cleared: Bool }
 const shortest_found_inside_words = 3
 
 pub fn details(file: CaseFile) -> List<Detail> {
+  // Whatever is withheld has a detail, which lists all of its repeats in every document.
+  claim every phrase: Phrase {
+    if is_withheld(phrase, file) {
+      any detail in result {
+        detail.reasons.has(phrase.reason)
+          and (every searched in file.documents { lists_all(detail, key_of(phrase), searched) })
+      }
+    }
+  }
+
+  var by_key = grouped(withheld_phrases(file))
+  spec unsearched = by_key
+  for done, searched in file.documents {
+    invariant every key, detail in unsearched {
+      by_key.get(key) is some(now) and now.reasons == detail.reasons
+    }
+
+    invariant every key, detail in by_key {
+      every i in 0..done { lists_all(detail, key, file.documents[i]) }
+    }
+
+    add_repeats(edit by_key, searched)
+  }
+
+  by_key.values()
+}
+
+fn withheld_phrases(file: CaseFile) -> List<Phrase> {
+  claim every phrase: Phrase { result.has(phrase) == is_withheld(phrase, file) }
+
+  file.documents.flat_map(it => it.marked_phrases()) + file.remembered
+}
+
+fn grouped(phrases: [Phrase]) -> Map<Text, Detail> {
+  claim every phrase in phrases { has_detail_for(phrase, result) }
+
   var by_key = Map<Text, Detail>()
-  for phrase in file.documents.flat_map(it => it.marked_phrases()) + file.remembered {
+  for done, phrase in phrases {
+    invariant every i in 0..done { has_detail_for(phrases[i], by_key) }
+
     text = without_outer_punctuation(phrase.text)
     edit detail = by_key.get_or_insert(matching.key_of(text), Detail { text })
     detail.reasons = reasons.in_order(detail.reasons + [phrase.reason])
   }
 
-  for searched in file.documents { add_repeats(edit by_key, searched) }
-
-  by_key.values()
+  by_key
 }
 
 // Someone who selects a name may catch the comma after it, which mustn't stop it being found.
@@ -42,27 +79,104 @@ fn is_punctuation(char: Char) -> Bool {
 }
 
 fn add_repeats(edit by_key: Map<Text, Detail>, searched: Document) {
+  claim every key, detail in by_key { lists_all(detail, key, searched) }
+  claim every key: Text { has_grown((old by_key).get(key), by_key.get(key)) }
+
   folded = Folded(searched.text)
   hidden = redaction.hidden_stretches(searched.text, searched.marks)
   cleared_for = Map.of(searched.clearances, it => (it.span, it.reasons))
   for key, edit detail in by_key {
-    for span in folded.find(key) {
-      is_inside_word = matching.is_inside_word(searched.text, span)
-      if is_inside_word and key.char_count() < shortest_found_inside_words { continue }
-      if hidden.any(stretch => stretch.contains(span)) { continue }
+    detail.repeats.append(showing(key, folded, hidden).map(span => Repeat {
+      place: Place { document_id: searched.id, version: searched.version, span },
+      is_inside_word: matching.is_inside_word(searched.text, span),
 
       // A clearance doesn't answer a reason that was only given afterward.
-      is_cleared =
-        cleared_for.get(span) is some(weighed) and detail.reasons.all(it => weighed.has(it))
-      place = Place { document_id: searched.id, version: searched.version, span }
-      detail.repeats.push(Repeat { place, is_inside_word, is_cleared })
-    }
+      is_cleared: cleared_for.get(span) is some(weighed)
+        and detail.reasons.all(it => weighed.has(it)),
+    }))
   }
+}
+
+fn showing(key: Str, folded: Folded, hidden: [Span]) -> List<Span> {
+  claim every span: Span {
+    if shows(key, span, folded.text, hidden) { result.has(span) }
+  }
+
+  is_short = key.char_count() < shortest_found_inside_words
+  folded.find(key).filter(span => {
+    not (is_short and matching.is_inside_word(folded.text, span))
+      and not hidden.any(stretch => stretch.contains(span))
+  })
 }
 
 pub fn all(file: CaseFile) -> List<Repeat> { details(file).flat_map(it => it.repeats) }
 
-pub fn count_open(file: CaseFile) -> Int { all(file).count(it => not it.is_cleared) }
+pub fn count_open(file: CaseFile) -> Int {
+  claim if result == 0 { is_fully_reviewed(file) }
+
+  all(file).count(it => not it.is_cleared)
+}
+
+// ## What the claims mean
+
+// Whether each place that shows something withheld has been cleared, for the reason that it's
+// withheld for.
+pub spec fn is_fully_reviewed(file: CaseFile) -> Bool {
+  every phrase: Phrase {
+    every searched in file.documents {
+      every span: Span {
+        if is_withheld(phrase, file) and is_repeat(span, key_of(phrase), searched) {
+          is_cleared_for(phrase.reason, span, searched)
+        }
+      }
+    }
+  }
+}
+
+spec fn is_withheld(phrase: Phrase, file: CaseFile) -> Bool {
+  file.remembered.has(phrase) or (any typed in file.documents { typed.has_mark_on(phrase) })
+}
+
+spec fn key_of(phrase: Phrase) -> Text { matching.key_of(without_outer_punctuation(phrase.text)) }
+
+spec fn is_repeat(span: Span, key: Str, searched: Document) -> Bool {
+  shows(key, span, searched.text, redaction.hidden_stretches(searched.text, searched.marks))
+}
+
+// Whether the key is there, and any of it can be read. One of one or two characters doesn't count
+// inside a word.
+spec fn shows(key: Str, span: Span, text: Str, hidden: [Span]) -> Bool {
+  matching.spells(text, span, key)
+    and not redaction.is_within(span, hidden)
+    and (key.char_count() > 2 or not matching.is_inside_word(text, span))
+}
+
+spec fn is_cleared_for(reason: Reason, span: Span, searched: Document) -> Bool {
+  any clearance in searched.clearances { clearance.span == span and clearance.reasons.has(reason) }
+}
+
+spec fn lists_all(detail: Detail, key: Str, searched: Document) -> Bool {
+  every span: Span {
+    if is_repeat(span, key, searched) {
+      any repeat in detail.repeats {
+        repeat.place == Place { document_id: searched.id, version: searched.version, span }
+          and (not repeat.is_cleared
+            or (every reason in detail.reasons { is_cleared_for(reason, span, searched) }))
+      }
+    }
+  }
+}
+
+spec fn has_detail_for(phrase: Phrase, by_key: Map<Text, Detail>) -> Bool {
+  by_key.get(key_of(phrase)) is some(detail) and detail.reasons.has(phrase.reason)
+}
+
+spec fn has_grown(earlier: Detail?, later: Detail?) -> Bool {
+  was = earlier else return later is none
+  later is some(now)
+    and now.reasons == was.reasons
+    and (every repeat in was.repeats { now.repeats.has(repeat) })
+}
 
 // ## Deciding
 

@@ -172,3 +172,78 @@ test "however a file is edited, withholding every repeat leaves no trace of the 
       .contains("jowu")
   }
 }
+
+// ## Against a plain search
+
+// A word of a document, which may begin a mark on itself and up to two more.
+data Typed { word: Word, marked: Int, is_source: Bool } where 0 <= marked <= 3
+
+type Memo = List<Typed> where it.size <= 6
+
+fn marked_file(memos: [Memo]) -> CaseFile {
+  var file = file_with([])
+  for typed in memos {
+    words = typed.map(it => it.word)
+    document_id = file.add_document(memo(sentence(words)))
+    for i, one in typed {
+      if one.marked == 0 { continue }
+      start = memo(sentence(words[..i])).as_text().size
+      end = start + sentence(words[i..min(words.size, i + one.marked)]).size
+      place = Place { document_id, version: 1, span: Span { start, end } }
+      file.add_mark(place, if one.is_source { :source } else { :personal })
+    }
+  }
+
+  file
+}
+
+fn squeezed(text: Str) -> Text { text.lower_ascii().replace(" ", "").replace("\n", "") }
+
+// Whether there's a letter on each side of the position. A capital after a small one starts a word.
+fn runs_on(text: Str, position: Size) -> Bool {
+  (before, after) = (" {text}"[position], "{text} "[position])
+  (before is 'a'..='z' | 'A'..='Z' and after is 'a'..='z')
+    or (before is 'A'..='Z' and after is 'A'..='Z')
+}
+
+// Tries every part of the document, to see whether it shows the marked text.
+fn plain_repeats(marked: Str, searched: Document) -> List<Place> {
+  (text, bare) = (searched.text, squeezed(marked).trim_chars(ascii_set(".")))
+  wanted = if bare.is_empty() { squeezed(marked) } else { Text(bare) }
+  hidden = redaction.hidden_stretches(text, searched.marks)
+  var found = List<Place>()
+  for start in 0..text.size {
+    for end in start + 1..=text.size {
+      part = text[start..end]
+      if part != part.trim() or squeezed(part) != wanted { continue }
+      if wanted.size <= 2 and (runs_on(text, start) or runs_on(text, end)) { continue }
+      if hidden.any(it => it.start <= start and end <= it.end) { continue }
+      found.push(Place { document_id: searched.id, version: 1, span: Span { start, end } })
+    }
+  }
+
+  found
+}
+
+test "the open repeats are those that a plain search finds, less the ones that were cleared" (
+  first: Memo,
+  second: Memo,
+  are_cleared: List<Bool>,
+) {
+  var file = marked_file([first, second]), expected = Set<Place>()
+  for phrase in file.documents.flat_map(it => it.marked_phrases()) {
+    for place in file.documents.flat_map(it => plain_repeats(phrase.text, it)) {
+      expected.add(place)
+    }
+  }
+
+  expect Set.of(open_places(file)) == expected
+  for i, place in expected.keys() {
+    if are_cleared.get(i) == true {
+      decide(edit file, [place], :clear)
+      _ = expected.swap_remove(place)
+    }
+  }
+
+  expect Set.of(open_places(file)) == expected and count_open(file) == expected.size
+}
