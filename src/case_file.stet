@@ -58,6 +58,17 @@ pub fn CaseFile.public_copy(self) -> List<List<Passage>> {
   @documents.map(it => redaction.redact(it.text, it.marks))
 }
 
+// Whether its repeats have to be looked for.
+pub spec fn CaseFile.withholds(self, phrase: Phrase) -> Bool {
+  @remembered.has(phrase) or (any typed in @documents { typed.has_mark_on(phrase) })
+}
+
+spec fn forgets_nothing(before: CaseFile, after: CaseFile) -> Bool {
+  every phrase: Phrase {
+    if before.withholds(phrase) { after.withholds(phrase) }
+  }
+}
+
 // ## Documents
 
 // Returns the new document's id.
@@ -77,6 +88,14 @@ pub fn CaseFile.add_document(edit self, wording: Wording) -> Int {
 
 pub fn CaseFile.retype_document(edit self, id: Int, wording: Wording) {
   claim if fails { identical(self, old self) }
+  claim forgets_nothing(old self, self)
+
+  // What's saved is what `Document.retyped` gave, and no other document changes.
+  claim if succeeds {
+    (old self).position_of(id) returns position
+      and (old @documents)[position].retyped(wording.as_text()) returns edited
+      and @documents == (old @documents).with_item_at(position, edited)
+  }
 
   (position, text) = (@position_of(id), wording.as_text())
   @check_room_for(text.char_count() - @documents[position].text.char_count())
@@ -89,6 +108,8 @@ pub fn CaseFile.retype_document(edit self, id: Int, wording: Wording) {
 }
 
 pub fn CaseFile.remove_document(edit self, id: Int) {
+  claim forgets_nothing(old self, self)
+
   position = @position_of(id)
   if position == 0 { fail calls.invalid("A file has to keep its cover sheet.") }
   removed = @documents.remove(position)
@@ -96,7 +117,12 @@ pub fn CaseFile.remove_document(edit self, id: Int) {
 }
 
 fn CaseFile.remember(edit self, phrases: [Phrase]) {
-  for phrase in phrases {
+  claim @documents == old @documents
+  claim every phrase in old @remembered + phrases { @remembered.has(phrase) }
+
+  for done, phrase in phrases {
+    invariant every earlier in old @remembered + phrases[..done] { @remembered.has(earlier) }
+
     if not @remembered.has(phrase) { @remembered.push(phrase) }
   }
 }
@@ -131,6 +157,14 @@ pub fn CaseFile.text_at(self, place: Place) -> Str {
 }
 
 pub fn CaseFile.add_mark(edit self, place: Place, reason: Reason) {
+  // The mark is on the version of the text that it was selected in.
+  claim if succeeds {
+    any typed in @documents {
+      (typed.id, typed.version) == (place.document_id, place.version)
+        and typed.marks.has(Mark { span: place.span, reason })
+    }
+  }
+
   position = @locate(place)
   if unicode.trim(@text_at(place)).is_empty() {
     fail calls.invalid("Select some words to withhold.")

@@ -21,7 +21,7 @@ const shortest_found_inside_words = 3
 pub fn details(file: CaseFile) -> List<Detail> {
   // Whatever is withheld has a detail, which lists all of its repeats in every document.
   claim every phrase: Phrase {
-    if is_withheld(phrase, file) {
+    if file.withholds(phrase) {
       any detail in result {
         detail.reasons.has(phrase.reason)
           and (every searched in file.documents { lists_all(detail, key_of(phrase), searched) })
@@ -47,7 +47,7 @@ pub fn details(file: CaseFile) -> List<Detail> {
 }
 
 fn withheld_phrases(file: CaseFile) -> List<Phrase> {
-  claim every phrase: Phrase { result.has(phrase) == is_withheld(phrase, file) }
+  claim every phrase: Phrase { result.has(phrase) == file.withholds(phrase) }
 
   file.documents.flat_map(it => it.marked_phrases()) + file.remembered
 }
@@ -125,16 +125,12 @@ pub spec fn is_fully_reviewed(file: CaseFile) -> Bool {
   every phrase: Phrase {
     every searched in file.documents {
       every span: Span {
-        if is_withheld(phrase, file) and is_repeat(span, key_of(phrase), searched) {
+        if file.withholds(phrase) and is_repeat(span, key_of(phrase), searched) {
           is_cleared_for(phrase.reason, span, searched)
         }
       }
     }
   }
-}
-
-spec fn is_withheld(phrase: Phrase, file: CaseFile) -> Bool {
-  file.remembered.has(phrase) or (any typed in file.documents { typed.has_mark_on(phrase) })
 }
 
 spec fn key_of(phrase: Phrase) -> Text { matching.key_of(without_outer_punctuation(phrase.text)) }
