@@ -52,8 +52,7 @@ fn Comparison.new(before: Str, after: Str) -> Comparison {
 
 fn Comparison.follow(self, mark: Mark) -> Carried {
   stayed = in_place(mark.span, @changes, @after.text)
-  is_untouched = stayed is some(span) and span.read(@after.text) == mark.span.read(@before.text)
-  if is_untouched { return Carried { mark, span: stayed } }
+  if stayed is some(span) and @stands_at(span, mark.span, @after) { return Carried { mark, span } }
   moved = @moved_to(mark.span) else return Carried { mark, span: stayed }
   if stayed is some(span) and @may_be_correction(mark.span, span) {
     return if span.contains(moved) {
@@ -74,18 +73,13 @@ fn Comparison.moved_to(self, marked: Span) -> Span? {
   @only_place(marked, @after)
 }
 
-// A passage only starts or ends inside a word if it was marked that way. So "Ann" doesn't stand in
-// "Annual".
 fn Comparison.only_place(self, marked: Span, version: Version) -> Span? {
   passage = marked.read(@before.text)
-  may_start_inside = words.is_inside(@before.words, marked.start)
-  may_end_inside = words.is_inside(@before.words, marked.end)
   var found: Span? = none, from = 0
   while version.text.bytes[from..].find_bytes(passage) is some(distance) {
     span = Span { start: from + distance, end: from + distance + passage.size }
     from = span.start + 1
-    if not may_start_inside and words.is_inside(version.words, span.start) { continue }
-    if not may_end_inside and words.is_inside(version.words, span.end) { continue }
+    if not @stands_at(span, marked, version) { continue }
     if found is not none { return none }
     found = span
   }
@@ -93,9 +87,19 @@ fn Comparison.only_place(self, marked: Span, version: Version) -> Span? {
   found
 }
 
+// A passage only starts or ends inside a word if it was marked that way. So "Ann" doesn't stand in
+// "Annual".
+fn Comparison.stands_at(self, span: Span, marked: Span, version: Version) -> Bool {
+  span.read(version.text) == marked.read(@before.text)
+    and (not words.is_inside(version.words, span.start)
+      or words.is_inside(@before.words, marked.start))
+    and (not words.is_inside(version.words, span.end) or words.is_inside(@before.words, marked.end))
+}
+
 // If "Smyth" is corrected to "Smith", and "Smyth" is typed somewhere else, that looks like a move.
 // So new words in a passage's old place stay hidden, unless it left along with the words beside it.
 fn Comparison.may_be_correction(self, marked: Span, stayed: Span) -> Bool {
+  if stayed.read(@after.text) == marked.read(@before.text) { return true }
   not @left_with_others(marked)
     and words.touched(@after.words, stayed).any(it => @typed.has(it.key))
 }

@@ -67,6 +67,14 @@ test "a correction stays hidden, though the old spelling is still somewhere in t
   expect after_edit("Ref A123 now", "123", "Ref A9123 now") == "Ref [personal] now"
 }
 
+test "a passage that has grown into a longer word is also marked where it now stands alone" {
+  expect after_edit("Ask 李明 now.", "李明", "Ask 李明啊 now. Not 李明.")
+    == "Ask [personal]啊 now. Not [personal]."
+  expect after_edit("Ask 李明 now.", "李明", "Ask 李明啊 now.") == "Ask [personal]啊 now."
+  expect after_edit("Do ask 李明 about it. 李明啊", "李明", "李明. Do ask 李明啊 about it.")
+    == "[personal]. Do ask [personal]啊 about it."
+}
+
 type Filler = the | cat | sat | down
 
 test "an edit that keeps a marked word never leaves just part of it marked" (
