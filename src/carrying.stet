@@ -12,7 +12,8 @@ data Replacement { old_start: Int, old_end: Int, new_start: Int, new_end: Int }
 // covers a `correction` that was typed where it stood.
 pub data Carried { mark: Mark, span: Span?, correction: Span? = none }
 
-data Version { text: Str, words: List<Word> }
+type Version { text: Str, words: List<Word> }
+  claim words.are_the_words(@words, @text)
 
 // `typed` has the keys of the words that come more often after the edit.
 data Comparison { before: Version, after: Version, changes: List<Replacement>, typed: Set<Text> }
@@ -21,6 +22,7 @@ data Comparison { before: Version, after: Version, changes: List<Replacement>, t
 // `Document.retyped` checks that it does no harm.
 pub fn carry(marks: [Mark], before: Str, after: Str) -> List<Carried> {
   claim result.size == marks.size and every i, mark in marks { result[i].mark == mark }
+  claim every one in result { follows_its_passage(one, before, after) }
 
   comparison = Comparison(before, after)
   marks.map(mark => comparison.follow(mark))
@@ -41,6 +43,8 @@ pub fn new_marks(carried: [Carried]) -> List<Mark> {
 }
 
 fn Comparison.new(before: Str, after: Str) -> Comparison {
+  claim result.before.text == before and result.after.text == after
+
   (old_words, new_words) = (words.of(before), words.of(after))
   Comparison {
     changes: replacements(before, after),
@@ -51,6 +55,8 @@ fn Comparison.new(before: Str, after: Str) -> Comparison {
 }
 
 fn Comparison.follow(self, mark: Mark) -> Carried {
+  claim result.mark == mark and follows_its_passage(result, @before.text, @after.text)
+
   stayed = in_place(mark.span, @changes, @after.text)
   if stayed is some(span) and @stands_at(span, mark.span, @after) { return Carried { mark, span } }
   moved = @moved_to(mark.span) else return Carried { mark, span: stayed }
@@ -67,29 +73,90 @@ fn Comparison.follow(self, mark: Mark) -> Carried {
 
 // ## A passage that has moved
 
+spec fn follows_its_passage(one: Carried, before: Str, after: Str) -> Bool {
+  every place: Span {
+    if moves_to(place, after, one.mark.span, before) {
+      one.span is some(span) and span.start <= place.start and place.end <= span.end
+    }
+  }
+}
+
+// Whether the marked passage stands just once in `before`, and only at `place` in `after`.
+pub spec fn moves_to(place: Span, after: Str, marked: Span, before: Str) -> Bool {
+  stands_only_at(marked, before, marked, before) and stands_only_at(place, after, marked, before)
+}
+
+spec fn stands_only_at(place: Span, text: Str, marked: Span, before: Str) -> Bool {
+  stands(place, text, marked, before)
+    and (every other: Span {
+      if stands(other, text, marked, before) { other == place }
+    })
+}
+
+spec fn stands(place: Span, text: Str, marked: Span, before: Str) -> Bool {
+  opaque
+
+  marked.end <= before.size
+    and place.end - place.start == marked.end - marked.start
+    and appears_at(text, before.bytes[marked.start..marked.end], place.start)
+    and (words.is_mid_word(before, marked.start) or not words.is_mid_word(text, place.start))
+    and (words.is_mid_word(before, marked.end) or not words.is_mid_word(text, place.end))
+}
+
 // Where the passage is now, provided that it stands just once in each version.
 fn Comparison.moved_to(self, marked: Span) -> Span? {
+  claim every place: Span {
+    if moves_to(place, @after.text, marked, @before.text) { result == place }
+  }
+
   _ = try @only_place(marked, @before)
   @only_place(marked, @after)
 }
 
 fn Comparison.only_place(self, marked: Span, version: Version) -> Span? {
+  claim every place: Span {
+    (result == place) == stands_only_at(place, version.text, marked, @before.text)
+  }
+
   passage = marked.read(@before.text)
-  var found: Span? = none, from = 0
-  while version.text.bytes[from..].find_bytes(passage) is some(distance) {
-    span = Span { start: from + distance, end: from + distance + passage.size }
+  prove every place: Span {
+    if stands(place, version.text, marked, @before.text) {
+      place.end == place.start + passage.size and appears_at(version.text, passage, place.start)
+    }
+  }
+
+  var found: Span? = none, from: Size = 0
+  while next_place(passage, version.text, from) is some(span) {
+    invariant every place: Span {
+      (found == place) == (place.start < from and stands(place, version.text, marked, @before.text))
+    }
+
     from = span.start + 1
     if not @stands_at(span, marked, version) { continue }
-    if found is not none { return none }
+    if found is some(first) {
+      prove first.start < span.start and stands(first, version.text, marked, @before.text)
+      return none
+    }
+
     found = span
   }
 
   found
 }
 
+fn next_place(passage: Str, text: Str, from: Size) -> Span? {
+  claim if result is some(span) { from <= span.start and span.end == span.start + passage.size }
+  claim every start in from..(result?.start else text.size) { not appears_at(text, passage, start) }
+
+  distance = try text.bytes[from..].find_bytes(passage)
+  Span { start: from + distance, end: from + distance + passage.size }
+}
+
 // A passage only starts or ends inside a word if it was marked that way. So "Ann" doesn't stand in
 // "Annual".
 fn Comparison.stands_at(self, span: Span, marked: Span, version: Version) -> Bool {
+  claim result == stands(span, version.text, marked, @before.text)
+
   span.read(version.text) == marked.read(@before.text)
     and (not words.is_inside(version.words, span.start)
       or words.is_inside(@before.words, marked.start))

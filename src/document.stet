@@ -73,6 +73,7 @@ pub data Uncovered { passage: Text }
 
 // Each repeat was cleared in the light of the old text, so it has to be looked at again.
 pub fn Document.retyped(self, text: Str) -> Document {
+  claim if succeeds { result.id == @id and result.text == text }
   claim if succeeds { result.clearances.is_empty() and result.version > @version }
 
   // A word only shows more often than it did if no mark has lost it.
@@ -89,10 +90,30 @@ pub fn Document.retyped(self, text: Str) -> Document {
     }
   }
 
+  // A passage that stands just once, before and after, keeps its mark and its reason.
+  claim if succeeds {
+    every mark in @marks {
+      every place: Span {
+        if carrying.moves_to(place, text, mark.span, @text) {
+          any kept in result.marks {
+            kept.reason == mark.reason
+              and kept.span.start <= place.start
+              and place.end <= kept.span.end
+          }
+        }
+      }
+    }
+  }
+
   carried = carrying.carry(@marks, @text, text)
   edited = Document { id: @id, text, version: @version + 1, marks: carrying.new_marks(carried) }
   shown_more = Counts(edited.shown_words()).surplus(Counts(@shown_words()))
   check_none_lost(shown_more, carried, self, edited)
+  prove every word: Text {
+    shown_more.has(word) == (edited.times_shown(word) > @times_shown(word))
+  }
+
+  prove every word: Text { edited.times_in(none, word) == 0 }
   edited
 }
 
@@ -135,7 +156,9 @@ fn Document.shown_words(self) -> List<Text> {
   redaction.redact(@text, @marks).flat_map(passage => words.keys(passage.text))
 }
 
-fn Document.words_in(self, span: Span?) -> List<Text> { words.keys(span?.read(@text) else "") }
+fn Document.words_in(self, span: Span?) -> List<Text> {
+  if span is some(marked) { words.keys(marked.read(@text)) } else { [] }
+}
 
 spec fn keeps_all(watched: Set<Text>, one: Carried, before: Document, after: Document) -> Bool {
   every word: Text {

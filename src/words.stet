@@ -89,8 +89,18 @@ pub fn touched(all: [Word], span: Span) -> [Word] {
 
 // Whether the position has letters or digits of one word on both sides.
 pub fn is_inside(all: [Word], position: Size) -> Bool {
+  claim if are_in_order(all) {
+    result == (any word in all { word.span.start < position < word.span.end })
+  }
+
   all.get(all.partition_point(it => it.span.end <= position)) is some(word)
     and word.span.start < position
+}
+
+pub spec fn is_mid_word(text: Str, position: Size) -> Bool {
+  any word: Word {
+    is_word_of(text, word) and word.span.start < position < word.span.end
+  }
 }
 
 // ## Counting
