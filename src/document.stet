@@ -90,6 +90,20 @@ pub fn Document.retyped(self, text: Str) -> Document {
     }
   }
 
+  // The same goes for the whole of a word that's only partly marked.
+  claim if succeeds {
+    every mark in @marks {
+      every word: Text {
+        result.times_shown(word) <= @times_shown(word)
+          or not @cuts(mark.span, word)
+          or (any kept in result.marks {
+            kept.reason == mark.reason
+              and result.times_touched(kept.span, word) >= @times_touched(mark.span, word)
+          })
+      }
+    }
+  }
+
   // A passage that stands just once, before and after, keeps its mark and its reason.
   claim if succeeds {
     every mark in @marks {
@@ -123,8 +137,8 @@ fn check_none_lost(watched: Set<Text>, carried: [Carried], before: Document, aft
     every one in carried { keeps_all(watched, one, before, after) }
   }
 
-  old_words = words.of(before.text).filter(it => watched.has(it.key))
-  new_words = words.of(after.text).filter(it => watched.has(it.key))
+  old_words = before.words_among(watched)
+  new_words = after.words_among(watched)
 
   // Thousands of marks may have come to cover one long replacement, which is only counted once.
   var kept = Map<Span?, Counts>()
@@ -144,8 +158,17 @@ fn check_none_lost(watched: Set<Text>, carried: [Carried], before: Document, aft
 
 // A mark may hide just a part of a word, and then it's the whole word that would show.
 fn loses_partly_marked_word(one: Carried, old_words: [Word], new_words: [Word]) -> Bool {
+  proved require words.are_in_order(old_words), words.are_in_order(new_words)
+  claim result == (any word: Text { loses_cut_word(word, one, old_words, new_words) })
+
   had = words.touched(old_words, one.mark.span)
   has = if one.span is some(span) { words.touched(new_words, span) } else { [] }
+  prove every word in had {
+    had.count(it => it.key == word.key) == words.times_touched(old_words, one.mark.span, word.key)
+      and has.count(it => it.key == word.key) == words.times_touched(new_words, one.span, word.key)
+      and (one.mark.span.contains(word.span) or words.is_cut(old_words, one.mark.span, word.key))
+  }
+
   had.any(word => {
     not one.mark.span.contains(word.span)
       and had.count(it => it.key == word.key) > has.count(it => it.key == word.key)
@@ -153,23 +176,76 @@ fn loses_partly_marked_word(one: Carried, old_words: [Word], new_words: [Word]) 
 }
 
 fn Document.shown_words(self) -> List<Text> {
-  redaction.redact(@text, @marks).flat_map(passage => words.keys(passage.text))
+  claim every word: Text { words.times(result, word) == @times_shown(word) }
+
+  passages = redaction.redact(@text, @marks)
+  var shown = List<Text>()
+  for done, passage in passages {
+    invariant every word: Text {
+      words.times(shown, word) == passages[..done].sum(it => words.times_in(it.text, word))
+    }
+
+    shown.append(words.keys(passage.text))
+  }
+
+  shown
 }
 
 fn Document.words_in(self, span: Span?) -> List<Text> {
+  claim every word: Text { words.times(result, word) == @times_in(span, word) }
+
   if span is some(marked) { words.keys(marked.read(@text)) } else { [] }
 }
 
-spec fn keeps_all(watched: Set<Text>, one: Carried, before: Document, after: Document) -> Bool {
-  every word: Text {
-    if watched.has(word) {
-      after.times_in(one.span, word) >= before.times_in(one.mark.span, word)
+fn Document.words_among(self, watched: Set<Text>) -> List<Word> {
+  claim words.are_in_order(result)
+  claim every word: Text {
+    every span: Span {
+      words.is_cut(result, span, word) == (watched.has(word) and @cuts(span, word))
     }
   }
+
+  claim every word in watched {
+    every span: Span? {
+      words.times_touched(result, span, word) == @times_touched(span, word)
+    }
+  }
+
+  words.of(@text).filter(it => watched.has(it.key))
 }
 
-spec fn Document.times_shown(self, word: Str) -> Int { words.times(@shown_words(), word) }
+// ## What the claims mean
+
+spec fn keeps_all(watched: Set<Text>, one: Carried, before: Document, after: Document) -> Bool {
+  every word: Text { not (watched.has(word) and loses(word, one, before, after)) }
+}
+
+spec fn loses(word: Str, one: Carried, before: Document, after: Document) -> Bool {
+  after.times_in(one.span, word) < before.times_in(one.mark.span, word)
+    or (before.cuts(one.mark.span, word)
+      and after.times_touched(one.span, word) < before.times_touched(one.mark.span, word))
+}
+
+spec fn loses_cut_word(word: Str, one: Carried, old_words: [Word], new_words: [Word]) -> Bool {
+  words.is_cut(old_words, one.mark.span, word)
+    and words.times_touched(new_words, one.span, word)
+      < words.times_touched(old_words, one.mark.span, word)
+}
+
+spec fn Document.times_shown(self, word: Str) -> Int {
+  redaction.redact(@text, @marks).sum(passage => words.times_in(passage.text, word))
+}
 
 spec fn Document.times_in(self, span: Span?, word: Str) -> Int {
-  words.times(@words_in(span), word)
+  marked = span else return 0
+  passage = @text.slice(marked.start, marked.end) else return 0
+  words.times_in(passage, word)
+}
+
+spec fn Document.times_touched(self, span: Span?, word: Str) -> Int {
+  words.times_touched(words.of(@text), span, word)
+}
+
+spec fn Document.cuts(self, span: Span, word: Str) -> Bool {
+  words.is_cut(words.of(@text), span, word)
 }

@@ -77,14 +77,24 @@ spec fn follows_letter(text: Str, position: Int) -> Bool {
   }
 }
 
-pub fn keys(text: Str) -> List<Text> { of(text).map(it => it.key) }
+pub fn keys(text: Str) -> List<Text> {
+  claim every key: Text { times(result, key) == times_in(text, key) }
+
+  of(text).map(it => it.key)
+}
 
 // The words that are wholly or partly in the span. `all` is a text's words, in order.
 pub fn touched(all: [Word], span: Span) -> [Word] {
   from all
 
+  claim if are_in_order(all) { result == all.filter(it => touches(it, span)) }
+
   rest = all[all.partition_point(it => it.span.end <= span.start)..]
   rest[..rest.partition_point(it => it.span.start < span.end)]
+}
+
+pub spec fn touches(word: Word, span: Span) -> Bool {
+  word.span.start < span.end and span.start < word.span.end
 }
 
 // Whether the position has letters or digits of one word on both sides.
@@ -131,3 +141,19 @@ pub fn Counts.surplus(self, other: Counts) -> Set<Text> {
 }
 
 pub spec fn times(all: [Text], key: Str) -> Int { all.count(it => it == key) }
+
+pub spec fn times_in(text: Str, key: Str) -> Int { of(text).count(it => it.key == key) }
+
+// How many of the words have this key, and are wholly or partly in the span.
+pub spec fn times_touched(all: [Word], span: Span?, key: Str) -> Int {
+  all.count(it => it.key == key and span is some(marked) and touches(it, marked))
+}
+
+// Whether a word that has this key is partly in the span, and partly out of it.
+pub spec fn is_cut(all: [Word], span: Span, key: Str) -> Bool {
+  any word in all {
+    word.key == key
+      and touches(word, span)
+      and (word.span.start < span.start or span.end < word.span.end)
+  }
+}
