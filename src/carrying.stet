@@ -44,6 +44,9 @@ pub fn new_marks(carried: [Carried]) -> List<Mark> {
 
 fn Comparison.new(before: Str, after: Str) -> Comparison {
   claim result.before.text == before and result.after.text == after
+  claim if adds_no_word(before, after) {
+    every key: Text { not result.typed.has(key) }
+  }
 
   (old_words, new_words) = (words.of(before), words.of(after))
   Comparison {
@@ -55,6 +58,10 @@ fn Comparison.new(before: Str, after: Str) -> Comparison {
 }
 
 fn Comparison.follow(self, mark: Mark) -> Carried {
+  proved require if adds_no_word(@before.text, @after.text) {
+    every key: Text { not @typed.has(key) }
+  }
+
   claim result.mark == mark and follows_its_passage(result, @before.text, @after.text)
 
   stayed = in_place(mark.span, @changes, @after.text)
@@ -73,12 +80,20 @@ fn Comparison.follow(self, mark: Mark) -> Carried {
 
 // ## A passage that has moved
 
+// The mark may also take in new words that were typed around the passage.
 spec fn follows_its_passage(one: Carried, before: Str, after: Str) -> Bool {
   every place: Span {
     if moves_to(place, after, one.mark.span, before) {
-      one.span is some(span) and span.start <= place.start and place.end <= span.end
+      one.span is some(span)
+        and span.start <= place.start
+        and place.end <= span.end
+        and (span == place or not adds_no_word(before, after))
     }
   }
+}
+
+pub spec fn adds_no_word(before: Str, after: Str) -> Bool {
+  every key: Text { words.times_in(after, key) <= words.times_in(before, key) }
 }
 
 // Whether the marked passage stands just once in `before`, and only at `place` in `after`.

@@ -119,22 +119,47 @@ pub fn Document.retyped(self, text: Str) -> Document {
     }
   }
 
+  // A refusal quotes a mark that would have lost a word, which would then have shown more often.
+  claim if fails refusal {
+    @has_cause(refusal, text, carrying.carry(@marks, @text, text))
+  }
+
+  // That would allow any refusal if marks were carried badly, so here are some that it never makes.
+  claim if @is_only_rearranged(text) { succeeds }
+
   carried = carrying.carry(@marks, @text, text)
-  edited = Document { id: @id, text, version: @version + 1, marks: carrying.new_marks(carried) }
+  edited = @with_carried(text, carried)
+  prove if @is_only_rearranged(text) {
+    every one in carried {
+      one.span is some(span)
+        and text.slice(span.start, span.end) == @text.slice(one.mark.span.start, one.mark.span.end)
+    }
+  }
+
   shown_more = Counts(edited.shown_words()).surplus(Counts(@shown_words()))
-  check_none_lost(shown_more, carried, self, edited)
   prove every word: Text {
     shown_more.has(word) == (edited.times_shown(word) > @times_shown(word))
   }
 
   prove every word: Text { edited.times_in(none, word) == 0 }
+  check_none_lost(shown_more, carried, self, edited)
   edited
+}
+
+fn Document.with_carried(self, text: Str, carried: [Carried]) -> Document {
+  Document { id: @id, text, version: @version + 1, marks: carrying.new_marks(carried) }
 }
 
 // Fails if a mark has lost one of the `watched` words.
 fn check_none_lost(watched: Set<Text>, carried: [Carried], before: Document, after: Document) {
   claim if succeeds {
     every one in carried { keeps_all(watched, one, before, after) }
+  }
+
+  claim if fails refusal {
+    any one in carried {
+      before.quotes(one.mark, refusal) and not keeps_all(watched, one, before, after)
+    }
   }
 
   old_words = before.words_among(watched)
@@ -215,6 +240,30 @@ fn Document.words_among(self, watched: Set<Text>) -> List<Word> {
 }
 
 // ## What the claims mean
+
+// Whether the edit adds no word, and each mark is on whole words that stand once before and after.
+spec fn Document.is_only_rearranged(self, text: Str) -> Bool {
+  carrying.adds_no_word(@text, text)
+    and (every mark in @marks {
+      (any place: Span { carrying.moves_to(place, text, mark.span, @text) })
+        and (every word: Text { not @cuts(mark.span, word) })
+    })
+}
+
+spec fn Document.has_cause(self, refusal: Uncovered, text: Str, carried: [Carried]) -> Bool {
+  proposed = @with_carried(text, carried)
+  any one in carried {
+    any word: Text {
+      @quotes(one.mark, refusal)
+        and loses(word, one, self, proposed)
+        and proposed.times_shown(word) > @times_shown(word)
+    }
+  }
+}
+
+spec fn Document.quotes(self, mark: Mark, refusal: Uncovered) -> Bool {
+  @text.slice(mark.span.start, mark.span.end) == refusal.passage
+}
 
 spec fn keeps_all(watched: Set<Text>, one: Carried, before: Document, after: Document) -> Bool {
   every word: Text { not (watched.has(word) and loses(word, one, before, after)) }
