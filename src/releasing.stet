@@ -1,6 +1,7 @@
 // How a file goes from a draft to the public, and back.
 import calls { Seen }
 import server/backend { Tx, User }
+import ../share/roles { Role }
 import ./access
 import ./case_file { Note }
 import ./history
@@ -41,6 +42,17 @@ export mutation release(
   file_id: Text,
   revision: Seen<Int>,
 ) {
+  // It's released just when a supervisor who has seen this revision finds no open repeat in it.
+  claim succeeds
+    == (tx.role >= Role.supervisor.rank()
+      and revision.value == (old db).revision(file_id)
+      and not (old db).releases.has(file_id)
+      and access.file(old db, user, file_id) returns file
+      and repeats.count_open(file) == 0)
+  claim if succeeds {
+    db.releases.has(file_id) and repeats.is_fully_reviewed(access.file(db, user, file_id))
+  }
+
   access.check_is_supervisor(tx, "release a file")
   file = access.file_to_change(db, user, file_id)
   revision.check_unchanged(

@@ -67,7 +67,7 @@ pub State is saved_state.Stored {
   // This runs after every change, whichever mutation, job or sign-up made it. If a rule is broken,
   // nothing is saved.
   fn rules(before: State, after: State, edit tx: saved_state.Tx) {
-    State { names, files, history, releases, release_numbers: _ } = after
+    State { names, files, history, releases, release_numbers } = after
     is_supervisor = tx.role >= Role.supervisor.rank()
 
     only_own_name = names.all_changes(before.names, (member_id, _, _) => member_id == tx.user_id)
@@ -129,6 +129,20 @@ pub State is saved_state.Stored {
       files.all_changes(before.files, (id, old_file, _) => old_file is none or not releases.has(id))
     kept_frozen = tx.keeps_rule("a released file doesn't change", is_frozen)
     proved require kept_frozen
+
+    // The rule about deleting knows that a file has been public by its number.
+    is_numbered = release_numbers.all_old_rows(before.release_numbers, _ => false)
+      and releases.all_changes(before.releases, (id, _, release) => {
+        release is none or release_numbers.get(id) == release?.number
+      })
+
+    kept_numbered = tx.keeps_rule("a released file keeps its number for good", is_numbered)
+    proved require kept_numbered
+
+    is_announced =
+      releases.all_changes(before.releases, (id, _, _) => after.revision(id) > before.revision(id))
+    kept_announced = tx.keeps_rule("each release and withdrawal is in the history", is_announced)
+    proved require kept_announced
   }
 }
 

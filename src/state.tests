@@ -19,6 +19,7 @@ fn force_release(edit db: State, id: Str, file: CaseFile) {
   number = db.releases.size() + 1
   db.release_numbers.put(id, number)
   db.releases.put(id, Release { number, at: Moment.epoch(), documents: file.public_copy() })
+  db.history.put((id, db.revision(id) + 1), entry_by("ann"))
 }
 
 fn with_a_repeat() -> CaseFile {
@@ -93,6 +94,35 @@ test "a release is the public copy of a reviewed file, which then doesn't change
     == "what's released is the file's public copy"
   expect broken_by(supervisor, db => force_save(edit db, "public", unmarked))
     == "a released file doesn't change"
+}
+
+test "a released file keeps its number, even once it's withdrawn" {
+  rule = "a released file keeps its number for good"
+  expect broken_by(supervisor, db => db.release_numbers.put("public", 9)) == rule
+  expect broken_by(supervisor, db => {
+    force_release(edit db, "ready", reviewed())
+    db.release_numbers.remove("ready")
+  }) == rule
+
+  expect broken_by(supervisor, db => {
+    force_withdraw(edit db)
+    db.release_numbers.remove("public")
+  }) == rule
+}
+
+fn force_withdraw(edit db: State) {
+  db.releases.remove("public")
+  force_save(edit db, "public", reviewed())
+}
+
+test "each release and withdrawal is in the history" {
+  rule = "each release and withdrawal is in the history"
+  expect broken_by(supervisor, db => force_withdraw(edit db)) is none
+  expect broken_by(supervisor, db => db.releases.remove("public")) == rule
+  expect broken_by(supervisor, db => {
+    force_release(edit db, "ready", reviewed())
+    db.history.remove(("ready", 2))
+  }) == rule
 }
 
 fn force_delete(edit db: State, id: Str) {
