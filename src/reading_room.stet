@@ -5,7 +5,7 @@ import ./access
 import ./case_file { CaseFile }
 import ./public_text { Piece, PublicCopy, PublicDocument }
 import ./search { Query, Term }
-import ./state { Release, State }
+import ./state { Entry, Release, State }
 
 const page_size = 20
 
@@ -88,19 +88,47 @@ fn matches_in(release: Release, terms: [Term]) -> List<Match> {
   matches
 }
 
-// Nothing calls this. It proves that a visitor's search gives the same results whatever the
-// office's own copy of a file says.
-pub fn search_ignores_files(
+// ## What must never happen
+
+// Nothing calls this. It proves that a visitor gets the same replies, and the same refusals,
+// whatever the office does to one of its own files or to a line of history. That includes adding or
+// removing one.
+pub fn replies_ignore_the_office(
   edit db: State,
+  number: Int,
   query: Query,
   page: Int,
   file_id: Str,
-  other_file: Private<CaseFile>,
-) -> Bool {
+  revision: Int,
+  other_file: Private<CaseFile>?,
+  other_entry: Private<Entry>?,
+) -> ProofOnly<Bool> fails nothing {
   claim result
 
-  before = find(none, db, query, page) catch _ { return false }
-  db.files.put(file_id, other_file)
-  after = find(none, db, query, page) catch _ { return false }
-  before == after
+  before = (
+    outcome(() => list(none, db, page)),
+    outcome(() => one(none, db, number, query)),
+    outcome(() => find(none, db, query, page)),
+  )
+
+  if other_file is some(file) { db.files.put(file_id, file) } else { db.files.remove(file_id) }
+  if other_entry is some(entry) {
+    db.history.put((file_id, revision), entry)
+  } else {
+    db.history.remove((file_id, revision))
+  }
+
+  after = (
+    outcome(() => list(none, db, page)),
+    outcome(() => one(none, db, number, query)),
+    outcome(() => find(none, db, query, page)),
+  )
+
+  proof_only(identical(before, after))
+}
+
+type Outcome<T, E> = replied(T) | refused(E)
+
+fn outcome<T, E>(ask: fn() -> T fails E) -> Outcome<T, E> {
+  :replied(ask() catch refusal { return :refused(refusal) })
 }
