@@ -47,26 +47,31 @@ test "only supervisors can tell what a colleague's email address is" with scenar
 test "a visitor can't tell what was withheld, how long it was or how it was marked" with scenarios {
   set_time_limit(5m)
   two_worlds.run(play, worlds => {
-    admin = signed_in("admin")
+    (admin, visitor) = (signed_in("admin"), anonymous())
     file = new_file(admin, [])
     _ = worlds.secretly_either(
       owner: admin,
-      outsiders: [anonymous()],
+      outsiders: [copy visitor],
       () => add_with_secret(admin, file, "Jo"),
       () => add_with_secret(admin, file, "Bartholomew Witnessworth\nMontgomery"),
     )
     release_as(admin, file)
-    guess_reset_code()
+    try_reset_codes(visitor)
     for query in ["jo", "bartholomew", "witness", `"was jo"`, `"was that"`, "morning"] {
-      _ = anonymous().send(Server.reading_room.find(Text(query), 1))
-      _ = anonymous().send(Server.reading_room.one(1, Text(query)))
+      _ = visitor.send(Server.reading_room.find(Text(query), 1))
+      _ = visitor.send(Server.reading_room.one(1, Text(query)))
+      expect visitor.post_call(Server.marks.find(file, 2, Text(query))).status() == 401
     }
   })
 }
 
 // two_worlds makes a visitor's other calls by itself, but can't make up a code for this one.
-fn guess_reset_code() {
-  _ = anonymous().post_call(Server.reset.set_password("a-guess", "a-password"))
+fn try_reset_codes(visitor: TestClient) {
+  _ = visitor.post_call(Server.reset.set_password("a-guess", "a-password"))
+  _ = officer("ann")
+  since = scenarios.checkpoint()
+  visitor.send(Server.reset.send_link("ann@example.com"))
+  visitor.send(Server.reset.set_password(account.mailed_code("ann", since), "another-password"))
 }
 
 // Adds a document, and marks each word of its secret.
@@ -81,15 +86,15 @@ fn add_with_secret(typist: TestClient, file_id: Str, secret: Str) -> Reply {
 test "a visitor can't tell that an unreleased file exists" with scenarios {
   set_time_limit(5m)
   two_worlds.run(play, worlds => {
-    admin = signed_in("admin")
+    (admin, visitor) = (signed_in("admin"), anonymous())
     _ = worlds.secretly(
       owner: admin,
-      outsiders: [anonymous()],
+      outsiders: [copy visitor],
       () => admin.post_call(Server.files.start(memo("Ferry"))),
     )
     release_as(admin, new_file(admin, ["Ferry"]))
-    guess_reset_code()
-    _ = anonymous().send(Server.reading_room.find("ferry", 1))
+    try_reset_codes(visitor)
+    _ = visitor.send(Server.reading_room.find("ferry", 1))
   })
 }
 
