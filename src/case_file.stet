@@ -89,13 +89,7 @@ pub fn CaseFile.add_document(edit self, wording: Wording) -> Int {
 pub fn CaseFile.retype_document(edit self, id: Int, wording: Wording) {
   claim if fails { identical(self, old self) }
   claim forgets_nothing(old self, self)
-
-  // What's saved is what `Document.retyped` gave, and no other document changes.
-  claim if succeeds {
-    (old self).position_of(id) returns position
-      and (old @documents)[position].retyped(wording.as_text()) returns edited
-      and @documents == (old @documents).with_item_at(position, edited)
-  }
+  claim if succeeds { @is_edit_of(old self, id, wording) }
 
   (position, text) = (@position_of(id), wording.as_text())
   @check_room_for(text.char_count() - @documents[position].text.char_count())
@@ -105,6 +99,13 @@ pub fn CaseFile.retype_document(edit self, id: Int, wording: Wording) {
   @documents[position] = edited
   still_marked = @documents[position].marked_phrases()
   @remember(was_marked.filter(phrase => not still_marked.has(phrase)))
+}
+
+// Whether that document is now what `Document.retyped` gives, and no other has changed.
+pub spec fn CaseFile.is_edit_of(self, before: CaseFile, id: Int, wording: Wording) -> Bool {
+  before.position_of(id) returns position
+    and before.documents[position].retyped(wording.as_text()) returns edited
+    and @documents == before.documents.with_item_at(position, edited)
 }
 
 pub fn CaseFile.remove_document(edit self, id: Int) {

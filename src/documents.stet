@@ -62,6 +62,11 @@ export mutation retype(
 ) -> Wording {
   claim if fails { identical(db, old db) }
 
+  // No edit is saved but the one that `Document.retyped` gave, so its claims hold of every save.
+  claim if succeeds and not identical(db, old db) {
+    access.file(db, user, file_id).is_edit_of(access.file(old db, user, file_id), id, result)
+  }
+
   var file = access.file_to_change(db, user, file_id)
   saved = file.document(id).wording()
   typed = change.over(saved)
