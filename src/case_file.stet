@@ -90,6 +90,7 @@ pub fn CaseFile.retype_document(edit self, id: Int, wording: Wording) {
   claim if fails { identical(self, old self) }
   claim forgets_nothing(old self, self)
   claim if succeeds { @is_edit_of(old self, id, wording) }
+  claim every typed in @documents { typed.clearances.is_empty() or (old @documents).has(typed) }
 
   (position, text) = (@position_of(id), wording.as_text())
   @check_room_for(text.char_count() - @documents[position].text.char_count())

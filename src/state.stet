@@ -103,7 +103,9 @@ pub State is saved_state.Stored {
       clears_nothing_new(inside(old_file), inside(new_file))
     })
 
-    tx.guard_rule("only a supervisor clears a repeat", is_supervisor or clears_nothing)
+    kept_uncleared =
+      tx.keeps_rule("only a supervisor clears a repeat", is_supervisor or clears_nothing)
+    proved require kept_uncleared
 
     same_releases = releases.all_changes(before.releases, (_, _, _) => false)
     kept_supervised =
@@ -157,7 +159,8 @@ fn clears_nothing_new(old_file: CaseFile?, new_file: CaseFile?) -> Bool {
   file = new_file else return true
   earlier = old_file?.documents else []
   file.documents.all(now => {
-    was = earlier.first_where(it => it.id == now.id and it.text == now.text)
-    now.clearances.all(clearance => was?.clearances.has(clearance) == true)
+    now.clearances.is_empty() or earlier.any(was => {
+      was.id == now.id and was.text == now.text and now.clearances.all(it => was.clearances.has(it))
+    })
   })
 }

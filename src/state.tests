@@ -84,6 +84,19 @@ test "only a supervisor clears a repeat, releases or withdraws" {
     == "only a supervisor releases or withdraws"
 }
 
+test "an officer can keep a clearance, but can't stretch it to new text or a new reason" {
+  var file = reviewed()
+  expect broken_by(officer, db => force_save(edit db, "ready", file)) is none
+  match each(0..3) {
+    0 => file.documents[1].text.add(" She told us.")
+    1 => file.documents[1].clearances[0].reasons.push(:source)
+    else => file.documents[1].id += 1
+  }
+
+  expect broken_by(officer, db => force_save(edit db, "ready", file))
+    == "only a supervisor clears a repeat"
+}
+
 test "a release is the public copy of a reviewed file, which then doesn't change" {
   expect broken_by(
     supervisor,
