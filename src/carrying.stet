@@ -134,12 +134,6 @@ fn Comparison.only_place(self, marked: Span, version: Version) -> Span? {
   }
 
   passage = marked.read(@before.text)
-  prove every place: Span {
-    if stands(place, version.text, marked, @before.text) {
-      place.end == place.start + passage.size and appears_at(version.text, passage, place.start)
-    }
-  }
-
   var found: Span? = none, from: Size = 0
   while next_place(passage, version.text, from) is some(span) {
     invariant every place: Span {

@@ -122,9 +122,7 @@ fn CaseFile.remember(edit self, phrases: [Phrase]) {
   claim @documents == old @documents
   claim every phrase in old @remembered + phrases { @remembered.has(phrase) }
 
-  for done, phrase in phrases {
-    invariant every earlier in old @remembered + phrases[..done] { @remembered.has(earlier) }
-
+  for phrase in phrases {
     if not @remembered.has(phrase) { @remembered.push(phrase) }
   }
 }

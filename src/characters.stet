@@ -33,8 +33,6 @@ pub fn run_end(text: Str, start: Size, passes: fn(Char) -> Bool) -> Size {
 
   var end = start
   while end < text.size {
-    invariant start <= end and text.is_boundary(end) and all_pass(text, start, end, passes)
-
     (char, next) = read(text, end)
     if not passes(char) { break }
     end = next

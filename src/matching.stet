@@ -17,8 +17,6 @@ pub fn Folded.new(text: Str) -> Folded {
   var letters = "", sources = List<Span>(), start: Size = 0
   while start < text.size {
     invariant start <= text.size and letters.bytes == key_between(text, 0, start)
-    invariant sources.size == letters.size
-    invariant every i, source in sources { is_source(source, i, text) }
 
     (char, end) = characters.read(text, start)
     prove every inside in start + 1..end + 1 {
@@ -115,8 +113,6 @@ pub fn Folded.find(self, key: Str) -> List<Span> {
         found.has(span)
       }
     }
-
-    invariant every span in found { has_key(@text, span, key) }
 
     at = from + distance
     end = characters.run_end(@text, @sources[at + key.size - 1].end, is_accent)

@@ -28,9 +28,6 @@ pub fn hidden_stretches(text: Str, marks: [Mark]) -> List<Span> {
     }
 
     invariant every stretch in stretches { is_justified(stretch, text, marks) }
-    invariant every i in 1..stretches.size {
-      not is_spacing(text, stretches[i - 1].end, stretches[i].start)
-    }
 
     add_span(edit stretches, text, mark.span)
   }

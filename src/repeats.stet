@@ -32,6 +32,7 @@ pub fn details(file: CaseFile) -> List<Detail> {
   var by_key = grouped(withheld_phrases(file))
   spec unsearched = by_key
   for done, searched in file.documents {
+    // Searching a document drops no detail, and changes no reason.
     invariant every key, detail in unsearched {
       by_key.get(key) is some(now) and now.reasons == detail.reasons
     }

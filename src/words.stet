@@ -14,6 +14,8 @@ pub fn of(text: Str) -> List<Word> {
   while start < text.size {
     invariant text.is_boundary(start)
     invariant start == text.size or not follows_letter(text, start)
+
+    // It has found just the words that start before here.
     invariant are_in_order(found)
     invariant every word in found { word.span.end <= start and is_word_of(text, word) }
     invariant every word: Word {

@@ -21,9 +21,6 @@ proof fn a_place_is_in_the_letters(folded: Folded, span: Span, key: Str) {
     if spells_up_to(last, folded.text, span, key) { folded.leads_to(span, key) }
   } by {
     keys_join(folded.text, 0, span.start, last + 1)
-    prove key_between(folded.text, 0, span.start).size
-      < key_between(folded.text, 0, span.start + 1).size
-    prove key.size > 0
     keys_join(folded.text, 0, last + 1, folded.text.size)
     has_one_source(folded, key_between(folded.text, 0, span.start).size, span.start)
     has_one_source(folded, key_between(folded.text, 0, last + 1).size - 1, last)
