@@ -34,17 +34,17 @@ Marks:
 - Marks also merge if they touch, or have only spacing between them, unless that has a blank line in it.
 - Anyone in the office may remove any mark, and may mark a repeat by hand like any other passage.
 - When a document is edited, a mark stays with its words, and covers whatever replaced them.
-- A marked passage that's moved, unchanged, within its document keeps its mark and its reason, provided that it stands there just once, before and after. Only its exact spelling counts, and not inside a longer word unless it was marked inside one.
+- A marked passage that's moved, unchanged, within its document keeps its mark and its reason, provided that it stands there just once, before and after. Only its exact spelling counts, and not inside a longer word unless it was marked inside one. If it has grown into a longer word where it was, both places are marked.
 - After a refused save, what was typed stays in the form. The message quotes one marked passage, up to 80 characters of it, and says to make the changes in separate saves, or else to remove that mark and mark the words again afterward.
 - If a mark hides only part of a word, both that part and the whole word count as its words.
 
 Repeats:
-- Matching also ignores accents, hyphens, invisible characters, the style of quotes, and punctuation at either end of a mark.
+- Matching also ignores accents, hyphens, invisible characters, the style of quotes, and punctuation at either end of a mark. Single quotes match double ones. Punctuation is that of any script, and includes #, %, @ and angle brackets, but not $ or +.
 - Part of a detail isn't a repeat. Marking "Maria Okonkwo" doesn't find "Ms Okonkwo" until "Okonkwo" is marked somewhere too.
 - A detail of one or two characters isn't looked for inside words. So "Wu" is found in "Mr WU" and "MrWu", but not in "MRWU". A longer detail is found anywhere.
 - Repeats are looked for within one file, and not across files.
 - A repeat counts as marked only when all of it is hidden. Withholding one gives it all of the detail's reasons.
-- Clearing covers one place. It lapses if that document is edited, or if the detail is marked for a new reason.
+- Clearing covers one place. It lapses if that document is edited, or if the detail is marked for a new reason. If two details share a place, clearing it for one doesn't reopen it for the other.
 - A detail is still looked for after its marked text has been edited away or removed. Otherwise, removing its last mark ends that.
 - The list shows 200 repeats at a time. The buttons that decide several cover only those that are listed.
 
