@@ -134,6 +134,16 @@ test "a name that's moved in one save and corrected in the next is never public"
   })
 }
 
+test "a name that's corrected while its line is rewrapped is never public" with scenarios {
+  play(() => {
+    ann = officer("ann")
+    file = new_file(ann, ["Please ask Smyth\nabout it."])
+    mark_as(ann, file, 2, "Smyth")
+    retype_as(ann, file, 2, "Please ask\nSmith about it.")
+    expect public_body(ann, file) == "Please ask\n[Personal details] about it."
+  })
+}
+
 test "marked words can be deleted, and are still looked for" with scenarios {
   play(() => {
     ann = officer("ann")
