@@ -101,3 +101,62 @@ test "after any edit, a mark still fits the text" (
     expect mark.span.fits(edited)
   }
 }
+
+// ## Proofreading
+
+table Gap   | text: Str {
+  space     | " "
+  line      | "\n"
+  paragraph | "\n\n"
+  comma     | ", "
+  stop      | ".  "
+  hyphen    | "-"
+}
+
+// An `extra` word is in just one of the two versions.
+type Fate = kept | corrected | extra
+
+// A word, with what follows it in each version.
+data Drawn { fate: Fate, is_marked: Bool, old_gap: Gap, new_gap: Gap }
+
+// An edit that moves no word. If it both added and deleted some, that could amount to a move.
+data Proofreading { drawn: List<Drawn>, adds_extras: Bool } where drawn.size <= 10
+
+// No two words are spelled alike, so a test can tell where each one went.
+fn Drawn.new_spelling(self, i: Int) -> Text {
+  if @fate is :corrected { "Smith{i}" } else { "Smyth{i}" }
+}
+
+// Gives the new text and its marks.
+fn Proofreading.saved(self) -> (Text, List<Mark>) {
+  var before = "", after = "", marks = List<Mark>()
+  for i, word in @drawn {
+    if word.fate is not :extra or not @adds_extras {
+      start = before.size
+      before.add("Smyth{i}")
+      if word.is_marked {
+        marks.push(Mark { span: Span { start, end: before.size }, reason: :legal })
+      }
+
+      before.add(word.old_gap.text)
+    }
+
+    if word.fate is not :extra or @adds_extras {
+      after.add(word.new_spelling(i) + word.new_gap.text)
+    }
+  }
+
+  carried = new_marks(carry(marks, before, after))
+  (after, carried)
+}
+
+test "a marked word stays hidden, however it and what's around it are corrected" (
+  change: Proofreading,
+) {
+  (text, marks) = change.saved()
+  for i, word in change.drawn {
+    if word.is_marked and word.fate is not :extra {
+      expect not written(redact(text, marks)).contains(word.new_spelling(i))
+    }
+  }
+}
