@@ -5,6 +5,11 @@ pub fn Span.overlaps(self, other: Span) -> Bool { @start < other.end and other.s
 
 pub fn Span.contains(self, other: Span) -> Bool { @start <= other.start and other.end <= @end }
 
+// Covers both, and whatever is between them.
+pub fn Span.joined(self, other: Span) -> Span {
+  Span { start: min(@start, other.start), end: max(@end, other.end) }
+}
+
 // Whether it's inside the text, and doesn't cut a character in two.
 pub fn Span.fits(self, text: Str) -> Bool { text.slice(@start, @end) is not none }
 

@@ -8,6 +8,10 @@ import ./words { Counts, Word }
 // A run of the old text, and the run that took its place. Either may be empty.
 data Replacement { old_start: Int, old_end: Int, new_start: Int, new_end: Int }
 
+// Replacements that have only spacing and punctuation between them, as the words that they took out
+// and put in. It `is_word_for_word` if each of them put in as many as it took out.
+data Rewrite { removed: List<Span> = [], added: List<Span> = [], is_word_for_word: Bool = true }
+
 // A mark in the old text, and where it is in the new one, if it's anywhere. One that has moved also
 // covers a `correction` that was typed where it stood.
 pub data Carried { mark: Mark, span: Span?, correction: Span? = none }
@@ -16,7 +20,13 @@ type Version { text: Str, words: List<Word> }
   claim words.are_the_words(@words, @text)
 
 // `typed` has the keys of the words that come more often after the edit.
-data Comparison { before: Version, after: Version, changes: List<Replacement>, typed: Set<Text> }
+data Comparison {
+  before: Version,
+  after: Version,
+  changes: List<Replacement>,
+  rewrites: List<Rewrite>,
+  typed: Set<Text>,
+}
 
 // Two versions of a text can't always tell where words went, so this may be wrong.
 // `Document.retyped` checks that it does no harm.
@@ -49,8 +59,10 @@ fn Comparison.new(before: Str, after: Str) -> Comparison {
   }
 
   (old_words, new_words) = (words.of(before), words.of(after))
+  changes = replacements(before, after)
   Comparison {
-    changes: replacements(before, after),
+    rewrites: rewrites(changes, before, after),
+    changes,
     typed: Counts(new_words.map(it => it.key)).surplus(Counts(old_words.map(it => it.key))),
     before: Version { text: before, words: old_words },
     after: Version { text: after, words: new_words },
@@ -64,8 +76,12 @@ fn Comparison.follow(self, mark: Mark) -> Carried {
 
   claim result.mark == mark and follows_its_passage(result, @before.text, @after.text)
 
-  stayed = in_place(mark.span, @changes, @after.text)
-  if stayed is some(span) and @stands_at(span, mark.span, @after) { return Carried { mark, span } }
+  replaced = in_place(mark.span, @changes, @after.text)
+  if replaced is some(span) and @stands_at(span, mark.span, @after) {
+    return Carried { mark, span }
+  }
+
+  stayed = @widened(replaced, mark.span)
   moved = @moved_to(mark.span) else return Carried { mark, span: stayed }
   if stayed is some(span) and @may_be_correction(mark.span, span) {
     return if span.contains(moved) {
@@ -195,6 +211,42 @@ fn in_place(span: Span, changes: [Replacement], after: Str) -> Span? {
   (start, end) = (moved_start(span.start, changes), moved_end(span.end, changes))
   if start >= end or unicode.trim(after[start..end]).is_empty() { return none }
   Span { start, end }
+}
+
+// The comparison may line up spaces and commas instead of words. It takes "Smyth\nand" becoming
+// "\nSmith and" for one word deleted and another added. So where words may have crossed such
+// things, the mark covers all the new ones.
+fn Comparison.widened(self, replaced: Span?, marked: Span) -> Span? {
+  var span = replaced
+  for rewrite in @rewrites {
+    if rewrite.is_word_for_word or extent(rewrite.removed)?.overlaps(marked) != true { continue }
+    if extent(rewrite.added) is some(added) { span = added.joined(span else added) }
+  }
+
+  span
+}
+
+fn extent(spans: [Span]) -> Span? { (try spans.first()).joined(try spans.last()) }
+
+fn rewrites(changes: [Replacement], before: Str, after: Str) -> List<Rewrite> {
+  var all = List<Rewrite>()
+  for i, change in changes {
+    if i == 0 or not words_between(before, changes[i - 1].old_end, change.old_start).is_empty() {
+      all.push(Rewrite {})
+    }
+
+    edit rewrite = all[all.size - 1]
+    rewrite.removed.append(words_between(before, change.old_start, change.old_end))
+    rewrite.added.append(words_between(after, change.new_start, change.new_end))
+    if rewrite.removed.size != rewrite.added.size { rewrite.is_word_for_word = false }
+  }
+
+  all
+}
+
+fn words_between(text: Str, start: Int, end: Int) -> List<Span> {
+  words.of(text[start..end])
+    .map(it => Span { start: start + it.span.start, end: start + it.span.end })
 }
 
 fn replacements(before: Str, after: Str) -> List<Replacement> {

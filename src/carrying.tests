@@ -21,6 +21,13 @@ test "a mark covers a correction to its words" {
   expect after_edit("Ask Jo Wu now", "Jo Wu", "Ask Wu now") == "Ask [personal] now"
 }
 
+test "a mark only reaches past punctuation if words may have crossed it" {
+  expect after_edit("Ask Smyth. Teh end", "Smyth", "Ask Smith. The end")
+    == "Ask [personal]. The end"
+  expect after_edit("Ask Smyth. It ends", "Smyth", "Ask Smith. So this ends")
+    == "Ask [personal] ends"
+}
+
 test "a mark goes when its words are deleted" {
   expect after_edit("Ask Jo Wu now", "Jo Wu", "Ask now") == "Ask now"
 }
