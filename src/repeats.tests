@@ -136,6 +136,13 @@ test "a detail is forgotten when its last mark is removed, but not when its text
   expect [unmarked, retyped, shortened].map(count_open) == [0, 1, 1]
 }
 
+test "a corrected name is looked for, though the word beside it was corrected too" {
+  var file = file_with(["Jo Smyth saw it.", "Jo Smith left."])
+  mark(edit file, 2, "Jo Smyth")
+  file.retype_document(2, memo("Jo Smith heard it."))
+  expect open_texts(file) == ["3: Jo Smith"]
+}
+
 table Word | text: Str {
   name     | "Jo Wu"
   shouted  | "JO\nWU"
