@@ -167,3 +167,18 @@ test "a marked word stays hidden, however it and what's around it are corrected"
     }
   }
 }
+
+test "if no word comes or goes, each marked word keeps a mark that has no other" (
+  any_change: Proofreading,
+) {
+  change = Proofreading {
+    ..any_change,
+    drawn: any_change.drawn.filter(it => it.fate is not :extra),
+  }
+
+  (text, marks) = change.saved()
+  details = marks.map(it => Text(it.span.read(text).trim_chars(ascii_set(" \n,.-"))))
+  for i, word in change.drawn {
+    if word.is_marked { expect details.has(word.new_spelling(i)) }
+  }
+}
