@@ -33,7 +33,7 @@ Marks:
 - A file's title and description are its cover sheet, which is marked and released like any document, and can't be removed.
 - Marks also merge if they touch, or have only spacing between them, unless that has a blank line in it.
 - Anyone in the office may remove any mark, and may mark a repeat by hand like any other passage.
-- When a document is edited, a mark stays with its words, and covers whatever replaced them. If words beside them changed too, it may cover those, even past a comma or a line break.
+- When a document is edited, a mark stays with its words, and covers whatever replaced them. If words beside them changed too, it may cover those, even past a comma or a line break. If as many words came as went, a second mark covers just those in the passage's place, so that their repeats are found.
 - A marked passage that's moved, unchanged, within its document keeps its mark and its reason, provided that it stands there just once, before and after. Only its exact spelling counts, and not inside a longer word unless it was marked inside one. If it has grown into a longer word where it was, both places are marked.
 - After a refused save, what was typed stays in the form. The message quotes one marked passage, up to 80 characters of it, and says to make the changes in separate saves, or else to remove that mark and mark the words again afterward.
 - If a mark hides only part of a word, both that part and the whole word count as its words.

@@ -12,9 +12,9 @@ data Replacement { old_start: Int, old_end: Int, new_start: Int, new_end: Int }
 // and put in. It `is_word_for_word` if each of them put in as many as it took out.
 data Rewrite { removed: List<Span> = [], added: List<Span> = [], is_word_for_word: Bool = true }
 
-// A mark in the old text, and where it is in the new one, if it's anywhere. One that has moved also
-// covers a `correction` that was typed where it stood.
-pub data Carried { mark: Mark, span: Span?, correction: Span? = none }
+// A mark in the old text, and where it is in the new one, if it's anywhere. `others` are further
+// places that it may belong, each of which gets a mark too.
+pub data Carried { mark: Mark, span: Span?, others: List<Span> = [] }
 
 type Version { text: Str, words: List<Word> }
   claim words.are_the_words(@words, @text)
@@ -46,7 +46,7 @@ pub fn new_marks(carried: [Carried]) -> List<Mark> {
   var marks = Set<Mark>()
   for one in carried {
     if one.span is some(span) { marks.add(Mark { span, reason: one.mark.reason }) }
-    if one.correction is some(span) { marks.add(Mark { span, reason: one.mark.reason }) }
+    for span in one.others { marks.add(Mark { span, reason: one.mark.reason }) }
   }
 
   marks.keys()
@@ -82,12 +82,13 @@ fn Comparison.follow(self, mark: Mark) -> Carried {
   }
 
   stayed = @widened(replaced, mark.span)
-  moved = @moved_to(mark.span) else return Carried { mark, span: stayed }
+  others = @narrowed(replaced, stayed, mark.span)
+  moved = @moved_to(mark.span) else return Carried { mark, span: stayed, others }
   if stayed is some(span) and @may_be_correction(mark.span, span) {
     return if span.contains(moved) {
-      Carried { mark, span }
+      Carried { mark, span, others }
     } else {
-      Carried { mark, span: moved, correction: span }
+      Carried { mark, span: moved, others: [span] + others }
     }
   }
 
@@ -224,6 +225,27 @@ fn Comparison.widened(self, replaced: Span?, marked: Span) -> Span? {
   }
 
   span
+}
+
+// A mark that has spread over its neighbors is only looked for as that whole phrase. So this gives
+// a second one, on just the words that took the passage's place.
+fn Comparison.narrowed(self, replaced: Span?, stayed: Span?, marked: Span) -> List<Span> {
+  wide = stayed else return []
+  (had, likely) = (words.touched(@before.words, marked), replaced else wide)
+  start = @counterpart(had.first()?.span)?.start else likely.start
+  end = @counterpart(had.last()?.span)?.end else likely.end
+  if start >= end { return [] }
+  narrow = Span { start, end }
+  is_part = 0 < words.touched(@after.words, narrow).size < words.touched(@after.words, wide).size
+  if is_part { [narrow] } else { [] }
+}
+
+// The word in the same position, if this one is in a rewrite that put in as many as it took out.
+fn Comparison.counterpart(self, old_word: Span?) -> Span? {
+  word = try old_word
+  rewrite = try @rewrites.first_where(it => extent(it.removed)?.contains(word) == true)
+  if rewrite.added.size != rewrite.removed.size { return none }
+  rewrite.added[try rewrite.removed.find(word)]
 }
 
 fn extent(spans: [Span]) -> Span? { (try spans.first()).joined(try spans.last()) }

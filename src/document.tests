@@ -80,8 +80,10 @@ fn times_public(typed: Document, word: Str) -> Int {
   redact(typed.text, typed.marks).sum(passage => times_in(passage.text, word))
 }
 
+// A word that's in two marks counts once.
 fn times_withheld(typed: Document, reason: Reason, word: Str) -> Int {
-  typed.marked_phrases().filter(it => it.reason == reason).sum(it => times_in(it.text, word))
+  hidden = redaction.hidden_stretches(typed.text, typed.marks.filter(it => it.reason == reason))
+  hidden.sum(it => times_in(it.read(typed.text), word))
 }
 
 fn is_uncovered(mark: Mark, before: Document, after: Document) -> Bool {
