@@ -74,6 +74,11 @@ test "a correction stays hidden, though the old spelling is still somewhere in t
   expect after_edit("Ref A123 now", "123", "Ref A9123 now") == "Ref [personal] now"
 }
 
+test "that holds if the word beside it is corrected too" {
+  expect after_edit("Ask Mr Smyth about it now.", "Smyth", "Ask Dr Smith about it now. Not Smyth.")
+    == "Ask [personal] about it now. Not [personal]."
+}
+
 test "a passage that has grown into a longer word is also marked where it now stands alone" {
   expect after_edit("Ask 李明 now.", "李明", "Ask 李明啊 now. Not 李明.")
     == "Ask [personal]啊 now. Not [personal]."
