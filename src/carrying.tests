@@ -139,8 +139,8 @@ fn Drawn.new_spelling(self, i: Int) -> Text {
   if @fate is :corrected { "Smith{i}" } else { "Smyth{i}" }
 }
 
-// Gives the new text and its marks.
-fn Proofreading.saved(self) -> (Text, List<Mark>) {
+// Gives the new text and its marks. A `footnote` is added well below the words.
+fn Proofreading.saved(self, footnote: Str = "") -> (Text, List<Mark>) {
   var before = "", after = "", marks = List<Mark>()
   for i, word in @drawn {
     if word.fate is not :extra or not @adds_extras {
@@ -158,6 +158,9 @@ fn Proofreading.saved(self) -> (Text, List<Mark>) {
     }
   }
 
+  rest = if footnote.is_empty() { "" } else { "The gate was open all night long. ".repeat(5) }
+  before.add(rest)
+  after.add(rest + footnote)
   carried = new_marks(carry(marks, before, after))
   (after, carried)
 }
@@ -165,10 +168,12 @@ fn Proofreading.saved(self) -> (Text, List<Mark>) {
 test "a marked word stays hidden, however it and what's around it are corrected" (
   change: Proofreading,
 ) {
-  (text, marks) = change.saved()
+  old_spellings = List.filled_by(change.drawn.size, i => "Not Smyth{i} here.").join(" ")
+  (text, marks) = change.saved(footnote: each("", old_spellings))
+  shown = written(redact(text, marks))
   for i, word in change.drawn {
     if word.is_marked and word.fate is not :extra {
-      expect not written(redact(text, marks)).contains(word.new_spelling(i))
+      expect not shown.cut_text("Not ").0.contains(word.new_spelling(i))
     }
   }
 }
