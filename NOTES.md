@@ -1,7 +1,7 @@
 # Notes
 
 ## Open questions
-- **Should new words in a moved passage's old place be hidden?** Correcting a marked "Smyth" to "Smith" while typing "Smyth" elsewhere looks just like moving a name and leaving "she" behind. We took the safer reading: both places are marked, and the officer removes a mark that isn't wanted. If a word beside the passage went in the same change, it counts as a plain move, and its old place isn't marked.
+- **Should new words in a moved passage's old place be hidden?** Correcting a marked "Smyth" to "Smith" while typing "Smyth" elsewhere looks just like moving a name and leaving "she" behind. We took the safer reading: both places are marked, and the officer removes a mark that isn't wanted. If a word beside the passage made the same move, its old place isn't marked. That shows "Smith" if "Mr Smyth" becomes "Dr Smith" while "Mr Smyth" is typed elsewhere. The alternative is to hide any new text where a moved paragraph stood.
 
 ## Rules that always hold
 Who may see and do what:

@@ -84,7 +84,7 @@ fn Comparison.follow(self, mark: Mark) -> Carried {
   stayed = @widened(replaced, mark.span)
   others = @narrowed(replaced, stayed, mark.span)
   moved = @moved_to(mark.span) else return Carried { mark, span: stayed, others }
-  if stayed is some(span) and @may_be_correction(mark.span, span) {
+  if stayed is some(span) and @may_be_correction(mark.span, span, moved) {
     return if span.contains(moved) {
       Carried { mark, span, others }
     } else {
@@ -190,18 +190,30 @@ fn Comparison.stands_at(self, span: Span, marked: Span, version: Version) -> Boo
 }
 
 // If "Smyth" is corrected to "Smith", and "Smyth" is typed somewhere else, that looks like a move.
-// So new words in a passage's old place stay hidden, unless it left along with the words beside it.
-fn Comparison.may_be_correction(self, marked: Span, stayed: Span) -> Bool {
+// So new words in a passage's old place stay hidden, unless the words beside it went too, and
+// either made the same move or were reworded around it.
+fn Comparison.may_be_correction(self, marked: Span, stayed: Span, moved: Span) -> Bool {
   if stayed.read(@after.text) == marked.read(@before.text) { return true }
-  not @left_with_others(marked)
+  not @left_with_others(marked, stayed, moved)
     and words.touched(@after.words, stayed).any(it => @typed.has(it.key))
 }
 
-fn Comparison.left_with_others(self, marked: Span) -> Bool {
+fn Comparison.left_with_others(self, marked: Span, stayed: Span, moved: Span) -> Bool {
   change = @changes.first_where(it => it.old_start <= marked.start and marked.end <= it.old_end)
     else return false
   removed = Span { start: change.old_start, end: change.old_end }
-  words.touched(@before.words, removed).size > words.touched(@before.words, marked).size
+  (had, has) =
+    (neighbors(words.touched(@before.words, removed), marked), neighbors(@after.words, moved))
+  [(had.0, has.0), (had.1, has.1)].any(
+    ((was, now)) => was is not none and (was == now or stayed.contains(moved))
+  )
+}
+
+// The keys of the words just before and just after the span.
+fn neighbors(all: [Word], span: Span) -> (Text?, Text?) {
+  earlier = all[..all.partition_point(it => it.span.end <= span.start)]
+  later = all[all.partition_point(it => it.span.start < span.end)..]
+  (earlier.last()?.key, later.first()?.key)
 }
 
 // ## A passage that has stayed
