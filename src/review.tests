@@ -1,6 +1,6 @@
 import tasks
 import test_tabs { css, in_row }
-import server/scenarios { TestClient }
+import server/scenarios { TestClient, wait }
 import ./documents { history_of, retype_as }
 import ./files { new_file }
 import ./main { play }
@@ -114,6 +114,20 @@ test "nothing is decided if one of the documents has been edited since it was sh
     expect sam.send(Server.review.decide(file, shown, :clear)) fails e
       and e.message.contains("just edited")
     expect open_repeats(sam, file).size == 2
+  })
+}
+
+test "Clear doesn't answer a reason that a colleague has only just given"
+    with scenarios, test_tabs {
+  play(() => {
+    (ann, sam) = (officer("ann"), supervisor("sam"))
+    file = file_with_a_repeat(ann)
+    tab = sam.open_tab("/files/{file}/repeats")
+    tab.set_network(:late_request(3s))
+    tab.click("Clear")
+    mark_as(ann, file, 2, "Jo Wu", :source)
+    wait(15s)
+    expect open_repeats(sam, file).size == 1
   })
 }
 
