@@ -6,7 +6,7 @@ import ./main { play }
 import ./marks { mark_as }
 import ./people { officer, supervisor }
 import ./releasing { as_it_is, release_as, withdraw_as }
-import ./review { open_repeats }
+import ./review { as_personal, open_repeats }
 
 // Returns the file's id. Its documents have the ids 2, 3 and so on.
 pub fn new_file(typist: TestClient, bodies: [Str], title: Str = "Inquiry") -> Text {
@@ -43,7 +43,7 @@ test "the list has each file's figures and their totals, with the latest change 
     sam.send(Server.releasing.send_back(tolls, "It's empty."))
     _ = new_file(ann, [], "Ferries")
     mark_as(ann, roses, 2, "Rose")
-    sam.send(Server.review.decide(roses, open_repeats(sam, roses)[..1], :clear))
+    sam.send(Server.review.decide(roses, open_repeats(sam, roses)[..1], :clear, as_personal()))
     ann.send(Server.releasing.ask_for_review(roses))
 
     tab = sam.open_tab("/files")

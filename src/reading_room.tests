@@ -5,7 +5,7 @@ import ./main { play }
 import ./marks { mark_as }
 import ./people { supervisor }
 import ./releasing { release_as, withdraw_as }
-import ./review { open_repeats }
+import ./review { as_personal, open_repeats }
 
 // Jo Wu is withheld from the title and from both documents.
 fn released_file(boss: TestClient) -> Text {
@@ -16,7 +16,7 @@ fn released_file(boss: TestClient) -> Text {
   )
   mark_as(boss, file, 2, "Jo Wu")
   mark_as(boss, file, 2, "Wu, who has asthma", :medical)
-  boss.send(Server.review.decide(file, open_repeats(boss, file), :withhold))
+  boss.send(Server.review.decide(file, open_repeats(boss, file), :withhold, as_personal()))
   release_as(boss, file)
   file
 }

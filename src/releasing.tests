@@ -7,7 +7,7 @@ import ./files { new_file, Status }
 import ./main { play }
 import ./marks { mark_as }
 import ./people { officer, supervisor }
-import ./review { file_with_a_repeat, open_repeats }
+import ./review { as_personal, file_with_a_repeat, open_repeats }
 
 pub fn as_it_is(reader: TestClient, file_id: Str) -> Seen<Int> {
   Seen.of(reader.send(Server.files.overview(file_id)).revision)
@@ -31,7 +31,9 @@ test "a file is released only once each repeat is withheld or cleared" with scen
     file = file_with_a_repeat(sam)
     expect release_as(sam, file) fails e
       and e.message == "This file still has 1 repeat to withhold or clear."
-    sam.send(Server.review.decide(file, open_repeats(sam, file), each(:withhold, :clear)))
+    sam.send(
+      Server.review.decide(file, open_repeats(sam, file), each(:withhold, :clear), as_personal())
+    )
     release_as(sam, file)
     expect status_of(sam, file) is :released
   })
@@ -41,7 +43,7 @@ test "a repeat that comes after the review stops the release" with scenarios {
   play(() => {
     (ann, sam) = (officer("ann"), supervisor("sam"))
     file = file_with_a_repeat(ann)
-    sam.send(Server.review.decide(file, open_repeats(sam, file), :clear))
+    sam.send(Server.review.decide(file, open_repeats(sam, file), :clear, as_personal()))
     match each(0..4) {
       0 => _ = ann.send(Server.documents.add(file, memo("jo wu again")))
       1 => retype_as(ann, file, 1, "About Jo Wu")
@@ -98,14 +100,14 @@ test "a released file can't be changed until it's withdrawn" with scenarios {
     sam = supervisor("sam")
     file = file_with_a_repeat(sam)
     places = open_repeats(sam, file)
-    sam.send(Server.review.decide(file, places, :clear))
+    sam.send(Server.review.decide(file, places, :clear, as_personal()))
     release_as(sam, file)
     replies = [
       sam.post_call(Server.documents.add(file, memo("More"))),
       sam.post_call(Server.documents.remove(file, 2, Seen.of(1))),
       sam.post_call(Server.marks.add(file, places[0], :legal)),
       sam.post_call(Server.marks.remove(file, places[0], :personal)),
-      sam.post_call(Server.review.decide(file, places, :reopen)),
+      sam.post_call(Server.review.decide(file, places, :reopen, as_personal())),
       sam.post_call(Server.releasing.ask_for_review(file)),
     ]
     expect replies.all(it => it.contains("This file has been released"))
@@ -185,7 +187,7 @@ test "a released file's screens offer no way to change it" with scenarios, test_
   play(() => {
     sam = supervisor("sam")
     file = file_with_a_repeat(sam)
-    sam.send(Server.review.decide(file, open_repeats(sam, file), :clear))
+    sam.send(Server.review.decide(file, open_repeats(sam, file), :clear, as_personal()))
     release_as(sam, file)
     tab = sam.open_tab("/files/{file}/repeats")
     tab.click("Cleared (1)")

@@ -180,7 +180,10 @@ spec fn has_grown(earlier: Detail?, later: Detail?) -> Bool {
 pub type Decision = withhold | clear | reopen
 
 // Fails if any of the places no longer needs this decision, as when a colleague got there first.
-pub fn decide(edit file: CaseFile, places: [Place], decision: Decision) {
+pub fn decide(edit file: CaseFile, places: [Place], decision: Decision, shown: [Reason]) {
+  // Nothing is newly cleared but one of these places, for a reason that the supervisor was shown.
+  claim clears_only(places, shown, old file, file)
+
   var waiting = reasons_by_place(file, are_cleared: decision is :reopen)
   for place in places {
     position = file.locate(place)
@@ -211,4 +214,18 @@ fn reasons_by_place(file: CaseFile, are_cleared: Bool) -> Map<Place, List<Reason
   }
 
   found
+}
+
+spec fn clears_only(places: [Place], shown: [Reason], before: CaseFile, after: CaseFile) -> Bool {
+  after.documents.size == before.documents.size
+    and (every i, now in after.documents {
+      every span: Span {
+        every reason: Reason {
+          not is_cleared_for(reason, span, now)
+            or is_cleared_for(reason, span, before.documents[i])
+            or (shown.has(reason)
+              and places.has(Place { document_id: now.id, version: now.version, span }))
+        }
+      }
+    })
 }

@@ -80,7 +80,7 @@ test "a detail is found inside other words, unless it has only one or two charac
 test "withholding a repeat marks it for each of the detail's reasons" {
   var file = one_repeat()
   mark(edit file, 2, "Jo Wu", :source)
-  decide(edit file, open_places(file), :withhold)
+  decide(edit file, open_places(file), :withhold, Reason.all)
   expect public_text(file, 3) == "Memo\n\n[personal+source] knows." and count_open(file) == 0
 }
 
@@ -88,15 +88,15 @@ test "clearing a repeat settles only that place, until it's reopened" {
   var file = file_with(["Rose", "Rose Street. Rose said so."])
   mark(edit file, 2, "Rose")
   street = place_of(file, 3, "Rose")
-  decide(edit file, [street], :clear)
+  decide(edit file, [street], :clear, Reason.all)
   expect count_open(file) == 1 and not open_places(file).has(street)
-  decide(edit file, [street], :reopen)
+  decide(edit file, [street], :reopen, Reason.all)
   expect count_open(file) == 2
 }
 
 test "a cleared repeat opens again if its document is edited, or its detail gets a new reason" {
   var file = one_repeat()
-  decide(edit file, open_places(file), :clear)
+  decide(edit file, open_places(file), :clear, Reason.all)
   file.retype_document(2, memo("Please ask Jo Wu."))
   expect count_open(file) == 0
   if each(true, false) {
@@ -113,7 +113,7 @@ test "a place that has two details can be cleared for one and then the other" {
   for (name, reason) in [("Weiss", Reason.personal), ("Weis", Reason.source)] {
     mark(edit file, 2, name, reason)
     expect open_texts(file) == ["3: Weiß"]
-    decide(edit file, open_places(file), :clear)
+    decide(edit file, open_places(file), :clear, Reason.all)
   }
 
   expect count_open(file) == 0
@@ -121,10 +121,10 @@ test "a place that has two details can be cleared for one and then the other" {
 
 test "only an open repeat can be withheld or cleared" {
   var file = one_repeat()
-  expect decide(edit file, [place_of(file, 3, "knows")], :clear) fails _
+  expect decide(edit file, [place_of(file, 3, "knows")], :clear, Reason.all) fails _
   places = open_places(file)
-  decide(edit file, places, each(:withhold, :clear))
-  expect decide(edit file, places, each(:withhold, :clear)) fails e
+  decide(edit file, places, each(:withhold, :clear), Reason.all)
+  expect decide(edit file, places, each(:withhold, :clear), Reason.all) fails e
     and e.message.contains("already")
 }
 
@@ -169,7 +169,7 @@ test "however a file is edited, withholding every repeat leaves no trace of the 
     }
   }
 
-  decide(edit file, open_places(file), :withhold)
+  decide(edit file, open_places(file), :withhold, Reason.all)
   expect count_open(file) == 0
   for id in [2, 3] {
     expect not public_text(file, id)
@@ -247,7 +247,7 @@ test "the open repeats are those that a plain search finds, less the ones that w
   expect Set.of(open_places(file)) == expected
   for i, place in expected.keys() {
     if are_cleared.get(i) == true {
-      decide(edit file, [place], :clear)
+      decide(edit file, [place], :clear, Reason.all)
       _ = expected.swap_remove(place)
     }
   }

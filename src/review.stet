@@ -1,4 +1,5 @@
 // A supervisor's review of the repeats in a file.
+import calls { Seen }
 import server/backend { Tx, User }
 import ../share/reasons { Reason }
 import ./access
@@ -67,7 +68,8 @@ fn Excerpt.new(file: CaseFile, repeat: Repeat) -> Excerpt {
   }
 }
 
-// This takes each place, so it never decides a repeat that the supervisor wasn't shown.
+// This takes each place, and its detail's reasons, so it never decides what the supervisor wasn't
+// shown.
 export mutation decide(
   user: User,
   edit db: State,
@@ -75,11 +77,12 @@ export mutation decide(
   file_id: Text,
   places: List<Place>,
   decision: Decision,
+  shown: Seen<List<Reason>>,
 ) {
   access.check_is_supervisor(tx, "decide on a repeat")
   var file = access.file_to_change(db, user, file_id)
   if places.is_empty() { return }
-  repeats.decide(edit file, places, decision)
+  repeats.decide(edit file, places, decision, shown.value)
   action = "{past_tense(decision)} {describe(file, places)}"
   history.save(edit db, tx, file_id, file, action)
 }

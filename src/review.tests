@@ -12,6 +12,9 @@ pub fn open_repeats(reader: TestClient, file_id: Str) -> List<Place> {
   groups.flat_map(group => group.excerpts.map(it => it.place))
 }
 
+// The reasons that the list shows for a detail that `mark_as` has marked.
+pub fn as_personal() -> Seen<List<Reason>> { Seen.of([Reason.personal]) }
+
 // Jo Wu is marked in document 2, and repeated in document 3.
 pub fn file_with_a_repeat(typist: TestClient) -> Text {
   file = new_file(typist, ["Ask Jo Wu.", "JO\nWU knows."])
@@ -68,8 +71,9 @@ test "an officer sees the repeats, but can't decide on one" with scenarios, test
     tab = ann.open_tab("/files/{file}/repeats")
     expect tab.texts(css("mark")) == ["JO WU"] and tab.count(css("li button")) == 0
     for decision in Decision.all {
-      expect ann.send(Server.review.decide(file, open_repeats(ann, file), decision)) fails e
-        and e.message == "Only a supervisor can decide on a repeat."
+      expect ann.send(
+        Server.review.decide(file, open_repeats(ann, file), decision, as_personal())
+      ) fails e and e.message == "Only a supervisor can decide on a repeat."
     }
   })
 }
@@ -92,7 +96,9 @@ test "of two supervisors who decide on a repeat at once, just one succeeds" with
     replies = simulate(only: [], () => {
       tasks.map_index(
         2,
-        i => deciders[i].0.post_call(Server.review.decide(file, places, deciders[i].1)),
+        i => deciders[i].0.post_call(
+          Server.review.decide(file, places, deciders[i].1, as_personal())
+        ),
       )
     })
 
@@ -111,7 +117,7 @@ test "nothing is decided if one of the documents has been edited since it was sh
     mark_as(sam, file, 2, "Rose")
     shown = open_repeats(sam, file)
     retype_as(sam, file, 4, "Rose lied")
-    expect sam.send(Server.review.decide(file, shown, :clear)) fails e
+    expect sam.send(Server.review.decide(file, shown, :clear, as_personal())) fails e
       and e.message.contains("just edited")
     expect open_repeats(sam, file).size == 2
   })

@@ -31,7 +31,7 @@ fn with_a_repeat() -> CaseFile {
 fn reviewed() -> CaseFile {
   var file = with_a_repeat()
   street = place_of(file, 2, "ROSE")
-  repeats.decide(edit file, [street], :clear)
+  repeats.decide(edit file, [street], :clear, [:personal])
   file
 }
 

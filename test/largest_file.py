@@ -63,7 +63,7 @@ def withhold_repeats(file_id, expected):
     assert call(office, "files/overview", id=file_id)["open_repeats"] == expected
     while groups := call(office, "review/list", file_id=file_id, are_cleared=False)["groups"]:
         places = [excerpt["place"] for group in groups for excerpt in group["excerpts"]]
-        call(office, "review/decide", file_id=file_id, places=places, decision="withhold")
+        call(office, "review/decide", file_id=file_id, places=places, decision="withhold", shown=["source"])
 
 
 def retype(file_id, document_id, body):

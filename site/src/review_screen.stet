@@ -1,6 +1,7 @@
 // Where a supervisor withholds or clears each repeat.
+import calls { Seen }
 import icons { Icon }
-import ../../share/reasons
+import ../../share/reasons { Reason }
 import ../../src/files
 import ../../src/repeats { Decision }
 import ../../src/review { Excerpt, Group }
@@ -55,11 +56,12 @@ view ReviewScreen(
   </div>
 }
 
-fn decide(file_id: Text, excerpts: List<Excerpt>, decision: Decision) {
-  await Server.review.decide(file_id, excerpts.map(it => it.place), decision)
+fn decide(file_id: Text, excerpts: List<Excerpt>, decision: Decision, shown: Seen<List<Reason>>) {
+  await Server.review.decide(file_id, excerpts.map(it => it.place), decision, shown)
 }
 
 view RepeatGroup(file_id: Text, group: Group, may_decide: Bool) {
+  live weighed = calls.deciding_on(group.reasons)
   live open = group.excerpts.filter(it => may_decide and not it.is_cleared)
   live whole = @open.filter(it => not it.is_inside_word)
   live inside = @open.filter(it => it.is_inside_word)
@@ -71,25 +73,26 @@ view RepeatGroup(file_id: Text, group: Group, may_decide: Bool) {
         <p>"{reasons.labels(group.reasons)} · {group.total.with_noun("repeat", "repeats")}"</p>
       </hgroup>
       if @whole.size > 1 {
-        <button class="small" on.click={await decide(file_id, @whole, :withhold)}>
+        <button class="small" on.click={await decide(file_id, @whole, :withhold, @weighed.seen)}>
           "Withhold {@whole.size} whole matches"
         </button>
       }
       if @inside.size > 1 {
-        <button class="small" on.click={await decide(file_id, @inside, :clear)}>
+        <button class="small" on.click={await decide(file_id, @inside, :clear, @weighed.seen)}>
           "Clear {@inside.size} inside other words"
         </button>
       }
     </header>
     <ul class="list" tabindex="-1">
       for excerpt in group.excerpts key excerpt.place {
-        <RepeatRow file_id={file_id} excerpt={excerpt} may_decide={may_decide}/>
+        <RepeatRow file_id={file_id} excerpt={excerpt} why={group.reasons} may_decide={may_decide}/>
       }
     </ul>
   </article>
 }
 
-view RepeatRow(file_id: Text, excerpt: Excerpt, may_decide: Bool) {
+view RepeatRow(file_id: Text, excerpt: Excerpt, why: List<Reason>, may_decide: Bool) {
+  live weighed = calls.deciding_on(why)
   live place = excerpt.place
 
   <li>
@@ -110,14 +113,14 @@ view RepeatRow(file_id: Text, excerpt: Excerpt, may_decide: Bool) {
       </small>
     </div>
     if may_decide and excerpt.is_cleared {
-      <button on.click={await decide(file_id, [excerpt], :reopen)}>
+      <button on.click={await decide(file_id, [excerpt], :reopen, @weighed.seen)}>
         <Icon name={icons.undo_2}/>"Reopen"
       </button>
     } else if may_decide {
-      <button on.click={await decide(file_id, [excerpt], :withhold)}>
+      <button on.click={await decide(file_id, [excerpt], :withhold, @weighed.seen)}>
         <Icon name={icons.eye_off}/>"Withhold"
       </button>
-      <button on.click={await decide(file_id, [excerpt], :clear)}>
+      <button on.click={await decide(file_id, [excerpt], :clear, @weighed.seen)}>
         <Icon name={icons.eye}/>"Clear"
       </button>
     }
