@@ -45,6 +45,7 @@ Repeats:
 - Repeats are looked for within one file, and not across files.
 - A repeat counts as marked only when all of it is hidden. Withholding one gives it all of the detail's reasons.
 - Clearing covers one place. It lapses if that document is edited, or if the detail is marked for a new reason. If two details share a place, clearing it for one doesn't reopen it for the other.
+- A decision is refused if the detail has a reason that the supervisor wasn't shown.
 - A detail is still looked for after its marked text has been edited away or removed. Otherwise, removing its last mark ends that.
 - The list shows 200 repeats at a time. The buttons that decide several cover only those that are listed.
 

@@ -59,6 +59,13 @@ pub spec fn Document.has_mark_on(self, phrase: Phrase) -> Bool {
 // Two details can share a place, as "Weis" and "Weiss" do in "Weiß". Clearing it for one of them
 // mustn't reopen it for the other.
 pub fn Document.clear(edit self, span: Span, why: [Reason]) {
+  claim every now in @clearances {
+    every reason in now.reasons {
+      (now.span == span and why.has(reason))
+        or (any was in old @clearances { was.span == now.span and was.reasons.has(reason) })
+    }
+  }
+
   earlier = @clearances.filter(it => it.span == span).flat_map(it => it.reasons)
   @reopen(span)
   @clearances.push(Clearance { span, reasons: reasons.in_order(earlier + why) })

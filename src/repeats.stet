@@ -184,11 +184,14 @@ pub fn decide(edit file: CaseFile, places: [Place], decision: Decision, shown: [
   // Nothing is newly cleared but one of these places, for a reason that the supervisor was shown.
   claim clears_only(places, shown, old file, file)
 
-  var waiting = reasons_by_place(file, are_cleared: decision is :reopen)
+  var waiting = reasons_by_place(file, shown, are_cleared: decision is :reopen)
   for place in places {
+    invariant clears_only(places, shown, old file, file) and are_all_shown(waiting, shown)
+
     position = file.locate(place)
-    why = waiting.swap_remove(place)
-      else fail calls.invalid("Someone has already dealt with that repeat. Check the list again.")
+    why = waiting.swap_remove(place) else fail calls.invalid(
+      "Someone has already dealt with that repeat, or given a new reason for it. Check the list again."
+    )
 
     match decision {
       :withhold => {
@@ -202,10 +205,17 @@ pub fn decide(edit file: CaseFile, places: [Place], decision: Decision, shown: [
 }
 
 // The open repeats, or else the cleared ones, each with the reasons that its words are withheld
-// for.
-fn reasons_by_place(file: CaseFile, are_cleared: Bool) -> Map<Place, List<Reason>> {
+// for. It leaves out a detail that has a reason which wasn't `shown`.
+fn reasons_by_place(
+  file: CaseFile,
+  shown: [Reason],
+  are_cleared: Bool,
+) -> Map<Place, List<Reason>> {
+  claim are_all_shown(result, shown)
+
   var found = Map<Place, List<Reason>>()
   for detail in details(file) {
+    if not detail.reasons.all(it => shown.has(it)) { continue }
     for repeat in detail.repeats {
       if repeat.is_cleared == are_cleared {
         found.get_or_insert(repeat.place, []).extend(detail.reasons)
@@ -228,4 +238,10 @@ spec fn clears_only(places: [Place], shown: [Reason], before: CaseFile, after: C
         }
       }
     })
+}
+
+spec fn are_all_shown(by_place: Map<Place, List<Reason>>, shown: [Reason]) -> Bool {
+  every _, why in by_place {
+    every reason in why { shown.has(reason) }
+  }
 }

@@ -102,7 +102,7 @@ test "of two supervisors who decide on a repeat at once, just one succeeds" with
       )
     })
 
-    expect replies.count(it => it.contains("Someone has already dealt with that repeat.")) == 1
+    expect replies.count(it => it.contains("Someone has already dealt with that repeat,")) == 1
     after = sam.send(Server.files.overview(file))
     expect (after.marks, after.cleared_repeats)
       == if replies[0].status() == 200 { (2, 0) } else { (1, 1) }
@@ -134,6 +134,21 @@ test "Clear doesn't answer a reason that a colleague has only just given"
     mark_as(ann, file, 2, "Jo Wu", :source)
     wait(15s)
     expect open_repeats(sam, file).size == 1
+  })
+}
+
+test "a press is stopped once if a new reason has appeared on the screen"
+    with scenarios, test_tabs {
+  play(() => {
+    (ann, sam) = (officer("ann"), supervisor("sam"))
+    file = file_with_a_repeat(ann)
+    tab = sam.open_tab("/files/{file}/repeats")
+    mark_as(ann, file, 2, "Jo Wu", :source)
+    wait(15s)
+    for left in [1, 0] {
+      tab.click("Clear")
+      expect open_repeats(sam, file).size == left
+    }
   })
 }
 
