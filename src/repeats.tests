@@ -31,6 +31,21 @@ test "repeats are found in the same document, in the others and in titles" {
   expect open_texts(file) == ["1: JoWu", "2: jo  wu", "3: JO\nWU"]
 }
 
+test "a detail is found whichever accents, hyphens and apostrophes it's typed with" {
+  (marked, repeated) = each(
+    ("Wałęsa", "WALESA"),
+    ("Soren", "Søren"),
+    ("محمد", "مُحَمَّد"),
+    ("555-1234", "555−1234"),
+    ("O'Neill", "O´Neill"),
+    ("José Luis", "Jose´ Luis"),
+    ("ʻJo Wu,ʼ", "Jo Wu"),
+  )
+  var file = file_with(["Ask {marked} now.", "{repeated} knows."])
+  mark(edit file, 2, marked)
+  expect open_texts(file) == ["3: {repeated}"]
+}
+
 test "punctuation that was marked along with a name doesn't stop it being found" {
   marked = each(
     "(Jo Wu),",
