@@ -79,8 +79,28 @@ test "every character has the same key as its capital and its small form" {
 
 // The claims take each character's key as it comes, so these tests go through them all.
 test "no spacing, line break, hyphen or invisible character counts" {
-  for char in chars_with(each("White_Space", "Cc", "Pd", "Default_Ignorable_Code_Point")) {
+  for char in chars_with(each("White_Space", "Cc", "Pd", "Dash", "Default_Ignorable_Code_Point")) {
     expect key_of("Jo{char}Wu") == "jowu"
+  }
+}
+
+test "every Latin letter of Europe's main alphabets matches plain ones, unless it has none" {
+  for char in chars_with("Latin").filter(it => Int(it) < 0x180) {
+    is_plain = key_of("{char}").bytes[0] is 'a'..='z'
+    expect is_plain != "ÞþŊŋĸ".contains("{char}")
+  }
+}
+
+test "no accent, or vowel point of Hebrew or Arabic, counts" {
+  for char in chars_with(each("scx=Latin", "scx=Hebrew", "scx=Arabic")) {
+    if unicode.category(char).label == "Mn" { expect key_of("Jo{char}Wu") == "jowu" }
+  }
+}
+
+test "whatever is typed for an apostrophe matches one" {
+  for char in chars_with("Quotation_Mark")
+      + "`´ʹ\u{02ba}ʻʼʽʾʿ′\u{2033}\u{2035}׳\u{05f4}".char_list() {
+    expect key_of("O{char}Neill") == key_of("O'Neill")
   }
 }
 
