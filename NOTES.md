@@ -39,7 +39,7 @@ Marks:
 - If a mark hides only part of a word, both that part and the whole word count as its words.
 
 Repeats:
-- Matching also ignores accents, hyphens, invisible characters, the style of quotes, and punctuation at either end of a mark. Single quotes match double ones. Punctuation is that of any script, and includes #, %, @ and angle brackets, but not $ or +.
+- Matching also ignores accents, hyphens, invisible characters, quotes and apostrophes, and punctuation at either end of a mark. So "O'Neill" finds "ONEILL". Accents include the strokes of ø, ł, đ, ð, ħ and ŧ, and the vowel points of Hebrew and Arabic, and æ and œ match ae and oe. Punctuation is that of any script, and includes #, %, @ and angle brackets, but not $ or +.
 - Part of a detail isn't a repeat. Marking "Maria Okonkwo" doesn't find "Ms Okonkwo" until "Okonkwo" is marked somewhere too.
 - A detail of one or two characters isn't looked for inside words. So "Wu" is found in "Mr WU" and "MrWu", but not in "MRWU". A longer detail is found anywhere.
 - Repeats are looked for within one file, and not across files.

@@ -5,8 +5,8 @@ import ./characters
 
 part proofs/matching
 
-// A text without its capitals, accents, spacing, line breaks, hyphens and invisible characters.
-// `sources` says where each byte of `letters` came from.
+// A text without its capitals, accents, spacing, line breaks, hyphens, quotes and invisible
+// characters. `sources` says where each byte of `letters` came from.
 pub type Folded { pub readonly text: Str, letters: Text, sources: List<Span> }
   claim @letters.bytes == key_between(@text, 0, @text.size) and @sources.size == @letters.size
   claim every i, source in @sources { is_source(source, i, @text) }
@@ -36,7 +36,7 @@ const ascii_keys: List<Text> = List.filled_by(128, code => fold(Char(u8(code))))
 fn fold(char: Char) -> Text {
   var key = ""
   for part in unicode.nfkd(unicode.fold_full(unicode.nfkd("{char}"))).chars {
-    if not is_ignored(part) { key.push_char(plain_form(part)) }
+    if not is_ignored(part) { key.add(plain_form(part)) }
   }
 
   key
@@ -63,9 +63,8 @@ spec fn is_source(source: Span, i: Int, text: Str) -> Bool {
     and (every inside in source.start + 1..source.end { not text.is_boundary(inside) })
 }
 
-// Hyphens are ignored because a typist may split a word with one at the end of a line.
 fn is_ignored(char: Char) -> Bool {
-  is_unseen(char) or is_accent(char) or unicode.category(char) is :dash_punctuation
+  is_unseen(char) or is_accent(char) or is_hyphen_or_quote(char)
 }
 
 // Whether it's spacing, a line break or an invisible character.
@@ -73,14 +72,40 @@ pub fn is_unseen(char: Char) -> Bool {
   char.is_space() or unicode.category(char) is :control or unicode.is_default_ignorable(char)
 }
 
-fn is_accent(char: Char) -> Bool { char is '\u{300}'..='\u{36f}' }
+// This includes the vowel points of Hebrew and Arabic, which are usually left out. It doesn't
+// include the voicing marks of Japanese, which never are.
+fn is_accent(char: Char) -> Bool {
+  unicode.category(char) is :nonspacing_mark
+    and unicode.script(char) is :inherited | :hebrew | :arabic
+    and char is not '\u{3099}' | '\u{309a}'
+}
 
-fn plain_form(char: Char) -> Char {
+// A typist may split a word with a hyphen at the end of a line. Quotes are ignored, and not just
+// made alike, because ´ is typed both for an apostrophe and for an accent.
+pub fn is_hyphen_or_quote(char: Char) -> Bool {
   match char {
-    '‘'..='\u{201f}' | '"' | '`' | 'ʼ' | '«' | '»' | '‹' | '›' | '⹂' | '「'..='』'
-      | '\u{301d}'..='\u{301f}' => '\''
-    'ı' => 'i'  // Its capital is I.
-    else => char
+    '−' | '⁃' | '⁓' | '\u{640}' => true  // The last one stretches an Arabic word.
+    '\'' | '"' | '`' | '‘'..='\u{201f}' | '«' | '»' | '‹' | '›' | '⹂' | '「'..='』'
+      | '\u{301d}'..='\u{301f}' => true
+
+    // Letters and primes that look like quotes.
+    '\u{2b9}'..='\u{2bf}' | '\u{5f3}' | '\u{5f4}' | '\u{2032}'..='\u{2037}' => true
+    else => unicode.category(char) is :dash_punctuation
+  }
+}
+
+// Unicode doesn't take these letters apart.
+fn plain_form(char: Char) -> Text {
+  match char {
+    'æ' => "ae"
+    'đ' | 'ð' => "d"
+    'ħ' => "h"
+    'ı' => "i"  // Its capital is I.
+    'ł' => "l"
+    'ø' => "o"
+    'œ' => "oe"
+    'ŧ' => "t"
+    else => "{char}"
   }
 }
 

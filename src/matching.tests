@@ -26,10 +26,13 @@ test "nor do accents, curly quotes, ligatures or another alphabet's capitals" {
 
 test "any style of quotes matches any other" {
   expect found("Jo „Tiger“ Wu", "Jo 'Tiger' Wu, Jo «Tiger» Wu").size == 2
-  for char in chars_with("Quotation_Mark") { expect key_of("O{char}Neill") == "o'neill" }
-
-  expect key_of(each("O`Neill", "OʼNeill")) == "o'neill"
+  for char in chars_with("Quotation_Mark")
+      + "{quote_letters}`´′\u{2033}\u{2035}׳\u{5f4}".char_list() {
+    expect key_of("O{char}Neill") == "oneill"
+  }
 }
+
+const quote_letters = "ʹ\u{2ba}ʻʼʽʾʿ\u{374}"
 
 test "every place is found once, even where two overlap" {
   expect found("ana", "banana") == ["ana", "ana"]
@@ -97,16 +100,14 @@ test "no accent, or vowel point of Hebrew or Arabic, counts" {
   }
 }
 
-test "whatever is typed for an apostrophe matches one" {
-  for char in chars_with("Quotation_Mark")
-      + "`´ʹ\u{02ba}ʻʼʽʾʿ′\u{2033}\u{2035}׳\u{05f4}".char_list() {
-    expect key_of("O{char}Neill") == key_of("O'Neill")
-  }
-}
-
 test "every letter and digit that can be seen counts" {
   for char in chars_with(each("L", "Nd", "Nl")) {
-    expect key_of("{char}").is_empty() == unicode.is_default_ignorable(char)
+    // Unicode's letters include a stroke that stretches Arabic words, and lone vowel points.
+    is_ignored = unicode.is_default_ignorable(char)
+      or quote_letters.contains("{char}")
+      or char is '\u{640}' | '\u{fc5e}'..='\u{fc63}' | '\u{fcf2}'..='\u{fcf4}'
+        | '\u{fe70}'..='\u{fe72}' | '\u{fe74}'..='\u{fe7f}'
+    expect key_of("{char}").is_empty() == is_ignored
   }
 
   plain = "abcdefghijklmnopqrstuvwxyz0123456789"

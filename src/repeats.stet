@@ -74,9 +74,11 @@ fn without_outer_punctuation(phrase: Str) -> Str {
   if bare.is_empty() { phrase } else { bare }
 }
 
-// Unicode counts these three as symbols, but they're typed as brackets and quotes.
+// Unicode counts some of these as symbols, but they're typed as brackets and quotes.
 fn is_punctuation(char: Char) -> Bool {
-  char is '<' | '>' | '`' or unicode.category(char).label.starts_with("P")
+  char is '<' | '>' | '´'
+    or matching.is_hyphen_or_quote(char)
+    or unicode.category(char).label.starts_with("P")
 }
 
 fn add_repeats(edit by_key: Map<Text, Detail>, searched: Document) {
