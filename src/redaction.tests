@@ -34,6 +34,10 @@ test "a name that's marked word by word doesn't show how many words it has" {
   expect written(redact("Jo\n\nWu.", [mark(0, 2), mark(4, 6)])) == "[personal]\n\n[personal]."
 }
 
+test "nor does it if there's an invisible character between them" {
+  expect written(redact("Jo \u{200e}Wu.", [mark(0, 2), mark(6, 8)])) == "[personal]."
+}
+
 test "any kind of spacing joins two marks, and nothing else does" {
   (between, expected) =
     each((" \t\r\n ", 1), ("\u{a0}\u{3000}\u{feff}", 1), ("\n \n", 2), (" - ", 2), (",", 2))
