@@ -1,4 +1,5 @@
 // Turns a text and its marks into a public copy.
+import unicode
 import ../share/reasons { Reason }
 import ../share/span { Span }
 
@@ -65,10 +66,12 @@ spec fn is_in_spacing(position: Int, text: Str, marks: [Mark]) -> Bool {
   }
 }
 
-// The claims' own account of spacing: white space and byte order marks, with no blank line.
+// The claims' own account of spacing: white space and invisible characters, with no blank line.
 spec fn is_spacing(text: Str, start: Size, end: Size) -> Bool {
   text.slice(start, end) is some(between)
-    and (every char in between.chars { char.is_space() or char == '\u{feff}' })
+    and (every char in between.chars {
+      char.is_space() or unicode.category(char) is :control or unicode.is_default_ignorable(char)
+    })
     and between.bytes.count_of('\n') <= 1
 }
 
