@@ -31,7 +31,7 @@ Releasing:
 Marks:
 - There's a fixed list of eight reasons, in share/reasons.stet. Reasons are public, so a typed one could give away what it hides.
 - A file's title and description are its cover sheet, which is marked and released like any document, and can't be removed.
-- Marks also merge if they touch, or have only spacing between them, unless that has a blank line in it.
+- Marks also merge if they touch, or have only spacing or invisible characters between them, unless that has a blank line in it.
 - Anyone in the office may remove any mark, and may mark a repeat by hand like any other passage.
 - When a document is edited, a mark stays with its words, and covers whatever replaced them. If words beside them changed too, it may cover those, even past a comma or a line break. If as many words came as went, a second mark covers just those in the passage's place, so that their repeats are found.
 - A marked passage that's moved, unchanged, within its document keeps its mark and its reason, provided that it stands there just once, before and after. Only its exact spelling counts, and not inside a longer word unless it was marked inside one. If it has grown into a longer word where it was, both places are marked.

@@ -2,6 +2,7 @@
 import unicode
 import ../share/reasons { Reason }
 import ../share/span { Span }
+import ./matching
 
 pub data Mark { span: Span, reason: Reason }
 
@@ -97,7 +98,7 @@ fn is_mere_spacing(text: Str, gap: Span) -> Bool {
   claim result == is_spacing(text, gap.start, gap.end)
 
   between = text.slice(gap.start, gap.end) else return false
-  between.chars.all(it => it.is_space() or it == '\u{feff}') and between.count("\n") < 2
+  between.chars.all(matching.is_unseen) and between.count("\n") < 2
 }
 
 pub fn redact(text: Str, marks: [Mark]) -> List<Passage> {
