@@ -30,6 +30,11 @@ test "a phrase in quotes matches whole words in order, even across a line break"
   expect hits(each(`"ferry early"`, `"early fer"`)) is none
 }
 
+test "a search can be typed with another language's spaces and quotes" {
+  expect hits("report\u{3000}near") == ["Report", "near"]
+  expect hits("„early ferry“ near report") == ["Report", "early\nferry", "near"]
+}
+
 test "a result has every word, and an empty search has no results" {
   expect hits(each("ferry train", "", " ? ", `""`)) is none
 }
