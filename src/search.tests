@@ -35,6 +35,20 @@ test "a search can be typed with another language's spaces and quotes" {
   expect hits("„early ferry“ near report") == ["Report", "early\nferry", "near"]
 }
 
+test "every kind of space parts two words" {
+  for space in matching.chars_with("White_Space") {
+    expect hits("near{space}report") == ["Report", "near"]
+  }
+}
+
+test "every kind of quote makes a phrase, apart from single ones, which may be apostrophes" {
+  for quote in matching.chars_with("Quotation_Mark") {
+    is_single = quote is '\'' | '‘'..='\u{201b}' | '‹' | '›' | '\u{ff07}'
+    expect (hits("{quote}ferry early{quote}") is not none) == is_single
+    expect hits("{quote}early ferry{quote} near report") is not none
+  }
+}
+
 test "a result has every word, and an empty search has no results" {
   expect hits(each("ferry train", "", " ? ", `""`)) is none
 }
