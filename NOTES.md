@@ -52,7 +52,8 @@ Repeats:
 Releases:
 - A supervisor may release a file whether or not anyone asked for a review, and even if they typed and marked it themselves.
 - A withdrawn release disappears at once. If the file is released again, it has the same number and address.
-- A search finds the documents that show every word, each as the start of a word, with the most hits first. A phrase in quotes has to match whole words, and never matches across a hidden stretch. Reasons aren't searched.
+- A search finds the documents that show every word, each as the start of a word, with the most hits first. A phrase in any language's double quotes has to match whole words, and never matches across a hidden stretch. Reasons aren't searched.
+- A search ignores what matching does, so "therapist" finds "the rapist". A word may also start or end where a capital follows a small letter, or a letter meets a digit, and anywhere in a script that has no capitals.
 
 Limits and storage:
 - A document's text has up to 50,000 characters. A file has up to 100 documents, 300,000 characters and 3,000 marks.

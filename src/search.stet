@@ -13,15 +13,22 @@ pub data Term { key: Text, is_quoted: Bool }
 
 pub fn terms_of(query: Str) -> List<Term> {
   var terms = Set<Term>()
-  for i, part in query.replace("“", "\"").replace("”", "\"").split_text("\"") {
+  for i, part in unicode.split_where(query, is_double_quote) {
     is_quoted = i % 2 == 1
-    for phrase in if is_quoted { [part] } else { part.words().list() } {
+    for phrase in if is_quoted { [part] } else { unicode.words(part) } {
       key = matching.key_of(unicode.trim_where(phrase, it => not unicode.is_word_char(it)))
       if not key.is_empty() { terms.add(Term { key, is_quoted }) }
     }
   }
 
   terms.keys()
+}
+
+// A single quote may be an apostrophe, so it doesn't start a phrase.
+fn is_double_quote(char: Char) -> Bool {
+  unicode.nfkd("{char}").chars.any(it => {
+    it is '"' | '“'..='\u{201f}' | '«' | '»' | '⹂' | '「'..='』' | '\u{301d}'..='\u{301f}'
+  })
 }
 
 pub data Highlighted { shown: PublicDocument, hits: Int, has_every_term: Bool }
