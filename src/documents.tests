@@ -1,4 +1,4 @@
-import test_tabs { css }
+import test_tabs { BrowserTab, css }
 import server/scenarios { TestClient, anonymous, kill, start }
 import ../share/reasons
 import ./case_file { memo }
@@ -228,6 +228,18 @@ test "a refused save stays in the form, and is accepted once the mark is removed
     ann.send(Server.marks.remove(file, place, :personal))
     tab.click("Save")
     expect tab.texts(css(".paper")) == ["Memo The witness Dana Reyes saw it."]
+  })
+}
+
+// Some browsers send such a field's text to a server, to check its spelling.
+fn count_spellchecked(tab: BrowserTab) -> Int {
+  tab.count(css(":is(input, textarea):not([spellcheck=false], [spellcheck=false] *)"))
+}
+
+test "a document's title isn't offered to a spelling service" with scenarios, test_tabs {
+  play(() => {
+    ann = officer("ann")
+    expect count_spellchecked(ann.open_tab("/files/{new_file(ann, [])}/documents/new")) == 0
   })
 }
 
