@@ -236,10 +236,20 @@ fn count_spellchecked(tab: BrowserTab) -> Int {
   tab.count(css(":is(input, textarea):not([spellcheck=false], [spellcheck=false] *)"))
 }
 
-test "a document's title isn't offered to a spelling service" with scenarios, test_tabs {
+test "nothing that's typed into a file is offered to a spelling service" with scenarios, test_tabs {
   play(() => {
-    ann = officer("ann")
-    expect count_spellchecked(ann.open_tab("/files/{new_file(ann, [])}/documents/new")) == 0
+    sam = supervisor("sam")
+    file = new_file(sam, [])
+    sam.send(Server.releasing.ask_for_review(file))
+    tab = sam.open_tab("/files")
+    for opener in ["New file", "Add a document", "Edit text", "Send back"] {
+      tab.click(opener)
+      expect tab.count(css("textarea")) == 1 and count_spellchecked(tab) == 0
+      tab.visit("/files/{file}")
+    }
+
+    // That has to go for a field that's added later too.
+    expect tab.count(css("[spellcheck=false] main")) == 1
   })
 }
 
