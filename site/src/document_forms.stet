@@ -61,13 +61,7 @@ view WordingFields(edit draft: Draft<Wording>) {
   <div>
     <label>
       "Text"
-      // Some browsers send what's typed to a server to check its spelling.
-      <textarea
-        class="typed"
-        value={edit @draft.body}
-        spellcheck="false"
-        style.min-height="22rem"
-      ></textarea>
+      <textarea class="typed" value={edit @draft.body} style.min-height="22rem"></textarea>
     </label>
   </div>
 }

@@ -98,8 +98,8 @@ view NewFileDialog(on.close) {
         <h2>"Start a file"</h2>
         <p>"These go on its cover sheet, which is marked and released like any other document."</p>
       </hgroup>
-      <Field label="Title" name="title" required autocomplete="off" spellcheck="false"/>
-      <div><label>"Description" <textarea name="body" spellcheck="false"></textarea></label></div>
+      <Field label="Title" name="title" required autocomplete="off"/>
+      <div><label>"Description" <textarea name="body"></textarea></label></div>
       <footer>
         <button class="primary">"Start the file"</button>
         <button type="button" on.click={on.close()}>"Cancel"</button>

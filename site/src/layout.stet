@@ -17,8 +17,9 @@ pub view Layout(children: view()) {
   <title>"Records Office"</title>
   if Server.session_ended { <SignInAgain/> }
 
-  // An invisible screen keeps its typing and its scroll position.
-  <div class="shell" class.signed-out={Server.session_ended}>
+  // An invisible screen keeps its typing and its scroll position. Spelling isn't checked in any
+  // field, since some browsers send what's typed to a server for that.
+  <div class="shell" spellcheck="false" class.signed-out={Server.session_ended}>
     <header>
       <a class="brand" href="/"><Icon name={icons.landmark}/>"Records Office"</a>
       if @me is some(me) {

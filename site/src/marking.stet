@@ -104,7 +104,6 @@ view PhraseFinder(file_id: Text, shown: ShownDocument, after: Span?, on.find: Sp
         placeholder="Find a phrase"
         maxlength="500"
         autocomplete="off"
-        spellcheck="false"
         required
         on.input={@outcome = ""}
       />
