@@ -157,6 +157,8 @@ pub fn CaseFile.text_at(self, place: Place) -> Str {
 }
 
 pub fn CaseFile.add_mark(edit self, place: Place, reason: Reason) {
+  claim keeps_marks(old self, self, except: none)
+
   // The mark is on the version of the text that it was selected in.
   claim if succeeds {
     any typed in @documents {
@@ -177,8 +179,22 @@ pub fn CaseFile.add_mark(edit self, place: Place, reason: Reason) {
 }
 
 pub fn CaseFile.remove_mark(edit self, place: Place, reason: Reason) {
+  claim keeps_marks(old self, self, except: (place.document_id, Mark { span: place.span, reason }))
+
   position = @locate(place)
   @documents[position].marks.retain(mark => mark != Mark { span: place.span, reason })
+}
+
+// Whether each document has the same text and all of its marks, apart from one in the document with
+// that id.
+pub spec fn keeps_marks(before: CaseFile, after: CaseFile, except: (Int, Mark)?) -> Bool {
+  after.documents.size == before.documents.size
+    and (every i, was in before.documents {
+      after.documents[i].text == was.text
+        and (every mark in was.marks {
+          after.documents[i].marks.has(mark) or except == (was.id, mark)
+        })
+    })
 }
 
 fn CaseFile.check_room_for_marks(self, added: Int) {

@@ -185,6 +185,7 @@ pub type Decision = withhold | clear | reopen
 pub fn decide(edit file: CaseFile, places: [Place], decision: Decision, shown: [Reason]) {
   // Nothing is newly cleared but one of these places, for a reason that the supervisor was shown.
   claim clears_only(places, shown, old file, file)
+  claim case_file.keeps_marks(old file, file, except: none)
 
   var waiting = reasons_by_place(file, shown, are_cleared: decision is :reopen)
   for place in places {
