@@ -202,11 +202,11 @@ fn Comparison.left_with_others(self, marked: Span, stayed: Span, moved: Span) ->
   change = @changes.first_where(it => it.old_start <= marked.start and marked.end <= it.old_end)
     else return false
   removed = Span { start: change.old_start, end: change.old_end }
-  (had, has) =
-    (neighbors(words.touched(@before.words, removed), marked), neighbors(@after.words, moved))
-  [(had.0, has.0), (had.1, has.1)].any(
-    ((was, now)) => was is not none and (was == now or stayed.contains(moved))
-  )
+  (old_previous, old_next) = neighbors(words.touched(@before.words, removed), marked)
+  (previous, next) = neighbors(@after.words, moved)
+  is_reworded = stayed.contains(moved)
+  (old_previous is not none and (is_reworded or previous == old_previous))
+    or (old_next is not none and (is_reworded or next == old_next))
 }
 
 // The keys of the words just before and just after the span.

@@ -74,7 +74,7 @@ test "a correction stays hidden, though the old spelling is still somewhere in t
   expect after_edit("Ref A123 now", "123", "Ref A9123 now") == "Ref [personal] now"
 }
 
-test "that holds if the word beside it is corrected too" {
+test "a correction isn't taken for a move because its neighbor is corrected too" {
   expect after_edit("Ask Mr Smyth about it now.", "Smyth", "Ask Dr Smith about it now. Not Smyth.")
     == "Ask [personal] about it now. Not [personal]."
 }

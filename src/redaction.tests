@@ -34,7 +34,7 @@ test "a name that's marked word by word doesn't show how many words it has" {
   expect written(redact("Jo\n\nWu.", [mark(0, 2), mark(4, 6)])) == "[personal]\n\n[personal]."
 }
 
-test "nor does it if there's an invisible character between them" {
+test "an invisible character between two marks doesn't split their placeholder" {
   expect written(redact("Jo \u{200e}Wu.", [mark(0, 2), mark(6, 8)])) == "[personal]."
 }
 
