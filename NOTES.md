@@ -2,6 +2,14 @@
 
 ## Open questions
 - **Should new words in a moved passage's old place be hidden?** Correcting a marked "Smyth" to "Smith" while typing "Smyth" elsewhere looks just like moving a name and leaving "she" behind. We took the safer reading: both places are marked, and the officer removes a mark that isn't wanted. If a word beside the passage made the same move, its old place isn't marked. That shows "Smith" if "Mr Smyth" becomes "Dr Smith" while "Mr Smyth" is typed elsewhere. The alternative is to hide any new text where a moved paragraph stood.
+- **Should an officer confirm a save that removes or reshapes a mark?** Today nobody is asked, and each of these is saved with no repeat open. Brackets show what's hidden.
+  - "[Smyth]" becomes "Smith (not [Smyth])", and "Lee, [Smyth]" becomes "Smith, [Patel]".
+  - "[Reyes Dana] saw it on Reyes Street" becomes "[Dana] Reyes saw it", since "Reyes" shows no more often.
+  - "[Jo Smyth] saw" becomes "[Jo Smith had seen]", so "Jo Smith" by itself isn't looked for.
+- **Should a placeholder swallow the padding beside it?** In columns that are lined up with spaces, the padding tells how long the hidden text was. Today it's shown as it was typed. The alternative is to cut it to one space, which changes the layout.
+- **Should matching ignore all punctuation, and the script of a digit?** Today "J. Smith" doesn't find "J Smith", a name isn't found across an email's "> " at the start of a line, and "4471" doesn't find "٤٤٧١". Ignoring those would give supervisors more repeats to clear.
+- **Should a release be withdrawn when a later version of the app finds a repeat in it?** Today it stays public, and only that file's own screens show the repeat. The list of files has the count from its last change.
+- **Should a file have a limit on its repeats, and on the marked text that it remembers?** It has neither, and README.md says what that can cost. A limit would refuse some marks and edits.
 
 ## Rules that always hold
 Who may see and do what:
@@ -51,7 +59,7 @@ Repeats:
 
 Releases:
 - A supervisor may release a file whether or not anyone asked for a review, and even if they typed and marked it themselves.
-- A withdrawn release disappears at once. If the file is released again, it has the same number and address.
+- A withdrawn release disappears at once, even from a screen that has it open. A list or a search that's already on a screen keeps its summary until it's reloaded. If the file is released again, it has the same number and address.
 - A search finds the documents that show every word, each as the start of a word, with the most hits first. A phrase in any language's double quotes has to match whole words, and never matches across a hidden stretch. Reasons aren't searched.
 - A search ignores what matching does, so "therapist" finds "the rapist". A word may also start or end where a capital follows a small letter, or a letter meets a digit, and anywhere in a script that has no capitals.
 
