@@ -144,6 +144,19 @@ test "a name that's corrected while its line is rewrapped is never public" with 
   })
 }
 
+test "a correction that leaves its mark on the old spelling isn't saved unasked" with scenarios {
+  play(() => {
+    ann = officer("ann")
+    file = new_file(ann, ["Then Smyth saw it."])
+    mark_as(ann, file, 2, "Smyth")
+    lines = history_of(ann, file)
+    typed = Edit.of(memo("Then Smyth saw it."), memo("Then Smith (not Smyth) saw it."))
+    _ = ann.post_call(Server.documents.retype(file, 2, typed))
+    expect public_body(ann, file) == "Then [Personal details] saw it."
+    expect history_of(ann, file) == lines
+  })
+}
+
 test "marked words can be deleted, and are still looked for" with scenarios {
   play(() => {
     ann = officer("ann")
