@@ -6,6 +6,7 @@ import ./access
 import ./case_file { cover_id }
 import ./document { Uncovered, Wording }
 import ./history { quote }
+import ./marked_lines
 import ./redaction { Mark }
 import ./repeats
 import ./state { State }
@@ -65,6 +66,14 @@ export mutation retype(
   // No edit is saved but the one that `Document.retyped` gave, so its claims hold of every save.
   claim if succeeds and not identical(db, old db) {
     access.file(db, user, file_id).is_edit_of(access.file(old db, user, file_id), id, result)
+  }
+
+  // A save only goes through if it leaves the marked lines as they were.
+  claim if succeeds and not identical(db, old db) {
+    marked_lines.are_same(
+      access.file(old db, user, file_id).document(id),
+      access.file(db, user, file_id).document(id),
+    )
   }
 
   var file = access.file_to_change(db, user, file_id)
