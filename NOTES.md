@@ -1,11 +1,6 @@
 # Notes
 
 ## Open questions
-- **Should new words in a moved passage's old place be hidden?** Correcting a marked "Smyth" to "Smith" while typing "Smyth" elsewhere looks just like moving a name and leaving "she" behind. We took the safer reading: both places are marked, and the officer removes a mark that isn't wanted. If a word beside the passage made the same move, its old place isn't marked. That shows "Smith" if "Mr Smyth" becomes "Dr Smith" while "Mr Smyth" is typed elsewhere. The alternative is to hide any new text where a moved paragraph stood.
-- **Should an officer confirm a save that removes or reshapes a mark?** Today nobody is asked, and each of these is saved with no repeat open. Brackets show what's hidden.
-  - "[Smyth]" becomes "Smith (not [Smyth])", and "Lee, [Smyth]" becomes "Smith, [Patel]".
-  - "[Reyes Dana] saw it on Reyes Street" becomes "[Dana] Reyes saw it", since "Reyes" shows no more often.
-  - "[Jo Smyth] saw" becomes "[Jo Smith had seen]", so "Jo Smith" by itself isn't looked for.
 - **Should a placeholder swallow the padding beside it?** In columns that are lined up with spaces, the padding tells how long the hidden text was. Today it's shown as it was typed. The alternative is to cut it to one space, which changes the layout.
 - **Should matching ignore all punctuation, and the script of a digit?** Today "J. Smith" doesn't find "J Smith", a name isn't found across an email's "> " at the start of a line, and "4471" doesn't find "٤٤٧١". Ignoring those would give supervisors more repeats to clear.
 - **Should a release be withdrawn when a later version of the app finds a repeat in it?** Today it stays public, and only that file's own screens show the repeat. The list of files has the count from its last change.
@@ -25,7 +20,8 @@ What's kept from the public:
 - A placeholder shows only its reasons. It doesn't tell how long the text was, or how many marks it had.
 - Overlapping marks merge into one hidden stretch.
 - A save never takes a word out of a mark and leaves it showing more often than before in that document's public copy. Such a save is refused. That includes titles and the cover sheet. A word is a run of letters or digits, whatever its capitals and accents.
-- A refused save leaves the file exactly as it was, and its history too.
+- A save that changes a marked line is made only if someone confirmed exactly that result. A refused save can't be confirmed.
+- A save that's refused or waiting leaves the file exactly as it was, and its history too.
 
 Releasing:
 - A repeat is found anywhere in the file, whatever its capitals, spacing and line breaks.
@@ -43,6 +39,10 @@ Marks:
 - Anyone in the office may remove any mark, and may mark a repeat by hand like any other passage.
 - When a document is edited, a mark stays with its words, and covers whatever replaced them. If words beside them changed too, it may cover those, even past a comma or a line break. If as many words came as went, a second mark covers just those in the passage's place, so that their repeats are found.
 - A marked passage that's moved, unchanged, within its document keeps its mark and its reason, provided that it stands there just once, before and after. Only its exact spelling counts, and not inside a longer word unless it was marked inside one. If it has grown into a longer word where it was, both places are marked.
+- New words in a moved passage's old place stay hidden, unless a word beside the passage made the same move.
+- A save goes through at once only if the lines that hold marked text are the same before and after, with the same marks, in any order. A title is a line, and the cover sheet counts. Lines that one mark runs across count as one line.
+- Any other save waits. The officer sees the marked lines that differ, as they were, and the document as it would be, with what's hidden and why. They confirm it or keep editing, and the history says that it was confirmed.
+- If the document or its marks have changed meanwhile, confirming saves nothing and shows the new result. If a colleague changed the same field, the form also asks whose text to keep.
 - After a refused save, what was typed stays in the form. The message quotes one marked passage, up to 80 characters of it, and says to make the changes in separate saves, or else to remove that mark and mark the words again afterward.
 - If a mark hides only part of a word, both that part and the whole word count as its words.
 

@@ -37,10 +37,13 @@ test "only supervisors can tell what a colleague's email address is" with scenar
     (admin, (bo, _)) = (signed_in("admin"), invited("bo"))
     _ = worlds.secretly_either(
       owner: admin,
-      outsiders: [bo, anonymous()],
+      outsiders: [copy bo, anonymous()],
       () => admin.post_call(Server.people.invite("Ann", "ann@example.com", :officer)),
       () => admin.post_call(Server.people.invite("Ann", "amy@example.com", :officer)),
     )
+
+    // two_worlds can't make up the arguments for a save.
+    documents.retype_as(bo, new_file(bo, ["One"]), 2, "Two")
   })
 }
 

@@ -3,10 +3,11 @@ import calls { Edit, Seen }
 import server/backend { Tx, User }
 import ../share/span { Span }
 import ./access
-import ./case_file { cover_id }
-import ./document { Uncovered, Wording }
+import ./case_file { CaseFile, cover_id }
+import ./document { Document, Uncovered, Wording }
 import ./history { quote }
 import ./marked_lines
+import ./proposal { Outcome, Proposal }
 import ./redaction { Mark }
 import ./repeats
 import ./state { State }
@@ -53,12 +54,15 @@ export mutation add(user: User, edit db: State, edit tx: Tx, file_id: Text, type
   id
 }
 
+// A save that changes a marked line is refused with the code "unconfirmed". The page then shows
+// what `propose` gives, and sends the save again with that outcome.
 export mutation retype(
   user: User,
   edit db: State,
   edit tx: Tx,
   file_id: Text,
   id: Int,
+  confirmed: Outcome?,
   change: Edit<Wording>,
 ) -> Wording {
   claim if fails { identical(db, old db) }
@@ -68,28 +72,67 @@ export mutation retype(
     access.file(db, user, file_id).is_edit_of(access.file(old db, user, file_id), id, result)
   }
 
-  // A save only goes through if it leaves the marked lines as they were.
   claim if succeeds and not identical(db, old db) {
-    marked_lines.are_same(
+    is_agreed(
       access.file(old db, user, file_id).document(id),
       access.file(db, user, file_id).document(id),
+      confirmed,
     )
   }
 
-  var file = access.file_to_change(db, user, file_id)
-  saved = file.document(id).wording()
-  typed = change.over(saved)
+  file = access.file_to_change(db, user, file_id)
+  before = file.document(id)
+  typed = change.over(before.wording())
 
   // An edit reopens the repeats that were cleared, so saving the form as it was mustn't count.
-  if typed == saved { return typed }
-  file.retype_document(id, typed) catch Uncovered(uncovered) {
+  if typed == before.wording() { return typed }
+  edited = retyped(file, id, typed)
+  check_agreed(before, edited.document(id), confirmed)
+  ending = if confirmed is none { "" } else { ", and confirmed the result" }
+  history.save(edit db, tx, file_id, edited, "edited {quote(typed.title)}{ending}")
+  typed
+}
+
+// What saving this would do. It's refused if the save would be.
+export query propose(user: User, db: State, file_id: Text, id: Int, typed: Wording) -> Proposal {
+  file = access.file_to_change(db, user, file_id)
+  Proposal(file.document(id), retyped(file, id, typed).document(id))
+}
+
+fn retyped(file: CaseFile, id: Int, typed: Wording) -> CaseFile {
+  claim if succeeds { result.is_edit_of(file, id, typed) }
+
+  var edited = copy file
+  edited.retype_document(id, typed) catch Uncovered(uncovered) {
     fail calls.invalid(
       "This would show words from the marked passage {quote(uncovered.passage)}, so nothing was saved. Make the changes in separate saves, or else remove that mark and mark the words again afterward."
     )
   }
 
-  history.save(edit db, tx, file_id, file, "edited {quote(typed.title)}")
-  typed
+  edited
+}
+
+fn check_agreed(before: Document, after: Document, confirmed: Outcome?) {
+  claim succeeds == is_agreed(before, after, confirmed)
+
+  must_ask = if confirmed is some(outcome) {
+    outcome != Outcome(before, after)
+  } else {
+    marked_lines.differ(before, after)
+  }
+
+  if must_ask {
+    fail calls.invalid("This has to be checked and confirmed before it's saved.")
+      .with_code("unconfirmed")
+  }
+}
+
+// A save that wasn't confirmed leaves the marked lines as they were. One that was replaces just
+// what the officer was shown, with just what they were shown.
+spec fn is_agreed(before: Document, after: Document, confirmed: Outcome?) -> Bool {
+  shown = confirmed else return marked_lines.are_same(before, after)
+  (shown.old_version, shown.old_marks) == (before.version, before.marks)
+    and (shown.text, shown.marks) == (after.text, after.marks)
 }
 
 export mutation remove(

@@ -10,9 +10,18 @@ import ./review { open_repeats }
 import ./releasing { release_as }
 import ./reading_room
 
+// Confirms the save, if it waits for that.
 pub fn retype_as(typist: TestClient, file_id: Str, id: Int, body: Str) {
+  save_as(typist, file_id, id, memo(body), none) catch e {
+    if e.code != "unconfirmed" { fail e }
+    shown = typist.send(Server.documents.propose(file_id, id, memo(body)))
+    save_as(typist, file_id, id, memo(body), shown.outcome)
+  }
+}
+
+pub fn save_as(typist: TestClient, file_id: Str, id: Int, typed: Wording, confirmed: Outcome?) {
   saved = typist.send(Server.documents.wording(file_id, id))
-  _ = typist.send(Server.documents.retype(file_id, id, Edit.of(saved, memo(body))))
+  _ = typist.send(Server.documents.retype(file_id, id, confirmed, Edit.of(saved, typed)))
 }
 
 pub fn history_of(reader: TestClient, file_id: Str) -> List<Text> {
@@ -20,7 +29,7 @@ pub fn history_of(reader: TestClient, file_id: Str) -> List<Text> {
 }
 
 // The public copy of the first document's text, as in "Ask [Personal details]."
-fn public_body(reader: TestClient, file_id: Str) -> Text {
+pub fn public_body(reader: TestClient, file_id: Str) -> Text {
   pieces = reader.send(Server.releasing.preview(file_id)).contents.documents[1].body
   pieces
     .map(piece => match piece {
@@ -49,8 +58,9 @@ test "a page that's behind can't overwrite or remove a document" with scenarios 
     (ann, bo) = (officer("ann"), officer("bo"))
     file = new_file(ann, ["One"])
     retype_as(bo, file, 2, "Two")
-    expect ann.send(Server.documents.retype(file, 2, Edit.of(memo("One"), memo("Uno")))) fails e
-      and e.code == "changed_elsewhere"
+    expect ann.send(
+      Server.documents.retype(file, 2, none, Edit.of(memo("One"), memo("Uno")))
+    ) fails e and e.code == "changed_elsewhere"
     expect ann.send(Server.documents.remove(file, 2, Seen.of(1))) fails e
       and e.code == "changed_elsewhere"
     expect ann.send(Server.documents.wording(file, 2)) == memo("Two")
@@ -108,7 +118,7 @@ test "a title and the cover sheet can't be made to show a marked word either" wi
         (Wording { ..saved, body: "Ask Jo Wu now." }, "“Wu Jo”"),
         (Wording { title: "Wu: About Reyes Dana", body: "Ask Jo now." }, "“Wu Jo”"),
       ] {
-        expect ann.send(Server.documents.retype(file, id, Edit.of(saved, typed))) fails e
+        expect ann.send(Server.documents.retype(file, id, none, Edit.of(saved, typed))) fails e
           and e.message.contains(quoted)
       }
     }
@@ -151,7 +161,7 @@ test "a correction that leaves its mark on the old spelling isn't saved unasked"
     mark_as(ann, file, 2, "Smyth")
     lines = history_of(ann, file)
     typed = Edit.of(memo("Then Smyth saw it."), memo("Then Smith (not Smyth) saw it."))
-    _ = ann.post_call(Server.documents.retype(file, 2, typed))
+    _ = ann.post_call(Server.documents.retype(file, 2, none, typed))
     expect public_body(ann, file) == "Then [Personal details] saw it."
     expect history_of(ann, file) == lines
   })
@@ -236,6 +246,7 @@ test "a refused save stays in the form, and is accepted once the mark is removed
       "This would show words from the marked passage “Reyes Dana”, so nothing was saved. Make the changes in separate saves, or else remove that mark and mark the words again afterward."
     )
     expect tab.value("Text") == "The witness Dana Reyes saw it."
+    expect not tab.is_visible("Confirm and save")
 
     place = ann.send(Server.marks.find(file, 2, "Reyes Dana"))[0]
     ann.send(Server.marks.remove(file, place, :personal))

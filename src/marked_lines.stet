@@ -8,7 +8,32 @@ import ./redaction { Mark }
 // taken as one, since changing any of them changes that mark.
 pub data MarkedLine { text: Text, marks: List<Mark> }
 
-pub fn of(typed: Document) -> List<MarkedLine> {
+pub fn differ(before: Document, after: Document) -> Bool {
+  claim result != are_same(before, after)
+
+  not lost(before, after).is_empty() or not lost(after, before).is_empty()
+}
+
+// The marked lines that `before` has and `after` doesn't, or has fewer times.
+pub fn lost(before: Document, after: Document) -> List<MarkedLine> {
+  claim every line: MarkedLine {
+    result.count_of(line) == max(0, of(before).count_of(line) - of(after).count_of(line))
+  }
+
+  var missing = of(before)
+  kept = of(after)
+  for done, next in kept {
+    invariant every line: MarkedLine {
+      missing.count_of(line) == max(0, of(before).count_of(line) - kept[..done].count_of(line))
+    }
+
+    if missing.find(next) is some(at) { _ = missing.remove(at) }
+  }
+
+  missing
+}
+
+fn of(typed: Document) -> List<MarkedLine> {
   claim result.size == places(typed).size
   claim every i, line in places(typed) { is_copy_of(result[i], line, typed) }
 

@@ -66,9 +66,11 @@ def withhold_repeats(file_id, expected):
         call(office, "review/decide", file_id=file_id, places=places, decision="withhold", shown=["source"])
 
 
-def retype(file_id, document_id, body):
+def retype(file_id, document_id, body, confirm=False):
     was = call(office, "documents/wording", file_id=file_id, id=document_id)
-    call(office, "documents/retype", file_id=file_id, id=document_id, change={"was": was, "now": {**was, "body": body}})
+    place, change = {"file_id": file_id, "id": document_id}, {"was": was, "now": {**was, "body": body}}
+    confirmed = call(office, "documents/propose", **place, typed=change["now"])["outcome"] if confirm else None
+    call(office, "documents/retype", **place, confirmed=confirmed, change=change)
 
 
 def move_every_line(file_id, document_id):
@@ -91,7 +93,7 @@ def replace_every_mark_at_once():
     places = call(office, "marks/find", file_id=file_id, document_id=1, phrase="Dana")
     call(office, "marks/add", file_id=file_id, place=places[0], reason="source")
     withhold_repeats(file_id, len(places) - 1)
-    retype(file_id, 1, f"New note.\n{body.upper()}")
+    retype(file_id, 1, f"New note.\n{body.upper()}", confirm=True)
     assert "DANA" not in json.dumps(call(office, "releasing/preview", file_id=file_id))
 
 

@@ -1,8 +1,11 @@
 // Typing a new document, and editing one.
+import calls { Edit }
 import editing { Draft }
 import router
 import ../../src/document { Wording }
 import ../../src/documents
+import ../../src/proposal { Proposal }
+import ./confirmation { Confirmation }
 import ./file_layout { FileLayout }
 import ./layout { Field }
 
@@ -31,28 +34,65 @@ view EditDocument(file_id: Text, id: Int) at "/files/{file_id}/documents/{id}/ed
   live saved = await Server.documents.wording(file_id, id)
   var draft = Draft.of(@saved)
 
+  // What the save would do, while it waits to be confirmed.
+  var waiting: Proposal? = none
+  var is_asking_again = false
+
   fn close() { router.push("/files/{file_id}/documents/{id}") }
 
-  <form
-    class="reading-width"
-    edits={edit @draft}
-    key={id}
-    on.submit={
-      await Server.documents.retype(file_id, id, form)
-      close()
+  fn save(change: Edit<Wording>, is_confirmed: Bool = false) {
+    confirmed = if is_confirmed { @waiting?.outcome } else { none }
+    await Server.documents.retype(file_id, id, confirmed, change) catch e {
+      if e.code == "unconfirmed" {
+        await ask(is_again: is_confirmed)
+        return
+      }
+
+      // After a colleague's edit, the task below shows the new result.
+      if e.code != "changed_elsewhere" { @waiting = none }
+      fail e
     }
-  >
+
+    close()
+  }
+
+  fn ask(is_again: Bool) {
+    typed = @draft.value() else return
+    @waiting = await Server.documents.propose(file_id, id, typed) catch e {
+      @waiting = none
+      fail e
+    }
+
+    @is_asking_again = is_again
+  }
+
+  // The form stops the next press after a colleague's edit, and asks whose text to keep.
+  task follow_other_edits {
+    restart on @saved, @draft
+
+    if @waiting is not none { await ask(is_again: true) }
+  }
+
+  <form class="reading-width" edits={edit @draft} key={id} on.submit={await save(form)}>
     <hgroup>
       <h2>"Edit the text"</h2>
       <p>
         "Marks stay with their words. Repeats that were cleared in this document will have to be cleared again."
       </p>
     </hgroup>
-    <WordingFields draft={edit @draft}/>
+    <div class="stack" on.input={@waiting = none}><WordingFields draft={edit @draft}/></div>
     <footer>
-      <button class="primary">"Save"</button>
+      <button class.primary={@waiting is none}>"Save"</button>
       <button type="button" on.click={close()}>"Cancel"</button>
     </footer>
+    if @waiting is some(waiting) {
+      <Confirmation
+        key={waiting.outcome}
+        proposal={waiting}
+        is_again={@is_asking_again}
+        on.decline={@waiting = none}
+      />
+    }
   </form>
 }
 
