@@ -72,6 +72,26 @@ test "a withdrawn release leaves an open screen, and its correction has the same
   })
 }
 
+test "repeats are found past punctuation and in other digits, but a search minds both"
+    with scenarios {
+  play(() => {
+    sam = supervisor("sam")
+    file = new_file(sam, [
+      "J. Smith, badge 4471, is on (202) 555-0142.",
+      "J Smith, ٤٤٧١, 202.555.0142, on 15 June",
+    ])
+    for phrase in ["J. Smith", "4471", "(202) 555-0142"] { mark_as(sam, file, 2, phrase) }
+    found = open_repeats(sam, file)
+    expect found.size == 3
+    sam.send(Server.review.decide(file, found, :withhold, as_personal()))
+    release_as(sam, file)
+    for (query, position) in [("15", some(2)), ("1.5", none), ("١٥", none)] {
+      results = anonymous().send(Server.reading_room.find(Text(query), 1))
+      expect results.matches.first()?.position == position
+    }
+  })
+}
+
 test "the releases come in pages, with the highest number first" with scenarios, test_tabs {
   play(() => {
     sam = supervisor("sam")

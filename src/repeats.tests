@@ -76,6 +76,15 @@ test "a detail keeps its signs and accents, and its punctuation if it has nothin
   expect without_outer_punctuation(phrase) == phrase
 }
 
+test "a name is found in an email address, and across the lines of quoted mail" {
+  var file =
+    file_with(["Ask Dana Reyes.", "From: dana.reyes@example.com\n> ask Dana\n> Reyes today"])
+  mark(edit file, 2, "Dana Reyes")
+  expect open_texts(file) == ["3: dana.reyes", "3: Dana\n> Reyes"]
+  decide(edit file, open_places(file), :withhold, Reason.all)
+  expect public_text(file, 3) == "Memo\n\nFrom: [personal]@example.com\n> ask [personal] today"
+}
+
 test "a repeat stays open until all of it is hidden" {
   var file = one_repeat()
   mark(edit file, 3, "JO")
