@@ -85,6 +85,44 @@ test "a name is found in an email address, and across the lines of quoted mail" 
   expect public_text(file, 3) == "Memo\n\nFrom: [personal]@example.com\n> ask [personal] today"
 }
 
+fn punctuation() -> List<Char> { matching.chars_with("P") + "<>`´".char_list() }
+
+// The open repeats in `searched`, once all of `marked` is marked in another document.
+fn repeats_of(marked: Str, searched: Str) -> List<Text> {
+  var file = file_with([marked, searched])
+  mark(edit file, 2, marked)
+  open_texts(file)
+}
+
+test "no punctuation keeps a repeat from being found, in the mark or in the repeat" {
+  for char in punctuation() {
+    typed = "Da{char}na {char}{char}Reyes"
+    expect repeats_of("Dana Reyes", "{char}{typed}{char}") == ["3: {typed}"]
+    expect repeats_of(typed, "Dana Reyes") == ["3: Dana Reyes"]
+  }
+}
+
+test "punctuation doesn't count toward a detail's length, and by itself has no repeats" {
+  for char in punctuation() {
+    expect repeats_of("A{char}n", "Pa{char}nel, AN") == ["3: AN"]
+    expect repeats_of("{char}{char}{char}", "{char}{char}{char}").is_empty()
+  }
+}
+
+test "a sign isn't punctuation" {
+  sign = each("$", "+", "=", "€", "°")
+  expect repeats_of("12{sign}34", "1234, 12{sign}34") == ["3: 12{sign}34"]
+}
+
+test "a digit matches the same digit in any script, and no other" {
+  // Unicode has each script's digits in a row, from 0 to 9.
+  for digits in matching.chars_with("Nd").chunks(10) {
+    typed = digits.map(it => "{it}").join("")
+    expect repeats_of("0123456789", typed) == ["3: {typed}"]
+    expect repeats_of(typed, "0123456789 and 1234567890") == ["3: 0123456789"]
+  }
+}
+
 test "a repeat stays open until all of it is hidden" {
   var file = one_repeat()
   mark(edit file, 3, "JO")
@@ -195,13 +233,7 @@ test "however a file is edited, withholding every repeat leaves no trace of the 
 
   decide(edit file, open_places(file), :withhold, Reason.all)
   expect count_open(file) == 0
-  for id in [2, 3] {
-    expect not public_text(file, id)
-      .lower_ascii()
-      .replace(" ", "")
-      .replace("\n", "")
-      .contains("jowu")
-  }
+  for id in [2, 3] { expect not squeezed(public_text(file, id)).contains("jowu") }
 }
 
 // ## Against a plain search
@@ -228,7 +260,9 @@ fn marked_file(memos: [Memo]) -> CaseFile {
   file
 }
 
-fn squeezed(text: Str) -> Text { text.lower_ascii().replace(" ", "").replace("\n", "") }
+fn squeezed(text: Str) -> Text {
+  text.lower_ascii().replace(" ", "").replace("\n", "").replace(".", "")
+}
 
 // Whether there's a letter on each side of the position. A capital after a small one starts a word.
 fn runs_on(text: Str, position: Size) -> Bool {
@@ -239,14 +273,13 @@ fn runs_on(text: Str, position: Size) -> Bool {
 
 // Tries every part of the document, to see whether it shows the marked text.
 fn plain_repeats(marked: Str, searched: Document) -> List<Place> {
-  (text, bare) = (searched.text, squeezed(marked).trim_chars(ascii_set(".")))
-  wanted = if bare.is_empty() { squeezed(marked) } else { Text(bare) }
+  (text, wanted) = (searched.text, squeezed(marked))
   hidden = redaction.hidden_stretches(text, searched.marks)
   var found = List<Place>()
   for start in 0..text.size {
     for end in start + 1..=text.size {
       part = text[start..end]
-      if part != part.trim() or squeezed(part) != wanted { continue }
+      if part != part.trim_chars(ascii_set(" \n.")) or squeezed(part) != wanted { continue }
       if wanted.size <= 2 and (runs_on(text, start) or runs_on(text, end)) { continue }
       if hidden.any(it => it.start <= start and end <= it.end) { continue }
       found.push(Place { document_id: searched.id, version: 1, span: Span { start, end } })
