@@ -2,7 +2,6 @@
 
 ## Open questions
 - **Should a placeholder swallow the padding beside it?** In columns that are lined up with spaces, the padding tells how long the hidden text was. Today it's shown as it was typed. The alternative is to cut it to one space, which changes the layout.
-- **Should matching ignore all punctuation, and the script of a digit?** Today "J. Smith" doesn't find "J Smith", a name isn't found across an email's "> " at the start of a line, and "4471" doesn't find "٤٤٧١". Ignoring those would give supervisors more repeats to clear.
 - **Should a release be withdrawn when a later version of the app finds a repeat in it?** Today it stays public, and only that file's own screens show the repeat. The list of files has the count from its last change.
 - **Should a file have a limit on its repeats, and on the marked text that it remembers?** It has neither, and README.md says what that can cost. A limit would refuse some marks and edits.
 
@@ -24,7 +23,7 @@ What's kept from the public:
 - A save that's refused or waiting leaves the file exactly as it was, and its history too.
 
 Releasing:
-- A repeat is found anywhere in the file, whatever its capitals, spacing and line breaks.
+- A repeat is found anywhere in the file, whatever its capitals, spacing and line breaks. Punctuation never keeps one from being found.
 - A file can't be released until every repeat in its current text has been marked or cleared.
 - A supervisor releases only the version of the file that they were shown.
 - A released file can't change, so the public copy is always the copy of that file.
@@ -47,7 +46,9 @@ Marks:
 - If a mark hides only part of a word, both that part and the whole word count as its words.
 
 Repeats:
-- Matching also ignores accents, hyphens, invisible characters, quotes and apostrophes, and punctuation at either end of a mark. So "O'Neill" finds "ONEILL". Accents include the strokes of ø, ł, đ, ð, ħ and ŧ, and the vowel points of Hebrew and Arabic, and æ and œ match ae and oe. Punctuation is that of any script, and includes #, %, @ and angle brackets, but not $ or +.
+- Finding repeats also ignores accents, invisible characters, and punctuation anywhere. So "O'Neill" finds "ONEILL", and "Dana Reyes" finds "dana.reyes". Accents include the strokes of ø, ł, đ, ð, ħ and ŧ, and the vowel points of Hebrew and Arabic, and æ and œ match ae and oe. Punctuation is that of any script, and includes hyphens, quotes, #, %, @ and angle brackets, but not $ or +.
+- A digit matches the same digit in any script. That means decimal digits, so "4471" finds "٤٤٧١" but not "四四七一".
+- Punctuation doesn't count toward a detail's length, and a mark of nothing else has no repeats.
 - Part of a detail isn't a repeat. Marking "Maria Okonkwo" doesn't find "Ms Okonkwo" until "Okonkwo" is marked somewhere too.
 - A detail of one or two characters isn't looked for inside words. So "Wu" is found in "Mr WU" and "MrWu", but not in "MRWU". A longer detail is found anywhere.
 - Repeats are looked for within one file, and not across files.
@@ -61,7 +62,8 @@ Releases:
 - A supervisor may release a file whether or not anyone asked for a review, and even if they typed and marked it themselves.
 - A withdrawn release disappears at once, even from a screen that has it open. A list or a search that's already on a screen keeps its summary until it's reloaded. If the file is released again, it has the same number and address.
 - A search finds the documents that show every word, each as the start of a word, with the most hits first. A phrase in any language's double quotes has to match whole words, and never matches across a hidden stretch. Reasons aren't searched.
-- A search ignores what matching does, so "therapist" finds "the rapist". A word may also start or end where a capital follows a small letter, or a letter meets a digit, and anywhere in a script that has no capitals.
+- A search ignores capitals, accents, spacing, invisible characters, hyphens and quotes, so "therapist" finds "the rapist". Other punctuation inside a word or a phrase has to match, and so does a digit's script. The office's Find a phrase ignores the same things.
+- In a search, a word may also start or end where a capital follows a small letter, or a letter meets a digit, and anywhere in a script that has no capitals.
 
 Limits and storage:
 - A document's text has up to 50,000 characters. A file has up to 100 documents, 300,000 characters and 3,000 marks.

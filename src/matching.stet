@@ -5,60 +5,91 @@ import ./characters
 
 part proofs/matching
 
+// Finding repeats also ignores punctuation, and which script a digit is in. Searching and comparing
+// words don't, so that a search for "1.5" doesn't find "15".
+pub type Purpose = words | repeats
+
 // A text without its capitals, accents, spacing, line breaks, hyphens, quotes and invisible
 // characters. `sources` says where each byte of `letters` came from.
-pub type Folded { pub readonly text: Str, letters: Text, sources: List<Span> }
-  claim @letters.bytes == key_between(@text, 0, @text.size) and @sources.size == @letters.size
-  claim every i, source in @sources { is_source(source, i, @text) }
+pub type Folded {
+  pub readonly text: Str,
+  pub readonly purpose: Purpose,
+  letters: Text,
+  sources: List<Span>,
+}
+  claim @letters.bytes == key_between(@text, 0, @text.size, @purpose)
+    and @sources.size == @letters.size
+  claim every i, source in @sources { is_source(source, i, @text, @purpose) }
 
-pub fn Folded.new(text: Str) -> Folded {
-  claim result.text == text
+pub fn Folded.new(text: Str, purpose: Purpose = :words) -> Folded {
+  claim result.text == text and result.purpose == purpose
 
   var letters = "", sources = List<Span>(), start: Size = 0
   while start < text.size {
-    invariant start <= text.size and letters.bytes == key_between(text, 0, start)
+    invariant start <= text.size and letters.bytes == key_between(text, 0, start, purpose)
 
     (char, end) = characters.read(text, start)
     prove every inside in start + 1..end + 1 {
-      key_between(text, 0, inside) == key_between(text, 0, start + 1)
+      key_between(text, 0, inside, purpose) == key_between(text, 0, start + 1, purpose)
     }
 
-    if Int(char) < 128 { letters.add(ascii_keys[Int(char)]) } else { letters.add(fold(char)) }
+    if Int(char) < 128 {
+      letters.add(ascii_keys[Int(purpose)][Int(char)])
+    } else {
+      letters.add(fold(char, purpose))
+    }
+
     sources.grow_by(letters.size - sources.size, Span { start, end })
     start = end
   }
 
-  Folded { text, letters, sources }
+  Folded { text, purpose, letters, sources }
 }
 
-const ascii_keys: List<Text> = List.filled_by(128, code => fold(Char(u8(code))))
+const ascii_keys: List<List<Text>> =
+  Purpose.all.map(purpose => List.filled_by(128, code => fold(Char(u8(code)), purpose)))
 
-fn fold(char: Char) -> Text {
+fn fold(char: Char, purpose: Purpose) -> Text {
   var key = ""
   for part in unicode.nfkd(unicode.fold_full(unicode.nfkd("{char}"))).chars {
-    if not is_ignored(part) { key.add(plain_form(part)) }
+    if is_ignored(part) or (purpose is :repeats and is_punctuation(part)) { continue }
+    if purpose is :repeats and unicode.digit_value(part) is some(digit) {
+      key.add("{digit}")
+    } else {
+      key.add(plain_form(part))
+    }
   }
 
   key
 }
 
 // The keys of the characters that start in this range, one after another.
-pub spec fn key_between(text: Str, start: Int, end: Int) -> [u8] {
+pub spec fn key_between(text: Str, start: Int, end: Int, purpose: Purpose) -> [u8] {
   decreases max(0, end - start)
 
-  if end <= start { [] } else { key_between(text, start, end - 1) + key_at(text, end - 1) }
+  if end <= start {
+    []
+  } else {
+    key_between(text, start, end - 1, purpose) + key_at(text, end - 1, purpose)
+  }
 }
 
-spec fn key_at(text: Str, position: Int) -> [u8] {
+spec fn key_at(text: Str, position: Int, purpose: Purpose) -> [u8] {
   opaque
 
   char = characters.starting_at(text, position) else return []
-  if Int(char) < 128 { ascii_keys[Int(char)].bytes } else { fold(char).bytes }
+  if Int(char) < 128 {
+    ascii_keys[Int(purpose)][Int(char)].bytes
+  } else {
+    fold(char, purpose).bytes
+  }
 }
 
 // Whether it's the character that gives byte `i` of the text's key.
-spec fn is_source(source: Span, i: Int, text: Str) -> Bool {
-  key_between(text, 0, source.start).size <= i < key_between(text, 0, source.start + 1).size
+spec fn is_source(source: Span, i: Int, text: Str, purpose: Purpose) -> Bool {
+  key_between(text, 0, source.start, purpose).size
+      <= i
+      < key_between(text, 0, source.start + 1, purpose).size
     and text.is_boundary(source.end)
     and (every inside in source.start + 1..source.end { not text.is_boundary(inside) })
 }
@@ -82,7 +113,7 @@ fn is_accent(char: Char) -> Bool {
 
 // A typist may split a word with a hyphen at the end of a line. Quotes are ignored, and not just
 // made alike, because ´ is typed both for an apostrophe and for an accent.
-pub fn is_hyphen_or_quote(char: Char) -> Bool {
+fn is_hyphen_or_quote(char: Char) -> Bool {
   match char {
     '−' | '⁃' | '⁓' | '\u{640}' => true  // The last one stretches an Arabic word.
     '\'' | '"' | '`' | '‘'..='\u{201f}' | '«' | '»' | '‹' | '›' | '⹂' | '「'..='』'
@@ -92,6 +123,13 @@ pub fn is_hyphen_or_quote(char: Char) -> Bool {
     '\u{2b9}'..='\u{2bf}' | '\u{5f3}' | '\u{5f4}' | '\u{2032}'..='\u{2037}' => true
     else => unicode.category(char) is :dash_punctuation
   }
+}
+
+// Unicode counts some of these as symbols, but they're typed as brackets and quotes.
+pub fn is_punctuation(char: Char) -> Bool {
+  char is '<' | '>' | '´'
+    or is_hyphen_or_quote(char)
+    or unicode.category(char).label.starts_with("P")
 }
 
 // Unicode doesn't take these letters apart.
@@ -109,24 +147,24 @@ fn plain_form(char: Char) -> Text {
   }
 }
 
-// Two phrases are the same detail if they have the same key.
-pub fn key_of(phrase: Str) -> Text {
-  claim result.bytes == key_between(phrase, 0, phrase.size)
+// Two phrases match if they have the same key.
+pub fn key_of(phrase: Str, purpose: Purpose = :words) -> Text {
+  claim result.bytes == key_between(phrase, 0, phrase.size, purpose)
 
-  Folded(phrase).letters
+  Folded(phrase, purpose).letters
 }
 
 // Gives every place that has this key, in order, even where two overlap.
 pub fn Folded.find(self, key: Str) -> List<Span> {
   claim every span: Span {
-    if spells(@text, span, key) { result.has(span) }
+    if spells(@text, span, key, @purpose) { result.has(span) }
   }
 
-  claim every span in result { has_key(@text, span, key) }
+  claim every span in result { has_key(@text, span, key, @purpose) }
 
   var found = List<Span>(), from = 0
   prove every span: Span {
-    if spells(@text, span, key) { @leads_to(span, key) }
+    if spells(@text, span, key, @purpose) { @leads_to(span, key) }
   } by {
     a_place_is_in_the_letters(self, span, key)
   }
@@ -134,7 +172,8 @@ pub fn Folded.find(self, key: Str) -> List<Span> {
   if key.is_empty() { return found }
   while @letters.bytes[from..].find_bytes(key) is some(distance) {
     invariant every span: Span {
-      if spells(@text, span, key) and key_between(@text, 0, span.start).size < from {
+      if spells(@text, span, key, @purpose)
+          and key_between(@text, 0, span.start, @purpose).size < from {
         found.has(span)
       }
     }
@@ -153,21 +192,21 @@ pub fn Folded.find(self, key: Str) -> List<Span> {
 }
 
 // The key may begin or end partway through a character, as "Weis" does in "Weiß".
-pub spec fn has_key(text: Str, span: Span, key: Str) -> Bool {
-  whole = key_between(text, span.start, span.end)
+pub spec fn has_key(text: Str, span: Span, key: Str, purpose: Purpose) -> Bool {
+  whole = key_between(text, span.start, span.end, purpose)
   any at in 0..whole.size { appears_at(whole, key, at) }
 }
 
 // Whether the span has just this key. It starts with a character that counts, and ends with one and
 // all of its accents.
-pub spec fn spells(text: Str, span: Span, key: Str) -> Bool {
-  any last in span.start..span.end { spells_up_to(last, text, span, key) }
+pub spec fn spells(text: Str, span: Span, key: Str, purpose: Purpose) -> Bool {
+  any last in span.start..span.end { spells_up_to(last, text, span, key, purpose) }
 }
 
-spec fn spells_up_to(last: Int, text: Str, span: Span, key: Str) -> Bool {
-  key_between(text, span.start, last + 1) == key.bytes
-    and key_at(text, span.start).size > 0
-    and key_at(text, last).size > 0
+spec fn spells_up_to(last: Int, text: Str, span: Span, key: Str, purpose: Purpose) -> Bool {
+  key_between(text, span.start, last + 1, purpose) == key.bytes
+    and key_at(text, span.start, purpose).size > 0
+    and key_at(text, last, purpose).size > 0
     and characters.all_pass(text, last + 1, span.end, is_accent)
     and text.is_boundary(span.end)
     and not characters.is_at(text, span.end, is_accent)

@@ -61,31 +61,23 @@ fn grouped(phrases: [Phrase]) -> Map<Text, Detail> {
     invariant every i in 0..done { has_detail_for(phrases[i], by_key) }
 
     text = without_outer_punctuation(phrase.text)
-    edit detail = by_key.get_or_insert(matching.key_of(text), Detail { text })
+    edit detail = by_key.get_or_insert(matching.key_of(phrase.text, :repeats), Detail { text })
     detail.reasons = reasons.in_order(detail.reasons + [phrase.reason])
   }
 
   by_key
 }
 
-// Someone who selects a name may catch the comma after it, which mustn't stop it being found.
+// Someone who selects a name may catch the comma after it.
 fn without_outer_punctuation(phrase: Str) -> Str {
-  bare = unicode.trim_where(phrase, it => is_punctuation(it) or matching.is_unseen(it))
-  if bare.is_empty() { phrase } else { bare }
-}
-
-// Unicode counts some of these as symbols, but they're typed as brackets and quotes.
-fn is_punctuation(char: Char) -> Bool {
-  char is '<' | '>' | '´'
-    or matching.is_hyphen_or_quote(char)
-    or unicode.category(char).label.starts_with("P")
+  unicode.trim_where(phrase, it => matching.is_punctuation(it) or matching.is_unseen(it))
 }
 
 fn add_repeats(edit by_key: Map<Text, Detail>, searched: Document) {
   claim every key, detail in by_key { lists_all(detail, key, searched) }
   claim every key: Text { has_grown((old by_key).get(key), by_key.get(key)) }
 
-  folded = Folded(searched.text)
+  folded = Folded(searched.text, :repeats)
   hidden = redaction.hidden_stretches(searched.text, searched.marks)
   cleared_for = Map.of(searched.clearances, it => (it.span, it.reasons))
   for key, edit detail in by_key {
@@ -101,6 +93,7 @@ fn add_repeats(edit by_key: Map<Text, Detail>, searched: Document) {
 }
 
 fn showing(key: Str, folded: Folded, hidden: [Span]) -> List<Span> {
+  proved require folded.purpose is :repeats
   claim every span: Span {
     if shows(key, span, folded.text, hidden) { result.has(span) }
   }
@@ -136,7 +129,7 @@ pub spec fn is_fully_reviewed(file: CaseFile) -> Bool {
   }
 }
 
-spec fn key_of(phrase: Phrase) -> Text { matching.key_of(without_outer_punctuation(phrase.text)) }
+spec fn key_of(phrase: Phrase) -> Text { matching.key_of(phrase.text, :repeats) }
 
 spec fn is_repeat(span: Span, key: Str, searched: Document) -> Bool {
   shows(key, span, searched.text, redaction.hidden_stretches(searched.text, searched.marks))
@@ -145,7 +138,7 @@ spec fn is_repeat(span: Span, key: Str, searched: Document) -> Bool {
 // Whether the key is there, and any of it can be read. One of one or two characters doesn't count
 // inside a word.
 spec fn shows(key: Str, span: Span, text: Str, hidden: [Span]) -> Bool {
-  matching.spells(text, span, key)
+  matching.spells(text, span, key, :repeats)
     and not redaction.is_within(span, hidden)
     and (key.char_count() > 2 or not matching.is_inside_word(text, span))
 }

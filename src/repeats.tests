@@ -65,14 +65,14 @@ test "punctuation that was marked along with a name doesn't stop it being found"
   expect open_texts(file) == ["3: JO WU"]
 }
 
-test "that goes for all of Unicode's punctuation" {
+test "a detail is listed without the punctuation at its ends" {
   for char in matching.chars_with("P") {
     expect without_outer_punctuation("{char}Jo{char}Wu{char}") == "Jo{char}Wu"
   }
 }
 
-test "a detail keeps its signs and accents, and its punctuation if it has nothing else" {
-  phrase = each("$184,500", "+44", "Jose\u{301}", "?!")
+test "a detail keeps its signs and accents" {
+  phrase = each("$184,500", "+44", "Jose\u{301}")
   expect without_outer_punctuation(phrase) == phrase
 }
 

@@ -97,7 +97,7 @@ fn describe(file: CaseFile, places: [Place]) -> Text {
   var quotes = Map<Text, Text>()
   for place in places {
     text = file.text_at(place)
-    _ = quotes.get_or_insert(matching.key_of(text), quote(text))
+    _ = quotes.get_or_insert(matching.key_of(text, :repeats), quote(text))
   }
 
   "{places.size.with_noun("repeat", "repeats")} of {quotes.values().join(", ")}"

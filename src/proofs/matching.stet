@@ -3,7 +3,7 @@ part of matching
 
 // Whether the key is in the letters where the span starts, and its sources lead back to the span.
 spec fn Folded.leads_to(self, span: Span, key: Str) -> Bool {
-  at = key_between(@text, 0, span.start).size
+  at = key_between(@text, 0, span.start, @purpose).size
   key.size > 0
     and appears_at(@letters, key, at)
     and @sources[at].start == span.start
@@ -14,16 +14,16 @@ spec fn Folded.leads_to(self, span: Span, key: Str) -> Bool {
 }
 
 proof fn a_place_is_in_the_letters(folded: Folded, span: Span, key: Str) {
-  require spells(folded.text, span, key)
+  require spells(folded.text, span, key, folded.purpose)
   claim folded.leads_to(span, key)
 
   prove every last in span.start..span.end {
-    if spells_up_to(last, folded.text, span, key) { folded.leads_to(span, key) }
+    if spells_up_to(last, folded.text, span, key, folded.purpose) { folded.leads_to(span, key) }
   } by {
-    keys_join(folded.text, 0, span.start, last + 1)
-    keys_join(folded.text, 0, last + 1, folded.text.size)
-    has_one_source(folded, key_between(folded.text, 0, span.start).size, span.start)
-    has_one_source(folded, key_between(folded.text, 0, last + 1).size - 1, last)
+    keys_join(folded.text, 0, span.start, last + 1, folded.purpose)
+    keys_join(folded.text, 0, last + 1, folded.text.size, folded.purpose)
+    has_one_source(folded, key_between(folded.text, 0, span.start, folded.purpose).size, span.start)
+    has_one_source(folded, key_between(folded.text, 0, last + 1, folded.purpose).size - 1, last)
   }
 }
 
@@ -31,35 +31,40 @@ proof fn a_match_has_the_key(folded: Folded, at: Int, span: Span, key: Str) {
   require key.size > 0, appears_at(folded.letters, key, at)
   require span.start == folded.sources[at].start
   require folded.sources[at + key.size - 1].end <= span.end <= folded.text.size
-  claim has_key(folded.text, span, key)
+  claim has_key(folded.text, span, key, folded.purpose)
 
-  keys_join(folded.text, 0, span.start, span.end)
-  keys_join(folded.text, 0, folded.sources[at + key.size - 1].start + 1, span.end)
-  keys_join(folded.text, 0, span.end, folded.text.size)
+  keys_join(folded.text, 0, span.start, span.end, folded.purpose)
+  keys_join(folded.text, 0, folded.sources[at + key.size - 1].start + 1, span.end, folded.purpose)
+  keys_join(folded.text, 0, span.end, folded.text.size, folded.purpose)
   prove appears_at(
-    key_between(folded.text, span.start, span.end),
+    key_between(folded.text, span.start, span.end, folded.purpose),
     key,
-    at - key_between(folded.text, 0, span.start).size,
+    at - key_between(folded.text, 0, span.start, folded.purpose).size,
   )
 }
 
 proof fn has_one_source(folded: Folded, i: Int, position: Int) {
   require 0 <= position, 0 <= i < folded.sources.size
-  require key_between(folded.text, 0, position).size
+  require key_between(folded.text, 0, position, folded.purpose).size
     <= i
-    < key_between(folded.text, 0, position + 1).size
+    < key_between(folded.text, 0, position + 1, folded.purpose).size
   claim folded.sources[i].start == position
 
   start = folded.sources[i].start
-  if start < position { keys_join(folded.text, 0, start + 1, position) }
-  if position < start { keys_join(folded.text, 0, position + 1, start) }
+  if start < position {
+    keys_join(folded.text, 0, start + 1, position, folded.purpose)
+  }
+
+  if position < start {
+    keys_join(folded.text, 0, position + 1, start, folded.purpose)
+  }
 }
 
-proof fn keys_join(text: Str, start: Int, middle: Int, end: Int) {
+proof fn keys_join(text: Str, start: Int, middle: Int, end: Int, purpose: Purpose) {
   require start <= middle <= end
   decreases end - middle
-  claim key_between(text, start, end)
-    == key_between(text, start, middle) + key_between(text, middle, end)
+  claim key_between(text, start, end, purpose)
+    == key_between(text, start, middle, purpose) + key_between(text, middle, end, purpose)
 
-  if middle < end { keys_join(text, start, middle, end - 1) }
+  if middle < end { keys_join(text, start, middle, end - 1, purpose) }
 }
