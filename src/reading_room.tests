@@ -1,5 +1,6 @@
 import test_tabs { css, open_tab }
 import server/scenarios { TestClient, anonymous, becomes_true, kill, start }
+import ./documents { public_body }
 import ./files { new_file }
 import ./main { play }
 import ./marks { mark_as }
@@ -89,6 +90,26 @@ test "repeats are found past punctuation and in other digits, but a search minds
       results = anonymous().send(Server.reading_room.find(Text(query), 1))
       expect results.matches.first()?.position == position
     }
+  })
+}
+
+test "a column's padding doesn't tell how long a withheld name was" with scenarios, test_tabs {
+  play(() => {
+    sam = supervisor("sam")
+    typed = "Jo Wu          Deck\nMaria Okonkwo  Pier\nTom Hale       Gate\n      4471\t\nEnd"
+    file = new_file(sam, [typed])
+    for phrase in ["Jo Wu", "Maria Okonkwo", "4471"] { mark_as(sam, file, 2, phrase) }
+    expected = "[P] Deck\n[P] Pier\nTom Hale       Gate\n[P]\nEnd"
+    expect public_body(sam, file).replace("Personal details", "P") == expected
+    expect sam.open_tab("/files/{file}/documents/2/edit").value("Text") == typed
+
+    previewed = sam.send(Server.releasing.preview(file)).contents
+    release_as(sam, file)
+    expect anonymous().send(Server.reading_room.one(1, "")).contents == previewed
+    tab = open_tab("/releases/1")
+    tab.click("Download")
+    downloaded = tab.downloads()[0].text().replace("Withheld: Personal details", "P")
+    expect downloaded.ends_with("Memo\n\n{expected}\n")
   })
 }
 
