@@ -1,7 +1,6 @@
 # Notes
 
 ## Open questions
-- **Should a placeholder swallow the padding beside it?** In columns that are lined up with spaces, the padding tells how long the hidden text was. Today it's shown as it was typed. The alternative is to cut it to one space, which changes the layout.
 - **Should a release be withdrawn when a later version of the app finds a repeat in it?** Today it stays public, and only that file's own screens show the repeat. The list of files has the count from its last change.
 - **Should a file have a limit on its repeats, and on the marked text that it remembers?** It has neither, and README.md says what that can cost. A limit would refuse some marks and edits.
 
@@ -17,6 +16,7 @@ What's kept from the public:
 - Every mark has a reason, and no marked text is in a public copy. That includes titles.
 - Withheld text never affects a visitor's search results.
 - A placeholder shows only its reasons. It doesn't tell how long the text was, or how many marks it had.
+- A new public copy is the same however wide the padding beside a withheld passage is.
 - Overlapping marks merge into one hidden stretch.
 - A save never takes a word out of a mark and leaves it showing more often than before in that document's public copy. Such a save is refused. That includes titles and the cover sheet. A word is a run of letters or digits, whatever its capitals and accents.
 - A save that changes a marked line is made only if someone confirmed exactly that result. A refused save can't be confirmed.
@@ -26,7 +26,7 @@ Releasing:
 - A repeat is found anywhere in the file, whatever its capitals, spacing and line breaks. Punctuation never keeps one from being found.
 - A file can't be released until every repeat in its current text has been marked or cleared.
 - A supervisor releases only the version of the file that they were shown.
-- A released file can't change, so the public copy is always the copy of that file.
+- A released file can't change. Its release stays public exactly as it was published, whatever rules come later, until a supervisor withdraws it.
 - Every change to a file is in its history, under the name of whoever made it, and nobody can rewrite that.
 - A file that has ever been public can't be deleted.
 
@@ -59,6 +59,8 @@ Repeats:
 - The list shows 200 repeats at a time. The buttons that decide several cover only those that are listed.
 
 Releases:
+- In a public copy, a run of spaces of any kind or tabs that touches a placeholder becomes one plain space, or nothing at the start or end of a line. An invisible character stays, but doesn't break the run. Line breaks, all other text and the office's own copy stay as typed.
+- A released file's Public copy screen shows the release as it was published.
 - A supervisor may release a file whether or not anyone asked for a review, and even if they typed and marked it themselves.
 - A withdrawn release disappears at once, even from a screen that has it open. A list or a search that's already on a screen keeps its summary until it's reloaded. If the file is released again, it has the same number and address.
 - A search finds the documents that show every word, each as the start of a word, with the most hits first. A phrase in any language's double quotes has to match whole words, and never matches across a hidden stretch. Reasons aren't searched.

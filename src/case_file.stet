@@ -4,6 +4,7 @@ import unicode
 import ../share/reasons { Reason }
 import ../share/span { Span }
 import ./document { Document, Phrase, Wording }
+import ./padding
 import ./redaction { Mark, Passage }
 
 pub type Note = Text
@@ -52,10 +53,12 @@ pub fn CaseFile.public_copy(self) -> List<List<Passage>> {
   // The rule about releases calls this too, so only these claims would notice a mistake in it.
   claim result.size == @documents.size
   claim every i, typed in @documents {
-    if redaction.redact(typed.text, typed.marks) returns redacted { result[i] == redacted }
+    if redaction.redact(typed.text, typed.marks) returns redacted {
+      result[i] == padding.cut(redacted)
+    }
   }
 
-  @documents.map(it => redaction.redact(it.text, it.marks))
+  @documents.map(it => padding.cut(redaction.redact(it.text, it.marks)))
 }
 
 // Whether its repeats have to be looked for.

@@ -29,9 +29,11 @@ export mutation send_back(user: User, edit db: State, edit tx: Tx, file_id: Text
 
 pub data Preview { revision: Int, contents: PublicCopy }
 
+// A release stays as it was published, though today's rules may give another copy of its file.
 export query preview(user: User, db: State, file_id: Text) -> Preview {
   file = access.file(db, user, file_id)
-  Preview { revision: db.revision(file_id), contents: PublicCopy(file.public_copy()) }
+  documents = db.releases.get(file_id)?.documents else file.public_copy()
+  Preview { revision: db.revision(file_id), contents: PublicCopy(documents) }
 }
 
 // `revision` is the one that the supervisor was shown, so they can't release a change unread.

@@ -1,12 +1,13 @@
 import tasks
 import test_tabs { css }
 import server/scenarios { TestClient, becomes_true }
-import ./case_file { memo }
+import ./case_file { file_with, mark, memo }
 import ./documents { history_of, retype_as }
 import ./files { new_file, Status }
 import ./main { play }
 import ./marks { mark_as }
 import ./people { officer, supervisor }
+import ./reading_room
 import ./review { as_personal, file_with_a_repeat, open_repeats }
 
 pub fn as_it_is(reader: TestClient, file_id: Str) -> Seen<Int> {
@@ -127,6 +128,15 @@ test "an officer can't release a file, send one back or withdraw one" with scena
     release_as(sam, file)
     expect withdraw_as(ann, file) fails e and e.kind is :forbidden
   })
+}
+
+test "an earlier release keeps its padding, and its preview shows what visitors get" {
+  var file = file_with(["Jo Wu    Deck"])
+  mark(edit file, 2, "Jo Wu")
+  db = state.released_long_ago(file)
+  published = reading_room.one(none, db, 1, "").contents
+  expect published.documents[1].body == [:withheld([:personal]), :text("    Deck")]
+  expect preview(backend.fake_user("ann"), db, "old").contents == published
 }
 
 // ## Through the page

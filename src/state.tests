@@ -22,6 +22,17 @@ fn force_release(edit db: State, id: Str, file: CaseFile) {
   db.history.put((id, db.revision(id) + 1), entry_by("ann"))
 }
 
+// What an earlier version left after releasing this file as "old". It found no repeats in it, and
+// cut no padding.
+pub fn released_long_ago(file: CaseFile) -> State {
+  var db = State {}
+  force_save(edit db, "old", file)
+  documents = file.documents.map(it => redaction.redact(it.text, it.marks))
+  db.release_numbers.put("old", 1)
+  db.releases.put("old", Release { number: 1, at: Moment.epoch(), documents })
+  db
+}
+
 fn with_a_repeat() -> CaseFile {
   var file = file_with(["Rose lives on ROSE Street."])
   mark(edit file, 2, "Rose")
