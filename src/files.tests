@@ -1,10 +1,11 @@
 import test_tabs { css, open_tab }
 import server/scenarios { TestClient, anonymous, becomes_true }
-import ./case_file { memo }
+import ./case_file { file_with, mark, memo }
 import ./documents { history_of }
 import ./main { play }
 import ./marks { mark_as }
 import ./people { officer, supervisor }
+import ./reading_room
 import ./releasing { as_it_is, release_as, withdraw_as }
 import ./review { as_personal, open_repeats }
 
@@ -58,6 +59,16 @@ test "the list has each file's figures and their totals, with the latest change 
       "Bridges Released 1 0 0 now by sam",
     ]
   })
+}
+
+test "the list has the repeats that are now found in an earlier release, which stays public" {
+  mail = "From: dana.reyes@example.com\n> ask Dana\n> Reyes today"
+  var file = file_with(["Ask Dana Reyes.", mail])
+  mark(edit file, 2, "Dana Reyes")
+  db = state.released_long_ago(file)
+  expect list(backend.fake_user("ann"), db).map(it => (it.status, it.open_repeats))
+    == [(Status.released, 2)]
+  expect reading_room.one(none, db, 1, "").contents.documents[2].body == [:text(Text(mail))]
 }
 
 test "a visitor is asked to sign in, and can't list or start files" with scenarios, test_tabs {
