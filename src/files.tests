@@ -71,6 +71,25 @@ test "the list has the repeats that are now found in an earlier release, which s
   expect reading_room.one(none, db, 1, "").contents.documents[2].body == [:text(Text(mail))]
 }
 
+type Times = Int where 0 <= it <= 4
+
+test "however a file came to be saved, the list counts what its own screens do" (
+  saves: List<(Bool, Times, Times)>,
+) {
+  ann = backend.fake_user("ann")
+  var db = state.released_long_ago(file_with([]))
+  for (is_first, times, cleared) in saves {
+    var file = file_with(["Rose", "rose ".repeat(times)])
+    mark(edit file, 2, "Rose")
+    places = repeats.all(file).map(it => it.place)
+    repeats.decide(edit file, places[..min(cleared, times)], :clear, [:personal])
+    state.force_save(edit db, if is_first { "first" } else { "second" }, file)
+    for listed in list(ann, db) {
+      expect listed.open_repeats == overview(ann, db, listed.id).open_repeats
+    }
+  }
+}
+
 test "a visitor is asked to sign in, and can't list or start files" with scenarios, test_tabs {
   play(() => {
     expect open_tab("/files").is_visible("Password")

@@ -6,7 +6,7 @@ const officer = Role.officer.rank()
 const supervisor = Role.supervisor.rank()
 
 // Saves a file and a line of history, without any of the mutations' checks.
-fn force_save(edit db: State, id: Str, file: CaseFile, author: Str = "ann") {
+pub fn force_save(edit db: State, id: Str, file: CaseFile, author: Str = "ann") {
   db.files.put(id, Private(office, file))
   db.history.put((id, db.revision(id) + 1), entry_by(author))
 }
