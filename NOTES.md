@@ -1,7 +1,6 @@
 # Notes
 
 ## Open questions
-- **Should a release be withdrawn when a later version of the app finds a repeat in it?** Today it stays public, and only that file's own screens show the repeat. The list of files has the count from its last change.
 - **Should a file have a limit on its repeats, and on the marked text that it remembers?** It has neither, and README.md says what that can cost. A limit would refuse some marks and edits.
 
 ## Rules that always hold
@@ -56,7 +55,8 @@ Repeats:
 - Clearing covers one place. It lapses if that document is edited, or if the detail is marked for a new reason. If two details share a place, clearing it for one doesn't reopen it for the other.
 - A decision is refused if the detail has a reason that the supervisor wasn't shown.
 - A detail is still looked for after its marked text has been edited away or removed. Otherwise, removing its last mark ends that.
-- The list shows 200 repeats at a time. The buttons that decide several cover only those that are listed.
+- The list of files shows each file's open repeats under today's rules, whether or not it's released.
+- The Repeats screen shows 200 repeats at a time. The buttons that decide several cover only those that are listed.
 
 Releases:
 - In a public copy, a run of spaces of any kind or tabs that touches a placeholder becomes one plain space, or nothing at the start or end of a line. An invisible character stays, but doesn't break the run. Line breaks, all other text and the office's own copy stay as typed.

@@ -51,7 +51,7 @@ export query list(user: User, db: State) -> List<ListedFile> {
       status: status_of(db, id, file),
       documents: file.documents.size - 1,
       marks: file.mark_count(),
-      open_repeats: latest.open_repeats,
+      open_repeats: db.open_repeats(id),
       changed_at: latest.at,
       changed_by: account.name_of(db, stored.owner),
     }

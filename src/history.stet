@@ -5,24 +5,23 @@ import server/private_rows { Private }
 import ./access
 import ./account
 import ./case_file { CaseFile }
-import ./repeats
 import ./state { Entry, office, State }
 
 // Returns the new file's id. An `action` follows the person's name, as in "started the file".
 pub fn save_new(edit db: State, edit tx: Tx, take file: CaseFile, action: Str) -> Text {
   file_id = tx.new_id()
-  record(edit db, tx, file_id, action, repeats.count_open(file))
   db.files.insert(file_id, Private(office, file))
+  record(edit db, tx, file_id, action)
   file_id
 }
 
 pub fn save(edit db: State, tx: Tx, file_id: Str, take file: CaseFile, action: Str) {
-  record(edit db, tx, file_id, action, repeats.count_open(file))
   db.files.put(file_id, Private(office, file))
+  record(edit db, tx, file_id, action)
 }
 
-pub fn record(edit db: State, tx: Tx, file_id: Str, action: Str, open_repeats: Int) {
-  entry = Entry { at: tx.now, action, open_repeats }
+pub fn record(edit db: State, tx: Tx, file_id: Str, action: Str) {
+  entry = Entry { at: tx.now, action, open_repeats: db.open_repeats(file_id) }
   db.history.insert((file_id, db.revision(file_id) + 1), Private(tx.user_id, entry))
 }
 

@@ -73,7 +73,7 @@ export mutation release(
   number = db.release_numbers.get(file_id) else (db.release_numbers.size() + 1)
   db.release_numbers.put(file_id, number)
   db.releases.put(file_id, Release { number, at: tx.now, documents: file.public_copy() })
-  history.record(edit db, tx, file_id, "released the file", open)
+  history.record(edit db, tx, file_id, "released the file")
 }
 
 export mutation withdraw(

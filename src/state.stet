@@ -13,9 +13,18 @@ import ./repeats
 pub type UserName = Text
   where not it.is_blank() and it.char_count() <= 100, "Enter a name of up to 100 characters."
 
-// A line of a file's history. `open_repeats` is how many the change left. That saves the list of
-// files from searching each of them, and nothing is decided by it.
+// A line of a file's history. `open_repeats` is how many the change left, by the rules of its day.
+// For today's, ask `State.open_repeats`.
 pub data Entry { at: Moment, action: Text, open_repeats: Int }
+
+// The store works this out at each start and each save, so it always follows today's rules.
+pub data FileIndexes { open_repeats: store.Index<Text> }
+
+pub FileIndexes is store.Indexes<Text, Private<CaseFile>> {
+  fn add_keys(edit self, id: Text, stored: Private<CaseFile>) {
+    @open_repeats.add_amount(id, repeats.count_open(stored.read_for_index(@open_repeats)))
+  }
+}
 
 // All that visitors can learn of a file. The first document is its cover sheet.
 pub data Release { number: Int, at: Moment, documents: List<List<Passage>> }
@@ -32,7 +41,7 @@ pub const office = "office"
 pub type State {
   // By user id. Show these to others, and not email addresses.
   pub names: store.Table<Text, UserName> = store.Table(),
-  pub files: store.Table<Text, Private<CaseFile>> = store.Table(),  // by id
+  pub files: store.Table<Text, Private<CaseFile>, store.InMemory, FileIndexes> = store.Table(),  // by id
 
   // By file id and revision. An entry may quote withheld text, and its owner is its author.
   pub history: store.Table<(Text, Int), Private<Entry>> = store.Table(),
@@ -46,6 +55,9 @@ pub State is store.Tables
 
 // Goes up with every change to the file.
 pub fn State.revision(self, file_id: Str) -> Int { @history.count_under(file_id) }
+
+// This doesn't search the file, so it's quick enough to ask of them all.
+pub fn State.open_repeats(self, file_id: Str) -> Int { @files.sum_by(it => it.open_repeats, Text(file_id)) }
 
 pub const database = saved_state.Database<State>.new()
 
