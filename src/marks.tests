@@ -151,3 +151,42 @@ test "a mark is made once, even if its reply is lost" with scenarios, test_tabs 
     expect tab.texts(css(".paper .run-withheld")) == ["Jo Wu"]
   })
 }
+
+// ## The limit on repeats
+
+// Six documents, each with 640 lines of 69 such characters.
+fn ruled_file(typist: TestClient, character: Str) -> Text {
+  body = List.filled(640, character.repeat(69)).join("\n")
+  new_file(typist, [body[..]; 6], "File")
+}
+
+// Marks a run of 3 at the start of the first line, of 4 on the third, and so on.
+fn mark_run(marker: TestClient, file_id: Str, length: Int) {
+  start = "Memo\n\n".size + 140 * (length - 3)
+  place = Place { document_id: 2, version: 1, span: Span { start, end: start + length } }
+  marker.send(Server.marks.add(file_id, place, :personal))
+}
+
+test "a file of dotted lines opens, with no repeats, after nine runs are marked" with scenarios {
+  set_time_limit(120s)
+  play(() => {
+    ann = officer("ann")
+    file = ruled_file(ann, ".")
+    for length in 3..=11 { mark_run(ann, file, length) }
+    opened = ann.send(Server.files.overview(file))
+    expect (opened.marks, opened.open_repeats) == (9, 0)
+  })
+}
+
+test "a mark that would give a file over 500,000 repeats is refused" with scenarios {
+  set_time_limit(120s)
+  play(() => {
+    ann = officer("ann")
+    file = ruled_file(ann, "x")
+    mark_run(ann, file, 3)
+    before = ann.send(Server.files.overview(file))
+    expect before.open_repeats == 264_947
+    expect mark_run(ann, file, 4) fails e and e.message.contains("500,000 repeats")
+    expect ann.send(Server.files.overview(file)) == before
+  })
+}
