@@ -18,6 +18,9 @@ pub data Repeat { place: Place, is_inside_word: Bool, is_cleared: Bool }
 // An initial or an age would turn up inside too many other words and numbers for anyone to read.
 const shortest_found_inside_words = 3
 
+// A file's screens hold its repeats in memory, and couldn't be opened with many more.
+pub const max_repeats = 500_000
+
 pub fn details(file: CaseFile) -> List<Detail> {
   // Whatever is withheld has a detail, which lists all of its repeats in every document.
   claim every phrase: Phrase {

@@ -311,3 +311,13 @@ test "the open repeats are those that a plain search finds, less the ones that w
 
   expect Set.of(open_places(file)) == expected and count_open(file) == expected.size
 }
+
+// ## The limit
+
+// It has 500,000 repeats of the runs of x's that are marked in document 2, and `extra` of "Jo".
+pub fn crowded_file(extra: Int) -> CaseFile {
+  var file = file_with(["{"x".repeat(12)} Jo", "x".repeat(25_006), "x".repeat(25_007), "Jo ".repeat(extra)])
+  for length in 3..=12 { mark(edit file, 2, "x".repeat(length)) }
+  mark(edit file, 2, "Jo")
+  file
+}

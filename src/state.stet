@@ -17,12 +17,14 @@ pub type UserName = Text
 // For today's, ask `State.open_repeats`.
 pub data Entry { at: Moment, action: Text, open_repeats: Int }
 
-// The store works this out at each start and each save, so it always follows today's rules.
-pub data FileIndexes { open_repeats: store.Index<Text> }
+// The store works these out at each start and each save, so they always follow today's rules.
+pub data FileIndexes { repeats: store.Index<Text>, open_repeats: store.Index<Text> }
 
 pub FileIndexes is store.Indexes<Text, Private<CaseFile>> {
   fn add_keys(edit self, id: Text, stored: Private<CaseFile>) {
-    @open_repeats.add_amount(id, repeats.count_open(stored.read_for_index(@open_repeats)))
+    found = repeats.all(stored.read_for_index(@repeats))
+    @repeats.add_amount(id, found.size)
+    @open_repeats.add_amount(id, found.count(it => not it.is_cleared))
   }
 }
 
@@ -41,7 +43,8 @@ pub const office = "office"
 pub type State {
   // By user id. Show these to others, and not email addresses.
   pub names: store.Table<Text, UserName> = store.Table(),
-  pub files: store.Table<Text, Private<CaseFile>, store.InMemory, FileIndexes> = store.Table(),  // by id
+  // by id
+  pub files: store.Table<Text, Private<CaseFile>, store.InMemory, FileIndexes> = store.Table(),
 
   // By file id and revision. An entry may quote withheld text, and its owner is its author.
   pub history: store.Table<(Text, Int), Private<Entry>> = store.Table(),
@@ -57,7 +60,11 @@ pub State is store.Tables
 pub fn State.revision(self, file_id: Str) -> Int { @history.count_under(file_id) }
 
 // This doesn't search the file, so it's quick enough to ask of them all.
-pub fn State.open_repeats(self, file_id: Str) -> Int { @files.sum_by(it => it.open_repeats, Text(file_id)) }
+pub fn State.open_repeats(self, file_id: Str) -> Int {
+  @files.sum_by(it => it.open_repeats, Text(file_id))
+}
+
+fn State.all_repeats(self, file_id: Str) -> Int { @files.sum_by(it => it.repeats, Text(file_id)) }
 
 pub const database = saved_state.Database<State>.new()
 
@@ -84,6 +91,13 @@ pub State is saved_state.Stored {
 
     only_own_name = names.all_changes(before.names, (member_id, _, _) => member_id == tx.user_id)
     tx.guard_rule("only a supervisor can set someone else's name", only_own_name or is_supervisor)
+
+    is_within_limit = files.all_changes(before.files, (id, old_file, new_file) => {
+      after.all_repeats(id) <= max(repeats.max_repeats, before.all_repeats(id))
+        or only_removes_marks(inside(old_file), inside(new_file))
+    })
+
+    tx.guard_rule("only removing a mark takes a file past its limit on repeats", is_within_limit)
 
     is_recorded = files.all_changes(
       before.files,
@@ -175,4 +189,11 @@ fn clears_nothing_new(old_file: CaseFile?, new_file: CaseFile?) -> Bool {
       was.id == now.id and was.text == now.text and now.clearances.all(it => was.clearances.has(it))
     })
   })
+}
+
+fn only_removes_marks(old_file: CaseFile?, new_file: CaseFile?) -> Bool {
+  (some(earlier), some(file)) = (old_file, new_file) else return false
+  file.documents.all(now => earlier.documents.any(was => {
+    was.id == now.id and was.text == now.text and now.marks.all(it => was.marks.has(it))
+  }))
 }

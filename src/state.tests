@@ -161,3 +161,10 @@ test "only a supervisor deletes a file, and never one that's been public" {
   expect broken_by(officer, db => force_delete(edit db, "draft")) == rule
   expect broken_by(supervisor, db => force_delete(edit db, "public")) == rule
 }
+
+test "only removing a mark takes a file past its limit on repeats" {
+  set_time_limit(120s)
+  rule = "only removing a mark takes a file past its limit on repeats"
+  expect broken_by(officer, db => force_save(edit db, "draft", repeats.crowded_file(0))) is none
+  expect broken_by(officer, db => force_save(edit db, "new", repeats.crowded_file(1))) == rule
+}
