@@ -1,7 +1,7 @@
 # Notes
 
 ## Open questions
-- **Should a file have a limit on its repeats, and on the marked text that it remembers?** It has neither, and README.md says what that can cost. A limit would refuse some marks and edits.
+None.
 
 ## Rules that always hold
 Who may see and do what:
@@ -69,5 +69,7 @@ Releases:
 
 Limits and storage:
 - A document's text has up to 50,000 characters. A file has up to 100 documents, 300,000 characters and 3,000 marks.
+- A new mark, a new document or a save is refused if it would raise a file's repeats to more than 500,000. That counts cleared repeats too, and withholding a repeat is a new mark. A file that's past the limit can still be changed in any way that doesn't add to them.
+- Removing a mark is never refused for that. The marked text that a file remembers has no limit.
 - Deleting a file deletes its history.
 - A document that's being typed may be kept on that device until it's saved.

@@ -28,7 +28,7 @@ pub data ShownDocument {
 export query one(user: User, db: State, file_id: Text, id: Int?) -> ShownDocument {
   file = access.file(db, user, file_id)
   found = file.document(id else cover_id)
-  here = repeats.all(file).filter(it => it.place.document_id == found.id)
+  here = repeats.in_document(file, found)
   ShownDocument {
     id: found.id,
     version: found.version,
@@ -50,6 +50,7 @@ export query wording(user: User, db: State, file_id: Text, id: Int) -> Wording {
 export mutation add(user: User, edit db: State, edit tx: Tx, file_id: Text, typed: Wording) -> Int {
   var file = access.file_to_change(db, user, file_id)
   id = file.add_document(typed)
+  repeats.check_limit(access.file(db, user, file_id), file)
   history.save(edit db, tx, file_id, file, "added {quote(typed.title)}")
   id
 }
@@ -109,6 +110,7 @@ fn retyped(file: CaseFile, id: Int, typed: Wording) -> CaseFile {
     )
   }
 
+  repeats.check_limit(file, edited)
   edited
 }
 

@@ -77,8 +77,7 @@ pub data Overview {
 
 export query overview(user: User, db: State, id: Text) -> Overview {
   file = access.file(db, user, id)
-  found = repeats.all(file)
-  open = found.filter(it => not it.is_cleared)
+  counts = repeats.counts(file)
   Overview {
     id,
     title: file.title(),
@@ -90,15 +89,15 @@ export query overview(user: User, db: State, id: Text) -> Overview {
       none
     },
     release_number: db.release_numbers.get(id),
-    documents: file.documents.map(listed => ListedDocument {
-      id: listed.id,
-      title: listed.title(),
-      marks: listed.marks.size,
-      open_repeats: open.count(it => it.place.document_id == listed.id),
+    documents: List.filled_by(counts.size, i => ListedDocument {
+      id: file.documents[i].id,
+      title: file.documents[i].title(),
+      marks: file.documents[i].marks.size,
+      open_repeats: counts[i].open,
     }),
     marks: file.mark_count(),
-    open_repeats: open.size,
-    cleared_repeats: found.size - open.size,
+    open_repeats: counts.sum(it => it.open),
+    cleared_repeats: counts.sum(it => it.cleared),
     may_decide: access.is_supervisor(user.role),
   }
 }

@@ -1,5 +1,10 @@
+import calls { Edit }
 import test_tabs { BrowserTab, css }
+import server/saved_state
 import server/scenarios { TestClient, becomes_true, wait }
+import ../share/roles { Role }
+import ./case_file { mark, memo, place_of }
+import ./review
 import ./documents { history_of, retype_as }
 import ./files { new_file }
 import ./main { play }
@@ -189,4 +194,60 @@ test "a mark that would give a file over 500,000 repeats is refused" with scenar
     expect mark_run(ann, file, 4) fails e and e.message.contains("500,000 repeats")
     expect ann.send(Server.files.overview(file)) == before
   })
+}
+
+test "a new document or a save that would pass it is refused, and can't be confirmed" {
+  set_time_limit(120s)
+  (ann, typed) = (backend.fake_user("ann"), memo("Jo"))
+  var db = State {}, tx = saved_state.fake_tx("ann", Moment.epoch())
+  state.force_save(edit db, "full", repeats.crowded_file(0))
+  expect documents.add(ann, edit db, edit tx, "full", typed) fails calls.CallError(e)
+    and e.message.contains("500,000")
+  expect documents.retype(
+    ann,
+    edit db,
+    edit tx,
+    "full",
+    5,
+    none,
+    Edit.of(memo(""), typed),
+  ) fails calls.CallError(e) and e.message.contains("500,000")
+  expect documents.propose(ann, db, "full", 5, typed) fails calls.CallError(e)
+    and e.message.contains("500,000")
+  expect db.revision("full") == 1
+}
+
+test "so is withholding a repeat, if that marks a new detail which would pass it" {
+  set_time_limit(120s)
+  var file = repeats.crowded_file(0), db = State {}
+  var tx = saved_state.fake_tx("sam", Moment.epoch(), Role.supervisor.rank())
+
+  // This makes room for the ten repeats of "Weis". "Weiss" would have nine more.
+  file.retype_document(3, memo("x".repeat(25_005)))
+  file.retype_document(5, memo("Weis, {"Weiß, ".repeat(10)}"))
+  mark(edit file, 5, "Weis")
+  state.force_save(edit db, "full", file)
+  (sam, places) = (backend.fake_user("sam"), [place_of(file, 5, "Weiß")])
+  expect review.decide(
+    sam,
+    edit db,
+    edit tx,
+    "full",
+    places,
+    :withhold,
+    review.as_personal(),
+  ) fails calls.CallError(e) and e.message.contains("500,000")
+}
+
+test "removing a mark is never refused for it, and the file still opens" {
+  set_time_limit(120s)
+  var file = repeats.crowded_file(0), db = State {}
+  var tx = saved_state.fake_tx("ann", Moment.epoch())
+  file.retype_document(5, memo("Ask Jo"))
+  mark(edit file, 5, "Ask Jo")
+  state.force_save(edit db, "full", file)
+  (ann, before) = (backend.fake_user("ann"), copy db)
+  remove(ann, edit db, edit tx, "full", place_of(file, 5, "Ask Jo"), :personal)
+  saved_state.run_rules(before, db, edit tx)
+  expect tx.broken_rule is none and files.overview(ann, db, "full").open_repeats == 500_001
 }

@@ -18,7 +18,7 @@ pub data Repeat { place: Place, is_inside_word: Bool, is_cleared: Bool }
 // An initial or an age would turn up inside too many other words and numbers for anyone to read.
 const shortest_found_inside_words = 3
 
-// A file's screens hold its repeats in memory, and couldn't be opened with many more.
+// Open or cleared. A file's screens hold them in memory, and couldn't be opened with many more.
 pub const max_repeats = 500_000
 
 pub fn details(file: CaseFile) -> List<Detail> {
@@ -80,19 +80,44 @@ fn add_repeats(edit by_key: Map<Text, Detail>, searched: Document) {
   claim every key, detail in by_key { lists_all(detail, key, searched) }
   claim every key: Text { has_grown((old by_key).get(key), by_key.get(key)) }
 
-  folded = Folded(searched.text, :repeats)
-  hidden = redaction.hidden_stretches(searched.text, searched.marks)
-  cleared_for = Map.of(searched.clearances, it => (it.span, it.reasons))
-  for key, edit detail in by_key {
-    detail.repeats.append(showing(key, folded, hidden).map(span => Repeat {
-      place: Place { document_id: searched.id, version: searched.version, span },
-      is_inside_word: matching.is_inside_word(searched.text, span),
+  search = Search(searched)
+  for key, edit detail in by_key { detail.repeats.append(search.find(key, detail.reasons)) }
+}
 
-      // A clearance doesn't answer a reason that was only given afterward.
-      is_cleared: cleared_for.get(span) is some(weighed)
-        and detail.reasons.all(it => weighed.has(it)),
-    }))
+// A document that's ready to be searched for one detail after another.
+type Search {
+  searched: read Document,
+  folded: Folded,
+  hidden: List<Span>,
+  cleared_for: Map<Span, List<Reason>>,
+}
+  claim @folded.text == @searched.text and @folded.purpose is :repeats
+  claim @hidden == redaction.hidden_stretches(@searched.text, @searched.marks)
+  claim every span, reasons in @cleared_for {
+    every reason in reasons { is_cleared_for(reason, span, @searched) }
   }
+
+fn Search.new(searched: Document) -> Search {
+  claim identical(result.searched, searched)
+
+  Search {
+    searched,
+    folded: Folded(searched.text, :repeats),
+    hidden: redaction.hidden_stretches(searched.text, searched.marks),
+    cleared_for: Map.of(searched.clearances, it => (it.span, it.reasons)),
+  }
+}
+
+fn Search.find(self, key: Str, why: [Reason]) -> List<Repeat> {
+  claim has_all(result, key, why, @searched)
+
+  showing(key, @folded, @hidden).map(span => Repeat {
+    place: Place { document_id: @searched.id, version: @searched.version, span },
+    is_inside_word: matching.is_inside_word(@searched.text, span),
+
+    // A clearance doesn't answer a reason that was only given afterward.
+    is_cleared: @cleared_for.get(span) is some(weighed) and why.all(it => weighed.has(it)),
+  })
 }
 
 fn showing(key: Str, folded: Folded, hidden: [Span]) -> List<Span> {
@@ -108,12 +133,71 @@ fn showing(key: Str, folded: Folded, hidden: [Span]) -> List<Span> {
   })
 }
 
-pub fn all(file: CaseFile) -> List<Repeat> { details(file).flat_map(it => it.repeats) }
+pub fn in_document(file: CaseFile, searched: Document) -> List<Repeat> {
+  var by_key = grouped(withheld_phrases(file))
+  add_repeats(edit by_key, searched)
+  by_key.values().flat_map(it => it.repeats)
+}
+
+// ## Counting
+
+pub data Count { open: Size = 0, cleared: Size = 0 }
+
+// Gives one for each document. Removing a mark can leave millions, so this never lists them all.
+pub fn counts(file: CaseFile) -> List<Count> {
+  by_key = grouped(withheld_phrases(file))
+  file.documents.map(searched => count_in(searched, by_key))
+}
+
+fn count_in(searched: Document, by_key: Map<Text, Detail>) -> Count {
+  claim if result.open == 0 {
+    every key, detail in by_key { is_settled(key, detail.reasons, searched) }
+  }
+
+  search = Search(searched)
+  var count = Count {}
+  for key, detail in by_key {
+    invariant every done, earlier in by_key {
+      count.open > 0 or _rest.has(done) or is_settled(done, earlier.reasons, searched)
+    }
+
+    found = search.find(key, detail.reasons)
+    count.open += found.count(it => not it.is_cleared)
+    count.cleared += found.count(it => it.is_cleared)
+  }
+
+  count
+}
 
 pub fn count_open(file: CaseFile) -> Int {
   claim if result == 0 { is_fully_reviewed(file) }
 
-  all(file).count(it => not it.is_cleared)
+  counts(file).sum(it => it.open)
+}
+
+// A file that's already past the limit may be changed, so long as that doesn't take it further.
+pub fn check_limit(before: CaseFile, after: CaseFile) {
+  if has_more_than(max_repeats, after)
+      and has_more_than(counts(before).sum(it => it.open + it.cleared), after) {
+    fail calls.invalid(
+      "A file can have {max_repeats.with_commas()} repeats, and this would give it more. Mark longer passages, or split the file."
+    )
+  }
+}
+
+// This stops as soon as it knows, since one document can add hundreds of millions.
+fn has_more_than(most: Int, file: CaseFile) -> Bool {
+  by_key = grouped(withheld_phrases(file))
+  var total = 0
+  for searched in file.documents {
+    search = Search(searched)
+    for key, detail in by_key {
+      total += search.find(key, detail.reasons).size
+      if total > most { return true }
+    }
+  }
+
+  false
 }
 
 // ## What the claims mean
@@ -150,13 +234,25 @@ spec fn is_cleared_for(reason: Reason, span: Span, searched: Document) -> Bool {
   any clearance in searched.clearances { clearance.span == span and clearance.reasons.has(reason) }
 }
 
+spec fn is_settled(key: Str, why: [Reason], searched: Document) -> Bool {
+  every span: Span {
+    every reason in why {
+      not is_repeat(span, key, searched) or is_cleared_for(reason, span, searched)
+    }
+  }
+}
+
 spec fn lists_all(detail: Detail, key: Str, searched: Document) -> Bool {
+  has_all(detail.repeats, key, detail.reasons, searched)
+}
+
+spec fn has_all(found: [Repeat], key: Str, why: [Reason], searched: Document) -> Bool {
   every span: Span {
     if is_repeat(span, key, searched) {
-      any repeat in detail.repeats {
+      any repeat in found {
         repeat.place == Place { document_id: searched.id, version: searched.version, span }
           and (not repeat.is_cleared
-            or (every reason in detail.reasons { is_cleared_for(reason, span, searched) }))
+            or (every reason in why { is_cleared_for(reason, span, searched) }))
       }
     }
   }

@@ -2,6 +2,8 @@ import ./case_file { file_with, mark, memo, place_of }
 import ./document { Uncovered, Wording }
 import ./redaction { redact, written }
 
+pub fn all(file: CaseFile) -> List<Repeat> { details(file).flat_map(it => it.repeats) }
+
 fn open_places(file: CaseFile) -> List<Place> {
   all(file).filter(it => not it.is_cleared).map(it => it.place)
 }
@@ -310,14 +312,41 @@ test "the open repeats are those that a plain search finds, less the ones that w
   }
 
   expect Set.of(open_places(file)) == expected and count_open(file) == expected.size
+  for i, count in counts(file) {
+    here = all(file).filter(it => it.place.document_id == file.documents[i].id)
+    expect in_document(file, file.documents[i]) == here
+    expect (count.open + count.cleared, count.cleared)
+      == (here.size, here.count(it => it.is_cleared))
+  }
 }
 
 // ## The limit
 
 // It has 500,000 repeats of the runs of x's that are marked in document 2, and `extra` of "Jo".
 pub fn crowded_file(extra: Int) -> CaseFile {
-  var file = file_with(["{"x".repeat(12)} Jo", "x".repeat(25_006), "x".repeat(25_007), "Jo ".repeat(extra)])
+  var file =
+    file_with(["{"x".repeat(12)} Jo", "x".repeat(25_006), "x".repeat(25_007), "Jo ".repeat(extra)])
   for length in 3..=12 { mark(edit file, 2, "x".repeat(length)) }
   mark(edit file, 2, "Jo")
   file
+}
+
+test "a change is refused just if it raises the repeats, and to more than 500,000" {
+  set_time_limit(120s)
+  (before, after, is_allowed) =
+    each((-1, 0, true), (0, 1, false), (2, 2, true), (2, 1, true), (2, 3, false))
+  earlier = if before < 0 { file_with([]) } else { crowded_file(before) }
+  if is_allowed {
+    check_limit(earlier, crowded_file(after))
+  } else {
+    expect check_limit(earlier, crowded_file(after)) fails e and e.message.contains("500,000")
+  }
+}
+
+test "a cleared repeat counts toward the limit" {
+  set_time_limit(120s)
+  var file = crowded_file(1)
+  file.documents[4].clear(place_of(file, 5, "Jo").span, [:personal])
+  expect count_open(file) == 500_000
+  expect check_limit(file_with([]), file) fails _
 }

@@ -83,6 +83,9 @@ export mutation decide(
   var file = access.file_to_change(db, user, file_id)
   if places.is_empty() { return }
   repeats.decide(edit file, places, decision, shown.value)
+
+  // Withholding "Weis" in "Weiß" marks a new detail, which has repeats of its own.
+  if decision is :withhold { repeats.check_limit(access.file(db, user, file_id), file) }
   action = "{past_tense(decision)} {describe(file, places)}"
   history.save(edit db, tx, file_id, file, action)
 }

@@ -22,9 +22,9 @@ pub data FileIndexes { repeats: store.Index<Text>, open_repeats: store.Index<Tex
 
 pub FileIndexes is store.Indexes<Text, Private<CaseFile>> {
   fn add_keys(edit self, id: Text, stored: Private<CaseFile>) {
-    found = repeats.all(stored.read_for_index(@repeats))
-    @repeats.add_amount(id, found.size)
-    @open_repeats.add_amount(id, found.count(it => not it.is_cleared))
+    counts = repeats.counts(stored.read_for_index(@repeats))
+    @repeats.add_amount(id, counts.sum(it => it.open + it.cleared))
+    @open_repeats.add_amount(id, counts.sum(it => it.open))
   }
 }
 

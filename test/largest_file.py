@@ -97,6 +97,25 @@ def replace_every_mark_at_once():
     assert "DANA" not in json.dumps(call(office, "releasing/preview", file_id=file_id))
 
 
+def pass_the_limit_on_repeats():
+    """Forty runs are marked while a mark hides them all. Only removing that may take the file past it."""
+    ruled = "x" * 49_000
+    file_id = call(office, "files/start", cover={"title": "Ruled", "body": ruled})
+    start = len("Ruled\n\n")
+    places = [{"document_id": 1, "version": 1, "span": {"start": start, "end": start + n}} for n in [len(ruled), *range(3, 43)]]
+    for place in places:
+        call(office, "marks/add", file_id=file_id, place=place, reason="source")
+    try:
+        call(office, "documents/add", file_id=file_id, typed={"title": "Memo", "body": ruled})
+        raise SystemExit("A document with two million repeats was accepted.")
+    except Refused as refusal:
+        assert "500,000 repeats" in str(refusal), refusal
+    call(office, "marks/remove", file_id=file_id, place=places[0], reason="source")
+    expected = 40 * (len(ruled) - 42)
+    assert call(office, "files/overview", id=file_id)["open_repeats"] == expected
+    assert call(office, "files/list")[0]["open_repeats"] == expected
+
+
 def release_file(file_id):
     revision = call(office, "releasing/preview", file_id=file_id)["revision"]
     call(office, "releasing/release", file_id=file_id, revision=revision)
@@ -120,6 +139,7 @@ try:
     release_file(large)
     check_public_copy()
     replace_every_mark_at_once()
+    pass_the_limit_on_repeats()
 finally:
     server.terminate()
     server.wait()
