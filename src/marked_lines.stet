@@ -58,6 +58,7 @@ fn places(typed: Document) -> List<Span> {
   claim every line: Span { result.count_of(line) == Int(is_marked_line(line, typed)) }
   claim every mark in typed.marks { redaction.is_within(mark.span, result) }
 
+  is_marked = marked_bytes(typed)
   var found = List<Span>(), start: Size = 0
   for end in 0..=typed.text.size {
     invariant start <= end and (start == 0 or ends_line(start - 1, typed))
@@ -70,16 +71,31 @@ fn places(typed: Document) -> List<Span> {
       start <= mark.span.start or redaction.is_within(mark.span, found)
     }
 
-    if end < typed.text.size and typed.text[end] != '\n' { continue }
-    if typed.marks.any(it => it.span.start <= end < it.span.end) { continue }
-    if typed.marks.any(it => start <= it.span.start and it.span.end <= end) {
-      found.push(Span { start, end })
+    if end < typed.text.size and (typed.text[end] != '\n' or is_marked[end]) { continue }
+    prove every mark in typed.marks {
+      if start <= mark.span.start < end { mark.span.end <= end and is_marked[mark.span.start] }
     }
 
+    if is_marked[start..end].has(true) { found.push(Span { start, end }) }
     start = end + 1
   }
 
   found
+}
+
+fn marked_bytes(typed: Document) -> List<Bool> {
+  claim result.size == typed.text.size
+  claim every at, byte in result { byte == is_in_mark(at, typed.marks) }
+
+  var is_marked = List.filled(typed.text.size, false)
+  for done, mark in typed.marks {
+    invariant is_marked.size == typed.text.size
+    invariant every at, byte in is_marked { byte == is_in_mark(at, typed.marks[..done]) }
+
+    is_marked[mark.span.start..mark.span.end].fill(true)
+  }
+
+  is_marked
 }
 
 // ## What the claims mean
@@ -91,8 +107,11 @@ pub spec fn are_same(before: Document, after: Document) -> Bool {
 
 spec fn ends_line(position: Int, typed: Document) -> Bool {
   position == typed.text.size
-    or (typed.text.bytes.get(position) == '\n'
-      and (every mark in typed.marks { not (mark.span.start <= position < mark.span.end) }))
+    or (typed.text.bytes.get(position) == '\n' and not is_in_mark(position, typed.marks))
+}
+
+spec fn is_in_mark(position: Int, marks: [Mark]) -> Bool {
+  any mark in marks { mark.span.start <= position < mark.span.end }
 }
 
 spec fn is_marked_line(line: Span, typed: Document) -> Bool {
