@@ -23,15 +23,22 @@ pub fn runs(shown: ShownDocument, pointed_at: Span?, is_picked: Bool) -> List<Ru
   for end in edges.sorted() {
     if end == start { continue }
     span = Span { start, end }
-    (tone, source) = layers.last_where(it => it.1.contains(span)) else (Tone.plain, span)
     cut.push(Run {
       span,
-      tone,
-      source,
+      tone: :plain,
+      source: span,
       is_picked: is_picked and pointed_at?.contains(span) == true,
     })
 
     start = end
+  }
+
+  // There may be 500,000 repeats, so each looks only at its own runs.
+  for (tone, source) in layers {
+    first = cut.partition_point(it => it.span.start < source.start)
+    for i in first..cut.partition_point(it => it.span.start < source.end) {
+      (cut[i].tone, cut[i].source) = (tone, source)
+    }
   }
 
   cut
