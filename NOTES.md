@@ -64,7 +64,7 @@ Releases:
 - A supervisor may release a file whether or not anyone asked for a review, and even if they typed and marked it themselves.
 - A withdrawn release disappears at once, even from a screen that has it open. A list or a search that's already on a screen keeps its summary until it's reloaded. If the file is released again, it has the same number and address.
 - A search finds the documents that show every word, each as the start of a word, with the most hits first. A phrase in any language's double quotes has to match whole words, and never matches across a hidden stretch. Reasons aren't searched.
-- A search ignores capitals, accents, spacing, invisible characters, hyphens and quotes, so "therapist" finds "the rapist". Other punctuation inside a word or a phrase has to match, and so does a digit's script. The office's Find a phrase ignores the same things.
+- A search ignores capitals, accents, spacing, invisible characters, hyphens and quotes, so "therapist" finds "the rapist". Other punctuation inside a word or a phrase has to match, and so does a digit's script. The office's Find a phrase works that way too, so it can find a row of dots.
 - In a search, a word may also start or end where a capital follows a small letter, or a letter meets a digit, and anywhere in a script that has no capitals.
 
 Limits and storage:
@@ -72,4 +72,4 @@ Limits and storage:
 - A new mark, a new document or a save is refused if it would raise a file's repeats to more than 500,000. That counts cleared repeats too, and withholding a repeat is a new mark. A file that's past the limit can still be changed in any way that doesn't add to them.
 - Removing a mark is never refused for that. The marked text that a file remembers has no limit.
 - Deleting a file deletes its history.
-- A document that's being typed may be kept on that device until it's saved.
+- A document that's being typed may be kept on that device until it's saved. If the page is reloaded while a save waits, that text comes back in a notice to copy from, and not in the form.

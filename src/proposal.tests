@@ -204,3 +204,31 @@ test "a confirmed save is made once, even if its reply is lost" with scenarios, 
     expect tab.texts(css(".paper .run-withheld")) == ["Smith"]
   })
 }
+
+test "a reload loses nothing that was typed for a save that had to wait" with scenarios, test_tabs {
+  play(() => {
+    ann = officer("ann")
+    tab = type_and_save(ann, marked_file(ann, "Ask Smyth.", "Smyth"), "Ask Smith.")
+    keeps_editing = each(true, false)
+    if keeps_editing { tab.click("Keep editing") }
+    tab.reload()
+    if keeps_editing {
+      expect tab.value("Text") == "Ask Smith."
+    } else {
+      expect tab.screen().contains("You had typed: “Ask Smith.”")
+    }
+  })
+}
+
+test "if a colleague's mark has made the save one to refuse, it's no longer offered"
+    with scenarios, test_tabs {
+  play(() => {
+    (ann, bo) = (officer("ann"), officer("bo"))
+    file = marked_file(ann, "Ask Smyth.\nThe witness Reyes Dana saw it.", "Smyth")
+    tab = type_and_save(ann, file, "Ask Smith.\nThe witness Dana Reyes saw it.")
+    mark_as(bo, file, 2, "Reyes Dana")
+    tab.click("Confirm and save")
+    expect tab.has_text(css("form"), "the marked passage “Reyes Dana”, so nothing was saved")
+    expect not tab.is_visible("Confirm and save")
+  })
+}

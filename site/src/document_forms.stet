@@ -30,18 +30,20 @@ view NewDocument(file_id: Text) at "/files/{file_id}/documents/new" in FileLayou
   </form>
 }
 
+// A save that has to be confirmed. It `is_again` if someone has changed the result since it was
+// shown.
+data Waiting { proposal: Proposal, is_again: Bool }
+
 view EditDocument(file_id: Text, id: Int) at "/files/{file_id}/documents/{id}/edit" in FileLayout {
   live saved = await Server.documents.wording(file_id, id)
   var draft = Draft.of(@saved)
 
-  // What the save would do, while it waits to be confirmed.
-  var waiting: Proposal? = none
-  var is_asking_again = false
+  var waiting: Waiting? = none
 
   fn close() { router.push("/files/{file_id}/documents/{id}") }
 
   fn save(change: Edit<Wording>, is_confirmed: Bool = false) {
-    confirmed = if is_confirmed { @waiting?.outcome } else { none }
+    confirmed = if is_confirmed { @waiting?.proposal.outcome } else { none }
     await Server.documents.retype(file_id, id, confirmed, change) catch e {
       if e.code == "unconfirmed" {
         await ask(is_again: is_confirmed)
@@ -58,12 +60,12 @@ view EditDocument(file_id: Text, id: Int) at "/files/{file_id}/documents/{id}/ed
 
   fn ask(is_again: Bool) {
     typed = @draft.value() else return
-    @waiting = await Server.documents.propose(file_id, id, typed) catch e {
+    proposal = await Server.documents.propose(file_id, id, typed) catch e {
       @waiting = none
       fail e
     }
 
-    @is_asking_again = is_again
+    @waiting = Waiting { proposal, is_again }
   }
 
   // The form stops the next press after a colleague's edit, and asks whose text to keep.
@@ -87,9 +89,9 @@ view EditDocument(file_id: Text, id: Int) at "/files/{file_id}/documents/{id}/ed
     </footer>
     if @waiting is some(waiting) {
       <Confirmation
-        key={waiting.outcome}
-        proposal={waiting}
-        is_again={@is_asking_again}
+        key={waiting.proposal.outcome}
+        proposal={waiting.proposal}
+        is_again={waiting.is_again}
         on.decline={@waiting = none}
       />
     }
