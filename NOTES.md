@@ -1,7 +1,7 @@
 # Notes
 
 ## Open questions
-None.
+- **Should "4471" find "四四七一"?** We took "a digit in any script" to mean Unicode's decimal digits. Chinese and Ethiopic numerals aren't among them, so today it doesn't.
 
 ## Rules that always hold
 Who may see and do what:
@@ -46,7 +46,7 @@ Marks:
 
 Repeats:
 - Finding repeats also ignores accents, invisible characters, and punctuation anywhere. So "O'Neill" finds "ONEILL", and "Dana Reyes" finds "dana.reyes". Accents include the strokes of ø, ł, đ, ð, ħ and ŧ, and the vowel points of Hebrew and Arabic, and æ and œ match ae and oe. Punctuation is that of any script, and includes hyphens, quotes, #, %, @ and angle brackets, but not $ or +.
-- A digit matches the same digit in any script. That means decimal digits, so "4471" finds "٤٤٧١" but not "四四七一".
+- A digit matches the same digit in any script, so "4471" finds "٤٤٧١".
 - Punctuation doesn't count toward a detail's length, and a mark of nothing else has no repeats.
 - Part of a detail isn't a repeat. Marking "Maria Okonkwo" doesn't find "Ms Okonkwo" until "Okonkwo" is marked somewhere too.
 - A detail of one or two characters isn't looked for inside words. So "Wu" is found in "Mr WU" and "MrWu", but not in "MRWU". A longer detail is found anywhere.
@@ -64,7 +64,7 @@ Releases:
 - A supervisor may release a file whether or not anyone asked for a review, and even if they typed and marked it themselves.
 - A withdrawn release disappears at once, even from a screen that has it open. A list or a search that's already on a screen keeps its summary until it's reloaded. If the file is released again, it has the same number and address.
 - A search finds the documents that show every word, each as the start of a word, with the most hits first. A phrase in any language's double quotes has to match whole words, and never matches across a hidden stretch. Reasons aren't searched.
-- A search ignores capitals, accents, spacing, invisible characters, hyphens and quotes, so "therapist" finds "the rapist". Other punctuation inside a word or a phrase has to match, and so does a digit's script. The office's Find a phrase works that way too, so it can find a row of dots.
+- A search ignores capitals, accents, spacing, invisible characters, hyphens and quotes, so "therapist" finds "the rapist". Other punctuation inside a word or a phrase has to match, and so does a digit's script. The office's Find a phrase ignores the same characters as a search.
 - In a search, a word may also start or end where a capital follows a small letter, or a letter meets a digit, and anywhere in a script that has no capitals.
 
 Limits and storage:
