@@ -1,19 +1,20 @@
 # Notes
 
 ## Open questions
-- **Should "4471" find "四四七一"?** We took "a digit in any script" to mean Unicode's decimal digits. Chinese and Ethiopic numerals aren't among them, so today it doesn't.
+- **Should ignoring a part outlast a mark that's removed and then made again?** We took that as the part coming from a further detail, which is the safer reading. So the supervisor has to ignore it again, even after Undo.
 
 ## Rules that always hold
 Who may see and do what:
 - A visitor needs no account. They read and search released copies, and see nothing else.
 - Nobody can make their own account. Everyone who has one was invited, and can read every file in full.
 - An officer starts files, types and edits documents, makes and removes marks, and asks for a review.
-- A supervisor does that too. Only a supervisor clears a repeat, sends a file back, releases it, withdraws it or deletes it. They also invite and disable officers.
+- A supervisor does that too. Only a supervisor clears a repeat, ignores a part or has it looked for again, sends a file back, releases it, withdraws it or deletes it. They also invite and disable officers.
 - An admin is a supervisor who also gives out roles.
 
 What's kept from the public:
 - Every mark has a reason, and no marked text is in a public copy. That includes titles.
 - Withheld text never affects a visitor's search results.
+- Visitors learn nothing of parts, or of which are ignored.
 - A placeholder shows only its reasons. It doesn't tell how long the text was, or how many marks it had.
 - A new public copy is the same however wide the padding beside a withheld passage is.
 - Overlapping marks merge into one hidden stretch.
@@ -24,6 +25,8 @@ What's kept from the public:
 Releasing:
 - A repeat is found anywhere in the file, whatever its capitals, spacing and line breaks. Punctuation never keeps one from being found.
 - A file can't be released until every repeat in its current text has been marked or cleared.
+- No file is released while a part of a withheld detail is found showing, unless a supervisor cleared that place or ignored that part.
+- Ignoring covers only the details and reasons that the supervisor was shown, and never takes a repeat of a whole detail off the list.
 - A supervisor releases only the version of the file that they were shown.
 - A released file can't change. Its release stays public exactly as it was published, whatever rules come later, until a supervisor withdraws it.
 - Every change to a file is in its history, under the name of whoever made it, and nobody can rewrite that.
@@ -46,9 +49,8 @@ Marks:
 
 Repeats:
 - Finding repeats also ignores accents, invisible characters, and punctuation anywhere. So "O'Neill" finds "ONEILL", and "Dana Reyes" finds "dana.reyes". Accents include the strokes of ø, ł, đ, ð, ħ and ŧ, and the vowel points of Hebrew and Arabic, and æ and œ match ae and oe. Punctuation is that of any script, and includes hyphens, quotes, #, %, @ and angle brackets, but not $ or +.
-- A digit matches the same digit in any script, so "4471" finds "٤٤٧١".
+- A digit matches the same digit in any script, so "4471" finds "٤٤٧١". That means Unicode's decimal digits, so it doesn't find "四四七一".
 - Punctuation doesn't count toward a detail's length, and a mark of nothing else has no repeats.
-- Part of a detail isn't a repeat. Marking "Maria Okonkwo" doesn't find "Ms Okonkwo" until "Okonkwo" is marked somewhere too.
 - A detail of one or two characters isn't looked for inside words. So "Wu" is found in "Mr WU" and "MrWu", but not in "MRWU". A longer detail is found anywhere.
 - Repeats are looked for within one file, and not across files.
 - A repeat counts as marked only when all of it is hidden. Withholding one gives it all of the detail's reasons.
@@ -56,7 +58,23 @@ Repeats:
 - A decision is refused if the detail has a reason that the supervisor wasn't shown.
 - A detail is still looked for after its marked text has been edited away or removed. Otherwise, removing its last mark ends that.
 - The list of files shows each file's open repeats under today's rules, whether or not it's released.
-- The Repeats screen shows 200 repeats at a time. The buttons that decide several cover only those that are listed.
+- The Repeats screen shows 200 repeats at a time, with whole details before parts. The buttons that decide several cover only those that are listed.
+
+Parts:
+- Each marked or remembered passage is split into runs of letters and runs of digits. An apostrophe between letters doesn't end a run, but a final 's or 'S is dropped. One punctuation mark between digits doesn't end a run. Nor does an accent or an invisible character.
+- A run of four or more digits is a part. A run of two or more letters is a part if it has a capital, or if the passage has at most four runs of any kind.
+- A word on the fixed list in share/common_words.stet is never a part, and staff can read that list on the Repeats screen. It has English articles, pronouns, prepositions, conjunctions, auxiliary verbs, their contractions and titles, but not May or Will. Capitals make no difference to it, but accents do, so "Do" isn't a part and "Đỗ" is.
+- A part is matched as a detail is, except that one of fewer than five characters isn't looked for inside words. It has the reasons of every detail that it comes from.
+- A part isn't listed inside a repeat of a whole detail, open or cleared, if that one detail has all of its reasons.
+- A part that's also a whole detail is listed only as that detail, with the reasons of both.
+- A part's repeats are highlighted, counted, withheld, cleared and reopened like any others. Withholding one makes an ordinary mark, so the word becomes a whole detail.
+- The Repeats screen names every detail that a part comes from, up to 80 characters of each.
+
+Ignoring a part:
+- A supervisor can ignore a part throughout one file. Its places are then not repeats, open or cleared, even after edits or in new documents. A whole detail can't be ignored.
+- Ignoring ends for good if the part comes from a further detail, gains a reason, becomes a whole detail or is no longer a part of anything. It's refused if that has happened since the supervisor's screen was drawn.
+- The Repeats screen lists the ignored parts, and a supervisor can have one looked for again. Places that were cleared before are still cleared, unless that has lapsed.
+- Both steps are changes to the file. The Public copy screen names the ignored parts until the file is released.
 
 Releases:
 - In a public copy, a run of spaces of any kind or tabs that touches a placeholder becomes one plain space, or nothing at the start or end of a line. An invisible character stays, but doesn't break the run. Line breaks, all other text and the office's own copy stay as typed.
@@ -69,7 +87,7 @@ Releases:
 
 Limits and storage:
 - A document's text has up to 50,000 characters. A file has up to 100 documents, 300,000 characters and 3,000 marks.
-- A new mark, a new document or a save is refused if it would raise a file's repeats to more than 500,000. That counts cleared repeats too, and withholding a repeat is a new mark. A file that's past the limit can still be changed in any way that doesn't add to them.
+- A new mark, a new document, a save or having a part looked for again is refused if it would raise a file's repeats to more than 500,000. That counts cleared repeats and those of parts too, and withholding a repeat is a new mark. A file that's past the limit can still be changed in any way that doesn't add to them.
 - Removing a mark is never refused for that. The marked text that a file remembers has no limit.
 - Deleting a file deletes its history.
 - A document that's being typed may be kept on that device until it's saved. If the page is reloaded while a save waits, that text comes back in a notice to copy from, and not in the form.
