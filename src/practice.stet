@@ -1,4 +1,4 @@
-// A made-up file to learn on. It's partly marked, and has each kind of repeat.
+// A made-up file to learn on. It's partly marked, and has each kind of repeat of a whole detail.
 import server/backend { Tx, User }
 import ../share/reasons { Reason }
 import ../share/span { Span }

@@ -17,7 +17,9 @@ fn released_file(boss: TestClient) -> Text {
   )
   mark_as(boss, file, 2, "Jo Wu")
   mark_as(boss, file, 2, "Wu, who has asthma", :medical)
-  boss.send(Server.review.decide(file, open_repeats(boss, file), :withhold, as_personal()))
+
+  // "Wu" is listed after the whole name, as a part of both marks, and is hidden along with it.
+  boss.send(Server.review.decide(file, open_repeats(boss, file)[..2], :withhold, as_personal()))
   release_as(boss, file)
   file
 }

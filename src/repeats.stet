@@ -1,43 +1,48 @@
 // Finds the places where something that's withheld in a file would still show, and settles them.
 // Repeats are never saved, so they're always those of the current text.
 import calls
-import unicode
 import ../share/reasons { Reason }
 import ./case_file { CaseFile, Place }
+import ./covers { Covers }
 import ./document { Document, Phrase }
 import ./matching { Folded }
 import ./redaction
+import ./sought { Detail }
 import ../share/span { Span }
-
-// Something that's withheld, as it was first typed, with every reason that it's been marked for.
-pub data Detail { text: Text, reasons: List<Reason> = [], repeats: List<Repeat> = [] }
 
 // A place that has a detail, and isn't wholly hidden. It's open until it's cleared.
 pub data Repeat { place: Place, is_inside_word: Bool, is_cleared: Bool }
 
 // An initial or an age would turn up inside too many other words and numbers for anyone to read.
-const shortest_found_inside_words = 3
+const shortest_detail_inside_words = 3
+
+// Nobody chose to mark a part, and "Pat" is in too many words such as "patrol".
+const shortest_part_inside_words = 5
 
 // Open or cleared. A file's screens hold them in memory, and couldn't be opened with many more.
 pub const max_repeats = 500_000
 
+// Whole details come before parts.
 pub fn details(file: CaseFile) -> List<Detail> {
   // Whatever is withheld has a detail, which lists all of its repeats in every document.
   claim every phrase: Phrase {
     if file.withholds(phrase) {
       any detail in result {
-        detail.reasons.has(phrase.reason)
+        not detail.is_part
+          and detail.reasons.has(phrase.reason)
           and (every searched in file.documents { lists_all(detail, key_of(phrase), searched) })
       }
     }
   }
 
-  var by_key = grouped(withheld_phrases(file))
+  var by_key = sought.in_file(file)
   spec unsearched = by_key
   for done, searched in file.documents {
     // Searching a document drops no detail, and changes no reason.
     invariant every key, detail in unsearched {
-      by_key.get(key) is some(now) and now.reasons == detail.reasons
+      by_key.get(key) is some(now)
+        and now.reasons == detail.reasons
+        and now.is_part == detail.is_part
     }
 
     invariant every key, detail in by_key {
@@ -50,46 +55,21 @@ pub fn details(file: CaseFile) -> List<Detail> {
   by_key.values()
 }
 
-fn withheld_phrases(file: CaseFile) -> List<Phrase> {
-  claim every phrase: Phrase { result.has(phrase) == file.withholds(phrase) }
-
-  file.documents.flat_map(it => it.marked_phrases()) + file.remembered
-}
-
-fn grouped(phrases: [Phrase]) -> Map<Text, Detail> {
-  claim every phrase in phrases { has_detail_for(phrase, result) }
-
-  var by_key = Map<Text, Detail>()
-  for done, phrase in phrases {
-    invariant every i in 0..done { has_detail_for(phrases[i], by_key) }
-
-    text = without_outer_punctuation(phrase.text)
-    edit detail = by_key.get_or_insert(matching.key_of(phrase.text, :repeats), Detail { text })
-    detail.reasons = reasons.in_order(detail.reasons + [phrase.reason])
-  }
-
-  by_key
-}
-
-// Someone who selects a name may catch the comma after it.
-fn without_outer_punctuation(phrase: Str) -> Str {
-  unicode.trim_where(phrase, it => matching.is_punctuation(it) or matching.is_unseen(it))
-}
-
 fn add_repeats(edit by_key: Map<Text, Detail>, searched: Document) {
   claim every key, detail in by_key { lists_all(detail, key, searched) }
   claim every key: Text { has_grown((old by_key).get(key), by_key.get(key)) }
 
-  search = Search(searched)
-  for key, edit detail in by_key { detail.repeats.append(search.find(key, detail.reasons)) }
+  var search = Search(searched)
+  for key, edit detail in by_key { detail.repeats.append(search.find(key, detail)) }
 }
 
-// A document that's ready to be searched for one detail after another.
+// A document that's ready to be searched for one detail after another, and then for their parts.
 type Search {
   searched: read Document,
   folded: Folded,
   hidden: List<Span>,
   cleared_for: Map<Span, List<Reason>>,
+  covers: Covers,
 }
   claim @folded.text == @searched.text and @folded.purpose is :repeats
   claim @hidden == redaction.hidden_stretches(@searched.text, @searched.marks)
@@ -105,13 +85,23 @@ fn Search.new(searched: Document) -> Search {
     folded: Folded(searched.text, :repeats),
     hidden: redaction.hidden_stretches(searched.text, searched.marks),
     cleared_for: Map.of(searched.clearances, it => (it.span, it.reasons)),
+    covers: Covers(searched.text.size),
   }
 }
 
-fn Search.find(self, key: Str, why: [Reason]) -> List<Repeat> {
-  claim has_all(result, key, why, @searched)
+fn Search.find(edit self, key: Str, detail: Detail) -> List<Repeat> {
+  claim identical(@searched, old @searched)
+  claim detail.is_part or has_all(result, key, detail.reasons, @searched)
 
-  showing(key, @folded, @hidden).map(span => Repeat {
+  why = detail.reasons
+  var spans = showing(key, detail.is_part, @folded, @hidden)
+  if detail.is_part {
+    spans.retain(span => not @covers.has(span, why))
+  } else {
+    @covers.add(spans, why)
+  }
+
+  spans.map(span => Repeat {
     place: Place { document_id: @searched.id, version: @searched.version, span },
     is_inside_word: matching.is_inside_word(@searched.text, span),
 
@@ -120,13 +110,14 @@ fn Search.find(self, key: Str, why: [Reason]) -> List<Repeat> {
   })
 }
 
-fn showing(key: Str, folded: Folded, hidden: [Span]) -> List<Span> {
+fn showing(key: Str, is_part: Bool, folded: Folded, hidden: [Span]) -> List<Span> {
   proved require folded.purpose is :repeats
   claim every span: Span {
-    if shows(key, span, folded.text, hidden) { result.has(span) }
+    if shows(key, is_part, span, folded.text, hidden) { result.has(span) }
   }
 
-  is_short = key.char_count() < shortest_found_inside_words
+  shortest = if is_part { shortest_part_inside_words } else { shortest_detail_inside_words }
+  is_short = key.char_count() < shortest
   folded.find(key).filter(span => {
     not (is_short and matching.is_inside_word(folded.text, span))
       and not hidden.any(stretch => stretch.contains(span))
@@ -134,7 +125,7 @@ fn showing(key: Str, folded: Folded, hidden: [Span]) -> List<Span> {
 }
 
 pub fn in_document(file: CaseFile, searched: Document) -> List<Repeat> {
-  var by_key = grouped(withheld_phrases(file))
+  var by_key = sought.in_file(file)
   add_repeats(edit by_key, searched)
   by_key.values().flat_map(it => it.repeats)
 }
@@ -145,23 +136,26 @@ pub data Count { open: Size = 0, cleared: Size = 0 }
 
 // Gives one for each document. Removing a mark can leave millions, so this never lists them all.
 pub fn counts(file: CaseFile) -> List<Count> {
-  by_key = grouped(withheld_phrases(file))
+  by_key = sought.in_file(file)
   file.documents.map(searched => count_in(searched, by_key))
 }
 
 fn count_in(searched: Document, by_key: Map<Text, Detail>) -> Count {
   claim if result.open == 0 {
-    every key, detail in by_key { is_settled(key, detail.reasons, searched) }
+    every key, detail in by_key { detail.is_part or is_settled(key, detail.reasons, searched) }
   }
 
-  search = Search(searched)
+  var search = Search(searched)
   var count = Count {}
   for key, detail in by_key {
     invariant every done, earlier in by_key {
-      count.open > 0 or _rest.has(done) or is_settled(done, earlier.reasons, searched)
+      count.open > 0
+        or _rest.has(done)
+        or earlier.is_part
+        or is_settled(done, earlier.reasons, searched)
     }
 
-    found = search.find(key, detail.reasons)
+    found = search.find(key, detail)
     count.open += found.count(it => not it.is_cleared)
     count.cleared += found.count(it => it.is_cleared)
   }
@@ -187,12 +181,12 @@ pub fn check_limit(before: CaseFile, after: CaseFile) {
 
 // This stops as soon as it knows, since one document can add hundreds of millions.
 fn has_more_than(most: Int, file: CaseFile) -> Bool {
-  by_key = grouped(withheld_phrases(file))
+  by_key = sought.in_file(file)
   var total = 0
   for searched in file.documents {
-    search = Search(searched)
+    var search = Search(searched)
     for key, detail in by_key {
-      total += search.find(key, detail.reasons).size
+      total += search.find(key, detail).size
       if total > most { return true }
     }
   }
@@ -219,15 +213,16 @@ pub spec fn is_fully_reviewed(file: CaseFile) -> Bool {
 spec fn key_of(phrase: Phrase) -> Text { matching.key_of(phrase.text, :repeats) }
 
 spec fn is_repeat(span: Span, key: Str, searched: Document) -> Bool {
-  shows(key, span, searched.text, redaction.hidden_stretches(searched.text, searched.marks))
+  shows(key, false, span, searched.text, redaction.hidden_stretches(searched.text, searched.marks))
 }
 
-// Whether the key is there, and any of it can be read. One of one or two characters doesn't count
-// inside a word.
-spec fn shows(key: Str, span: Span, text: Str, hidden: [Span]) -> Bool {
+// Whether the key is there, and any of it can be read. A detail of one or two characters doesn't
+// count inside a word, and nor does a part of up to four.
+spec fn shows(key: Str, is_part: Bool, span: Span, text: Str, hidden: [Span]) -> Bool {
   matching.spells(text, span, key, :repeats)
     and not redaction.is_within(span, hidden)
-    and (key.char_count() > 2 or not matching.is_inside_word(text, span))
+    and (key.char_count() > (if is_part { 4 } else { 2 })
+      or not matching.is_inside_word(text, span))
 }
 
 spec fn is_cleared_for(reason: Reason, span: Span, searched: Document) -> Bool {
@@ -243,7 +238,7 @@ spec fn is_settled(key: Str, why: [Reason], searched: Document) -> Bool {
 }
 
 spec fn lists_all(detail: Detail, key: Str, searched: Document) -> Bool {
-  has_all(detail.repeats, key, detail.reasons, searched)
+  detail.is_part or has_all(detail.repeats, key, detail.reasons, searched)
 }
 
 spec fn has_all(found: [Repeat], key: Str, why: [Reason], searched: Document) -> Bool {
@@ -258,14 +253,10 @@ spec fn has_all(found: [Repeat], key: Str, why: [Reason], searched: Document) ->
   }
 }
 
-spec fn has_detail_for(phrase: Phrase, by_key: Map<Text, Detail>) -> Bool {
-  by_key.get(key_of(phrase)) is some(detail) and detail.reasons.has(phrase.reason)
-}
-
 spec fn has_grown(earlier: Detail?, later: Detail?) -> Bool {
   was = earlier else return later is none
   later is some(now)
-    and now.reasons == was.reasons
+    and (now.reasons, now.is_part) == (was.reasons, was.is_part)
     and (every repeat in was.repeats { now.repeats.has(repeat) })
 }
 

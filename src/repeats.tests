@@ -67,17 +67,6 @@ test "punctuation that was marked along with a name doesn't stop it being found"
   expect open_texts(file) == ["3: JO WU"]
 }
 
-test "a detail is listed without the punctuation at its ends" {
-  for char in matching.chars_with("P") {
-    expect without_outer_punctuation("{char}Jo{char}Wu{char}") == "Jo{char}Wu"
-  }
-}
-
-test "a detail keeps its signs and accents" {
-  phrase = each("$184,500", "+44", "Jose\u{301}")
-  expect without_outer_punctuation(phrase) == phrase
-}
-
 test "a name is found in an email address, and across the lines of quoted mail" {
   var file =
     file_with(["Ask Dana Reyes.", "From: dana.reyes@example.com\n> ask Dana\n> Reyes today"])
@@ -207,6 +196,101 @@ test "a corrected name is looked for, though the word beside it was corrected to
   expect open_texts(file) == ["3: Jo Smith"]
 }
 
+// ## Parts
+
+fn withhold_all(edit file: CaseFile) { decide(edit file, open_places(file), :withhold, Reason.all) }
+
+test "a name's parts are listed after it, but not inside a repeat of it, even one that's cleared" {
+  var file = file_with([
+    "Maria Okonkwo fell. Ms Okonkwo is home. Signed: OKONKWO, Maria. Ask Maria Okonkwo.",
+  ])
+  mark(edit file, 2, "Maria Okonkwo")
+  expect open_texts(file) == ["2: Maria Okonkwo", "2: Maria", "2: Okonkwo", "2: OKONKWO"]
+  var cleared = copy file
+  decide(edit cleared, open_places(file)[..1], :clear, Reason.all)
+  expect count_open(cleared) == 3
+  withhold_all(edit file)
+  expect public_text(file, 2)
+    == "Memo\n\n[personal] fell. Ms [personal] is home. Signed: [personal], [personal]. Ask [personal]."
+}
+
+test "a long passage's names and numbers are found, and one that's withheld is a whole detail" {
+  advice = "The lawyer for Pat O'Neill's firm would settle for $184,500 within 30 days"
+  var file = file_with([advice, "The firm paid ONEILL 184500 in 30 days. Pat saw the patrol."])
+  mark(edit file, 2, advice, :legal)
+  expect open_texts(file) == ["3: Pat", "3: ONEILL", "3: 184500"]
+  withhold_all(edit file)
+  expect public_text(file, 3) == "Memo\n\nThe firm paid [legal] in 30 days. [legal] saw the patrol."
+  expect open_places(file) == [place_of(file, 3, "pat")]
+}
+
+test "each part is withheld for its own detail's reasons" {
+  var file = file_with([
+    "Daniel Reyes, on (202) 555-0142, saw a fractured wrist.",
+    "Her wrist hurts. Mail dreyes@example.com, or call 555 0142 from room 202.",
+  ])
+  mark(edit file, 2, "Daniel Reyes", :source)
+  mark(edit file, 2, "(202) 555-0142")
+  mark(edit file, 2, "a fractured wrist", :medical)
+  expect count_open(file) == 3
+  withhold_all(edit file)
+  expect public_text(file, 3)
+    == "Memo\n\nHer [medical] hurts. Mail d[source]@example.com, or call [personal] from room 202."
+}
+
+test "a cleared part opens again if it comes from a detail that has another reason" {
+  var file = file_with(["Daniel Reyes owns Reyes Marine. Mr Reyes left."])
+  mark(edit file, 2, "Daniel Reyes", :source)
+  expect count_open(file) == 2
+  after_mr = open_places(file)[1]
+  decide(edit file, [after_mr], :clear, [:source])
+  mark(edit file, 2, "Reyes Marine", :commercial)
+  expect open_places(file) == [after_mr]
+  expect decide(edit file, [after_mr], :clear, [:source]) fails _
+  withhold_all(edit file)
+  expect public_text(file, 2) == "Memo\n\n[source] owns [commercial]. Mr [source+commercial] left."
+}
+
+test "a part is forgotten with its detail's last mark, but not with its text" {
+  var file = file_with(["Ask Dana Reyes.", "Ms Reyes left."])
+  mark(edit file, 2, "Dana Reyes")
+  var unmarked = copy file, shortened = copy file
+  unmarked.remove_mark(place_of(file, 2, "Dana Reyes"), :personal)
+  shortened.remove_document(2)
+  expect [file, unmarked, shortened].map(count_open) == [1, 0, 1]
+}
+
+test "a part is found inside words only if it has five characters or more" {
+  expect repeats_of("Dana Reyes", "bandana, dreyes, MsDana") == ["3: Dana", "3: reyes"]
+  expect repeats_of("44-71 and 12345", "944719, 9123459, 4471") == ["3: 4471", "3: 12345"]
+}
+
+test "a part is listed inside a whole repeat that lacks one of its reasons" {
+  var file = file_with(["Daniel Reyes of Reyes Marine", "DANIEL REYES MARINE"])
+  mark(edit file, 2, "Daniel Reyes", :source)
+  mark(edit file, 2, "Reyes Marine", :commercial)
+  expect open_texts(file) == ["3: DANIEL REYES", "3: REYES MARINE", "3: REYES"]
+}
+
+test "a part that's also a whole detail is listed once, as that detail, with both reasons" {
+  var file = file_with(["Pat Reyes", "Pat", "patrol, PAT REYES"])
+  mark(edit file, 2, "Pat Reyes", :source)
+  mark(edit file, 3, "Pat")
+  expect open_texts(file) == ["4: PAT REYES", "4: pat", "4: PAT"]
+  expect details(file)[1].reasons == [:personal, :source]
+}
+
+test "each spelling of a detail gives its parts, with all of that detail's reasons" {
+  var file = file_with(["DanaReyes or Dana Reyes", "Ms Reyes"])
+  mark(edit file, 2, "DanaReyes", :source)
+  expect count_open(file) == 1
+  mark(edit file, 2, "Dana Reyes")
+  withhold_all(edit file)
+  expect public_text(file, 3) == "Memo\n\nMs [personal+source]"
+}
+
+// ## However it's edited
+
 table Word | text: Str {
   name     | "Jo Wu"
   shouted  | "JO\nWU"
@@ -214,6 +298,8 @@ table Word | text: Str {
   first    | "Jo "
   last     | " Wu"
   filler   | " went home"
+  titled   | " Mr Reyes"
+  run_on   | " dreyes homes"
   stop     | ".\n\n"
 }
 
@@ -234,8 +320,10 @@ test "however a file is edited, withholding every repeat leaves no trace of the 
   }
 
   decide(edit file, open_places(file), :withhold, Reason.all)
-  expect count_open(file) == 0
   for id in [2, 3] { expect not squeezed(public_text(file, id)).contains("jowu") }
+
+  // Those marks may be new details, or have new parts, which have repeats of their own.
+  while count_open(file) > 0 { decide(edit file, open_places(file), :withhold, Reason.all) }
 }
 
 // ## Against a plain search
@@ -273,16 +361,23 @@ fn runs_on(text: Str, position: Size) -> Bool {
     or (before is 'A'..='Z' and after is 'A'..='Z')
 }
 
-// Tries every part of the document, to see whether it shows the marked text.
-fn plain_repeats(marked: Str, searched: Document) -> List<Place> {
-  (text, wanted) = (searched.text, squeezed(marked))
+fn plain_parts(passage: Str) -> List<Text> {
+  runs = passage.replace(".", " ").words().map(it => Text(it))
+  runs
+    .filter(it => (it != it.lower_ascii() or runs.size <= 4) and it != "Mr")
+    .map(it => squeezed(it))
+}
+
+// Tries every stretch of the document, to see whether it shows the wanted letters.
+fn plain_places(wanted: Str, is_short: Bool, searched: Document) -> List<Place> {
+  text = searched.text
   hidden = redaction.hidden_stretches(text, searched.marks)
   var found = List<Place>()
   for start in 0..text.size {
     for end in start + 1..=text.size {
-      part = text[start..end]
-      if part != part.trim_chars(ascii_set(" \n.")) or squeezed(part) != wanted { continue }
-      if wanted.size <= 2 and (runs_on(text, start) or runs_on(text, end)) { continue }
+      typed = text[start..end]
+      if typed != typed.trim_chars(ascii_set(" \n.")) or squeezed(typed) != wanted { continue }
+      if is_short and (runs_on(text, start) or runs_on(text, end)) { continue }
       if hidden.any(it => it.start <= start and end <= it.end) { continue }
       found.push(Place { document_id: searched.id, version: 1, span: Span { start, end } })
     }
@@ -291,18 +386,48 @@ fn plain_repeats(marked: Str, searched: Document) -> List<Place> {
   found
 }
 
+// Each repeat of a whole detail or of a part, with its reasons.
+fn plain_repeats(file: CaseFile) -> Map<Place, List<Reason>> {
+  phrases = file.documents.flat_map(it => it.marked_phrases())
+  var wholes = Map<Place, List<Reason>>(), found = Map<Place, List<Reason>>()
+  for wanted in phrases.map(it => squeezed(it.text)) {
+    for place in file.documents.flat_map(it => plain_places(wanted, wanted.size <= 2, it)) {
+      wholes[place] = plain_reasons(wanted, phrases)
+      found[place] = plain_reasons(wanted, phrases)
+    }
+  }
+
+  for wanted in phrases.flat_map(it => plain_parts(it.text)) {
+    why = plain_reasons(wanted, phrases)
+    for place in file.documents.flat_map(it => plain_places(wanted, wanted.size < 5, it)) {
+      is_covered = wholes.any((outer, given) => {
+        outer.document_id == place.document_id
+          and outer.span.contains(place.span)
+          and why.all(it => given.has(it))
+      })
+
+      if not is_covered { found[place] = why }
+    }
+  }
+
+  found
+}
+
+fn plain_reasons(wanted: Str, phrases: [Phrase]) -> List<Reason> {
+  sources = phrases.filter(it => squeezed(it.text) == wanted or plain_parts(it.text).has(wanted))
+  Reason.all.filter(reason => phrases.any(phrase => {
+    phrase.reason == reason and sources.any(it => squeezed(it.text) == squeezed(phrase.text))
+  }))
+}
+
 test "the open repeats are those that a plain search finds, less the ones that were cleared" (
   first: Memo,
   second: Memo,
   are_cleared: List<Bool>,
 ) {
-  var file = marked_file([first, second]), expected = Set<Place>()
-  for phrase in file.documents.flat_map(it => it.marked_phrases()) {
-    for place in file.documents.flat_map(it => plain_repeats(phrase.text, it)) {
-      expected.add(place)
-    }
-  }
-
+  var file = marked_file([first, second])
+  var expected = Set.of(plain_repeats(file).keys())
+  expect reasons_by_place(file, Reason.all, are_cleared: false) == plain_repeats(file)
   expect Set.of(open_places(file)) == expected
   for i, place in expected.keys() {
     if are_cleared.get(i) == true {

@@ -1,0 +1,80 @@
+// Works out what a file is searched for: each detail that it withholds, and the parts of those.
+import unicode
+import ../share/reasons { Reason }
+import ./case_file { CaseFile }
+import ./document { Phrase }
+import ./matching
+import ./parts
+import ./repeats { Repeat }
+
+// Something that's withheld, or a part of that, as it was first typed. It has every reason that
+// it's been marked for, and those of every detail that it's a part of.
+pub data Detail {
+  text: Text,
+  is_part: Bool = false,  // A part that's also a whole detail is only that detail.
+  reasons: List<Reason> = [],
+  repeats: List<Repeat> = [],
+}
+
+// Gives them by their keys, with no repeats yet. Whole details come before parts.
+pub fn in_file(file: CaseFile) -> Map<Text, Detail> {
+  claim every phrase: Phrase {
+    if file.withholds(phrase) { has_detail_for(phrase, result) }
+  }
+
+  phrases = withheld_phrases(file)
+  with_parts(grouped(phrases), phrases)
+}
+
+fn withheld_phrases(file: CaseFile) -> List<Phrase> {
+  claim every phrase: Phrase { result.has(phrase) == file.withholds(phrase) }
+
+  file.documents.flat_map(it => it.marked_phrases()) + file.remembered
+}
+
+fn grouped(phrases: [Phrase]) -> Map<Text, Detail> {
+  claim every phrase in phrases { has_detail_for(phrase, result) }
+
+  var by_key = Map<Text, Detail>()
+  for done, phrase in phrases {
+    invariant every i in 0..done { has_detail_for(phrases[i], by_key) }
+
+    text = without_outer_punctuation(phrase.text)
+    edit detail = by_key.get_or_insert(matching.key_of(phrase.text, :repeats), Detail { text })
+    detail.reasons = merged(detail.reasons, [phrase.reason])
+  }
+
+  by_key
+}
+
+// Someone who selects a name may catch the comma after it.
+fn without_outer_punctuation(phrase: Str) -> Str {
+  unicode.trim_where(phrase, it => matching.is_punctuation(it) or matching.is_unseen(it))
+}
+
+// Each phrase is split, since two spellings of a detail may have different parts.
+fn with_parts(wholes: Map<Text, Detail>, phrases: [Phrase]) -> Map<Text, Detail> {
+  var by_key = copy wholes
+  for phrase in phrases {
+    whole = wholes[matching.key_of(phrase.text, :repeats)]
+    for text in parts.of(phrase.text) {
+      key = matching.key_of(text, :repeats)
+      edit detail = by_key.get_or_insert(key, Detail { text, is_part: true })
+      detail.reasons = merged(detail.reasons, whole.reasons)
+    }
+  }
+
+  by_key
+}
+
+fn merged(some_reasons: [Reason], others: [Reason]) -> List<Reason> {
+  Reason.all.filter(it => some_reasons.has(it) or others.has(it))
+}
+
+// ## What the claims mean
+
+spec fn has_detail_for(phrase: Phrase, by_key: Map<Text, Detail>) -> Bool {
+  by_key.get(matching.key_of(phrase.text, :repeats)) is some(detail)
+    and not detail.is_part
+    and detail.reasons.has(phrase.reason)
+}
