@@ -8,6 +8,7 @@ import ./context
 import ./history { quote }
 import ./matching
 import ./repeats { Decision, Repeat }
+import ./sought { Detail }
 import ./state { State }
 
 // A repeat with the words on either side of it. `position` is its document's place in the file.
@@ -22,8 +23,17 @@ pub data Excerpt {
   is_cleared: Bool,
 }
 
-// The repeats of one withheld detail. `total` also counts those that there wasn't room to list.
-pub data Group { detail: Text, reasons: List<Reason>, total: Int, excerpts: List<Excerpt> }
+// The repeats of one withheld detail, or of one part.
+pub data Group {
+  detail: Text,
+  reasons: List<Reason>,
+  origin: Origin?,  // Only a part has one.
+  total: Int,       // This also counts those that there wasn't room to list.
+  excerpts: List<Excerpt>,
+}
+
+// The details that a part comes from, each in quotes, and shortened if it's long.
+pub data Origin { names: List<Text> }
 
 pub data RepeatList { groups: List<Group> = [], listed: Int = 0, total: Int = 0 }
 
@@ -33,8 +43,10 @@ const context_size = 110
 // Lists the open repeats, or else the cleared ones.
 export query list(user: User, db: State, file_id: Text, are_cleared: Bool) -> RepeatList {
   file = access.file(db, user, file_id)
+  details = repeats.details(file)
+  names = names_by_id(details)
   var found = RepeatList {}
-  for detail in repeats.details(file) {
+  for detail in details {
     wanted =
       detail.repeats.filter(it => it.is_cleared == are_cleared).sorted_by(it => it.is_inside_word)
     excerpts = wanted[..min(wanted.size, max_listed - found.listed)].map(it => Excerpt(file, it))
@@ -44,12 +56,26 @@ export query list(user: User, db: State, file_id: Text, are_cleared: Bool) -> Re
     found.groups.push(Group {
       detail: detail.text,
       reasons: detail.reasons,
+      origin: if detail.is_part { Origin(detail, names) } else { none },
       total: wanted.size,
       excerpts,
     })
   }
 
   found
+}
+
+fn names_by_id(details: [Detail]) -> Map<Text, Text> {
+  var names = Map<Text, Text>()
+  for detail in details {
+    if not detail.is_part { names[detail.id] = quote(detail.text) }
+  }
+
+  names
+}
+
+fn Origin.new(part: Detail, names: Map<Text, Text>) -> Origin {
+  Origin { names: part.sources.map(id => names[id]) }
 }
 
 fn Excerpt.new(file: CaseFile, repeat: Repeat) -> Excerpt {

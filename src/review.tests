@@ -1,10 +1,14 @@
 import tasks
 import test_tabs { css, in_row }
 import server/scenarios { TestClient, wait }
+import ../share/common_words
 import ./documents { history_of, retype_as }
 import ./files { new_file }
 import ./main { play }
 import ./marks { mark_as }
+import ./case_file { file_with, mark }
+import ./reading_room
+import ./releasing { release_as }
 import ./people { officer, supervisor }
 
 pub fn open_repeats(reader: TestClient, file_id: Str) -> List<Place> {
@@ -162,4 +166,73 @@ test "a long list of repeats is cut short, but all of them are counted" with sce
     tab.click("Withhold 200 whole matches")
     expect tab.count(css("mark")) == 3
   })
+}
+
+// ## Parts
+
+test "parts are listed after whole details, and block a release until they're decided"
+    with scenarios, test_tabs {
+  play(() => {
+    sam = supervisor("sam")
+    file = new_file(sam, [
+      "Maria Okonkwo fell. Ms Okonkwo is home. Signed: OKONKWO, Maria. Ask Maria Okonkwo.",
+    ])
+    mark_as(sam, file, 2, "Maria Okonkwo")
+    tab = sam.open_tab("/files/{file}/documents/2")
+    expect tab.texts(css(".paper .run-repeat")) == ["Okonkwo", "OKONKWO", "Maria", "Maria Okonkwo"]
+
+    tab.visit("/files/{file}/repeats")
+    expect tab.texts(css("article h2")) == ["Maria Okonkwo", "Maria", "Okonkwo"]
+    expect tab.texts(css(".part-of")) == ["Part of “Maria Okonkwo”", "Part of “Maria Okonkwo”"]
+    expect tab.is_visible("To decide (4)")
+    tab.click(css("article:first-of-type button", text: "Clear"))
+    expect tab.is_visible("To decide (3)")
+    expect release_as(sam, file) fails e and e.message.contains("still has 3 repeats")
+
+    tab.click(in_row("OKONKWO", "Clear"))
+    tab.click("Cleared (2)")
+    tab.click(in_row("OKONKWO", "Reopen"))
+    tab.click("To decide (3)")
+    tab.click("Withhold 2 whole matches")
+    expect history_of(sam, file)[0] == "sam withheld 2 repeats of “Okonkwo”"
+
+    // It's now a whole detail, so it's also listed inside the name that was cleared.
+    expect tab.texts(css("article h2")) == ["Okonkwo", "Maria"] and tab.count(css(".part-of")) == 1
+  })
+}
+
+test "a part names each detail that it comes from, and shortens a long one"
+    with scenarios, test_tabs {
+  play(() => {
+    ann = officer("ann")
+    long = "Reyes{" said so".repeat(20)}"
+    file = new_file(ann, ["Daniel Reyes owns Reyes Marine. Mr Reyes left.", long])
+    mark_as(ann, file, 2, "Daniel Reyes", :source)
+    mark_as(ann, file, 2, "Reyes Marine", :commercial)
+    tab = ann.open_tab("/files/{file}/repeats")
+    expect tab.texts(css("article hgroup p")) == ["Confidential source, Commercial · 2 repeats"]
+    expect tab.texts(css(".part-of")) == ["Part of “Daniel Reyes”, “Reyes Marine”"]
+    mark_as(ann, file, 3, long)
+    tab.reload()
+    expect tab.texts(css(".part-of")) == ["Part of “Daniel Reyes”, “Reyes Marine”, “{long[..80]}…”"]
+  })
+}
+
+test "an officer can read the words that are never parts" with scenarios, test_tabs {
+  play(() => {
+    ann = officer("ann")
+    tab = ann.open_tab("/files/{new_file(ann, [])}/repeats")
+    tab.click("Which words are looked for as parts?")
+    expect tab.texts(css("details dd")).size == common_words.lists.size
+    expect tab.is_visible("a, an, the") and tab.has_text(css("details"), "mr, mrs, ms")
+  })
+}
+
+test "a file that was released with a part showing stays public, and the list counts that part" {
+  var file = file_with(["Ask Dana Reyes.", "Ms Reyes left."])
+  mark(edit file, 2, "Dana Reyes")
+  db = state.released_long_ago(file)
+  expect files.list(backend.fake_user("ann"), db).map(it => (it.status, it.open_repeats))
+    == [(files.Status.released, 1)]
+  expect reading_room.one(none, db, 1, "").contents.documents[2].body == [:text("Ms Reyes left.")]
 }

@@ -1,4 +1,6 @@
 // Works out what a file is searched for: each detail that it withholds, and the parts of those.
+import codec
+import sha256
 import unicode
 import ../share/reasons { Reason }
 import ./case_file { CaseFile }
@@ -10,11 +12,16 @@ import ./repeats { Repeat }
 // Something that's withheld, or a part of that, as it was first typed. It has every reason that
 // it's been marked for, and those of every detail that it's a part of.
 pub data Detail {
+  id: Text = "",  // Only a whole detail has one.
   text: Text,
   is_part: Bool = false,  // A part that's also a whole detail is only that detail.
   reasons: List<Reason> = [],
+  sources: Set<Text> = Set(),  // the ids of the details that it's a part of
   repeats: List<Repeat> = [],
 }
+
+// A detail may be a whole document, and have thousands of parts, so those go by a digest of its key.
+fn id_of(key: Str) -> Text { codec.base64(sha256.sha256(key)) }
 
 // Gives them by their keys, with no repeats yet. Whole details come before parts.
 pub fn in_file(file: CaseFile) -> Map<Text, Detail> {
@@ -39,8 +46,8 @@ fn grouped(phrases: [Phrase]) -> Map<Text, Detail> {
   for done, phrase in phrases {
     invariant every i in 0..done { has_detail_for(phrases[i], by_key) }
 
-    text = without_outer_punctuation(phrase.text)
-    edit detail = by_key.get_or_insert(matching.key_of(phrase.text, :repeats), Detail { text })
+    (key, text) = (matching.key_of(phrase.text, :repeats), without_outer_punctuation(phrase.text))
+    edit detail = by_key.get_or_insert(key, Detail { id: id_of(key), text })
     detail.reasons = merged(detail.reasons, [phrase.reason])
   }
 
@@ -61,6 +68,7 @@ fn with_parts(wholes: Map<Text, Detail>, phrases: [Phrase]) -> Map<Text, Detail>
       key = matching.key_of(text, :repeats)
       edit detail = by_key.get_or_insert(key, Detail { text, is_part: true })
       detail.reasons = merged(detail.reasons, whole.reasons)
+      detail.sources.add(whole.id)
     }
   }
 

@@ -6,6 +6,7 @@ import ../../src/files
 import ../../src/repeats { Decision }
 import ../../src/review { Excerpt, Group }
 import ./file_layout { document_label, FileLayout }
+import ./part_views { AboutParts, PartOf }
 
 view ReviewScreen(
   file_id: Text,
@@ -53,6 +54,7 @@ view ReviewScreen(
         </p>
       </div>
     }
+    <AboutParts/>
   </div>
 }
 
@@ -83,6 +85,7 @@ view RepeatGroup(file_id: Text, group: Group, may_decide: Bool) {
         </button>
       }
     </header>
+    if group.origin is some(origin) { <PartOf origin={origin}/> }
     <ul class="list" tabindex="-1">
       for excerpt in group.excerpts key excerpt.place {
         <RepeatRow file_id={file_id} excerpt={excerpt} why={group.reasons} may_decide={may_decide}/>
