@@ -4,6 +4,7 @@ import unicode
 import ../share/reasons { Reason }
 import ../share/span { Span }
 import ./document { Document, Phrase, Wording }
+import ./ignoring { Grounds }
 import ./padding
 import ./redaction { Mark, Passage }
 
@@ -22,6 +23,9 @@ pub data CaseFile {
   // What was marked in text that has since been edited or removed. Repeats of it are still found,
   // or else moving a paragraph would quietly release the name in it.
   remembered: List<Phrase> = [],
+
+  // The parts that a supervisor has ignored, by their keys.
+  ignored: Map<Text, Grounds> = Map(),
 } where documents.size > 0
 
 // A part of a document, as it was in one version of its text.

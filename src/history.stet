@@ -5,6 +5,7 @@ import server/private_rows { Private }
 import ./access
 import ./account
 import ./case_file { CaseFile }
+import ./ignoring
 import ./state { Entry, office, State }
 
 // Returns the new file's id. An `action` follows the person's name, as in "started the file".
@@ -16,7 +17,9 @@ pub fn save_new(edit db: State, edit tx: Tx, take file: CaseFile, action: Str) -
 }
 
 pub fn save(edit db: State, tx: Tx, file_id: Str, take file: CaseFile, action: Str) {
-  db.files.put(file_id, Private(office, file))
+  var saved = file
+  ignoring.drop_ended(edit saved)
+  db.files.put(file_id, Private(office, saved))
   record(edit db, tx, file_id, action)
 }
 

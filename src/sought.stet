@@ -5,6 +5,7 @@ import unicode
 import ../share/reasons { Reason }
 import ./case_file { CaseFile }
 import ./document { Phrase }
+import ./ignoring
 import ./matching
 import ./parts
 import ./repeats { Repeat }
@@ -25,6 +26,17 @@ fn id_of(key: Str) -> Text { codec.base64(sha256.sha256(key)) }
 
 // Gives them by their keys, with no repeats yet. Whole details come before parts.
 pub fn in_file(file: CaseFile) -> Map<Text, Detail> {
+  claim every phrase: Phrase {
+    if file.withholds(phrase) { has_detail_for(phrase, result) }
+  }
+
+  var by_key = details_and_parts(file)
+  by_key.retain((key, detail) => not ignoring.is_ignored(file, key, detail))
+  by_key
+}
+
+// The same, along with the parts that are ignored.
+pub fn details_and_parts(file: CaseFile) -> Map<Text, Detail> {
   claim every phrase: Phrase {
     if file.withholds(phrase) { has_detail_for(phrase, result) }
   }

@@ -6,6 +6,7 @@ import server/saved_state
 import server/store
 import ../share/roles { Role }
 import ./case_file { CaseFile }
+import ./ignoring
 import ./redaction { Passage }
 import ./repeats
 
@@ -133,6 +134,14 @@ pub State is saved_state.Stored {
       tx.keeps_rule("only a supervisor clears a repeat", is_supervisor or clears_nothing)
     proved require kept_uncleared
 
+    ignores_nothing = files.all_changes(before.files, (_, old_file, new_file) => {
+      ignores_nothing_new(inside(old_file), inside(new_file))
+    })
+
+    kept_sought =
+      tx.keeps_rule("only a supervisor ignores a part", is_supervisor or ignores_nothing)
+    proved require kept_sought
+
     same_releases = releases.all_changes(before.releases, (_, _, _) => false)
     kept_supervised =
       tx.keeps_rule("only a supervisor releases or withdraws", is_supervisor or same_releases)
@@ -189,6 +198,12 @@ fn clears_nothing_new(old_file: CaseFile?, new_file: CaseFile?) -> Bool {
       was.id == now.id and was.text == now.text and now.clearances.all(it => was.clearances.has(it))
     })
   })
+}
+
+fn ignores_nothing_new(old_file: CaseFile?, new_file: CaseFile?) -> Bool {
+  file = new_file else return true
+  earlier = old_file else return file.ignored.is_empty()
+  ignoring.ignores_nothing_new(earlier.ignored, file.ignored)
 }
 
 fn only_removes_marks(old_file: CaseFile?, new_file: CaseFile?) -> Bool {

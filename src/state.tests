@@ -56,7 +56,10 @@ fn sample_state() -> State {
 
 // Returns the name of the rule that Ann would break by this edit, if she had this rank.
 fn broken_by(rank: Int, make_edit: fn(edit State)) -> Text? {
-  before = sample_state()
+  broken_after(sample_state(), rank, make_edit)
+}
+
+fn broken_after(before: State, rank: Int, make_edit: fn(edit State)) -> Text? {
   var after = copy before, tx = saved_state.fake_tx("ann", Moment.epoch(), rank)
   make_edit(edit after)
   saved_state.run_rules(before, after, edit tx)
@@ -106,6 +109,25 @@ test "an officer can keep a clearance, but can't stretch it to new text or a new
 
   expect broken_by(officer, db => force_save(edit db, "ready", file))
     == "only a supervisor clears a repeat"
+}
+
+test "only a supervisor ignores a part, or stretches that to another detail or reason" {
+  rule = "only a supervisor ignores a part"
+  var file = ignoring.roses()
+  ignoring.ignore_as_shown(edit file, "Rose")
+  expect broken_by(supervisor, db => force_save(edit db, "draft", file)) is none
+  expect broken_by(officer, db => force_save(edit db, each("draft", "new"), file)) == rule
+
+  var before = sample_state()
+  force_save(edit before, "draft", file)
+  expect broken_after(before, officer, db => force_save(edit db, "draft", file)) is none
+  if each(true, false) {
+    file.ignored["rose"].details.add("another")
+  } else {
+    file.ignored["rose"].reasons.push(:source)
+  }
+
+  expect broken_after(before, officer, db => force_save(edit db, "draft", file)) == rule
 }
 
 test "a release is the public copy of a reviewed file, which then doesn't change" {
