@@ -122,7 +122,7 @@ fn set_up_users(name: Str) -> Customer {
       "/_calls/people/*",
       "/_calls/practice/*",
       "/_calls/releasing/* except /_calls/releasing/ask_for_review /_calls/releasing/preview",
-      "/_calls/review/decide",
+      "/_calls/review/* except /_calls/review/list",
     ],
     refused: [(signed_out, "/_calls/account/my_role"), (boss, only_for_admins)],
     leavers: [(leaver, admin.new_call(Server.people.set_disabled(leaver_id, true)))],

@@ -6,6 +6,7 @@ import ./access
 import ./case_file { CaseFile, Place }
 import ./context
 import ./history { quote }
+import ./ignoring { Grounds }
 import ./matching
 import ./repeats { Decision, Repeat }
 import ./sought { Detail }
@@ -33,9 +34,16 @@ pub data Group {
 }
 
 // The details that a part comes from, each in quotes, and shortened if it's long.
-pub data Origin { names: List<Text> }
+pub data Origin { names: List<Text>, grounds: Grounds }
 
-pub data RepeatList { groups: List<Group> = [], listed: Int = 0, total: Int = 0 }
+pub data IgnoredPart { key text: Text, origin: Origin }
+
+pub data RepeatList {
+  groups: List<Group> = [],
+  listed: Int = 0,
+  total: Int = 0,
+  ignored: List<IgnoredPart>,
+}
 
 const max_listed = 200
 const context_size = 110
@@ -45,7 +53,9 @@ export query list(user: User, db: State, file_id: Text, are_cleared: Bool) -> Re
   file = access.file(db, user, file_id)
   details = repeats.details(file)
   names = names_by_id(details)
-  var found = RepeatList {}
+  ignored = ignoring.ignored_parts(file)
+    .map(part => IgnoredPart { text: part.text, origin: Origin(part, names) })
+  var found = RepeatList { ignored }
   for detail in details {
     wanted =
       detail.repeats.filter(it => it.is_cleared == are_cleared).sorted_by(it => it.is_inside_word)
@@ -75,7 +85,7 @@ fn names_by_id(details: [Detail]) -> Map<Text, Text> {
 }
 
 fn Origin.new(part: Detail, names: Map<Text, Text>) -> Origin {
-  Origin { names: part.sources.map(id => names[id]) }
+  Origin { names: part.sources.map(id => names[id]), grounds: Grounds.of(part) }
 }
 
 fn Excerpt.new(file: CaseFile, repeat: Repeat) -> Excerpt {
@@ -130,4 +140,28 @@ fn describe(file: CaseFile, places: [Place]) -> Text {
   }
 
   "{places.size.with_noun("repeat", "repeats")} of {quotes.values().join(", ")}"
+}
+
+// ## Ignoring a part
+
+export mutation ignore(
+  user: User,
+  edit db: State,
+  edit tx: Tx,
+  file_id: Text,
+  typed: Text,
+  shown: Seen<Grounds>,
+) {
+  access.check_is_supervisor(tx, "ignore a part")
+  var file = access.file_to_change(db, user, file_id)
+  listed = ignoring.ignore(edit file, typed, shown.value)
+  history.save(edit db, tx, file_id, file, "ignored the part {quote(listed)}")
+}
+
+export mutation look_again(user: User, edit db: State, edit tx: Tx, file_id: Text, typed: Text) {
+  access.check_is_supervisor(tx, "have a part looked for again")
+  var file = access.file_to_change(db, user, file_id)
+  listed = ignoring.look_again(edit file, typed)
+  repeats.check_limit(access.file(db, user, file_id), file)
+  history.save(edit db, tx, file_id, file, "had the part {quote(listed)} looked for again")
 }

@@ -1,12 +1,14 @@
 import tasks
 import test_tabs { css, in_row }
+import server/saved_state
 import server/scenarios { TestClient, wait }
 import ../share/common_words
+import ../share/roles { Role }
 import ./documents { history_of, retype_as }
 import ./files { new_file }
 import ./main { play }
 import ./marks { mark_as }
-import ./case_file { file_with, mark }
+import ./case_file { file_with, mark, memo }
 import ./reading_room
 import ./releasing { release_as }
 import ./people { officer, supervisor }
@@ -235,4 +237,145 @@ test "a file that was released with a part showing stays public, and the list co
   expect files.list(backend.fake_user("ann"), db).map(it => (it.status, it.open_repeats))
     == [(files.Status.released, 1)]
   expect reading_room.one(none, db, 1, "").contents.documents[2].body == [:text("Ms Reyes left.")]
+}
+
+// ## Ignoring a part
+
+// What the list of open repeats shows of this part.
+pub fn as_listed(reader: TestClient, file_id: Str, text: Str) -> Seen<Grounds> {
+  groups = reader.send(Server.review.list(file_id, false)).groups
+  group = groups.first_where(it => it.detail == text) else panic("it's listed")
+  Seen.of(group.origin?.grounds else panic("it's a part"))
+}
+
+pub fn ignore_as(boss: TestClient, file_id: Str, text: Str) {
+  boss.send(Server.review.ignore(file_id, text, as_listed(boss, file_id, text)))
+}
+
+fn ignored_in(reader: TestClient, file_id: Str) -> List<Text> {
+  reader.send(Server.review.list(file_id, false)).ignored.map(it => it.text)
+}
+
+// "Rose" has two repeats.
+pub fn file_with_a_part(typist: TestClient) -> Text {
+  file = new_file(typist, ["She lives at 14 Rose Street. Rose Tanaka rang. Rose is afraid."])
+  mark_as(typist, file, 2, "14 Rose Street")
+  file
+}
+
+test "a supervisor ignores a part and has it looked for again, and an officer can do neither"
+    with scenarios, test_tabs {
+  play(() => {
+    (ann, sam) = (officer("ann"), supervisor("sam"))
+    file = new_file(ann, ["She lives at 14 Rose Street. The Mill Street pier is shut."])
+    mark_as(ann, file, 2, "14 Rose Street")
+    (desk, boss) = (ann.open_tab("/files/{file}/repeats"), sam.open_tab("/files/{file}/repeats"))
+    expect desk.is_visible("To decide (1)") and not desk.is_visible("Ignore in this file")
+    expect ignore_as(ann, file, "Street") fails e and e.kind is :forbidden
+
+    earlier = history_of(sam, file)
+    boss.click("Ignore in this file")
+    expect boss.is_visible("There are no repeats left to decide.")
+    expect history_of(sam, file) == ["sam ignored the part “Street”"] + earlier
+
+    _ = ann.send(Server.documents.add(file, memo("Quay Street is open. Post to 14 ROSE STREET.")))
+    wait(15s)
+    expect desk.texts(css("mark")) == ["14 ROSE STREET"]
+      and not boss.is_visible("Ignore in this file")
+    expect desk.texts(css(".ignored li")) == ["Street Personal details Part of “14 Rose Street”"]
+    expect ann.send(Server.review.look_again(file, "Street")) fails e and e.kind is :forbidden
+
+    boss.click("Look for it again")
+    expect boss.is_visible("To decide (3)") and not boss.is_visible("Ignored parts")
+    expect history_of(sam, file)[0] == "sam had the part “Street” looked for again"
+  })
+}
+
+test "ignoring that a mark has ended doesn't start again when that's removed" with scenarios {
+  play(() => {
+    (ann, sam) = (officer("ann"), supervisor("sam"))
+    file = file_with_a_part(ann)
+    ignore_as(sam, file, "Rose")
+    name = ann.send(Server.marks.find(file, 2, "Rose Tanaka"))[0]
+    ann.send(Server.marks.add(file, name, :personal))
+    expect ignored_in(sam, file).is_empty() and open_repeats(sam, file).size == 1
+    ann.send(Server.marks.remove(file, name, :personal))
+    expect ignored_in(sam, file).is_empty() and open_repeats(sam, file).size == 2
+  })
+}
+
+test "Ignore doesn't answer a detail that a colleague has only just marked"
+    with scenarios, test_tabs {
+  play(() => {
+    (ann, sam) = (officer("ann"), supervisor("sam"))
+    file = file_with_a_part(ann)
+    tab = sam.open_tab("/files/{file}/repeats")
+    tab.set_network(:late_request(3s))
+    tab.click("Ignore in this file")
+    mark_as(ann, file, 2, "Rose Tanaka")
+    wait(15s)
+    expect tab.screen().contains("That part now comes from another detail")
+    expect open_repeats(sam, file).size == 1 and history_of(sam, file)[0].starts_with("ann marked")
+  })
+}
+
+test "Ignore is stopped once if another detail has appeared on the screen"
+    with scenarios, test_tabs {
+  play(() => {
+    (ann, sam) = (officer("ann"), supervisor("sam"))
+    file = file_with_a_part(ann)
+    tab = sam.open_tab("/files/{file}/repeats")
+    mark_as(ann, file, 2, "Rose Tanaka")
+    wait(15s)
+    for left in [1, 0] {
+      tab.click("Ignore in this file")
+      expect open_repeats(sam, file).size == left
+    }
+  })
+}
+
+test "if ignoring races a mark on another detail, the part isn't left ignored" with scenarios {
+  play(() => {
+    (ann, sam) = (officer("ann"), supervisor("sam"))
+    file = file_with_a_part(ann)
+    shown = as_listed(sam, file, "Rose")
+    name = ann.send(Server.marks.find(file, 2, "Rose Tanaka"))[0]
+    _ = simulate(only: [], () => tasks.map_index(2, i => if i == 0 {
+      sam.post_call(Server.review.ignore(file, "Rose", shown))
+    } else {
+      ann.post_call(Server.marks.add(file, name, :personal))
+    }))
+
+    expect ignored_in(sam, file).is_empty() and open_repeats(sam, file).size == 1
+  })
+}
+
+test "an earlier release's part can't be ignored until it's withdrawn, and then blocks a release" {
+  var file = file_with(["Ask Dana Reyes.", "Ms Reyes left."])
+  mark(edit file, 2, "Dana Reyes")
+  var db = state.released_long_ago(file)
+  var tx = saved_state.fake_tx("sam", Moment.epoch(), Role.supervisor.rank())
+  (sam, shown) = (backend.fake_user("sam"), Seen.of(ignoring.grounds_of(file, "Reyes")))
+  expect ignore(sam, edit db, edit tx, "old", "Reyes", shown) fails calls.CallError(e)
+    and e.message.contains("has been released")
+  releasing.withdraw(sam, edit db, edit tx, "old", Seen.of(1), "A name shows.")
+  expect releasing.release(sam, edit db, edit tx, "old", Seen.of(2)) fails calls.CallError(e)
+    and e.message.contains("still has 1 repeat")
+  ignore(sam, edit db, edit tx, "old", "Reyes", shown)
+  releasing.release(sam, edit db, edit tx, "old", Seen.of(3))
+  expect look_again(sam, edit db, edit tx, "old", "Reyes") fails calls.CallError(e)
+    and e.message.contains("has been released")
+}
+
+test "a part isn't looked for again if that would make more than 500,000 repeats" {
+  set_time_limit(120s)
+  var db = State {}, tx = saved_state.fake_tx("sam", Moment.epoch(), Role.supervisor.rank())
+  state.force_save(edit db, "full", ignoring.crowded_but_for_a_part())
+  expect look_again(
+    backend.fake_user("sam"),
+    edit db,
+    edit tx,
+    "full",
+    "Rose",
+  ) fails calls.CallError(e) and e.message.contains("500,000")
 }

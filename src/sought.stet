@@ -21,7 +21,8 @@ pub data Detail {
   repeats: List<Repeat> = [],
 }
 
-// A detail may be a whole document, and have thousands of parts, so those go by a digest of its key.
+// A detail may be a whole document, and have thousands of parts, so those go by a digest of its
+// key.
 fn id_of(key: Str) -> Text { codec.base64(sha256.sha256(key)) }
 
 // Gives them by their keys, with no repeats yet. Whole details come before parts.

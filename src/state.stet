@@ -208,7 +208,8 @@ fn ignores_nothing_new(old_file: CaseFile?, new_file: CaseFile?) -> Bool {
 
 fn only_removes_marks(old_file: CaseFile?, new_file: CaseFile?) -> Bool {
   (some(earlier), some(file)) = (old_file, new_file) else return false
-  file.documents.all(now => earlier.documents.any(was => {
-    was.id == now.id and was.text == now.text and now.marks.all(it => was.marks.has(it))
-  }))
+  file.mark_count() < earlier.mark_count()
+    and file.documents.all(now => earlier.documents.any(was => {
+      was.id == now.id and was.text == now.text and now.marks.all(it => was.marks.has(it))
+    }))
 }

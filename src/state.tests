@@ -190,3 +190,12 @@ test "only removing a mark takes a file past its limit on repeats" {
   expect broken_by(officer, db => force_save(edit db, "draft", repeats.crowded_file(0))) is none
   expect broken_by(officer, db => force_save(edit db, "new", repeats.crowded_file(1))) == rule
 }
+
+test "having a part looked for again can't take a file past its limit" {
+  set_time_limit(120s)
+  var file = ignoring.crowded_but_for_a_part(), before = State {}
+  force_save(edit before, "full", file)
+  _ = ignoring.look_again(edit file, "Rose")
+  expect broken_after(before, supervisor, db => force_save(edit db, "full", file))
+    == "only removing a mark takes a file past its limit on repeats"
+}

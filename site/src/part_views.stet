@@ -1,9 +1,49 @@
 // What the Repeats screen says about the parts of a detail.
+import calls
+import icons { Icon }
 import ../../share/common_words
-import ../../src/review { Origin }
+import ../../share/reasons
+import ../../src/ignoring { Grounds }
+import ../../src/review { IgnoredPart, Origin }
 
 pub view PartOf(origin: Origin) {
   <p class="part-of muted">"Part of {origin.names.join(", ")}"</p>
+}
+
+pub view IgnoreButton(file_id: Text, text: Text, grounds: Grounds) {
+  live weighed = calls.deciding_on(grounds)
+
+  <button class="small" on.click={await Server.review.ignore(file_id, text, @weighed.seen)}>
+    "Ignore in this file"
+  </button>
+}
+
+pub view IgnoredParts(file_id: Text, ignored: List<IgnoredPart>, may_decide: Bool) {
+  if ignored.is_empty() { return }
+  <section class="card ignored" aria-label="Ignored parts">
+    <hgroup>
+      <h2>"Ignored parts"</h2>
+      <p>
+        "These aren't looked for anywhere in this file, until they come from another detail or gain a reason."
+      </p>
+    </hgroup>
+    <ul class="list" tabindex="-1">
+      for one in ignored {
+        <li>
+          <div>
+            <b>{one.text}</b>
+            <small>{reasons.labels(one.origin.grounds.reasons)}</small>
+            <PartOf origin={one.origin}/>
+          </div>
+          if may_decide {
+            <button on.click={await Server.review.look_again(file_id, one.text)}>
+              <Icon name={icons.undo_2}/>"Look for it again"
+            </button>
+          }
+        </li>
+      }
+    </ul>
+  </section>
 }
 
 pub view AboutParts() {

@@ -6,7 +6,7 @@ import ../../src/files
 import ../../src/repeats { Decision }
 import ../../src/review { Excerpt, Group }
 import ./file_layout { document_label, FileLayout }
-import ./part_views { AboutParts, PartOf }
+import ./part_views { AboutParts, IgnoreButton, IgnoredParts, PartOf }
 
 view ReviewScreen(
   file_id: Text,
@@ -14,6 +14,7 @@ view ReviewScreen(
 ) at "/files/{file_id}/repeats" in FileLayout {
   live file = await Server.files.overview(file_id)
   live found = await Server.review.list(file_id, @cleared)
+  live may_decide = @file.may_decide and @file.status is not :released
 
   <div class="stack review" tabindex="-1">
     <div class="row">
@@ -31,11 +32,7 @@ view ReviewScreen(
       </div>
     </div>
     for group in @found.groups key group.detail {
-      <RepeatGroup
-        file_id={file_id}
-        group={group}
-        may_decide={@file.may_decide and @file.status is not :released}
-      />
+      <RepeatGroup file_id={file_id} group={group} may_decide={@may_decide}/>
     }
     if @found.listed < @found.total {
       <p class="alert">
@@ -54,6 +51,7 @@ view ReviewScreen(
         </p>
       </div>
     }
+    <IgnoredParts file_id={file_id} ignored={@found.ignored} may_decide={@may_decide}/>
     <AboutParts/>
   </div>
 }
@@ -83,6 +81,9 @@ view RepeatGroup(file_id: Text, group: Group, may_decide: Bool) {
         <button class="small" on.click={await decide(file_id, @inside, :clear, @weighed.seen)}>
           "Clear {@inside.size} inside other words"
         </button>
+      }
+      if may_decide and group.origin is some(origin) {
+        <IgnoreButton file_id={file_id} text={group.detail} grounds={origin.grounds}/>
       }
     </header>
     if group.origin is some(origin) { <PartOf origin={origin}/> }
