@@ -11,6 +11,7 @@ import ./releasing { release_as }
 import ./reading_room
 import ./documents
 import ./reset
+import ./review
 
 // This finds each export by itself, and fails if someone can use one that isn't for their role, or
 // can see what isn't shared with them.
@@ -84,6 +85,26 @@ fn add_with_secret(typist: TestClient, file_id: Str, secret: Str) -> Reply {
   for word in secret.words() { mark_as(typist, file_id, 2, word) }
 
   reply
+}
+
+test "a visitor can't tell whether a part was ignored, or its repeats were cleared" with scenarios {
+  set_time_limit(5m)
+  two_worlds.run(play, worlds => {
+    (admin, visitor) = (signed_in("admin"), anonymous())
+    file = review.file_with_a_part(admin)
+    (shown, places) = (review.as_listed(admin, file, "Rose"), review.open_repeats(admin, file))
+    _ = worlds.secretly_either(
+      owner: admin,
+      outsiders: [copy visitor],
+      () => admin.post_call(Server.review.ignore(file, "Rose", shown)),
+      () => admin.post_call(Server.review.decide(file, places, :clear, review.as_personal())),
+    )
+    release_as(admin, file)
+    try_reset_codes(visitor)
+    _ = visitor.send(Server.reading_room.find("rose", 1))
+    _ = visitor.send(Server.reading_room.one(1, "rose"))
+    expect visitor.post_call(Server.marks.find(file, 2, "rose")).status() == 401
+  })
 }
 
 test "a visitor can't tell that an unreleased file exists" with scenarios {

@@ -4,7 +4,8 @@ import server/backend { Tx, User }
 import ../share/roles { Role }
 import ./access
 import ./case_file { Note }
-import ./history
+import ./history { quote }
+import ./ignoring
 import ./public_text { PublicCopy }
 import ./repeats
 import ./state { Release, State }
@@ -27,13 +28,18 @@ export mutation send_back(user: User, edit db: State, edit tx: Tx, file_id: Text
   history.save(edit db, tx, file_id, file, "sent the file back: {note}")
 }
 
-pub data Preview { revision: Int, contents: PublicCopy }
+// Each of `ignored_parts` is in quotes, and shortened if it's long.
+pub data Preview { revision: Int, contents: PublicCopy, ignored_parts: List<Text> }
 
 // A release stays as it was published, though today's rules may give another copy of its file.
 export query preview(user: User, db: State, file_id: Text) -> Preview {
   file = access.file(db, user, file_id)
   documents = db.releases.get(file_id)?.documents else file.public_copy()
-  Preview { revision: db.revision(file_id), contents: PublicCopy(documents) }
+  Preview {
+    revision: db.revision(file_id),
+    contents: PublicCopy(documents),
+    ignored_parts: ignoring.ignored_parts(file).map(it => quote(it.text)),
+  }
 }
 
 // `revision` is the one that the supervisor was shown, so they can't release a change unread.

@@ -1,5 +1,5 @@
 import tasks
-import test_tabs { css }
+import test_tabs { css, open_tab }
 import server/scenarios { TestClient, becomes_true }
 import ./case_file { file_with, mark, memo }
 import ./documents { history_of, retype_as }
@@ -8,7 +8,7 @@ import ./main { play }
 import ./marks { mark_as }
 import ./people { officer, supervisor }
 import ./reading_room
-import ./review { as_personal, file_with_a_repeat, open_repeats }
+import ./review { as_personal, file_with_a_part, file_with_a_repeat, ignore_as, open_repeats }
 
 pub fn as_it_is(reader: TestClient, file_id: Str) -> Seen<Int> {
   Seen.of(reader.send(Server.files.overview(file_id)).revision)
@@ -190,6 +190,44 @@ test "Release is refused once if a colleague has changed the copy on the screen"
       tab.click("Release it")
       expect status_of(sam, file) == status
     }
+  })
+}
+
+test "the Public copy screen names the ignored parts, and a visitor is told nothing of them"
+    with scenarios, test_tabs {
+  play(() => {
+    (ann, sam) = (officer("ann"), supervisor("sam"))
+    file = file_with_a_part(ann)
+    _ = ann.send(Server.documents.add(file, memo("Mill Street")))
+    tab = ann.open_tab("/files/{file}/copy")
+    expect not tab.screen().contains("Ignored")
+    for text in ["Street", "Rose"] { ignore_as(sam, file, text) }
+    expect becomes_true(
+      15s,
+      () => tab.is_visible(
+        "Ignored in this file: “Rose”, “Street”. Nothing checks whether this copy shows those parts of what's withheld."
+      ),
+    )
+
+    release_as(sam, file)
+    boss = sam.open_tab("/files/{file}/repeats")
+    expect boss.count(css(".ignored li")) == 2 and not boss.is_visible("Look for it again")
+    visitor = open_tab("/releases/1", browser: "visitor")
+    expect visitor.screen().contains("Rose is afraid.") and not visitor.screen().contains("Ignored")
+  })
+}
+
+test "a release is stopped by ignoring that wasn't seen, and by a part that's looked for again"
+    with scenarios {
+  play(() => {
+    (sam, sue) = (supervisor("sam"), supervisor("sue"))
+    file = file_with_a_part(sam)
+    before_ignoring = as_it_is(sam, file)
+    ignore_as(sue, file, "Rose")
+    expect sam.send(Server.releasing.release(file, before_ignoring)) fails e
+      and e.message.contains("since you read it")
+    sue.send(Server.review.look_again(file, "Rose"))
+    expect release_as(sam, file) fails e and e.message.contains("still has 2 repeats")
   })
 }
 

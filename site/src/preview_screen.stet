@@ -11,8 +11,24 @@ view PreviewScreen(file_id: Text) at "/files/{file_id}/copy" in FileLayout {
   live file = await Server.files.overview(file_id)
   live preview = await Server.releasing.preview(file_id)
 
-  if @file.status is not :released { <ReleaseBar file={@file} revision={@preview.revision}/> }
+  if @file.status is not :released {
+    <IgnoredNotice file_id={file_id} ignored={@preview.ignored_parts}/>
+    <ReleaseBar file={@file} revision={@preview.revision}/>
+  }
   <CopyReader contents={@preview.contents}/>
+}
+
+view IgnoredNotice(file_id: Text, ignored: List<Text>) {
+  if ignored.is_empty() { return }
+  <div class="notice">
+    <p>
+      <b class="warning">"Ignored in this file: "</b>
+      "{ignored.join(", ")}. Nothing checks whether this copy shows "
+      if ignored.size == 1 { "that part" } else { "those parts" }
+      " of what's withheld."
+    </p>
+    <a class="button" href="/files/{file_id}/repeats">"See the ignored parts"</a>
+  </div>
 }
 
 view ReleaseBar(file: Overview, revision: Int) {
