@@ -2,6 +2,7 @@
 import unicode
 import ../share/span { Span }
 import ./characters
+import ./trigrams
 
 part proofs/matching
 
@@ -16,7 +17,9 @@ pub type Folded {
   pub readonly purpose: Purpose,
   letters: Text,
   sources: List<Span>,
+  index: trigrams.Index? = none,
 }
+  claim @index is not some(index) or index.is_of(@letters)
   claim @letters.bytes == key_between(@text, 0, @text.size, @purpose)
     and @sources.size == @letters.size
   claim every i, source in @sources { is_source(source, i, @text, @purpose) }
@@ -44,6 +47,13 @@ pub fn Folded.new(text: Str, purpose: Purpose = :words) -> Folded {
   }
 
   Folded { text, purpose, letters, sources }
+}
+
+// Makes `find` much quicker, in about the time of some hundreds of searches.
+pub fn Folded.add_index(edit self) {
+  claim @text == old @text and @purpose == old @purpose
+
+  @index = trigrams.Index(@letters)
 }
 
 const ascii_keys: List<List<Text>> =
@@ -162,7 +172,7 @@ pub fn Folded.find(self, key: Str) -> List<Span> {
 
   claim every span in result { has_key(@text, span, key, @purpose) }
 
-  var found = List<Span>(), from = 0
+  var found = List<Span>()
   prove every span: Span {
     if spells(@text, span, key, @purpose) { @leads_to(span, key) }
   } by {
@@ -170,22 +180,21 @@ pub fn Folded.find(self, key: Str) -> List<Span> {
   }
 
   if key.is_empty() { return found }
-  while @letters.bytes[from..].find_bytes(key) is some(distance) {
+  starts = trigrams.find(key, @letters, @index)
+  for done, at in starts {
     invariant every span: Span {
       if spells(@text, span, key, @purpose)
-          and key_between(@text, 0, span.start, @purpose).size < from {
+          and starts[..done].has(key_between(@text, 0, span.start, @purpose).size) {
         found.has(span)
       }
     }
 
-    at = from + distance
     end = characters.run_end(@text, @sources[at + key.size - 1].end, is_accent)
     span = Span { start: @sources[at].start, end }
     proof a_match_has_the_key(self, at, span, key)
 
     // One character may fold to several, as ß does to ss, and so have the key twice.
     if found.last() != span { found.push(span) }
-    from = at + 1
   }
 
   found

@@ -59,7 +59,7 @@ fn add_repeats(edit by_key: Map<Text, Detail>, searched: Document) {
   claim every key, detail in by_key { lists_all(detail, key, searched) }
   claim every key: Text { has_grown((old by_key).get(key), by_key.get(key)) }
 
-  var search = Search(searched)
+  var search = Search(searched, by_key.size)
   for key, edit detail in by_key { detail.repeats.append(search.find(key, detail)) }
 }
 
@@ -77,12 +77,17 @@ type Search {
     every reason in reasons { is_cleared_for(reason, span, @searched) }
   }
 
-fn Search.new(searched: Document) -> Search {
+// It's quicker to read a text for each of this many keys than to index it.
+const most_keys_without_index = 200
+
+fn Search.new(searched: Document, key_count: Size) -> Search {
   claim identical(result.searched, searched)
 
+  var folded = Folded(searched.text, :repeats)
+  if key_count > most_keys_without_index { folded.add_index() }
   Search {
     searched,
-    folded: Folded(searched.text, :repeats),
+    folded,
     hidden: redaction.hidden_stretches(searched.text, searched.marks),
     cleared_for: Map.of(searched.clearances, it => (it.span, it.reasons)),
     covers: Covers(searched.text.size),
@@ -116,11 +121,14 @@ fn showing(key: Str, is_part: Bool, folded: Folded, hidden: [Span]) -> List<Span
     if shows(key, is_part, span, folded.text, hidden) { result.has(span) }
   }
 
+  // Most keys aren't in most documents.
+  spans = folded.find(key)
+  if spans.is_empty() { return [] }
   shortest = if is_part { shortest_part_inside_words } else { shortest_detail_inside_words }
   is_short = key.char_count() < shortest
-  folded.find(key).filter(span => {
+  spans.filter(span => {
     not (is_short and matching.is_inside_word(folded.text, span))
-      and not hidden.any(stretch => stretch.contains(span))
+      and hidden.get(hidden.partition_point(it => it.end < span.end))?.contains(span) != true
   })
 }
 
@@ -145,7 +153,7 @@ fn count_in(searched: Document, by_key: Map<Text, Detail>) -> Count {
     every key, detail in by_key { detail.is_part or is_settled(key, detail.reasons, searched) }
   }
 
-  var search = Search(searched)
+  var search = Search(searched, by_key.size)
   var count = Count {}
   for key, detail in by_key {
     invariant every done, earlier in by_key {
@@ -184,7 +192,7 @@ fn has_more_than(most: Int, file: CaseFile) -> Bool {
   by_key = sought.in_file(file)
   var total = 0
   for searched in file.documents {
-    var search = Search(searched)
+    var search = Search(searched, by_key.size)
     for key, detail in by_key {
       total += search.find(key, detail).size
       if total > most { return true }

@@ -1,8 +1,10 @@
 #!/usr/bin/env python3
 """Takes a file that's at the limits through the built server, from typing to a visitor's search."""
 import http.cookiejar
+import itertools
 import json
 import os
+import string
 import subprocess
 import time
 import urllib.error
@@ -116,6 +118,38 @@ def pass_the_limit_on_repeats():
     assert call(office, "files/list")[0]["open_repeats"] == expected
 
 
+def change_a_file_with_thousands_of_parts():
+    """It has 99 documents of 590 names. The first 15 are marked whole, and the rest repeat their names."""
+    names = ["Q" + "".join(rest) for rest in itertools.product(string.ascii_lowercase, repeat=3)][: 15 * 590]
+    stream = itertools.chain(names, itertools.cycle(reversed(names)))
+    bodies = [" ".join(itertools.islice(stream, 590)) for _ in range(99)]
+    file_id = call(office, "files/start", cover={"title": "Names", "body": ""})
+    ids = [call(office, "documents/add", file_id=file_id, typed={"title": "Memo", "body": body}) for body in bodies]
+    for document_id, body in zip(ids[:15], bodies):
+        place = {"document_id": document_id, "version": 1, "span": {"start": 6, "end": 6 + len(body)}}
+        call(office, "marks/add", file_id=file_id, place=place, reason="source")
+
+    expected, times = 84 * 590, {}
+
+    def timed(name, change):
+        began = time.monotonic()
+        change()
+        times.setdefault(name, []).append(time.monotonic() - began)
+
+    for round in range(3):
+        assert call(office, "files/overview", id=file_id)["open_repeats"] == expected
+        ignored, withheld = call(office, "review/list", file_id=file_id, are_cleared=False)["groups"][:2]
+        part, places = {"file_id": file_id, "typed": ignored["detail"]}, [it["place"] for it in withheld["excerpts"]]
+        timed("ignore", lambda: call(office, "review/ignore", **part, shown=ignored["origin"]["grounds"]))
+        timed("save", lambda: retype(file_id, 1, f"Round {round}"))
+        timed("withhold", lambda: call(office, "review/decide", file_id=file_id, places=places, decision="withhold", shown=["source"]))
+        timed("look again", lambda: call(office, "review/look_again", **part))
+        expected -= len(places)
+
+    # Other scripts run beside this one, so each change has three tries.
+    assert all(min(seconds) < 1 for seconds in times.values()), times
+
+
 def release_file(file_id):
     revision = call(office, "releasing/preview", file_id=file_id)["revision"]
     call(office, "releasing/release", file_id=file_id, revision=revision)
@@ -140,6 +174,7 @@ try:
     check_public_copy()
     replace_every_mark_at_once()
     pass_the_limit_on_repeats()
+    change_a_file_with_thousands_of_parts()
 finally:
     server.terminate()
     server.wait()
