@@ -95,7 +95,7 @@ pub fn CaseFile.add_document(edit self, wording: Wording) -> Int {
 
 pub fn CaseFile.retype_document(edit self, id: Int, wording: Wording) {
   claim if fails { identical(self, old self) }
-  claim forgets_nothing(old self, self)
+  claim forgets_nothing(old self, self) and identical(@ignored, old @ignored)
   claim if succeeds { @is_edit_of(old self, id, wording) }
   claim every typed in @documents { typed.clearances.is_empty() or (old @documents).has(typed) }
 
@@ -126,7 +126,7 @@ pub fn CaseFile.remove_document(edit self, id: Int) {
 }
 
 fn CaseFile.remember(edit self, phrases: [Phrase]) {
-  claim @documents == old @documents
+  claim @documents == old @documents and identical(@ignored, old @ignored)
   claim every phrase in old @remembered + phrases { @remembered.has(phrase) }
 
   for phrase in phrases {
@@ -165,6 +165,11 @@ pub fn CaseFile.text_at(self, place: Place) -> Str {
 
 pub fn CaseFile.add_mark(edit self, place: Place, reason: Reason) {
   claim keeps_marks(old self, self, except: none)
+  claim every now in @documents {
+    any was in old @documents {
+      (now.id, now.text, now.clearances) == (was.id, was.text, was.clearances)
+    }
+  }
 
   // The mark is on the version of the text that it was selected in.
   claim if succeeds {

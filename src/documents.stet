@@ -6,6 +6,7 @@ import ./access
 import ./case_file { CaseFile, cover_id }
 import ./document { Document, Uncovered, Wording }
 import ./history { quote }
+import ./ignoring
 import ./marked_lines
 import ./proposal { Outcome, Proposal }
 import ./redaction { Mark }
@@ -81,6 +82,13 @@ export mutation retype(
     )
   }
 
+  claim if succeeds {
+    ignoring.ignores_nothing_new(
+      access.file(old db, user, file_id).ignored,
+      access.file(db, user, file_id).ignored,
+    )
+  }
+
   file = access.file_to_change(db, user, file_id)
   before = file.document(id)
   typed = change.over(before.wording())
@@ -101,7 +109,9 @@ export query propose(user: User, db: State, file_id: Text, id: Int, typed: Wordi
 }
 
 fn retyped(file: CaseFile, id: Int, typed: Wording) -> CaseFile {
-  claim if succeeds { result.is_edit_of(file, id, typed) }
+  claim if succeeds {
+    result.is_edit_of(file, id, typed) and identical(result.ignored, file.ignored)
+  }
 
   var edited = copy file
   edited.retype_document(id, typed) catch Uncovered(uncovered) {

@@ -2,6 +2,7 @@
 import calls
 import ../share/reasons { Reason }
 import ./case_file { CaseFile }
+import ./document { Phrase }
 import ./history { quote }
 import ./matching
 import ./sought { Detail }
@@ -25,6 +26,13 @@ pub fn is_ignored(file: CaseFile, key: Str, detail: Detail) -> Bool {
   detail.is_part and file.ignored.get(key) is some(weighed) and weighed.include(Grounds.of(detail))
 }
 
+// Whether the part with this key was ignored with that phrase's detail and its reason in view.
+pub spec fn was_ignored_for(phrase: Phrase, key: Str, file: CaseFile) -> Bool {
+  file.ignored.get(key) is some(weighed)
+    and weighed.details.has(sought.id_for(phrase))
+    and weighed.reasons.has(phrase.reason)
+}
+
 // In the order that they'd be listed in.
 pub fn ignored_parts(file: CaseFile) -> List<Detail> { in_force(file).values() }
 
@@ -42,10 +50,7 @@ pub fn ignore(edit file: CaseFile, typed: Str, shown: Grounds) -> Text {
   claim identical(file, CaseFile { ..old file, ignored: file.ignored })
 
   // Nothing is newly ignored but this part, and only on grounds that the supervisor was shown.
-  claim every key, grounds in file.ignored {
-    (old file).ignored.get(key) == grounds
-      or (key == matching.key_of(typed, :repeats) and shown.include(grounds))
-  }
+  claim ignores_only(matching.key_of(typed, :repeats), shown, old file, file)
 
   key = matching.key_of(typed, :repeats)
   by_key = sought.details_and_parts(file)
@@ -65,6 +70,13 @@ pub fn ignore(edit file: CaseFile, typed: Str, shown: Grounds) -> Text {
   found.text
 }
 
+pub spec fn ignores_only(chosen: Str, shown: Grounds, before: CaseFile, after: CaseFile) -> Bool {
+  every key, now in after.ignored {
+    (before.ignored.get(key) is some(was) and was.include(now))
+      or (key == chosen and shown.include(now))
+  }
+}
+
 // Returns the part, as it's listed.
 pub fn look_again(edit file: CaseFile, typed: Str) -> Text {
   key = matching.key_of(typed, :repeats)
@@ -76,14 +88,15 @@ pub fn look_again(edit file: CaseFile, typed: Str) -> Text {
 
 // Keeps just the grounds that each ignored part still has. Otherwise, ignoring that has ended would
 // start again when someone removed a mark, or made one again.
-pub fn drop_ended(edit file: CaseFile) {
-  claim identical(file, CaseFile { ..old file, ignored: file.ignored })
-  claim ignores_nothing_new((old file).ignored, file.ignored)
+pub fn drop_ended(edit file: CaseFile) { file.ignored = current_grounds(file) }
+
+fn current_grounds(file: CaseFile) -> Map<Text, Grounds> {
+  claim ignores_nothing_new(file.ignored, result)
 
   var kept = Map<Text, Grounds>()
   for key, detail in in_force(file) { kept[key] = Grounds.of(detail) }
 
-  file.ignored = kept
+  kept
 }
 
 pub fn ignores_nothing_new(before: Map<Text, Grounds>, after: Map<Text, Grounds>) -> Bool {

@@ -61,6 +61,10 @@ export mutation release(
     db.releases.has(file_id) and repeats.is_fully_reviewed(access.file(db, user, file_id))
   }
 
+  claim if succeeds {
+    repeats.shows_no_part_unasked(access.file(db, user, file_id))
+  }
+
   access.check_is_supervisor(tx, "release a file")
   file = access.file_to_change(db, user, file_id)
   revision.check_unchanged(

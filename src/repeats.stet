@@ -5,6 +5,7 @@ import ../share/reasons { Reason }
 import ./case_file { CaseFile, Place }
 import ./covers { Covers }
 import ./document { Document, Phrase }
+import ./ignoring
 import ./matching { Folded }
 import ./redaction
 import ./sought { Detail }
@@ -81,7 +82,7 @@ type Search {
 const most_keys_without_index = 200
 
 fn Search.new(searched: Document, key_count: Size) -> Search {
-  claim identical(result.searched, searched)
+  claim identical(result.searched, searched) and has_only_cleared(result.covers, searched)
 
   var folded = Folded(searched.text, :repeats)
   if key_count > most_keys_without_index { folded.add_index() }
@@ -98,13 +99,39 @@ fn Search.find(edit self, key: Str, detail: Detail) -> List<Repeat> {
   claim identical(@searched, old @searched)
   claim detail.is_part or has_all(result, key, detail.reasons, @searched)
 
-  why = detail.reasons
-  var spans = showing(key, detail.is_part, @folded, @hidden)
-  if detail.is_part {
-    spans.retain(span => not @covers.has(span, why))
-  } else {
-    @covers.add(spans, why)
+  // A part may be left out for being inside a whole repeat, so that has to have been cleared too.
+  claim if has_only_cleared(old @covers, @searched) and result.all(it => it.is_cleared) {
+    has_only_cleared(@covers, @searched) and is_settled(key, detail, @searched)
   }
+
+  if detail.is_part { @find_part(key, detail.reasons) } else { @find_whole(key, detail.reasons) }
+}
+
+fn Search.find_whole(edit self, key: Str, why: [Reason]) -> List<Repeat> {
+  claim identical(@searched, old @searched) and has_all(result, key, why, @searched)
+  claim if has_only_cleared(old @covers, @searched) and result.all(it => it.is_cleared) {
+    has_only_cleared(@covers, @searched)
+  }
+
+  spans = showing(key, false, @folded, @hidden)
+  @covers.add(spans, why)
+  @as_repeats(spans, why)
+}
+
+fn Search.find_part(self, key: Str, why: [Reason]) -> List<Repeat> {
+  claim if has_only_cleared(@covers, @searched) and result.all(it => it.is_cleared) {
+    every span: Span {
+      every reason in why {
+        not shows_part(span, key, @searched) or is_within_clearance(reason, span, @searched)
+      }
+    }
+  }
+
+  @as_repeats(showing(key, true, @folded, @hidden).filter(it => not @covers.has(it, why)), why)
+}
+
+fn Search.as_repeats(self, spans: [Span], why: [Reason]) -> List<Repeat> {
+  claim every span in spans { has_place(result, span, why, @searched) }
 
   spans.map(span => Repeat {
     place: Place { document_id: @searched.id, version: @searched.version, span },
@@ -144,24 +171,29 @@ pub data Count { open: Size = 0, cleared: Size = 0 }
 
 // Gives one for each document. Removing a mark can leave millions, so this never lists them all.
 pub fn counts(file: CaseFile) -> List<Count> {
+  claim if result.sum(it => it.open) == 0 {
+    every searched in file.documents {
+      every key, detail in sought.in_file(file) { is_settled(key, detail, searched) }
+    }
+  }
+
   by_key = sought.in_file(file)
   file.documents.map(searched => count_in(searched, by_key))
 }
 
 fn count_in(searched: Document, by_key: Map<Text, Detail>) -> Count {
   claim if result.open == 0 {
-    every key, detail in by_key { detail.is_part or is_settled(key, detail.reasons, searched) }
+    every key, detail in by_key { is_settled(key, detail, searched) }
   }
 
   var search = Search(searched, by_key.size)
   var count = Count {}
   for key, detail in by_key {
     invariant every done, earlier in by_key {
-      count.open > 0
-        or _rest.has(done)
-        or earlier.is_part
-        or is_settled(done, earlier.reasons, searched)
+      count.open > 0 or _rest.has(done) or is_settled(done, earlier, searched)
     }
+
+    invariant count.open > 0 or has_only_cleared(search.covers, searched)
 
     found = search.find(key, detail)
     count.open += found.count(it => not it.is_cleared)
@@ -172,9 +204,23 @@ fn count_in(searched: Document, by_key: Map<Text, Detail>) -> Count {
 }
 
 pub fn count_open(file: CaseFile) -> Int {
-  claim if result == 0 { is_fully_reviewed(file) }
+  claim if result == 0 { is_fully_reviewed(file) and shows_no_part_unasked(file) }
 
-  counts(file).sum(it => it.open)
+  open = counts(file).sum(it => it.open)
+  if open == 0 {
+    proof settled_parts_are_reviewed(file, sought.in_file(file))
+  }
+
+  open
+}
+
+proof fn settled_parts_are_reviewed(file: CaseFile, by_key: Map<Text, Detail>) {
+  require sought.has_every_part(file, by_key)
+  require every searched in file.documents {
+    every key, detail in by_key { is_settled(key, detail, searched) }
+  }
+
+  claim shows_no_part_unasked(file)
 }
 
 // A file that's already past the limit may be changed, so long as that doesn't take it further.
@@ -218,10 +264,33 @@ pub spec fn is_fully_reviewed(file: CaseFile) -> Bool {
   }
 }
 
+// Whether each place that shows a part of something withheld is within a place that was cleared for
+// that reason, unless the part was ignored for that very detail and reason.
+pub spec fn shows_no_part_unasked(file: CaseFile) -> Bool {
+  every phrase: Phrase {
+    every key: Text {
+      every searched in file.documents {
+        every span: Span {
+          if file.withholds(phrase)
+              and sought.is_part_of(phrase, key)
+              and shows_part(span, key, searched) {
+            is_within_clearance(phrase.reason, span, searched)
+              or ignoring.was_ignored_for(phrase, key, file)
+          }
+        }
+      }
+    }
+  }
+}
+
 spec fn key_of(phrase: Phrase) -> Text { matching.key_of(phrase.text, :repeats) }
 
 spec fn is_repeat(span: Span, key: Str, searched: Document) -> Bool {
   shows(key, false, span, searched.text, redaction.hidden_stretches(searched.text, searched.marks))
+}
+
+spec fn shows_part(span: Span, key: Str, searched: Document) -> Bool {
+  shows(key, true, span, searched.text, redaction.hidden_stretches(searched.text, searched.marks))
 }
 
 // Whether the key is there, and any of it can be read. A detail of one or two characters doesn't
@@ -237,10 +306,29 @@ spec fn is_cleared_for(reason: Reason, span: Span, searched: Document) -> Bool {
   any clearance in searched.clearances { clearance.span == span and clearance.reasons.has(reason) }
 }
 
-spec fn is_settled(key: Str, why: [Reason], searched: Document) -> Bool {
+spec fn is_within_clearance(reason: Reason, span: Span, searched: Document) -> Bool {
+  any clearance in searched.clearances {
+    clearance.span.start <= span.start
+      and span.end <= clearance.span.end
+      and clearance.reasons.has(reason)
+  }
+}
+
+spec fn has_only_cleared(covers: Covers, searched: Document) -> Bool {
   every span: Span {
-    every reason in why {
-      not is_repeat(span, key, searched) or is_cleared_for(reason, span, searched)
+    every reason: Reason {
+      not covers.holds(span, reason) or is_within_clearance(reason, span, searched)
+    }
+  }
+}
+
+spec fn is_settled(key: Str, detail: Detail, searched: Document) -> Bool {
+  every span: Span {
+    every reason in detail.reasons {
+      (detail.is_part
+          or not is_repeat(span, key, searched)
+          or is_cleared_for(reason, span, searched))
+        and (not shows_part(span, key, searched) or is_within_clearance(reason, span, searched))
     }
   }
 }
@@ -251,13 +339,15 @@ spec fn lists_all(detail: Detail, key: Str, searched: Document) -> Bool {
 
 spec fn has_all(found: [Repeat], key: Str, why: [Reason], searched: Document) -> Bool {
   every span: Span {
-    if is_repeat(span, key, searched) {
-      any repeat in found {
-        repeat.place == Place { document_id: searched.id, version: searched.version, span }
-          and (not repeat.is_cleared
-            or (every reason in why { is_cleared_for(reason, span, searched) }))
-      }
-    }
+    if is_repeat(span, key, searched) { has_place(found, span, why, searched) }
+  }
+}
+
+spec fn has_place(found: [Repeat], span: Span, why: [Reason], searched: Document) -> Bool {
+  any repeat in found {
+    repeat.place == Place { document_id: searched.id, version: searched.version, span }
+      and (not repeat.is_cleared
+        or (every reason in why { is_cleared_for(reason, span, searched) }))
   }
 }
 

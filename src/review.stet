@@ -152,10 +152,22 @@ export mutation ignore(
   typed: Text,
   shown: Seen<Grounds>,
 ) {
+  // What's saved ignores nothing new but this part, on grounds that the supervisor was shown.
+  claim if succeeds {
+    ignoring.ignores_only(
+      matching.key_of(typed, :repeats),
+      shown.value,
+      access.file(old db, user, file_id),
+      access.file(db, user, file_id),
+    )
+  }
+
   access.check_is_supervisor(tx, "ignore a part")
   var file = access.file_to_change(db, user, file_id)
   listed = ignoring.ignore(edit file, typed, shown.value)
+  spec unsaved = file
   history.save(edit db, tx, file_id, file, "ignored the part {quote(listed)}")
+  prove ignoring.ignores_nothing_new(unsaved.ignored, access.file(db, user, file_id).ignored)
 }
 
 export mutation look_again(user: User, edit db: State, edit tx: Tx, file_id: Text, typed: Text) {

@@ -31,7 +31,17 @@ pub fn in_file(file: CaseFile) -> Map<Text, Detail> {
     if file.withholds(phrase) { has_detail_for(phrase, result) }
   }
 
+  claim has_every_part(file, result)
+
   var by_key = details_and_parts(file)
+  prove every phrase: Phrase {
+    every key, detail in by_key {
+      if has_part_for(phrase, key, by_key) and ignoring.is_ignored(file, key, detail) {
+        ignoring.was_ignored_for(phrase, key, file)
+      }
+    }
+  }
+
   by_key.retain((key, detail) => not ignoring.is_ignored(file, key, detail))
   by_key
 }
@@ -39,7 +49,9 @@ pub fn in_file(file: CaseFile) -> Map<Text, Detail> {
 // The same, along with the parts that are ignored.
 pub fn details_and_parts(file: CaseFile) -> Map<Text, Detail> {
   claim every phrase: Phrase {
-    if file.withholds(phrase) { has_detail_for(phrase, result) }
+    if file.withholds(phrase) {
+      has_detail_for(phrase, result) and has_parts_for(phrase, result)
+    }
   }
 
   phrases = withheld_phrases(file)
@@ -57,6 +69,7 @@ fn grouped(phrases: [Phrase]) -> Map<Text, Detail> {
 
   var by_key = Map<Text, Detail>()
   for done, phrase in phrases {
+    invariant every key, detail in by_key { not detail.is_part and detail.id == id_of(key) }
     invariant every i in 0..done { has_detail_for(phrases[i], by_key) }
 
     (key, text) = (matching.key_of(phrase.text, :repeats), without_outer_punctuation(phrase.text))
@@ -74,21 +87,44 @@ fn without_outer_punctuation(phrase: Str) -> Str {
 
 // Each phrase is split, since two spellings of a detail may have different parts.
 fn with_parts(wholes: Map<Text, Detail>, phrases: [Phrase]) -> Map<Text, Detail> {
+  proved require every phrase in phrases { has_detail_for(phrase, wholes) }
+  claim every phrase in phrases {
+    has_detail_for(phrase, result) and has_parts_for(phrase, result)
+  }
+
   var by_key = copy wholes
-  for phrase in phrases {
-    whole = wholes[matching.key_of(phrase.text, :repeats)]
-    for text in parts.of(phrase.text) {
-      key = matching.key_of(text, :repeats)
-      edit detail = by_key.get_or_insert(key, Detail { text, is_part: true })
-      detail.reasons = merged(detail.reasons, whole.reasons)
-      detail.sources.add(whole.id)
-    }
+  for done, phrase in phrases {
+    invariant loses_nothing(wholes, by_key)
+    invariant every i in 0..done { has_parts_for(phrases[i], by_key) }
+
+    add_parts(edit by_key, parts.of(phrase.text), wholes[matching.key_of(phrase.text, :repeats)])
   }
 
   by_key
 }
 
+fn add_parts(edit by_key: Map<Text, Detail>, texts: [Text], whole: Detail) {
+  claim loses_nothing(old by_key, by_key)
+  claim every text in texts { comes_from(whole, matching.key_of(text, :repeats), by_key) }
+
+  for done, text in texts {
+    invariant loses_nothing(old by_key, by_key)
+    invariant every i in 0..done {
+      comes_from(whole, matching.key_of(texts[i], :repeats), by_key)
+    }
+
+    key = matching.key_of(text, :repeats)
+    edit detail = by_key.get_or_insert(key, Detail { text, is_part: true })
+    detail.reasons = merged(detail.reasons, whole.reasons)
+    detail.sources.add(whole.id)
+  }
+}
+
 fn merged(some_reasons: [Reason], others: [Reason]) -> List<Reason> {
+  claim every reason: Reason {
+    result.has(reason) == (some_reasons.has(reason) or others.has(reason))
+  }
+
   Reason.all.filter(it => some_reasons.has(it) or others.has(it))
 }
 
@@ -97,5 +133,49 @@ fn merged(some_reasons: [Reason], others: [Reason]) -> List<Reason> {
 spec fn has_detail_for(phrase: Phrase, by_key: Map<Text, Detail>) -> Bool {
   by_key.get(matching.key_of(phrase.text, :repeats)) is some(detail)
     and not detail.is_part
+    and detail.id == id_for(phrase)
     and detail.reasons.has(phrase.reason)
+}
+
+pub spec fn id_for(phrase: Phrase) -> Text { id_of(matching.key_of(phrase.text, :repeats)) }
+
+pub spec fn is_part_of(phrase: Phrase, key: Str) -> Bool {
+  any text in parts.of(phrase.text) { matching.key_of(text, :repeats) == key }
+}
+
+pub spec fn has_every_part(file: CaseFile, by_key: Map<Text, Detail>) -> Bool {
+  every phrase: Phrase {
+    every key: Text {
+      if file.withholds(phrase) and is_part_of(phrase, key) {
+        has_part_for(phrase, key, by_key) or ignoring.was_ignored_for(phrase, key, file)
+      }
+    }
+  }
+}
+
+spec fn has_parts_for(phrase: Phrase, by_key: Map<Text, Detail>) -> Bool {
+  every key: Text {
+    if is_part_of(phrase, key) { has_part_for(phrase, key, by_key) }
+  }
+}
+
+spec fn has_part_for(phrase: Phrase, key: Str, by_key: Map<Text, Detail>) -> Bool {
+  by_key.get(key) is some(detail)
+    and detail.reasons.has(phrase.reason)
+    and detail.sources.has(id_for(phrase))
+}
+
+spec fn comes_from(whole: Detail, key: Str, by_key: Map<Text, Detail>) -> Bool {
+  by_key.get(key) is some(detail)
+    and detail.sources.has(whole.id)
+    and (every reason in whole.reasons { detail.reasons.has(reason) })
+}
+
+spec fn loses_nothing(before: Map<Text, Detail>, after: Map<Text, Detail>) -> Bool {
+  every key, was in before {
+    after.get(key) is some(now)
+      and (now.id, now.is_part) == (was.id, was.is_part)
+      and (every reason in was.reasons { now.reasons.has(reason) })
+      and (every id in was.sources { now.sources.has(id) })
+  }
 }

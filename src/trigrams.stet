@@ -66,9 +66,19 @@ fn Index.find(self, key: [u8], text: [u8]) -> List<Size> {
   claim are_the_starts(result, key, text)
 
   offset = @rarest(key)
+  prove every at: Size {
+    if appears_at(text, key, at) {
+      is_listed(at + offset, text, @starts) and trigram(text, at + offset) == trigram(key, offset)
+    }
+  }
+
   listed = @starts.get(trigram(key, offset)) else return []
   var found = List<Size>()
-  for at in listed {
+  for done, at in listed {
+    invariant every start: Size {
+      if appears_at(text, key, start) and listed[..done].has(start + offset) { found.has(start) }
+    }
+
     if offset <= at <= text.size and text[at - offset..].starts_with(key) {
       found.push(at - offset)
     }
