@@ -1,4 +1,6 @@
 // Finds a key in a text. With an index, thousands of keys don't each have to read all of it.
+// extra/multi_search isn't proved to find matches that overlap, and the rule on releases needs
+// that.
 
 // Where each run of three bytes starts, in order.
 pub type Index { starts: Map<u32, List<Size>> }
