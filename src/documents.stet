@@ -90,6 +90,7 @@ export mutation retype(
   }
 
   file = access.file_to_change(db, user, file_id)
+  prove ignoring.ignores_nothing_new(file.ignored, file.ignored)
   before = file.document(id)
   typed = change.over(before.wording())
 
@@ -99,6 +100,7 @@ export mutation retype(
   check_agreed(before, edited.document(id), confirmed)
   ending = if confirmed is none { "" } else { ", and confirmed the result" }
   history.save(edit db, tx, file_id, edited, "edited {quote(typed.title)}{ending}")
+  prove ignoring.ignores_nothing_new(file.ignored, access.file(db, user, file_id).ignored)
   typed
 }
 
