@@ -1,7 +1,7 @@
 # Notes
 
 ## Open questions
-- **Should ignoring a part outlast a mark that's removed and then made again?** We took that as the part coming from a further detail, which is the safer reading. So the supervisor has to ignore it again, even after Undo.
+- **Is it all right that a corrected release can have other paragraph numbers?** They follow the copy that's public now. So if a file is withdrawn, changed and released again, an earlier citation or link may lead to another paragraph.
 
 ## Rules that always hold
 Who may see and do what:
@@ -15,12 +15,16 @@ What's kept from the public:
 - Every mark has a reason, and no marked text is in a public copy. That includes titles.
 - Withheld text never affects a visitor's search results.
 - Visitors learn nothing of parts, or of which are ignored.
-- A placeholder shows only its reasons. It doesn't tell how long the text was, or how many marks it had.
+- A placeholder shows only its reasons. It doesn't tell how long the text was, or how many marks it had. Nor do the paragraph numbers after it.
 - A new public copy is the same however wide the padding beside a withheld passage is.
 - Overlapping marks merge into one hidden stretch.
 - A save never takes a word out of a mark and leaves it showing more often than before in that document's public copy. Such a save is refused. That includes titles and the cover sheet. A word is a run of letters or digits, whatever its capitals and accents.
 - A save that changes a marked line is made only if someone confirmed exactly that result. A refused save can't be confirmed.
 - A save that's refused or waiting leaves the file exactly as it was, and its history too.
+
+Paragraph numbers:
+- Words that a visitor can read have the same paragraph number wherever one is shown, to staff or to visitors.
+- Numbering changes no text, mark or repeat, nor which documents a search finds, nor their order.
 
 Releasing:
 - A repeat is found anywhere in the file, whatever its capitals, spacing and line breaks. Punctuation never keeps one from being found.
@@ -72,7 +76,7 @@ Parts:
 
 Ignoring a part:
 - A supervisor can ignore a part throughout one file. Its places are then not repeats, open or cleared, even after edits or in new documents. A whole detail can't be ignored.
-- Ignoring ends for good if the part comes from a further detail, gains a reason, becomes a whole detail or is no longer a part of anything. It's refused if that has happened since the supervisor's screen was drawn.
+- Ignoring ends for good if the part comes from a further detail, gains a reason, becomes a whole detail or is no longer a part of anything. So it doesn't outlast a mark that's removed and made again, even by Undo. It's refused if that has happened since the supervisor's screen was drawn.
 - The Repeats screen lists the ignored parts, and a supervisor can have one looked for again. Places that were cleared before are still cleared, unless that has lapsed.
 - Both steps are changes to the file. The Public copy screen names the ignored parts until the file is released.
 
@@ -84,6 +88,16 @@ Releases:
 - A search finds the documents that show every word, each as the start of a word, with the most hits first. A phrase in any language's double quotes has to match whole words, and never matches across a hidden stretch. Reasons aren't searched.
 - A search ignores capitals, accents, spacing, invisible characters, hyphens and quotes, so "therapist" finds "the rapist". Other punctuation inside a word or a phrase has to match, and so does a digit's script. The office's Find a phrase ignores the same characters as a search.
 - In a search, a word may also start or end where a capital follows a small letter, or a letter meets a digit, and anywhere in a script that has no capitals.
+
+Paragraphs:
+- Blank lines separate paragraphs, and several in a row count as one. A line is blank if it has only spacing or invisible characters. Only a line feed ends a line, as it does on the screen.
+- Numbers start at 1 in each document, and in the cover sheet's description. A title has none. Earlier releases have them too.
+- Paragraphs are counted as the public copy shows them, on the marking screen too. A blank line inside a hidden stretch separates nothing, and a line with a placeholder isn't blank. So making or removing a mark can renumber what follows.
+- If a mark runs from the title into the text, the rest of the line where it ends is in the public title, and has no number.
+- A number stands beside its paragraph's first line in a release, in print, on the Public copy screen and on the marking screen. Only in a release is it a link, to an address such as /releases/1#document-2-paragraph-7.
+- In the download, a paragraph's first line starts with its number and a space, as in "¶7 ", before any indent.
+- A search result names the paragraph where the first match below the title starts, and its link opens the release there. If only the title matches, it names none and opens at the document.
+- Numbers aren't part of the text. They can't be selected, marked, searched for or listed as repeats. They aren't in the form for editing, a save that waits, a search's snippet or the summary in the list of releases.
 
 Limits and storage:
 - A document's text has up to 50,000 characters. A file has up to 100 documents, 300,000 characters and 3,000 marks.
