@@ -1,0 +1,44 @@
+// Finds where paragraphs start. They're counted as a visitor sees them, in the office too, since a
+// gap in the numbers would tell how long a hidden stretch was.
+import ./characters
+import ./matching
+
+// Where each paragraph's first line starts, in the text below a title.
+pub fn starts(body: Str) -> List<Size> {
+  claim every position: Int { result.has(position) == starts_paragraph(body, position) }
+  claim every i in 1..result.size { result[i - 1] < result[i] }
+
+  var found = List<Size>(), line_start: Size = 0, follows_blank = true
+  while line_start < body.size {
+    line_end = characters.run_end(body, line_start, it => it != '\n')
+    is_blank = characters.run_end(body, line_start, is_spacing) == line_end
+    if follows_blank and not is_blank { found.push(line_start) }
+    (line_start, follows_blank) = (line_end + 1, is_blank)
+  }
+
+  found
+}
+
+fn is_spacing(char: Char) -> Bool { char != '\n' and matching.is_unseen(char) }
+
+// ## What the claims mean
+
+// Whether a line that isn't blank starts here, and is the first or comes after a blank one.
+spec fn starts_paragraph(body: Str, position: Int) -> Bool {
+  starts_line(body, position)
+    and (any seen in position..body.size {
+      is_seen(body, seen) and (every at in position..seen { body.bytes.get(at) != '\n' })
+    })
+    and (position == 0
+      or (any above in 0..position {
+        starts_line(body, above) and (every at in above..position { not is_seen(body, at) })
+      }))
+}
+
+spec fn starts_line(body: Str, position: Int) -> Bool {
+  position == 0 or body.bytes.get(position - 1) == '\n'
+}
+
+spec fn is_seen(body: Str, position: Int) -> Bool {
+  characters.is_at(body, position, char => not matching.is_unseen(char))
+}
