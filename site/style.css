@@ -9,6 +9,7 @@
   --ink: light-dark(#22252b, #d9d6cf);
   --on-ink: light-dark(#fff, #17181b);
   --below-bar: 4.5rem;
+  --gutter: 3rem;
 }
 
 .sign-in { width: 100%; max-width: 24rem; margin-inline: auto }
@@ -66,12 +67,27 @@
 .typed { font-family: var(--font-serif); font-size: 1.0625rem; line-height: 1.75; white-space: pre-wrap; overflow-wrap: anywhere }
 .paper {
   padding: clamp(1.25rem, 3.5vw, 3rem);
+  padding-inline-start: var(--gutter);
   border: 1px solid var(--border);
   border-radius: 3px;
   background: var(--paper);
   box-shadow: 0 1px 2px #0000000f, 0 8px 24px -12px #0000002b;
 }
 .paper h2 { display: inline; font-size: 1.5rem; line-height: 1.4 }
+
+/* It stands in the paper's margin, which has room for the longest, ¶16667. */
+.paragraph-number {
+  position: absolute;
+  width: var(--gutter);
+  margin-inline-start: calc(-1 * var(--gutter));
+  padding-inline-end: 0.4rem;
+  color: var(--muted-foreground);
+  font: 0.68rem / 2rem var(--font-sans);
+  text-align: end;
+  text-decoration: none;
+  white-space: nowrap;
+  user-select: none;
+}
 
 /* How the office sees what's withheld, what's repeated and what's been cleared. */
 .run-withheld, .run-repeat, .run-cleared { border-radius: 2px; padding-block: 0.1em }

@@ -30,8 +30,9 @@ pub fn history_of(reader: TestClient, file_id: Str) -> List<Text> {
 
 // The public copy of the first document's text, as in "Ask [Personal details]."
 pub fn public_body(reader: TestClient, file_id: Str) -> Text {
-  pieces = reader.send(Server.releasing.preview(file_id)).contents.documents[1].body
-  pieces
+  body = reader.send(Server.releasing.preview(file_id)).contents.documents[1].body
+  body
+    .flat_map(it => it.pieces)
     .map(piece => match piece {
       :text(text) | :hit(text) => text
       :withheld(why) => "[{reasons.labels(why)}]"

@@ -5,6 +5,7 @@ import ./documents { history_of }
 import ./main { play }
 import ./marks { mark_as }
 import ./people { officer, supervisor }
+import ./public_text { Paragraph }
 import ./reading_room
 import ./releasing { as_it_is, release_as, withdraw_as }
 import ./review { as_personal, open_repeats }
@@ -68,7 +69,8 @@ test "the list has the repeats that are now found in an earlier release, which s
   db = state.released_long_ago(file)
   expect list(backend.fake_user("ann"), db).map(it => (it.status, it.open_repeats))
     == [(Status.released, 2)]
-  expect reading_room.one(none, db, 1, "").contents.documents[2].body == [:text(Text(mail))]
+  expect reading_room.one(none, db, 1, "").contents.documents[2].body
+    == [Paragraph { number: 1, pieces: [:text(Text(mail))] }]
 }
 
 type Times = Int where 0 <= it <= 4

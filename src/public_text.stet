@@ -1,5 +1,6 @@
 // Lays out a public copy for reading. Nothing here is given a file's full text.
 import ../share/reasons { Reason }
+import ./paragraphs
 import ./redaction { Passage }
 
 // A hit is text that matches a search.
@@ -30,20 +31,66 @@ fn pieces(passages: [Passage]) -> List<Piece> {
   all
 }
 
+// A paragraph runs up to the next, so it ends with the blank lines between them. Any that come
+// before the first have no number.
+pub data Paragraph { number: Int?, pieces: List<Piece> }
+
+// Cuts the text below a title into paragraphs. Search it first, since a phrase may cross two.
+pub fn numbered(body: [Piece]) -> List<Paragraph> {
+  starts = paragraphs.starts(body.map(counted_text).join(""))
+  var cut = List<Paragraph>(), current = Paragraph { number: none, pieces: [] }
+  var offset = 0, count = 0
+  for piece in body {
+    var done = 0
+    size = counted_text(piece).size
+    while starts.get(count) is some(start) and start < offset + size {
+      if start > offset + done { current.pieces.push(piece.part(done, start - offset)) }
+      if not current.pieces.is_empty() { cut.push(current) }
+      (done, count) = (start - offset, count + 1)
+      current = Paragraph { number: count, pieces: [] }
+    }
+
+    current.pieces.push(piece.part(done, size))
+    offset += size
+  }
+
+  if not current.pieces.is_empty() { cut.push(current) }
+  cut
+}
+
+// A placeholder counts as one letter, so its line isn't blank.
+fn counted_text(piece: Piece) -> Text {
+  if piece is :text(text) | :hit(text) { text } else { "x" }
+}
+
+fn Piece.part(self, start: Int, end: Int) -> Piece {
+  match self {
+    :text(text) => :text(text[start..end])
+    :hit(text) => :hit(text[start..end])
+    :withheld(_) => self
+  }
+}
+
+pub data NumberedDocument { title: List<Piece>, body: List<Paragraph> }
+
 // How many hidden stretches show this reason.
 pub data Tally { key reason: Reason, stretches: Int }
 
 // A whole file, starting with its cover sheet.
-pub data PublicCopy { documents: List<PublicDocument>, tallies: List<Tally> }
+pub data PublicCopy { documents: List<NumberedDocument>, tallies: List<Tally> }
 
-pub fn PublicCopy.new(documents: [List<Passage>]) -> PublicCopy {
+pub fn PublicCopy.new(documents: [PublicDocument]) -> PublicCopy {
   tallies = Reason.all.map(reason => Tally {
     reason,
-    stretches: documents.sum(passages => passages.count(it => it.reasons.has(reason))),
+    stretches: documents.sum(it => times_given(reason, it.title) + times_given(reason, it.body)),
   })
 
   PublicCopy {
-    documents: documents.map(it => PublicDocument(it)),
+    documents: documents.map(it => NumberedDocument { title: it.title, body: numbered(it.body) }),
     tallies: tallies.filter(it => it.stretches > 0),
   }
+}
+
+fn times_given(reason: Reason, pieces: [Piece]) -> Int {
+  pieces.count(it => it is :withheld(why) and why.has(reason))
 }

@@ -41,9 +41,8 @@ export query one(_user: User?, db: State, number: Int, query: Query) -> ShownRel
   claim never uses private_rows.read_as
 
   (release, terms) = (access.release(db, number), search.terms_of(query))
-  var contents = PublicCopy(release.documents)
-  found = contents.documents.map(it => search.highlight(it, terms))
-  contents.documents = found.map(it => it.shown)
+  found = release.documents.map(it => search.highlight(PublicDocument(it), terms))
+  contents = PublicCopy(found.map(it => it.shown))
   ShownRelease { number, at: release.at, contents, hits: found.sum(it => it.hits) }
 }
 

@@ -1,5 +1,7 @@
-import test_tabs { css, open_tab }
+import test_tabs { BrowserTab, css, open_tab }
 import server/scenarios { TestClient, anonymous, becomes_true, kill, start }
+import ./case_file { file_with, memo }
+import ./document { Wording }
 import ./documents { public_body }
 import ./files { new_file }
 import ./main { play }
@@ -36,15 +38,15 @@ test "a visitor reads and downloads a release, and is never sent what's withheld
     tab.click(css("article a"))
     expect tab.texts(css(".paper")) == [
       "About Withheld: Personal details",
-      "Memo The ferry hit Withheld: Personal details, Medical, at noon.",
-      "Memo Withheld: Personal details took the late ferry.",
+      "Memo ¶1 The ferry hit Withheld: Personal details, Medical, at noon.",
+      "Memo ¶1 Withheld: Personal details took the late ferry.",
     ]
     expect tab.texts(css(".tally")) == ["Personal details · 3 places", "Medical · 1 place"]
 
     tab.click("Download")
     expect tab.downloads()[0]
       .text()
-      .contains("Memo\n\nThe ferry hit [Withheld: Personal details, Medical], at noon.")
+      .contains("Memo\n\n¶1 The ferry hit [Withheld: Personal details, Medical], at noon.")
     for secret in ["Jo Wu", "JO WU", "asthma", "Unreleased"] {
       expect not tab.received_text().contains(secret)
     }
@@ -71,7 +73,7 @@ test "a withdrawn release leaves an open screen, and its correction has the same
     start([])
     tab.reload()
     expect tab.texts(css("#document-1"))
-      == ["Memo The ferry hit Withheld: Personal details, Medical, at Withheld: Security."]
+      == ["Memo ¶1 The ferry hit Withheld: Personal details, Medical, at Withheld: Security."]
   })
 }
 
@@ -111,7 +113,7 @@ test "a column's padding doesn't tell how long a withheld name was" with scenari
     tab = open_tab("/releases/1")
     tab.click("Download")
     downloaded = tab.downloads()[0].text().replace("Withheld: Personal details", "P")
-    expect downloaded.ends_with("Memo\n\n{expected}\n")
+    expect downloaded.ends_with("Memo\n\n¶1 {expected}\n")
   })
 }
 
@@ -157,4 +159,74 @@ test "a visitor searches, and follows a result to its highlighted release"
     tab.visit("/?q=ferry")
     expect tab.texts(css("article p")) == ["A ferry."]
   })
+}
+
+// ## Paragraph numbers
+
+fn download_of(tab: BrowserTab) -> Text {
+  tab.click("Download")
+  tab.downloads().reversed()[0].text()
+}
+
+test "each document's paragraphs are numbered from 1, and so are the description's"
+    with scenarios, test_tabs {
+  play(() => {
+    sam = supervisor("sam")
+    cover = Wording { title: "File", body: "Asked for in May.\n\nAnswered in June." }
+    file = sam.send(Server.files.start(cover))
+    for body in ["A.\n\nB.", "C."] { _ = sam.send(Server.documents.add(file, memo(body))) }
+
+    expected: List<Text> = [
+      "File ¶1 Asked for in May. ¶2 Answered in June.",
+      "Memo ¶1 A. ¶2 B.",
+      "Memo ¶1 C.",
+    ]
+    preview = sam.open_tab("/files/{file}/copy")
+    expect preview.texts(css(".paper")) == expected and preview.count(css(".paper a")) == 0
+    release_as(sam, file)
+    tab = open_tab("/releases/1")
+    expect tab.texts(css(".paper")) == expected and tab.count(css(".paper a")) == 5
+    expect download_of(tab)
+      == "File\n\n¶1 Asked for in May.\n\n¶2 Answered in June.\n\n* * *\n\nMemo\n\n¶1 A.\n\n¶2 B.\n\n* * *\n\nMemo\n\n¶1 C.\n"
+  })
+}
+
+test "in a download, a paragraph's first line starts with its number" with scenarios, test_tabs {
+  play(() => {
+    sam = supervisor("sam")
+    file = new_file(sam, ["Ask Dana Reyes.\n\nThe gate was shut.\nIt rained."], "File")
+    mark_as(sam, file, 2, "Dana Reyes")
+    release_as(sam, file)
+    expect download_of(open_tab("/releases/1")).ends_with(
+      "Memo\n\n¶1 Ask [Withheld: Personal details].\n\n¶2 The gate was shut.\nIt rained.\n"
+    )
+
+    release_as(sam, new_file(sam, ["\n\n  One.\n \n\n\tTwo.\n\n"], "File"))
+    expect download_of(open_tab("/releases/2"))
+      == "File\n\n\n\n* * *\n\nMemo\n\n\n\n¶1   One.\n \n\n¶2 \tTwo.\n\n\n"
+  })
+}
+
+// Whether it's in the window, and not under the bar at the top.
+fn is_in_view(tab: BrowserTab, target: Str) -> Bool { 60.0 < tab.bounding_box(target).y < 600.0 }
+
+test "a number's address opens the release at that paragraph" with scenarios, test_tabs {
+  play(() => {
+    sam = supervisor("sam")
+    long = "A line.\n".repeat(60)
+    release_as(sam, new_file(sam, ["{long}\nNot this.", "First.\n{long}\nSecond.\n\n{long}"]))
+    (tab, second) = (open_tab("/releases/1"), css("p", text: "¶2 Second."))
+    expect not is_in_view(tab, second)
+    tab.click(css("#document-2 a", text: "¶2"))
+    expect tab.address() == "/releases/1#document-2-paragraph-2"
+    expect is_in_view(tab, second) and is_in_view(open_tab(tab.address()), second)
+  })
+}
+
+test "an earlier release has numbers, and the same text, number and date" {
+  db = state.released_long_ago(file_with(["First.\n\nSecond."]))
+  shown = one(none, db, 1, "")
+  expect (shown.number, shown.at) == (1, Moment.epoch())
+  expect shown.contents.documents[1].body.map(it => (it.number, it.pieces))
+    == [(1, [:text("First.\n\n")]), (2, [:text("Second.")])]
 }

@@ -6,7 +6,7 @@ import ./access
 import ./case_file { Note }
 import ./history { quote }
 import ./ignoring
-import ./public_text { PublicCopy }
+import ./public_text { PublicCopy, PublicDocument }
 import ./repeats
 import ./state { Release, State }
 
@@ -37,7 +37,7 @@ export query preview(user: User, db: State, file_id: Text) -> Preview {
   documents = db.releases.get(file_id)?.documents else file.public_copy()
   Preview {
     revision: db.revision(file_id),
-    contents: PublicCopy(documents),
+    contents: PublicCopy(documents.map(it => PublicDocument(it))),
     ignored_parts: ignoring.ignored_parts(file).map(it => quote(it.text)),
   }
 }

@@ -7,6 +7,7 @@ import ./files { new_file, Status }
 import ./main { play }
 import ./marks { mark_as }
 import ./people { officer, supervisor }
+import ./public_text { Paragraph }
 import ./reading_room
 import ./review { as_personal, file_with_a_part, file_with_a_repeat, ignore_as, open_repeats }
 
@@ -135,7 +136,8 @@ test "an earlier release keeps its padding, and its preview shows what visitors 
   mark(edit file, 2, "Jo Wu")
   db = state.released_long_ago(file)
   published = reading_room.one(none, db, 1, "").contents
-  expect published.documents[1].body == [:withheld([:personal]), :text("    Deck")]
+  expect published.documents[1].body
+    == [Paragraph { number: 1, pieces: [:withheld([:personal]), :text("    Deck")] }]
   expect preview(backend.fake_user("ann"), db, "old").contents == published
 }
 
@@ -160,7 +162,7 @@ test "a file is sent back, reviewed, released and withdrawn" with scenarios, tes
     boss.click("Withhold")
     boss.click("Public copy")
     previewed = boss.texts(css(".paper"))
-    expect previewed[2] == "Memo Withheld: Personal details knows."
+    expect previewed[2] == "Memo ¶1 Withheld: Personal details knows."
     boss.click("Release this copy")
     boss.click("Release it")
     expect becomes_true(15s, () => desk.is_visible("Released"))

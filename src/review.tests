@@ -9,6 +9,7 @@ import ./files { new_file }
 import ./main { play }
 import ./marks { mark_as }
 import ./case_file { file_with, mark, memo }
+import ./public_text { Paragraph }
 import ./reading_room
 import ./releasing { release_as }
 import ./people { officer, supervisor }
@@ -236,7 +237,8 @@ test "a file that was released with a part showing stays public, and the list co
   db = state.released_long_ago(file)
   expect files.list(backend.fake_user("ann"), db).map(it => (it.status, it.open_repeats))
     == [(files.Status.released, 1)]
-  expect reading_room.one(none, db, 1, "").contents.documents[2].body == [:text("Ms Reyes left.")]
+  expect reading_room.one(none, db, 1, "").contents.documents[2].body
+    == [Paragraph { number: 1, pieces: [:text("Ms Reyes left.")] }]
 }
 
 // ## Ignoring a part

@@ -16,8 +16,12 @@
 
 mark { border-radius: 2px; background: light-dark(#fde9a8, #5c4508); color: inherit }
 
-article { scroll-margin-top: var(--below-bar) }
-article p { max-width: none; margin-block: 1rem 0 }
+article, article p { scroll-margin-top: var(--below-bar) }
+
+/* A paragraph ends with its own blank lines, so it needs no margin. */
+article p { max-width: none; margin: 0 }
+article h2 + p { margin-top: 1rem }
+a.paragraph-number:hover { text-decoration: underline }
 article::before {
   content: attr(data-label);
   display: block;
@@ -38,5 +42,5 @@ article::before {
 @media print {
   .with-contents, .with-aside, .stack { display: block }
   .contents-list { display: none }
-  .paper { padding: 0; border: 0; box-shadow: none; break-after: page }
+  .paper { padding: 0; padding-inline-start: var(--gutter); border: 0; box-shadow: none; break-after: page }
 }

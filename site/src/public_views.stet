@@ -1,7 +1,7 @@
 // Draws a public copy, for visitors and for the office's preview.
 import icons { Icon }
 import ../../share/reasons
-import ../../src/public_text { Piece, PublicCopy }
+import ../../src/public_text { Paragraph, Piece, PublicCopy }
 
 pub view Pieces(pieces: [Piece]) {
   for i, piece in pieces key i {
@@ -24,7 +24,8 @@ pub fn as_plain_text(pieces: [Piece]) -> Text {
   parts.join("")
 }
 
-pub view CopyReader(contents: PublicCopy) {
+// Only a release's numbers are links, since nobody should cite an address in the office.
+pub view CopyReader(contents: PublicCopy, has_links: Bool = false) {
   <div class="with-contents">
     <nav class="contents-list" aria-label="Contents">
       for position, shown in contents.documents key position {
@@ -48,7 +49,9 @@ pub view CopyReader(contents: PublicCopy) {
             data-label={if position == 0 { "Cover sheet" } else { "Document {position}" }}
           >
             <h2><Pieces pieces={shown.title}/></h2>
-            if not shown.body.is_empty() { <p><Pieces pieces={shown.body}/></p> }
+            for paragraph in shown.body key paragraph.number else 0 {
+              <ParagraphText position={position} paragraph={paragraph} has_link={has_links}/>
+            }
           </article>
         }
       </div>
@@ -56,6 +59,22 @@ pub view CopyReader(contents: PublicCopy) {
     </div>
   </div>
 }
+
+view ParagraphText(position: Int, paragraph: Paragraph, has_link: Bool) {
+  <p id={paragraph.number.map(it => anchor(position, it))}>
+    if paragraph.number is some(number) {
+      if has_link {
+        <a class="paragraph-number" href="#{anchor(position, number)}">"¶{number}"</a>
+      } else {
+        <span class="paragraph-number">"¶{number}"</span>
+      }
+    }
+    <Pieces pieces={paragraph.pieces}/>
+  </p>
+}
+
+// People cite these addresses, so they mustn't change.
+fn anchor(position: Int, paragraph: Int) -> HtmlName { "document-{position}-paragraph-{paragraph}" }
 
 view Tallies(contents: PublicCopy) {
   <aside class="stack tallies" aria-label="What's withheld">

@@ -2,6 +2,7 @@
 import browser
 import icons { Icon }
 import locale
+import ../../src/public_text { Paragraph }
 import ../../src/reading_room { ShownRelease }
 import ../../src/search { Query }
 import ./layout { Layout }
@@ -34,12 +35,19 @@ view ReleaseScreen(number: Int, q: Query = "") at "/releases/{number}" in Layout
         <a href="/?q={q}">"Back to the results"</a>
       </div>
     }
-    <CopyReader contents={@release.contents}/>
+    <CopyReader contents={@release.contents} has_links/>
   </main>
 }
 
 fn download(release: ShownRelease) {
-  texts =
-    release.contents.documents.map(it => "{as_plain_text(it.title)}\n\n{as_plain_text(it.body)}\n")
+  texts = release.contents.documents.map(it => {
+    "{as_plain_text(it.title)}\n\n{it.body.map(with_number).join("")}\n"
+  })
+
   Files.download(File([texts.join("\n* * *\n\n")], "release-{release.number}.txt"))
+}
+
+fn with_number(paragraph: Paragraph) -> Text {
+  text = as_plain_text(paragraph.pieces)
+  if paragraph.number is some(number) { "¶{number} {text}" } else { text }
 }
