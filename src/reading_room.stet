@@ -50,6 +50,7 @@ export query one(_user: User?, db: State, number: Int, query: Query) -> ShownRel
 pub data Match {
   number: Int,
   position: Int,
+  paragraph: Int?,  // none if only the title matches
   file_title: List<Piece>,
   title: List<Piece>,
   snippet: List<Piece>,
@@ -77,6 +78,7 @@ fn matches_in(release: Release, terms: [Term]) -> List<Match> {
     matches.push(Match {
       number: release.number,
       position,
+      paragraph: search.first_paragraph_hit(found.shown.body),
       file_title: PublicDocument(release.documents[0]).title,
       title: found.shown.title,
       snippet: search.snippet(found.shown.body),

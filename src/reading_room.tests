@@ -147,7 +147,7 @@ test "a visitor searches, and follows a result to its highlighted release"
       "The ferry hit Withheld: Personal details, Medical, at noon.",
     ]
     expect tab.texts(css("article small"))[0]
-      == "3 matches · Release 1: About Withheld: Personal details"
+      == "¶1 · 3 matches · Release 1: About Withheld: Personal details"
 
     tab.click(css("article:first-of-type a"))
     expect tab.is_visible("5 matches in this file for ferry t")
@@ -220,6 +220,56 @@ test "a number's address opens the release at that paragraph" with scenarios, te
     tab.click(css("#document-2 a", text: "¶2"))
     expect tab.address() == "/releases/1#document-2-paragraph-2"
     expect is_in_view(tab, second) and is_in_view(open_tab(tab.address()), second)
+  })
+}
+
+test "a search result names the paragraph where the first match below the title starts"
+    with scenarios, test_tabs {
+  play(() => {
+    sam = supervisor("sam")
+    typed = "See the memo.\n\nThe north\n\ngate was shut.\n\nThe gate is open."
+    release_as(sam, new_file(sam, [typed], "File"))
+    tab = open_tab("/?q=gate")
+    expect tab.texts(css("article small")) == ["¶3 · 2 matches · Release 1: File"]
+    tab.click(css("article a"))
+    expect tab.address() == "/releases/1?q=gate#document-1-paragraph-3"
+    expect tab.texts(css("#document-1-paragraph-3")) == ["¶3 gate was shut."]
+
+    tab.visit("/?q=%22north%20gate%22")
+    expect tab.texts(css("article small")) == ["¶2 · 1 match · Release 1: File"]
+    tab.click(css("article a"))
+    expect tab.is_visible("1 match in this file for \"north gate\"")
+    expect tab.texts(css(".paper mark")) == ["north", "gate"]
+
+    tab.visit("/?q=memo")
+    expect tab.texts(css("article small")) == ["¶1 · 2 matches · Release 1: File"]
+    for query in ["3", "¶3", "¶"] {
+      expect anonymous().send(Server.reading_room.find(Text(query), 1)).total == 0
+    }
+  })
+}
+
+test "a result that matches only in its title names no paragraph" with scenarios, test_tabs {
+  play(() => {
+    sam = supervisor("sam")
+    file = new_file(sam, ["Ask Dana Reyes.\n\nThe gate was shut.\nIt rained."], "File")
+    mark_as(sam, file, 2, "Dana Reyes")
+    release_as(sam, file)
+    tab = open_tab("/?q=memo")
+    expect tab.texts(css("article small")) == ["1 match · Release 1: File"]
+    tab.click(css("article a"))
+    expect tab.address() == "/releases/1?q=memo#document-1"
+  })
+}
+
+test "a result's link scrolls to its paragraph" with scenarios, test_tabs {
+  play(() => {
+    sam = supervisor("sam")
+    long = "A line.\n\n".repeat(40)
+    release_as(sam, new_file(sam, ["{long}The gate.\n\n{long}"]))
+    tab = open_tab("/?q=gate")
+    tab.click(css("article a"))
+    expect is_in_view(tab, css("p", text: "¶41 The gate."))
   })
 }
 

@@ -90,6 +90,11 @@ fn split_at_hits(text: Str, hits: [Span]) -> List<Piece> {
   pieces
 }
 
+// The number of the paragraph that the first hit starts in.
+pub fn first_paragraph_hit(body: [Piece]) -> Int? {
+  public_text.numbered(body).first_where(it => it.pieces.any(piece => piece is :hit(_)))?.number
+}
+
 // A few lines round the first hit, or else from the start.
 pub fn snippet(pieces: [Piece]) -> List<Piece> {
   first_hit = pieces.find_where(it => it is :hit(_)) else 0

@@ -74,7 +74,7 @@ view ParagraphText(position: Int, paragraph: Paragraph, has_link: Bool) {
 }
 
 // People cite these addresses, so they mustn't change.
-fn anchor(position: Int, paragraph: Int) -> HtmlName { "document-{position}-paragraph-{paragraph}" }
+pub fn anchor(position: Int, paragraph: Int) -> HtmlName { "document-{position}-paragraph-{paragraph}" }
 
 view Tallies(contents: PublicCopy) {
   <aside class="stack tallies" aria-label="What's withheld">

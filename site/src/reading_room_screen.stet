@@ -2,10 +2,10 @@
 import icons { Icon }
 import locale
 import router
-import ../../src/reading_room { Results, Shelf }
+import ../../src/reading_room { Match, Results, Shelf }
 import ../../src/search { Query }
 import ./layout { Layout }
-import ./public_views { Pieces }
+import ./public_views { anchor, Pieces }
 
 view ReadingRoom(q: Query = "", page: Int = 1) at "/" in Layout {
   live shelf = await Server.reading_room.list(page)
@@ -63,17 +63,23 @@ view Matches(query: Str, results: Results) {
   for found in results.matches key (found.number, found.position) {
     <article class="card">
       <h3>
-        <a href="/releases/{found.number}?q={query}#document-{found.position}">
+        <a href="/releases/{found.number}?q={query}#{destination(found)}">
           <Pieces pieces={found.title}/>
         </a>
       </h3>
       <p><Pieces pieces={found.snippet}/></p>
       <small>
+        if found.paragraph is some(number) { "¶{number} · " }
         "{found.hits.with_noun("match", "matches")} · Release {found.number}: "
         <Pieces pieces={found.file_title}/>
       </small>
     </article>
   }
+}
+
+fn destination(found: Match) -> HtmlName {
+  number = found.paragraph else return "document-{found.position}"
+  anchor(found.position, number)
 }
 
 view Releases(shelf: Shelf) {
