@@ -8,6 +8,7 @@ import ./document { Document, Uncovered, Wording }
 import ./history { quote }
 import ./ignoring
 import ./marked_lines
+import ./paragraphs
 import ./proposal { Outcome, Proposal }
 import ./redaction { Mark }
 import ./repeats
@@ -23,13 +24,18 @@ pub data ShownDocument {
   hidden: List<Span>,
   open_repeats: List<Span>,
   cleared: List<Span>,
+  paragraphs: List<ParagraphStart>,  // in order
 }
+
+pub data ParagraphStart { at: Size, number: Int }
 
 // With no id, this gives the cover sheet.
 export query one(user: User, db: State, file_id: Text, id: Int?) -> ShownDocument {
   file = access.file(db, user, file_id)
   found = file.document(id else cover_id)
   here = repeats.in_document(file, found)
+  hidden = redaction.hidden_stretches(found.text, found.marks)
+  starts = paragraphs.starts_in_document(found.text, hidden)
   ShownDocument {
     id: found.id,
     version: found.version,
@@ -37,9 +43,10 @@ export query one(user: User, db: State, file_id: Text, id: Int?) -> ShownDocumen
     may_change: not db.releases.has(file_id),
     text: found.text,
     marks: found.marks.sorted_by(mark => mark.span.start),
-    hidden: redaction.hidden_stretches(found.text, found.marks),
+    hidden,
     open_repeats: here.filter(it => not it.is_cleared).map(it => it.place.span),
     cleared: here.filter(it => it.is_cleared).map(it => it.place.span),
+    paragraphs: List.filled_by(starts.size, i => ParagraphStart { at: starts[i], number: i + 1 }),
   }
 }
 

@@ -31,7 +31,7 @@ fn find_next(tab: BrowserTab, phrase: Str) {
   tab.click("Find next")
 }
 
-fn drag_across(tab: BrowserTab, target: Str) {
+pub fn drag_across(tab: BrowserTab, target: Str) {
   (run, paper) = (tab.bounding_box(target), tab.bounding_box(css(".paper")))
   tab.point_at(target, 1.0, 8.0)
   tab.pointer_down()

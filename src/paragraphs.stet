@@ -1,5 +1,6 @@
 // Finds where paragraphs start. They're counted as a visitor sees them, in the office too, since a
 // gap in the numbers would tell how long a hidden stretch was.
+import ../share/span { Span }
 import ./characters
 import ./matching
 
@@ -20,6 +21,25 @@ pub fn starts(body: Str) -> List<Size> {
 }
 
 fn is_spacing(char: Char) -> Bool { char != '\n' and matching.is_unseen(char) }
+
+// Where the public copy's paragraphs start in a document's full text. As in that copy, the title
+// runs to the first line break that's shown.
+pub fn starts_in_document(text: Str, hidden: [Span]) -> List<Size> {
+  shown = blacked_out(text, hidden)
+  body_start = (shown.find('\n') else return []) + 1
+  starts(shown[body_start..]).map(start => body_start + start)
+}
+
+// Each hidden byte gives way to a letter, so the rest of the text stays where it is.
+fn blacked_out(text: Str, hidden: [Span]) -> Text {
+  var shown = ""
+  for stretch in hidden {
+    shown.add(text[shown.size..stretch.start])
+    shown.add("x".repeat(stretch.end - stretch.start))
+  }
+
+  shown + text[shown.size..]
+}
 
 // ## What the claims mean
 

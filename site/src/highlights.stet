@@ -5,8 +5,9 @@ import ../../src/documents { ShownDocument }
 // Where two of these overlap, the later one shows.
 pub type Tone = plain | cleared | repeat | withheld
 
-// `source` is the whole of the stretch or the repeat that this run is a part of.
-pub data Run { span: Span, tone: Tone, source: Span, is_picked: Bool }
+// `source` is the whole of the stretch or the repeat that this run is a part of. `paragraph` is
+// the number of the one that it starts.
+pub data Run { span: Span, tone: Tone, source: Span, is_picked: Bool, paragraph: Int? = none }
 
 pub fn title_end(shown: ShownDocument) -> Size { shown.text.find('\n') else shown.text.size }
 
@@ -17,6 +18,7 @@ pub fn runs(shown: ShownDocument, pointed_at: Span?, is_picked: Bool) -> List<Ru
 
   var edges: List<Size> = [title_end(shown), shown.text.size]
   for (_, span) in layers { edges.extend([span.start, span.end]) }
+  edges.extend(shown.paragraphs.map(it => it.at))
   if pointed_at is some(span) { edges.extend([span.start, span.end]) }
 
   var cut = List<Run>(), start: Size = 0
@@ -39,6 +41,10 @@ pub fn runs(shown: ShownDocument, pointed_at: Span?, is_picked: Bool) -> List<Ru
     for i in first..cut.partition_point(it => it.span.start < source.end) {
       (cut[i].tone, cut[i].source) = (tone, source)
     }
+  }
+
+  for paragraph in shown.paragraphs {
+    cut[cut.partition_point(it => it.span.start < paragraph.at)].paragraph = paragraph.number
   }
 
   cut

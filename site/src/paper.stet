@@ -5,7 +5,8 @@ import ../../share/span { Span }
 import ../../src/documents { ShownDocument }
 import ./highlights { Run }
 
-// The article's text has to be exactly the document's, since a selection is measured in it.
+// The article's text has to be exactly the document's, since a selection is measured in it. So
+// the style sheet draws the paragraphs' numbers.
 pub view Paper(
   shown: ShownDocument,
   picked: Span?,
@@ -45,6 +46,7 @@ pub view Paper(
       }
     </h2>
     for run in @runs if run.span.start >= @title_end key run.span.start {
+      if run.paragraph is some(number) { <span class="paragraph-number" data-number={number}></span> }
       <RunText shown={shown} run={run} on.click={point_at(run)}/>
     }
   </article>
