@@ -1,10 +1,16 @@
 import test_tabs { BrowserTab, css, open_tab }
+import server/backend
 import server/scenarios { becomes_true }
 import ./files { new_file }
 import ./main { play }
 import ./marks { drag_across, mark_as }
 import ./people { officer, supervisor }
+import ./public_text { Piece }
+import ./reading_room
+import ./redaction { Mark }
 import ./releasing { release_as }
+import ./state { State }
+import ./case_file { CaseFile, file_with }
 import ./documents
 
 // Each paragraph's first line.
@@ -28,6 +34,99 @@ test "a line of any spacing or invisible character is blank" {
 test "only a line feed ends a line" {
   other = each("\r", "\u{b}", "\u{c}", "\u{85}", "\u{2028}", "\u{2029}")
   expect starts("One{other}{other}Still one") == [0]
+}
+
+// ## The same number everywhere
+
+type Token = word | space | invisible | line_break | blank_line
+type Position = Int where 0 <= it < 40
+type Length = Int where 1 <= it <= 8
+
+// A file with one document, in which each word is different. Marks may start in its title.
+fn drawn_file(tokens: [Token], marks: [(Position, Length)]) -> CaseFile {
+  typed = List.filled_by(tokens.size, i => match tokens[i] {
+    :word => "w{i}é."
+    :space => " "
+    :invisible => "\u{200b}"
+    :line_break => "\n"
+    :blank_line => "\n\n"
+  })
+
+  var file = file_with([typed.join("")]), edges: List<Size> = [0, 2, 4, 5, 6]
+  for token in typed { edges.push(edges[edges.size - 1] + token.size) }
+
+  for (position, length) in marks {
+    first = position % (edges.size - 1)
+    span = Span { start: edges[first], end: edges[min(first + length, edges.size - 1)] }
+    file.documents[1].marks.push(Mark { span, reason: :personal })
+  }
+
+  file
+}
+
+// The word's paragraph, as a visitor would count down the page. In the title, that's none.
+fn counted_by_hand(published: Str, word: Str) -> Int? {
+  var count = 0, was_blank = true
+  for i, line in published.split('\n').list() {
+    is_blank = line.replace("\u{200b}", "").is_blank()
+    if i > 0 and was_blank and not is_blank { count += 1 }
+    if line.contains(word) {
+      return if i == 0 { none } else { count }
+    }
+
+    was_blank = i == 0 or is_blank
+  }
+
+  panic("the word is shown")
+}
+
+fn words_of(pieces: [Piece]) -> Text {
+  pieces.map(it => if it is :text(text) | :hit(text) { text } else { "[personal]" }).join("")
+}
+
+// Checks each word that shows in the release "old" on the marking screen, on the Public copy
+// screen, in a search result and in the release that the result opens.
+fn expect_one_numbering(db: State) {
+  ann = backend.fake_user("ann")
+  published = redaction.written((db.releases.get("old") else panic("it's released")).documents[1])
+  desk = documents.one(ann, db, "old", 2)
+  preview = releasing.preview(ann, db, "old").contents.documents[1]
+  expect preview.body.map(it => words_of(it.pieces)).join("")
+    == (published.cut('\n').1 else "").trim_prefix("\n")
+
+  for word in List.filled_by(desk.text.size, i => "w{i}é").filter(it => published.contains(it)) {
+    expected = counted_by_hand(published, word)
+    at = desk.text.find_bytes(word) else panic("it was typed")
+    expect desk.paragraphs.last_where(it => it.at <= at)?.number == expected
+    expect reading_room.find(none, db, word, 1).matches.map(it => it.paragraph) == [expected]
+    for shown in [preview, reading_room.one(none, db, 1, word).contents.documents[1]] {
+      expect shown.body.first_where(it => words_of(it.pieces).contains(word))?.number == expected
+    }
+  }
+}
+
+test "a word that shows has the same number everywhere, whatever is marked" (
+  tokens: List<Token>,
+  marks: List<(Position, Length)>,
+  is_padding_cut: Bool,
+) {
+  file = drawn_file(tokens, marks[..min(marks.size, 1 + tokens.size / 6)])
+  var db = state.released_long_ago(file)
+  if is_padding_cut {
+    _ = db.releases.update("old", it => { it.documents = file.public_copy() })
+  }
+
+  expect_one_numbering(db)
+}
+
+test "words that a mark joins to the title have no number" {
+  var file = file_with(["Jo w1é.\nw2é.\n\nw3é."])
+  case_file.mark(edit file, 2, "mo\n\nJo")
+  db = state.released_long_ago(file)
+  expect ["w1é", "w2é", "w3é"].map(
+    it => reading_room.find(none, db, Text(it), 1).matches[0].paragraph
+  ) == [none, 1, 2]
+  expect_one_numbering(db)
 }
 
 // ## On the marking screen
