@@ -10,7 +10,8 @@ import ./ignoring
 import ./marked_lines
 import ./paragraphs
 import ./proposal { Outcome, Proposal }
-import ./redaction { Mark }
+import ./public_text { PublicDocument }
+import ./redaction { Mark, Passage }
 import ./repeats
 import ./state { State }
 
@@ -36,6 +37,7 @@ export query one(user: User, db: State, file_id: Text, id: Int?) -> ShownDocumen
   here = repeats.in_document(file, found)
   hidden = redaction.hidden_stretches(found.text, found.marks)
   starts = paragraphs.starts_in_document(found.text, hidden)
+  published = db.releases.get(file_id)?.documents.get(file.position_of(found.id))
   ShownDocument {
     id: found.id,
     version: found.version,
@@ -46,8 +48,15 @@ export query one(user: User, db: State, file_id: Text, id: Int?) -> ShownDocumen
     hidden,
     open_repeats: here.filter(it => not it.is_cleared).map(it => it.place.span),
     cleared: here.filter(it => it.is_cleared).map(it => it.place.span),
-    paragraphs: List.filled_by(starts.size, i => ParagraphStart { at: starts[i], number: i + 1 }),
+    paragraphs: numbered(starts, published),
   }
+}
+
+// Marks once merged less, so an early release can have a first paragraph that would now be in its
+// title. Counting back from its last keeps staff to the numbers that visitors see.
+fn numbered(starts: [Size], published: List<Passage>?) -> List<ParagraphStart> {
+  last = published.map(it => PublicDocument(it).paragraph_count()) else starts.size
+  List.filled_by(starts.size, i => ParagraphStart { at: starts[i], number: last - starts.size + i + 1 })
 }
 
 export query wording(user: User, db: State, file_id: Text, id: Int) -> Wording {

@@ -7,7 +7,7 @@ import ./marks { drag_across, mark_as }
 import ./people { officer, supervisor }
 import ./public_text { Piece }
 import ./reading_room
-import ./redaction { Mark }
+import ./redaction { Mark, Passage }
 import ./releasing { release_as }
 import ./state { State }
 import ./case_file { CaseFile, file_with }
@@ -117,6 +117,12 @@ test "a word that shows has the same number everywhere, whatever is marked" (
   }
 
   expect_one_numbering(db)
+
+  // Staff see the same while it isn't public.
+  ann = backend.fake_user("ann")
+  while_public = documents.one(ann, db, "old", 2).paragraphs
+  db.releases.remove("old")
+  expect documents.one(ann, db, "old", 2).paragraphs == while_public
 }
 
 test "words that a mark joins to the title have no number" {
@@ -127,6 +133,25 @@ test "words that a mark joins to the title have no number" {
     it => reading_room.find(none, db, Text(it), 1).matches[0].paragraph
   ) == [none, 1, 2]
   expect_one_numbering(db)
+}
+
+test "staff see an early release's numbers, though its marks would now merge into the title" {
+  var file = file_with(["Jo\u{200b}\nWu left.\n\nSecond.\n\nThird."])
+  for phrase in ["mo\n\nJo", "Wu"] { case_file.mark(edit file, 2, phrase) }
+
+  var db = state.released_long_ago(file)
+  _ = db.releases.update("old", release => {
+    release.documents[1] = [
+      Passage { text: "Me", reasons: [:personal] },
+      Passage { text: "\u{200b}\n", reasons: [:personal] },
+      Passage { text: " left.\n\nSecond.\n\nThird.", reasons: [] },
+    ]
+  })
+
+  expect reading_room.find(none, db, "second", 1).matches[0].paragraph == 2
+  desk = documents.one(backend.fake_user("ann"), db, "old", 2)
+  expect desk.paragraphs.map(it => "¶{it.number} {desk.text[it.at..].cut('\n').0}")
+    == ["¶2 Second.", "¶3 Third."]
 }
 
 // ## On the marking screen

@@ -37,7 +37,7 @@ pub data Paragraph { number: Int?, pieces: List<Piece> }
 
 // Cuts the text below a title into paragraphs. Search it first, since a phrase may cross two.
 pub fn numbered(body: [Piece]) -> List<Paragraph> {
-  starts = paragraphs.starts(body.map(counted_text).join(""))
+  starts = starts_in(body)
   var cut = List<Paragraph>(), current = Paragraph { number: none, pieces: [] }
   var offset = 0, count = 0
   for piece in body {
@@ -57,6 +57,10 @@ pub fn numbered(body: [Piece]) -> List<Paragraph> {
   if not current.pieces.is_empty() { cut.push(current) }
   cut
 }
+
+pub fn PublicDocument.paragraph_count(self) -> Int { starts_in(@body).size }
+
+fn starts_in(body: [Piece]) -> List<Size> { paragraphs.starts(body.map(counted_text).join("")) }
 
 // A placeholder counts as one letter, so its line isn't blank.
 fn counted_text(piece: Piece) -> Text {
