@@ -175,10 +175,10 @@ test "the marking screen, the Public copy screen and the release have the same n
     expect numbers_on(tab) == expected
     expect tab.texts(css(".paper")) == ["Memo One. Still one. Two. Three."]
     tab.click("Public copy")
-    expect tab.texts(css(".paper p")) == expected
+    expect tab.texts(css(".paragraph")) == expected
     release_as(sam, file)
     visitor = open_tab("/releases/1", browser: "visitor")
-    expect visitor.texts(css(".paper p")) == expected
+    expect visitor.texts(css(".paragraph")) == expected
     expect visitor.texts(css("#document-0")) == ["File"]
   })
 }
@@ -203,7 +203,7 @@ test "a selection is marked exactly, and a number is never found or a repeat"
     expect shown.hidden.map(it => Text(it.read(shown.text))) == ["2", "Dana"]
     expect ann.send(Server.files.overview(file)).open_repeats == 0
     tab.click("Public copy")
-    expect tab.texts(css(".paper p")) == [
+    expect tab.texts(css(".paragraph")) == [
       "¶1 Room Withheld: Personal details is shut.",
       "¶2 The gate is open.",
       "¶3 Ask Withheld: Personal details.",
@@ -237,9 +237,36 @@ test "a blank line isn't counted while it's hidden, by staff or by visitors"
     expect unmarked == ["¶1 Ask Jo", "¶2 or", "¶3 Wu today.", "¶4 Last."]
     mark_as(sam, file, 2, "Jo or Wu")
     expect becomes_true(15s, () => numbers_on(tab) == ["¶1 Ask", "¶2 Last."])
-    expect sam.open_tab("/files/{file}/copy").texts(css(".paper p"))
+    expect sam.open_tab("/files/{file}/copy").texts(css(".paragraph"))
       == ["¶1 Ask Withheld: Personal details today.", "¶2 Last."]
     tab.click(css(".marks .icon"))
     expect numbers_on(tab) == unmarked
+  })
+}
+
+test "on a phone and in print, each number stands on the paper beside its first line"
+    with scenarios, test_tabs {
+  play(() => {
+    sam = supervisor("sam")
+    file = new_file(sam, ["{"x".repeat(90)}\n\n".repeat(12)])
+    release_as(sam, file)
+    (address, text) = each(
+      ("/files/{file}/documents/2", "[data-number] + span"),
+      ("/files/{file}/copy", ".paragraph"),
+      ("/releases/1", ".paragraph"),
+    )
+
+    tab = sam.open_tab(address)
+    tab.resize(320, 700)
+    for is_printing in [false, true] {
+      tab.set_printing(is_printing)
+      (paper, lines) = (tab.bounding_boxes(css(".paper"))[0], tab.bounding_boxes(css(text)))
+      numbers = tab.bounding_boxes(css(".paragraph-number"))
+      expect numbers.size == 12 and not tab.overflows_horizontally(css("html"))
+      for i, number in numbers {
+        expect 0.0 <= paper.x <= number.x and number.x + number.width <= lines[i].x
+        expect (number.y - lines[i].y).abs() < 10.0
+      }
+    }
   })
 }

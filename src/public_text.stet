@@ -58,12 +58,18 @@ pub fn numbered(body: [Piece]) -> List<Paragraph> {
   cut
 }
 
+// The number of the paragraph that the piece at this index starts in.
+pub fn paragraph_of(body: [Piece], index: Size) -> Int {
+  offset = body[..index].sum(it => counted_text(it).size)
+  starts_in(body[..index + 1]).count(start => start <= offset)
+}
+
 pub fn PublicDocument.paragraph_count(self) -> Int { starts_in(@body).size }
 
 fn starts_in(body: [Piece]) -> List<Size> { paragraphs.starts(body.map(counted_text).join("")) }
 
 // A placeholder counts as one letter, so its line isn't blank.
-fn counted_text(piece: Piece) -> Text {
+fn counted_text(piece: Piece) -> Str {
   if piece is :text(text) | :hit(text) { text } else { "x" }
 }
 

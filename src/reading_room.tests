@@ -215,7 +215,7 @@ test "a number's address opens the release at that paragraph" with scenarios, te
     sam = supervisor("sam")
     long = "A line.\n".repeat(60)
     release_as(sam, new_file(sam, ["{long}\nNot this.", "First.\n{long}\nSecond.\n\n{long}"]))
-    (tab, second) = (open_tab("/releases/1"), css("p", text: "¶2 Second."))
+    (tab, second) = (open_tab("/releases/1"), css(".paragraph", text: "¶2 Second."))
     expect not is_in_view(tab, second)
     tab.click(css("#document-2 a", text: "¶2"))
     expect tab.address() == "/releases/1#document-2-paragraph-2"
@@ -269,7 +269,7 @@ test "a result's link scrolls to its paragraph" with scenarios, test_tabs {
     release_as(sam, new_file(sam, ["{long}The gate.\n\n{long}"]))
     tab = open_tab("/?q=gate")
     tab.click(css("article a"))
-    expect is_in_view(tab, css("p", text: "¶41 The gate."))
+    expect is_in_view(tab, css(".paragraph", text: "¶41 The gate."))
   })
 }
 

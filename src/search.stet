@@ -92,7 +92,7 @@ fn split_at_hits(text: Str, hits: [Span]) -> List<Piece> {
 
 // The number of the paragraph that the first hit starts in.
 pub fn first_paragraph_hit(body: [Piece]) -> Int? {
-  public_text.numbered(body).first_where(it => it.pieces.any(piece => piece is :hit(_)))?.number
+  public_text.paragraph_of(body, try body.find_where(it => it is :hit(_)))
 }
 
 // A few lines round the first hit, or else from the start.

@@ -16,11 +16,8 @@
 
 mark { border-radius: 2px; background: light-dark(#fde9a8, #5c4508); color: inherit }
 
-article, article p { scroll-margin-top: var(--below-bar) }
-
-/* A paragraph ends with its own blank lines, so it needs no margin. */
-article p { max-width: none; margin: 0 }
-article h2 + p { margin-top: 1rem }
+article { scroll-margin-top: var(--below-bar) }
+h2 + .paragraph { margin-top: 1rem }
 a.paragraph-number:hover { text-decoration: underline }
 article::before {
   content: attr(data-label);

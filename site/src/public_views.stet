@@ -49,9 +49,7 @@ pub view CopyReader(contents: PublicCopy, has_links: Bool = false) {
             data-label={if position == 0 { "Cover sheet" } else { "Document {position}" }}
           >
             <h2><Pieces pieces={shown.title}/></h2>
-            for paragraph in shown.body key paragraph.number else 0 {
-              <ParagraphText position={position} paragraph={paragraph} has_link={has_links}/>
-            }
+            <Paragraphs position={position} body={shown.body} has_links={has_links}/>
           </article>
         }
       </div>
@@ -60,17 +58,18 @@ pub view CopyReader(contents: PublicCopy, has_links: Bool = false) {
   </div>
 }
 
-view ParagraphText(position: Int, paragraph: Paragraph, has_link: Bool) {
-  <p id={paragraph.number.map(it => anchor(position, it))}>
-    if paragraph.number is some(number) {
-      if has_link {
-        <a class="paragraph-number" href="#{anchor(position, number)}">"¶{number}"</a>
-      } else {
-        <span class="paragraph-number">"¶{number}"</span>
+// A browser would add a blank line after each `<p>` in text that's copied.
+view Paragraphs(position: Int, body: [Paragraph], has_links: Bool) {
+  for paragraph in body key paragraph.number else 0 {
+    <div class="paragraph" role="paragraph" id={paragraph.number.map(it => anchor(position, it))}>
+      match paragraph.number {
+        some(number) if has_links => <a class="paragraph-number" href="#{anchor(position, number)}">"¶{number}"</a>
+        some(number) => <span class="paragraph-number">"¶{number}"</span>
+        none => ""
       }
-    }
-    <Pieces pieces={paragraph.pieces}/>
-  </p>
+      <Pieces pieces={paragraph.pieces}/>
+    </div>
+  }
 }
 
 // People cite these addresses, so they mustn't change.
