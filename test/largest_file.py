@@ -162,6 +162,21 @@ def check_public_copy():
     assert call(visitor, "reading_room/find", query="witness", page=1)["total"] == 0
 
 
+def number_the_most_paragraphs():
+    """Each document has as many as will fit, and the last has a word to find at its end."""
+    count = 16_660
+    file_id = call(office, "files/start", cover={"title": "Short", "body": ""})
+    for last in ["a"] * (DOCUMENTS - 1) + ["zebra"]:
+        typed = {"title": "Memo", "body": "a\n\n" * (count - 1) + last}
+        document_id = call(office, "documents/add", file_id=file_id, typed=typed)
+    release_file(file_id)
+    [found] = call(visitor, "reading_room/find", query="zebra", page=1)["matches"]
+    assert (found["position"], found["paragraph"]) == (DOCUMENTS, count)
+    published = call(visitor, "reading_room/one", number=found["number"], query="a")["contents"]["documents"][-1]
+    for paragraphs in [published["body"], call(office, "documents/one", file_id=file_id, id=document_id)["paragraphs"]]:
+        assert [it["number"] for it in paragraphs] == list(range(1, count + 1))
+
+
 settings = {**os.environ, "ADMIN_EMAIL": ADMIN["email"], "ADMIN_PASSWORD": ADMIN["password"]}
 server = subprocess.Popen([os.environ["PROGRAM"]], env=settings, stderr=open("server.log", "w"))
 try:
@@ -172,6 +187,7 @@ try:
     move_every_line(large, documents[0])
     release_file(large)
     check_public_copy()
+    number_the_most_paragraphs()
     replace_every_mark_at_once()
     pass_the_limit_on_repeats()
     change_a_file_with_thousands_of_parts()
