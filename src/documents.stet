@@ -56,7 +56,10 @@ export query one(user: User, db: State, file_id: Text, id: Int?) -> ShownDocumen
 // title. Counting back from its last keeps staff to the numbers that visitors see.
 fn numbered(starts: [Size], published: List<Passage>?) -> List<ParagraphStart> {
   last = published.map(it => PublicDocument(it).paragraph_count()) else starts.size
-  List.filled_by(starts.size, i => ParagraphStart { at: starts[i], number: last - starts.size + i + 1 })
+  List.filled_by(starts.size, i => ParagraphStart {
+    at: starts[i],
+    number: last - starts.size + i + 1,
+  })
 }
 
 export query wording(user: User, db: State, file_id: Text, id: Int) -> Wording {

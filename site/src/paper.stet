@@ -46,7 +46,9 @@ pub view Paper(
       }
     </h2>
     for run in @runs if run.span.start >= @title_end key run.span.start {
-      if run.paragraph is some(number) { <span class="paragraph-number" data-number={number}></span> }
+      if run.paragraph is some(number) {
+        <span class="paragraph-number" data-number={number}></span>
+      }
       <RunText shown={shown} run={run} on.click={point_at(run)}/>
     }
   </article>

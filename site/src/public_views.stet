@@ -63,7 +63,9 @@ view Paragraphs(position: Int, body: [Paragraph], has_links: Bool) {
   for paragraph in body key paragraph.number else 0 {
     <div class="paragraph" role="paragraph" id={paragraph.number.map(it => anchor(position, it))}>
       match paragraph.number {
-        some(number) if has_links => <a class="paragraph-number" href="#{anchor(position, number)}">"¶{number}"</a>
+        some(number) if has_links => <a class="paragraph-number" href="#{anchor(position, number)}">
+          "¶{number}"
+        </a>
         some(number) => <span class="paragraph-number">"¶{number}"</span>
         none => ""
       }
@@ -73,7 +75,9 @@ view Paragraphs(position: Int, body: [Paragraph], has_links: Bool) {
 }
 
 // People cite these addresses, so they mustn't change.
-pub fn anchor(position: Int, paragraph: Int) -> HtmlName { "document-{position}-paragraph-{paragraph}" }
+pub fn anchor(position: Int, paragraph: Int) -> HtmlName {
+  "document-{position}-paragraph-{paragraph}"
+}
 
 view Tallies(contents: PublicCopy) {
   <aside class="stack tallies" aria-label="What's withheld">
