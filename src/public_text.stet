@@ -37,13 +37,24 @@ pub data Paragraph { number: Int?, pieces: List<Piece> }
 
 // Cuts the text below a title into paragraphs. Search it first, since a phrase may cross two.
 pub fn numbered(body: [Piece]) -> List<Paragraph> {
+  // Nothing is added, lost or moved, and the same text is highlighted.
+  claim result.flat_map(it => contents(it.pieces)) == contents(body)
+
   starts = starts_in(body)
   var cut = List<Paragraph>(), current = Paragraph { number: none, pieces: [] }
   var offset = 0, count = 0
-  for piece in body {
+  for i, piece in body {
+    invariant starts.get(count) is not some(next) or next >= offset
+    invariant cut.flat_map(it => contents(it.pieces)) + contents(current.pieces)
+      == contents(body[..i])
+
     var done = 0
     size = counted_text(piece).size
     while starts.get(count) is some(start) and start < offset + size {
+      invariant 0 <= done <= size and (starts.get(count) is not some(next) or next >= offset + done)
+      invariant cut.flat_map(it => contents(it.pieces)) + contents(current.pieces)
+        == contents(body[..i]) + units(piece)[..done]
+
       if start > offset + done { current.pieces.push(piece.part(done, start - offset)) }
       if not current.pieces.is_empty() { cut.push(current) }
       (done, count) = (start - offset, count + 1)
@@ -78,6 +89,19 @@ fn Piece.part(self, start: Int, end: Int) -> Piece {
     :text(text) => :text(text[start..end])
     :hit(text) => :hit(text[start..end])
     :withheld(_) => self
+  }
+}
+
+// What a reader gets from some pieces, wherever they're cut.
+type Unit = plain(u8) | highlighted(u8) | placeholder(List<Reason>)
+
+spec fn contents(pieces: [Piece]) -> [Unit] { pieces.flat_map(units) }
+
+spec fn units(piece: Piece) -> [Unit] {
+  match piece {
+    :text(text) => text.bytes.map(it => Unit.plain(it))
+    :hit(text) => text.bytes.map(it => Unit.highlighted(it))
+    :withheld(why) => [Unit.placeholder(why)]
   }
 }
 
