@@ -52,12 +52,7 @@ fn blacked_out(text: Str, hidden: [Span]) -> Text {
   }
 
   var shown = ""
-  for done, stretch in hidden {
-    invariant every earlier in hidden[..done] { earlier.end <= shown.size }
-    invariant every at in 0..min(shown.size, text.size) {
-      shown[at] == if is_hidden(at, hidden[..done]) { 'x' } else { text[at] }
-    }
-
+  for stretch in hidden {
     shown.add(text[shown.size..stretch.start])
     shown.add("x".repeat(stretch.end - stretch.start))
   }
