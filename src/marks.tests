@@ -5,7 +5,7 @@ import server/scenarios { TestClient, becomes_true, wait }
 import ../share/roles { Role }
 import ./case_file { mark, memo, place_of }
 import ./review
-import ./documents { history_of, retype_as }
+import ./documents { history_of, public_body, retype_as }
 import ./files { new_file }
 import ./main { play }
 import ./people { officer }
@@ -154,6 +154,82 @@ test "a mark is made once, even if its reply is lost" with scenarios, test_tabs 
     wait(20s)
     expect history_of(ann, file)[..2] == ["ann marked “Jo Wu” as Medical", "ann added “Memo”"]
     expect tab.texts(css(".paper .run-withheld")) == ["Jo Wu"]
+  })
+}
+
+// ## A selection, while the file changes
+
+const informant = "The informant is the sister of Reyes who lives above the bakery."
+
+// Where each phrase first starts and ends on the paper. It's measured in a tab of its own, since
+// finding a phrase cuts up the text.
+fn ends_of(reader: TestClient, file_id: Str, phrases: [Str]) -> List<(Point, Point)> {
+  tab = open_memo(reader, file_id)
+  ends = phrases.map(phrase => {
+    tab.click(css(".paper h2"))
+    find_next(tab, phrase)
+    (runs, paper) = (tab.bounding_boxes(css(".picked")), tab.bounding_box(css(".paper")))
+    (first, last) = (runs[0], runs[runs.size - 1])
+    (
+      Point { x: first.x - paper.x + 1.0, y: first.y - paper.y + 8.0 },
+      Point { x: last.x + last.width - paper.x - 1.0, y: last.y - paper.y + 8.0 },
+    )
+  })
+
+  tab.close()
+  ends
+}
+
+data Point { x: F64, y: F64 }
+
+fn move_to(tab: BrowserTab, point: Point) { tab.point_at(css(".paper"), point.x, point.y) }
+
+fn drag(tab: BrowserTab, from: Point, to: Point) {
+  move_to(tab, from)
+  tab.pointer_down()
+  move_to(tab, to)
+  tab.pointer_up()
+}
+
+fn informant_ends(reader: TestClient, file_id: Str) -> (Point, Point) {
+  ends = ends_of(reader, file_id, ["the sister", "bakery"])
+  (ends[0].0, ends[1].1)
+}
+
+test "a selection stays as it was when a colleague's highlights arrive" with scenarios, test_tabs {
+  play(() => {
+    (ann, bo) = (officer("ann"), officer("bo"))
+    file = new_file(ann, [informant, "Reyes was there, said the informant."], "File")
+    (from, to) = informant_ends(ann, file)
+    tab = open_memo(ann, file)
+    drag(tab, from, to)
+    for i, phrase in ["Reyes", "informant"] {
+      mark_as(bo, file, 3, phrase)
+      expect becomes_true(15s, () => tab.count(css(".paper .run-repeat")) == i + 1)
+      expect tab.texts(css("blockquote")) == ["the sister of Reyes who lives above the bakery"]
+    }
+
+    tab.click("Withhold as Confidential source")
+    expect public_body(ann, file) == "The informant is [Confidential source]."
+  })
+}
+
+test "so it does when the officer's own last mark arrives" with scenarios, test_tabs {
+  play(() => {
+    ann = officer("ann")
+    file = new_file(ann, ["Ask Reyes.\n\n{informant}"])
+    (from, to) = informant_ends(ann, file)
+    tab = open_memo(ann, file)
+    find_next(tab, "Reyes")
+    tab.set_network(:late_request(3s))
+    tab.click("Withhold as Personal details")
+    drag(tab, from, to)
+    expect tab.count(css(".paper .run-repeat")) == 0
+    expect becomes_true(15s, () => tab.count(css(".paper .run-repeat")) == 1)
+    tab.press("3")
+    wait(15s)
+    expect public_body(ann, file)
+      == "Ask [Personal details].\n\nThe informant is [Confidential source]."
   })
 }
 
