@@ -1,4 +1,5 @@
 import calls { Edit }
+import random { Rng }
 import test_tabs { BrowserTab, css }
 import server/saved_state
 import server/scenarios { TestClient, becomes_true, wait }
@@ -230,6 +231,138 @@ test "so it does when the officer's own last mark arrives" with scenarios, test_
     wait(15s)
     expect public_body(ann, file)
       == "Ask [Personal details].\n\nThe informant is [Confidential source]."
+  })
+}
+
+// The words of a document, in order. The first is in its title.
+table Token | text: Str | gap: Str {
+  title     | "Memo"    | "\n\n"
+  first     | "Zoë"     | " 😀 "
+  second    | "rang"    | ".\n\n"
+  third     | "Reyes"   | " "
+  fourth    | "about"   | "\n"
+  last      | "flour"   | "."
+}
+
+fn joined(tokens: [Token]) -> Text { tokens.map(it => "{it.text}{it.gap}").join("") }
+
+fn span_of(token: Token) -> Span {
+  start = joined(Token.all[..Int(token)]).size
+  Span { start, end: start + token.text.size }
+}
+
+// A colleague marks these words or takes that mark off. In the other document, that changes which
+// words are repeats in this one.
+data Meanwhile { from: Token, to: Token, is_elsewhere: Bool }
+
+fn any_token(edit rng: Rng) -> Token { Token.all[rng.below(Token.all.size)] }
+
+fn any_change(edit rng: Rng) -> Meanwhile {
+  Meanwhile { from: any_token(edit rng), to: any_token(edit rng), is_elsewhere: rng.below(2) == 0 }
+}
+
+fn toggle(colleague: TestClient, file_id: Str, change: Meanwhile) {
+  span = span_of(change.from).joined(span_of(change.to))
+  place = Place { document_id: if change.is_elsewhere { 3 } else { 2 }, version: 1, span }
+  shown = colleague.send(Server.documents.one(file_id, place.document_id))
+  if shown.marks.any(it => it.span == span) {
+    colleague.send(Server.marks.remove(file_id, place, :personal))
+  } else {
+    colleague.send(Server.marks.add(file_id, place, :personal))
+  }
+
+  wait(2s)
+}
+
+// Each case takes seconds in Chromium, so this draws just a few.
+test "what's marked is what was dragged over, whatever a colleague marks or unmarks meanwhile"
+    with scenarios, test_tabs {
+  set_time_limit(120s)
+  var rng = random.new(each(0..16))
+  (from, to) = (any_token(edit rng), any_token(edit rng))
+  changes = List.filled_by(6, _ => any_change(edit rng))
+  (earlier, during, later) = (changes[..2], changes[2..4], changes[4..])
+  play(() => {
+    (ann, bo) = (officer("ann"), officer("bo"))
+    body = joined(Token.all[1..])
+    file = new_file(ann, [body, body])
+    ends = ends_of(ann, file, [from.text, to.text])
+    (start, end) = if Int(from) <= Int(to) {
+      (ends[0].0, ends[1].1)
+    } else {
+      (ends[0].1, ends[1].0)
+    }
+
+    for change in earlier { toggle(bo, file, change) }
+
+    tab = open_memo(ann, file)
+    move_to(tab, start)
+    tab.pointer_down()
+    for change in during {
+      toggle(bo, file, change)
+      move_to(tab, Point { x: (start.x + end.x) / 2.0, y: end.y })
+    }
+
+    move_to(tab, end)
+    tab.pointer_up()
+    for change in later { toggle(bo, file, change) }
+
+    tab.press("3")
+    made = ann.send(Server.documents.one(file, 2)).marks.filter(it => it.reason is :source)
+    expect made.map(it => it.span) == [span_of(from).joined(span_of(to))]
+  })
+}
+
+test "a tooltip that comes up in a drag's way doesn't take it to the end of the document"
+    with scenarios, test_tabs {
+  play(() => {
+    (ann, bo) = (officer("ann"), officer("bo"))
+    file = new_file(ann, ["Ask Reyes about\nthe old mill. It was shut."])
+    ends = ends_of(ann, file, ["Reyes", "mill"])
+    tab = open_memo(ann, file)
+    move_to(tab, ends[0].0)
+    tab.pointer_down()
+    mark_as(bo, file, 2, "Ask Reyes about")
+    wait(2s)
+    move_to(tab, ends[0].1)
+    wait(2s)
+    move_to(tab, ends[1].1)
+    tab.pointer_up()
+    expect tab.texts(css("blockquote")) == ["Reyes about the old mill"]
+  })
+}
+
+test "a mark that's picked from the list stays picked, though a selection came before it"
+    with scenarios, test_tabs {
+  play(() => {
+    (ann, bo) = (officer("ann"), officer("bo"))
+    file = new_file(ann, [informant, "The bakery."])
+    mark_as(ann, file, 2, "Reyes")
+    (from, to) = informant_ends(ann, file)
+    tab = open_memo(ann, file)
+    drag(tab, from, to)
+    tab.click(css(".marks .plain"))
+    mark_as(bo, file, 3, "bakery")
+    expect becomes_true(15s, () => tab.count(css(".paper .run-repeat")) == 1)
+    expect tab.texts(css("blockquote")) == ["Reyes"]
+  })
+}
+
+test "a colleague's edit leaves nothing picked, wherever the selection ran"
+    with scenarios, test_tabs {
+  play(() => {
+    (ann, bo) = (officer("ann"), officer("bo"))
+    file = new_file(ann, [informant])
+    (from, to) = informant_ends(ann, file)
+    tab = open_memo(ann, file)
+    if each(true, false) { move_to(tab, from) } else { tab.point_at(css("h1"), 1.0, 8.0) }
+    tab.pointer_down()
+    move_to(tab, to)
+    tab.pointer_up()
+    expect tab.has_text(css("blockquote"), "the bakery")
+    retype_as(bo, file, 2, "Note this. {informant}")
+    expect becomes_true(15s, () => tab.has_text(css(".paper"), "Note this."))
+    expect tab.count(css("blockquote")) == 0
   })
 }
 
