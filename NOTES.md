@@ -18,6 +18,7 @@ What's kept from the public:
 - A placeholder shows only its reasons. It doesn't tell how long the text was, or how many marks it had. Nor do the paragraph numbers after it.
 - A new public copy is the same however wide the padding beside a withheld passage is.
 - Overlapping marks merge into one hidden stretch.
+- The words that get marked are the words that the officer picked, whatever else happens in the file meanwhile.
 - A save never takes a word out of a mark and leaves it showing more often than before in that document's public copy. Such a save is refused. That includes titles and the cover sheet. A word is a run of letters or digits, whatever its capitals and accents.
 - A save that changes a marked line is made only if someone confirmed exactly that result. A refused save can't be confirmed.
 - A save that's refused or waiting leaves the file exactly as it was, and its history too.
@@ -41,6 +42,7 @@ Marks:
 - There's a fixed list of eight reasons, in share/reasons.stet. Reasons are public, so a typed one could give away what it hides.
 - A file's title and description are its cover sheet, which is marked and released like any document, and can't be removed.
 - Marks also merge if they touch, or have only spacing or invisible characters between them, unless that has a blank line in it.
+- New highlights show at once, and leave a selection as it is, even during a drag. An edit of that document leaves nothing picked. Picking a passage in another way ends the selection.
 - Anyone in the office may remove any mark, and may mark a repeat by hand like any other passage.
 - When a document is edited, a mark stays with its words, and covers whatever replaced them. If words beside them changed too, it may cover those, even past a comma or a line break. If as many words came as went, a second mark covers just those in the passage's place, so that their repeats are found.
 - A marked passage that's moved, unchanged, within its document keeps its mark and its reason, provided that it stands there just once, before and after. Only its exact spelling counts, and not inside a longer word unless it was marked inside one. If it has grown into a longer word where it was, both places are marked.

@@ -92,6 +92,16 @@ test "a selection starts where it's dragged from, even after a phrase was found"
   })
 }
 
+test "a phrase that's found is scrolled into view" with scenarios, test_tabs {
+  play(() => {
+    ann = officer("ann")
+    long = "A line.\n".repeat(80)
+    tab = open_memo(ann, new_file(ann, ["{long}Ask Jo Wu.\n{long}"]))
+    find_next(tab, "Jo Wu")
+    expect 60.0 < tab.bounding_box(css(".picked")).y < 700.0
+  })
+}
+
 test "a repeat that's half marked shows what's left, and a stretch has its own reasons"
     with scenarios, test_tabs {
   play(() => {

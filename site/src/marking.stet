@@ -16,8 +16,8 @@ pub view Marking(file_id: Text, shown: ShownDocument, children: view()) {
   var picked: Span? =
     (shown.open_repeats + shown.cleared).first_where(it => router.fragment() == "at-{it.start}")
 
-  // The last passage that was found or clicked on. It outlasts being picked, since the browser
-  // would lose its place in a new selection if the text were cut up differently meanwhile.
+  // The last passage that was found or clicked on. It outlasts being picked, so that starting a
+  // selection doesn't cut the text up differently.
   var pointed_at = @picked
   var listener = shortcuts.Listener()
   live commands =

@@ -4,6 +4,7 @@ import ../../share/reasons
 import ../../share/span { Span }
 import ../../src/documents { ShownDocument }
 import ./highlights { Run }
+import ./selection
 
 // The article's text has to be exactly the document's, since a selection is measured in it. So
 // the style sheet draws the paragraphs' numbers.
@@ -14,27 +15,47 @@ pub view Paper(
   on.select: Span,
   on.point: Span?,
 ) {
-  live runs = highlights.runs(shown, pointed_at, is_picked: picked == pointed_at)
+  live wanted = highlights.runs(shown, pointed_at, is_picked: picked == pointed_at)
   live title_end = highlights.title_end(shown)
-  var has_selection = false
+  var runs = @wanted
+  var paper: HTMLElement? = none
+  var selected: Span? = none
 
+  task follow_highlights {
+    restart on @wanted
+
+    redraw()
+  }
+
+  // The browser loses its place in a selection when the text is cut up differently. So this is the
+  // only way that new runs are drawn, and it puts the selection back before the browser reports it.
+  action redraw() {
+    queue if running
+
+    ends = @paper.map(selection.ends)
+    @runs = @wanted
+    await next_draw()
+    if @paper is some(paper) and ends is some(was) { selection.restore(paper, was) }
+  }
+
+  // A selection that stayed would be reported again, in place of what has been picked since.
   task drop_selection {
-    run while picked is none
+    run while @selected is not none and @selected != picked
 
-    if @has_selection and document.get_selection() is some(selection) { selection.empty() }
+    document.get_selection()?.empty()
   }
 
   fn follow_selection(paper: HTMLElement) {
+    @paper = paper
     document.on_selectionchange(_ => {
-      selected = selected_span(paper)
-      @has_selection = selected is not none
-      if selected is some(span) { on.select(span) }
+      @selected = selection.span(paper)
+      if @selected is some(span) { on.select(span) }
     })
   }
 
   // A drag ends in a click too, which mustn't replace what it selected.
   fn point_at(run: Run) {
-    if not @has_selection {
+    if @selected is none {
       on.point(if run.tone is :plain { none } else { run.source })
     }
   }
@@ -79,23 +100,4 @@ fn tip(shown: ShownDocument, run: Run) -> Text? {
       reasons.labels(reasons.in_order(given))
     }
   }
-}
-
-// The part of the selection that's on the paper, without the spaces at its ends.
-fn selected_span(paper: HTMLElement) -> Span? {
-  selection = try document.get_selection()
-  if selection.is_collapsed { return none }
-  range = selection.get_range_at(0)
-  through = text_up_to(paper, range.end_container, range.end_offset)
-  start = text_up_to(paper, range.start_container, range.start_offset).size
-  selected = (try through.slice(start, through.size)).trim_start()
-  if selected.is_empty() { return none }
-  Span { start: through.size - selected.size, end: through.trim_end().size }
-}
-
-fn text_up_to(paper: HTMLElement, node: Node, offset: Int) -> Text {
-  range = Range()
-  range.select_node_contents(paper)
-  if range.compare_point(node, offset) <= 0 { range.set_end(node, offset) }
-  range.to_string()
 }
