@@ -289,6 +289,17 @@ test "each spelling of a detail gives its parts, with all of that detail's reaso
   expect public_text(file, 3) == "Memo\n\nMs [personal+source]"
 }
 
+test "a long group of a number's digits is listed, and blocks a release" {
+  var file = file_with([
+    "Phone 202-555-0142, number 123-45-6789, born 03/14/1982.",
+    "Call 555-0142. It ends 6789. Born in 1982, in room 202.",
+  ])
+  for number in ["202-555-0142", "123-45-6789", "03/14/1982"] { mark(edit file, 2, number) }
+  expect open_texts(file) == ["3: 0142", "3: 6789", "3: 1982"] and count_open(file) == 3
+  _ = file.add_document(memo("Or 202 555 0142."))
+  expect open_texts(file) == ["4: 202 555 0142", "3: 0142", "3: 6789", "3: 1982"]
+}
+
 // ## However it's edited
 
 table Word | text: Str {

@@ -221,6 +221,22 @@ test "a part names each detail that it comes from, and shortens a long one"
   })
 }
 
+test "an address's words are listed, and a number keeps its bracket" with scenarios, test_tabs {
+  play(() => {
+    sam = supervisor("sam")
+    file = new_file(sam, [
+      "Write to dana.reyes@mail.example.org or call (202) 555-0142.",
+      "Reyes, Dana has 202-555-0142.",
+    ])
+    mark_as(sam, file, 2, "dana.reyes@mail.example.org")
+    mark_as(sam, file, 2, "(202) 555-0142")
+    tab = sam.open_tab("/files/{file}/repeats")
+    expect (tab.texts(css("article h2")), tab.texts(css("mark")))
+      == (["(202) 555-0142", "dana", "reyes"], ["202-555-0142", "Dana", "Reyes"])
+    expect release_as(sam, file) fails e and e.message.contains("still has 3 repeats")
+  })
+}
+
 test "an officer can read the words that are never parts" with scenarios, test_tabs {
   play(() => {
     ann = officer("ann")
