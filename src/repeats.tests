@@ -300,6 +300,54 @@ test "a long group of a number's digits is listed, and blocks a release" {
   expect open_texts(file) == ["4: 202 555 0142", "3: 0142", "3: 6789", "3: 1982"]
 }
 
+// None of these is inside another.
+table Piece | text: Str | is_number: Bool {
+  area      | "202"     | true
+  line      | "0142"    | true
+  account   | "98765"   | true
+  arabic    | "٤٤٧١"    | true
+  given     | "dana"    | false
+  family    | "Reyes"   | false
+  host      | "mail"    | false
+}
+
+table Joint | text: Str {
+  hyphen    | "-"
+  stop      | "."
+  at_sign   | "@"
+  plus      | "+"
+  slashes   | "//"
+  space     | " "
+  hard      | "\u{a0}"
+  line      | "\n"
+}
+
+type Pieces = List<(Joint, Piece)> where it.size <= 8
+
+test "each piece that could give a passage away is listed, however the pieces are joined" (
+  first: Piece,
+  drawn: Pieces,
+  is_spaced: Bool,
+  edge: Joint,
+) {
+  rest = drawn.filter(((joint, _)) => is_spaced or joint is not :space | :hard | :line)
+  var passage = Text(first.text), pieces: List<Piece> = [first], runs = 1
+  for (joint, piece) in rest {
+    are_digits = piece.is_number and pieces[pieces.size - 1].is_number
+    if not (are_digits and joint is :hyphen | :stop | :at_sign) { runs += 1 }
+    passage.add("{joint.text}{piece.text}")
+    pieces.push(piece)
+  }
+
+  is_short = runs <= 4 or not rest.any(((joint, _)) => joint is :space | :hard | :line)
+  for piece in Piece.all {
+    is_telling = if piece.is_number { piece is not :area } else { is_short or piece is :family }
+    is_whole = pieces == [piece] and edge is not :plus
+    expect repeats_of("{edge.text}{passage}{edge.text}", "See {piece.text} here.")
+      == if is_whole or (is_telling and pieces.has(piece)) { ["3: {piece.text}"] } else { [] }
+  }
+}
+
 // ## However it's edited
 
 table Word | text: Str {
