@@ -64,11 +64,13 @@ Repeats:
 - A decision is refused if the detail has a reason that the supervisor wasn't shown.
 - A detail is still looked for after its marked text has been edited away or removed. Otherwise, removing its last mark ends that.
 - The list of files shows each file's open repeats under today's rules, whether or not it's released.
+- The Repeats screen names a detail without the punctuation at its ends, but keeps a bracket whose partner is inside it, as in "(202) 555-0142".
 - The Repeats screen shows 200 repeats at a time, with whole details before parts. The buttons that decide several cover only those that are listed.
 
 Parts:
 - Each marked or remembered passage is split into runs of letters and runs of digits. An apostrophe between letters doesn't end a run, but a final 's or 'S is dropped. One punctuation mark between digits doesn't end a run. Nor does an accent or an invisible character.
-- A run of four or more digits is a part. A run of two or more letters is a part if it has a capital, or if the passage has at most four runs of any kind.
+- A run of four or more digits is a part, and so is each group of four or more that its punctuation divides it into.
+- A run of two or more letters is a part if it has a capital, or if the passage is short. It's short if it has at most four runs of any kind, or no spacing or line break inside it. Spacing at its ends doesn't count.
 - A word on the fixed list in share/common_words.stet is never a part, and staff can read that list on the Repeats screen. It has English articles, pronouns, prepositions, conjunctions, auxiliary verbs, their contractions and titles, but not May or Will. Capitals make no difference to it, but accents do, so "Do" isn't a part and "Đỗ" is.
 - A part is matched as a detail is, except that one of fewer than five characters isn't looked for inside words. It has the reasons of every detail that it comes from.
 - A part isn't listed inside a repeat of a whole detail, open or cleared, if that one detail has all of its reasons.

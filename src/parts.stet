@@ -7,21 +7,36 @@ import ./matching
 const fewest_digits = 4
 const fewest_letters = 2
 
-// In a longer passage, only a word that has a capital is likely to be a name.
+// In a longer passage, only a word that has a capital is likely to be a name. One that has no
+// spacing, such as a mail address, is short however many runs it has.
 const most_runs_in_short_passage = 4
 
 // Gives them in order, as they were typed. One that's typed twice comes twice.
 pub fn of(passage: Str) -> List<Text> {
   all = runs(passage)
-  is_short = all.size <= most_runs_in_short_passage
-  all.filter_map(run => {
+  is_short = all.size <= most_runs_in_short_passage or not has_spacing_inside(passage)
+  var found = List<Text>()
+  for run in all {
     typed = run.span.read(passage)
-    if run.kind is :digit { number_part(typed) } else { word_part(typed, is_short) }
-  })
+    if run.kind is :digit {
+      found.append(number_parts(typed))
+    } else if word_part(typed, is_short) is some(word) {
+      found.push(word)
+    }
+  }
+
+  found
 }
 
-fn number_part(run: Str) -> Text? {
-  if count(run, :digit) >= fewest_digits { Text(run) } else { none }
+fn has_spacing_inside(passage: Str) -> Bool {
+  unicode.trim_where(passage, matching.is_unseen).chars.any(it => it.is_space())
+}
+
+// The whole number, and then the groups that its punctuation divides it into.
+fn number_parts(run: Str) -> List<Text> {
+  var pieces = unicode.split_where(run, it => kind_of(it) is :other)
+  if pieces.size > 1 { pieces.insert(0, run) }
+  pieces.filter(it => count(it, :digit) >= fewest_digits).map(it => Text(it))
 }
 
 fn word_part(run: Str, is_in_short_passage: Bool) -> Text? {

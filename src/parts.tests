@@ -28,11 +28,27 @@ test "an apostrophe between letters doesn't end a run, but a final 's is dropped
 }
 
 test "a run of four or more digits is a part, and may have single punctuation marks in it" {
-  expect of("(202) 555-0142") == ["555-0142"]
+  expect of("(202) 555-0142") == ["555-0142", "0142"]
   expect of("555 0142, 1,23 and 12--34, or 12$34 in all") == ["0142"]
   expect of("٤٤٧١") == ["٤٤٧١"]
   for char in matching.chars_with("P") {
     expect of("{char}1{char}2{char}34{char}") == ["1{char}2{char}34"]
+  }
+}
+
+test "each group of four or more digits in a run is a part too" {
+  for char in matching.chars_with("P") {
+    number = "4111{char}111{char}44710"
+    expect of("card {number} was used at the shop") == [number[..], "4111", "44710"]
+  }
+}
+
+test "a passage with no spacing inside it is short, however many runs it has" {
+  edge = each("", " ", "\n\u{200b} ")
+  expect of("{edge}dana.reyes@mail.example.org{edge}")
+    == ["dana", "reyes", "mail", "example", "org"]
+  for space in matching.chars_with("White_Space") {
+    expect of("dana.reyes{space}mail.example.org").is_empty()
   }
 }
 

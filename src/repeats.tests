@@ -232,7 +232,7 @@ test "each part is withheld for its own detail's reasons" {
   mark(edit file, 2, "Daniel Reyes", :source)
   mark(edit file, 2, "(202) 555-0142")
   mark(edit file, 2, "a fractured wrist", :medical)
-  expect count_open(file) == 3
+  expect open_texts(file) == ["3: reyes", "3: 555 0142", "3: 0142", "3: wrist"]
   withhold_all(edit file)
   expect public_text(file, 3)
     == "Memo\n\nHer [medical] hurts. Mail d[source]@example.com, or call [personal] from room 202."

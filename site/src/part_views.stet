@@ -51,7 +51,7 @@ pub view AboutParts() {
     <summary>"Which words are looked for as parts?"</summary>
     <div class="stack">
       <p>
-        "A withheld passage's numbers of four or more digits are looked for by themselves, and so are its words that have a capital. If it has at most four words and numbers, its other words are too. A single letter is never a part, and nor is any of these words, even if it's someone's name."
+        "A withheld passage's numbers of four or more digits are looked for by themselves, and so is each group of four or more digits in them, and each of its words that has a capital. If it has at most four words and numbers, or no spacing, its other words are too. A single letter is never a part, and nor is any of these words, even if it's someone's name."
       </p>
       <dl>
         for list in common_words.lists {
