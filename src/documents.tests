@@ -196,6 +196,60 @@ test "a marked word can be typed again, if its mark loses nothing" with scenario
   })
 }
 
+// ## Rewrapping
+
+fn mark_every(marker: TestClient, file_id: Str, phrase: Str) {
+  for place in marker.send(Server.marks.find(file_id, 2, Text(phrase))) {
+    marker.send(Server.marks.add(file_id, place, :personal))
+  }
+}
+
+test "a line break that moves from one name to another leaves both hidden" with scenarios {
+  play(() => {
+    ann = officer("ann")
+    file = new_file(ann, ["Ask Bob\nJones now.\n\nTell Bob Jones later.\n\nPay Bob Jones today."])
+    mark_every(ann, file, "Bob Jones")
+    typed = "Ask Bob Jones now.\n\nTell Bob\nJones later.\n\nPay Bob Jones today."
+    expect save_as(ann, file, 2, memo(typed), none) fails e and e.code == "unconfirmed"
+    retype_as(ann, file, 2, typed)
+    expect public_body(ann, file).replace("[Personal details]", "█")
+      == "Ask █ now.\n\nTell █ later.\n\nPay █ today."
+    expect ann.send(Server.files.overview(file)).marks == 3 and open_repeats(ann, file).is_empty()
+  })
+}
+
+test "a rewrapped mark takes in none of the spacing around it" with scenarios {
+  play(() => {
+    ann = officer("ann")
+    file = new_file(ann, ["They saw\nReyes leave with Reyes."])
+    mark_every(ann, file, "Reyes")
+    retype_as(ann, file, 2, "They saw Reyes\nleave with Reyes.")
+    expect public_body(ann, file) == "They saw [Personal details]\nleave with [Personal details]."
+  })
+}
+
+test "a mark doesn't follow its line break to someone else, though a word is corrected too"
+    with scenarios {
+  play(() => {
+    ann = officer("ann")
+    file = new_file(ann, ["The informant is Bob\nJones.\n\nThe mayor is Bob Jones. He cam."])
+    mark_as(ann, file, 2, "Bob Jones", :source)
+    retype_as(ann, file, 2, "The informant is Bob Jones.\n\nThe mayor is Bob\nJones. He came.")
+    expect public_body(ann, file)
+      == "The informant is [Confidential source].\n\nThe mayor is Bob\nJones. He came."
+    expect open_repeats(ann, file) == [ann.send(Server.marks.find(file, 2, "Bob Jones"))[1]]
+  })
+}
+
+test "rewrapping only lines that have no marks doesn't wait" with scenarios {
+  play(() => {
+    ann = officer("ann")
+    file = new_file(ann, ["The gate was\nopen.\nAsk Bob Jones now.\nIt rained all day."])
+    mark_as(ann, file, 2, "Bob Jones")
+    save_as(ann, file, 2, memo("The gate was open.\nAsk Bob Jones now.\nIt rained\nall day."), none)
+  })
+}
+
 // ## Through the page
 
 test "an officer types a document, corrects it and removes it" with scenarios, test_tabs {
