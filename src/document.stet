@@ -2,6 +2,7 @@
 import ../share/reasons { Reason }
 import ../share/span { Span }
 import ./carrying { Carried }
+import ./ink
 import ./redaction { Mark }
 import ./words { Counts, Word }
 
@@ -109,6 +110,16 @@ pub fn Document.retyped(self, text: Str) -> Document {
           })
       }
     }
+  }
+
+  // A rewrap leaves each mark on its own characters, with its own reason, and makes no other.
+  claim if succeeds and ink.is_only_respaced(@text, text) and @has_no_blank_mark() {
+    (every mark in @marks {
+      any kept in result.marks { is_same_mark(kept, text, mark, @text) }
+    })
+      and (every kept in result.marks {
+        any mark in @marks { is_same_mark(kept, text, mark, @text) }
+      })
   }
 
   // A passage that stands just once, before and after, keeps its mark and its reason.
@@ -247,6 +258,15 @@ fn Document.words_among(self, watched: Set<Text>) -> List<Word> {
 }
 
 // ## What the claims mean
+
+// Spacing can't be marked by itself.
+spec fn Document.has_no_blank_mark(self) -> Bool {
+  every mark in @marks { ink.is_in(mark.span, @text) }
+}
+
+spec fn is_same_mark(kept: Mark, after: Str, mark: Mark, before: Str) -> Bool {
+  kept.reason == mark.reason and ink.is_same_place(kept.span, after, mark.span, before)
+}
 
 // Whether the edit adds no word, and each mark is on whole words that stand once before and after.
 spec fn Document.is_only_rearranged(self, text: Str) -> Bool {

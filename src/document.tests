@@ -1,3 +1,4 @@
+import random
 import ./redaction { redact, written }
 
 // Each spelling says which word it is, so these tests don't rely on src/words.stet.
@@ -197,4 +198,109 @@ test "if such passages are only moved, their marks hide nothing else" (drawn: Cl
 
   expect before.retyped(text).marks
     == before.marks.filter_map(it => expected_mark(it, before, text))
+}
+
+// ## Rewrapping
+
+table Spacing | text: Str {
+  space       | " "
+  line        | "\n"
+  spaces      | "  "
+  indent      | "\r\n\t"
+  paragraph   | "\n\n"
+  hard        | "\u{a0}"
+}
+
+// Chinese has no spaces, so its lines are broken anywhere.
+table Term | text: Str | is_chinese: Bool {
+  bob      | "Bob"     | false
+  jones    | "Jones"   | false
+  ask      | "ask"     | false
+  now      | "now."    | false
+  family   | "李"      | true
+  given    | "明"      | true
+}
+
+// A word with what follows it in each version. It may begin a mark on itself and up to two more.
+data Wrapped { term: Term, was: Spacing, now: Spacing, marked: Int, reason: Reason }
+  where 0 <= marked <= 3
+
+type Correction = nothing | respelled | deleted | doubled | punctuated
+
+fn gap_after(i: Int, all: [Wrapped], spacing: Spacing) -> Str {
+  is_chinese = all[i].term.is_chinese and all.get(i + 1)?.term.is_chinese == true
+  if is_chinese and spacing is :space { "" } else { spacing.text }
+}
+
+// The words are given as they're spelled, and each mark is worked out from its words' positions.
+fn wrapped(all: [Wrapped], spellings: [Text], is_new: Bool) -> Document {
+  var text = "", starts = List<Size>(), ends = List<Size>(), marks = List<Mark>()
+  for i, word in all {
+    starts.push(text.size)
+    text.add(spellings[i])
+    ends.push(text.size)
+    text.add(gap_after(i, all, if is_new { word.now } else { word.was }))
+  }
+
+  for i, word in all {
+    if word.marked == 0 { continue }
+    span = Span { start: starts[i], end: ends[min(all.size, i + word.marked) - 1] }
+    marks.push(Mark { span, reason: word.reason })
+  }
+
+  Document { id: 2, text, marks }
+}
+
+fn is_marked(at: Int, all: [Wrapped]) -> Bool {
+  for i in 0..=at {
+    if at < i + all[i].marked { return true }
+  }
+
+  false
+}
+
+// The word at `at` is corrected, unless it's marked. It's misspelled "teh", like no other.
+fn check_rewrap(all: [Wrapped], at: Int, correction: Correction) {
+  var was = all.map(it => Text(it.term.text)), now = all.map(it => Text(it.term.text))
+  if correction is not :nothing and not is_marked(at, all) and not all[at].term.is_chinese {
+    was[at] = "teh"
+    now[at] = match correction {
+      :respelled => all[at].term.text
+      :doubled => "the the"
+      :punctuated => "teh,"
+      else => ""
+    }
+  }
+
+  (before, after) = (wrapped(all, was, is_new: false), wrapped(all, now, is_new: true))
+  expect before.retyped(after.text).marks == after.marks
+}
+
+test "a rewrap leaves each mark on its own words, even with an unmarked word corrected" (
+  first: Wrapped,
+  rest: List<Wrapped>,
+  at: u8,
+  correction: Correction,
+) {
+  check_rewrap([first] + rest, Int(at) % (rest.size + 1), correction)
+}
+
+test "so it does in a long document that has the same name all through it" (
+  seed: u32,
+  correction: Correction,
+) {
+  var rng = random.new(seed), all = List<Wrapped>()
+  for _ in 0..40 {
+    for term in [Term.ask, Term.bob, Term.jones, Term.now] {
+      all.push(Wrapped {
+        term,
+        was: if rng.below(30) == 0 { :line } else { :space },
+        now: if rng.below(30) == 0 { :line } else { :space },
+        marked: if term is :bob and rng.below(3) > 0 { 2 } else { 0 },
+        reason: Reason.all[rng.below(3)],
+      })
+    }
+  }
+
+  check_rewrap(all, rng.below(all.size), correction)
 }

@@ -1,0 +1,75 @@
+// A text's characters apart from its spacing and line breaks, which are all that a rewrap changes.
+import ../share/span { Span }
+import ./characters
+
+// `spans` says where each of the `letters` is.
+pub type Ink {
+  pub readonly text: Str,
+  pub readonly letters: List<Char>,
+  pub readonly spans: List<Span>,
+}
+  claim is_ink_up_to(@text.size, @text, @letters, @spans)
+
+pub fn Ink.new(text: Str) -> Ink {
+  claim result.text == text
+
+  var letters = List<Char>(), spans = List<Span>(), start: Size = 0
+  while start < text.size {
+    invariant start <= text.size and is_ink_up_to(start, text, letters, spans)
+
+    (char, end) = characters.read(text, start)
+    if not char.is_space() {
+      letters.push(char)
+      spans.push(Span { start, end })
+    }
+
+    start = end
+  }
+
+  Ink { text, letters, spans }
+}
+
+// ## What the claims mean
+
+// Whether the lists have each character before `end` that isn't spacing, in order, and no other.
+spec fn is_ink_up_to(end: Int, text: Str, letters: [Char], spans: [Span]) -> Bool {
+  letters.size == spans.size
+    and (every later in 0..spans.size {
+      every earlier in 0..later { spans[earlier].end <= spans[later].start }
+    })
+    and (every i, span in spans {
+      span.end <= end
+        and characters.starting_at(text, span.start) == letters[i]
+        and not letters[i].is_space()
+    })
+    and (every position in 0..end {
+      characters.starting_at(text, position) is not some(char)
+        or char.is_space()
+        or (any span in spans { span.start == position })
+    })
+}
+
+pub spec fn is_only_respaced(before: Str, after: Str) -> Bool {
+  Ink(before).letters == Ink(after).letters
+}
+
+pub spec fn is_in(span: Span, text: Str) -> Bool {
+  any letter in Ink(text).spans { span.start <= letter.start < span.end }
+}
+
+// Whether `span` is on the very same characters of a respaced text as `marked` was.
+pub spec fn is_same_place(span: Span, after: Str, marked: Span, before: Str) -> Bool {
+  (was, now) = (Ink(before).spans, Ink(after).spans)
+  was.size == now.size
+    and (every i in 0..was.size {
+      (marked.start <= was[i].start < marked.end) == (span.start <= now[i].start < span.end)
+    })
+    and takes_in_no_spacing(span, after, marked, before)
+}
+
+// A span only starts or ends with spacing if it was marked that way.
+pub spec fn takes_in_no_spacing(span: Span, after: Str, marked: Span, before: Str) -> Bool {
+  (was, now) = (Ink(before).spans, Ink(after).spans)
+  (now.any(it => it.start == span.start) or not was.any(it => it.start == marked.start))
+    and (now.any(it => it.end == span.end) or not was.any(it => it.end == marked.end))
+}
