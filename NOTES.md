@@ -20,6 +20,7 @@ What's kept from the public:
 - Overlapping marks merge into one hidden stretch.
 - The words that get marked are the words that the officer picked, whatever else happens in the file meanwhile.
 - A save never takes a word out of a mark and leaves it showing more often than before in that document's public copy. Such a save is refused. That includes titles and the cover sheet. A word is a run of letters or digits, whatever its capitals and accents.
+- Rewrapping a document never changes which words are hidden, or why.
 - A save that changes a marked line is made only if someone confirmed exactly that result. A refused save can't be confirmed.
 - A save that's refused or waiting leaves the file exactly as it was, and its history too.
 
@@ -45,6 +46,9 @@ Marks:
 - New highlights show at once, and leave a selection as it is, even during a drag. An edit of that document leaves nothing picked. Picking a passage in another way ends the selection.
 - Anyone in the office may remove any mark, and may mark a repeat by hand like any other passage.
 - When a document is edited, a mark stays with its words, and covers whatever replaced them. If words beside them changed too, it may cover those, even past a comma or a line break. If as many words came as went, a second mark covers just those in the passage's place, so that their repeats are found.
+- If a save changes only spacing and line breaks, every mark stays on its own characters with its own reason, and takes in no spacing around them. That comes before the rule for moved passages. Spacing that was marked at either end stays marked only if it's unchanged.
+- So it is if unmarked words or punctuation are corrected in the same save, provided that no word moves, and at most one comes or goes. In a rewrap with larger changes, a mark on unchanged words stays unless it fits the text around another place as well.
+- A rewrap that joins or splits words, as in a line of Chinese, is still refused if a marked word would show more often.
 - A marked passage that's moved, unchanged, within its document keeps its mark and its reason, provided that it stands there just once, before and after. Only its exact spelling counts, and not inside a longer word unless it was marked inside one. If it has grown into a longer word where it was, both places are marked.
 - New words in a moved passage's old place stay hidden, unless a word beside the passage made the same move.
 - A save goes through at once only if the lines that hold marked text are the same before and after, with the same marks, in any order. A title is a line, and the cover sheet counts. Lines that one mark runs across count as one line.

@@ -2,7 +2,9 @@
 import diff
 import unicode
 import ../share/span { Span }
+import ./ink
 import ./redaction { Mark }
+import ./rewrapping { Rewrap }
 import ./words { Counts, Word }
 
 // A run of the old text, and the run that took its place. Either may be empty.
@@ -32,15 +34,36 @@ data Comparison {
 // `Document.retyped` checks that it does no harm.
 pub fn carry(marks: [Mark], before: Str, after: Str) -> List<Carried> {
   claim result.size == marks.size and every i, mark in marks { result[i].mark == mark }
-  claim every one in result { follows_its_passage(one, before, after) }
+  claim every one in result { stays_through_a_rewrap(one, before, after) }
+  claim every one in result {
+    follows_its_passage(one, before, after) or is_respaced(one, before, after)
+  }
 
-  comparison = Comparison(before, after)
-  marks.map(mark => comparison.follow(mark))
+  (rewrap, comparison) = (Rewrap(before, after), Comparison(before, after))
+  marks.map(mark => {
+    // The comparison minds spacing, so it can take a moved line break for a moved name. It only
+    // overrules the rewrap if the edit does more than proofread, and its own place fits as well.
+    kept = rewrap.place_of(mark.span) else return comparison.follow(mark)
+    if rewrap.is_proofreading { return Carried { mark, span: kept } }
+    guess = comparison.follow(mark)
+    is_overruled = guess.places().any(it => not rewrap.fits_better(mark.span, kept, it))
+    if is_overruled { guess } else { Carried { mark, span: kept } }
+  })
+}
+
+fn Carried.places(self) -> List<Span> {
+  if @span is some(span) { [span] + @others } else { @others }
 }
 
 pub fn new_marks(carried: [Carried]) -> List<Mark> {
   claim every one in carried {
     if one.span is some(span) { result.has(Mark { span, reason: one.mark.reason }) }
+  }
+
+  claim every mark in result {
+    any one in carried {
+      mark.reason == one.mark.reason and (one.span == mark.span or one.others.has(mark.span))
+    }
   }
 
   var marks = Set<Mark>()
@@ -93,6 +116,19 @@ fn Comparison.follow(self, mark: Mark) -> Carried {
   }
 
   Carried { mark, span: moved }
+}
+
+// ## A passage that has been rewrapped
+
+spec fn stays_through_a_rewrap(one: Carried, before: Str, after: Str) -> Bool {
+  not (ink.is_only_respaced(before, after) and ink.is_in(one.mark.span, before))
+    or (one.others.is_empty()
+      and one.span is some(span)
+      and ink.is_same_place(span, after, one.mark.span, before))
+}
+
+spec fn is_respaced(one: Carried, before: Str, after: Str) -> Bool {
+  one.span is some(span) and ink.is_copy(span, after, one.mark.span, before)
 }
 
 // ## A passage that has moved

@@ -19,6 +19,8 @@ test "a mark covers a correction to its words" {
   expect after_edit("Ask Jo Wu now", "Jo Wu", "Ask Jo Mei Wu now") == "Ask [personal] now"
   expect after_edit("Ask Jo Wu now", "Jo Wu", "Ask Joanna Woo now") == "Ask [personal] now"
   expect after_edit("Ask Jo Wu now", "Jo Wu", "Ask Wu now") == "Ask [personal] now"
+  expect after_edit("Ask jo now", "jo", "Ask jo_wu now") == "Ask [personal] now"
+  expect after_edit("Ask ปู now", "ปู", "Ask ปู่ now") == "Ask [personal] now"
 }
 
 test "a mark only reaches past punctuation if words may have crossed it" {
@@ -85,6 +87,35 @@ test "a passage that has grown into a longer word is also marked where it now st
   expect after_edit("Ask 李明 now.", "李明", "Ask 李明啊 now.") == "Ask [personal]啊 now."
   expect after_edit("Do ask 李明 about it. 李明啊", "李明", "李明. Do ask 李明啊 about it.")
     == "[personal]. Do ask [personal]啊 about it."
+}
+
+test "a name that really moves takes its mark, though another is wrapped where it was" {
+  rest = "The gate was open all night."
+  expect after_edit(
+    "The mayor is Bob Jones.\n\nThe informant is Bob\nJones.\n\n{rest}",
+    "Bob\nJones",
+    "The informant is Bob\nJones.\n\nThe mayor is Bob Jones.\n\n{rest}",
+  ) == "The informant is [personal].\n\nThe mayor is Bob Jones.\n\n{rest}"
+}
+
+test "a rewrapped name keeps its mark, though sentences come and go elsewhere" {
+  expect after_edit(
+    "The gate was open. The informant is Bob\nJones. The mayor is Bob Jones.",
+    "Bob\nJones",
+    "The informant is Bob Jones. The mayor is Bob\nJones. The mill was shut.",
+  ) == "The informant is [personal]. The mayor is Bob\nJones. The mill was shut."
+}
+
+test "spacing that was marked stays marked only where it's unchanged" {
+  expect after_edit("Ask Jo now\nor later", " Jo ", "Ask Jo now or later")
+    == "Ask[personal]now or later"
+  expect after_edit("Ask Jo now", " Jo ", "Ask\nJo  now") == "Ask\n[personal] now"
+}
+
+test "a mark keeps to its own characters if a rewrap joins or splits a word" {
+  expect after_edit("Ask Ann ual", "Ann", "Ask Annual") == "Ask [personal]ual"
+  expect after_edit("Ask Smith-Jones now", "Smith-Jones", "Ask Smith-\nJones now")
+    == "Ask [personal] now"
 }
 
 type Filler = the | cat | sat | down

@@ -122,15 +122,16 @@ pub fn Document.retyped(self, text: Str) -> Document {
       })
   }
 
-  // A passage that stands just once, before and after, keeps its mark and its reason.
+  // A passage that stands just once, before and after, keeps its mark and its reason. A rewrap can
+  // look like such a move, and then the mark stays on another copy of the same characters.
   claim if succeeds {
     every mark in @marks {
       every place: Span {
         if carrying.moves_to(place, text, mark.span, @text) {
           any kept in result.marks {
             kept.reason == mark.reason
-              and kept.span.start <= place.start
-              and place.end <= kept.span.end
+              and ((kept.span.start <= place.start and place.end <= kept.span.end)
+                or ink.is_copy(kept.span, text, mark.span, @text))
           }
         }
       }
@@ -268,12 +269,17 @@ spec fn is_same_mark(kept: Mark, after: Str, mark: Mark, before: Str) -> Bool {
   kept.reason == mark.reason and ink.is_same_place(kept.span, after, mark.span, before)
 }
 
-// Whether the edit adds no word, and each mark is on whole words that stand once before and after.
+// Whether the edit adds no word, and each mark is on whole words that stand once before and after,
+// with no other copy that a rewrap could have left it on.
 spec fn Document.is_only_rearranged(self, text: Str) -> Bool {
   carrying.adds_no_word(@text, text)
     and (every mark in @marks {
-      (any place: Span { carrying.moves_to(place, text, mark.span, @text) })
-        and (every word: Text { not @cuts(mark.span, word) })
+      (any place: Span {
+        carrying.moves_to(place, text, mark.span, @text)
+          and (every other: Span {
+            other == place or not ink.is_copy(other, text, mark.span, @text)
+          })
+      }) and (every word: Text { not @cuts(mark.span, word) })
     })
 }
 

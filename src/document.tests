@@ -165,10 +165,16 @@ fn places(passage: Str, text: Str) -> List<Span> {
   found
 }
 
-// Where the mark belongs in `text`, if its passage stands just once there and in `before`.
+fn evenly_spaced(text: Str) -> Text {
+  text.replace(",", " , ").replace("-", " - ").words().list().join(" ")
+}
+
+// Where the mark belongs in `text`, if its passage stands just once there and in `before`. If it's
+// also there with other spacing, the edit may be a rewrap, which comes first.
 fn expected_mark(mark: Mark, before: Document, text: Str) -> Mark? {
   passage = mark.span.read(before.text)
   if places(passage, before.text).size != 1 { return none }
+  if places(evenly_spaced(passage), evenly_spaced(text)).size != 1 { return none }
   [span] = places(passage, text) else return none
   Mark { ..mark, span }
 }
@@ -273,7 +279,12 @@ fn check_rewrap(all: [Wrapped], at: Int, correction: Correction) {
   }
 
   (before, after) = (wrapped(all, was, is_new: false), wrapped(all, now, is_new: true))
-  expect before.retyped(after.text).marks == after.marks
+  expect carrying.new_marks(carrying.carry(before.marks, before.text, after.text)) == after.marks
+
+  // Breaking a line of Chinese makes other words of it, so a marked one may come to show more.
+  if words.keys(wrapped(all, now, is_new: false).text) == words.keys(after.text) {
+    expect before.retyped(after.text).marks == after.marks
+  }
 }
 
 test "a rewrap leaves each mark on its own words, even with an unmarked word corrected" (
@@ -283,6 +294,10 @@ test "a rewrap leaves each mark on its own words, even with an unmarked word cor
   correction: Correction,
 ) {
   check_rewrap([first] + rest, Int(at) % (rest.size + 1), correction)
+}
+
+test "so it does when the correction makes the same word as the marked one beside it" {
+  expect saved("teh\n\nBob Bob\n", "Bob", "Bob Bob Bob ") == "Bob [personal] Bob "
 }
 
 test "so it does in a long document that has the same name all through it" (

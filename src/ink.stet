@@ -29,6 +29,30 @@ pub fn Ink.new(text: Str) -> Ink {
   Ink { text, letters, spans }
 }
 
+// Which of the letters start in the span, as the first one and the one after the last.
+pub fn Ink.range(self, span: Span) -> (Size, Size) {
+  claim result.0 <= result.1 <= @spans.size
+  claim every i, letter in @spans {
+    (result.0 <= i < result.1) == (span.start <= letter.start < span.end)
+  }
+
+  (
+    @spans.partition_point(it => it.start < span.start),
+    @spans.partition_point(it => it.start < span.end),
+  )
+}
+
+// From the start of letter `from` to the end of the one before `to`.
+pub fn Ink.span(self, from: Size, to: Size) -> Span {
+  Span { start: @spans[from].start, end: @spans[to - 1].end }
+}
+
+// The spacing just before letter `i`, or after the last one.
+pub fn Ink.gap(self, i: Size) -> Str {
+  start = if i == 0 { 0 } else { @spans[i - 1].end }
+  @text[start..(@spans.get(i)?.start else @text.size)]
+}
+
 // ## What the claims mean
 
 // Whether the lists have each character before `end` that isn't spacing, in order, and no other.
@@ -67,8 +91,16 @@ pub spec fn is_same_place(span: Span, after: Str, marked: Span, before: Str) -> 
     and takes_in_no_spacing(span, after, marked, before)
 }
 
+// Whether `span` has the same characters as `marked`, however they're spaced and wherever they are.
+pub spec fn is_copy(span: Span, after: Str, marked: Span, before: Str) -> Bool {
+  (was, now) = (Ink(before), Ink(after))
+  ((from, to), (new_from, new_to)) = (was.range(marked), now.range(span))
+  was.letters[from..to] == now.letters[new_from..new_to]
+    and takes_in_no_spacing(span, after, marked, before)
+}
+
 // A span only starts or ends with spacing if it was marked that way.
-pub spec fn takes_in_no_spacing(span: Span, after: Str, marked: Span, before: Str) -> Bool {
+spec fn takes_in_no_spacing(span: Span, after: Str, marked: Span, before: Str) -> Bool {
   (was, now) = (Ink(before).spans, Ink(after).spans)
   (now.any(it => it.start == span.start) or not was.any(it => it.start == marked.start))
     and (now.any(it => it.end == span.end) or not was.any(it => it.end == marked.end))

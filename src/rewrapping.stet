@@ -1,0 +1,156 @@
+// Compares two versions of a text without their spacing, to find the passages that stayed in place
+// while it was rewrapped.
+import diff
+import unicode
+import ../share/span { Span }
+import ./ink { Ink }
+
+// `counterparts` says which letter of the new text each old one is, if its word is still there.
+pub type Rewrap {
+  pub readonly before: Ink,
+  pub readonly after: Ink,
+  counterparts: List<Size?>,
+
+  // Whether the edit does no more than change spacing and correct words.
+  pub readonly is_proofreading: Bool,
+}
+
+// An edit that neither proofreads nor changes the spacing between words that it keeps is no
+// rewrap, and has no counterparts.
+pub fn Rewrap.new(old_text: Str, new_text: Str) -> Rewrap {
+  (before, after) = (Ink(old_text), Ink(new_text))
+  if before.letters == after.letters {
+    counterparts: List<Size?> = List.filled_by(before.letters.size, i => some(i))
+    return Rewrap { before, after, counterparts, is_proofreading: true }
+  }
+
+  (old_tokens, new_tokens) = (tokens(before), tokens(after))
+  changes = compare(old_tokens.map(it => it.text), new_tokens.map(it => it.text))
+  var counterparts = List<Size?>.filled(before.letters.size, none)
+  for change in changes {
+    :same(old_at, new_at) = change else continue
+    (was, now) = (old_tokens[old_at], new_tokens[new_at])
+    for i in 0..was.size { counterparts[was.first + i] = now.first + i }
+  }
+
+  is_proofreading = only_corrects(changes, old_tokens, new_tokens)
+  if not (is_proofreading or changes_a_gap(before, after, counterparts)) { counterparts.fill(none) }
+  Rewrap { before, after, counterparts, is_proofreading }
+}
+
+// The end that the lists share is set aside first. Otherwise "teh Bob Bob" becoming "Bob Bob Bob"
+// could be taken for one word deleted and another added, with the names moved up by one.
+fn compare(was: [Str], now: [Str]) -> List<diff.ItemChange> {
+  shared = shared_end(was, now)
+  (old_end, new_end) = (was.size - shared, now.size - shared)
+  diff.items(was[..old_end], now[..new_end])
+    + List.filled_by(shared, i => diff.ItemChange.same(old_end + i, new_end + i))
+}
+
+fn changes_a_gap(before: Ink, after: Ink, counterparts: [Size?]) -> Bool {
+  for i, counterpart in counterparts {
+    j = counterpart else continue
+    if i > 0 and counterparts[i - 1] == j - 1 and before.gap(i) != after.gap(j) { return true }
+  }
+
+  false
+}
+
+// Whether words were only replaced, apart from one that came or went, and none of them moved.
+fn only_corrects(changes: [diff.ItemChange], old_tokens: [Token], new_tokens: [Token]) -> Bool {
+  var removed = List<Str>(), added = List<Str>(), unmatched = 0, balance = 0
+  for change in changes {
+    match change {
+      :removed(at) => if old_tokens[at].is_word {
+        removed.push(old_tokens[at].text)
+        balance -= 1
+      }
+      :added(at) => if new_tokens[at].is_word {
+        added.push(new_tokens[at].text)
+        balance += 1
+      }
+      :same(_, _) => (unmatched, balance) = (unmatched + balance.abs(), 0)
+    }
+  }
+
+  gone = Set.of(removed)
+  unmatched + balance.abs() <= 1 and not added.any(it => gone.has(it))
+}
+
+// A word, or any other character. `first` and `size` count letters.
+data Token { text: Str, first: Size, size: Size, is_word: Bool }
+
+fn tokens(typed: Ink) -> List<Token> {
+  var found = List<Token>(), first: Size = 0
+  for end in 1..=typed.letters.size {
+    if end < typed.letters.size
+        and typed.gap(end).is_empty()
+        and are_in_one_word(typed.letters[end - 1], typed.letters[end]) {
+      continue
+    }
+
+    text = typed.span(first, end).read(typed.text)
+    is_word = unicode.is_word_char(typed.letters[first])
+    found.push(Token { text, first, size: end - first, is_word })
+    first = end
+  }
+
+  found
+}
+
+fn are_in_one_word(char: Char, next: Char) -> Bool {
+  unicode.mark_category(next) is not none or (is_in_spaced_word(char) and is_in_spaced_word(next))
+}
+
+// A script that's written without spaces may have a line break between any two letters.
+fn is_in_spaced_word(char: Char) -> Bool {
+  (unicode.is_word_char(char) or char == '_')
+    and unicode.script(char) is not :han | :hiragana | :katakana | :thai | :lao | :khmer | :myanmar
+}
+
+// Where the passage is now, if none of its words has changed or moved.
+pub fn Rewrap.place_of(self, marked: Span) -> Span? {
+  (from, to) = @before.range(marked)
+  if from == to { return none }
+  (new_from, new_to) = (try @counterparts[from], (try @counterparts[to - 1]) + 1)
+  if @before.letters[from..to] != @after.letters[new_from..new_to] { return none }
+
+  // Spacing that was marked at either end only stays marked if it's still there.
+  (was, now) = (@before.span(from, to), @after.span(new_from, new_to))
+  (lead, trail) = (@before.text[marked.start..was.start], @before.text[was.end..marked.end])
+  Span {
+    start: if @after.gap(new_from).ends_with(lead) { now.start - lead.size } else { now.start },
+    end: if @after.gap(new_to).starts_with(trail) { now.end + trail.size } else { now.end },
+  }
+}
+
+// Whether what was around the passage is around `kept` for at least as far as it's around `rival`,
+// on both sides, and further on one. One that has merely spread out from `kept` is no rival.
+pub fn Rewrap.fits_better(self, marked: Span, kept: Span, rival: Span) -> Bool {
+  if rival.contains(kept) { return true }
+  (ours, theirs) = (@surroundings(marked, kept), @surroundings(marked, rival))
+  ours.0 >= theirs.0 and ours.1 >= theirs.1 and ours != theirs
+}
+
+// How many of the letters before the passage are before this place, and likewise after.
+fn Rewrap.surroundings(self, marked: Span, place: Span) -> (Size, Size) {
+  ((from, to), (new_from, new_to)) = (@before.range(marked), @after.range(place))
+  (
+    shared_end(@before.letters[..from], @after.letters[..new_from]),
+    shared_start(@before.letters[to..], @after.letters[new_to..]),
+  )
+}
+
+fn shared_start<T: Equal>(a: [T], b: [T]) -> Size {
+  var size: Size = 0
+  while size < min(a.size, b.size) and a[size] == b[size] { size += 1 }
+
+  size
+}
+
+fn shared_end<T: Equal>(a: [T], b: [T]) -> Size {
+  var size: Size = 0
+  while size < min(a.size, b.size) and a[a.size - size - 1] == b[b.size - size - 1] { size += 1 }
+
+  size
+}
