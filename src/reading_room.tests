@@ -161,6 +161,23 @@ test "a visitor searches, and follows a result to its highlighted release"
   })
 }
 
+// Which of the queries find a release that has just this text.
+fn finding(text: Str, queries: [Str]) -> List<Text> {
+  db = state.released_long_ago(file_with([text]))
+  queries.filter(it => find(none, db, Text(it), 1).total == 1).map(it => Text(it))
+}
+
+test "a word that's hyphenated at the end of a line is found by its start" {
+  queries = ["witness", "witnesses", "nesses", "there", `"witness"`]
+  expect finding("The wit-\nnesses read the report.", queries) == ["witness", "witnesses", "nesses"]
+}
+
+test "a word doesn't start or end at a separate accent, in a ligature or at a soft hyphen" {
+  queries = ["resume", "flaw", "inspect", "sume", "law", "tion", `"inspec"`]
+  expect finding("Her re\u{301}sume\u{301} had a \u{fb02}aw on inspec\u{ad}tion.", queries)
+    == ["resume", "flaw", "inspect"]
+}
+
 // ## Paragraph numbers
 
 fn download_of(tab: BrowserTab) -> Text {
