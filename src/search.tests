@@ -75,3 +75,77 @@ test "highlighting never adds or loses any text" (text: Text, query: Text) {
     == "{text} {query}"
   expect not snippet(pieces).is_empty()
 }
+
+// ## However a word is typed
+
+table Typing  | typed: Str        | plain: Str {
+  letter      | "a"               | "a"
+  other       | "f"               | "f"
+  capital     | "L"               | "L"
+  digit       | "1"               | "1"
+  space       | " "               | " "
+  stop        | "."               | "."
+  hyphen      | "a-f"             | "a-f"
+  accent      | "e\u{301}"        | "e"
+  accents     | "E\u{323}\u{302}" | "E"
+  fl          | "\u{fb02}"        | "fl"
+  ff          | "\u{fb00}"        | "ff"
+  ffi         | "\u{fb03}\u{301}" | "ffi"
+  ae          | "æ"               | "ae"
+  capital_ae  | "Æ"               | "AE"
+  digraph     | "\u{1c5}"         | "Dz"
+  soft_hyphen | "\u{ad}"          | ""
+  joiner      | "\u{200d}"        | ""
+  wrapped     | "a-\nf"           | "a-f"
+  indented    | "a‐ \r\n\tf"      | "a-f"
+  soft_wrap   | "a\u{ad}\nf"      | "af"
+  line        | "a\nf"            | "a f"
+  paragraph   | "a-\n\nf"         | "a- f"
+  dash        | "a—\nf"           | "a— f"
+}
+
+type Typings = List<Typing> where it.size <= 6
+
+fn count_hits(text: Str, query: Str) -> Int {
+  highlight(PublicDocument { title: [], body: [:text(Text(text))] }, terms_of(query)).hits
+}
+
+test "every search has the same hits as it would in the plainly typed text" (drawn: Typings) {
+  (typed, plain) = (drawn.map(it => it.typed).join(""), drawn.map(it => it.plain).join(""))
+  letters = matching.key_of(plain)
+  for start in 0..letters.size {
+    for end in start + 1..=letters.size {
+      for query in [Text(letters[start..end]), "\"{letters[start..end]}\""] {
+        expect (query, count_hits(typed, query)) == (query, count_hits(plain, query))
+      }
+    }
+  }
+}
+
+test "so it does for every letter with capitals, whether or not its accents are separate" {
+  for char in matching.chars_with("LC") {
+    plain = unicode.nfkd("{char}")
+
+    // A few, such as ŉ, come apart into a letter and some punctuation.
+    if plain == "{char}" or plain.chars.any(matching.is_punctuation) { continue }
+    key = matching.key_of(plain)
+    queries = [key.first_chars(1), key[key.first_chars(1).size..]].flat_map(it => [
+      "{it}x",
+      "\"{it}\"",
+      "\"x{it}\"",
+    ])
+    for query in queries + ["x", "\"x\""] {
+      for (before, after) in [("", ""), ("x", ""), ("", "x"), ("x", "x")] {
+        expect (char, query, count_hits("{before}{char}{after}", query))
+          == (char, query, count_hits("{before}{plain}{after}", query))
+      }
+    }
+  }
+}
+
+test "no invisible character starts or ends a word" {
+  for char in matching.chars_with("Default_Ignorable_Code_Point") {
+    expect ["tion", `"inspec"`, "inspect"].map(it => count_hits("inspec{char}tion", it))
+      == [0, 0, 1]
+  }
+}
