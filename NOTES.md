@@ -96,6 +96,8 @@ Releases:
 - A search finds the documents that show every word, each as the start of a word, with the most hits first. A phrase in any language's double quotes has to match whole words, and never matches across a hidden stretch. Reasons aren't searched.
 - A search ignores capitals, accents, spacing, invisible characters, hyphens and quotes, so "therapist" finds "the rapist". Other punctuation inside a word or a phrase has to match, and so does a digit's script. The office's Find a phrase ignores the same characters as a search.
 - In a search, a word may also start or end where a capital follows a small letter, or a letter meets a digit, and anywhere in a script that has no capitals.
+- A search reads separate accents, invisible characters and ligatures as it would the plainly typed word, so none of them starts or ends one. That includes letters such as æ and ß. For repeats, a separate accent or an invisible character still ends a word, which can only list more of them.
+- A word that's hyphenated at the end of a line is searched as if the line break, and any spaces around it, weren't there. That goes for a soft hyphen too, but not for a dash or across a blank line.
 
 Paragraphs:
 - Blank lines separate paragraphs, and several in a row count as one. A line is blank if it has only spacing or invisible characters. Only a line feed ends a line, as it does on the screen.

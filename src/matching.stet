@@ -115,7 +115,7 @@ pub fn is_unseen(char: Char) -> Bool {
 
 // This includes the vowel points of Hebrew and Arabic, which are usually left out. It doesn't
 // include the voicing marks of Japanese, which never are.
-fn is_accent(char: Char) -> Bool {
+pub fn is_accent(char: Char) -> Bool {
   unicode.category(char) is :nonspacing_mark
     and unicode.script(char) is :inherited | :hebrew | :arabic
     and char is not '\u{3099}' | '\u{309a}'
@@ -226,11 +226,15 @@ pub fn is_inside_word(text: Str, span: Span) -> Bool {
   splits_word(text, span.start) or splits_word(text, span.end)
 }
 
-// A script that has no capitals may have no spaces either, so its words can end anywhere.
-pub fn splits_word(text: Str, position: Size) -> Bool {
+fn splits_word(text: Str, position: Size) -> Bool {
   var head = text[..position]
   before = head.next_back() else return false
   after = first_char(text[position..]) else return false
+  runs_on(before, after)
+}
+
+// A script that has no capitals may have no spaces either, so its words can end anywhere.
+pub fn runs_on(before: Char, after: Char) -> Bool {
   if unicode.is_digit(before) { return unicode.is_digit(after) }
   if unicode.is_lower(before) { return unicode.is_lower(after) }
   unicode.is_upper(before) and (unicode.is_lower(after) or unicode.is_upper(after))

@@ -5,6 +5,7 @@ import ../share/span { Span }
 import ./context
 import ./matching { Folded }
 import ./public_text { Piece, PublicDocument }
+import ./word_ends
 
 pub type Query = Text where it.char_count() <= 200, "Search for up to 200 characters."
 
@@ -69,11 +70,23 @@ fn find_terms(text: Str, terms: [Term], edit found: Set<Term>) -> List<Span> {
   hits
 }
 
-// Matching ignores spaces, so "there" would otherwise be the start of "the report".
 fn is_hit(text: Str, span: Span, term: Term) -> Bool {
-  may_end_early = not term.is_quoted and not span.read(text).chars.any(it => it.is_space())
-  not matching.splits_word(text, span.start)
-    and (may_end_early or not matching.splits_word(text, span.end))
+  if word_ends.is_inside(text, span.start) { return false }
+
+  // A match may start or end partway through a ligature, and its span then has more letters.
+  typed = span.read(text)
+  letters = if typed.chars.any(word_ends.may_be_ligature) {
+    matching.key_of(typed)
+  } else {
+    term.key
+  }
+
+  // Matching ignores spaces, so "there" would otherwise be the start of "the report".
+  if not term.is_quoted and not word_ends.has_spacing(typed) {
+    return letters.starts_with(term.key)
+  }
+
+  letters == term.key and not word_ends.is_inside(text, span.end)
 }
 
 // Of two hits that overlap, this keeps the one that starts first, or else the longer.

@@ -99,6 +99,7 @@ table Typing  | typed: Str        | plain: Str {
   wrapped     | "a-\nf"           | "a-f"
   indented    | "a‐ \r\n\tf"      | "a-f"
   soft_wrap   | "a\u{ad}\nf"      | "af"
+  soft_alone  | "a \u{ad}\nf"     | "a f"
   line        | "a\nf"            | "a f"
   paragraph   | "a-\n\nf"         | "a- f"
   dash        | "a—\nf"           | "a— f"
