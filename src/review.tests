@@ -94,6 +94,24 @@ test "a repeat links to its place in the document" with scenarios, test_tabs {
   })
 }
 
+test "of two repeats that start at the same place, a link picks its own" with scenarios, test_tabs {
+  play(() => {
+    ann = officer("ann")
+    file = new_file(ann, ["Dana spoke. Dana Reyes lives here.", "Ask Dana Reyes now."])
+    for name in ["Dana", "Dana Reyes"] { mark_as(ann, file, 2, name) }
+    tab = ann.open_tab("/files/{file}/repeats")
+    for i, name in ["Dana", "Dana Reyes"] {
+      tab.visit("/files/{file}/repeats")
+      tab.click(css("article:nth-of-type({i + 1}) a"))
+      expect tab.texts(css("blockquote")) == [name]
+    }
+
+    tab.click("Withhold as Personal details")
+    shown = ann.send(Server.releasing.preview(file)).contents.documents[2].body
+    expect shown[0].pieces == [:text("Ask "), :withheld([:personal]), :text(" now.")]
+  })
+}
+
 test "of two supervisors who decide on a repeat at once, just one succeeds" with scenarios {
   play(() => {
     deciders = [(supervisor("sam"), Decision.withhold), (supervisor("sue"), Decision.clear)]
