@@ -112,6 +112,68 @@ test "of two repeats that start at the same place, a link picks its own" with sc
   })
 }
 
+// The repeats start together, end together, overlap and are inside one another.
+test "every link picks the words that are listed with it, open or cleared"
+    with scenarios, test_tabs {
+  set_time_limit(120s)
+  (is_reversed, are_cleared) = (each(false, true), each(false, true))
+  play(() => {
+    sam = supervisor("sam")
+    names: List<Text> = ["Zoë", "Zoë Wu", "Wu Lima", "Zoë Wu Lima", "Lima"]
+    file = new_file(sam, ["Ask Zoë Wu Lima now."])
+    for name in if is_reversed { names.reversed() } else { names } {
+      mark_as(sam, file, sam.send(Server.documents.add(file, memo(name))), name)
+    }
+
+    if are_cleared {
+      sam.send(Server.review.decide(file, open_repeats(sam, file), :clear, as_personal()))
+    }
+
+    tab = sam.open_tab("/files/{file}/repeats?cleared={are_cleared}")
+    listed = tab.texts(css("mark"))
+    expect listed.size == names.size
+    for i, words in listed {
+      tab.click(css("article:nth-of-type({i + 1}) a"))
+      expect tab.texts(css("blockquote")) == [words]
+      tab.back()
+    }
+  })
+}
+
+test "a link picks nothing else once its repeat has gone, or its document has been edited"
+    with scenarios, test_tabs {
+  is_edited = each(false, true)
+  play(() => {
+    ann = officer("ann")
+    file = new_file(ann, ["Jo Wu, Jo Wu Li and Bo Li", "Ask Jo Wu Li."])
+    for name in ["Jo Wu", "Jo Wu Li", "Bo Li"] { mark_as(ann, file, 2, name) }
+    tab = ann.open_tab("/files/{file}/repeats")
+    tab.click(css("article:first-of-type a"))
+    expect tab.texts(css("blockquote")) == ["Jo Wu"]
+    if is_edited {
+      retype_as(officer("bo"), file, 3, "Ask Bo Li.")
+      wait(15s)
+    } else {
+      mark_as(officer("bo"), file, 3, "Jo Wu")
+      tab.reload()
+    }
+
+    expect tab.count(css(".paper .run-repeat")) == 1 and tab.count(css("blockquote")) == 0
+  })
+}
+
+test "a link scrolls to its repeat" with scenarios, test_tabs {
+  play(() => {
+    ann = officer("ann")
+    long = "A line.\n".repeat(80)
+    file = new_file(ann, ["Jo Wu", "{long}Ask Jo Wu.\n{long}"])
+    mark_as(ann, file, 2, "Jo Wu")
+    tab = ann.open_tab("/files/{file}/repeats")
+    tab.click("2. Memo")
+    expect 60.0 < tab.bounding_box(css(".picked")).y < 700.0
+  })
+}
+
 test "of two supervisors who decide on a repeat at once, just one succeeds" with scenarios {
   play(() => {
     deciders = [(supervisor("sam"), Decision.withhold), (supervisor("sue"), Decision.clear)]
