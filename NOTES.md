@@ -69,6 +69,7 @@ Repeats:
 - A detail is still looked for after its marked text has been edited away or removed. Otherwise, removing its last mark ends that.
 - The list of files shows each file's open repeats under today's rules, whether or not it's released.
 - The Repeats screen names a detail without the punctuation at its ends, but keeps a bracket whose partner is inside it, as in "(202) 555-0142".
+- A repeat's link opens its document with just that repeat picked. It picks nothing if that's no longer a repeat, or the document has been edited since.
 - The Repeats screen shows 200 repeats at a time, with whole details before parts. The buttons that decide several cover only those that are listed.
 
 Parts:

@@ -13,8 +13,7 @@ import ./paper { Paper }
 // Draw this with a key that has the document's version, since a span belongs to just one text.
 pub view Marking(file_id: Text, shown: ShownDocument, children: view()) {
   // A link from the list of repeats starts with that repeat picked.
-  var picked: Span? =
-    (shown.open_repeats + shown.cleared).first_where(it => router.fragment() == "at-{it.start}")
+  var picked: Span? = linked_repeat(shown)
 
   // The last passage that was found or clicked on. It outlasts being picked, so that starting a
   // selection doesn't cut the text up differently.
@@ -69,6 +68,18 @@ pub view Marking(file_id: Text, shown: ShownDocument, children: view()) {
       <MarkList file_id={file_id} shown={shown} within={@picked} on.show={pick(value)}/>
     </aside>
   </div>
+}
+
+// Several repeats can start at one place, and other words may be there in another version.
+pub fn address_of(file_id: Str, place: Place) -> Href {
+  Place { document_id, version, span } = place
+  "/files/{file_id}/documents/{document_id}?version={version}&end={span.end}#at-{span.start}"
+}
+
+fn linked_repeat(shown: ShownDocument) -> Span? {
+  if router.query("version") != "{shown.version}" { return none }
+  (start, end) = (router.fragment(), router.query("end"))
+  (shown.open_repeats + shown.cleared).first_where(it => start == "at-{it.start}" and end == "{it.end}")
 }
 
 fn key_for(reason: Reason) -> shortcuts.Keys { "{Int(reason) + 1}" }

@@ -6,6 +6,7 @@ import ../../src/files
 import ../../src/repeats { Decision }
 import ../../src/review { Excerpt, Group }
 import ./file_layout { document_label, FileLayout }
+import ./marking
 import ./part_views { AboutParts, IgnoreButton, IgnoredParts, PartOf }
 
 view ReviewScreen(
@@ -109,7 +110,7 @@ view RepeatRow(file_id: Text, excerpt: Excerpt, why: List<Reason>, may_decide: B
         {excerpt.after}
       </p>
       <small>
-        <a href="/files/{file_id}/documents/{@place.document_id}#at-{@place.span.start}">
+        <a href={marking.address_of(file_id, @place)}>
           {document_label(excerpt.position, excerpt.document_title)}
         </a>
         if excerpt.is_inside_word { " · Inside another word" }
