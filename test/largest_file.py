@@ -6,6 +6,7 @@ import json
 import os
 import string
 import subprocess
+import textwrap
 import time
 import urllib.error
 import urllib.request
@@ -99,6 +100,22 @@ def replace_every_mark_at_once():
     assert "DANA" not in json.dumps(call(office, "releasing/preview", file_id=file_id))
 
 
+def rewrap_the_most_marks():
+    """One document has all the marks, on one name, for two reasons. The second rewrap corrects a word too."""
+    words = ("Ask Bob Jones, " * (DOCUMENTS * LINES) + "end").replace("Bob Jones, Ask", "Bob Jones, teh", 1)
+    file_id = call(office, "files/start", cover={"title": "Wrapped", "body": textwrap.fill(words, 70)})
+    places = call(office, "marks/find", file_id=file_id, document_id=1, phrase="Bob Jones")
+    call(office, "marks/add", file_id=file_id, place=places[0], reason="source")
+    withhold_repeats(file_id, len(places) - 1)
+    call(office, "marks/remove", file_id=file_id, place=places[1500], reason="source")
+    call(office, "marks/add", file_id=file_id, place=places[1500], reason="legal")
+    for body in [textwrap.fill(words, 55), textwrap.fill(words.replace("teh", "the"), 38)]:
+        retype(file_id, 1, body, confirm=True)
+        places = call(office, "marks/find", file_id=file_id, document_id=1, phrase="Bob Jones")
+        expected = [{"span": it["span"], "reason": "legal" if i == 1500 else "source"} for i, it in enumerate(places)]
+        assert call(office, "documents/one", file_id=file_id, id=1)["marks"] == expected
+
+
 def pass_the_limit_on_repeats():
     """Forty runs are marked while a mark hides them all. Only removing that may take the file past it."""
     ruled = "x" * 49_000
@@ -189,6 +206,7 @@ try:
     check_public_copy()
     number_the_most_paragraphs()
     replace_every_mark_at_once()
+    rewrap_the_most_marks()
     pass_the_limit_on_repeats()
     change_a_file_with_thousands_of_parts()
 finally:
