@@ -75,11 +75,7 @@ fn is_hit(text: Str, span: Span, term: Term) -> Bool {
 
   // A match may start or end partway through a ligature, and its span then has more letters.
   typed = span.read(text)
-  letters = if typed.chars.any(word_ends.may_be_ligature) {
-    matching.key_of(typed)
-  } else {
-    term.key
-  }
+  letters = if typed.chars.any(word_ends.is_ligature) { matching.key_of(typed) } else { term.key }
 
   // Matching ignores spaces, so "there" would otherwise be the start of "the report".
   if not term.is_quoted and not word_ends.has_spacing(typed) {

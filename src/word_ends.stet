@@ -46,7 +46,19 @@ fn is_hyphen(char: Char) -> Bool {
   char is '-' | '\u{ad}' | '\u{58a}' | '\u{5be}' | '‐' | '‑' | '⸗' | '﹣' | '－'
 }
 
-// Whether it could stand for several letters of one word, as ﬂ and æ do.
-pub fn may_be_ligature(char: Char) -> Bool {
-  Int(char) >= 128 and (unicode.is_lower(char) or unicode.is_upper(char) or is_titlecase(char))
+// Whether it stands for several letters of one word, as ﬂ and æ do, or adds one to another.
+pub fn is_ligature(char: Char) -> Bool { Int(char) >= 128 and ligatures.has(char) }
+
+const ligatures: Set<Char> = find_ligatures()
+
+fn find_ligatures() -> Set<Char> {
+  var found = Set<Char>()
+  for range in (unicode.property_ranges("Cased") else panic("Unicode has that name")).chunks(2) {
+    for code in range[0]..=range[1] {
+      char = Char.of(code) else continue
+      if matching.is_accent(char) or matching.key_of("{char}").char_count() > 1 { found.add(char) }
+    }
+  }
+
+  found
 }
