@@ -1,7 +1,7 @@
 # Notes
 
 ## Open questions
-- **Is it all right that a corrected release can have other paragraph numbers?** They follow the copy that's public now. So if a file is withdrawn, changed and released again, an earlier citation or link may lead to another paragraph.
+There are none.
 
 ## Rules that always hold
 Who may see and do what:
@@ -47,7 +47,7 @@ Marks:
 - Anyone in the office may remove any mark, and may mark a repeat by hand like any other passage.
 - When a document is edited, a mark stays with its words, and covers whatever replaced them. If words beside them changed too, it may cover those, even past a comma or a line break. If as many words came as went, a second mark covers just those in the passage's place, so that their repeats are found.
 - If a save changes only spacing and line breaks, every mark stays on its own characters with its own reason, and takes in no spacing around them. That comes before the rule for moved passages. Spacing that was marked at either end stays marked only if it's unchanged.
-- So it is if unmarked words or punctuation are corrected in the same save, provided that no word moves, and at most one comes or goes. In a rewrap with larger changes, a mark on unchanged words stays unless it fits the text around another place as well.
+- So it is if unmarked words or punctuation are corrected in the same save, provided that no word moves, and at most one comes or goes. In a rewrap with larger changes, a mark on unchanged words stays, unless another place fits the text that was around it as well, or better on one side.
 - A rewrap that joins or splits words, as in a line of Chinese, is still refused if a marked word would show more often.
 - A marked passage that's moved, unchanged, within its document keeps its mark and its reason, provided that it stands there just once, before and after. Only its exact spelling counts, and not inside a longer word unless it was marked inside one. If it has grown into a longer word where it was, both places are marked.
 - New words in a moved passage's old place stay hidden, unless a word beside the passage made the same move.

@@ -1,5 +1,7 @@
 # Reviews
 
+The seven bugs below have been fixed, and the owner has settled the questions. A marked number's long groups and an address's words are now parts. The other answers stand, and README.md's Limits has those that can expose something.
+
 ## 2027-01-08, of fa4e277
 
 Three bugs, of which the first can publish words that an officer selected to withhold. None is in the paragraph numbers. ⏎ is a line break, and █ is a placeholder.
