@@ -74,15 +74,21 @@ spec fn is_ink_up_to(end: Int, text: Str, letters: [Char], spans: [Span]) -> Boo
 }
 
 pub spec fn is_only_respaced(before: Str, after: Str) -> Bool {
+  opaque
+
   Ink(before).letters == Ink(after).letters
 }
 
 pub spec fn is_in(span: Span, text: Str) -> Bool {
+  opaque
+
   any letter in Ink(text).spans { span.start <= letter.start < span.end }
 }
 
 // Whether `span` is on the very same characters of a respaced text as `marked` was.
 pub spec fn is_same_place(span: Span, after: Str, marked: Span, before: Str) -> Bool {
+  opaque
+
   (was, now) = (Ink(before).spans, Ink(after).spans)
   was.size == now.size
     and (every i in 0..was.size {
@@ -93,6 +99,8 @@ pub spec fn is_same_place(span: Span, after: Str, marked: Span, before: Str) -> 
 
 // Whether `span` has the same characters as `marked`, however they're spaced and wherever they are.
 pub spec fn is_copy(span: Span, after: Str, marked: Span, before: Str) -> Bool {
+  opaque
+
   (was, now) = (Ink(before), Ink(after))
   ((from, to), (new_from, new_to)) = (was.range(marked), now.range(span))
   was.letters[from..to] == now.letters[new_from..new_to]
