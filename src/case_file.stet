@@ -111,6 +111,8 @@ pub fn CaseFile.retype_document(edit self, id: Int, wording: Wording) {
 
 // Whether that document is now what `Document.retyped` gives, and no other has changed.
 pub spec fn CaseFile.is_edit_of(self, before: CaseFile, id: Int, wording: Wording) -> Bool {
+  opaque
+
   before.position_of(id) returns position
     and before.documents[position].retyped(wording.as_text()) returns edited
     and @documents == before.documents.with_item_at(position, edited)

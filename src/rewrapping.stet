@@ -14,10 +14,18 @@ pub type Rewrap {
   // Whether the edit does no more than change spacing and correct words.
   pub readonly is_proofreading: Bool,
 }
+  claim @before == Ink(@before.text) and @after == Ink(@after.text)
+  claim if @before.letters == @after.letters {
+    @is_proofreading
+      and @counterparts.size == @before.letters.size
+      and (every i, counterpart in @counterparts { counterpart == i })
+  }
 
 // An edit that neither proofreads nor changes the spacing between words that it keeps is no
 // rewrap, and has no counterparts.
 pub fn Rewrap.new(old_text: Str, new_text: Str) -> Rewrap {
+  claim result.before.text == old_text and result.after.text == new_text
+
   (before, after) = (Ink(old_text), Ink(new_text))
   if before.letters == after.letters {
     counterparts: List<Size?> = List.filled_by(before.letters.size, i => some(i))
@@ -110,6 +118,13 @@ fn is_in_spaced_word(char: Char) -> Bool {
 
 // Where the passage is now, if none of its words has changed or moved.
 pub fn Rewrap.place_of(self, marked: Span) -> Span? {
+  claim if result is some(span) { ink.is_copy(span, @after.text, marked, @before.text) }
+  claim if ink.is_only_respaced(@before.text, @after.text) and ink.is_in(marked, @before.text) {
+    @is_proofreading
+      and result is some(span)
+      and ink.is_same_place(span, @after.text, marked, @before.text)
+  }
+
   (from, to) = @before.range(marked)
   if from == to { return none }
   (new_from, new_to) = (try @counterparts[from], (try @counterparts[to - 1]) + 1)
