@@ -76,7 +76,7 @@
 .paper h2 { display: inline; font-size: 1.5rem; line-height: 1.4 }
 
 /* A drag that reached a tooltip would select the whole rest of the document. */
-body:has(.paper:active) .tip { visibility: hidden }
+body:active .tip { visibility: hidden }
 
 /* It stands in the paper's margin, which has room for the longest, ¶16667. */
 .paragraph-number {
