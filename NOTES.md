@@ -78,7 +78,7 @@ Parts:
 - A run of two or more letters is a part if it has a capital, or if the passage is short. It's short if it has at most four runs of any kind, or no spacing or line break inside it. Spacing at its ends doesn't count.
 - A word on the fixed list in share/common_words.stet is never a part, and staff can read that list on the Repeats screen. It has English articles, pronouns, prepositions, conjunctions, auxiliary verbs, their contractions and titles, but not May or Will. Capitals make no difference to it, but accents do, so "Do" isn't a part and "Đỗ" is.
 - A part is matched as a detail is, except that one of fewer than five characters isn't looked for inside words. It has the reasons of every detail that it comes from.
-- A part isn't listed inside a repeat of a whole detail, open or cleared, if that one detail has all of its reasons.
+- A part isn't listed inside a repeat of a whole detail, open or cleared, if that one detail has all of its reasons. It is listed inside another part's, so with "(202) 555-0142" marked, "555 0142" has two repeats.
 - A part that's also a whole detail is listed only as that detail, with the reasons of both.
 - A part's repeats are highlighted, counted, withheld, cleared and reopened like any others. Withholding one makes an ordinary mark, so the word becomes a whole detail.
 - The Repeats screen names every detail that a part comes from, up to 80 characters of each.
