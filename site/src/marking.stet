@@ -79,7 +79,9 @@ pub fn address_of(file_id: Str, place: Place) -> Href {
 fn linked_repeat(shown: ShownDocument) -> Span? {
   if router.query("version") != "{shown.version}" { return none }
   (start, end) = (router.fragment(), router.query("end"))
-  (shown.open_repeats + shown.cleared).first_where(it => start == "at-{it.start}" and end == "{it.end}")
+  (shown.open_repeats + shown.cleared).first_where(
+    it => start == "at-{it.start}" and end == "{it.end}"
+  )
 }
 
 fn key_for(reason: Reason) -> shortcuts.Keys { "{Int(reason) + 1}" }
