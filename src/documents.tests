@@ -250,6 +250,43 @@ test "rewrapping only lines that have no marks doesn't wait" with scenarios {
   })
 }
 
+test "a rewrap of Chinese is refused only if a marked word would show more often" with scenarios {
+  play(() => {
+    ann = officer("ann")
+    file = new_file(ann, ["李明。我是李明啊。"], "File")
+    mark_as(ann, file, 2, "李明")
+    lines = history_of(ann, file)
+    expect retype_as(ann, file, 2, "李\n明。我是\n李明\n啊。") fails e
+      and e.message.contains("“李明”")
+    expect history_of(ann, file) == lines
+    retype_as(ann, file, 2, "李\n明。我是李明啊。")
+    expect public_body(ann, file) == "[Personal details]。我是李明啊。"
+  })
+}
+
+// ## Moving sentences
+
+test "a sentence that's only moved takes its mark, though another has the name on one line"
+    with scenarios {
+  separator = each(" ", "\n", "\n\n")
+  sentences = ["The informant is Bob\nJones.", "The mayor is Bob Jones.", "The gate was open."]
+  bodies = [[0, 1, 2], [0, 2, 1], [1, 0, 2], [1, 2, 0], [2, 0, 1], [2, 1, 0]].map(
+    order => order.map(i => sentences[i]).join(separator)
+  )
+  play(() => {
+    ann = officer("ann")
+    for before in bodies {
+      for after in bodies.filter(it => it != before) {
+        file = new_file(ann, [before], "File")
+        place = case_file.place_of(case_file.file_with([before]), 2, "Bob\nJones")
+        ann.send(Server.marks.add(file, place, :source))
+        retype_as(ann, file, 2, after)
+        expect public_body(ann, file) == after.replace("Bob\nJones", "[Confidential source]")
+      }
+    }
+  })
+}
+
 // ## Through the page
 
 test "an officer types a document, corrects it and removes it" with scenarios, test_tabs {

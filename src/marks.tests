@@ -168,6 +168,32 @@ test "a mark is made once, even if its reply is lost" with scenarios, test_tabs 
   })
 }
 
+test "Find a phrase minds a full stop between two words, though finding repeats doesn't"
+    with scenarios {
+  play(() => {
+    ann = officer("ann")
+    file = new_file(ann, ["Ask Dana Reyes, DANA-REYES or dana.reyes today."], "File")
+    text = ann.send(Server.documents.one(file, 2)).text
+    expect ann.send(Server.marks.find(file, 2, "Dana Reyes")).map(it => Text(it.span.read(text)))
+      == ["Dana Reyes", "DANA-REYES"]
+    mark_as(ann, file, 2, "Dana Reyes")
+    expect review.open_repeats(ann, file).map(it => Text(it.span.read(text)))
+      == ["DANA-REYES", "dana.reyes"]
+  })
+}
+
+test "making or removing a mark twice isn't refused, and is in the history once" with scenarios {
+  play(() => {
+    ann = officer("ann")
+    file = new_file(ann, ["Ask Jo Wu now."], "File")
+    (place, earlier) = (ann.send(Server.marks.find(file, 2, "Jo Wu"))[0], history_of(ann, file))
+    for _ in 0..2 { ann.send(Server.marks.add(file, place, :medical)) }
+    for _ in 0..2 { ann.send(Server.marks.remove(file, place, :medical)) }
+    expect history_of(ann, file)
+      == ["ann removed the Medical mark from “Jo Wu”", "ann marked “Jo Wu” as Medical"] + earlier
+  })
+}
+
 // ## A selection, while the file changes
 
 const informant = "The informant is the sister of Reyes who lives above the bakery."

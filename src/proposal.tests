@@ -51,6 +51,24 @@ test "a save that changes a marked line waits until the officer confirms it"
   })
 }
 
+test "two marks that are side by side are confirmed as one stretch, and stay two marks"
+    with scenarios, test_tabs {
+  play(() => {
+    ann = officer("ann")
+    file = marked_file(ann, "Ask Jo Wu now.", "Jo")
+    mark_as(ann, file, 2, "Wu", :medical)
+    tab = type_and_save(ann, file, "Ask Jo Wu today.")
+    for side in [".was", ".would-be"] {
+      expect tab.texts(css("{side} .run-withheld")) == ["Jo Wu"]
+      expect tab.texts(css("{side} .badge")) == ["Withheld: Personal details, Medical"]
+    }
+
+    tab.click("Confirm and save")
+    expect ann.send(Server.files.overview(file)).marks == 2
+    expect public_body(ann, file) == "Ask [Personal details, Medical] today."
+  })
+}
+
 test "a save goes through at once if the marked lines are the same, in any order" with scenarios {
   (typed, waits) = each(
     ("Smyth saw it.\n\nThe gate was shut all night long.", false),

@@ -178,6 +178,40 @@ test "a word doesn't start or end at a separate accent, in a ligature or at a so
     == ["resume", "flaw", "inspect"]
 }
 
+test "a soft hyphen ends a word for repeats, but not for a search" with scenarios {
+  play(() => {
+    sam = supervisor("sam")
+    file = new_file(sam, ["Ask Jo now.", "Mr Jo\u{ad}nes met Mr Jones."], "File")
+    mark_as(sam, file, 2, "Jo")
+    listed = sam.send(Server.review.list(file, false)).groups.flat_map(it => it.excerpts)
+    expect listed.map(it => (it.before, it.text, it.is_inside_word))
+      == [("Memo\n\nMr ", "Jo", false)]
+    sam.send(Server.review.decide(file, open_repeats(sam, file), :clear, as_personal()))
+    release_as(sam, file)
+    expect anonymous().send(Server.reading_room.find(`"jo"`, 1)).total == 0
+    found = anonymous().send(Server.reading_room.find("jones", 1))
+    expect found.matches.map(it => (it.position, it.hits)) == [(2, 2)]
+  })
+}
+
+test "results come in pages, by their hits, then the latest release, then the documents' order"
+    with scenarios, test_tabs {
+  play(() => {
+    sam = supervisor("sam")
+    release_as(sam, new_file(sam, ["A ferry."; 19] + ["A ferry, a ferry."], "File"))
+    release_as(sam, new_file(sam, ["A ferry."], "File"))
+    pages = [1, 2].map(page => anonymous().send(Server.reading_room.find("ferry", page)))
+    expect pages[0].matches.map(it => (it.number, it.position))
+      == [(1, 20), (2, 1)] + List.filled_by(18, i => (1, i + 1))
+    expect pages[1].matches.map(it => (it.number, it.position)) == [(1, 19)]
+
+    tab = open_tab("/?q=ferry")
+    expect tab.is_visible("21 documents match") and tab.count(css("article")) == 20
+    tab.click("Next page")
+    expect tab.count(css("article")) == 1 and not tab.is_visible("Next page")
+  })
+}
+
 // ## Paragraph numbers
 
 fn download_of(tab: BrowserTab) -> Text {

@@ -131,6 +131,20 @@ test "an officer can't release a file, send one back or withdraw one" with scena
   })
 }
 
+test "a draft can't be sent back or withdrawn, and asking twice for a review counts once"
+    with scenarios {
+  play(() => {
+    sam = supervisor("sam")
+    file = new_file(sam, ["Text."], "File")
+    earlier = history_of(sam, file)
+    expect sam.send(Server.releasing.send_back(file, "No")) fails e
+      and e.message == "This file is no longer waiting for a review."
+    expect withdraw_as(sam, file) fails e and e.message == "This file isn't public."
+    for _ in 0..2 { sam.send(Server.releasing.ask_for_review(file)) }
+    expect history_of(sam, file) == ["sam asked for a review"] + earlier
+  })
+}
+
 test "an earlier release keeps its padding, and its preview shows what visitors get" {
   var file = file_with(["Jo Wu    Deck"])
   mark(edit file, 2, "Jo Wu")
