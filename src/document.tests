@@ -206,6 +206,48 @@ test "if such passages are only moved, their marks hide nothing else" (drawn: Cl
     == before.marks.filter_map(it => expected_mark(it, before, text))
 }
 
+// Each sentence has a word that no other has, before the name or after it, or in place of it.
+type Frame = name_last | name_first | no_name
+
+data Sentence { frame: Frame, in_name: Spacing, is_marked: Bool, new_place: u8 }
+
+type Sentences = List<Sentence> where it.size <= 8
+
+// A name is only marked if it stands once, so no other sentence has it with the same spacing.
+fn in_order(sentences: [Sentence], order: [Int], separator: Spacing) -> Document {
+  var text = "", marks = List<Mark>()
+  for i in order {
+    one = sentences[i]
+    name = "Bob{one.in_name.text}Jones"
+    typed = match one.frame {
+      :name_last => "The witness{i} is {name}."
+      :name_first => "{name} is witness{i}."
+      :no_name => "The gate{i} was open."
+    }
+
+    copies = sentences.count(it => it.frame is not :no_name and it.in_name == one.in_name)
+    if i != order[0] { text.add(separator.text) }
+    if one.is_marked and copies == 1 and typed.find_bytes(name) is some(at) {
+      span = Span { start: text.size + at, end: text.size + at + name.size }
+      marks.push(Mark { span, reason: Reason.all[i] })
+    }
+
+    text.add(typed)
+  }
+
+  Document { id: 2, text, marks }
+}
+
+test "a sentence that's only moved takes its mark, however its name is spaced in the others" (
+  sentences: Sentences,
+  separator: Spacing,
+) {
+  order = List.filled_by(sentences.size, i => Int(i))
+  before = in_order(sentences, order, separator)
+  after = in_order(sentences, order.sorted_by(i => sentences[i].new_place), separator)
+  expect before.retyped(after.text).marks == after.marks.sorted_by(it => Int(it.reason))
+}
+
 // ## Rewrapping
 
 table Spacing | text: Str {
