@@ -2,6 +2,7 @@
 import ../share/reasons { Reason }
 import ../share/span { Span }
 import ./carrying { Carried }
+import ./comparison
 import ./ink
 import ./redaction { Mark }
 import ./words { Counts, Word }
@@ -113,7 +114,7 @@ pub fn Document.retyped(self, text: Str) -> Document {
   }
 
   // A rewrap leaves each mark on its own characters, with its own reason, and makes no other.
-  claim if succeeds and ink.is_only_respaced(@text, text) and @has_no_blank_mark() {
+  claim if succeeds and ink.differ_only_in_spacing(@text, text) and @has_no_blank_mark() {
     (every mark in @marks {
       any kept in result.marks { is_same_mark(kept, text, mark, @text) }
     })
@@ -127,7 +128,7 @@ pub fn Document.retyped(self, text: Str) -> Document {
   claim if succeeds {
     every mark in @marks {
       every place: Span {
-        if carrying.moves_to(place, text, mark.span, @text) {
+        if comparison.moves_to(place, text, mark.span, @text) {
           any kept in result.marks {
             kept.reason == mark.reason
               and ((kept.span.start <= place.start and place.end <= kept.span.end)
@@ -262,7 +263,7 @@ fn Document.words_among(self, watched: Set<Text>) -> List<Word> {
 
 // Spacing can't be marked by itself.
 spec fn Document.has_no_blank_mark(self) -> Bool {
-  every mark in @marks { ink.is_in(mark.span, @text) }
+  every mark in @marks { ink.has_ink(mark.span, @text) }
 }
 
 spec fn is_same_mark(kept: Mark, after: Str, mark: Mark, before: Str) -> Bool {
@@ -272,10 +273,10 @@ spec fn is_same_mark(kept: Mark, after: Str, mark: Mark, before: Str) -> Bool {
 // Whether the edit adds no word, and each mark is on whole words that stand once before and after,
 // with no other copy that a rewrap could have left it on.
 spec fn Document.is_only_rearranged(self, text: Str) -> Bool {
-  carrying.adds_no_word(@text, text)
+  comparison.adds_no_word(@text, text)
     and (every mark in @marks {
       (any place: Span {
-        carrying.moves_to(place, text, mark.span, @text)
+        comparison.moves_to(place, text, mark.span, @text)
           and (every other: Span {
             other == place or not ink.is_copy(other, text, mark.span, @text)
           })

@@ -73,19 +73,21 @@ spec fn is_ink_up_to(end: Int, text: Str, letters: [Char], spans: [Span]) -> Boo
     })
 }
 
-pub spec fn is_only_respaced(before: Str, after: Str) -> Bool {
+pub spec fn differ_only_in_spacing(before: Str, after: Str) -> Bool {
   opaque
 
   Ink(before).letters == Ink(after).letters
 }
 
-pub spec fn is_in(span: Span, text: Str) -> Bool {
+// Whether there's more than spacing in the span.
+pub spec fn has_ink(span: Span, text: Str) -> Bool {
   opaque
 
   any letter in Ink(text).spans { span.start <= letter.start < span.end }
 }
 
-// Whether `span` is on the very same characters of a respaced text as `marked` was.
+// Whether `span` is on the very same characters as `marked` was, in a text that has only
+// been spaced differently.
 pub spec fn is_same_place(span: Span, after: Str, marked: Span, before: Str) -> Bool {
   opaque
 

@@ -21,10 +21,14 @@ pub type Rewrap {
       and (every i, counterpart in @counterparts { counterpart == i })
   }
 
-// An edit that neither proofreads nor changes the spacing between words that it keeps is no
-// rewrap, and has no counterparts.
-pub fn Rewrap.new(old_text: Str, new_text: Str) -> Rewrap {
-  claim result.before.text == old_text and result.after.text == new_text
+// An edit is no rewrap if it neither proofreads nor changes the spacing between words that it
+// keeps.
+pub fn Rewrap.between(old_text: Str, new_text: Str) -> Rewrap? {
+  claim if result is some(rewrap) {
+    rewrap.before.text == old_text and rewrap.after.text == new_text
+  }
+
+  claim if ink.differ_only_in_spacing(old_text, new_text) { result is not none }
 
   (before, after) = (Ink(old_text), Ink(new_text))
   if before.letters == after.letters {
@@ -42,7 +46,7 @@ pub fn Rewrap.new(old_text: Str, new_text: Str) -> Rewrap {
   }
 
   is_proofreading = only_corrects(changes, old_tokens, new_tokens)
-  if not (is_proofreading or changes_a_gap(before, after, counterparts)) { counterparts.fill(none) }
+  if not (is_proofreading or changes_a_gap(before, after, counterparts)) { return none }
   Rewrap { before, after, counterparts, is_proofreading }
 }
 
@@ -119,7 +123,8 @@ fn is_in_spaced_word(char: Char) -> Bool {
 // Where the passage is now, if none of its words has changed or moved.
 pub fn Rewrap.place_of(self, marked: Span) -> Span? {
   claim if result is some(span) { ink.is_copy(span, @after.text, marked, @before.text) }
-  claim if ink.is_only_respaced(@before.text, @after.text) and ink.is_in(marked, @before.text) {
+  claim if ink.differ_only_in_spacing(@before.text, @after.text)
+      and ink.has_ink(marked, @before.text) {
     @is_proofreading
       and result is some(span)
       and ink.is_same_place(span, @after.text, marked, @before.text)
