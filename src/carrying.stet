@@ -11,7 +11,7 @@ import ./rewrapping { Rewrap }
 pub data Carried { mark: Mark, span: Span?, extras: List<Span> = [] }
 
 // Two versions of a text can't always tell where words went, so this may be wrong.
-// `Document.retyped` checks that it does no harm.
+// uncovering.stet checks that it does no harm.
 pub fn carry(marks: [Mark], before: Str, after: Str) -> List<Carried> {
   claim result.size == marks.size and every i, mark in marks { result[i].mark == mark }
   claim every one in result { stays_through_a_rewrap(one, before, after) }

@@ -7,6 +7,7 @@ import ./document { Document, Phrase, Wording }
 import ./ignoring { Grounds }
 import ./padding
 import ./redaction { Mark, Passage }
+import ./retyping
 
 pub type Note = Text
   where not it.is_blank() and it.char_count() <= 1_000, "Say why, in up to 1,000 characters."
@@ -102,19 +103,19 @@ pub fn CaseFile.retype_document(edit self, id: Int, wording: Wording) {
   (position, text) = (@position_of(id), wording.as_text())
   @check_room_for(text.char_count() - @documents[position].text.char_count())
   was_marked = @documents[position].marked_phrases()
-  edited = @documents[position].retyped(text)
+  edited = retyping.retyped(@documents[position], text)
   @check_room_for_marks(edited.marks.size - was_marked.size)
   @documents[position] = edited
   still_marked = @documents[position].marked_phrases()
   @remember(was_marked.filter(phrase => not still_marked.has(phrase)))
 }
 
-// Whether that document is now what `Document.retyped` gives, and no other has changed.
+// Whether that document is now what `retyping.retyped` gives, and no other has changed.
 pub spec fn CaseFile.is_edit_of(self, before: CaseFile, id: Int, wording: Wording) -> Bool {
   opaque
 
   before.position_of(id) returns position
-    and before.documents[position].retyped(wording.as_text()) returns edited
+    and retyping.retyped(before.documents[position], wording.as_text()) returns edited
     and @documents == before.documents.with_item_at(position, edited)
 }
 

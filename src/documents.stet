@@ -4,7 +4,7 @@ import server/backend { Tx, User }
 import ../share/span { Span }
 import ./access
 import ./case_file { CaseFile, cover_id }
-import ./document { Document, Uncovered, Wording }
+import ./document { Document, Wording }
 import ./history { quote }
 import ./ignoring
 import ./marked_lines
@@ -14,6 +14,7 @@ import ./public_text { PublicDocument }
 import ./redaction { Mark, Passage }
 import ./repeats
 import ./state { State }
+import ./uncovering { Uncovered }
 
 pub data ShownDocument {
   id: Int,
@@ -88,7 +89,7 @@ export mutation retype(
 ) -> Wording {
   claim if fails { identical(db, old db) }
 
-  // No edit is saved but the one that `Document.retyped` gave, so its claims hold of every save.
+  // No edit is saved but the one that `retyping.retyped` gave, so its claims hold of every save.
   claim if succeeds and not identical(db, old db) {
     access.file(db, user, file_id).is_edit_of(access.file(old db, user, file_id), id, result)
   }

@@ -1,5 +1,6 @@
 import ./case_file { file_with, mark, memo, place_of }
-import ./document { Uncovered, Wording }
+import ./document { Wording }
+import ./uncovering { Uncovered }
 import ./redaction { redact, written }
 
 pub fn all(file: CaseFile) -> List<Repeat> { details(file).flat_map(it => it.repeats) }

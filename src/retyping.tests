@@ -1,5 +1,8 @@
 import random
+import ../share/reasons { Reason }
 import ./redaction { redact, written }
+import ./uncovering { Uncovered }
+import ./words
 
 // Each spelling says which word it is, so these tests don't rely on src/words.stet.
 table Spelling | text: Str | word: Str {
@@ -72,19 +75,19 @@ fn edited(clauses: [Clause]) -> Text {
   text
 }
 
-fn times_in(text: Str, word: Str) -> Int {
+fn times_typed(text: Str, word: Str) -> Int {
   typed = text.replace(",", " ").replace("-", " ")
   typed.words().list().count(run => Spelling.all.any(it => it.text == run and it.word == word))
 }
 
 fn times_public(typed: Document, word: Str) -> Int {
-  redact(typed.text, typed.marks).sum(passage => times_in(passage.text, word))
+  redact(typed.text, typed.marks).sum(passage => times_typed(passage.text, word))
 }
 
 // A word that's in two marks counts once.
 fn times_withheld(typed: Document, reason: Reason, word: Str) -> Int {
   hidden = redaction.hidden_stretches(typed.text, typed.marks.filter(it => it.reason == reason))
-  hidden.sum(it => times_in(it.read(typed.text), word))
+  hidden.sum(it => times_typed(it.read(typed.text), word))
 }
 
 fn is_uncovered(mark: Mark, before: Document, after: Document) -> Bool {
@@ -96,7 +99,7 @@ fn is_uncovered(mark: Mark, before: Document, after: Document) -> Bool {
 
 test "no save takes a word out of a mark and leaves it showing more often" (clauses: Clauses) {
   before = original(clauses)
-  after = before.retyped(edited(clauses)) catch Uncovered(_) { return }
+  after = retyped(before, edited(clauses)) catch Uncovered(_) { return }
   expect not before.marks.any(mark => is_uncovered(mark, before, after))
 }
 
@@ -111,9 +114,9 @@ test "a save is only refused for a mark that would lose a word that then shows m
   }
 
   if before.marks.first_where(it => is_uncovered(it, before, unchecked)) is some(mark) {
-    expect before.retyped(text) fails e and e.passage == mark.span.read(before.text)
+    expect retyped(before, text) fails e and e.passage == mark.span.read(before.text)
   } else {
-    expect before.retyped(text).marks == unchecked.marks
+    expect retyped(before, text).marks == unchecked.marks
   }
 }
 
@@ -121,7 +124,7 @@ test "a save is only refused for a mark that would lose a word that then shows m
 fn saved(before: Str, phrase: Str, after: Str) -> Text {
   start = before.find_bytes(phrase) else panic("the phrase is in the text")
   mark = Mark { span: Span { start, end: start + phrase.size }, reason: :personal }
-  written(redact(after, Document { id: 2, text: before, marks: [mark] }.retyped(after).marks))
+  written(redact(after, retyped(Document { id: 2, text: before, marks: [mark] }, after).marks))
 }
 
 test "a mark that has a word twice can't let one of them out" {
@@ -188,7 +191,7 @@ test "a passage that stands once before and after keeps its mark, whatever else 
     marks: drawn.marks.filter(it => expected_mark(it, drawn, text) is not none),
   }
 
-  after = before.retyped(text)
+  after = retyped(before, text)
   for mark in before.marks.filter_map(it => expected_mark(it, before, text)) {
     expect after.marks.any(it => it.reason == mark.reason and it.span.contains(mark.span))
   }
@@ -202,7 +205,7 @@ test "if such passages are only moved, their marks hide nothing else" (drawn: Cl
     marks: all.marks.filter(it => expected_mark(it, all, text) is not none),
   }
 
-  expect before.retyped(text).marks
+  expect retyped(before, text).marks
     == before.marks.filter_map(it => expected_mark(it, before, text))
 }
 
@@ -245,7 +248,7 @@ test "a sentence that's only moved takes its mark, however its name is spaced in
   order = List.filled_by(sentences.size, i => Int(i))
   before = in_order(sentences, order, separator)
   after = in_order(sentences, order.sorted_by(i => sentences[i].new_place), separator)
-  expect before.retyped(after.text).marks == after.marks.sorted_by(it => Int(it.reason))
+  expect retyped(before, after.text).marks == after.marks.sorted_by(it => Int(it.reason))
 }
 
 // ## Rewrapping
@@ -325,7 +328,7 @@ fn check_rewrap(all: [Wrapped], at: Int, correction: Correction) {
 
   // Breaking a line of Chinese makes other words of it, so a marked one may come to show more.
   if words.keys(wrapped(all, now, is_new: false).text) == words.keys(after.text) {
-    expect before.retyped(after.text).marks == after.marks
+    expect retyped(before, after.text).marks == after.marks
   }
 }
 
