@@ -20,7 +20,7 @@ export query find(
 ) -> List<Place> {
   file = access.file(db, user, file_id)
   searched = file.document(document_id)
-  spans = Folded(searched.text).find(matching.key_of(phrase))
+  spans = Folded(searched.text, :searches).find(matching.key_of(phrase, :searches))
   spans.map(span => Place { document_id, version: searched.version, span })
 }
 

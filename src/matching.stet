@@ -3,12 +3,13 @@ import unicode
 import ../share/span { Span }
 import ./characters
 import ./trigrams
+import ./character_kinds
 
 part proofs/matching
 
-// Finding repeats also ignores punctuation, and which script a digit is in. Searching and comparing
-// words don't, so that a search for "1.5" doesn't find "15".
-pub type Purpose = words | repeats
+// Whom a match is for. Finding repeats also ignores punctuation, and which script a digit is in.
+// The others don't, so that "1.5" isn't taken for "15". Find a phrase counts as a search.
+pub type Purpose = edits | searches | repeats
 
 // A text without its capitals, accents, spacing, line breaks, hyphens, quotes and invisible
 // characters. `sources` says where each byte of `letters` came from.
@@ -24,7 +25,7 @@ pub type Folded {
     and @sources.size == @letters.size
   claim every i, source in @sources { is_source(source, i, @text, @purpose) }
 
-pub fn Folded.new(text: Str, purpose: Purpose = :words) -> Folded {
+pub fn Folded.new(text: Str, purpose: Purpose) -> Folded {
   claim result.text == text and result.purpose == purpose
 
   var letters = "", sources = List<Span>(), start: Size = 0
@@ -62,7 +63,10 @@ const ascii_keys: List<List<Text>> =
 fn fold(char: Char, purpose: Purpose) -> Text {
   var key = ""
   for part in unicode.nfkd(unicode.fold_full(unicode.nfkd("{char}"))).chars {
-    if is_ignored(part) or (purpose is :repeats and is_punctuation(part)) { continue }
+    if is_ignored(part) or (purpose is :repeats and character_kinds.is_punctuation(part)) {
+      continue
+    }
+
     if purpose is :repeats and unicode.digit_value(part) is some(digit) {
       key.add("{digit}")
     } else {
@@ -105,41 +109,9 @@ spec fn is_source(source: Span, i: Int, text: Str, purpose: Purpose) -> Bool {
 }
 
 fn is_ignored(char: Char) -> Bool {
-  is_unseen(char) or is_accent(char) or is_hyphen_or_quote(char)
-}
-
-// Whether it's spacing, a line break or an invisible character.
-pub fn is_unseen(char: Char) -> Bool {
-  char.is_space() or unicode.category(char) is :control or unicode.is_default_ignorable(char)
-}
-
-// This includes the vowel points of Hebrew and Arabic, which are usually left out. It doesn't
-// include the voicing marks of Japanese, which never are.
-pub fn is_accent(char: Char) -> Bool {
-  unicode.category(char) is :nonspacing_mark
-    and unicode.script(char) is :inherited | :hebrew | :arabic
-    and char is not '\u{3099}' | '\u{309a}'
-}
-
-// A typist may split a word with a hyphen at the end of a line. Quotes are ignored, and not just
-// made alike, because ´ is typed both for an apostrophe and for an accent.
-fn is_hyphen_or_quote(char: Char) -> Bool {
-  match char {
-    '−' | '⁃' | '⁓' | '\u{640}' => true  // The last one stretches an Arabic word.
-    '\'' | '"' | '`' | '‘'..='\u{201f}' | '«' | '»' | '‹' | '›' | '⹂' | '「'..='』'
-      | '\u{301d}'..='\u{301f}' => true
-
-    // Letters and primes that look like quotes.
-    '\u{2b9}'..='\u{2bf}' | '\u{5f3}' | '\u{5f4}' | '\u{2032}'..='\u{2037}' => true
-    else => unicode.category(char) is :dash_punctuation
-  }
-}
-
-// Unicode counts some of these as symbols, but they're typed as brackets and quotes.
-pub fn is_punctuation(char: Char) -> Bool {
-  char is '<' | '>' | '´'
-    or is_hyphen_or_quote(char)
-    or unicode.category(char).label.starts_with("P")
+  character_kinds.is_unseen(char)
+    or character_kinds.is_accent(char)
+    or character_kinds.is_hyphen_or_quote(char)
 }
 
 // Unicode doesn't take these letters apart.
@@ -158,7 +130,7 @@ fn plain_form(char: Char) -> Text {
 }
 
 // Two phrases match if they have the same key.
-pub fn key_of(phrase: Str, purpose: Purpose = :words) -> Text {
+pub fn key_of(phrase: Str, purpose: Purpose) -> Text {
   claim result.bytes == key_between(phrase, 0, phrase.size, purpose)
 
   Folded(phrase, purpose).letters
@@ -189,7 +161,7 @@ pub fn Folded.find(self, key: Str) -> List<Span> {
       }
     }
 
-    end = characters.run_end(@text, @sources[at + key.size - 1].end, is_accent)
+    end = characters.run_end(@text, @sources[at + key.size - 1].end, character_kinds.is_accent)
     span = Span { start: @sources[at].start, end }
     proof a_match_has_the_key(self, at, span, key)
 
@@ -216,9 +188,9 @@ spec fn spells_up_to(last: Int, text: Str, span: Span, key: Str, purpose: Purpos
   key_between(text, span.start, last + 1, purpose) == key.bytes
     and key_at(text, span.start, purpose).size > 0
     and key_at(text, last, purpose).size > 0
-    and characters.all_pass(text, last + 1, span.end, is_accent)
+    and characters.all_pass(text, last + 1, span.end, character_kinds.is_accent)
     and text.is_boundary(span.end)
-    and not characters.is_at(text, span.end, is_accent)
+    and not characters.is_at(text, span.end, character_kinds.is_accent)
 }
 
 // Whether it's only part of a longer word or number, as "Ann" is in "planning".
@@ -230,14 +202,7 @@ fn splits_word(text: Str, position: Size) -> Bool {
   var head = text[..position]
   before = head.next_back() else return false
   after = first_char(text[position..]) else return false
-  runs_on(before, after)
-}
-
-// A script that has no capitals may have no spaces either, so its words can end anywhere.
-pub fn runs_on(before: Char, after: Char) -> Bool {
-  if unicode.is_digit(before) { return unicode.is_digit(after) }
-  if unicode.is_lower(before) { return unicode.is_lower(after) }
-  unicode.is_upper(before) and (unicode.is_lower(after) or unicode.is_upper(after))
+  character_kinds.runs_on(before, after)
 }
 
 fn first_char(text: Str) -> Char? {

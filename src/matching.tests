@@ -1,5 +1,11 @@
+// An edit's key is the same as a search's, so these tests check both.
+fn key(phrase: Str) -> Text {
+  expect key_of(phrase, :edits) == key_of(phrase, :searches)
+  key_of(phrase, :searches)
+}
+
 fn found(phrase: Str, text: Str) -> List<Text> {
-  Folded(text).find(key_of(phrase)).map(span => Text(span.read(text)))
+  Folded(text, :searches).find(key(phrase)).map(span => Text(span.read(text)))
 }
 
 test "capitals, spacing and line breaks make no difference" {
@@ -28,7 +34,7 @@ test "any style of quotes matches any other" {
   expect found("Jo „Tiger“ Wu", "Jo 'Tiger' Wu, Jo «Tiger» Wu").size == 2
   for char in chars_with("Quotation_Mark")
       + "{quote_letters}`´′\u{2033}\u{2035}׳\u{5f4}".char_list() {
-    expect key_of("O{char}Neill") == "oneill"
+    expect key("O{char}Neill") == "oneill"
   }
 }
 
@@ -75,28 +81,28 @@ test "every character has the same key as its capital and its small form" {
   for code in 0..0x1_f000 {
     char = Char.of(code) else continue
     if unicode.lower_char(char) == char and unicode.upper("{char}") == "{char}" { continue }
-    expect key_of(unicode.upper("{char}")) == key_of("{char}")
-    expect key_of(unicode.lower("{char}")) == key_of("{char}")
+    expect key(unicode.upper("{char}")) == key("{char}")
+    expect key(unicode.lower("{char}")) == key("{char}")
   }
 }
 
 // The claims take each character's key as it comes, so these tests go through them all.
 test "no spacing, line break, hyphen or invisible character counts" {
   for char in chars_with(each("White_Space", "Cc", "Pd", "Dash", "Default_Ignorable_Code_Point")) {
-    expect key_of("Jo{char}Wu") == "jowu"
+    expect key("Jo{char}Wu") == "jowu"
   }
 }
 
 test "every Latin letter of Europe's main alphabets matches plain ones, unless it has none" {
   for char in chars_with("Latin").filter(it => Int(it) < 0x180) {
-    is_plain = key_of("{char}").bytes[0] is 'a'..='z'
+    is_plain = key("{char}").bytes[0] is 'a'..='z'
     expect is_plain != "ÞþŊŋĸ".contains("{char}")
   }
 }
 
 test "no accent, or vowel point of Hebrew or Arabic, counts" {
   for char in chars_with(each("scx=Latin", "scx=Hebrew", "scx=Arabic")) {
-    if unicode.category(char).label == "Mn" { expect key_of("Jo{char}Wu") == "jowu" }
+    if unicode.category(char).label == "Mn" { expect key("Jo{char}Wu") == "jowu" }
   }
 }
 
@@ -107,11 +113,11 @@ test "every letter and digit that can be seen counts" {
       or quote_letters.contains("{char}")
       or char is '\u{640}' | '\u{fc5e}'..='\u{fc63}' | '\u{fcf2}'..='\u{fcf4}'
         | '\u{fe70}'..='\u{fe72}' | '\u{fe74}'..='\u{fe7f}'
-    expect key_of("{char}").is_empty() == is_ignored
+    expect key("{char}").is_empty() == is_ignored
   }
 
   plain = "abcdefghijklmnopqrstuvwxyz0123456789"
-  expect key_of(plain) == plain
+  expect key(plain) == plain
 }
 
 // The characters that are in a Unicode category, or have a property.

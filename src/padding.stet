@@ -1,7 +1,7 @@
 // Cuts the padding beside each placeholder. In columns that are lined up with spaces, it would tell
 // how long the hidden text was.
-import ./matching
 import ./redaction { Passage }
+import ./character_kinds
 
 pub fn cut(passages: [Passage]) -> List<Passage> {
   claim result.size == passages.size
@@ -65,7 +65,7 @@ fn cut_start(chars: [Char]) -> List<Char> {
 
 fn is_padding(char: Char) -> Bool { char.is_space() and not is_line_break(char) }
 
-fn ends_padding(char: Char) -> Bool { is_line_break(char) or not matching.is_unseen(char) }
+fn ends_padding(char: Char) -> Bool { is_line_break(char) or not character_kinds.is_unseen(char) }
 
 fn is_line_break(char: Char) -> Bool { char is '\n'..='\r' | '\u{85}' | '\u{2028}' | '\u{2029}' }
 

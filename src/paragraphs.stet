@@ -3,6 +3,7 @@
 import ../share/span { Span }
 import ./characters
 import ./matching
+import ./character_kinds
 
 // Where each paragraph's first line starts, in the text below a title.
 pub fn starts(body: Str) -> List<Size> {
@@ -29,7 +30,7 @@ pub fn starts(body: Str) -> List<Size> {
   found
 }
 
-fn is_spacing(char: Char) -> Bool { char != '\n' and matching.is_unseen(char) }
+fn is_spacing(char: Char) -> Bool { char != '\n' and character_kinds.is_unseen(char) }
 
 // Where the public copy's paragraphs start in a document's full text. As in that copy, the title
 // runs to the first line break that's shown.
@@ -83,7 +84,7 @@ spec fn starts_line(body: Str, position: Int) -> Bool {
 }
 
 spec fn is_seen(body: Str, position: Int) -> Bool {
-  characters.is_at(body, position, char => not matching.is_unseen(char))
+  characters.is_at(body, position, char => not character_kinds.is_unseen(char))
 }
 
 spec fn is_hidden(position: Int, hidden: [Span]) -> Bool {

@@ -3,6 +3,7 @@ import unicode
 import ../share/common_words
 import ../share/span { Span }
 import ./matching
+import ./character_kinds
 
 const fewest_digits = 4
 const fewest_letters = 2
@@ -29,7 +30,7 @@ pub fn of(passage: Str) -> List<Text> {
 }
 
 fn has_spacing_inside(passage: Str) -> Bool {
-  unicode.trim_where(passage, matching.is_unseen).chars.any(it => it.is_space())
+  unicode.trim_where(passage, character_kinds.is_unseen).chars.any(it => it.is_space())
 }
 
 // The whole number, and then the groups that its punctuation divides it into.
@@ -109,7 +110,11 @@ fn continues(run: Run, kind: Kind, gap: Str) -> Bool {
   var rest = gap
   between = last_seen(edit rest) else return true
   last_seen(edit rest) is none
-    and if kind is :digit { matching.is_punctuation(between) } else { is_apostrophe(between) }
+    and if kind is :digit {
+      character_kinds.is_punctuation(between)
+    } else {
+      is_apostrophe(between)
+    }
 }
 
 fn kind_of(char: Char) -> Kind {

@@ -2,7 +2,7 @@
 import unicode
 import ../share/reasons { Reason }
 import ../share/span { Span }
-import ./matching
+import ./character_kinds
 
 pub data Mark { span: Span, reason: Reason }
 
@@ -98,7 +98,7 @@ fn is_mere_spacing(text: Str, gap: Span) -> Bool {
   claim result == is_spacing(text, gap.start, gap.end)
 
   between = text.slice(gap.start, gap.end) else return false
-  between.chars.all(matching.is_unseen) and between.count("\n") < 2
+  between.chars.all(character_kinds.is_unseen) and between.count("\n") < 2
 }
 
 pub fn redact(text: Str, marks: [Mark]) -> List<Passage> {

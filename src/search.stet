@@ -17,7 +17,10 @@ pub fn terms_of(query: Str) -> List<Term> {
   for i, part in unicode.split_where(query, is_double_quote) {
     is_quoted = i % 2 == 1
     for phrase in if is_quoted { [part] } else { unicode.words(part) } {
-      key = matching.key_of(unicode.trim_where(phrase, it => not unicode.is_word_char(it)))
+      key = matching.key_of(
+        unicode.trim_where(phrase, it => not unicode.is_word_char(it)),
+        :searches,
+      )
       if not key.is_empty() { terms.add(Term { key, is_quoted }) }
     }
   }
@@ -59,7 +62,7 @@ fn highlight_pieces(pieces: [Piece], terms: [Term], edit found: Set<Term>) -> Li
 }
 
 fn find_terms(text: Str, terms: [Term], edit found: Set<Term>) -> List<Span> {
-  folded = Folded(text)
+  folded = Folded(text, :searches)
   var hits = List<Span>()
   for term in terms {
     spans = folded.find(term.key).filter(span => is_hit(text, span, term))
@@ -75,7 +78,11 @@ fn is_hit(text: Str, span: Span, term: Term) -> Bool {
 
   // A match may start or end partway through a ligature, and its span then has more letters.
   typed = span.read(text)
-  letters = if typed.chars.any(word_ends.is_ligature) { matching.key_of(typed) } else { term.key }
+  letters = if typed.chars.any(word_ends.is_ligature) {
+    matching.key_of(typed, :searches)
+  } else {
+    term.key
+  }
 
   // Matching ignores spaces, so "there" would otherwise be the start of "the report".
   if not term.is_quoted and not word_ends.has_spacing(typed) {

@@ -1,4 +1,5 @@
 import ./redaction { Mark, redact }
+import ./character_kinds
 
 // `secret` is withheld, between the other two.
 fn public_document(before: Str, secret: Str, after: Str) -> PublicDocument {
@@ -113,7 +114,7 @@ fn count_hits(text: Str, query: Str) -> Int {
 
 test "every search has the same hits as it would in the plainly typed text" (drawn: Typings) {
   (typed, plain) = (drawn.map(it => it.typed).join(""), drawn.map(it => it.plain).join(""))
-  letters = matching.key_of(plain)
+  letters = matching.key_of(plain, :searches)
   for start in 0..letters.size {
     for end in start + 1..=letters.size {
       for query in [Text(letters[start..end]), "\"{letters[start..end]}\""] {
@@ -128,8 +129,8 @@ test "so it does for every letter with capitals, whether or not its accents are 
     plain = unicode.nfkd("{char}")
 
     // A few, such as ŉ, come apart into a letter and some punctuation.
-    if plain == "{char}" or plain.chars.any(matching.is_punctuation) { continue }
-    key = matching.key_of(plain)
+    if plain == "{char}" or plain.chars.any(character_kinds.is_punctuation) { continue }
+    key = matching.key_of(plain, :searches)
     queries = [key.first_chars(1), key[key.first_chars(1).size..]].flat_map(it => [
       "{it}x",
       "\"{it}\"",

@@ -10,6 +10,7 @@ import ./ignoring
 import ./matching
 import ./parts
 import ./repeats { Repeat }
+import ./character_kinds
 
 // Something that's withheld, or a part of that, as it was first typed. It has every reason that
 // it's been marked for, and those of every detail that it's a part of.
@@ -96,7 +97,9 @@ fn without_outer_punctuation(phrase: Str) -> Str {
   phrase[start..end]
 }
 
-fn is_outer(char: Char) -> Bool { matching.is_punctuation(char) or matching.is_unseen(char) }
+fn is_outer(char: Char) -> Bool {
+  character_kinds.is_punctuation(char) or character_kinds.is_unseen(char)
+}
 
 // Each pair of brackets, with what's between them.
 fn brackets(phrase: Str) -> List<Span> {

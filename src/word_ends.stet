@@ -2,6 +2,7 @@
 // Repeats go by the characters as they stand, since that can only list more of them.
 import unicode
 import ./matching
+import ./character_kinds
 
 // Whether the position is inside a word, whatever accents and invisible characters are around it.
 pub fn is_inside(text: Str, position: Size) -> Bool {
@@ -11,7 +12,7 @@ pub fn is_inside(text: Str, position: Size) -> Bool {
   (some(before), some(after)) = (head.next_back(), tail.next_char()) else return false
 
   // A letter such as ǅ starts as a capital and ends as a small letter.
-  matching.runs_on(
+  character_kinds.runs_on(
     if is_titlecase(before) { unicode.lower_char(before) } else { before },
     if is_titlecase(after) { 'A' } else { after },
   ) and not has_spacing(between)
@@ -22,7 +23,7 @@ fn is_passed_over(char: Char) -> Bool {
   if Int(char) < 128 { return char.is_space() }
   char.is_space()
     or unicode.is_default_ignorable(char)
-    or (matching.is_accent(char) and not unicode.is_lower(char))
+    or (character_kinds.is_accent(char) and not unicode.is_lower(char))
 }
 
 fn is_titlecase(char: Char) -> Bool { unicode.category(char) is :titlecase_letter }
@@ -56,7 +57,9 @@ fn find_ligatures() -> Set<Char> {
   for range in (unicode.property_ranges("Cased") else panic("Unicode has that name")).chunks(2) {
     for code in range[0]..=range[1] {
       char = Char.of(code) else continue
-      if matching.is_accent(char) or matching.key_of("{char}").char_count() > 1 { found.add(char) }
+      if character_kinds.is_accent(char) or matching.key_of("{char}", :searches).char_count() > 1 {
+        found.add(char)
+      }
     }
   }
 

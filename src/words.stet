@@ -30,7 +30,7 @@ pub fn of(text: Str) -> List<Word> {
     }
 
     if start < end {
-      key = matching.key_of(text[start..end])
+      key = matching.key_of(text[start..end], :edits)
       if not key.is_empty() { found.push(Word { span: Span { start, end }, key }) }
     }
 
@@ -58,8 +58,8 @@ pub spec fn are_in_order(all: [Word]) -> Bool {
 // A run of nothing but accents has no key, and isn't a word.
 pub spec fn is_word_of(text: Str, word: Word) -> Bool {
   is_run(text, word.span)
-    and text.slice(word.span.start, word.span.end) is some(letters)
-    and word.key == matching.key_of(letters)
+    and text.slice(word.span.start, word.span.end) is some(typed)
+    and word.key == matching.key_of(typed, :edits)
     and not word.key.is_empty()
 }
 

@@ -1,6 +1,8 @@
 // Why `Folded.find` gives every place that has a key, and no other.
 part of matching
 
+import ../character_kinds
+
 // Whether the key is in the letters where the span starts, and its sources lead back to the span.
 spec fn Folded.leads_to(self, span: Span, key: Str) -> Bool {
   at = key_between(@text, 0, span.start, @purpose).size
@@ -8,9 +10,14 @@ spec fn Folded.leads_to(self, span: Span, key: Str) -> Bool {
     and appears_at(@letters, key, at)
     and @sources[at].start == span.start
     and @sources[at + key.size - 1].end <= span.end
-    and characters.all_pass(@text, @sources[at + key.size - 1].end, span.end, is_accent)
+    and characters.all_pass(
+      @text,
+      @sources[at + key.size - 1].end,
+      span.end,
+      character_kinds.is_accent,
+    )
     and @text.is_boundary(span.end)
-    and not characters.is_at(@text, span.end, is_accent)
+    and not characters.is_at(@text, span.end, character_kinds.is_accent)
 }
 
 proof fn a_place_is_in_the_letters(folded: Folded, span: Span, key: Str) {
