@@ -3,7 +3,7 @@
 import diff
 import unicode
 import ../share/span { Span }
-import ./words { Counts, Word }
+import ./words/edit_words { Counts, Word }
 
 // A run of the old text, and the run that took its place. Either may be empty.
 data Change { old_start: Int, old_end: Int, new_start: Int, new_end: Int }
@@ -13,7 +13,7 @@ data Change { old_start: Int, old_end: Int, new_start: Int, new_end: Int }
 data Rewrite { removed: List<Span> = [], added: List<Span> = [], is_word_for_word: Bool = true }
 
 pub type Version { pub readonly text: Str, words: List<Word> }
-  claim words.are_the_words(@words, @text)
+  claim edit_words.are_the_words(@words, @text)
 
 pub type Comparison {
   pub readonly before: Version,
@@ -29,7 +29,7 @@ pub type Comparison {
 pub fn Comparison.new(before: Str, after: Str) -> Comparison {
   claim result.before.text == before and result.after.text == after
 
-  (old_words, new_words) = (words.of(before), words.of(after))
+  (old_words, new_words) = (edit_words.of(before), edit_words.of(after))
   changes = changes_between(before, after)
   Comparison {
     rewrites: rewrites(changes, before, after),
@@ -91,12 +91,13 @@ fn Comparison.widened(self, lined_up: Span?, marked: Span) -> Span? {
 // It runs between the counterparts of the passage's first and last words. An end whose word has
 // none is taken from `likely`.
 fn Comparison.core_of(self, whole: Span, likely: Span, marked: Span) -> Span? {
-  had = words.touched(@before.words, marked)
+  had = edit_words.touched(@before.words, marked)
   start = @counterpart(had.first()?.span)?.start else likely.start
   end = @counterpart(had.last()?.span)?.end else likely.end
   if start >= end { return none }
   core = Span { start, end }
-  is_smaller = 0 < words.touched(@after.words, core).size < words.touched(@after.words, whole).size
+  is_smaller =
+    0 < edit_words.touched(@after.words, core).size < edit_words.touched(@after.words, whole).size
   if is_smaller { core } else { none }
 }
 
@@ -127,7 +128,7 @@ fn rewrites(changes: [Change], before: Str, after: Str) -> List<Rewrite> {
 }
 
 fn words_between(text: Str, start: Int, end: Int) -> List<Span> {
-  words.of(text[start..end])
+  edit_words.of(text[start..end])
     .map(it => Span { start: start + it.span.start, end: start + it.span.end })
 }
 
@@ -201,9 +202,10 @@ fn Comparison.stands_at(self, span: Span, marked: Span, version: Version) -> Boo
   claim result == stands(span, version.text, marked, @before.text)
 
   span.read(version.text) == marked.read(@before.text)
-    and (not words.is_inside(version.words, span.start)
-      or words.is_inside(@before.words, marked.start))
-    and (not words.is_inside(version.words, span.end) or words.is_inside(@before.words, marked.end))
+    and (not edit_words.is_inside(version.words, span.start)
+      or edit_words.is_inside(@before.words, marked.start))
+    and (not edit_words.is_inside(version.words, span.end)
+      or edit_words.is_inside(@before.words, marked.end))
 }
 
 // If "Smyth" is corrected to "Smith", and "Smyth" is typed somewhere else, that looks like a move.
@@ -212,14 +214,14 @@ fn Comparison.stands_at(self, span: Span, marked: Span, version: Version) -> Boo
 pub fn Comparison.may_be_correction(self, marked: Span, replacement: Span, moved: Span) -> Bool {
   if replacement.read(@after.text) == marked.read(@before.text) { return true }
   not @left_with_others(marked, replacement, moved)
-    and words.touched(@after.words, replacement).any(it => @typed.has(it.key))
+    and edit_words.touched(@after.words, replacement).any(it => @typed.has(it.key))
 }
 
 fn Comparison.left_with_others(self, marked: Span, replacement: Span, moved: Span) -> Bool {
   change = @changes.first_where(it => it.old_start <= marked.start and marked.end <= it.old_end)
     else return false
   removed = Span { start: change.old_start, end: change.old_end }
-  (old_previous, old_next) = neighbors(words.touched(@before.words, removed), marked)
+  (old_previous, old_next) = neighbors(edit_words.touched(@before.words, removed), marked)
   (previous, next) = neighbors(@after.words, moved)
   is_reworded = replacement.contains(moved)
   (old_previous is not none and (is_reworded or previous == old_previous))
@@ -236,7 +238,9 @@ fn neighbors(all: [Word], span: Span) -> (Text?, Text?) {
 // ## What the claims mean
 
 pub spec fn adds_no_word(before: Str, after: Str) -> Bool {
-  every key: Text { words.times_in(after, key) <= words.times_in(before, key) }
+  every key: Text {
+    edit_words.times_in(after, key) <= edit_words.times_in(before, key)
+  }
 }
 
 // Whether the marked passage stands just once in `before`, and only at `place` in `after`.
@@ -257,6 +261,7 @@ pub spec fn stands(place: Span, text: Str, marked: Span, before: Str) -> Bool {
   marked.end <= before.size
     and place.end - place.start == marked.end - marked.start
     and appears_at(text, before.bytes[marked.start..marked.end], place.start)
-    and (words.is_mid_word(before, marked.start) or not words.is_mid_word(text, place.start))
-    and (words.is_mid_word(before, marked.end) or not words.is_mid_word(text, place.end))
+    and (edit_words.is_mid_word(before, marked.start)
+      or not edit_words.is_mid_word(text, place.start))
+    and (edit_words.is_mid_word(before, marked.end) or not edit_words.is_mid_word(text, place.end))
 }

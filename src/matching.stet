@@ -1,9 +1,9 @@
 // Finds a phrase in a text, however either of them was typed.
 import unicode
 import ../share/span { Span }
+import ./character_kinds
 import ./characters
 import ./trigrams
-import ./character_kinds
 
 part proofs/matching
 
@@ -191,21 +191,4 @@ spec fn spells_up_to(last: Int, text: Str, span: Span, key: Str, purpose: Purpos
     and characters.all_pass(text, last + 1, span.end, character_kinds.is_accent)
     and text.is_boundary(span.end)
     and not characters.is_at(text, span.end, character_kinds.is_accent)
-}
-
-// Whether it's only part of a longer word or number, as "Ann" is in "planning".
-pub fn is_inside_word(text: Str, span: Span) -> Bool {
-  splits_word(text, span.start) or splits_word(text, span.end)
-}
-
-fn splits_word(text: Str, position: Size) -> Bool {
-  var head = text[..position]
-  before = head.next_back() else return false
-  after = first_char(text[position..]) else return false
-  character_kinds.runs_on(before, after)
-}
-
-fn first_char(text: Str) -> Char? {
-  var rest = text
-  rest.next_char()
 }

@@ -50,16 +50,6 @@ test "different letters don't match, and a phrase with none is nowhere" {
   expect found(each("", " ", "-"), "a - b").is_empty()
 }
 
-test "a match is inside a word only if its letters or its digits run on" {
-  expect is_inside_word("planning", Span { start: 2, end: 5 })
-  expect is_inside_word("ANNUAL", Span { start: 0, end: 3 })
-  expect is_inside_word("1975", Span { start: 2, end: 4 })
-  expect not is_inside_word("Ann's", Span { start: 0, end: 3 })
-  expect not is_inside_word("MrWu", Span { start: 2, end: 4 })
-  expect not is_inside_word("aged7", Span { start: 4, end: 5 })
-  expect not is_inside_word("我是李明啊", Span { start: 6, end: 12 })
-}
-
 type Spacing = nothing | space | line_break | paragraph | tab
 
 test "any phrase is found after it's retyped with other capitals and spacing" (

@@ -1,9 +1,8 @@
 // Picks out the words and numbers of a passage that could give it away by themselves.
 import unicode
 import ../share/common_words
-import ../share/span { Span }
-import ./matching
 import ./character_kinds
+import ./words/part_words { count, is_apostrophe, kind_of, last_seen }
 
 const fewest_digits = 4
 const fewest_letters = 2
@@ -14,7 +13,7 @@ const most_runs_in_short_passage = 4
 
 // Gives them in order, as they were typed. One that's typed twice comes twice.
 pub fn of(passage: Str) -> List<Text> {
-  all = runs(passage)
+  all = part_words.of(passage)
   is_short = all.size <= most_runs_in_short_passage or not has_spacing_inside(passage)
   var found = List<Text>()
   for run in all {
@@ -59,12 +58,6 @@ fn without_final_s(word: Str) -> Str {
   word
 }
 
-// Takes off the last character that can be seen.
-fn last_seen(edit text: Str) -> Char? {
-  text = unicode.split_suffix_where(text, unicode.is_default_ignorable).0
-  text.next_back()
-}
-
 const common: Set<Text> =
   Set.of(common_words.lists.flat_map(list => list.words.words().map(it => Text(it))))
 
@@ -80,61 +73,6 @@ fn is_common(word: Str) -> Bool {
   }
 
   common.has(plain)
-}
-
-// ## Runs
-
-// An accent or an invisible character goes with whatever it follows.
-type Kind = letter | digit | attached | other
-
-data Run { kind: Kind, span: Span }
-
-fn runs(passage: Str) -> List<Run> {
-  var found = List<Run>()
-  for (start, char) in unicode.char_indices(passage) {
-    (kind, span) = (kind_of(char), Span { start, end: start + char.utf8_size() })
-    if found.last() is some(last) and continues(last, kind, passage[last.span.end..start]) {
-      found[found.size - 1].span = last.span.joined(span)
-    } else if kind is :letter | :digit {
-      found.push(Run { kind, span })
-    }
-  }
-
-  found
-}
-
-// Whether a character of this kind is in the run, with `gap` between them.
-fn continues(run: Run, kind: Kind, gap: Str) -> Bool {
-  if kind is :attached { return gap.is_empty() }
-  if kind != run.kind { return false }
-  var rest = gap
-  between = last_seen(edit rest) else return true
-  last_seen(edit rest) is none
-    and if kind is :digit {
-      character_kinds.is_punctuation(between)
-    } else {
-      is_apostrophe(between)
-    }
-}
-
-fn kind_of(char: Char) -> Kind {
-  if unicode.is_default_ignorable(char) or unicode.mark_category(char) is not none {
-    :attached
-  } else if unicode.is_digit(char) {
-    :digit
-  } else if unicode.is_letter(char) and not is_apostrophe(char) {
-    :letter
-  } else {
-    :other
-  }
-}
-
-fn count(run: Str, kind: Kind) -> Int { run.char_list().count(it => kind_of(it) == kind) }
-
-// Anything that's typed for one. Unicode counts some of them as letters.
-fn is_apostrophe(char: Char) -> Bool {
-  char is '\'' | '‘' | '’' | '‛' | '`' | '´' | '′' | '\u{2b9}' | '\u{2bb}'..='\u{2bf}' | '\u{5f3}'
-    | '\u{ff07}'
 }
 
 // The second test is for letters such as ǅ, which is half a capital.

@@ -1,3 +1,5 @@
+import ./matching
+
 test "a run of letters is a part if it has a capital, or the passage has at most four runs" {
   expect of("Maria Okonkwo") == ["Maria", "Okonkwo"]
   expect of("a badly fractured wrist") == ["badly", "fractured", "wrist"]

@@ -2,6 +2,7 @@
 // Repeats are never saved, so they're always those of the current text.
 import calls
 import ../share/reasons { Reason }
+import ../share/span { Span }
 import ./case_file { CaseFile, Place }
 import ./covers { Covers }
 import ./document { Document, Phrase }
@@ -9,7 +10,7 @@ import ./ignoring
 import ./matching { Folded }
 import ./redaction
 import ./sought { Detail }
-import ../share/span { Span }
+import ./words/repeat_words
 
 // A place that has a detail, and isn't wholly hidden. It's open until it's cleared.
 pub data Repeat { place: Place, is_inside_word: Bool, is_cleared: Bool }
@@ -135,7 +136,7 @@ fn Search.as_repeats(self, spans: [Span], why: [Reason]) -> List<Repeat> {
 
   spans.map(span => Repeat {
     place: Place { document_id: @searched.id, version: @searched.version, span },
-    is_inside_word: matching.is_inside_word(@searched.text, span),
+    is_inside_word: repeat_words.is_inside(@searched.text, span),
 
     // A clearance doesn't answer a reason that was only given afterward.
     is_cleared: @cleared_for.get(span) is some(weighed) and why.all(it => weighed.has(it)),
@@ -154,7 +155,7 @@ fn showing(key: Str, is_part: Bool, folded: Folded, hidden: [Span]) -> List<Span
   shortest = if is_part { shortest_part_inside_words } else { shortest_detail_inside_words }
   is_short = key.char_count() < shortest
   spans.filter(span => {
-    not (is_short and matching.is_inside_word(folded.text, span))
+    not (is_short and repeat_words.is_inside(folded.text, span))
       and hidden.get(hidden.partition_point(it => it.end < span.end))?.contains(span) != true
   })
 }
@@ -298,8 +299,7 @@ spec fn shows_part(span: Span, key: Str, searched: Document) -> Bool {
 spec fn shows(key: Str, is_part: Bool, span: Span, text: Str, hidden: [Span]) -> Bool {
   matching.spells(text, span, key, :repeats)
     and not redaction.is_within(span, hidden)
-    and (key.char_count() > (if is_part { 4 } else { 2 })
-      or not matching.is_inside_word(text, span))
+    and (key.char_count() > (if is_part { 4 } else { 2 }) or not repeat_words.is_inside(text, span))
 }
 
 spec fn is_cleared_for(reason: Reason, span: Span, searched: Document) -> Bool {

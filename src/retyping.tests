@@ -2,9 +2,9 @@ import random
 import ../share/reasons { Reason }
 import ./redaction { redact, written }
 import ./uncovering { Uncovered }
-import ./words
+import ./words/edit_words
 
-// Each spelling says which word it is, so these tests don't rely on src/words.stet.
+// Each spelling says which word it is, so these tests don't rely on src/words/edit_words.stet.
 table Spelling | text: Str | word: Str {
   dana         | "Dana"    | "dana"
   shouted      | "DANA"    | "dana"
@@ -327,7 +327,7 @@ fn check_rewrap(all: [Wrapped], at: Int, correction: Correction) {
   expect carrying.new_marks(carrying.carry(before.marks, before.text, after.text)) == after.marks
 
   // Breaking a line of Chinese makes other words of it, so a marked one may come to show more.
-  if words.keys(wrapped(all, now, is_new: false).text) == words.keys(after.text) {
+  if edit_words.keys(wrapped(all, now, is_new: false).text) == edit_words.keys(after.text) {
     expect retyped(before, after.text).marks == after.marks
   }
 }

@@ -1,9 +1,9 @@
 // Compares two versions of a text without their spacing, to find the passages that stayed in place
 // while it was rewrapped.
 import diff
-import unicode
 import ../share/span { Span }
 import ./ink { Ink }
+import ./words/rewrap_words { Token }
 
 // `counterparts` says which letter of the new text each old one is, if its word is still there.
 pub type Rewrap {
@@ -36,7 +36,7 @@ pub fn Rewrap.between(old_text: Str, new_text: Str) -> Rewrap? {
     return Rewrap { before, after, counterparts, is_proofreading: true }
   }
 
-  (old_tokens, new_tokens) = (tokens(before), tokens(after))
+  (old_tokens, new_tokens) = (rewrap_words.of(before), rewrap_words.of(after))
   changes = compare(old_tokens.map(it => it.text), new_tokens.map(it => it.text))
   var counterparts = List<Size?>.filled(before.letters.size, none)
   for change in changes {
@@ -87,37 +87,6 @@ fn only_corrects(changes: [diff.ItemChange], old_tokens: [Token], new_tokens: [T
 
   gone = Set.of(removed)
   unmatched + balance.abs() <= 1 and not added.any(it => gone.has(it))
-}
-
-// A word, or any other character. `first` and `size` count letters.
-data Token { text: Str, first: Size, size: Size, is_word: Bool }
-
-fn tokens(typed: Ink) -> List<Token> {
-  var found = List<Token>(), first: Size = 0
-  for end in 1..=typed.letters.size {
-    if end < typed.letters.size
-        and typed.gap(end).is_empty()
-        and are_in_one_word(typed.letters[end - 1], typed.letters[end]) {
-      continue
-    }
-
-    text = typed.span(first, end).read(typed.text)
-    is_word = unicode.is_word_char(typed.letters[first])
-    found.push(Token { text, first, size: end - first, is_word })
-    first = end
-  }
-
-  found
-}
-
-fn are_in_one_word(char: Char, next: Char) -> Bool {
-  unicode.mark_category(next) is not none or (is_in_spaced_word(char) and is_in_spaced_word(next))
-}
-
-// A script that's written without spaces may have a line break between any two letters.
-fn is_in_spaced_word(char: Char) -> Bool {
-  (unicode.is_word_char(char) or char == '_')
-    and unicode.script(char) is not :han | :hiragana | :katakana | :thai | :lao | :khmer | :myanmar
 }
 
 // Where the passage is now, if none of its words has changed or moved.

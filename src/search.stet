@@ -5,7 +5,7 @@ import ../share/span { Span }
 import ./context
 import ./matching { Folded }
 import ./public_text { Piece, PublicDocument }
-import ./word_ends
+import ./words/search_words
 
 pub type Query = Text where it.char_count() <= 200, "Search for up to 200 characters."
 
@@ -74,22 +74,22 @@ fn find_terms(text: Str, terms: [Term], edit found: Set<Term>) -> List<Span> {
 }
 
 fn is_hit(text: Str, span: Span, term: Term) -> Bool {
-  if word_ends.is_inside(text, span.start) { return false }
+  if search_words.is_inside(text, span.start) { return false }
 
   // A match may start or end partway through a ligature, and its span then has more letters.
   typed = span.read(text)
-  letters = if typed.chars.any(word_ends.is_ligature) {
+  letters = if typed.chars.any(search_words.is_ligature) {
     matching.key_of(typed, :searches)
   } else {
     term.key
   }
 
   // Matching ignores spaces, so "there" would otherwise be the start of "the report".
-  if not term.is_quoted and not word_ends.has_spacing(typed) {
+  if not term.is_quoted and not search_words.has_spacing(typed) {
     return letters.starts_with(term.key)
   }
 
-  letters == term.key and not word_ends.is_inside(text, span.end)
+  letters == term.key and not search_words.is_inside(text, span.end)
 }
 
 // Of two hits that overlap, this keeps the one that starts first, or else the longer.

@@ -3,7 +3,7 @@ import ../share/span { Span }
 import ./carrying { Carried }
 import ./document { Document }
 import ./redaction { Mark }
-import ./words { Counts, Word }
+import ./words/edit_words { Counts, Word }
 
 // Why an edit is refused: it would show a word of this marked passage.
 pub data Uncovered { passage: Text }
@@ -59,15 +59,18 @@ fn check_none_lost(watched: Set<Text>, carried: [Carried], before: Document, aft
 
 // A mark may hide just a part of a word, and then it's the whole word that would show.
 fn loses_partly_marked_word(one: Carried, old_words: [Word], new_words: [Word]) -> Bool {
-  proved require words.are_in_order(old_words), words.are_in_order(new_words)
+  proved require edit_words.are_in_order(old_words), edit_words.are_in_order(new_words)
   claim result == (any word: Text { loses_cut_word(word, one, old_words, new_words) })
 
-  had = words.touched(old_words, one.mark.span)
-  has = if one.span is some(span) { words.touched(new_words, span) } else { [] }
+  had = edit_words.touched(old_words, one.mark.span)
+  has = if one.span is some(span) { edit_words.touched(new_words, span) } else { [] }
   prove every word in had {
-    had.count(it => it.key == word.key) == words.times_touched(old_words, one.mark.span, word.key)
-      and has.count(it => it.key == word.key) == words.times_touched(new_words, one.span, word.key)
-      and (one.mark.span.contains(word.span) or words.is_cut(old_words, one.mark.span, word.key))
+    had.count(it => it.key == word.key)
+        == edit_words.times_touched(old_words, one.mark.span, word.key)
+      and has.count(it => it.key == word.key)
+        == edit_words.times_touched(new_words, one.span, word.key)
+      and (one.mark.span.contains(word.span)
+        or edit_words.is_cut(old_words, one.mark.span, word.key))
   }
 
   had.any(word => {
@@ -77,42 +80,45 @@ fn loses_partly_marked_word(one: Carried, old_words: [Word], new_words: [Word]) 
 }
 
 fn shown_words(typed: Document) -> List<Text> {
-  claim every word: Text { words.times(result, word) == times_shown(typed, word) }
+  claim every word: Text { edit_words.times(result, word) == times_shown(typed, word) }
 
   passages = redaction.redact(typed.text, typed.marks)
   var shown = List<Text>()
   for done, passage in passages {
     invariant every word: Text {
-      words.times(shown, word) == passages[..done].sum(it => words.times_in(it.text, word))
+      edit_words.times(shown, word)
+        == passages[..done].sum(it => edit_words.times_in(it.text, word))
     }
 
-    shown.append(words.keys(passage.text))
+    shown.append(edit_words.keys(passage.text))
   }
 
   shown
 }
 
 fn words_in(typed: Document, span: Span?) -> List<Text> {
-  claim every word: Text { words.times(result, word) == times_in(typed, span, word) }
+  claim every word: Text {
+    edit_words.times(result, word) == times_in(typed, span, word)
+  }
 
-  if span is some(marked) { words.keys(marked.read(typed.text)) } else { [] }
+  if span is some(marked) { edit_words.keys(marked.read(typed.text)) } else { [] }
 }
 
 fn words_among(typed: Document, watched: Set<Text>) -> List<Word> {
-  claim words.are_in_order(result)
+  claim edit_words.are_in_order(result)
   claim every word: Text {
     every span: Span {
-      words.is_cut(result, span, word) == (watched.has(word) and cuts(typed, span, word))
+      edit_words.is_cut(result, span, word) == (watched.has(word) and cuts(typed, span, word))
     }
   }
 
   claim every word in watched {
     every span: Span? {
-      words.times_touched(result, span, word) == times_touched(typed, span, word)
+      edit_words.times_touched(result, span, word) == times_touched(typed, span, word)
     }
   }
 
-  words.of(typed.text).filter(it => watched.has(it.key))
+  edit_words.of(typed.text).filter(it => watched.has(it.key))
 }
 
 // ## What the claims mean
@@ -149,25 +155,25 @@ spec fn loses(word: Str, one: Carried, before: Document, after: Document) -> Boo
 }
 
 spec fn loses_cut_word(word: Str, one: Carried, old_words: [Word], new_words: [Word]) -> Bool {
-  words.is_cut(old_words, one.mark.span, word)
-    and words.times_touched(new_words, one.span, word)
-      < words.times_touched(old_words, one.mark.span, word)
+  edit_words.is_cut(old_words, one.mark.span, word)
+    and edit_words.times_touched(new_words, one.span, word)
+      < edit_words.times_touched(old_words, one.mark.span, word)
 }
 
 pub spec fn times_shown(typed: Document, word: Str) -> Int {
-  redaction.redact(typed.text, typed.marks).sum(passage => words.times_in(passage.text, word))
+  redaction.redact(typed.text, typed.marks).sum(passage => edit_words.times_in(passage.text, word))
 }
 
 pub spec fn times_in(typed: Document, span: Span?, word: Str) -> Int {
   marked = span else return 0
   passage = typed.text.slice(marked.start, marked.end) else return 0
-  words.times_in(passage, word)
+  edit_words.times_in(passage, word)
 }
 
 pub spec fn times_touched(typed: Document, span: Span?, word: Str) -> Int {
-  words.times_touched(words.of(typed.text), span, word)
+  edit_words.times_touched(edit_words.of(typed.text), span, word)
 }
 
 pub spec fn cuts(typed: Document, span: Span, word: Str) -> Bool {
-  words.is_cut(words.of(typed.text), span, word)
+  edit_words.is_cut(edit_words.of(typed.text), span, word)
 }

@@ -1,8 +1,9 @@
-// Splits a text into words, and compares how often they come. A word is a run of letters or digits.
+// What a word is for an edit: a run of letters or digits, in any script. Marks are carried by
+// these, and a save is refused by how often they come.
 import unicode
-import ../share/span { Span }
-import ./characters
-import ./matching
+import ../../share/span { Span }
+import ../characters
+import ../matching
 
 // Two words are the same if they have the same key, which has no capitals or accents.
 pub data Word { span: Span, key: Text }

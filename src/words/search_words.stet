@@ -1,8 +1,8 @@
-// Tells where words start and end for a search, which reads a text as if it were plainly typed.
-// Repeats go by the characters as they stand, since that can only list more of them.
+// What a word is for a visitor's search. It ends where it would for repeats if the text were
+// plainly typed, so never at a separate accent, at an invisible character or in a ligature.
 import unicode
-import ./matching
-import ./character_kinds
+import ../character_kinds
+import ../matching
 
 // Whether the position is inside a word, whatever accents and invisible characters are around it.
 pub fn is_inside(text: Str, position: Size) -> Bool {
