@@ -12,6 +12,7 @@ import ./paragraphs
 import ./proposal { Outcome, Proposal }
 import ./public_text { PublicDocument }
 import ./redaction { Mark, Passage }
+import ./repeat_limit
 import ./repeats
 import ./state { State }
 import ./uncovering { Uncovered }
@@ -71,7 +72,7 @@ export query wording(user: User, db: State, file_id: Text, id: Int) -> Wording {
 export mutation add(user: User, edit db: State, edit tx: Tx, file_id: Text, typed: Wording) -> Int {
   var file = access.file_to_change(db, user, file_id)
   id = file.add_document(typed)
-  repeats.check_limit(access.file(db, user, file_id), file)
+  repeat_limit.check(access.file(db, user, file_id), file)
   history.save(edit db, tx, file_id, file, "added {quote(typed.title)}")
   id
 }
@@ -142,7 +143,7 @@ fn retyped(file: CaseFile, id: Int, typed: Wording) -> CaseFile {
     )
   }
 
-  repeats.check_limit(file, edited)
+  repeat_limit.check(file, edited)
   edited
 }
 

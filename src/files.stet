@@ -7,7 +7,7 @@ import ./account
 import ./case_file { CaseFile }
 import ./document { Wording }
 import ./history
-import ./repeats
+import ./repeat_counts
 import ./state { State }
 
 pub table Status | label: Str {
@@ -77,7 +77,7 @@ pub data Overview {
 
 export query overview(user: User, db: State, id: Text) -> Overview {
   file = access.file(db, user, id)
-  counts = repeats.counts(file)
+  counts = repeat_counts.by_document(file)
   Overview {
     id,
     title: file.title(),

@@ -1,6 +1,7 @@
 import test_tabs { css, open_tab }
 import server/scenarios { TestClient, anonymous, becomes_true }
 import ./case_file { file_with, mark, memo }
+import ./deciding
 import ./documents { history_of }
 import ./main { play }
 import ./marks { mark_as }
@@ -8,6 +9,7 @@ import ./people { officer, supervisor }
 import ./public_text { Paragraph }
 import ./reading_room
 import ./releasing { as_it_is, release_as, withdraw_as }
+import ./repeats
 import ./review { as_personal, open_repeats }
 
 // Returns the file's id. Its documents have the ids 2, 3 and so on.
@@ -84,7 +86,7 @@ test "however a file came to be saved, the list counts what its own screens do" 
     var file = file_with(["Rose", "rose ".repeat(times)])
     mark(edit file, 2, "Rose")
     places = repeats.all(file).map(it => it.place)
-    repeats.decide(edit file, places[..min(cleared, times)], :clear, [:personal])
+    deciding.decide(edit file, places[..min(cleared, times)], :clear, [:personal])
     state.force_save(edit db, if is_first { "first" } else { "second" }, file)
     for listed in list(ann, db) {
       expect listed.open_repeats == overview(ann, db, listed.id).open_repeats

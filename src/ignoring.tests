@@ -1,4 +1,6 @@
 import ./case_file { file_with, mark, memo, place_of }
+import ./deciding
+import ./repeat_counts
 import ./repeats
 
 // What the Repeats screen would show of this part.
@@ -37,22 +39,22 @@ fn mark_rose_alone(edit file: CaseFile) {
 test "an ignored part has no repeats, even after edits or in new documents, but its detail does" {
   var file = file_with(["She lives at 14 Rose Street. The Mill Street pier is shut."])
   mark(edit file, 2, "14 Rose Street")
-  expect repeats.count_open(file) == 1
+  expect repeat_counts.count_open(file) == 1
   ignore_as_shown(edit file, "Street")
-  expect repeats.count_open(file) == 0 and ignored_texts(file) == ["Street"]
+  expect repeat_counts.count_open(file) == 0 and ignored_texts(file) == ["Street"]
 
   file.retype_document(2, memo("She lives at 14 Rose Street. The Mill Street pier is open."))
   _ = file.add_document(memo("Quay Street is open. Post to 14 ROSE STREET."))
   drop_ended(edit file)
   expect repeats.all(file).map(it => it.place) == [place_of(file, 3, "14 ROSE STREET")]
   expect look_again(edit file, "STREET") == "Street"
-  expect repeats.count_open(file) == 3 and ignored_texts(file).is_empty()
+  expect repeat_counts.count_open(file) == 3 and ignored_texts(file).is_empty()
 }
 
 test "a further detail, a new reason or becoming a whole detail ends ignoring, and refuses it" {
   var file = roses()
   shown = grounds_of(file, "Rose")
-  expect repeats.count_open(file) == 2
+  expect repeat_counts.count_open(file) == 2
   is_ignored_first = each(true, false)
   if is_ignored_first { _ = ignore(edit file, "Rose", shown) }
   change = each(0..3)
@@ -62,7 +64,7 @@ test "a further detail, a new reason or becoming a whole detail ends ignoring, a
     else => mark_rose_alone(edit file)
   }
 
-  expect ignored_texts(file).is_empty() and repeats.count_open(file) == [1, 2, 1][change]
+  expect ignored_texts(file).is_empty() and repeat_counts.count_open(file) == [1, 2, 1][change]
   before = copy file
   expect ignore(edit file, "Rose", shown) fails _ and file == before
 }
@@ -109,11 +111,11 @@ test "a part isn't ignored twice, or looked for again unless it's ignored" {
 
 test "an ignored part's cleared places aren't counted, and are still cleared if it's looked for" {
   var file = roses()
-  repeats.decide(edit file, [repeats.all(file)[0].place], :clear, [:personal])
+  deciding.decide(edit file, [repeats.all(file)[0].place], :clear, [:personal])
   ignore_as_shown(edit file, "Rose")
-  expect repeats.counts(file)[1] == repeats.Count {}
+  expect repeat_counts.by_document(file)[1] == repeat_counts.Count {}
   _ = look_again(edit file, "Rose")
-  expect repeats.counts(file)[1] == repeats.Count { open: 1, cleared: 1 }
+  expect repeat_counts.by_document(file)[1] == repeat_counts.Count { open: 1, cleared: 1 }
 }
 
 // ## Against a plain model

@@ -1,13 +1,12 @@
 // Marking passages to withhold.
 import server/backend { Tx, User }
 import ../share/reasons { Reason }
-import ../share/span { Span }
 import ./access
 import ./case_file { Place }
 import ./document { Body }
 import ./history { quote }
 import ./matching { Folded }
-import ./repeats
+import ./repeat_limit
 import ./state { State }
 
 // Where a phrase is in a document, for someone who would sooner type it than select it.
@@ -36,7 +35,7 @@ export mutation add(
   marks_before = file.mark_count()
   file.add_mark(place, reason)
   if file.mark_count() == marks_before { return }
-  repeats.check_limit(access.file(db, user, file_id), file)
+  repeat_limit.check(access.file(db, user, file_id), file)
   action = "marked {quote(file.text_at(place))} as {reason.label}"
   history.save(edit db, tx, file_id, file, action)
 }

@@ -4,12 +4,14 @@ import test_tabs { BrowserTab, css }
 import server/saved_state
 import server/scenarios { TestClient, becomes_true, wait }
 import ../share/roles { Role }
+import ../share/span { Span }
 import ./case_file { mark, memo, place_of }
-import ./review
 import ./documents { history_of, public_body, retype_as }
 import ./files { new_file }
 import ./main { play }
 import ./people { officer }
+import ./repeats
+import ./review
 
 // Marks the first place in that document that has the phrase.
 pub fn mark_as(

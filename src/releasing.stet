@@ -7,7 +7,7 @@ import ./case_file { Note }
 import ./history { quote }
 import ./ignoring
 import ./public_text { PublicCopy, PublicDocument }
-import ./repeats
+import ./repeat_counts
 import ./state { Release, State }
 
 export mutation ask_for_review(user: User, edit db: State, edit tx: Tx, file_id: Text) {
@@ -56,13 +56,13 @@ export mutation release(
       and revision.value == (old db).revision(file_id)
       and not (old db).releases.has(file_id)
       and access.file(old db, user, file_id) returns file
-      and repeats.count_open(file) == 0)
+      and repeat_counts.count_open(file) == 0)
   claim if succeeds {
-    db.releases.has(file_id) and repeats.is_fully_reviewed(access.file(db, user, file_id))
+    db.releases.has(file_id) and repeat_counts.is_fully_reviewed(access.file(db, user, file_id))
   }
 
   claim if succeeds {
-    repeats.shows_no_part_unasked(access.file(db, user, file_id))
+    repeat_counts.shows_no_part_unasked(access.file(db, user, file_id))
   }
 
   access.check_is_supervisor(tx, "release a file")
@@ -72,7 +72,7 @@ export mutation release(
     message: "Someone has changed this file since you read it. Check it, and then release it.",
   )
 
-  open = repeats.count_open(file)
+  open = repeat_counts.count_open(file)
   if open > 0 {
     fail calls.invalid(
       "This file still has {open.with_noun("repeat", "repeats")} to withhold or clear."

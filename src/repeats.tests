@@ -1,7 +1,13 @@
-import ./case_file { file_with, mark, memo, place_of }
+import ../share/reasons { Reason }
+import ../share/span { Span }
+import ./case_file { file_with, mark, memo, Place, place_of }
+import ./deciding { decide }
 import ./document { Wording }
-import ./uncovering { Uncovered }
+import ./matching
 import ./redaction { redact, written }
+import ./repeat_counts { count_open }
+import ./repeat_limit
+import ./uncovering { Uncovered }
 
 pub fn all(file: CaseFile) -> List<Repeat> { details(file).flat_map(it => it.repeats) }
 
@@ -487,7 +493,7 @@ test "the open repeats are those that a plain search finds, less the ones that w
 ) {
   var file = marked_file([first, second])
   var expected = Set.of(plain_repeats(file).keys())
-  expect reasons_by_place(file, Reason.all, are_cleared: false) == plain_repeats(file)
+  expect deciding.reasons_by_place(file, Reason.all, are_cleared: false) == plain_repeats(file)
   expect Set.of(open_places(file)) == expected
   for i, place in expected.keys() {
     if are_cleared.get(i) == true {
@@ -497,7 +503,7 @@ test "the open repeats are those that a plain search finds, less the ones that w
   }
 
   expect Set.of(open_places(file)) == expected and count_open(file) == expected.size
-  for i, count in counts(file) {
+  for i, count in repeat_counts.by_document(file) {
     here = all(file).filter(it => it.place.document_id == file.documents[i].id)
     expect in_document(file, file.documents[i]) == here
     expect (count.open + count.cleared, count.cleared)
@@ -522,9 +528,10 @@ test "a change is refused just if it raises the repeats, and to more than 500,00
     each((-1, 0, true), (0, 1, false), (2, 2, true), (2, 1, true), (2, 3, false))
   earlier = if before < 0 { file_with([]) } else { crowded_file(before) }
   if is_allowed {
-    check_limit(earlier, crowded_file(after))
+    repeat_limit.check(earlier, crowded_file(after))
   } else {
-    expect check_limit(earlier, crowded_file(after)) fails e and e.message.contains("500,000")
+    expect repeat_limit.check(earlier, crowded_file(after)) fails e
+      and e.message.contains("500,000")
   }
 }
 
@@ -533,5 +540,5 @@ test "a cleared repeat counts toward the limit" {
   var file = crowded_file(1)
   file.documents[4].clear(place_of(file, 5, "Jo").span, [:personal])
   expect count_open(file) == 500_000
-  expect check_limit(file_with([]), file) fails _
+  expect repeat_limit.check(file_with([]), file) fails _
 }

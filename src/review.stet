@@ -5,10 +5,13 @@ import ../share/reasons { Reason }
 import ./access
 import ./case_file { CaseFile, Place }
 import ./context
+import ./deciding { Decision }
 import ./history { quote }
 import ./ignoring { Grounds }
 import ./matching
-import ./repeats { Decision, Repeat }
+import ./repeat_limit
+import ./repeats
+import ./scanning { Repeat }
 import ./sought { Detail }
 import ./state { State }
 
@@ -118,10 +121,10 @@ export mutation decide(
   access.check_is_supervisor(tx, "decide on a repeat")
   var file = access.file_to_change(db, user, file_id)
   if places.is_empty() { return }
-  repeats.decide(edit file, places, decision, shown.value)
+  deciding.decide(edit file, places, decision, shown.value)
 
   // Withholding "Weis" in "Weiß" marks a new detail, which has repeats of its own.
-  if decision is :withhold { repeats.check_limit(access.file(db, user, file_id), file) }
+  if decision is :withhold { repeat_limit.check(access.file(db, user, file_id), file) }
   action = "{past_tense(decision)} {describe(file, places)}"
   history.save(edit db, tx, file_id, file, action)
 }
@@ -174,6 +177,6 @@ export mutation look_again(user: User, edit db: State, edit tx: Tx, file_id: Tex
   access.check_is_supervisor(tx, "have a part looked for again")
   var file = access.file_to_change(db, user, file_id)
   listed = ignoring.look_again(edit file, typed)
-  repeats.check_limit(access.file(db, user, file_id), file)
+  repeat_limit.check(access.file(db, user, file_id), file)
   history.save(edit db, tx, file_id, file, "had the part {quote(listed)} looked for again")
 }

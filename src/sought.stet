@@ -5,12 +5,12 @@ import unicode
 import ../share/reasons { Reason }
 import ../share/span { Span }
 import ./case_file { CaseFile }
+import ./character_kinds
 import ./document { Phrase }
 import ./ignoring
 import ./matching
 import ./parts
-import ./repeats { Repeat }
-import ./character_kinds
+import ./scanning { Repeat }
 
 // Something that's withheld, or a part of that, as it was first typed. It has every reason that
 // it's been marked for, and those of every detail that it's a part of.

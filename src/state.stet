@@ -8,6 +8,8 @@ import ../share/roles { Role }
 import ./case_file { CaseFile }
 import ./ignoring
 import ./redaction { Passage }
+import ./repeat_counts
+import ./repeat_limit
 import ./repeats
 
 // A form shows the message that follows each `where`.
@@ -23,7 +25,7 @@ pub data FileIndexes { repeats: store.Index<Text>, open_repeats: store.Index<Tex
 
 pub FileIndexes is store.Indexes<Text, Private<CaseFile>> {
   fn add_keys(edit self, id: Text, stored: Private<CaseFile>) {
-    counts = repeats.counts(stored.read_for_index(@repeats))
+    counts = repeat_counts.by_document(stored.read_for_index(@repeats))
     @repeats.add_amount(id, counts.sum(it => it.open + it.cleared))
     @open_repeats.add_amount(id, counts.sum(it => it.open))
   }
@@ -94,7 +96,7 @@ pub State is saved_state.Stored {
     tx.guard_rule("only a supervisor can set someone else's name", only_own_name or is_supervisor)
 
     is_within_limit = files.all_changes(before.files, (id, old_file, new_file) => {
-      after.all_repeats(id) <= max(repeats.max_repeats, before.all_repeats(id))
+      after.all_repeats(id) <= max(repeat_limit.max_repeats, before.all_repeats(id))
         or only_removes_marks(inside(old_file), inside(new_file))
     })
 
@@ -148,7 +150,8 @@ pub State is saved_state.Stored {
     proved require kept_supervised
 
     is_reviewed = releases.all_changes(before.releases, (id, _, release) => {
-      release is none or (inside(files.get(id)) is some(file) and repeats.count_open(file) == 0)
+      release is none
+        or (inside(files.get(id)) is some(file) and repeat_counts.count_open(file) == 0)
     })
 
     kept_reviewed = tx.keeps_rule("no file is released with an open repeat", is_reviewed)

@@ -1,6 +1,8 @@
 // These tests break each rule in `State.rules` on purpose. The mutations never do, so nothing else
 // would notice if a rule were weakened or removed.
 import ./case_file { file_with, mark, place_of }
+import ./deciding
+import ./repeats
 
 const officer = Role.officer.rank()
 const supervisor = Role.supervisor.rank()
@@ -42,7 +44,7 @@ fn with_a_repeat() -> CaseFile {
 fn reviewed() -> CaseFile {
   var file = with_a_repeat()
   street = place_of(file, 2, "ROSE")
-  repeats.decide(edit file, [street], :clear, [:personal])
+  deciding.decide(edit file, [street], :clear, [:personal])
   file
 }
 

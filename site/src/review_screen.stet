@@ -2,8 +2,8 @@
 import calls { Seen }
 import icons { Icon }
 import ../../share/reasons { Reason }
+import ../../src/deciding { Decision }
 import ../../src/files
-import ../../src/repeats { Decision }
 import ../../src/review { Excerpt, Group }
 import ./file_layout { document_label, FileLayout }
 import ./marking
