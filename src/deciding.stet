@@ -44,12 +44,11 @@ pub fn reasons_by_place(
   claim are_all_shown(result, shown)
 
   var found = Map<Place, List<Reason>>()
-  for detail in repeats.details(file) {
-    if not detail.reasons.all(it => shown.has(it)) { continue }
-    for repeat in detail.repeats {
-      if repeat.is_cleared == are_cleared {
-        found.get_or_insert(repeat.place, []).extend(detail.reasons)
-      }
+  for listing in repeats.in_file(file) {
+    why = listing.sought.reasons
+    if not why.all(it => shown.has(it)) { continue }
+    for repeat in listing.repeats {
+      if repeat.is_cleared == are_cleared { found.get_or_insert(repeat.place, []).extend(why) }
     }
   }
 

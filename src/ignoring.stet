@@ -5,13 +5,15 @@ import ./case_file { CaseFile }
 import ./document { Phrase }
 import ./history { quote }
 import ./matching
-import ./sought { Detail }
+import ./sought { Sought }
 
 // Why a part is looked for: the ids of the details that it comes from, and their reasons.
 pub data Grounds { details: Set<Text>, reasons: List<Reason> }
 
-pub fn Grounds.of(part: Detail) -> Grounds {
-  Grounds { details: part.sources, reasons: part.reasons }
+// A whole detail has none.
+pub fn Grounds.of(wanted: Sought) -> Grounds? {
+  :part(sources) = wanted.kind else return none
+  Grounds { details: sources, reasons: wanted.reasons }
 }
 
 pub fn Grounds.include(self, other: Grounds) -> Bool {
@@ -22,8 +24,10 @@ pub fn Grounds.include(self, other: Grounds) -> Bool {
   @details.has_all(other.details) and other.reasons.all(it => @reasons.has(it))
 }
 
-pub fn is_ignored(file: CaseFile, key: Str, detail: Detail) -> Bool {
-  detail.is_part and file.ignored.get(key) is some(weighed) and weighed.include(Grounds.of(detail))
+pub fn is_ignored(file: CaseFile, key: Str, wanted: Sought) -> Bool {
+  file.ignored.get(key) is some(weighed)
+    and Grounds.of(wanted) is some(now)
+    and weighed.include(now)
 }
 
 // Whether the part with this key was ignored with that phrase's detail and its reason in view.
@@ -33,16 +37,26 @@ pub spec fn was_ignored_for(phrase: Phrase, key: Str, file: CaseFile) -> Bool {
     and weighed.reasons.has(phrase.reason)
 }
 
-// In the order that they'd be listed in.
-pub fn ignored_parts(file: CaseFile) -> List<Detail> { in_force(file).values() }
+// An ignored part as it's listed, with the grounds that it has now.
+pub data Ignored { text: Text, grounds: Grounds }
 
-fn in_force(file: CaseFile) -> Map<Text, Detail> {
-  claim every key, detail in result { is_ignored(file, key, detail) }
+// In the order that they'd be listed in.
+pub fn ignored_parts(file: CaseFile) -> List<Ignored> { in_force(file).values() }
+
+fn in_force(file: CaseFile) -> Map<Text, Ignored> {
+  claim every key, part in result {
+    file.ignored.get(key) is some(weighed) and weighed.include(part.grounds)
+  }
 
   if file.ignored.is_empty() { return Map() }
-  var by_key = sought.details_and_parts(file)
-  by_key.retain((key, detail) => is_ignored(file, key, detail))
-  by_key
+  var found = Map<Text, Ignored>()
+  for key, wanted in sought.details_and_parts(file) {
+    if is_ignored(file, key, wanted) and Grounds.of(wanted) is some(grounds) {
+      found[key] = Ignored { text: wanted.text, grounds }
+    }
+  }
+
+  found
 }
 
 // Returns the part, as it's listed.
@@ -55,18 +69,16 @@ pub fn ignore(edit file: CaseFile, typed: Str, shown: Grounds) -> Text {
   key = matching.key_of(typed, :repeats)
   by_key = sought.details_and_parts(file)
   found = by_key.get(key) else fail calls.invalid("That's no longer a part of anything withheld.")
-  if not found.is_part {
-    fail calls.invalid("{quote(found.text)} is a whole detail, so it can't be ignored.")
-  }
-
+  grounds = Grounds.of(found)
+    else fail calls.invalid("{quote(found.text)} is a whole detail, so it can't be ignored.")
   if is_ignored(file, key, found) { fail calls.invalid("Someone has already ignored that part.") }
-  if not shown.include(Grounds.of(found)) {
+  if not shown.include(grounds) {
     fail calls.invalid(
       "That part now comes from another detail, or has a new reason. Check the list again."
     )
   }
 
-  file.ignored[key] = Grounds.of(found)
+  file.ignored[key] = grounds
   found.text
 }
 
@@ -94,7 +106,7 @@ fn current_grounds(file: CaseFile) -> Map<Text, Grounds> {
   claim ignores_nothing_new(file.ignored, result)
 
   var kept = Map<Text, Grounds>()
-  for key, detail in in_force(file) { kept[key] = Grounds.of(detail) }
+  for key, part in in_force(file) { kept[key] = part.grounds }
 
   kept
 }

@@ -6,6 +6,7 @@ import ./repeats
 // What the Repeats screen would show of this part.
 pub fn grounds_of(file: CaseFile, typed: Str) -> Grounds {
   Grounds.of(sought.details_and_parts(file)[matching.key_of(typed, :repeats)])
+    else panic("it's a part")
 }
 
 pub fn ignore_as_shown(edit file: CaseFile, typed: Str) {
@@ -72,7 +73,7 @@ test "a further detail, a new reason or becoming a whole detail ends ignoring, a
 test "a whole detail can't be ignored, even one that's also a part" {
   var file = roses()
   mark_rose_alone(edit file)
-  expect ignore_as_shown(edit file, each("Rose", "14 Rose Street")) fails e
+  expect ignore(edit file, each("Rose", "14 Rose Street"), grounds_of(roses(), "Rose")) fails e
     and e.message.contains("is a whole detail")
 }
 
@@ -161,7 +162,7 @@ test "a part is ignored from when that's asked for until it's undone or has some
 
     drop_ended(edit file)
     expect ignored_texts(file) == if is_expected { ["Rose"] } else { [] }
-    expect repeats.details(file).any(it => it.text == "Rose")
+    expect repeats.in_file(file).any(it => it.sought.text == "Rose")
       == (not is_expected and not marked.is_empty())
   }
 }

@@ -7,7 +7,7 @@ import ./scanning {
   has_only_cleared, is_cleared_for, is_repeat, is_settled, is_within_clearance, key_of, Scanner,
   shows_part,
 }
-import ./sought { Detail }
+import ./sought { Sought }
 
 pub data Count { open: Size = 0, cleared: Size = 0 }
 
@@ -15,7 +15,7 @@ pub data Count { open: Size = 0, cleared: Size = 0 }
 pub fn by_document(file: CaseFile) -> List<Count> {
   claim if result.sum(it => it.open) == 0 {
     every scanned in file.documents {
-      every key, detail in sought.in_file(file) { is_settled(key, detail, scanned) }
+      every key, wanted in sought.in_file(file) { is_settled(key, wanted, scanned) }
     }
   }
 
@@ -23,21 +23,21 @@ pub fn by_document(file: CaseFile) -> List<Count> {
   file.documents.map(scanned => count_in(scanned, by_key))
 }
 
-fn count_in(scanned: Document, by_key: Map<Text, Detail>) -> Count {
+fn count_in(scanned: Document, by_key: Map<Text, Sought>) -> Count {
   claim if result.open == 0 {
-    every key, detail in by_key { is_settled(key, detail, scanned) }
+    every key, wanted in by_key { is_settled(key, wanted, scanned) }
   }
 
   var scanner = Scanner(scanned, by_key.size)
   var count = Count {}
-  for key, detail in by_key {
+  for key, wanted in by_key {
     invariant every done, earlier in by_key {
       count.open > 0 or _rest.has(done) or is_settled(done, earlier, scanned)
     }
 
     invariant count.open > 0 or has_only_cleared(scanner.covers, scanned)
 
-    found = scanner.find(key, detail)
+    found = scanner.find(key, wanted)
     count.open += found.count(it => not it.is_cleared)
     count.cleared += found.count(it => it.is_cleared)
   }
@@ -56,10 +56,10 @@ pub fn count_open(file: CaseFile) -> Int {
   open
 }
 
-proof fn settled_parts_are_reviewed(file: CaseFile, by_key: Map<Text, Detail>) {
+proof fn settled_parts_are_reviewed(file: CaseFile, by_key: Map<Text, Sought>) {
   require sought.has_every_part(file, by_key)
   require every scanned in file.documents {
-    every key, detail in by_key { is_settled(key, detail, scanned) }
+    every key, wanted in by_key { is_settled(key, wanted, scanned) }
   }
 
   claim shows_no_part_unasked(file)

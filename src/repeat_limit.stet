@@ -24,8 +24,8 @@ fn has_more_than(most: Int, file: CaseFile) -> Bool {
   var total = 0
   for scanned in file.documents {
     var scanner = Scanner(scanned, by_key.size)
-    for key, detail in by_key {
-      total += scanner.find(key, detail).size
+    for key, wanted in by_key {
+      total += scanner.find(key, wanted).size
       if total > most { return true }
     }
   }

@@ -9,7 +9,7 @@ import ./repeat_counts { count_open }
 import ./repeat_limit
 import ./uncovering { Uncovered }
 
-pub fn all(file: CaseFile) -> List<Repeat> { details(file).flat_map(it => it.repeats) }
+pub fn all(file: CaseFile) -> List<Repeat> { in_file(file).flat_map(it => it.repeats) }
 
 fn open_places(file: CaseFile) -> List<Place> {
   all(file).filter(it => not it.is_cleared).map(it => it.place)
@@ -284,7 +284,7 @@ test "a part that's also a whole detail is listed once, as that detail, with bot
   mark(edit file, 2, "Pat Reyes", :source)
   mark(edit file, 3, "Pat")
   expect open_texts(file) == ["4: PAT REYES", "4: pat", "4: PAT"]
-  expect details(file)[1].reasons == [:personal, :source]
+  expect in_file(file)[1].sought.reasons == [:personal, :source]
 }
 
 test "each spelling of a detail gives its parts, with all of that detail's reasons" {

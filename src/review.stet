@@ -10,9 +10,8 @@ import ./history { quote }
 import ./ignoring { Grounds }
 import ./matching
 import ./repeat_limit
-import ./repeats
+import ./repeats { Listing }
 import ./scanning { Repeat }
-import ./sought { Detail }
 import ./state { State }
 
 // A repeat with the words on either side of it. `position` is its document's place in the file.
@@ -54,23 +53,24 @@ const context_size = 110
 // Lists the open repeats, or else the cleared ones.
 export query list(user: User, db: State, file_id: Text, are_cleared: Bool) -> RepeatList {
   file = access.file(db, user, file_id)
-  details = repeats.details(file)
-  names = names_by_id(details)
+  listings = repeats.in_file(file)
+  names = names_by_id(listings)
   ignored = ignoring.ignored_parts(file)
-    .map(part => IgnoredPart { text: part.text, origin: Origin(part, names) })
+    .map(part => IgnoredPart { text: part.text, origin: Origin(part.grounds, names) })
   var found = RepeatList { ignored }
-  for detail in details {
-    wanted =
-      detail.repeats.filter(it => it.is_cleared == are_cleared).sorted_by(it => it.is_inside_word)
-    excerpts = wanted[..min(wanted.size, max_listed - found.listed)].map(it => Excerpt(file, it))
-    found.total += wanted.size
+  for listing in listings {
+    asked_for =
+      listing.repeats.filter(it => it.is_cleared == are_cleared).sorted_by(it => it.is_inside_word)
+    excerpts =
+      asked_for[..min(asked_for.size, max_listed - found.listed)].map(it => Excerpt(file, it))
+    found.total += asked_for.size
     found.listed += excerpts.size
     if excerpts.is_empty() { continue }
     found.groups.push(Group {
-      detail: detail.text,
-      reasons: detail.reasons,
-      origin: if detail.is_part { Origin(detail, names) } else { none },
-      total: wanted.size,
+      detail: listing.sought.text,
+      reasons: listing.sought.reasons,
+      origin: Grounds.of(listing.sought).map(grounds => Origin(grounds, names)),
+      total: asked_for.size,
       excerpts,
     })
   }
@@ -78,17 +78,17 @@ export query list(user: User, db: State, file_id: Text, are_cleared: Bool) -> Re
   found
 }
 
-fn names_by_id(details: [Detail]) -> Map<Text, Text> {
+fn names_by_id(listings: [Listing]) -> Map<Text, Text> {
   var names = Map<Text, Text>()
-  for detail in details {
-    if not detail.is_part { names[detail.id] = quote(detail.text) }
+  for listing in listings {
+    if listing.sought.kind is :detail(id) { names[id] = quote(listing.sought.text) }
   }
 
   names
 }
 
-fn Origin.new(part: Detail, names: Map<Text, Text>) -> Origin {
-  Origin { names: part.sources.map(id => names[id]), grounds: Grounds.of(part) }
+fn Origin.new(grounds: Grounds, names: Map<Text, Text>) -> Origin {
+  Origin { names: grounds.details.map(id => names[id]), grounds }
 }
 
 fn Excerpt.new(file: CaseFile, repeat: Repeat) -> Excerpt {

@@ -7,7 +7,7 @@ import ./covers { Covers }
 import ./document { Document, Phrase }
 import ./matching { Folded }
 import ./redaction
-import ./sought { Detail }
+import ./sought { Sought }
 import ./words/repeat_words
 
 // A place that has a detail, and isn't wholly hidden. It's open until it's cleared.
@@ -50,16 +50,16 @@ pub fn Scanner.new(scanned: Document, key_count: Size) -> Scanner {
   }
 }
 
-pub fn Scanner.find(edit self, key: Str, detail: Detail) -> List<Repeat> {
+pub fn Scanner.find(edit self, key: Str, wanted: Sought) -> List<Repeat> {
   claim identical(@scanned, old @scanned)
-  claim detail.is_part or has_all(result, key, detail.reasons, @scanned)
+  claim wanted.is_part() or has_all(result, key, wanted.reasons, @scanned)
 
   // A part may be left out for being inside a whole repeat, so that has to have been cleared too.
   claim if has_only_cleared(old @covers, @scanned) and result.all(it => it.is_cleared) {
-    has_only_cleared(@covers, @scanned) and is_settled(key, detail, @scanned)
+    has_only_cleared(@covers, @scanned) and is_settled(key, wanted, @scanned)
   }
 
-  if detail.is_part { @find_part(key, detail.reasons) } else { @find_whole(key, detail.reasons) }
+  if wanted.is_part() { @find_part(key, wanted.reasons) } else { @find_whole(key, wanted.reasons) }
 }
 
 fn Scanner.find_whole(edit self, key: Str, why: [Reason]) -> List<Repeat> {
@@ -154,10 +154,12 @@ pub spec fn has_only_cleared(covers: Covers, scanned: Document) -> Bool {
   }
 }
 
-pub spec fn is_settled(key: Str, detail: Detail, scanned: Document) -> Bool {
+pub spec fn is_settled(key: Str, wanted: Sought, scanned: Document) -> Bool {
   every span: Span {
-    every reason in detail.reasons {
-      (detail.is_part or not is_repeat(span, key, scanned) or is_cleared_for(reason, span, scanned))
+    every reason in wanted.reasons {
+      (wanted.is_part()
+          or not is_repeat(span, key, scanned)
+          or is_cleared_for(reason, span, scanned))
         and (not shows_part(span, key, scanned) or is_within_clearance(reason, span, scanned))
     }
   }

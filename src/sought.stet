@@ -1,34 +1,30 @@
-// Works out what a file is searched for: each detail that it withholds, and the parts of those.
+// Works out what a file is scanned for: each detail that it withholds, and the parts of those.
 import codec
 import sha256
-import unicode
 import ../share/reasons { Reason }
-import ../share/span { Span }
 import ./case_file { CaseFile }
-import ./character_kinds
+import ./detail_names
 import ./document { Phrase }
 import ./ignoring
 import ./matching
 import ./parts
-import ./scanning { Repeat }
 
-// Something that's withheld, or a part of that, as it was first typed. It has every reason that
-// it's been marked for, and those of every detail that it's a part of.
-pub data Detail {
-  id: Text = "",  // Only a whole detail has one.
-  text: Text,
-  is_part: Bool = false,  // A part that's also a whole detail is only that detail.
-  reasons: List<Reason> = [],
-  sources: Set<Text> = Set(),  // the ids of the details that it's a part of
-  repeats: List<Repeat> = [],
-}
+// Something that's looked for, as it was first typed. It has every reason that it's been marked
+// for, and those of every detail that it's a part of.
+pub data Sought { kind: Kind, text: Text, reasons: List<Reason> = [] }
+
+// A part's `sources` are the ids of the details that it comes from. A part that's also a whole
+// detail is only that detail.
+pub type Kind = detail(id: Text) | part(sources: Set<Text>)
+
+pub fn Sought.is_part(self) -> Bool { @kind is :part(_) }
 
 // A detail may be a whole document, and have thousands of parts, so those go by a digest of its
 // key.
 fn id_of(key: Str) -> Text { codec.base64(sha256.sha256(key)) }
 
-// Gives them by their keys, with no repeats yet. Whole details come before parts.
-pub fn in_file(file: CaseFile) -> Map<Text, Detail> {
+// Gives them by their keys. Whole details come before parts.
+pub fn in_file(file: CaseFile) -> Map<Text, Sought> {
   claim every phrase: Phrase {
     if file.withholds(phrase) { has_detail_for(phrase, result) }
   }
@@ -37,19 +33,19 @@ pub fn in_file(file: CaseFile) -> Map<Text, Detail> {
 
   var by_key = details_and_parts(file)
   prove every phrase: Phrase {
-    every key, detail in by_key {
-      if has_part_for(phrase, key, by_key) and ignoring.is_ignored(file, key, detail) {
+    every key, wanted in by_key {
+      if has_part_for(phrase, key, by_key) and ignoring.is_ignored(file, key, wanted) {
         ignoring.was_ignored_for(phrase, key, file)
       }
     }
   }
 
-  by_key.retain((key, detail) => not ignoring.is_ignored(file, key, detail))
+  by_key.retain((key, wanted) => not ignoring.is_ignored(file, key, wanted))
   by_key
 }
 
 // The same, along with the parts that are ignored.
-pub fn details_and_parts(file: CaseFile) -> Map<Text, Detail> {
+pub fn details_and_parts(file: CaseFile) -> Map<Text, Sought> {
   claim every phrase: Phrase {
     if file.withholds(phrase) {
       has_detail_for(phrase, result) and has_parts_for(phrase, result)
@@ -66,66 +62,24 @@ fn withheld_phrases(file: CaseFile) -> List<Phrase> {
   file.documents.flat_map(it => it.marked_phrases()) + file.remembered
 }
 
-fn grouped(phrases: [Phrase]) -> Map<Text, Detail> {
+fn grouped(phrases: [Phrase]) -> Map<Text, Sought> {
   claim every phrase in phrases { has_detail_for(phrase, result) }
 
-  var by_key = Map<Text, Detail>()
+  var by_key = Map<Text, Sought>()
   for done, phrase in phrases {
-    invariant every key, detail in by_key { not detail.is_part and detail.id == id_of(key) }
+    invariant every key, detail in by_key { detail.kind == :detail(id_of(key)) }
     invariant every i in 0..done { has_detail_for(phrases[i], by_key) }
 
-    (key, text) = (matching.key_of(phrase.text, :repeats), without_outer_punctuation(phrase.text))
-    edit detail = by_key.get_or_insert(key, Detail { id: id_of(key), text })
+    (key, text) = (matching.key_of(phrase.text, :repeats), detail_names.of(phrase.text))
+    edit detail = by_key.get_or_insert(key, Sought { kind: :detail(id_of(key)), text })
     detail.reasons = merged(detail.reasons, [phrase.reason])
   }
 
   by_key
 }
 
-// Someone who selects a name may catch the comma after it. A bracket stays if its partner does, as
-// in "(202) 555-0142".
-fn without_outer_punctuation(phrase: Str) -> Str {
-  (lead, rest) = unicode.split_prefix_where(phrase, is_outer)
-  (first, last) = (lead.size, lead.size + unicode.split_suffix_where(rest, is_outer).0.size)
-  if last - first == phrase.size { return phrase }
-  var start = first, end = last
-  for pair in brackets(phrase) {
-    if first <= pair.start < last { end = max(end, pair.end) }
-    if first < pair.end <= last { start = min(start, pair.start) }
-  }
-
-  phrase[start..end]
-}
-
-fn is_outer(char: Char) -> Bool {
-  character_kinds.is_punctuation(char) or character_kinds.is_unseen(char)
-}
-
-// Each pair of brackets, with what's between them.
-fn brackets(phrase: Str) -> List<Span> {
-  var pairs = List<Span>(), starts_by_closer = Map<Char, List<Size>>()
-  for (at, char) in unicode.char_indices(phrase) {
-    if closer_of(char) is some(closer) {
-      starts_by_closer.get_or_insert(closer, []).push(at)
-    } else if edit starts_by_closer.get(char) is some(starts) and starts.pop() is some(start) {
-      pairs.push(Span { start, end: at + char.utf8_size() })
-    }
-  }
-
-  pairs
-}
-
-// Unicode has a closing bracket next to its opening one, or next but one.
-fn closer_of(char: Char) -> Char? {
-  if char == '<' { return '>' }
-  if unicode.category(char) is not :open_punctuation { return none }
-  [1, 2]
-    .filter_map(step => Char.of(Int(char) + step))
-    .first_where(it => unicode.category(it) is :close_punctuation)
-}
-
 // Each phrase is split, since two spellings of a detail may have different parts.
-fn with_parts(wholes: Map<Text, Detail>, phrases: [Phrase]) -> Map<Text, Detail> {
+fn with_parts(wholes: Map<Text, Sought>, phrases: [Phrase]) -> Map<Text, Sought> {
   proved require every phrase in phrases { has_detail_for(phrase, wholes) }
   claim every phrase in phrases {
     has_detail_for(phrase, result) and has_parts_for(phrase, result)
@@ -136,26 +90,30 @@ fn with_parts(wholes: Map<Text, Detail>, phrases: [Phrase]) -> Map<Text, Detail>
     invariant loses_nothing(wholes, by_key)
     invariant every i in 0..done { has_parts_for(phrases[i], by_key) }
 
-    add_parts(edit by_key, parts.of(phrase.text), wholes[matching.key_of(phrase.text, :repeats)])
+    whole = wholes[matching.key_of(phrase.text, :repeats)]
+    :detail(id) = whole.kind else panic("each phrase has a whole detail")
+    add_parts(edit by_key, parts.of(phrase.text), id, whole.reasons)
   }
 
   by_key
 }
 
-fn add_parts(edit by_key: Map<Text, Detail>, texts: [Text], whole: Detail) {
+fn add_parts(edit by_key: Map<Text, Sought>, texts: [Text], source: Str, why: [Reason]) {
   claim loses_nothing(old by_key, by_key)
-  claim every text in texts { comes_from(whole, matching.key_of(text, :repeats), by_key) }
+  claim every text in texts {
+    comes_from(source, why, matching.key_of(text, :repeats), by_key)
+  }
 
   for done, text in texts {
     invariant loses_nothing(old by_key, by_key)
     invariant every i in 0..done {
-      comes_from(whole, matching.key_of(texts[i], :repeats), by_key)
+      comes_from(source, why, matching.key_of(texts[i], :repeats), by_key)
     }
 
     key = matching.key_of(text, :repeats)
-    edit detail = by_key.get_or_insert(key, Detail { text, is_part: true })
-    detail.reasons = merged(detail.reasons, whole.reasons)
-    detail.sources.add(whole.id)
+    edit wanted = by_key.get_or_insert(key, Sought { kind: :part(Set()), text })
+    wanted.reasons = merged(wanted.reasons, why)
+    if edit wanted.kind is :part(sources) { sources.add(source) }
   }
 }
 
@@ -169,10 +127,9 @@ fn merged(some_reasons: [Reason], others: [Reason]) -> List<Reason> {
 
 // ## What the claims mean
 
-spec fn has_detail_for(phrase: Phrase, by_key: Map<Text, Detail>) -> Bool {
+spec fn has_detail_for(phrase: Phrase, by_key: Map<Text, Sought>) -> Bool {
   by_key.get(matching.key_of(phrase.text, :repeats)) is some(detail)
-    and not detail.is_part
-    and detail.id == id_for(phrase)
+    and detail.kind == :detail(id_for(phrase))
     and detail.reasons.has(phrase.reason)
 }
 
@@ -182,7 +139,7 @@ pub spec fn is_part_of(phrase: Phrase, key: Str) -> Bool {
   any text in parts.of(phrase.text) { matching.key_of(text, :repeats) == key }
 }
 
-pub spec fn has_every_part(file: CaseFile, by_key: Map<Text, Detail>) -> Bool {
+pub spec fn has_every_part(file: CaseFile, by_key: Map<Text, Sought>) -> Bool {
   every phrase: Phrase {
     every key: Text {
       if file.withholds(phrase) and is_part_of(phrase, key) {
@@ -192,29 +149,36 @@ pub spec fn has_every_part(file: CaseFile, by_key: Map<Text, Detail>) -> Bool {
   }
 }
 
-spec fn has_parts_for(phrase: Phrase, by_key: Map<Text, Detail>) -> Bool {
+spec fn has_parts_for(phrase: Phrase, by_key: Map<Text, Sought>) -> Bool {
   every key: Text {
     if is_part_of(phrase, key) { has_part_for(phrase, key, by_key) }
   }
 }
 
-spec fn has_part_for(phrase: Phrase, key: Str, by_key: Map<Text, Detail>) -> Bool {
-  by_key.get(key) is some(detail)
-    and detail.reasons.has(phrase.reason)
-    and detail.sources.has(id_for(phrase))
+spec fn has_part_for(phrase: Phrase, key: Str, by_key: Map<Text, Sought>) -> Bool {
+  by_key.get(key) is some(wanted)
+    and wanted.reasons.has(phrase.reason)
+    and knows_source(wanted, id_for(phrase))
 }
 
-spec fn comes_from(whole: Detail, key: Str, by_key: Map<Text, Detail>) -> Bool {
-  by_key.get(key) is some(detail)
-    and detail.sources.has(whole.id)
-    and (every reason in whole.reasons { detail.reasons.has(reason) })
+spec fn comes_from(source: Str, why: [Reason], key: Str, by_key: Map<Text, Sought>) -> Bool {
+  by_key.get(key) is some(wanted)
+    and knows_source(wanted, source)
+    and (every reason in why { wanted.reasons.has(reason) })
 }
 
-spec fn loses_nothing(before: Map<Text, Detail>, after: Map<Text, Detail>) -> Bool {
+// A whole detail needs no sources, since it can't be ignored.
+spec fn knows_source(wanted: Sought, id: Str) -> Bool {
+  wanted.kind is not :part(sources) or sources.has(id)
+}
+
+spec fn loses_nothing(before: Map<Text, Sought>, after: Map<Text, Sought>) -> Bool {
   every key, was in before {
     after.get(key) is some(now)
-      and (now.id, now.is_part) == (was.id, was.is_part)
       and (every reason in was.reasons { now.reasons.has(reason) })
-      and (every id in was.sources { now.sources.has(id) })
+      and match was.kind {
+        :detail(id) => now.kind == :detail(id)
+        :part(had) => now.kind is :part(sources) and (every id in had { sources.has(id) })
+      }
   }
 }

@@ -1,12 +1,12 @@
+import ./matching
+
 test "a detail is listed without the punctuation at its ends" {
-  for char in matching.chars_with("P") {
-    expect without_outer_punctuation("{char}Jo{char}Wu{char}") == "Jo{char}Wu"
-  }
+  for char in matching.chars_with("P") { expect of("{char}Jo{char}Wu{char}") == "Jo{char}Wu" }
 }
 
 test "a detail keeps its signs and accents" {
   phrase = each("$184,500", "+44", "Jose\u{301}")
-  expect without_outer_punctuation(phrase) == phrase
+  expect of(phrase) == phrase
 }
 
 table Bracket | open: Str | close: Str {
@@ -35,11 +35,10 @@ test "a detail keeps both of a pair of brackets, or neither if they're around al
   around: Bracket?,
 ) {
   (before, after) = each(("", ""), ("“", ",”"), (") ", " ("))
-  expect without_outer_punctuation("{before}{within(around, detail.text())}{after}")
-    == detail.text()
+  expect of("{before}{within(around, detail.text())}{after}") == detail.text()
 }
 
 test "a bracket isn't kept for the sake of another kind" {
-  expect without_outer_punctuation("(age <5)") == "age <5"
-  expect without_outer_punctuation("(Jo] Wu") == "Jo] Wu"
+  expect of("(age <5)") == "age <5"
+  expect of("(Jo] Wu") == "Jo] Wu"
 }
