@@ -1,4 +1,4 @@
-// A part of a text, as the bytes from `start` up to but not including `end`.
+// Some of a text, as the bytes from `start` up to but not including `end`.
 pub data Span { start: Size, end: Size } where start < end
 
 pub fn Span.overlaps(self, other: Span) -> Bool { @start < other.end and other.start < @end }

@@ -6,7 +6,7 @@ import ../share/span { Span }
 import ./document { Document, Phrase, Wording }
 import ./ignoring { Grounds }
 import ./padding
-import ./redaction { Mark, Passage }
+import ./redaction { Mark, VisibleText }
 import ./retyping
 
 pub type Note = Text
@@ -29,7 +29,7 @@ pub data CaseFile {
   ignored: Map<Text, Grounds> = Map(),
 } where documents.size > 0
 
-// A part of a document, as it was in one version of its text.
+// Where a passage is, in one version of a document's text.
 pub data Place { document_id: Int, version: Int, span: Span }
 
 pub const cover_id = 1
@@ -54,7 +54,7 @@ pub fn CaseFile.position_of(self, document_id: Int) -> Size {
     else fail calls.not_found("That document is no longer in this file.")
 }
 
-pub fn CaseFile.public_copy(self) -> List<List<Passage>> {
+pub fn CaseFile.public_copy(self) -> List<List<VisibleText>> {
   // The rule about releases calls this too, so only these claims would notice a mistake in it.
   claim result.size == @documents.size
   claim every i, typed in @documents {

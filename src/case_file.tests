@@ -98,7 +98,7 @@ fn padded_copy(
   first: Str,
   cells: [Cell],
   widths: fn(Cell) -> (Padding, Padding),
-) -> List<List<Passage>> {
+) -> List<List<VisibleText>> {
   var text = Text(first), marks = List<Mark>()
   for cell in cells {
     (left, right) = widths(cell)

@@ -11,7 +11,7 @@ import ./marked_lines
 import ./paragraphs
 import ./proposal { Outcome, Proposal }
 import ./public_text { PublicDocument }
-import ./redaction { Mark, Passage }
+import ./redaction { Mark, VisibleText }
 import ./repeat_limit
 import ./repeats
 import ./state { State }
@@ -56,7 +56,7 @@ export query one(user: User, db: State, file_id: Text, id: Int?) -> ShownDocumen
 
 // Marks once merged less, so an early release can have a first paragraph that would now be in its
 // title. Counting back from its last keeps staff to the numbers that visitors see.
-fn numbered(starts: [Size], published: List<Passage>?) -> List<ParagraphStart> {
+fn numbered(starts: [Size], published: List<VisibleText>?) -> List<ParagraphStart> {
   last = published.map(it => PublicDocument(it).paragraph_count()) else starts.size
   List.filled_by(starts.size, i => ParagraphStart {
     at: starts[i],

@@ -1,39 +1,39 @@
-// A text's characters apart from its spacing and line breaks, which are all that a rewrap changes.
+// A text's ink is its characters apart from spacing and line breaks. A rewrap changes none of it.
 import ../share/span { Span }
 import ./characters
 
-// `spans` says where each of the `letters` is.
+// `spans` says where each of the `chars` is.
 pub type Ink {
   pub readonly text: Str,
-  pub readonly letters: List<Char>,
+  pub readonly chars: List<Char>,
   pub readonly spans: List<Span>,
 }
-  claim is_ink_up_to(@text.size, @text, @letters, @spans)
+  claim is_ink_up_to(@text.size, @text, @chars, @spans)
 
 pub fn Ink.new(text: Str) -> Ink {
   claim result.text == text
 
-  var letters = List<Char>(), spans = List<Span>(), start: Size = 0
+  var chars = List<Char>(), spans = List<Span>(), start: Size = 0
   while start < text.size {
-    invariant start <= text.size and is_ink_up_to(start, text, letters, spans)
+    invariant start <= text.size and is_ink_up_to(start, text, chars, spans)
 
     (char, end) = characters.read(text, start)
     if not char.is_space() {
-      letters.push(char)
+      chars.push(char)
       spans.push(Span { start, end })
     }
 
     start = end
   }
 
-  Ink { text, letters, spans }
+  Ink { text, chars, spans }
 }
 
-// Which of the letters start in the span, as the first one and the one after the last.
+// Which of the characters start in the span, as the first one and the one after the last.
 pub fn Ink.range(self, span: Span) -> (Size, Size) {
   claim result.0 <= result.1 <= @spans.size
-  claim every i, letter in @spans {
-    (result.0 <= i < result.1) == (span.start <= letter.start < span.end)
+  claim every i, place in @spans {
+    (result.0 <= i < result.1) == (span.start <= place.start < span.end)
   }
 
   (
@@ -42,12 +42,12 @@ pub fn Ink.range(self, span: Span) -> (Size, Size) {
   )
 }
 
-// From the start of letter `from` to the end of the one before `to`.
+// From the start of character `from` to the end of the one before `to`.
 pub fn Ink.span(self, from: Size, to: Size) -> Span {
   Span { start: @spans[from].start, end: @spans[to - 1].end }
 }
 
-// The spacing just before letter `i`, or after the last one.
+// The spacing just before character `i`, or after the last one.
 pub fn Ink.gap(self, i: Size) -> Str {
   start = if i == 0 { 0 } else { @spans[i - 1].end }
   @text[start..(@spans.get(i)?.start else @text.size)]
@@ -56,15 +56,15 @@ pub fn Ink.gap(self, i: Size) -> Str {
 // ## What the claims mean
 
 // Whether the lists have each character before `end` that isn't spacing, in order, and no other.
-spec fn is_ink_up_to(end: Int, text: Str, letters: [Char], spans: [Span]) -> Bool {
-  letters.size == spans.size
+spec fn is_ink_up_to(end: Int, text: Str, chars: [Char], spans: [Span]) -> Bool {
+  chars.size == spans.size
     and (every later in 0..spans.size {
       every earlier in 0..later { spans[earlier].end <= spans[later].start }
     })
     and (every i, span in spans {
       span.end <= end
-        and characters.starting_at(text, span.start) == letters[i]
-        and not letters[i].is_space()
+        and characters.starting_at(text, span.start) == chars[i]
+        and not chars[i].is_space()
     })
     and (every position in 0..end {
       characters.starting_at(text, position) is not some(char)
@@ -76,14 +76,14 @@ spec fn is_ink_up_to(end: Int, text: Str, letters: [Char], spans: [Span]) -> Boo
 pub spec fn differ_only_in_spacing(before: Str, after: Str) -> Bool {
   opaque
 
-  Ink(before).letters == Ink(after).letters
+  Ink(before).chars == Ink(after).chars
 }
 
 // Whether there's more than spacing in the span.
 pub spec fn has_ink(span: Span, text: Str) -> Bool {
   opaque
 
-  any letter in Ink(text).spans { span.start <= letter.start < span.end }
+  any place in Ink(text).spans { span.start <= place.start < span.end }
 }
 
 // Whether `span` is on the very same characters as `marked` was, in a text that has only
@@ -105,7 +105,7 @@ pub spec fn is_copy(span: Span, after: Str, marked: Span, before: Str) -> Bool {
 
   (was, now) = (Ink(before), Ink(after))
   ((from, to), (new_from, new_to)) = (was.range(marked), now.range(span))
-  was.letters[from..to] == now.letters[new_from..new_to]
+  was.chars[from..to] == now.chars[new_from..new_to]
     and takes_in_no_spacing(span, after, marked, before)
 }
 

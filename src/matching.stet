@@ -12,25 +12,25 @@ part proofs/matching
 pub type Purpose = edits | searches | repeats
 
 // A text without its capitals, accents, spacing, line breaks, hyphens, quotes and invisible
-// characters. `sources` says where each byte of `letters` came from.
+// characters. `sources` says where each byte of `text_key` came from.
 pub type Folded {
   pub readonly text: Str,
   pub readonly purpose: Purpose,
-  letters: Text,
+  text_key: Text,
   sources: List<Span>,
   index: trigrams.Index? = none,
 }
-  claim @index is not some(index) or index.is_of(@letters)
-  claim @letters.bytes == key_between(@text, 0, @text.size, @purpose)
-    and @sources.size == @letters.size
+  claim @index is not some(index) or index.is_of(@text_key)
+  claim @text_key.bytes == key_between(@text, 0, @text.size, @purpose)
+    and @sources.size == @text_key.size
   claim every i, source in @sources { is_source(source, i, @text, @purpose) }
 
 pub fn Folded.new(text: Str, purpose: Purpose) -> Folded {
   claim result.text == text and result.purpose == purpose
 
-  var letters = "", sources = List<Span>(), start: Size = 0
+  var text_key = "", sources = List<Span>(), start: Size = 0
   while start < text.size {
-    invariant start <= text.size and letters.bytes == key_between(text, 0, start, purpose)
+    invariant start <= text.size and text_key.bytes == key_between(text, 0, start, purpose)
 
     (char, end) = characters.read(text, start)
     prove every inside in start + 1..end + 1 {
@@ -38,23 +38,23 @@ pub fn Folded.new(text: Str, purpose: Purpose) -> Folded {
     }
 
     if Int(char) < 128 {
-      letters.add(ascii_keys[Int(purpose)][Int(char)])
+      text_key.add(ascii_keys[Int(purpose)][Int(char)])
     } else {
-      letters.add(fold(char, purpose))
+      text_key.add(fold(char, purpose))
     }
 
-    sources.grow_by(letters.size - sources.size, Span { start, end })
+    sources.grow_by(text_key.size - sources.size, Span { start, end })
     start = end
   }
 
-  Folded { text, purpose, letters, sources }
+  Folded { text, purpose, text_key, sources }
 }
 
 // Makes `find` much quicker, in about the time of some hundreds of searches.
 pub fn Folded.add_index(edit self) {
   claim @text == old @text and @purpose == old @purpose
 
-  @index = trigrams.Index(@letters)
+  @index = trigrams.Index(@text_key)
 }
 
 const ascii_keys: List<List<Text>> =
@@ -62,15 +62,15 @@ const ascii_keys: List<List<Text>> =
 
 fn fold(char: Char, purpose: Purpose) -> Text {
   var key = ""
-  for part in unicode.nfkd(unicode.fold_full(unicode.nfkd("{char}"))).chars {
-    if is_ignored(part) or (purpose is :repeats and character_kinds.is_punctuation(part)) {
+  for plain in unicode.nfkd(unicode.fold_full(unicode.nfkd("{char}"))).chars {
+    if is_ignored(plain) or (purpose is :repeats and character_kinds.is_punctuation(plain)) {
       continue
     }
 
-    if purpose is :repeats and unicode.digit_value(part) is some(digit) {
+    if purpose is :repeats and unicode.digit_value(plain) is some(digit) {
       key.add("{digit}")
     } else {
-      key.add(plain_form(part))
+      key.add(plain_form(plain))
     }
   }
 
@@ -133,7 +133,7 @@ fn plain_form(char: Char) -> Text {
 pub fn key_of(phrase: Str, purpose: Purpose) -> Text {
   claim result.bytes == key_between(phrase, 0, phrase.size, purpose)
 
-  Folded(phrase, purpose).letters
+  Folded(phrase, purpose).text_key
 }
 
 // Gives every place that has this key, in order, even where two overlap.
@@ -148,11 +148,11 @@ pub fn Folded.find(self, key: Str) -> List<Span> {
   prove every span: Span {
     if spells(@text, span, key, @purpose) { @leads_to(span, key) }
   } by {
-    a_place_is_in_the_letters(self, span, key)
+    a_place_is_in_the_text_key(self, span, key)
   }
 
   if key.is_empty() { return found }
-  starts = trigrams.find(key, @letters, @index)
+  starts = trigrams.find(key, @text_key, @index)
   for done, at in starts {
     invariant every span: Span {
       if spells(@text, span, key, @purpose)

@@ -1,20 +1,20 @@
 // Cuts the padding beside each placeholder. In columns that are lined up with spaces, it would tell
 // how long the hidden text was.
-import ./redaction { Passage }
 import ./character_kinds
+import ./redaction { VisibleText }
 
-pub fn cut(passages: [Passage]) -> List<Passage> {
-  claim result.size == passages.size
-  claim every i, was in passages {
+pub fn cut(visible: [VisibleText]) -> List<VisibleText> {
+  claim result.size == visible.size
+  claim every i, was in visible {
     result[i].reasons == was.reasons
       and without_padding(result[i].text.char_list()) == without_padding(was.text.char_list())
   }
 
-  List.filled_by(passages.size, i => {
-    chars = passages[i].text.char_list()
-    Passage {
-      text: Text.from_chars(cut_ends(chars, at_start: i > 0, at_end: i < passages.size - 1)),
-      reasons: passages[i].reasons,
+  List.filled_by(visible.size, i => {
+    chars = visible[i].text.char_list()
+    VisibleText {
+      text: Text.from_chars(cut_ends(chars, at_start: i > 0, at_end: i < visible.size - 1)),
+      reasons: visible[i].reasons,
     }
   })
 }

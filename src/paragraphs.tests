@@ -1,17 +1,17 @@
 import test_tabs { BrowserTab, css, open_tab }
 import server/backend
 import server/scenarios { becomes_true }
+import ./case_file { CaseFile, file_with }
+import ./documents
 import ./files { new_file }
 import ./main { play }
 import ./marks { drag_across, mark_as }
 import ./people { officer, supervisor }
 import ./public_text { Piece }
 import ./reading_room
-import ./redaction { Mark, Passage }
+import ./redaction { Mark, VisibleText }
 import ./releasing { release_as }
 import ./state { State }
-import ./case_file { CaseFile, file_with }
-import ./documents
 
 // Each paragraph's first line.
 fn first_lines(body: Str) -> List<Text> { starts(body).map(at => Text(body[at..].cut('\n').0)) }
@@ -142,9 +142,9 @@ test "staff see an early release's numbers, though its marks would now merge int
   var db = state.released_long_ago(file)
   _ = db.releases.update("old", release => {
     release.documents[1] = [
-      Passage { text: "Me", reasons: [:personal] },
-      Passage { text: "\u{200b}\n", reasons: [:personal] },
-      Passage { text: " left.\n\nSecond.\n\nThird.", reasons: [] },
+      VisibleText { text: "Me", reasons: [:personal] },
+      VisibleText { text: "\u{200b}\n", reasons: [:personal] },
+      VisibleText { text: " left.\n\nSecond.\n\nThird.", reasons: [] },
     ]
   })
 

@@ -17,27 +17,27 @@ pub fn Outcome.new(before: Document, after: Document) -> Outcome {
 }
 
 // Some text that's hidden for these reasons, or that shows if there are none.
-pub data Part { text: Text, reasons: List<Reason> = [] }
+pub data Segment { text: Text, reasons: List<Reason> = [] }
 
 // `changed_lines` are as they were, and `result` is the whole document as it would be.
-pub data Proposal { outcome: Outcome, changed_lines: List<List<Part>>, result: List<Part> }
+pub data Proposal { outcome: Outcome, changed_lines: List<List<Segment>>, result: List<Segment> }
 
 pub fn Proposal.new(before: Document, after: Document) -> Proposal {
   Proposal {
     outcome: Outcome(before, after),
-    changed_lines: marked_lines.lost(before, after).map(line => parts(line.text, line.marks)),
-    result: parts(after.text, after.marks),
+    changed_lines: marked_lines.lost(before, after).map(line => segments(line.text, line.marks)),
+    result: segments(after.text, after.marks),
   }
 }
 
-fn parts(text: Str, marks: [Mark]) -> List<Part> {
-  var all = List<Part>(), done: Size = 0
+fn segments(text: Str, marks: [Mark]) -> List<Segment> {
+  var all = List<Segment>(), done: Size = 0
   for hidden in redaction.hidden_stretches(text, marks) {
-    all.push(Part { text: text[done..hidden.start] })
-    all.push(Part { text: hidden.read(text), reasons: redaction.reasons_for(hidden, marks) })
+    all.push(Segment { text: text[done..hidden.start] })
+    all.push(Segment { text: hidden.read(text), reasons: redaction.reasons_for(hidden, marks) })
     done = hidden.end
   }
 
-  all.push(Part { text: text[done..] })
+  all.push(Segment { text: text[done..] })
   all
 }

@@ -1,31 +1,31 @@
 // Lays out a public copy for reading. Nothing here is given a file's full text.
 import ../share/reasons { Reason }
 import ./paragraphs
-import ./redaction { Passage }
+import ./redaction { VisibleText }
 
 // A hit is text that matches a search.
 pub type Piece = text(Text) | hit(Text) | withheld(List<Reason>)
 
 pub data PublicDocument { title: List<Piece>, body: List<Piece> }
 
-pub fn PublicDocument.new(passages: [Passage]) -> PublicDocument {
-  (title, body) = split_title(passages)
+pub fn PublicDocument.new(visible: [VisibleText]) -> PublicDocument {
+  (title, body) = split_title(visible)
   PublicDocument { title: pieces(title), body: pieces(body) }
 }
 
 // The title runs to the first line break that's shown.
-fn split_title(passages: [Passage]) -> (List<Passage>, List<Passage>) {
-  at = passages.find_where(it => it.text.has('\n')) else return (passages, [])
-  (title_end, rest) = passages[at].text.cut('\n')
-  body_start = Passage { text: (rest else "").trim_prefix("\n"), reasons: passages[at].reasons }
-  (passages[..at] + [Passage { text: title_end, reasons: [] }], [body_start] + passages[at + 1..])
+fn split_title(visible: [VisibleText]) -> (List<VisibleText>, List<VisibleText>) {
+  at = visible.find_where(it => it.text.has('\n')) else return (visible, [])
+  (title_end, rest) = visible[at].text.cut('\n')
+  body_start = VisibleText { text: (rest else "").trim_prefix("\n"), reasons: visible[at].reasons }
+  (visible[..at] + [VisibleText { text: title_end, reasons: [] }], [body_start] + visible[at + 1..])
 }
 
-fn pieces(passages: [Passage]) -> List<Piece> {
+fn pieces(visible: [VisibleText]) -> List<Piece> {
   var all = List<Piece>()
-  for passage in passages {
-    if not passage.text.is_empty() { all.push(:text(passage.text)) }
-    if not passage.reasons.is_empty() { all.push(:withheld(passage.reasons)) }
+  for one in visible {
+    if not one.text.is_empty() { all.push(:text(one.text)) }
+    if not one.reasons.is_empty() { all.push(:withheld(one.reasons)) }
   }
 
   all
@@ -55,13 +55,13 @@ pub fn numbered(body: [Piece]) -> List<Paragraph> {
       invariant cut.flat_map(it => contents(it.pieces)) + contents(current.pieces)
         == contents(body[..i]) + units(piece)[..done]
 
-      if start > offset + done { current.pieces.push(piece.part(done, start - offset)) }
+      if start > offset + done { current.pieces.push(piece.slice(done, start - offset)) }
       if not current.pieces.is_empty() { cut.push(current) }
       (done, count) = (start - offset, count + 1)
       current = Paragraph { number: count, pieces: [] }
     }
 
-    current.pieces.push(piece.part(done, size))
+    current.pieces.push(piece.slice(done, size))
     offset += size
   }
 
@@ -84,7 +84,7 @@ fn counted_text(piece: Piece) -> Str {
   if piece is :text(text) | :hit(text) { text } else { "x" }
 }
 
-fn Piece.part(self, start: Int, end: Int) -> Piece {
+fn Piece.slice(self, start: Int, end: Int) -> Piece {
   match self {
     :text(text) => :text(text[start..end])
     :hit(text) => :hit(text[start..end])

@@ -72,8 +72,8 @@ export query find(_user: User?, db: State, query: Query, page: Int) -> Results b
 
 fn matches_in(release: Release, terms: [Term]) -> List<Match> {
   var matches = List<Match>()
-  for position, passages in release.documents {
-    found = search.highlight(PublicDocument(passages), terms)
+  for position, visible in release.documents {
+    found = search.highlight(PublicDocument(visible), terms)
     if not found.has_every_term { continue }
     matches.push(Match {
       number: release.number,

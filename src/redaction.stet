@@ -9,7 +9,7 @@ pub data Mark { span: Span, reason: Reason }
 // A public copy is a list of these. Each has some text that's shown, and the reasons for the hidden
 // stretch that follows it. Nothing follows the last one, so it has no reasons. There's no room here
 // for what was hidden, or for its length.
-pub data Passage { text: Text, reasons: List<Reason> }
+pub data VisibleText { text: Text, reasons: List<Reason> }
 
 // Merges the marks into the stretches that are hidden.
 pub fn hidden_stretches(text: Str, marks: [Mark]) -> List<Span> {
@@ -101,7 +101,7 @@ fn is_mere_spacing(text: Str, gap: Span) -> Bool {
   between.chars.all(character_kinds.is_unseen) and between.count("\n") < 2
 }
 
-pub fn redact(text: Str, marks: [Mark]) -> List<Passage> {
+pub fn redact(text: Str, marks: [Mark]) -> List<VisibleText> {
   spec hidden = hidden_stretches(text, marks)
   claim result.size == hidden.size + 1
   claim every i in 0..result.size { shown_text(text, hidden, i) == result[i].text }
@@ -109,7 +109,7 @@ pub fn redact(text: Str, marks: [Mark]) -> List<Passage> {
   claim result[hidden.size].reasons.is_empty()
 
   stretches = hidden_stretches(text, marks)
-  List.filled_by(stretches.size + 1, i => Passage {
+  List.filled_by(stretches.size + 1, i => VisibleText {
     text: text[gap_start(stretches, i)..gap_end(stretches, i, text.size)],
     reasons: if i < stretches.size { reasons_for(stretches[i], marks) } else { [] },
   })
@@ -124,7 +124,7 @@ fn gap_end(stretches: [Span], i: Int, text_size: Int) -> Int {
   if i < stretches.size { stretches[i].start } else { text_size }
 }
 
-// The claims' own account of where passage `i` starts and ends. Keep it apart from the code's.
+// The claims' own account of where visible text `i` starts and ends. Keep it apart from the code's.
 spec fn shown_range(text: Str, hidden: [Span], i: Int) -> (Size, Size) {
   require 0 <= i <= hidden.size
 
@@ -221,12 +221,12 @@ pub proof fn a_secret_leaves_only_its_surroundings(text: Str, marks: [Mark], sec
     any mark in marks { mark.span.start <= position < mark.span.end }
   }
 
-  claim if redact(text, marks) returns passages {
-    passages.size == 2
-      and passages[0].text == text.bytes[..secret.start]
-      and passages[0].reasons == Reason.all.filter(reason => marks.any(it => it.reason == reason))
-      and passages[1].text == text.bytes[secret.end..]
-      and passages[1].reasons.is_empty()
+  claim if redact(text, marks) returns visible {
+    visible.size == 2
+      and visible[0].text == text.bytes[..secret.start]
+      and visible[0].reasons == Reason.all.filter(reason => marks.any(it => it.reason == reason))
+      and visible[1].text == text.bytes[secret.end..]
+      and visible[1].reasons.is_empty()
   }
 
   spec hidden = hidden_stretches(text, marks)

@@ -3,13 +3,11 @@ fn mark(start: Size, end: Size, reason: Reason = :personal) -> Mark {
 }
 
 // Writes a public copy as "Dear [personal+legal], hello".
-pub fn written(passages: [Passage]) -> Text {
+pub fn written(visible: [VisibleText]) -> Text {
   var text = ""
-  for passage in passages {
-    text.add(passage.text)
-    if not passage.reasons.is_empty() {
-      text.add("[{passage.reasons.map(it => it.name).join("+")}]")
-    }
+  for one in visible {
+    text.add(one.text)
+    if not one.reasons.is_empty() { text.add("[{one.reasons.map(it => it.name).join("+")}]") }
   }
 
   text
@@ -54,7 +52,7 @@ test "the copy is the same whatever was withheld, and however long it was" (
   expect hiding(before, "x{secret}", after) == hiding(before, "{other_secret}yz", after)
 }
 
-fn hiding(before: Str, secret: Str, after: Str) -> List<Passage> {
+fn hiding(before: Str, secret: Str, after: Str) -> List<VisibleText> {
   redact("{before}{secret}{after}", [mark(before.size, before.size + secret.size)])
 }
 
@@ -68,7 +66,7 @@ test "it agrees with hiding the letters one at a time" (drawn: List<(Start, Leng
   for at in 0..text.size {
     here = marks.filter(it => it.span.start <= at < it.span.end).map(it => it.reason)
     if here.is_empty() {
-      expected.add(written([Passage { text: "", reasons: reasons.in_order(pending) }]))
+      expected.add(written([VisibleText { text: "", reasons: reasons.in_order(pending) }]))
       expected.add(text[at..at + 1])
       pending.clear()
     }

@@ -81,7 +81,7 @@ fn times_typed(text: Str, word: Str) -> Int {
 }
 
 fn times_public(typed: Document, word: Str) -> Int {
-  redact(typed.text, typed.marks).sum(passage => times_typed(passage.text, word))
+  redact(typed.text, typed.marks).sum(it => times_typed(it.text, word))
 }
 
 // A word that's in two marks counts once.

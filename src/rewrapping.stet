@@ -5,7 +5,7 @@ import ../share/span { Span }
 import ./ink { Ink }
 import ./words/rewrap_words { Token }
 
-// `counterparts` says which letter of the new text each old one is, if its word is still there.
+// `counterparts` says which character of the new text each old one is, if its word is still there.
 pub type Rewrap {
   pub readonly before: Ink,
   pub readonly after: Ink,
@@ -15,9 +15,9 @@ pub type Rewrap {
   pub readonly is_proofreading: Bool,
 }
   claim @before == Ink(@before.text) and @after == Ink(@after.text)
-  claim if @before.letters == @after.letters {
+  claim if @before.chars == @after.chars {
     @is_proofreading
-      and @counterparts.size == @before.letters.size
+      and @counterparts.size == @before.chars.size
       and (every i, counterpart in @counterparts { counterpart == i })
   }
 
@@ -31,14 +31,14 @@ pub fn Rewrap.between(old_text: Str, new_text: Str) -> Rewrap? {
   claim if ink.differ_only_in_spacing(old_text, new_text) { result is not none }
 
   (before, after) = (Ink(old_text), Ink(new_text))
-  if before.letters == after.letters {
-    counterparts: List<Size?> = List.filled_by(before.letters.size, i => some(i))
+  if before.chars == after.chars {
+    counterparts: List<Size?> = List.filled_by(before.chars.size, i => some(i))
     return Rewrap { before, after, counterparts, is_proofreading: true }
   }
 
   (old_tokens, new_tokens) = (rewrap_words.of(before), rewrap_words.of(after))
   changes = compare(old_tokens.map(it => it.text), new_tokens.map(it => it.text))
-  var counterparts = List<Size?>.filled(before.letters.size, none)
+  var counterparts = List<Size?>.filled(before.chars.size, none)
   for change in changes {
     :same(old_at, new_at) = change else continue
     (was, now) = (old_tokens[old_at], new_tokens[new_at])
@@ -102,7 +102,7 @@ pub fn Rewrap.place_of(self, marked: Span) -> Span? {
   (from, to) = @before.range(marked)
   if from == to { return none }
   (new_from, new_to) = (try @counterparts[from], (try @counterparts[to - 1]) + 1)
-  if @before.letters[from..to] != @after.letters[new_from..new_to] { return none }
+  if @before.chars[from..to] != @after.chars[new_from..new_to] { return none }
 
   // Spacing that was marked at either end only stays marked if it's still there.
   (was, now) = (@before.span(from, to), @after.span(new_from, new_to))
@@ -121,12 +121,12 @@ pub fn Rewrap.fits_better(self, marked: Span, kept: Span, rival: Span) -> Bool {
   ours.0 >= theirs.0 and ours.1 >= theirs.1 and ours != theirs
 }
 
-// How many of the letters before the passage are before this place, and likewise after.
+// How many of the characters before the passage are before this place, and likewise after.
 fn Rewrap.surroundings(self, marked: Span, place: Span) -> (Size, Size) {
   ((from, to), (new_from, new_to)) = (@before.range(marked), @after.range(place))
   (
-    shared_end(@before.letters[..from], @after.letters[..new_from]),
-    shared_start(@before.letters[to..], @after.letters[new_to..]),
+    shared_end(@before.chars[..from], @after.chars[..new_from]),
+    shared_start(@before.chars[to..], @after.chars[new_to..]),
   )
 }
 

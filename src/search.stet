@@ -14,9 +14,9 @@ pub data Term { key: Text, is_quoted: Bool }
 
 pub fn terms_of(query: Str) -> List<Term> {
   var terms = Set<Term>()
-  for i, part in unicode.split_where(query, is_double_quote) {
+  for i, typed in unicode.split_where(query, is_double_quote) {
     is_quoted = i % 2 == 1
-    for phrase in if is_quoted { [part] } else { unicode.words(part) } {
+    for phrase in if is_quoted { [typed] } else { unicode.words(typed) } {
       key = matching.key_of(
         unicode.trim_where(phrase, it => not unicode.is_word_char(it)),
         :searches,
@@ -78,18 +78,16 @@ fn is_hit(text: Str, span: Span, term: Term) -> Bool {
 
   // A match may start or end partway through a ligature, and its span then has more letters.
   typed = span.read(text)
-  letters = if typed.chars.any(search_words.is_ligature) {
+  key = if typed.chars.any(search_words.is_ligature) {
     matching.key_of(typed, :searches)
   } else {
     term.key
   }
 
   // Matching ignores spaces, so "there" would otherwise be the start of "the report".
-  if not term.is_quoted and not search_words.has_spacing(typed) {
-    return letters.starts_with(term.key)
-  }
+  if not term.is_quoted and not search_words.has_spacing(typed) { return key.starts_with(term.key) }
 
-  letters == term.key and not search_words.is_inside(text, span.end)
+  key == term.key and not search_words.is_inside(text, span.end)
 }
 
 // Of two hits that overlap, this keeps the one that starts first, or else the longer.

@@ -1,5 +1,5 @@
-import ./redaction { Mark, redact }
 import ./character_kinds
+import ./redaction { Mark, redact }
 
 // `secret` is withheld, between the other two.
 fn public_document(before: Str, secret: Str, after: Str) -> PublicDocument {
@@ -114,10 +114,10 @@ fn count_hits(text: Str, query: Str) -> Int {
 
 test "every search has the same hits as it would in the plainly typed text" (drawn: Typings) {
   (typed, plain) = (drawn.map(it => it.typed).join(""), drawn.map(it => it.plain).join(""))
-  letters = matching.key_of(plain, :searches)
-  for start in 0..letters.size {
-    for end in start + 1..=letters.size {
-      for query in [Text(letters[start..end]), "\"{letters[start..end]}\""] {
+  key = matching.key_of(plain, :searches)
+  for start in 0..key.size {
+    for end in start + 1..=key.size {
+      for query in [Text(key[start..end]), "\"{key[start..end]}\""] {
         expect (query, count_hits(typed, query)) == (query, count_hits(plain, query))
       }
     }

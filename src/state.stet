@@ -7,7 +7,7 @@ import server/store
 import ../share/roles { Role }
 import ./case_file { CaseFile }
 import ./ignoring
-import ./redaction { Passage }
+import ./redaction { VisibleText }
 import ./repeat_counts
 import ./repeat_limit
 import ./repeats
@@ -32,7 +32,7 @@ pub FileIndexes is store.Indexes<Text, Private<CaseFile>> {
 }
 
 // All that visitors can learn of a file. The first document is its cover sheet.
-pub data Release { number: Int, at: Moment, documents: List<List<Passage>> }
+pub data Release { number: Int, at: Moment, documents: List<List<VisibleText>> }
 
 pub data ReleaseIndexes { number: store.Index<Int> }
 

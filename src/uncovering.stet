@@ -82,15 +82,14 @@ fn loses_partly_marked_word(one: Carried, old_words: [Word], new_words: [Word]) 
 fn shown_words(typed: Document) -> List<Text> {
   claim every word: Text { edit_words.times(result, word) == times_shown(typed, word) }
 
-  passages = redaction.redact(typed.text, typed.marks)
+  visible = redaction.redact(typed.text, typed.marks)
   var shown = List<Text>()
-  for done, passage in passages {
+  for done, next in visible {
     invariant every word: Text {
-      edit_words.times(shown, word)
-        == passages[..done].sum(it => edit_words.times_in(it.text, word))
+      edit_words.times(shown, word) == visible[..done].sum(it => edit_words.times_in(it.text, word))
     }
 
-    shown.append(edit_words.keys(passage.text))
+    shown.append(edit_words.keys(next.text))
   }
 
   shown
@@ -161,7 +160,7 @@ spec fn loses_cut_word(word: Str, one: Carried, old_words: [Word], new_words: [W
 }
 
 pub spec fn times_shown(typed: Document, word: Str) -> Int {
-  redaction.redact(typed.text, typed.marks).sum(passage => edit_words.times_in(passage.text, word))
+  redaction.redact(typed.text, typed.marks).sum(it => edit_words.times_in(it.text, word))
 }
 
 pub spec fn times_in(typed: Document, span: Span?, word: Str) -> Int {

@@ -1,6 +1,6 @@
 // Shows what a save would do to a document's marks, for the officer to confirm.
 import ../../share/reasons
-import ../../src/proposal { Part, Proposal }
+import ../../src/proposal { Proposal, Segment }
 
 // Draw this inside the form, since its button sends that again with `is_confirmed`. Give it the
 // outcome as its key, so that a new result is read from the top.
@@ -20,11 +20,11 @@ pub view Confirmation(proposal: Proposal, is_again: Bool, on.decline) {
     if not proposal.changed_lines.is_empty() {
       <h3>"The marked lines that change, as they were"</h3>
       for i, line in proposal.changed_lines key i {
-        <p class="typed was" translate="no"><Parts parts={line}/></p>
+        <p class="typed was" translate="no"><Segments segments={line}/></p>
       }
     }
     <h3>"The document as it would be"</h3>
-    <p class="typed would-be" translate="no"><Parts parts={proposal.result}/></p>
+    <p class="typed would-be" translate="no"><Segments segments={proposal.result}/></p>
     <div class="row">
       <button class="primary" name="is_confirmed" value="true">"Confirm and save"</button>
       <button type="button" on.click={on.decline()}>"Keep editing"</button>
@@ -32,14 +32,14 @@ pub view Confirmation(proposal: Proposal, is_again: Bool, on.decline) {
   </section>
 }
 
-view Parts(parts: [Part]) {
-  for i, part in parts key i {
-    if part.reasons.is_empty() {
-      "{part.text}"
+view Segments(segments: [Segment]) {
+  for i, segment in segments key i {
+    if segment.reasons.is_empty() {
+      "{segment.text}"
     } else {
-      <span class="run-withheld">{part.text}</span>
+      <span class="run-withheld">{segment.text}</span>
       <small class="badge">
-        <span class="sr-only">" Withheld: "</span>{reasons.labels(part.reasons)}
+        <span class="sr-only">" Withheld: "</span>{reasons.labels(segment.reasons)}
       </small>
     }
   }

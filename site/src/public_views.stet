@@ -16,12 +16,12 @@ pub view Pieces(pieces: [Piece]) {
 }
 
 pub fn as_plain_text(pieces: [Piece]) -> Text {
-  parts = pieces.map(piece => match piece {
+  texts = pieces.map(piece => match piece {
     :text(text) | :hit(text) => Text(text)
     :withheld(why) => "[Withheld: {reasons.labels(why)}]"
   })
 
-  parts.join("")
+  texts.join("")
 }
 
 // Only a release's numbers are links, since nobody should cite an address in the office.

@@ -3,11 +3,12 @@ part of matching
 
 import ../character_kinds
 
-// Whether the key is in the letters where the span starts, and its sources lead back to the span.
+// Whether the key is in the text's key where the span starts, and its sources lead back to the
+// span.
 spec fn Folded.leads_to(self, span: Span, key: Str) -> Bool {
   at = key_between(@text, 0, span.start, @purpose).size
   key.size > 0
-    and appears_at(@letters, key, at)
+    and appears_at(@text_key, key, at)
     and @sources[at].start == span.start
     and @sources[at + key.size - 1].end <= span.end
     and characters.all_pass(
@@ -20,7 +21,7 @@ spec fn Folded.leads_to(self, span: Span, key: Str) -> Bool {
     and not characters.is_at(@text, span.end, character_kinds.is_accent)
 }
 
-proof fn a_place_is_in_the_letters(folded: Folded, span: Span, key: Str) {
+proof fn a_place_is_in_the_text_key(folded: Folded, span: Span, key: Str) {
   require spells(folded.text, span, key, folded.purpose)
   claim folded.leads_to(span, key)
 
@@ -35,7 +36,7 @@ proof fn a_place_is_in_the_letters(folded: Folded, span: Span, key: Str) {
 }
 
 proof fn a_match_has_the_key(folded: Folded, at: Int, span: Span, key: Str) {
-  require key.size > 0, appears_at(folded.letters, key, at)
+  require key.size > 0, appears_at(folded.text_key, key, at)
   require span.start == folded.sources[at].start
   require folded.sources[at + key.size - 1].end <= span.end <= folded.text.size
   claim has_key(folded.text, span, key, folded.purpose)

@@ -3,20 +3,20 @@
 import unicode
 import ../ink { Ink }
 
-// A word, or any other character. `first` and `size` count letters.
+// A word, or any other character. `first` and `size` count the ink's characters.
 pub data Token { text: Str, first: Size, size: Size, is_word: Bool }
 
 pub fn of(typed: Ink) -> List<Token> {
   var found = List<Token>(), first: Size = 0
-  for end in 1..=typed.letters.size {
-    if end < typed.letters.size
+  for end in 1..=typed.chars.size {
+    if end < typed.chars.size
         and typed.gap(end).is_empty()
-        and are_in_one_word(typed.letters[end - 1], typed.letters[end]) {
+        and are_in_one_word(typed.chars[end - 1], typed.chars[end]) {
       continue
     }
 
     text = typed.span(first, end).read(typed.text)
-    is_word = unicode.is_word_char(typed.letters[first])
+    is_word = unicode.is_word_char(typed.chars[first])
     found.push(Token { text, first, size: end - first, is_word })
     first = end
   }
