@@ -1,6 +1,5 @@
 // A document beside the tools for marking it.
 import icons { Icon }
-import router
 import widgets/shortcuts
 import widgets/toasts
 import ../../share/reasons { Reason }
@@ -9,22 +8,21 @@ import ../../src/case_file { Place }
 import ../../src/documents { ShownDocument }
 import ../../src/marks
 import ./paper { Paper }
+import ./passage_links { anchor, linked_repeat }
+import ./picking { Picking }
 
 // Draw this with a key that has the document's version, since a span belongs to just one text.
 pub view Marking(file_id: Text, shown: ShownDocument, children: view()) {
   // A link from the list of repeats starts with that repeat picked.
-  var picked: Span? = linked_repeat(shown)
-
-  // The last passage that was found or clicked on. It outlasts being picked, so that starting a
-  // selection doesn't cut the text up differently.
-  var pointed_at = @picked
+  var picking = Picking(linked_repeat(shown))
+  live picked = @picking.picked
   var listener = shortcuts.Listener()
   live commands =
     Reason.all.map(it => shortcuts.Command { id: it, label: it.label, keys: key_for(it) })
 
-  fn pick(span: Span?) {
-    (@picked, @pointed_at) = (span, span)
-    if span is some(found) { Window.scroll_into_view("at-{found.start}") }
+  fn point_at(span: Span?) {
+    @picking.point_at(span)
+    if span is some(found) { Window.scroll_into_view(anchor(found)) }
   }
 
   action withhold(reason: Reason) {
@@ -33,55 +31,35 @@ pub view Marking(file_id: Text, shown: ShownDocument, children: view()) {
     span = @picked else return
     if not shown.may_change { return }
     await Server.marks.add(file_id, place_in(shown, span), reason)
-    if @picked == span { @picked = none }
+    if @picked == span { @picking.unpick() }
   }
 
   <div
     class="with-aside"
     tabindex="-1"
-    on.keydown.escape={@picked = none}
+    on.keydown.escape={@picking.unpick()}
     on.keydown={if @listener.press(event, @commands) is some(reason) { withhold(reason) }}
   >
     <div class="stack">
       children()
-      <Paper
-        shown={shown}
-        picked={@picked}
-        pointed_at={@pointed_at}
-        on.select={@picked = value}
-        on.point={pick(value)}
-      />
+      <Paper shown={shown} picking={edit @picking} on.point={point_at(value)}/>
     </div>
     <aside class="stack" aria-label="Marking">
-      <PhraseFinder file_id={file_id} shown={shown} after={@picked} on.find={pick(value)}/>
+      <PhraseFinder file_id={file_id} shown={shown} after={@picked} on.find={point_at(value)}/>
       if shown.may_change and @picked is some(picked) {
         <ReasonPicker
           passage={picked.read(shown.text)}
           on.choose={withhold(value)}
-          on.cancel={@picked = none}
+          on.cancel={@picking.unpick()}
         />
       } else if shown.may_change {
         <p class="hint">
           "Select a passage in the text, or find it above, and then say why it's withheld."
         </p>
       }
-      <MarkList file_id={file_id} shown={shown} within={@picked} on.show={pick(value)}/>
+      <MarkList file_id={file_id} shown={shown} within={@picked} on.show={point_at(value)}/>
     </aside>
   </div>
-}
-
-// Several repeats can start at one place, and other words may be there in another version.
-pub fn address_of(file_id: Str, place: Place) -> Href {
-  Place { document_id, version, span } = place
-  "/files/{file_id}/documents/{document_id}?version={version}&end={span.end}#at-{span.start}"
-}
-
-fn linked_repeat(shown: ShownDocument) -> Span? {
-  if router.query("version") != "{shown.version}" { return none }
-  (start, end) = (router.fragment(), router.query("end"))
-  (shown.open_repeats + shown.cleared).first_where(
-    it => start == "at-{it.start}" and end == "{it.end}"
-  )
 }
 
 fn key_for(reason: Reason) -> shortcuts.Keys { "{Int(reason) + 1}" }

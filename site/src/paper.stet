@@ -4,22 +4,20 @@ import ../../share/reasons
 import ../../share/span { Span }
 import ../../src/documents { ShownDocument }
 import ./highlights { Run }
+import ./passage_links { anchor }
+import ./picking { Picking }
 import ./selection
 
 // The article's text has to be exactly the document's, since a selection is measured in it. So
 // the style sheet draws the paragraphs' numbers.
-pub view Paper(
-  shown: ShownDocument,
-  picked: Span?,
-  pointed_at: Span?,
-  on.select: Span,
-  on.point: Span?,
-) {
-  live wanted = highlights.runs(shown, pointed_at, is_picked: picked == pointed_at)
+pub view Paper(shown: ShownDocument, edit picking: Picking, on.point: Span?) {
+  // These seldom change during a drag, so the runs aren't worked out again at each step of one.
+  live pointed_at = @picking.pointed_at
+  live is_picked = @picking.is_pointed_at_picked()
+  live wanted = highlights.runs(shown, @pointed_at, @is_picked)
   live title_end = highlights.title_end(shown)
   var runs = @wanted
   var paper: HTMLElement? = none
-  var selected: Span? = none
 
   task follow_highlights {
     restart on @wanted
@@ -38,24 +36,20 @@ pub view Paper(
     if @paper is some(paper) and ends is some(was) { selection.restore(paper, was) }
   }
 
-  // A selection that stayed would be reported again, in place of what has been picked since.
   task drop_selection {
-    run while @selected is not none and @selected != picked
+    run while @picking.has_stale_selection()
 
     document.get_selection()?.empty()
   }
 
   fn follow_selection(paper: HTMLElement) {
     @paper = paper
-    document.on_selectionchange(_ => {
-      @selected = selection.span(paper)
-      if @selected is some(span) { on.select(span) }
-    })
+    document.on_selectionchange(_ => @picking.follow_selection(selection.span(paper)))
   }
 
   // A drag ends in a click too, which mustn't replace what it selected.
   fn point_at(run: Run) {
-    if @selected is none {
+    if @picking.selected is none {
       on.point(if run.tone is :plain { none } else { run.source })
     }
   }
@@ -80,7 +74,7 @@ pub view Paper(
 view RunText(shown: ShownDocument, run: Run, ...span) {
   <span
     role="presentation"
-    id="at-{run.span.start}"
+    id={anchor(run.span)}
     class="run-{run.tone.name}"
     class.picked={run.is_picked}
     data-tip={tip(shown, run)}

@@ -6,8 +6,8 @@ import ../../src/deciding { Decision }
 import ../../src/files
 import ../../src/review { Excerpt, Group }
 import ./file_layout { document_label, FileLayout }
-import ./marking
 import ./part_views { AboutParts, IgnoreButton, IgnoredParts, PartOf }
+import ./passage_links
 
 view ReviewScreen(
   file_id: Text,
@@ -110,7 +110,7 @@ view RepeatRow(file_id: Text, excerpt: Excerpt, why: List<Reason>, may_decide: B
         {excerpt.after}
       </p>
       <small>
-        <a href={marking.address_of(file_id, @place)}>
+        <a href={passage_links.address_of(file_id, @place)}>
           {document_label(excerpt.position, excerpt.document_title)}
         </a>
         if excerpt.is_inside_word { " · Inside another word" }
