@@ -5,15 +5,16 @@ import ../share/span { Span }
 import ./access
 import ./case_file { CaseFile, cover_id }
 import ./document { Document, Wording }
-import ./history { quote }
 import ./ignoring
 import ./marked_lines
 import ./paragraphs
 import ./proposal { Outcome, Proposal }
 import ./public_text { PublicDocument }
+import ./quoting { quote }
 import ./redaction { Mark, VisibleText }
 import ./repeat_limit
 import ./repeats
+import ./saving
 import ./state { State }
 import ./uncovering { Uncovered }
 
@@ -73,7 +74,7 @@ export mutation add(user: User, edit db: State, edit tx: Tx, file_id: Text, type
   var file = access.file_to_change(db, user, file_id)
   id = file.add_document(typed)
   repeat_limit.check(access.file(db, user, file_id), file)
-  history.save(edit db, tx, file_id, file, "added {quote(typed.title)}")
+  saving.save(edit db, tx, file_id, file, "added {quote(typed.title)}")
   id
 }
 
@@ -120,7 +121,7 @@ export mutation retype(
   edited = retyped(file, id, typed)
   check_agreed(before, edited.document(id), confirmed)
   ending = if confirmed is none { "" } else { ", and confirmed the result" }
-  history.save(edit db, tx, file_id, edited, "edited {quote(typed.title)}{ending}")
+  saving.save(edit db, tx, file_id, edited, "edited {quote(typed.title)}{ending}")
   prove ignoring.ignores_nothing_new(file.ignored, access.file(db, user, file_id).ignored)
   typed
 }
@@ -182,5 +183,5 @@ export mutation remove(
   version.check_unchanged(file.document(id).version)
   action = "removed {quote(file.document(id).title())}"
   file.remove_document(id)
-  history.save(edit db, tx, file_id, file, action)
+  saving.save(edit db, tx, file_id, file, action)
 }

@@ -9,6 +9,7 @@ import ./people { officer, supervisor }
 import ./review { open_repeats }
 import ./releasing { release_as }
 import ./reading_room
+import ./history
 
 // Confirms the save, if it waits for that.
 pub fn retype_as(typist: TestClient, file_id: Str, id: Int, body: Str) {

@@ -6,8 +6,8 @@ import ./access
 import ./account
 import ./case_file { CaseFile }
 import ./document { Wording }
-import ./history
 import ./repeat_counts
+import ./saving
 import ./state { State }
 
 pub table Status | label: Str {
@@ -104,7 +104,7 @@ export query overview(user: User, db: State, id: Text) -> Overview {
 
 // Returns the new file's id.
 export mutation start(_user: User, edit db: State, edit tx: Tx, cover: Wording) -> Text {
-  history.save_new(edit db, edit tx, CaseFile(cover), "started the file")
+  saving.save_new(edit db, edit tx, CaseFile(cover), "started the file")
 }
 
 // The file's history goes too, since it quotes the text.

@@ -3,8 +3,8 @@ import calls
 import ../share/reasons { Reason }
 import ./case_file { CaseFile }
 import ./document { Phrase }
-import ./history { quote }
 import ./matching
+import ./quoting { quote }
 import ./sought { Sought }
 
 // Why a part is looked for: the ids of the details that it comes from, and their reasons.
@@ -98,8 +98,7 @@ pub fn look_again(edit file: CaseFile, typed: Str) -> Text {
   found.text
 }
 
-// Keeps just the grounds that each ignored part still has. Otherwise, ignoring that has ended would
-// start again when someone removed a mark, or made one again.
+// Keeps just the grounds that each ignored part still has. `saving.save` says why.
 pub fn drop_ended(edit file: CaseFile) { file.ignored = current_grounds(file) }
 
 fn current_grounds(file: CaseFile) -> Map<Text, Grounds> {

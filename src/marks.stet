@@ -4,9 +4,10 @@ import ../share/reasons { Reason }
 import ./access
 import ./case_file { Place }
 import ./document { Body }
-import ./history { quote }
 import ./matching { Folded }
+import ./quoting { quote }
 import ./repeat_limit
+import ./saving
 import ./state { State }
 
 // Where a phrase is in a document, for someone who would sooner type it than select it.
@@ -37,7 +38,7 @@ export mutation add(
   if file.mark_count() == marks_before { return }
   repeat_limit.check(access.file(db, user, file_id), file)
   action = "marked {quote(file.text_at(place))} as {reason.label}"
-  history.save(edit db, tx, file_id, file, action)
+  saving.save(edit db, tx, file_id, file, action)
 }
 
 export mutation remove(
@@ -53,5 +54,5 @@ export mutation remove(
   file.remove_mark(place, reason)
   if file.mark_count() == marks_before { return }
   action = "removed the {reason.label} mark from {quote(file.text_at(place))}"
-  history.save(edit db, tx, file_id, file, action)
+  saving.save(edit db, tx, file_id, file, action)
 }

@@ -5,13 +5,13 @@ import ../share/span { Span }
 import ./access
 import ./case_file { CaseFile, Place }
 import ./document { Wording }
-import ./history
+import ./saving
 import ./state { State }
 
 // Returns the new file's id.
 export mutation add(_user: User, edit db: State, edit tx: Tx) -> Text {
   access.check_is_supervisor(tx, "add a practice file")
-  history.save_new(edit db, edit tx, practice_file(), "added this practice file")
+  saving.save_new(edit db, edit tx, practice_file(), "added this practice file")
 }
 
 fn practice_file() -> CaseFile {

@@ -4,17 +4,19 @@ import server/backend { Tx, User }
 import ../share/roles { Role }
 import ./access
 import ./case_file { Note }
-import ./history { quote }
+import ./history
 import ./ignoring
 import ./public_text { PublicCopy, PublicDocument }
+import ./quoting { quote }
 import ./repeat_counts
+import ./saving
 import ./state { Release, State }
 
 export mutation ask_for_review(user: User, edit db: State, edit tx: Tx, file_id: Text) {
   var file = access.file_to_change(db, user, file_id)
   if file.stage is :in_review { return }
   file.stage = :in_review
-  history.save(edit db, tx, file_id, file, "asked for a review")
+  saving.save(edit db, tx, file_id, file, "asked for a review")
 }
 
 export mutation send_back(user: User, edit db: State, edit tx: Tx, file_id: Text, note: Note) {
@@ -25,7 +27,7 @@ export mutation send_back(user: User, edit db: State, edit tx: Tx, file_id: Text
   }
 
   file.stage = :sent_back(note)
-  history.save(edit db, tx, file_id, file, "sent the file back: {note}")
+  saving.save(edit db, tx, file_id, file, "sent the file back: {note}")
 }
 
 // Each of `ignored_parts` is in quotes, and shortened if it's long.
@@ -100,5 +102,5 @@ export mutation withdraw(
   revision.check_unchanged(db.revision(file_id))
   db.releases.remove(file_id)
   file.stage = :withdrawn(note)
-  history.save(edit db, tx, file_id, file, "withdrew the release: {note}")
+  saving.save(edit db, tx, file_id, file, "withdrew the release: {note}")
 }

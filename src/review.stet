@@ -6,11 +6,12 @@ import ./access
 import ./case_file { CaseFile, Place }
 import ./context
 import ./deciding { Decision }
-import ./history { quote }
 import ./ignoring { Grounds }
 import ./matching
+import ./quoting { quote }
 import ./repeat_limit
 import ./repeats { Listing }
+import ./saving
 import ./scanning { Repeat }
 import ./state { State }
 
@@ -126,7 +127,7 @@ export mutation decide(
   // Withholding "Weis" in "Weiß" marks a new detail, which has repeats of its own.
   if decision is :withhold { repeat_limit.check(access.file(db, user, file_id), file) }
   action = "{past_tense(decision)} {describe(file, places)}"
-  history.save(edit db, tx, file_id, file, action)
+  saving.save(edit db, tx, file_id, file, action)
 }
 
 table past_tense(decision: Decision) -> Str {
@@ -169,7 +170,7 @@ export mutation ignore(
   var file = access.file_to_change(db, user, file_id)
   listed = ignoring.ignore(edit file, typed, shown.value)
   spec unsaved = file
-  history.save(edit db, tx, file_id, file, "ignored the part {quote(listed)}")
+  saving.save(edit db, tx, file_id, file, "ignored the part {quote(listed)}")
   prove ignoring.ignores_nothing_new(unsaved.ignored, access.file(db, user, file_id).ignored)
 }
 
@@ -178,5 +179,5 @@ export mutation look_again(user: User, edit db: State, edit tx: Tx, file_id: Tex
   var file = access.file_to_change(db, user, file_id)
   listed = ignoring.look_again(edit file, typed)
   repeat_limit.check(access.file(db, user, file_id), file)
-  history.save(edit db, tx, file_id, file, "had the part {quote(listed)} looked for again")
+  saving.save(edit db, tx, file_id, file, "had the part {quote(listed)} looked for again")
 }
