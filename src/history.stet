@@ -7,7 +7,7 @@ import ./state { Entry, State }
 
 // An `action` follows the person's name, as in "started the file".
 pub fn record(edit db: State, tx: Tx, file_id: Str, action: Str) {
-  entry = Entry { at: tx.now, action, open_repeats: db.open_repeats(file_id) }
+  entry = Entry { at: tx.now, action }
   db.history.insert((file_id, db.revision(file_id) + 1), Private(tx.user_id, entry))
 }
 

@@ -16,9 +16,10 @@ import ./repeats
 pub type UserName = Text
   where not it.is_blank() and it.char_count() <= 100, "Enter a name of up to 100 characters."
 
-// A line of a file's history. `open_repeats` is how many the change left, by the rules of its day.
-// For today's, ask `State.open_repeats`.
-pub data Entry { at: Moment, action: Text, open_repeats: Int }
+// A line of a file's history.
+pub data Entry { at: Moment, action: Text }
+
+pub Entry is store.Row { removed = ["open_repeats"] }
 
 // The store works these out at each start and each save, so they always follow today's rules.
 pub data FileIndexes { repeats: store.Index<Text>, open_repeats: store.Index<Text> }

@@ -14,7 +14,7 @@ pub fn force_save(edit db: State, id: Str, file: CaseFile, author: Str = "ann") 
 }
 
 fn entry_by(author: Str, action: Str = "did something") -> Private<Entry> {
-  Private(author, Entry { at: Moment.epoch(), action, open_repeats: 0 })
+  Private(author, Entry { at: Moment.epoch(), action })
 }
 
 fn force_release(edit db: State, id: Str, file: CaseFile) {
