@@ -1,17 +1,19 @@
 import server/access_test { Customer }
 import server/scenarios { Reply, TestClient, anonymous }
 import server/two_worlds
-import ./account { signed_in }
-import ./case_file { memo }
-import ./files { new_file }
-import ./main { play }
-import ./marks { mark_as }
-import ./people { invited, officer }
-import ./releasing { release_as }
-import ./reading_room
 import ./documents
+import ./files
+import ./main { play }
+import ./marks
+import ./people
+import ./reading_room
 import ./reset
 import ./review
+import ./testing/samples { memo }
+import ./testing/scenes {
+  as_listed, as_personal, file_with_a_part, invited, mailed_code, mark_as, new_file, officer,
+  open_repeats, release_as, retype_as, signed_in,
+}
 
 // This finds each export by itself, and fails if someone can use one that isn't for their role, or
 // can see what isn't shared with them.
@@ -44,7 +46,7 @@ test "only supervisors can tell what a colleague's email address is" with scenar
     )
 
     // two_worlds can't make up the arguments for a save.
-    documents.retype_as(bo, new_file(bo, ["One"]), 2, "Two")
+    retype_as(bo, new_file(bo, ["One"]), 2, "Two")
   })
 }
 
@@ -75,7 +77,7 @@ fn try_reset_codes(visitor: TestClient) {
   _ = officer("ann")
   since = scenarios.checkpoint()
   visitor.send(Server.reset.send_link("ann@example.com"))
-  visitor.send(Server.reset.set_password(account.mailed_code("ann", since), "another-password"))
+  visitor.send(Server.reset.set_password(mailed_code("ann", since), "another-password"))
 }
 
 // Adds a document, and marks each word of its secret.
@@ -91,13 +93,13 @@ test "a visitor can't tell whether a part was ignored, or its repeats were clear
   set_time_limit(5m)
   two_worlds.run(play, worlds => {
     (admin, visitor) = (signed_in("admin"), anonymous())
-    file = review.file_with_a_part(admin)
-    (shown, places) = (review.as_listed(admin, file, "Rose"), review.open_repeats(admin, file))
+    file = file_with_a_part(admin)
+    (shown, places) = (as_listed(admin, file, "Rose"), open_repeats(admin, file))
     _ = worlds.secretly_either(
       owner: admin,
       outsiders: [copy visitor],
       () => admin.post_call(Server.review.ignore(file, "Rose", shown)),
-      () => admin.post_call(Server.review.decide(file, places, :clear, review.as_personal())),
+      () => admin.post_call(Server.review.decide(file, places, :clear, as_personal())),
     )
     release_as(admin, file)
     try_reset_codes(visitor)

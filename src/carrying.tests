@@ -1,4 +1,5 @@
-import ./redaction { redact, written }
+import ./redaction { redact }
+import ./testing/samples { written }
 
 // Marks the first `phrase` in `before`, and gives the public copy of `after`.
 fn after_edit(before: Str, phrase: Str, after: Str) -> Text {

@@ -1,25 +1,5 @@
-import ./matching
-
-// The documents have the ids 2, 3 and so on.
-pub fn file_with(bodies: [Str]) -> CaseFile {
-  var file = CaseFile(Wording { title: "File", body: "" })
-  for body in bodies { _ = file.add_document(memo(body)) }
-
-  file
-}
-
-pub fn memo(body: Str) -> Wording { Wording { title: "Memo", body: Text(body) } }
-
-// Where `phrase` first comes in that document.
-pub fn place_of(file: CaseFile, document_id: Int, phrase: Str) -> Place {
-  found = file.document(document_id)
-  start = found.text.find_bytes(phrase) else panic("the phrase is in the document")
-  Place { document_id, version: found.version, span: Span { start, end: start + phrase.size } }
-}
-
-pub fn mark(edit file: CaseFile, document_id: Int, phrase: Str, reason: Reason = :personal) {
-  file.add_mark(place_of(file, document_id, phrase), reason)
-}
+import ./testing/samples { file_with, mark, memo, place_of, written }
+import ./testing/typing { chars_with }
 
 test "a passage is marked once for each reason, and each mark is removed by itself" {
   var file = file_with(["Ask Jo Wu"])
@@ -122,11 +102,11 @@ test "a public copy is the same however wide the padding beside what's withheld"
 fn copy_without_jo(body: Str) -> Text {
   var file = file_with([body])
   mark(edit file, 2, "Jo")
-  redaction.written(file.public_copy()[1]).trim_prefix("Memo\n\n")
+  written(file.public_copy()[1]).trim_prefix("Memo\n\n")
 }
 
 test "any kind of space is cut to one plain one, or to none beside any kind of line break" {
-  for space in matching.chars_with("Zs") + ['\t'] {
+  for space in chars_with("Zs") + ['\t'] {
     pad = "{space}{space}"
     expect copy_without_jo("a{pad}b{pad}Jo{pad}c{pad}") == "a{pad}b [personal] c{pad}"
     expect copy_without_jo("{pad}Jo{pad}") == "[personal]"

@@ -1,7 +1,7 @@
-import ./matching
+import ./testing/typing { chars_with }
 
 test "a detail is listed without the punctuation at its ends" {
-  for char in matching.chars_with("P") { expect of("{char}Jo{char}Wu{char}") == "Jo{char}Wu" }
+  for char in chars_with("P") { expect of("{char}Jo{char}Wu{char}") == "Jo{char}Wu" }
 }
 
 test "a detail keeps its signs and accents" {

@@ -1,44 +1,14 @@
 import test_tabs { BrowserTab, css }
 import server/scenarios { TestClient, anonymous, kill, start }
-import ../share/reasons
-import ./case_file { memo }
-import ./files { new_file }
+import ./files
 import ./main { play }
-import ./marks { mark_as }
-import ./people { officer, supervisor }
-import ./review { open_repeats }
-import ./releasing { release_as }
+import ./marks
 import ./reading_room
-import ./history
-
-// Confirms the save, if it waits for that.
-pub fn retype_as(typist: TestClient, file_id: Str, id: Int, body: Str) {
-  save_as(typist, file_id, id, memo(body), none) catch e {
-    if e.code != "unconfirmed" { fail e }
-    shown = typist.send(Server.documents.propose(file_id, id, memo(body)))
-    save_as(typist, file_id, id, memo(body), shown.outcome)
-  }
-}
-
-pub fn save_as(typist: TestClient, file_id: Str, id: Int, typed: Wording, confirmed: Outcome?) {
-  saved = typist.send(Server.documents.wording(file_id, id))
-  _ = typist.send(Server.documents.retype(file_id, id, confirmed, Edit.of(saved, typed)))
-}
-
-pub fn history_of(reader: TestClient, file_id: Str) -> List<Text> {
-  reader.send(Server.history.list(file_id, none)).lines.map(it => "{it.author} {it.action}")
-}
-
-// The public copy of the first document's text, as in "Ask [Personal details]."
-pub fn public_body(reader: TestClient, file_id: Str) -> Text {
-  body = reader.send(Server.releasing.preview(file_id)).contents.documents[1].body
-  body
-    .flat_map(it => it.pieces)
-    .map(piece => match piece {
-      :text(text) | :hit(text) => text
-      :withheld(why) => "[{reasons.labels(why)}]"
-    })
-    .join("")
+import ./releasing
+import ./testing/samples { file_with, memo, place_of }
+import ./testing/scenes {
+  history_of, mark_as, new_file, officer, open_repeats, public_body, release_as, retype_as, save_as,
+  supervisor,
 }
 
 test "the history says who made each change, and leaves out an edit that changed nothing"
@@ -279,7 +249,7 @@ test "a sentence that's only moved takes its mark, though another has the name o
     for before in bodies {
       for after in bodies.filter(it => it != before) {
         file = new_file(ann, [before], "File")
-        place = case_file.place_of(case_file.file_with([before]), 2, "Bob\nJones")
+        place = place_of(file_with([before]), 2, "Bob\nJones")
         ann.send(Server.marks.add(file, place, :source))
         retype_as(ann, file, 2, after)
         expect public_body(ann, file) == after.replace("Bob\nJones", "[Confidential source]")

@@ -1,24 +1,17 @@
 import test_tabs { css, open_tab }
-import server/scenarios { TestClient, anonymous, becomes_true }
-import ./case_file { file_with, mark, memo }
+import server/scenarios { anonymous, becomes_true }
 import ./deciding
-import ./documents { history_of }
 import ./main { play }
-import ./marks { mark_as }
-import ./people { officer, supervisor }
 import ./public_text { Paragraph }
 import ./reading_room
-import ./releasing { as_it_is, release_as, withdraw_as }
-import ./repeats
-import ./review { as_personal, open_repeats }
-
-// Returns the file's id. Its documents have the ids 2, 3 and so on.
-pub fn new_file(typist: TestClient, bodies: [Str], title: Str = "Inquiry") -> Text {
-  id = typist.send(Server.files.start(Wording { title: Text(title), body: "" }))
-  for body in bodies { _ = typist.send(Server.documents.add(id, memo(body))) }
-
-  id
+import ./releasing
+import ./review
+import ./testing/samples { all_repeats, file_with, mark }
+import ./testing/scenes {
+  as_it_is, as_personal, history_of, mark_as, new_file, officer, open_repeats, release_as,
+  supervisor, withdraw_as,
 }
+import ./testing/stores { force_save, released_long_ago }
 
 test "an officer starts a file, and a colleague sees it appear" with scenarios, test_tabs {
   play(() => {
@@ -68,7 +61,7 @@ test "the list has the repeats that are now found in an earlier release, which s
   mail = "From: dana.reyes@example.com\n> ask Dana\n> Reyes today"
   var file = file_with(["Ask Dana Reyes.", mail])
   mark(edit file, 2, "Dana Reyes")
-  db = state.released_long_ago(file)
+  db = released_long_ago(file)
   expect list(backend.fake_user("ann"), db).map(it => (it.status, it.open_repeats))
     == [(Status.released, 2)]
   expect reading_room.one(none, db, 1, "").contents.documents[2].body
@@ -81,13 +74,13 @@ test "however a file came to be saved, the list counts what its own screens do" 
   saves: List<(Bool, Times, Times)>,
 ) {
   ann = backend.fake_user("ann")
-  var db = state.released_long_ago(file_with([]))
+  var db = released_long_ago(file_with([]))
   for (is_first, times, cleared) in saves {
     var file = file_with(["Rose", "rose ".repeat(times)])
     mark(edit file, 2, "Rose")
-    places = repeats.all(file).map(it => it.place)
+    places = all_repeats(file).map(it => it.place)
     deciding.decide(edit file, places[..min(cleared, times)], :clear, [:personal])
-    state.force_save(edit db, if is_first { "first" } else { "second" }, file)
+    force_save(edit db, if is_first { "first" } else { "second" }, file)
     for listed in list(ann, db) {
       expect listed.open_repeats == overview(ann, db, listed.id).open_repeats
     }

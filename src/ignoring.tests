@@ -1,26 +1,11 @@
-import ./case_file { file_with, mark, memo, place_of }
 import ./deciding
 import ./repeat_counts
 import ./repeats
-
-// What the Repeats screen would show of this part.
-pub fn grounds_of(file: CaseFile, typed: Str) -> Grounds {
-  Grounds.of(sought.details_and_parts(file)[matching.key_of(typed, :repeats)])
-    else panic("it's a part")
-}
-
-pub fn ignore_as_shown(edit file: CaseFile, typed: Str) {
-  shown = grounds_of(file, typed)
-  _ = ignore(edit file, typed, shown)
+import ./testing/samples {
+  all_repeats, file_with, grounds_of, ignore_as_shown, mark, memo, place_of, roses,
 }
 
 fn ignored_texts(file: CaseFile) -> List<Text> { ignored_parts(file).map(it => it.text) }
-
-pub fn roses() -> CaseFile {
-  var file = file_with(["She lives at 14 Rose Street. Rose Tanaka rang. Rose is afraid."])
-  mark(edit file, 2, "14 Rose Street")
-  file
-}
 
 // It has 500,000 repeats, and would have one more if "Rose" weren't ignored.
 pub fn crowded_but_for_a_part() -> CaseFile {
@@ -47,7 +32,7 @@ test "an ignored part has no repeats, even after edits or in new documents, but 
   file.retype_document(2, memo("She lives at 14 Rose Street. The Mill Street pier is open."))
   _ = file.add_document(memo("Quay Street is open. Post to 14 ROSE STREET."))
   drop_ended(edit file)
-  expect repeats.all(file).map(it => it.place) == [place_of(file, 3, "14 ROSE STREET")]
+  expect all_repeats(file).map(it => it.place) == [place_of(file, 3, "14 ROSE STREET")]
   expect look_again(edit file, "STREET") == "Street"
   expect repeat_counts.count_open(file) == 3 and ignored_texts(file).is_empty()
 }
@@ -112,7 +97,7 @@ test "a part isn't ignored twice, or looked for again unless it's ignored" {
 
 test "an ignored part's cleared places aren't counted, and are still cleared if it's looked for" {
   var file = roses()
-  deciding.decide(edit file, [repeats.all(file)[0].place], :clear, [:personal])
+  deciding.decide(edit file, [all_repeats(file)[0].place], :clear, [:personal])
   ignore_as_shown(edit file, "Rose")
   expect repeat_counts.by_document(file)[1] == repeat_counts.Count {}
   _ = look_again(edit file, "Rose")

@@ -5,25 +5,17 @@ import server/saved_state
 import server/scenarios { TestClient, becomes_true, wait }
 import ../share/roles { Role }
 import ../share/span { Span }
-import ./case_file { mark, memo, place_of }
-import ./documents { history_of, public_body, retype_as }
-import ./files { new_file }
+import ./documents
+import ./files
 import ./main { play }
-import ./people { officer }
 import ./repeats
 import ./review
-
-// Marks the first place in that document that has the phrase.
-pub fn mark_as(
-  marker: TestClient,
-  file_id: Str,
-  document_id: Int,
-  phrase: Str,
-  reason: Reason = :personal,
-) {
-  places = marker.send(Server.marks.find(file_id, document_id, Text(phrase)))
-  marker.send(Server.marks.add(file_id, places[0], reason))
+import ./testing/pointer { drag, drag_across, move_to, Point }
+import ./testing/samples { mark, memo, place_of }
+import ./testing/scenes {
+  as_personal, history_of, mark_as, new_file, officer, open_repeats, public_body, retype_as,
 }
+import ./testing/stores { force_save }
 
 fn open_memo(reader: TestClient, file_id: Str) -> BrowserTab {
   reader.open_tab("/files/{file_id}/documents/2")
@@ -32,17 +24,6 @@ fn open_memo(reader: TestClient, file_id: Str) -> BrowserTab {
 fn find_next(tab: BrowserTab, phrase: Str) {
   tab.type("Find a phrase", phrase)
   tab.click("Find next")
-}
-
-pub fn drag_across(tab: BrowserTab, target: Str) {
-  (run, paper) = (tab.bounding_box(target), tab.bounding_box(css(".paper")))
-  tab.point_at(target, 1.0, 8.0)
-  tab.pointer_down()
-  for distance in [run.width / 2.0, run.width - 1.0] {
-    tab.point_at(css(".paper"), run.x - paper.x + distance, run.y - paper.y + 8.0)
-  }
-
-  tab.pointer_up()
 }
 
 test "an officer finds a phrase and marks it, and its repeats light up" with scenarios, test_tabs {
@@ -179,7 +160,7 @@ test "Find a phrase minds a full stop between two words, though finding repeats 
     expect ann.send(Server.marks.find(file, 2, "Dana Reyes")).map(it => Text(it.span.read(text)))
       == ["Dana Reyes", "DANA-REYES"]
     mark_as(ann, file, 2, "Dana Reyes")
-    expect review.open_repeats(ann, file).map(it => Text(it.span.read(text)))
+    expect open_repeats(ann, file).map(it => Text(it.span.read(text)))
       == ["DANA-REYES", "dana.reyes"]
   })
 }
@@ -217,17 +198,6 @@ fn ends_of(reader: TestClient, file_id: Str, phrases: [Str]) -> List<(Point, Poi
 
   tab.close()
   ends
-}
-
-data Point { x: F64, y: F64 }
-
-fn move_to(tab: BrowserTab, point: Point) { tab.point_at(css(".paper"), point.x, point.y) }
-
-fn drag(tab: BrowserTab, from: Point, to: Point) {
-  move_to(tab, from)
-  tab.pointer_down()
-  move_to(tab, to)
-  tab.pointer_up()
 }
 
 fn informant_ends(reader: TestClient, file_id: Str) -> (Point, Point) {
@@ -447,7 +417,7 @@ test "a new document or a save that would pass it is refused, and can't be confi
   set_time_limit(120s)
   (ann, typed) = (backend.fake_user("ann"), memo("Jo"))
   var db = State {}, tx = saved_state.fake_tx("ann", Moment.epoch())
-  state.force_save(edit db, "full", repeats.crowded_file(0))
+  force_save(edit db, "full", repeats.crowded_file(0))
   expect documents.add(ann, edit db, edit tx, "full", typed) fails calls.CallError(e)
     and e.message.contains("500,000")
   expect documents.retype(
@@ -473,7 +443,7 @@ test "so is withholding a repeat, if that marks a new detail which would pass it
   file.retype_document(3, memo("x".repeat(25_005)))
   file.retype_document(5, memo("Weis, {"Weiß, ".repeat(10)}"))
   mark(edit file, 5, "Weis")
-  state.force_save(edit db, "full", file)
+  force_save(edit db, "full", file)
   (sam, places) = (backend.fake_user("sam"), [place_of(file, 5, "Weiß")])
   expect review.decide(
     sam,
@@ -482,7 +452,7 @@ test "so is withholding a repeat, if that marks a new detail which would pass it
     "full",
     places,
     :withhold,
-    review.as_personal(),
+    as_personal(),
   ) fails calls.CallError(e) and e.message.contains("500,000")
 }
 
@@ -492,7 +462,7 @@ test "removing a mark is never refused for it, and the file still opens" {
   var tx = saved_state.fake_tx("ann", Moment.epoch())
   file.retype_document(5, memo("Ask Jo"))
   mark(edit file, 5, "Ask Jo")
-  state.force_save(edit db, "full", file)
+  force_save(edit db, "full", file)
   (ann, before) = (backend.fake_user("ann"), copy db)
   remove(ann, edit db, edit tx, "full", place_of(file, 5, "Ask Jo"), :personal)
   saved_state.run_rules(before, db, edit tx)

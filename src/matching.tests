@@ -1,3 +1,5 @@
+import ./testing/typing { chars_with }
+
 // An edit's key is the same as a search's, so these tests check both.
 fn key(phrase: Str) -> Text {
   expect key_of(phrase, :edits) == key_of(phrase, :searches)
@@ -108,14 +110,4 @@ test "every letter and digit that can be seen counts" {
 
   plain = "abcdefghijklmnopqrstuvwxyz0123456789"
   expect key(plain) == plain
-}
-
-// The characters that are in a Unicode category, or have a property.
-pub fn chars_with(name: Str) -> List<Char> {
-  var chars = List<Char>()
-  for range in (unicode.property_ranges(name) else panic("Unicode has that name")).chunks(2) {
-    for code in range[0]..=range[1] { chars.push(Char.of(code) else panic("it's a character")) }
-  }
-
-  chars
 }

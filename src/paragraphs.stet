@@ -2,7 +2,6 @@
 // gap in the numbers would tell how long a hidden stretch was.
 import ../share/span { Span }
 import ./characters
-import ./matching
 import ./character_kinds
 
 // Where each paragraph's first line starts, in the text below a title.

@@ -1,17 +1,20 @@
 import test_tabs { BrowserTab, css, open_tab }
 import server/backend
 import server/scenarios { becomes_true }
-import ./case_file { CaseFile, file_with }
+import ./case_file { CaseFile }
 import ./documents
-import ./files { new_file }
+import ./files
 import ./main { play }
-import ./marks { drag_across, mark_as }
-import ./people { officer, supervisor }
 import ./public_text { Piece }
 import ./reading_room
 import ./redaction { Mark, VisibleText }
-import ./releasing { release_as }
+import ./releasing
 import ./state { State }
+import ./testing/pointer { drag_across }
+import ./testing/samples { file_with, mark, written }
+import ./testing/scenes { mark_as, new_file, officer, release_as, supervisor }
+import ./testing/stores { released_long_ago }
+import ./testing/typing { chars_with }
 
 // Each paragraph's first line.
 fn first_lines(body: Str) -> List<Text> { starts(body).map(at => Text(body[at..].cut('\n').0)) }
@@ -25,9 +28,7 @@ test "blank lines separate paragraphs, and a single line break doesn't" {
 
 test "a line of any spacing or invisible character is blank" {
   for property in ["White_Space", "Default_Ignorable_Code_Point"] {
-    for char in matching.chars_with(property) {
-      expect first_lines("One\n{char}\nTwo") == ["One", "Two"]
-    }
+    for char in chars_with(property) { expect first_lines("One\n{char}\nTwo") == ["One", "Two"] }
   }
 }
 
@@ -88,7 +89,7 @@ fn words_of(pieces: [Piece]) -> Text {
 // screen, in a search result and in the release that the result opens.
 fn expect_one_numbering(db: State) {
   ann = backend.fake_user("ann")
-  published = redaction.written((db.releases.get("old") else panic("it's released")).documents[1])
+  published = written((db.releases.get("old") else panic("it's released")).documents[1])
   desk = documents.one(ann, db, "old", 2)
   preview = releasing.preview(ann, db, "old").contents.documents[1]
   expect preview.body.map(it => words_of(it.pieces)).join("")
@@ -111,7 +112,7 @@ test "a word that shows has the same number everywhere, whatever is marked" (
   is_padding_cut: Bool,
 ) {
   file = drawn_file(tokens, marks[..min(marks.size, 1 + tokens.size / 6)])
-  var db = state.released_long_ago(file)
+  var db = released_long_ago(file)
   if is_padding_cut {
     _ = db.releases.update("old", it => { it.documents = file.public_copy() })
   }
@@ -127,8 +128,8 @@ test "a word that shows has the same number everywhere, whatever is marked" (
 
 test "words that a mark joins to the title have no number" {
   var file = file_with(["Jo w1é.\nw2é.\n\nw3é."])
-  case_file.mark(edit file, 2, "mo\n\nJo")
-  db = state.released_long_ago(file)
+  mark(edit file, 2, "mo\n\nJo")
+  db = released_long_ago(file)
   expect ["w1é", "w2é", "w3é"].map(
     it => reading_room.find(none, db, Text(it), 1).matches[0].paragraph
   ) == [none, 1, 2]
@@ -137,9 +138,9 @@ test "words that a mark joins to the title have no number" {
 
 test "staff see an early release's numbers, though its marks would now merge into the title" {
   var file = file_with(["Jo\u{200b}\nWu left.\n\nSecond.\n\nThird."])
-  for phrase in ["mo\n\nJo", "Wu"] { case_file.mark(edit file, 2, phrase) }
+  for phrase in ["mo\n\nJo", "Wu"] { mark(edit file, 2, phrase) }
 
-  var db = state.released_long_ago(file)
+  var db = released_long_ago(file)
   _ = db.releases.update("old", release => {
     release.documents[1] = [
       VisibleText { text: "Me", reasons: [:personal] },

@@ -1,4 +1,4 @@
-import ./matching
+import ./testing/typing { chars_with }
 
 test "a run of letters is a part if it has a capital, or the passage has at most four runs" {
   expect of("Maria Okonkwo") == ["Maria", "Okonkwo"]
@@ -33,13 +33,13 @@ test "a run of four or more digits is a part, and may have single punctuation ma
   expect of("(202) 555-0142") == ["555-0142", "0142"]
   expect of("555 0142, 1,23 and 12--34, or 12$34 in all") == ["0142"]
   expect of("٤٤٧١") == ["٤٤٧١"]
-  for char in matching.chars_with("P") {
+  for char in chars_with("P") {
     expect of("{char}1{char}2{char}34{char}") == ["1{char}2{char}34"]
   }
 }
 
 test "each group of four or more digits in a run is a part too" {
-  for char in matching.chars_with("P") {
+  for char in chars_with("P") {
     number = "4111{char}111{char}44710"
     expect of("card {number} was used at the shop") == [number[..], "4111", "44710"]
   }
@@ -49,7 +49,7 @@ test "a passage with no spacing inside it is short, however many runs it has" {
   edge = each("", " ", "\n\u{200b} ")
   expect of("{edge}dana.reyes@mail.example.org{edge}")
     == ["dana", "reyes", "mail", "example", "org"]
-  for space in matching.chars_with("White_Space") {
+  for space in chars_with("White_Space") {
     expect of("dana.reyes{space}mail.example.org").is_empty()
   }
 }

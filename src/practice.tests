@@ -1,7 +1,7 @@
 import test_tabs { css }
 import server/scenarios
 import ./main { play }
-import ./people { officer, supervisor }
+import ./testing/scenes { officer, supervisor }
 
 test "a supervisor adds the practice file, and an officer can't" with scenarios, test_tabs {
   play(() => {

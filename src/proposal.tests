@@ -3,13 +3,14 @@ import tasks
 import test_tabs { BrowserTab, css }
 import server/scenarios { TestClient, wait }
 import ./carrying
-import ./case_file { cover_id, memo }
+import ./case_file { cover_id }
 import ./document { Wording }
-import ./documents { history_of, public_body, retype_as, save_as }
-import ./files { new_file }
+import ./documents
+import ./files
 import ./main { play }
-import ./marks { mark_as }
-import ./people { officer }
+import ./marks
+import ./testing/samples { memo }
+import ./testing/scenes { history_of, mark_as, new_file, officer, public_body, retype_as, save_as }
 
 fn marked_file(typist: TestClient, body: Str, phrase: Str) -> Text {
   file = new_file(typist, [body], "File")

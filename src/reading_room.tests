@@ -1,14 +1,16 @@
 import test_tabs { BrowserTab, css, open_tab }
 import server/scenarios { TestClient, anonymous, becomes_true, kill, start }
-import ./case_file { file_with, memo }
 import ./document { Wording }
-import ./documents { public_body }
-import ./files { new_file }
+import ./documents
+import ./files
 import ./main { play }
-import ./marks { mark_as }
-import ./people { supervisor }
-import ./releasing { release_as, withdraw_as }
-import ./review { as_personal, open_repeats }
+import ./releasing
+import ./review
+import ./testing/samples { file_with, memo }
+import ./testing/scenes {
+  as_personal, mark_as, new_file, open_repeats, public_body, release_as, supervisor, withdraw_as,
+}
+import ./testing/stores { released_long_ago }
 
 // Jo Wu is withheld from the title and from both documents.
 fn released_file(boss: TestClient) -> Text {
@@ -163,7 +165,7 @@ test "a visitor searches, and follows a result to its highlighted release"
 
 // Which of the queries find a release that has just this text.
 fn finding(text: Str, queries: [Str]) -> List<Text> {
-  db = state.released_long_ago(file_with([text]))
+  db = released_long_ago(file_with([text]))
   queries.filter(it => find(none, db, Text(it), 1).total == 1).map(it => Text(it))
 }
 
@@ -325,7 +327,7 @@ test "a result's link scrolls to its paragraph" with scenarios, test_tabs {
 }
 
 test "an earlier release has numbers, and the same text, number and date" {
-  db = state.released_long_ago(file_with(["First.\n\nSecond."]))
+  db = released_long_ago(file_with(["First.\n\nSecond."]))
   shown = one(none, db, 1, "")
   expect (shown.number, shown.at) == (1, Moment.epoch())
   expect shown.contents.documents[1].body.map(it => (it.number, it.pieces))

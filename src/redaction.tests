@@ -1,16 +1,7 @@
+import ./testing/samples { written }
+
 fn mark(start: Size, end: Size, reason: Reason = :personal) -> Mark {
   Mark { span: Span { start, end }, reason }
-}
-
-// Writes a public copy as "Dear [personal+legal], hello".
-pub fn written(visible: [VisibleText]) -> Text {
-  var text = ""
-  for one in visible {
-    text.add(one.text)
-    if not one.reasons.is_empty() { text.add("[{one.reasons.map(it => it.name).join("+")}]") }
-  }
-
-  text
 }
 
 test "a marked passage gives way to its reason" {

@@ -1,27 +1,19 @@
 import tasks
 import test_tabs { css, open_tab }
 import server/scenarios { TestClient, becomes_true }
-import ./case_file { file_with, mark, memo }
-import ./documents { history_of, retype_as }
-import ./files { new_file, Status }
+import ./documents
+import ./files { Status }
 import ./main { play }
-import ./marks { mark_as }
-import ./people { officer, supervisor }
+import ./marks
 import ./public_text { Paragraph }
 import ./reading_room
-import ./review { as_personal, file_with_a_part, file_with_a_repeat, ignore_as, open_repeats }
-
-pub fn as_it_is(reader: TestClient, file_id: Str) -> Seen<Int> {
-  Seen.of(reader.send(Server.files.overview(file_id)).revision)
+import ./review
+import ./testing/samples { file_with, mark, memo }
+import ./testing/scenes {
+  as_it_is, as_personal, file_with_a_part, file_with_a_repeat, history_of, ignore_as, mark_as,
+  new_file, officer, open_repeats, release_as, retype_as, supervisor, withdraw_as,
 }
-
-pub fn release_as(boss: TestClient, file_id: Str) {
-  boss.send(Server.releasing.release(file_id, as_it_is(boss, file_id)))
-}
-
-pub fn withdraw_as(boss: TestClient, file_id: Str) {
-  boss.send(Server.releasing.withdraw(file_id, as_it_is(boss, file_id), "A name was missed."))
-}
+import ./testing/stores { released_long_ago }
 
 fn status_of(reader: TestClient, file_id: Str) -> Status {
   reader.send(Server.files.overview(file_id)).status
@@ -148,7 +140,7 @@ test "a draft can't be sent back or withdrawn, and asking twice for a review cou
 test "an earlier release keeps its padding, and its preview shows what visitors get" {
   var file = file_with(["Jo Wu    Deck"])
   mark(edit file, 2, "Jo Wu")
-  db = state.released_long_ago(file)
+  db = released_long_ago(file)
   published = reading_room.one(none, db, 1, "").contents
   expect published.documents[1].body
     == [Paragraph { number: 1, pieces: [:withheld([:personal]), :text("    Deck")] }]

@@ -1,18 +1,17 @@
 import ../share/reasons { Reason }
 import ../share/span { Span }
-import ./case_file { file_with, mark, memo, Place, place_of }
+import ./case_file { Place }
 import ./deciding { decide }
 import ./document { Wording }
-import ./matching
-import ./redaction { redact, written }
+import ./redaction { redact }
 import ./repeat_counts { count_open }
 import ./repeat_limit
+import ./testing/samples { all_repeats, file_with, mark, memo, place_of, written }
+import ./testing/typing { chars_with }
 import ./uncovering { Uncovered }
 
-pub fn all(file: CaseFile) -> List<Repeat> { in_file(file).flat_map(it => it.repeats) }
-
 fn open_places(file: CaseFile) -> List<Place> {
-  all(file).filter(it => not it.is_cleared).map(it => it.place)
+  all_repeats(file).filter(it => not it.is_cleared).map(it => it.place)
 }
 
 // Each open repeat, as its document's id and its text.
@@ -83,7 +82,7 @@ test "a name is found in an email address, and across the lines of quoted mail" 
   expect public_text(file, 3) == "Memo\n\nFrom: [personal]@example.com\n> ask [personal] today"
 }
 
-fn punctuation() -> List<Char> { matching.chars_with("P") + "<>`´".char_list() }
+fn punctuation() -> List<Char> { chars_with("P") + "<>`´".char_list() }
 
 // The open repeats in `searched`, once all of `marked` is marked in another document.
 fn repeats_of(marked: Str, searched: Str) -> List<Text> {
@@ -114,7 +113,7 @@ test "a sign isn't punctuation" {
 
 test "a digit matches the same digit in any script, and no other" {
   // Unicode has each script's digits in a row, from 0 to 9.
-  for digits in matching.chars_with("Nd").chunks(10) {
+  for digits in chars_with("Nd").chunks(10) {
     typed = digits.map(it => "{it}").join("")
     expect repeats_of("0123456789", typed) == ["3: {typed}"]
     expect repeats_of(typed, "0123456789 and 1234567890") == ["3: 0123456789"]
@@ -134,7 +133,7 @@ test "a detail is found inside other words, unless it has only one or two charac
   mark(edit file, 2, "Ann")
   mark(edit file, 2, "42")
   expect open_texts(file) == ["2: ann", "2: 42"]
-  expect all(file).map(it => it.is_inside_word) == [true, false]
+  expect all_repeats(file).map(it => it.is_inside_word) == [true, false]
 }
 
 test "withholding a repeat marks it for each of the detail's reasons" {
@@ -504,7 +503,7 @@ test "the open repeats are those that a plain search finds, less the ones that w
 
   expect Set.of(open_places(file)) == expected and count_open(file) == expected.size
   for i, count in repeat_counts.by_document(file) {
-    here = all(file).filter(it => it.place.document_id == file.documents[i].id)
+    here = all_repeats(file).filter(it => it.place.document_id == file.documents[i].id)
     expect in_document(file, file.documents[i]) == here
     expect (count.open + count.cleared, count.cleared)
       == (here.size, here.count(it => it.is_cleared))

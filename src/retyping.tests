@@ -1,6 +1,7 @@
 import random
 import ../share/reasons { Reason }
-import ./redaction { redact, written }
+import ./redaction { redact }
+import ./testing/samples { written }
 import ./uncovering { Uncovered }
 import ./words/edit_words
 

@@ -4,30 +4,19 @@ import server/saved_state
 import server/scenarios { TestClient, wait }
 import ../share/common_words
 import ../share/roles { Role }
-import ./documents { history_of, retype_as }
-import ./files { new_file }
+import ./documents
+import ./files
 import ./main { play }
-import ./marks { mark_as }
-import ./case_file { file_with, mark, memo }
+import ./marks
 import ./public_text { Paragraph }
 import ./reading_room
-import ./releasing { release_as }
-import ./people { officer, supervisor }
-
-pub fn open_repeats(reader: TestClient, file_id: Str) -> List<Place> {
-  groups = reader.send(Server.review.list(file_id, false)).groups
-  groups.flat_map(group => group.excerpts.map(it => it.place))
+import ./releasing
+import ./testing/samples { file_with, grounds_of, mark, memo }
+import ./testing/scenes {
+  as_listed, as_personal, file_with_a_part, file_with_a_repeat, history_of, ignore_as, mark_as,
+  new_file, officer, open_repeats, release_as, retype_as, supervisor,
 }
-
-// The reasons that the list shows for a detail that `mark_as` has marked.
-pub fn as_personal() -> Seen<List<Reason>> { Seen.of([Reason.personal]) }
-
-// Jo Wu is marked in document 2, and repeated in document 3.
-pub fn file_with_a_repeat(typist: TestClient) -> Text {
-  file = new_file(typist, ["Ask Jo Wu.", "JO\nWU knows."])
-  mark_as(typist, file, 2, "Jo Wu")
-  file
-}
+import ./testing/stores { force_save, released_long_ago }
 
 test "a supervisor works through the repeats, singly and together" with scenarios, test_tabs {
   play(() => {
@@ -330,7 +319,7 @@ test "an officer can read the words that are never parts" with scenarios, test_t
 test "a file that was released with a part showing stays public, and the list counts that part" {
   var file = file_with(["Ask Dana Reyes.", "Ms Reyes left."])
   mark(edit file, 2, "Dana Reyes")
-  db = state.released_long_ago(file)
+  db = released_long_ago(file)
   expect files.list(backend.fake_user("ann"), db).map(it => (it.status, it.open_repeats))
     == [(files.Status.released, 1)]
   expect reading_room.one(none, db, 1, "").contents.documents[2].body
@@ -339,26 +328,8 @@ test "a file that was released with a part showing stays public, and the list co
 
 // ## Ignoring a part
 
-// What the list of open repeats shows of this part.
-pub fn as_listed(reader: TestClient, file_id: Str, text: Str) -> Seen<Grounds> {
-  groups = reader.send(Server.review.list(file_id, false)).groups
-  group = groups.first_where(it => it.detail == text) else panic("it's listed")
-  Seen.of(group.origin?.grounds else panic("it's a part"))
-}
-
-pub fn ignore_as(boss: TestClient, file_id: Str, text: Str) {
-  boss.send(Server.review.ignore(file_id, text, as_listed(boss, file_id, text)))
-}
-
 fn ignored_in(reader: TestClient, file_id: Str) -> List<Text> {
   reader.send(Server.review.list(file_id, false)).ignored.map(it => it.text)
-}
-
-// "Rose" has two repeats.
-pub fn file_with_a_part(typist: TestClient) -> Text {
-  file = new_file(typist, ["She lives at 14 Rose Street. Rose Tanaka rang. Rose is afraid."])
-  mark_as(typist, file, 2, "14 Rose Street")
-  file
 }
 
 test "a supervisor ignores a part and has it looked for again, and an officer can do neither"
@@ -451,9 +422,9 @@ test "if ignoring races a mark on another detail, the part isn't left ignored" w
 test "an earlier release's part can't be ignored until it's withdrawn, and then blocks a release" {
   var file = file_with(["Ask Dana Reyes.", "Ms Reyes left."])
   mark(edit file, 2, "Dana Reyes")
-  var db = state.released_long_ago(file)
+  var db = released_long_ago(file)
   var tx = saved_state.fake_tx("sam", Moment.epoch(), Role.supervisor.rank())
-  (sam, shown) = (backend.fake_user("sam"), Seen.of(ignoring.grounds_of(file, "Reyes")))
+  (sam, shown) = (backend.fake_user("sam"), Seen.of(grounds_of(file, "Reyes")))
   expect ignore(sam, edit db, edit tx, "old", "Reyes", shown) fails calls.CallError(e)
     and e.message.contains("has been released")
   releasing.withdraw(sam, edit db, edit tx, "old", Seen.of(1), "A name shows.")
@@ -468,7 +439,7 @@ test "an earlier release's part can't be ignored until it's withdrawn, and then 
 test "a part isn't looked for again if that would make more than 500,000 repeats" {
   set_time_limit(120s)
   var db = State {}, tx = saved_state.fake_tx("sam", Moment.epoch(), Role.supervisor.rank())
-  state.force_save(edit db, "full", ignoring.crowded_but_for_a_part())
+  force_save(edit db, "full", ignoring.crowded_but_for_a_part())
   expect look_again(
     backend.fake_user("sam"),
     edit db,

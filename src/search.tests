@@ -1,5 +1,6 @@
 import ./character_kinds
 import ./redaction { Mark, redact }
+import ./testing/typing { chars_with }
 
 // `secret` is withheld, between the other two.
 fn public_document(before: Str, secret: Str, after: Str) -> PublicDocument {
@@ -37,13 +38,11 @@ test "a search can be typed with another language's spaces and quotes" {
 }
 
 test "every kind of space parts two words" {
-  for space in matching.chars_with("White_Space") {
-    expect hits("near{space}report") == ["Report", "near"]
-  }
+  for space in chars_with("White_Space") { expect hits("near{space}report") == ["Report", "near"] }
 }
 
 test "every kind of quote makes a phrase, apart from single ones, which may be apostrophes" {
-  for quote in matching.chars_with("Quotation_Mark") {
+  for quote in chars_with("Quotation_Mark") {
     is_single = quote is '\'' | '‘'..='\u{201b}' | '‹' | '›' | '\u{ff07}'
     expect (hits("{quote}ferry early{quote}") is not none) == is_single
     expect hits("{quote}early ferry{quote} near report") is not none
@@ -125,7 +124,7 @@ test "every search has the same hits as it would in the plainly typed text" (dra
 }
 
 test "so it does for every letter with capitals, whether or not its accents are separate" {
-  for char in matching.chars_with("LC") {
+  for char in chars_with("LC") {
     plain = unicode.nfkd("{char}")
 
     // A few, such as ŉ, come apart into a letter and some punctuation.
@@ -146,7 +145,7 @@ test "so it does for every letter with capitals, whether or not its accents are 
 }
 
 test "no invisible character starts or ends a word" {
-  for char in matching.chars_with("Default_Ignorable_Code_Point") {
+  for char in chars_with("Default_Ignorable_Code_Point") {
     expect ["tion", `"inspec"`, "inspect"].map(it => count_hits("inspec{char}tion", it))
       == [0, 0, 1]
   }

@@ -1,39 +1,12 @@
 // These tests break each rule in `State.rules` on purpose. The mutations never do, so nothing else
 // would notice if a rule were weakened or removed.
-import ./case_file { file_with, mark, place_of }
 import ./deciding
 import ./repeats
+import ./testing/samples { file_with, ignore_as_shown, mark, place_of, roses }
+import ./testing/stores { broken_after, entry_by, force_release, force_save }
 
 const officer = Role.officer.rank()
 const supervisor = Role.supervisor.rank()
-
-// Saves a file and a line of history, without any of the mutations' checks.
-pub fn force_save(edit db: State, id: Str, file: CaseFile, author: Str = "ann") {
-  db.files.put(id, Private(office, file))
-  db.history.put((id, db.revision(id) + 1), entry_by(author))
-}
-
-fn entry_by(author: Str, action: Str = "did something") -> Private<Entry> {
-  Private(author, Entry { at: Moment.epoch(), action })
-}
-
-fn force_release(edit db: State, id: Str, file: CaseFile) {
-  number = db.releases.size() + 1
-  db.release_numbers.put(id, number)
-  db.releases.put(id, Release { number, at: Moment.epoch(), documents: file.public_copy() })
-  db.history.put((id, db.revision(id) + 1), entry_by("ann"))
-}
-
-// What an earlier version left after releasing this file as "old". It found no repeats in it, and
-// cut no padding.
-pub fn released_long_ago(file: CaseFile) -> State {
-  var db = State {}
-  force_save(edit db, "old", file)
-  documents = file.documents.map(it => redaction.redact(it.text, it.marks))
-  db.release_numbers.put("old", 1)
-  db.releases.put("old", Release { number: 1, at: Moment.epoch(), documents })
-  db
-}
 
 fn with_a_repeat() -> CaseFile {
   var file = file_with(["Rose lives on ROSE Street."])
@@ -56,16 +29,8 @@ fn sample_state() -> State {
   db
 }
 
-// Returns the name of the rule that Ann would break by this edit, if she had this rank.
 fn broken_by(rank: Int, make_edit: fn(edit State)) -> Text? {
   broken_after(sample_state(), rank, make_edit)
-}
-
-fn broken_after(before: State, rank: Int, make_edit: fn(edit State)) -> Text? {
-  var after = copy before, tx = saved_state.fake_tx("ann", Moment.epoch(), rank)
-  make_edit(edit after)
-  saved_state.run_rules(before, after, edit tx)
-  tx.broken_rule.map(rule => "{rule.text()}")
 }
 
 test "only a supervisor can set someone else's name" {
@@ -115,8 +80,8 @@ test "an officer can keep a clearance, but can't stretch it to new text or a new
 
 test "only a supervisor ignores a part, or stretches that to another detail or reason" {
   rule = "only a supervisor ignores a part"
-  var file = ignoring.roses()
-  ignoring.ignore_as_shown(edit file, "Rose")
+  var file = roses()
+  ignore_as_shown(edit file, "Rose")
   expect broken_by(supervisor, db => force_save(edit db, "draft", file)) is none
   expect broken_by(officer, db => force_save(edit db, each("draft", "new"), file)) == rule
 
