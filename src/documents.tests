@@ -77,7 +77,7 @@ test "a save that would show a marked word is refused, and changes nothing" with
   })
 }
 
-test "a title and the cover sheet can't be made to show a marked word either" with scenarios {
+test "no save makes a title or the cover sheet show a marked word" with scenarios {
   play(() => {
     ann = officer("ann")
     saved = Wording { title: "About Reyes Dana", body: "Ask Wu Jo now." }

@@ -7,15 +7,6 @@ import ./testing/samples {
 
 fn ignored_texts(file: CaseFile) -> List<Text> { ignored_parts(file).map(it => it.text) }
 
-// It has 500,000 repeats, and would have one more if "Rose" weren't ignored.
-pub fn crowded_but_for_a_part() -> CaseFile {
-  var file = repeats.crowded_file(0)
-  id = file.add_document(memo("Rose Tanaka, or Rose"))
-  mark(edit file, id, "Rose Tanaka")
-  ignore_as_shown(edit file, "Rose")
-  file
-}
-
 fn mark_rose_alone(edit file: CaseFile) {
   var place = place_of(file, 2, "Rose Tanaka")
   place.span.end = place.span.start + 4

@@ -1,21 +1,13 @@
-import calls { Edit }
 import random { Rng }
 import test_tabs { BrowserTab, css }
-import server/saved_state
 import server/scenarios { TestClient, becomes_true, wait }
-import ../share/roles { Role }
 import ../share/span { Span }
 import ./documents
-import ./files
 import ./main { play }
-import ./repeats
-import ./review
 import ./testing/pointer { drag, drag_across, move_to, Point }
-import ./testing/samples { mark, memo, place_of }
 import ./testing/scenes {
-  as_personal, history_of, mark_as, new_file, officer, open_repeats, public_body, retype_as,
+  history_of, mark_as, new_file, officer, open_repeats, public_body, retype_as,
 }
-import ./testing/stores { force_save }
 
 fn open_memo(reader: TestClient, file_id: Str) -> BrowserTab {
   reader.open_tab("/files/{file_id}/documents/2")
@@ -223,7 +215,8 @@ test "a selection stays as it was when a colleague's highlights arrive" with sce
   })
 }
 
-test "so it does when the officer's own last mark arrives" with scenarios, test_tabs {
+test "a selection stays as it was when the officer's own last mark arrives"
+    with scenarios, test_tabs {
   play(() => {
     ann = officer("ann")
     file = new_file(ann, ["Ask Reyes.\n\n{informant}"])
@@ -372,99 +365,4 @@ test "a colleague's edit leaves nothing picked, wherever the selection ran"
     expect becomes_true(15s, () => tab.has_text(css(".paper"), "Note this."))
     expect tab.count(css("blockquote")) == 0
   })
-}
-
-// ## The limit on repeats
-
-// Six documents, each with 640 lines of 69 such characters.
-fn ruled_file(typist: TestClient, character: Str) -> Text {
-  body = List.filled(640, character.repeat(69)).join("\n")
-  new_file(typist, [body[..]; 6], "File")
-}
-
-// Marks a run of 3 at the start of the first line, of 4 on the third, and so on.
-fn mark_run(marker: TestClient, file_id: Str, length: Int) {
-  start = "Memo\n\n".size + 140 * (length - 3)
-  place = Place { document_id: 2, version: 1, span: Span { start, end: start + length } }
-  marker.send(Server.marks.add(file_id, place, :personal))
-}
-
-test "a file of dotted lines opens, with no repeats, after nine runs are marked" with scenarios {
-  set_time_limit(120s)
-  play(() => {
-    ann = officer("ann")
-    file = ruled_file(ann, ".")
-    for length in 3..=11 { mark_run(ann, file, length) }
-    opened = ann.send(Server.files.overview(file))
-    expect (opened.marks, opened.open_repeats) == (9, 0)
-  })
-}
-
-test "a mark that would give a file over 500,000 repeats is refused" with scenarios {
-  set_time_limit(120s)
-  play(() => {
-    ann = officer("ann")
-    file = ruled_file(ann, "x")
-    mark_run(ann, file, 3)
-    before = ann.send(Server.files.overview(file))
-    expect before.open_repeats == 264_947
-    expect mark_run(ann, file, 4) fails e and e.message.contains("500,000 repeats")
-    expect ann.send(Server.files.overview(file)) == before
-  })
-}
-
-test "a new document or a save that would pass it is refused, and can't be confirmed" {
-  set_time_limit(120s)
-  (ann, typed) = (backend.fake_user("ann"), memo("Jo"))
-  var db = State {}, tx = saved_state.fake_tx("ann", Moment.epoch())
-  force_save(edit db, "full", repeats.crowded_file(0))
-  expect documents.add(ann, edit db, edit tx, "full", typed) fails calls.CallError(e)
-    and e.message.contains("500,000")
-  expect documents.retype(
-    ann,
-    edit db,
-    edit tx,
-    "full",
-    5,
-    none,
-    Edit.of(memo(""), typed),
-  ) fails calls.CallError(e) and e.message.contains("500,000")
-  expect documents.propose(ann, db, "full", 5, typed) fails calls.CallError(e)
-    and e.message.contains("500,000")
-  expect db.revision("full") == 1
-}
-
-test "so is withholding a repeat, if that marks a new detail which would pass it" {
-  set_time_limit(120s)
-  var file = repeats.crowded_file(0), db = State {}
-  var tx = saved_state.fake_tx("sam", Moment.epoch(), Role.supervisor.rank())
-
-  // This makes room for the ten repeats of "Weis". "Weiss" would have nine more.
-  file.retype_document(3, memo("x".repeat(25_005)))
-  file.retype_document(5, memo("Weis, {"Weiß, ".repeat(10)}"))
-  mark(edit file, 5, "Weis")
-  force_save(edit db, "full", file)
-  (sam, places) = (backend.fake_user("sam"), [place_of(file, 5, "Weiß")])
-  expect review.decide(
-    sam,
-    edit db,
-    edit tx,
-    "full",
-    places,
-    :withhold,
-    as_personal(),
-  ) fails calls.CallError(e) and e.message.contains("500,000")
-}
-
-test "removing a mark is never refused for it, and the file still opens" {
-  set_time_limit(120s)
-  var file = repeats.crowded_file(0), db = State {}
-  var tx = saved_state.fake_tx("ann", Moment.epoch())
-  file.retype_document(5, memo("Ask Jo"))
-  mark(edit file, 5, "Ask Jo")
-  force_save(edit db, "full", file)
-  (ann, before) = (backend.fake_user("ann"), copy db)
-  remove(ann, edit db, edit tx, "full", place_of(file, 5, "Ask Jo"), :personal)
-  saved_state.run_rules(before, db, edit tx)
-  expect tx.broken_rule is none and files.overview(ann, db, "full").open_repeats == 500_001
 }

@@ -10,7 +10,7 @@ fn found(phrase: Str, text: Str) -> List<Text> {
   Folded(text, :searches).find(key(phrase)).map(span => Text(span.read(text)))
 }
 
-test "capitals, spacing and line breaks make no difference" {
+test "capitals, spacing and line breaks make no difference to a match" {
   typed = each(
     "MARIA OKONKWO",
     "maria  okonkwo",
@@ -24,7 +24,7 @@ test "capitals, spacing and line breaks make no difference" {
   expect found(typed, "To: Maria Okonkwo, today") == ["Maria Okonkwo"]
 }
 
-test "nor do accents, curly quotes, ligatures or another alphabet's capitals" {
+test "accents, curly quotes, ligatures and another alphabet's capitals make no difference to a match" {
   expect found("José", "JOSE, Jose\u{301} and josé") == ["JOSE", "Jose\u{301}", "josé"]
   expect found("O'Neill", "Mr O’NEILL") == ["O’NEILL"]
   expect found("Griffin Straße", "Griﬃn STRASSE") == ["Griﬃn STRASSE"]

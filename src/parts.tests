@@ -38,7 +38,7 @@ test "a run of four or more digits is a part, and may have single punctuation ma
   }
 }
 
-test "each group of four or more digits in a run is a part too" {
+test "each group of four or more digits in a run is a part" {
   for char in chars_with("P") {
     number = "4111{char}111{char}44710"
     expect of("card {number} was used at the shop") == [number[..], "4111", "44710"]

@@ -125,7 +125,7 @@ test "if a colleague has made a mark meanwhile, confirming only shows the new re
   })
 }
 
-test "so it does if they've edited the document, and their edit isn't lost unasked"
+test "after a colleague's edit, confirming only shows the new result, and loses nothing unasked"
     with scenarios, test_tabs {
   play(() => {
     (ann, bo) = (officer("ann"), officer("bo"))

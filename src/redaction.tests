@@ -50,7 +50,9 @@ fn hiding(before: Str, secret: Str, after: Str) -> List<VisibleText> {
 type Start = Int where 0 <= it < 20
 type Length = Int where 1 <= it <= 6
 
-test "it agrees with hiding the letters one at a time" (drawn: List<(Start, Length, Reason)>) {
+test "a public copy is the same as when the letters are hidden one at a time" (
+  drawn: List<(Start, Length, Reason)>,
+) {
   text = "abcdefghijklmnopqrstuvwxyz"
   marks = drawn.map(((start, length, reason)) => mark(start, start + length, reason))
   var expected = "", pending = List<Reason>()

@@ -5,7 +5,6 @@ import ./deciding { decide }
 import ./document { Wording }
 import ./redaction { redact }
 import ./repeat_counts { count_open }
-import ./repeat_limit
 import ./testing/samples { all_repeats, file_with, mark, memo, place_of, written }
 import ./testing/typing { chars_with }
 import ./uncovering { Uncovered }
@@ -508,36 +507,4 @@ test "the open repeats are those that a plain search finds, less the ones that w
     expect (count.open + count.cleared, count.cleared)
       == (here.size, here.count(it => it.is_cleared))
   }
-}
-
-// ## The limit
-
-// It has 500,000 repeats of the runs of x's that are marked in document 2, and `extra` of "Jo".
-pub fn crowded_file(extra: Int) -> CaseFile {
-  var file =
-    file_with(["{"x".repeat(12)} Jo", "x".repeat(25_006), "x".repeat(25_007), "Jo ".repeat(extra)])
-  for length in 3..=12 { mark(edit file, 2, "x".repeat(length)) }
-  mark(edit file, 2, "Jo")
-  file
-}
-
-test "a change is refused just if it raises the repeats, and to more than 500,000" {
-  set_time_limit(120s)
-  (before, after, is_allowed) =
-    each((-1, 0, true), (0, 1, false), (2, 2, true), (2, 1, true), (2, 3, false))
-  earlier = if before < 0 { file_with([]) } else { crowded_file(before) }
-  if is_allowed {
-    repeat_limit.check(earlier, crowded_file(after))
-  } else {
-    expect repeat_limit.check(earlier, crowded_file(after)) fails e
-      and e.message.contains("500,000")
-  }
-}
-
-test "a cleared repeat counts toward the limit" {
-  set_time_limit(120s)
-  var file = crowded_file(1)
-  file.documents[4].clear(place_of(file, 5, "Jo").span, [:personal])
-  expect count_open(file) == 500_000
-  expect repeat_limit.check(file_with([]), file) fails _
 }

@@ -198,7 +198,7 @@ test "a passage that stands once before and after keeps its mark, whatever else 
   }
 }
 
-test "if such passages are only moved, their marks hide nothing else" (drawn: Clauses) {
+test "if passages that stand once are only moved, their marks hide nothing else" (drawn: Clauses) {
   clauses = drawn.map(it => Clause { ..it, change: :unchanged })
   (all, text) = (original(clauses), edited(clauses))
   before = Document {
@@ -342,11 +342,11 @@ test "a rewrap leaves each mark on its own words, even with an unmarked word cor
   check_rewrap([first] + rest, Int(at) % (rest.size + 1), correction)
 }
 
-test "so it does when the correction makes the same word as the marked one beside it" {
+test "a rewrapped mark stays, though a correction beside it makes the same word" {
   expect saved("teh\n\nBob Bob\n", "Bob", "Bob Bob Bob ") == "Bob [personal] Bob "
 }
 
-test "so it does in a long document that has the same name all through it" (
+test "a rewrap leaves each mark in place in a long document that has one name all through it" (
   seed: u32,
   correction: Correction,
 ) {

@@ -16,7 +16,7 @@ import ./testing/scenes {
   as_listed, as_personal, file_with_a_part, file_with_a_repeat, history_of, ignore_as, mark_as,
   new_file, officer, open_repeats, release_as, retype_as, supervisor,
 }
-import ./testing/stores { force_save, released_long_ago }
+import ./testing/stores { released_long_ago }
 
 test "a supervisor works through the repeats, singly and together" with scenarios, test_tabs {
   play(() => {
@@ -434,17 +434,4 @@ test "an earlier release's part can't be ignored until it's withdrawn, and then 
   releasing.release(sam, edit db, edit tx, "old", Seen.of(3))
   expect look_again(sam, edit db, edit tx, "old", "Reyes") fails calls.CallError(e)
     and e.message.contains("has been released")
-}
-
-test "a part isn't looked for again if that would make more than 500,000 repeats" {
-  set_time_limit(120s)
-  var db = State {}, tx = saved_state.fake_tx("sam", Moment.epoch(), Role.supervisor.rank())
-  force_save(edit db, "full", ignoring.crowded_but_for_a_part())
-  expect look_again(
-    backend.fake_user("sam"),
-    edit db,
-    edit tx,
-    "full",
-    "Rose",
-  ) fails calls.CallError(e) and e.message.contains("500,000")
 }

@@ -123,7 +123,7 @@ test "every search has the same hits as it would in the plainly typed text" (dra
   }
 }
 
-test "so it does for every letter with capitals, whether or not its accents are separate" {
+test "every letter with capitals has the same hits, whether or not its accents are separate" {
   for char in chars_with("LC") {
     plain = unicode.nfkd("{char}")
 

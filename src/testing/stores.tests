@@ -1,9 +1,13 @@
 // Puts rows straight into a store, without any of the mutations' checks.
 import server/private_rows { Private }
 import server/saved_state
+import ../../share/roles { Role }
 import ../case_file { CaseFile }
 import ../redaction
 import ../state { Entry, office, Release, State }
+
+pub const officer_rank = Role.officer.rank()
+pub const supervisor_rank = Role.supervisor.rank()
 
 // Saves a file and a line of history.
 pub fn force_save(edit db: State, id: Str, file: CaseFile, author: Str = "ann") {
