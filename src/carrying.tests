@@ -1,11 +1,9 @@
-import ./redaction { redact }
-import ./testing/samples { written }
+import ./document { Document }
+import ./testing/samples { carried, marked, redacted }
 
 // Marks the first `phrase` in `before`, and gives the public copy of `after`.
 fn after_edit(before: Str, phrase: Str, after: Str) -> Text {
-  start = before.find_bytes(phrase) else panic("the phrase is in the text")
-  mark = Mark { span: Span { start, end: start + phrase.size }, reason: :personal }
-  written(redact(after, new_marks(carry([mark], before, after))))
+  redacted(carried(marked(before, phrase), after))
 }
 
 test "a mark stays on its words when the text around them changes" {
@@ -135,13 +133,13 @@ fn around_name(words: (List<Filler>, List<Filler>)) -> Text {
 
 test "after any edit, a mark still fits the text" (
   head: Text,
-  marked: Text,
+  middle: Text,
   tail: Text,
   after: Text,
 ) {
-  span = Span { start: head.size, end: head.size + marked.size + 1 }
-  edited = each("{after}", "{head}{after}{tail}", "{after}{marked}")
-  for mark in new_marks(carry([Mark { span, reason: :legal }], "{head}x{marked}{tail}", edited)) {
+  span = Span { start: head.size, end: head.size + middle.size + 1 }
+  edited = each("{after}", "{head}{after}{tail}", "{after}{middle}")
+  for mark in new_marks(carry([Mark { span, reason: :legal }], "{head}x{middle}{tail}", edited)) {
     expect mark.span.fits(edited)
   }
 }
@@ -171,8 +169,8 @@ fn Drawn.new_spelling(self, i: Int) -> Text {
   if @fate is :corrected { "Smith{i}" } else { "Smyth{i}" }
 }
 
-// Gives the new text and its marks. A `footnote` is added well below the words.
-fn Proofreading.saved(self, footnote: Str = "") -> (Text, List<Mark>) {
+// A `footnote` is added well below the words.
+fn Proofreading.result(self, footnote: Str = "") -> Document {
   var before = "", after = "", marks = List<Mark>()
   for i, word in @drawn {
     if word.fate is not :extra or not @adds_extras {
@@ -193,16 +191,14 @@ fn Proofreading.saved(self, footnote: Str = "") -> (Text, List<Mark>) {
   rest = if footnote.is_empty() { "" } else { "The gate was open all night long. ".repeat(5) }
   before.add(rest)
   after.add(rest + footnote)
-  carried = new_marks(carry(marks, before, after))
-  (after, carried)
+  carried(Document { id: 2, text: before, marks }, after)
 }
 
 test "a marked word stays hidden, however it and what's around it are corrected" (
   change: Proofreading,
 ) {
   old_spellings = List.filled_by(change.drawn.size, i => "Not Smyth{i} here.").join(" ")
-  (text, marks) = change.saved(footnote: each("", old_spellings))
-  shown = written(redact(text, marks))
+  shown = redacted(change.result(footnote: each("", old_spellings)))
   for i, word in change.drawn {
     if word.is_marked and word.fate is not :extra {
       expect not shown.cut_text("Not ").0.contains(word.new_spelling(i))
@@ -218,8 +214,8 @@ test "if no word comes or goes, each marked word keeps a mark that has no other"
     drawn: any_change.drawn.filter(it => it.fate is not :extra),
   }
 
-  (text, marks) = change.saved()
-  details = marks.map(it => Text(it.span.read(text).trim_chars(ascii_set(" \n,.-"))))
+  after = change.result()
+  details = after.marks.map(it => Text(it.span.read(after.text).trim_chars(ascii_set(" \n,.-"))))
   for i, word in change.drawn {
     if word.is_marked { expect details.has(word.new_spelling(i)) }
   }

@@ -1,11 +1,12 @@
 import test_tabs { BrowserTab, css }
 import server/scenarios { TestClient, anonymous, kill, start }
+import ./case_file { Place }
 import ./files
 import ./main { play }
 import ./marks
 import ./reading_room
 import ./releasing
-import ./testing/samples { file_with, memo, place_of }
+import ./testing/samples { memo, span_of }
 import ./testing/scenes {
   history_of, mark_as, new_file, officer, open_repeats, public_body, release_as, retype_as, save_as,
   supervisor,
@@ -104,8 +105,7 @@ test "a name that's moved in one save and corrected in the next is never public"
     mark_as(sam, file, 2, "Dana Reys", :source)
     for name in ["Dana Reys", "Dana Reyes"] {
       retype_as(sam, file, 2, "The gate was open all night long.\n\n{name} saw it.")
-      expect public_body(sam, file)
-        == "The gate was open all night long.\n\n[Confidential source] saw it."
+      expect public_body(sam, file) == "The gate was open all night long.\n\n[source] saw it."
       expect open_repeats(sam, file).is_empty()
     }
 
@@ -122,7 +122,7 @@ test "a name that's corrected while its line is rewrapped is never public" with 
     file = new_file(ann, ["Please ask Smyth\nabout it."])
     mark_as(ann, file, 2, "Smyth")
     retype_as(ann, file, 2, "Please ask\nSmith about it.")
-    expect public_body(ann, file) == "Please ask\n[Personal details] about it."
+    expect public_body(ann, file) == "Please ask\n[personal] about it."
   })
 }
 
@@ -134,7 +134,7 @@ test "a correction that leaves its mark on the old spelling isn't saved unasked"
     lines = history_of(ann, file)
     typed = Edit.of(memo("Then Smyth saw it."), memo("Then Smith (not Smyth) saw it."))
     _ = ann.post_call(Server.documents.retype(file, 2, none, typed))
-    expect public_body(ann, file) == "Then [Personal details] saw it."
+    expect public_body(ann, file) == "Then [personal] saw it."
     expect history_of(ann, file) == lines
   })
 }
@@ -157,13 +157,13 @@ test "a marked word can be typed again, if its mark loses nothing" with scenario
     named = new_file(ann, ["Dana Reyes saw it."])
     mark_as(ann, named, 2, "Dana Reyes")
     retype_as(ann, named, 2, "Dana Reyes saw it. Later DANA REYES left.")
-    expect public_body(ann, named) == "[Personal details] saw it. Later DANA REYES left."
+    expect public_body(ann, named) == "[personal] saw it. Later DANA REYES left."
     expect open_repeats(ann, named).size == 1
 
     van = new_file(ann, ["The gate was open. He saw the man in the van."])
     mark_as(ann, van, 2, "the man in the van")
     retype_as(ann, van, 2, "The gate was open all the time. He saw the man in the van.")
-    expect public_body(ann, van) == "The gate was open all the time. He saw [Personal details]."
+    expect public_body(ann, van) == "The gate was open all the time. He saw [personal]."
   })
 }
 
@@ -183,7 +183,7 @@ test "a line break that moves from one name to another leaves both hidden" with 
     typed = "Ask Bob Jones now.\n\nTell Bob\nJones later.\n\nPay Bob Jones today."
     expect save_as(ann, file, 2, memo(typed), none) fails e and e.code == "unconfirmed"
     retype_as(ann, file, 2, typed)
-    expect public_body(ann, file).replace("[Personal details]", "█")
+    expect public_body(ann, file).replace("[personal]", "█")
       == "Ask █ now.\n\nTell █ later.\n\nPay █ today."
     expect ann.send(Server.files.overview(file)).marks == 3 and open_repeats(ann, file).is_empty()
   })
@@ -195,7 +195,7 @@ test "a rewrapped mark takes in none of the spacing around it" with scenarios {
     file = new_file(ann, ["They saw\nReyes leave with Reyes."])
     mark_every(ann, file, "Reyes")
     retype_as(ann, file, 2, "They saw Reyes\nleave with Reyes.")
-    expect public_body(ann, file) == "They saw [Personal details]\nleave with [Personal details]."
+    expect public_body(ann, file) == "They saw [personal]\nleave with [personal]."
   })
 }
 
@@ -207,7 +207,7 @@ test "a mark doesn't follow its line break to someone else, though a word is cor
     mark_as(ann, file, 2, "Bob Jones", :source)
     retype_as(ann, file, 2, "The informant is Bob Jones.\n\nThe mayor is Bob\nJones. He came.")
     expect public_body(ann, file)
-      == "The informant is [Confidential source].\n\nThe mayor is Bob\nJones. He came."
+      == "The informant is [source].\n\nThe mayor is Bob\nJones. He came."
     expect open_repeats(ann, file) == [ann.send(Server.marks.find(file, 2, "Bob Jones"))[1]]
   })
 }
@@ -231,7 +231,7 @@ test "a rewrap of Chinese is refused only if a marked word would show more often
       and e.message.contains("“李明”")
     expect history_of(ann, file) == lines
     retype_as(ann, file, 2, "李\n明。我是李明啊。")
-    expect public_body(ann, file) == "[Personal details]。我是李明啊。"
+    expect public_body(ann, file) == "[personal]。我是李明啊。"
   })
 }
 
@@ -249,10 +249,11 @@ test "a sentence that's only moved takes its mark, though another has the name o
     for before in bodies {
       for after in bodies.filter(it => it != before) {
         file = new_file(ann, [before], "File")
-        place = place_of(file_with([before]), 2, "Bob\nJones")
+        span = span_of("Bob\nJones", memo(before).as_text())
+        place = Place { document_id: 2, version: 1, span }
         ann.send(Server.marks.add(file, place, :source))
         retype_as(ann, file, 2, after)
-        expect public_body(ann, file) == after.replace("Bob\nJones", "[Confidential source]")
+        expect public_body(ann, file) == after.replace("Bob\nJones", "[source]")
       }
     }
   })
@@ -303,7 +304,7 @@ test "a refused save stays in the form, and is accepted once the mark is removed
     tab = ann.open_tab("/files/{file}/documents/2/edit")
     tab.type("Text", "The witness Dana Reyes saw it.")
     tab.click("Save")
-    expect public_body(ann, file) == "The witness [Personal details] saw it."
+    expect public_body(ann, file) == "The witness [personal] saw it."
     expect history_of(ann, file) == lines
     expect tab.is_visible(
       "This would show words from the marked passage “Reyes Dana”, so nothing was saved. Make the changes in separate saves, or else remove that mark and mark the words again afterward."

@@ -211,7 +211,7 @@ test "a selection stays as it was when a colleague's highlights arrive" with sce
     }
 
     tab.click("Withhold as Confidential source")
-    expect public_body(ann, file) == "The informant is [Confidential source]."
+    expect public_body(ann, file) == "The informant is [source]."
   })
 }
 
@@ -230,8 +230,7 @@ test "a selection stays as it was when the officer's own last mark arrives"
     expect becomes_true(15s, () => tab.count(css(".paper .run-repeat")) == 1)
     tab.press("3")
     wait(15s)
-    expect public_body(ann, file)
-      == "Ask [Personal details].\n\nThe informant is [Confidential source]."
+    expect public_body(ann, file) == "Ask [personal].\n\nThe informant is [source]."
   })
 }
 

@@ -1,9 +1,13 @@
 import ../share/span { Span }
-import ./case_file { CaseFile, cover_id }
+import ./case_file { CaseFile }
 import ./document { Document }
 import ./redaction { Mark }
-import ./testing/samples { file_with, mark, written }
+import ./testing/samples { marked, written }
 import ./testing/typing { chars_with }
+
+fn public_copy(typed: Document) -> List<VisibleText> {
+  CaseFile { documents: [typed] }.public_copy()[0]
+}
 
 type Padding = List<Space> where it.size <= 5
 
@@ -21,7 +25,7 @@ fn padded_copy(
   first: Str,
   cells: [Cell],
   widths: fn(Cell) -> (Padding, Padding),
-) -> List<List<VisibleText>> {
+) -> List<VisibleText> {
   var text = Text(first), marks = List<Mark>()
   for cell in cells {
     (left, right) = widths(cell)
@@ -30,7 +34,7 @@ fn padded_copy(
     text.add("Jo{right.map(it => it.text).join("")}\t{cell.after}")
   }
 
-  CaseFile { documents: [Document { id: cover_id, text, marks }] }.public_copy()
+  public_copy(Document { id: 2, text, marks })
 }
 
 test "a public copy is the same however wide the padding beside what's withheld" (
@@ -41,27 +45,23 @@ test "a public copy is the same however wide the padding beside what's withheld"
     == padded_copy(first, cells, it => it.other_widths)
 }
 
-// The public copy of a document in which "Jo" is marked.
-fn copy_without_jo(body: Str) -> Text {
-  var file = file_with([body])
-  mark(edit file, 2, "Jo")
-  written(file.public_copy()[1]).trim_prefix("Memo\n\n")
-}
-
 test "any kind of space is cut to one plain one, or to none beside any kind of line break" {
   for space in chars_with("Zs") + ['\t'] {
     pad = "{space}{space}"
-    expect copy_without_jo("a{pad}b{pad}Jo{pad}c{pad}") == "a{pad}b [personal] c{pad}"
-    expect copy_without_jo("{pad}Jo{pad}") == "[personal]"
+    expect written(public_copy(marked("a{pad}b{pad}Jo{pad}c{pad}", "Jo")))
+      == "a{pad}b [personal] c{pad}"
+    expect written(public_copy(marked("{pad}Jo{pad}", "Jo"))) == "[personal]"
     for end in ["\n", "\r\n", "\r", "\u{b}", "\u{c}", "\u{85}", "\u{2028}", "\u{2029}"] {
-      expect copy_without_jo("a{pad}{end}{pad}Jo{pad}{end}{pad}b")
+      expect written(public_copy(marked("a{pad}{end}{pad}Jo{pad}{end}{pad}b", "Jo")))
         == "a{pad}{end}[personal]{end}{pad}b"
     }
   }
 }
 
 test "an invisible character stays, and doesn't shield the padding behind it" {
-  expect copy_without_jo("a   \u{202a}Jo\u{202c}   b") == "a \u{202a}[personal]\u{202c} b"
-  expect copy_without_jo("❤\u{fe0f}  Jo  \u{200b}  \n") == "❤\u{fe0f} [personal]\u{200b}\n"
-  expect copy_without_jo("(Jo\u{200e})") == "([personal]\u{200e})"
+  expect written(public_copy(marked("a   \u{202a}Jo\u{202c}   b", "Jo")))
+    == "a \u{202a}[personal]\u{202c} b"
+  expect written(public_copy(marked("❤\u{fe0f}  Jo  \u{200b}  \n", "Jo")))
+    == "❤\u{fe0f} [personal]\u{200b}\n"
+  expect written(public_copy(marked("(Jo\u{200e})", "Jo"))) == "([personal]\u{200e})"
 }

@@ -5,13 +5,12 @@ import ./case_file { CaseFile }
 import ./documents
 import ./files
 import ./main { play }
-import ./public_text { Piece }
 import ./reading_room
 import ./redaction { Mark, VisibleText }
 import ./releasing
 import ./state { State }
 import ./testing/pointer { drag_across }
-import ./testing/samples { file_with, mark, written }
+import ./testing/samples { file_with, mark, written, written_pieces }
 import ./testing/scenes { mark_as, new_file, officer, release_as, supervisor }
 import ./testing/stores { released_long_ago }
 import ./testing/typing { chars_with }
@@ -81,10 +80,6 @@ fn counted_by_hand(published: Str, word: Str) -> Int? {
   panic("the word is shown")
 }
 
-fn words_of(pieces: [Piece]) -> Text {
-  pieces.map(it => if it is :text(text) | :hit(text) { text } else { "[personal]" }).join("")
-}
-
 // Checks each word that shows in the release "old" on the marking screen, on the Public copy
 // screen, in a search result and in the release that the result opens.
 fn expect_one_numbering(db: State) {
@@ -92,7 +87,7 @@ fn expect_one_numbering(db: State) {
   published = written((db.releases.get("old") else panic("it's released")).documents[1])
   desk = documents.one(ann, db, "old", 2)
   preview = releasing.preview(ann, db, "old").contents.documents[1]
-  expect preview.body.map(it => words_of(it.pieces)).join("")
+  expect preview.body.map(it => written_pieces(it.pieces)).join("")
     == (published.cut('\n').1 else "").trim_prefix("\n")
 
   for word in List.filled_by(desk.text.size, i => "w{i}é").filter(it => published.contains(it)) {
@@ -101,7 +96,8 @@ fn expect_one_numbering(db: State) {
     expect desk.paragraphs.last_where(it => it.at <= at)?.number == expected
     expect reading_room.find(none, db, word, 1).matches.map(it => it.paragraph) == [expected]
     for shown in [preview, reading_room.one(none, db, 1, word).contents.documents[1]] {
-      expect shown.body.first_where(it => words_of(it.pieces).contains(word))?.number == expected
+      expect shown.body.first_where(it => written_pieces(it.pieces).contains(word))?.number
+        == expected
     }
   }
 }

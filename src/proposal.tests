@@ -42,12 +42,12 @@ test "a save that changes a marked line waits until the officer confirms it"
     tab.click("Keep editing")
     expect tab.value("Text") == "Then Smith (not Smyth) saw it."
     expect not tab.is_visible("Confirm and save") and history_of(ann, file) == lines
-    expect public_body(ann, file) == "Then [Personal details] saw it."
+    expect public_body(ann, file) == "Then [personal] saw it."
 
     tab.click("Save")
     tab.click("Confirm and save")
     expect tab.texts(css(".paper")) == ["Memo Then Smith (not Smyth) saw it."]
-    expect public_body(ann, file) == "Then Smith (not [Personal details]) saw it."
+    expect public_body(ann, file) == "Then Smith (not [personal]) saw it."
     expect history_of(ann, file) == [Text("ann edited “Memo”, and confirmed the result")] + lines
   })
 }
@@ -66,7 +66,7 @@ test "two marks that are side by side are confirmed as one stretch, and stay two
 
     tab.click("Confirm and save")
     expect ann.send(Server.files.overview(file)).marks == 2
-    expect public_body(ann, file) == "Ask [Personal details, Medical] today."
+    expect public_body(ann, file) == "Ask [personal+medical] today."
   })
 }
 
@@ -119,8 +119,7 @@ test "if a colleague has made a mark meanwhile, confirming only shows the new re
     expect tab.has_text(css(".alert"), "nothing was saved")
 
     tab.click("Confirm and save")
-    expect public_body(ann, file)
-      == "[Personal details] saw it.\n\nThe [Personal details] was open."
+    expect public_body(ann, file) == "[personal] saw it.\n\nThe [personal] was open."
     expect ann.send(Server.documents.wording(file, 2)).body.starts_with("Dana Reyes")
   })
 }

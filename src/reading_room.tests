@@ -106,7 +106,7 @@ test "a column's padding doesn't tell how long a withheld name was" with scenari
     file = new_file(sam, [typed])
     for phrase in ["Jo Wu", "Maria Okonkwo", "4471"] { mark_as(sam, file, 2, phrase) }
     expected = "[P] Deck\n[P] Pier\nTom Hale       Gate\n[P]\nEnd"
-    expect public_body(sam, file).replace("Personal details", "P") == expected
+    expect public_body(sam, file).replace("personal", "P") == expected
     expect sam.open_tab("/files/{file}/documents/2/edit").value("Text") == typed
 
     previewed = sam.send(Server.releasing.preview(file)).contents

@@ -3,9 +3,9 @@ import ../share/span { Span }
 import ./case_file { Place }
 import ./deciding { decide }
 import ./document { Wording }
-import ./redaction { redact }
+import ./redaction
 import ./repeat_counts { count_open }
-import ./testing/samples { all_repeats, file_with, mark, memo, place_of, written }
+import ./testing/samples { all_repeats, file_with, mark, memo, place_of, redacted }
 import ./testing/typing { chars_with }
 import ./uncovering { Uncovered }
 
@@ -17,10 +17,6 @@ fn open_places(file: CaseFile) -> List<Place> {
 fn open_texts(file: CaseFile) -> List<Text> {
   open_places(file)
     .map(it => "{it.document_id}: {it.span.read(file.document(it.document_id).text)}")
-}
-
-fn public_text(file: CaseFile, id: Int) -> Text {
-  written(redact(file.document(id).text, file.document(id).marks))
 }
 
 // Jo Wu is marked in document 2, and repeated in document 3.
@@ -78,7 +74,8 @@ test "a name is found in an email address, and across the lines of quoted mail" 
   mark(edit file, 2, "Dana Reyes")
   expect open_texts(file) == ["3: dana.reyes", "3: Dana\n> Reyes"]
   decide(edit file, open_places(file), :withhold, Reason.all)
-  expect public_text(file, 3) == "Memo\n\nFrom: [personal]@example.com\n> ask [personal] today"
+  expect redacted(file.document(3))
+    == "Memo\n\nFrom: [personal]@example.com\n> ask [personal] today"
 }
 
 fn punctuation() -> List<Char> { chars_with("P") + "<>`´".char_list() }
@@ -139,7 +136,7 @@ test "withholding a repeat marks it for each of the detail's reasons" {
   var file = one_repeat()
   mark(edit file, 2, "Jo Wu", :source)
   decide(edit file, open_places(file), :withhold, Reason.all)
-  expect public_text(file, 3) == "Memo\n\n[personal+source] knows." and count_open(file) == 0
+  expect redacted(file.document(3)) == "Memo\n\n[personal+source] knows." and count_open(file) == 0
 }
 
 test "clearing a repeat settles only that place, until it's reopened" {
@@ -215,7 +212,7 @@ test "a name's parts are listed after it, but not inside a repeat of it, even on
   decide(edit cleared, open_places(file)[..1], :clear, Reason.all)
   expect count_open(cleared) == 3
   withhold_all(edit file)
-  expect public_text(file, 2)
+  expect redacted(file.document(2))
     == "Memo\n\n[personal] fell. Ms [personal] is home. Signed: [personal], [personal]. Ask [personal]."
 }
 
@@ -225,7 +222,8 @@ test "a long passage's names and numbers are found, and one that's withheld is a
   mark(edit file, 2, advice, :legal)
   expect open_texts(file) == ["3: Pat", "3: ONEILL", "3: 184500"]
   withhold_all(edit file)
-  expect public_text(file, 3) == "Memo\n\nThe firm paid [legal] in 30 days. [legal] saw the patrol."
+  expect redacted(file.document(3))
+    == "Memo\n\nThe firm paid [legal] in 30 days. [legal] saw the patrol."
   expect open_places(file) == [place_of(file, 3, "pat")]
 }
 
@@ -239,7 +237,7 @@ test "each part is withheld for its own detail's reasons" {
   mark(edit file, 2, "a fractured wrist", :medical)
   expect open_texts(file) == ["3: reyes", "3: 555 0142", "3: 0142", "3: wrist"]
   withhold_all(edit file)
-  expect public_text(file, 3)
+  expect redacted(file.document(3))
     == "Memo\n\nHer [medical] hurts. Mail d[source]@example.com, or call [personal] from room 202."
 }
 
@@ -253,7 +251,8 @@ test "a cleared part opens again if it comes from a detail that has another reas
   expect open_places(file) == [after_mr]
   expect decide(edit file, [after_mr], :clear, [:source]) fails _
   withhold_all(edit file)
-  expect public_text(file, 2) == "Memo\n\n[source] owns [commercial]. Mr [source+commercial] left."
+  expect redacted(file.document(2))
+    == "Memo\n\n[source] owns [commercial]. Mr [source+commercial] left."
 }
 
 test "a part is forgotten with its detail's last mark, but not with its text" {
@@ -291,7 +290,7 @@ test "each spelling of a detail gives its parts, with all of that detail's reaso
   expect count_open(file) == 1
   mark(edit file, 2, "Dana Reyes")
   withhold_all(edit file)
-  expect public_text(file, 3) == "Memo\n\nMs [personal+source]"
+  expect redacted(file.document(3)) == "Memo\n\nMs [personal+source]"
 }
 
 test "a long group of a number's digits is listed, and blocks a release" {
@@ -384,7 +383,9 @@ test "however a file is edited, withholding every repeat leaves no trace of the 
   }
 
   decide(edit file, open_places(file), :withhold, Reason.all)
-  for id in [2, 3] { expect not squeezed(public_text(file, id)).contains("jowu") }
+  for id in [2, 3] {
+    expect not squeezed(redacted(file.document(id))).contains("jowu")
+  }
 
   // Those marks may be new details, or have new parts, which have repeats of their own.
   while count_open(file) > 0 { decide(edit file, open_places(file), :withhold, Reason.all) }

@@ -1,7 +1,7 @@
 import random
 import ../share/reasons { Reason }
 import ./redaction { redact }
-import ./testing/samples { written }
+import ./testing/samples { carried, marked, redacted }
 import ./uncovering { Uncovered }
 import ./words/edit_words
 
@@ -108,12 +108,7 @@ test "a save is only refused for a mark that would lose a word that then shows m
   clauses: Clauses,
 ) {
   (before, text) = (original(clauses), edited(clauses))
-  unchecked = Document {
-    id: 2,
-    text,
-    marks: carrying.new_marks(carrying.carry(before.marks, before.text, text)),
-  }
-
+  unchecked = carried(before, text)
   if before.marks.first_where(it => is_uncovered(it, before, unchecked)) is some(mark) {
     expect retyped(before, text) fails e and e.passage == mark.span.read(before.text)
   } else {
@@ -121,34 +116,29 @@ test "a save is only refused for a mark that would lose a word that then shows m
   }
 }
 
-// Marks the first `phrase` in `before`, and gives the public copy once `after` is saved.
-fn saved(before: Str, phrase: Str, after: Str) -> Text {
-  start = before.find_bytes(phrase) else panic("the phrase is in the text")
-  mark = Mark { span: Span { start, end: start + phrase.size }, reason: :personal }
-  written(redact(after, retyped(Document { id: 2, text: before, marks: [mark] }, after).marks))
-}
-
 test "a mark that has a word twice can't let one of them out" {
-  expect saved("Ask Wu Jo Wu about it now", "Wu Jo Wu", "Ask Wu Jo about it now, WÚ") fails _
+  expect retyped(
+    marked("Ask Wu Jo Wu about it now", "Wu Jo Wu"),
+    "Ask Wu Jo about it now, WÚ",
+  ) fails _
 }
 
 test "a word that was partly marked can't come out whole" {
-  expect saved(
-    "Ask MsDana Reyes about it now",
-    "Dana Reyes",
+  expect retyped(
+    marked("Ask MsDana Reyes about it now", "Dana Reyes"),
     "Ask Reyes about it now, MsDana",
   ) fails _
-  expect saved(
-    "我是李明啊。门整夜都开着没有关。李明走了。",
-    "李明",
+  expect retyped(
+    marked("我是李明啊。门整夜都开着没有关。李明走了。", "李明"),
     "门整夜都开着没有关。李明走了。我是李明啊。",
   ) fails _
 }
 
 test "a mark can lose a word that shows no more often than it did" {
-  expect saved("The cat saw the man go", "the man", "The cat saw a man go")
+  expect redacted(retyped(marked("The cat saw the man go", "the man"), "The cat saw a man go"))
     == "The cat saw [personal] go"
-  expect saved("Ask Jo Smyth now", "Jo Smyth", "Ask Jo Smith now, Jo") == "Ask [personal] now, Jo"
+  expect redacted(retyped(marked("Ask Jo Smyth now", "Jo Smyth"), "Ask Jo Smith now, Jo"))
+    == "Ask [personal] now, Jo"
 }
 
 // ## Moving marked text
@@ -325,7 +315,7 @@ fn check_rewrap(all: [Wrapped], at: Int, correction: Correction) {
   }
 
   (before, after) = (wrapped(all, was, is_new: false), wrapped(all, now, is_new: true))
-  expect carrying.new_marks(carrying.carry(before.marks, before.text, after.text)) == after.marks
+  expect carried(before, after.text).marks == after.marks
 
   // Breaking a line of Chinese makes other words of it, so a marked one may come to show more.
   if edit_words.keys(wrapped(all, now, is_new: false).text) == edit_words.keys(after.text) {
@@ -343,7 +333,8 @@ test "a rewrap leaves each mark on its own words, even with an unmarked word cor
 }
 
 test "a rewrapped mark stays, though a correction beside it makes the same word" {
-  expect saved("teh\n\nBob Bob\n", "Bob", "Bob Bob Bob ") == "Bob [personal] Bob "
+  expect redacted(retyped(marked("teh\n\nBob Bob\n", "Bob"), "Bob Bob Bob "))
+    == "Bob [personal] Bob "
 }
 
 test "a rewrap leaves each mark in place in a long document that has one name all through it" (

@@ -19,7 +19,7 @@ import ../proposal { Outcome }
 import ../releasing
 import ../reset
 import ../review
-import ./samples { memo }
+import ./samples { memo, written_pieces }
 
 // ## People
 
@@ -113,16 +113,10 @@ pub fn history_of(reader: TestClient, file_id: Str) -> List<Text> {
   reader.send(Server.history.list(file_id, none)).lines.map(it => "{it.author} {it.action}")
 }
 
-// The public copy of the first document's text, as in "Ask [Personal details]."
+// The public copy of the first document's text, as in "Ask [personal]."
 pub fn public_body(reader: TestClient, file_id: Str) -> Text {
   body = reader.send(Server.releasing.preview(file_id)).contents.documents[1].body
-  body
-    .flat_map(it => it.pieces)
-    .map(piece => match piece {
-      :text(text) | :hit(text) => text
-      :withheld(why) => "[{reasons.labels(why)}]"
-    })
-    .join("")
+  written_pieces(body.flat_map(it => it.pieces))
 }
 
 // ## Reviewing and releasing
