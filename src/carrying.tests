@@ -1,5 +1,6 @@
 import ./document { Document }
 import ./testing/samples { carried, marked, redacted }
+import ./testing/typing { ProseGap }
 
 // Marks the first `phrase` in `before`, and gives the public copy of `after`.
 fn after_edit(before: Str, phrase: Str, after: Str) -> Text {
@@ -146,20 +147,11 @@ test "after any edit, a mark still fits the text" (
 
 // ## Proofreading
 
-table Gap   | text: Str {
-  space     | " "
-  line      | "\n"
-  paragraph | "\n\n"
-  comma     | ", "
-  stop      | ".  "
-  hyphen    | "-"
-}
-
 // An `extra` word is in just one of the two versions.
 type Fate = kept | corrected | extra
 
 // A word, with what follows it in each version.
-data Drawn { fate: Fate, is_marked: Bool, old_gap: Gap, new_gap: Gap }
+data Drawn { fate: Fate, is_marked: Bool, old_gap: ProseGap, new_gap: ProseGap }
 
 // An edit that moves no word. If it both added and deleted some, that could amount to a move.
 data Proofreading { drawn: List<Drawn>, adds_extras: Bool } where drawn.size <= 10

@@ -4,7 +4,8 @@ import server/scenarios { TestClient, becomes_true, wait }
 import ../share/span { Span }
 import ./documents
 import ./main { play }
-import ./testing/pointer { drag, drag_across, move_to, Point }
+import ./testing/pointer { drag, ends_of, move_to, Point }
+import ./testing/samples { span_of }
 import ./testing/scenes {
   history_of, mark_as, new_file, officer, open_repeats, public_body, retype_as,
 }
@@ -48,7 +49,7 @@ test "a passage that's selected with the pointer is marked by a number key"
     tab = open_memo(ann, file)
 
     // The run between the two marks starts at byte 22, though the browser counts it as 19.
-    drag_across(tab, css("#at-22"))
+    drag(tab, ends_of(tab, css("#at-22")))
     tab.press("2")
     made = ann.send(Server.documents.one(file, 2)).marks[1]
     expect made.span == Span { start: 23, end: 33 } and made.reason is :medical
@@ -62,7 +63,7 @@ test "a selection starts where it's dragged from, even after a phrase was found"
     ann = officer("ann")
     tab = open_memo(ann, new_file(ann, ["Please ask Jo Wu"]))
     find_next(tab, "ask")
-    drag_across(tab, css("#at-16"))
+    drag(tab, ends_of(tab, css("#at-16")))
     expect tab.texts(css("blockquote")) == ["Jo Wu"] and tab.count(css(".picked")) == 0
   })
 }
@@ -175,17 +176,12 @@ const informant = "The informant is the sister of Reyes who lives above the bake
 
 // Where each phrase first starts and ends on the paper. It's measured in a tab of its own, since
 // finding a phrase cuts up the text.
-fn ends_of(reader: TestClient, file_id: Str, phrases: [Str]) -> List<(Point, Point)> {
+fn phrase_ends(reader: TestClient, file_id: Str, phrases: [Str]) -> List<(Point, Point)> {
   tab = open_memo(reader, file_id)
   ends = phrases.map(phrase => {
     tab.click(css(".paper h2"))
     find_next(tab, phrase)
-    (runs, paper) = (tab.bounding_boxes(css(".picked")), tab.bounding_box(css(".paper")))
-    (first, last) = (runs[0], runs[runs.size - 1])
-    (
-      Point { x: first.x - paper.x + 1.0, y: first.y - paper.y + 8.0 },
-      Point { x: last.x + last.width - paper.x - 1.0, y: last.y - paper.y + 8.0 },
-    )
+    ends_of(tab, css(".picked"))
   })
 
   tab.close()
@@ -193,7 +189,7 @@ fn ends_of(reader: TestClient, file_id: Str, phrases: [Str]) -> List<(Point, Poi
 }
 
 fn informant_ends(reader: TestClient, file_id: Str) -> (Point, Point) {
-  ends = ends_of(reader, file_id, ["the sister", "bakery"])
+  ends = phrase_ends(reader, file_id, ["the sister", "bakery"])
   (ends[0].0, ends[1].1)
 }
 
@@ -201,9 +197,9 @@ test "a selection stays as it was when a colleague's highlights arrive" with sce
   play(() => {
     (ann, bo) = (officer("ann"), officer("bo"))
     file = new_file(ann, [informant, "Reyes was there, said the informant."], "File")
-    (from, to) = informant_ends(ann, file)
+    ends = informant_ends(ann, file)
     tab = open_memo(ann, file)
-    drag(tab, from, to)
+    drag(tab, ends)
     for i, phrase in ["Reyes", "informant"] {
       mark_as(bo, file, 3, phrase)
       expect becomes_true(15s, () => tab.count(css(".paper .run-repeat")) == i + 1)
@@ -220,12 +216,12 @@ test "a selection stays as it was when the officer's own last mark arrives"
   play(() => {
     ann = officer("ann")
     file = new_file(ann, ["Ask Reyes.\n\n{informant}"])
-    (from, to) = informant_ends(ann, file)
+    ends = informant_ends(ann, file)
     tab = open_memo(ann, file)
     find_next(tab, "Reyes")
     tab.set_network(:late_request(3s))
     tab.click("Withhold as Personal details")
-    drag(tab, from, to)
+    drag(tab, ends)
     expect tab.count(css(".paper .run-repeat")) == 0
     expect becomes_true(15s, () => tab.count(css(".paper .run-repeat")) == 1)
     tab.press("3")
@@ -246,10 +242,7 @@ table Token | text: Str | gap: Str {
 
 fn joined(tokens: [Token]) -> Text { tokens.map(it => "{it.text}{it.gap}").join("") }
 
-fn span_of(token: Token) -> Span {
-  start = joined(Token.all[..Int(token)]).size
-  Span { start, end: start + token.text.size }
-}
+fn Token.span(self) -> Span { span_of(@text, joined(Token.all)) }
 
 // A colleague marks these words or takes that mark off. In the other document, that changes which
 // words are repeats in this one.
@@ -262,7 +255,7 @@ fn any_change(edit rng: Rng) -> Meanwhile {
 }
 
 fn toggle(colleague: TestClient, file_id: Str, change: Meanwhile) {
-  span = span_of(change.from).joined(span_of(change.to))
+  span = change.from.span().joined(change.to.span())
   place = Place { document_id: if change.is_elsewhere { 3 } else { 2 }, version: 1, span }
   shown = colleague.send(Server.documents.one(file_id, place.document_id))
   if shown.marks.any(it => it.span == span) {
@@ -286,7 +279,7 @@ test "what's marked is what was dragged over, whatever a colleague marks or unma
     (ann, bo) = (officer("ann"), officer("bo"))
     body = joined(Token.all[1..])
     file = new_file(ann, [body, body])
-    ends = ends_of(ann, file, [from.text, to.text])
+    ends = phrase_ends(ann, file, [from.text, to.text])
     (start, end) = if Int(from) <= Int(to) {
       (ends[0].0, ends[1].1)
     } else {
@@ -309,7 +302,7 @@ test "what's marked is what was dragged over, whatever a colleague marks or unma
 
     tab.press("3")
     made = ann.send(Server.documents.one(file, 2)).marks.filter(it => it.reason is :source)
-    expect made.map(it => it.span) == [span_of(from).joined(span_of(to))]
+    expect made.map(it => it.span) == [from.span().joined(to.span())]
   })
 }
 
@@ -318,7 +311,7 @@ test "a tooltip that comes up in a drag's way doesn't take it to the end of the 
   play(() => {
     (ann, bo) = (officer("ann"), officer("bo"))
     file = new_file(ann, ["Ask Reyes about\nthe old mill. It was shut."])
-    ends = ends_of(ann, file, ["Reyes", "mill"])
+    ends = phrase_ends(ann, file, ["Reyes", "mill"])
     tab = open_memo(ann, file)
     move_to(tab, ends[0].0)
     tab.pointer_down()
@@ -338,9 +331,9 @@ test "a mark that's picked from the list stays picked, though a selection came b
     (ann, bo) = (officer("ann"), officer("bo"))
     file = new_file(ann, [informant, "The bakery."])
     mark_as(ann, file, 2, "Reyes")
-    (from, to) = informant_ends(ann, file)
+    ends = informant_ends(ann, file)
     tab = open_memo(ann, file)
-    drag(tab, from, to)
+    drag(tab, ends)
     tab.click(css(".marks .plain"))
     mark_as(bo, file, 3, "bakery")
     expect becomes_true(15s, () => tab.count(css(".paper .run-repeat")) == 1)

@@ -1,4 +1,4 @@
-import ./testing/typing { chars_with }
+import ./testing/typing { chars_with, Spacing }
 
 // An edit's key is the same as a search's, so these tests check both.
 fn key(phrase: Str) -> Text {
@@ -52,18 +52,16 @@ test "different letters don't match, and a phrase with none is nowhere" {
   expect found(each("", " ", "-"), "a - b").is_empty()
 }
 
-type Spacing = nothing | space | line_break | paragraph | tab
-
 test "any phrase is found after it's retyped with other capitals and spacing" (
   phrase: Text,
-  habits: List<(Bool, Spacing)>,
+  habits: List<(Bool, Spacing?)>,
   before: Text,
 ) {
   var retyped = ""
   for i, char in phrase.char_list() {
-    (is_capital, spacing) = habits.get(i) else (false, Spacing.nothing)
+    (is_capital, spacing) = habits.get(i) else (false, none)
     retyped.add(if is_capital { unicode.upper("{char}") } else { unicode.lower("{char}") })
-    retyped.add(["", " ", "\n", "\r\n\r\n", "\t"][Int(spacing)])
+    retyped.add(spacing?.text else "")
   }
 
   expect found("x{phrase}y", "{before}X{retyped}Y.").has("X{retyped}Y")

@@ -9,7 +9,7 @@ import ./reading_room
 import ./redaction { Mark, VisibleText }
 import ./releasing
 import ./state { State }
-import ./testing/pointer { drag_across }
+import ./testing/pointer { drag, ends_of }
 import ./testing/samples { file_with, mark, written, written_pieces }
 import ./testing/scenes { mark_as, new_file, officer, release_as, supervisor }
 import ./testing/stores { released_long_ago }
@@ -192,7 +192,7 @@ test "a selection is marked exactly, and a number is never found or a repeat"
       tab.click("Find next")
       expect tab.is_visible("1 of 1")
       tab.click("Cancel")
-      drag_across(tab, css(".paper span", text: phrase))
+      drag(tab, ends_of(tab, css(".paper span", text: phrase)))
       tab.click("Withhold as Personal details")
     }
 

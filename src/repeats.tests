@@ -6,7 +6,7 @@ import ./document { Wording }
 import ./redaction
 import ./repeat_counts { count_open }
 import ./testing/samples { all_repeats, file_with, mark, memo, place_of, redacted }
-import ./testing/typing { chars_with }
+import ./testing/typing { chars_with, Gap }
 import ./uncovering { Uncovered }
 
 fn open_places(file: CaseFile) -> List<Place> {
@@ -315,35 +315,28 @@ table Piece | text: Str | is_number: Bool {
   host      | "mail"    | false
 }
 
-table Joint | text: Str {
-  hyphen    | "-"
-  stop      | "."
-  at_sign   | "@"
-  plus      | "+"
-  slashes   | "//"
-  space     | " "
-  hard      | "\u{a0}"
-  line      | "\n"
-}
+fn has_spacing(gap: Gap) -> Bool { gap is not :hyphen | :stop | :at_sign | :plus | :slashes }
 
-type Pieces = List<(Joint, Piece)> where it.size <= 8
+type Pieces = List<(Gap, Piece)> where it.size <= 8
 
 test "each piece that could give a passage away is listed, however the pieces are joined" (
   first: Piece,
   drawn: Pieces,
   is_spaced: Bool,
-  edge: Joint,
+  edge: Gap,
 ) {
-  rest = drawn.filter(((joint, _)) => is_spaced or joint is not :space | :hard | :line)
+  rest = drawn.filter(((gap, _)) => is_spaced or not has_spacing(gap))
   var passage = Text(first.text), pieces: List<Piece> = [first], runs = 1
-  for (joint, piece) in rest {
+  for (gap, piece) in rest {
     are_digits = piece.is_number and pieces[pieces.size - 1].is_number
-    if not (are_digits and joint is :hyphen | :stop | :at_sign) { runs += 1 }
-    passage.add("{joint.text}{piece.text}")
+    if not (are_digits and gap is :hyphen | :stop | :at_sign) { runs += 1 }
+    passage.add("{gap.text}{piece.text}")
     pieces.push(piece)
   }
 
-  is_short = runs <= 4 or not rest.any(((joint, _)) => joint is :space | :hard | :line)
+  // Spacing at either end doesn't count, but the space after a comma at the start is inside.
+  is_spaced_inside = edge is :comma | :sentence_end or rest.any(((gap, _)) => has_spacing(gap))
+  is_short = runs <= 4 or not is_spaced_inside
   for piece in Piece.all {
     is_telling = if piece.is_number { piece is not :area } else { is_short or piece is :family }
     is_whole = pieces == [piece] and edge is not :plus

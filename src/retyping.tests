@@ -2,6 +2,7 @@ import random
 import ../share/reasons { Reason }
 import ./redaction { redact }
 import ./testing/samples { carried, marked, redacted }
+import ./testing/typing { ProseGap, Spacing }
 import ./uncovering { Uncovered }
 import ./words/edit_words
 
@@ -17,18 +18,11 @@ table Spelling | text: Str | word: Str {
   gate         | "gate"    | "gate"
 }
 
-table Gap   | text: Str {
-  space     | " "
-  comma     | ", "
-  hyphen    | "-"
-  paragraph | "\n\n"
-}
-
 // A few words, which an edit may move, turn round, delete or add to.
 data Clause {
   first: Spelling,
-  rest: List<(Gap, Spelling)>,
-  end: Gap,
+  rest: List<(ProseGap, Spelling)>,
+  end: ProseGap,
   is_marked: Bool,
   new_place: u8,
   change: Change,
@@ -39,7 +33,7 @@ type Change = unchanged | turned_round | deleted | first_retyped(Spelling) | fol
 // Each clause is marked for a reason of its own, by which its mark can be told from the others.
 type Clauses = List<Clause> where it.size <= 8
 
-fn joined(first: Spelling, rest: [(Gap, Spelling)]) -> Text {
+fn joined(first: Spelling, rest: [(ProseGap, Spelling)]) -> Text {
   "{first.text}{rest.map(((gap, next)) => "{gap.text}{next.text}").join("")}"
 }
 
@@ -77,7 +71,7 @@ fn edited(clauses: [Clause]) -> Text {
 }
 
 fn times_typed(text: Str, word: Str) -> Int {
-  typed = text.replace(",", " ").replace("-", " ")
+  typed = text.replace(",", " ").replace(".", " ").replace("-", " ")
   typed.words().list().count(run => Spelling.all.any(it => it.text == run and it.word == word))
 }
 
@@ -150,8 +144,8 @@ fn places(passage: Str, text: Str) -> List<Span> {
   for start in 0..text.size {
     end = start + passage.size
     if text.slice(start, end) == passage
-        and " ,-\n".has(padded[start])
-        and " ,-\n".has(padded[end + 1]) {
+        and " ,.-\n".has(padded[start])
+        and " ,.-\n".has(padded[end + 1]) {
       found.push(Span { start, end })
     }
   }
@@ -160,7 +154,7 @@ fn places(passage: Str, text: Str) -> List<Span> {
 }
 
 fn evenly_spaced(text: Str) -> Text {
-  text.replace(",", " , ").replace("-", " - ").words().list().join(" ")
+  text.replace(",", " , ").replace(".", " . ").replace("-", " - ").words().list().join(" ")
 }
 
 // Where the mark belongs in `text`, if its passage stands just once there and in `before`. If it's
@@ -243,15 +237,6 @@ test "a sentence that's only moved takes its mark, however its name is spaced in
 }
 
 // ## Rewrapping
-
-table Spacing | text: Str {
-  space       | " "
-  line        | "\n"
-  spaces      | "  "
-  indent      | "\r\n\t"
-  paragraph   | "\n\n"
-  hard        | "\u{a0}"
-}
 
 // Chinese has no spaces, so its lines are broken anywhere.
 table Term | text: Str | is_chinese: Bool {
