@@ -56,10 +56,10 @@ Repeats:
 - Finding repeats also ignores accents and invisible characters. Accents include the strokes of ø, ł, đ, ð, ħ and ŧ, and the vowel points of Hebrew and Arabic, and æ and œ match ae and oe.
 - Punctuation is that of any script, and includes hyphens, quotes, #, %, @ and angle brackets, but not $ or +. So "O'Neill" finds "ONEILL", and "Dana Reyes" finds "dana.reyes". It doesn't count toward a detail's length, and a mark of nothing else has no repeats.
 - A digit matches the same decimal digit in any script, so "4471" finds "٤٤٧١", but not "四四七一".
-- A detail of one or two characters isn't looked for inside words, and nor is a part of up to four. So "Wu" is found in "Mr WU" and "MrWu", but not in "MRWU". Anything longer is found anywhere.
+- For repeats, a word ends where it does for a search, and also at a separate accent or an invisible character. So "Wu", which is too short to be looked for inside a word, is found in "Mr WU" and "MrWu", but not in "MRWU".
 - Withholding a repeat gives it all of the detail's reasons. A decision is refused if the detail has a reason that the supervisor wasn't shown.
-- Clearing covers one place. It lapses if that document is edited, or if the detail is marked for a new reason. If two details share a place, clearing it for one doesn't reopen it for the other.
-- A detail is still looked for after its marked text has been edited away or removed. Otherwise, removing its last mark ends that.
+- Clearing a place lapses if the detail is marked for a new reason. If two details share a place, clearing it for one doesn't reopen it for the other.
+- Removing a detail's last mark stops it being looked for, unless the file remembers it from marked text that was edited away or removed.
 - The Repeats screen shows 200 repeats at a time, with whole details before parts. The buttons that decide several cover only those that are listed.
 - It names a detail without the punctuation at its ends, but keeps a bracket whose partner is inside it, as in "(202) 555-0142". For a part, it names every detail that it comes from, up to 80 characters of each.
 - A repeat's link opens its document with just that repeat picked. It picks nothing if that's no longer a repeat, or the document has been edited since.
@@ -82,17 +82,16 @@ Releases:
 - In a public copy, a run of spaces of any kind or tabs that touches a placeholder becomes one plain space, or nothing at the start or end of a line. An invisible character stays, but doesn't break the run. Line breaks, all other text and the office's own copy stay as typed.
 - A supervisor may release a file whether or not anyone asked for a review, and even if they typed and marked it themselves. They can only send back one that's waiting for a review, and only withdraw one that's public.
 - A released file's Public copy screen shows the release as it was published.
-- A withdrawn release disappears at once, even from a screen that has it open. A list or a search that's already on a screen keeps its summary until it's reloaded. If the file is released again, it has the same number and address.
+- A withdrawn release disappears at once, even from a screen that has it open. A list or a search that's already on a screen keeps its summary until it's reloaded.
 
 Searching:
 - A search finds the documents that show every word, each as the start of a word. A phrase in any language's double quotes has to match whole words, and never matches across a hidden stretch. Reasons aren't searched.
 - Results come 20 to a page, with the most hits first, and then by the highest release number and the order of the documents.
 - A search ignores capitals, accents, spacing, invisible characters, hyphens and quotes, so "therapist" finds "the rapist". Other punctuation inside a word or a phrase has to match, and so does a digit's script. The office's Find a phrase ignores the same characters.
 - A searched word starts and ends where it would if the text were plainly typed: at spacing or punctuation, where a capital follows a small letter or a letter meets a digit, and anywhere in a script that has no capitals. So it doesn't at a separate accent, at an invisible character, or inside a ligature or a letter such as æ or ß. Nor does a line break count, or the spaces around it, after a hyphen or a soft hyphen. It does after a dash, and so does a blank line.
-- Repeats go by the characters as they stand, so there a separate accent or an invisible character ends a word. That can only list more of them.
 
 Paragraphs:
-- Blank lines separate paragraphs, and several in a row count as one. A line is blank if it has only spacing or invisible characters. Only a line feed ends a line, as it does on the screen.
+- A line is blank if it has only spacing or invisible characters. Only a line feed ends a line, as it does on the screen.
 - Numbers start at 1 in each document of every release, and in the cover sheet's description. A title has none. If a mark runs from the title into the text, the rest of the line where it ends is in the public title.
 - Paragraphs are counted as the public copy shows them, on the marking screen too. A blank line inside a hidden stretch separates nothing, and a line with a placeholder isn't blank. So making or removing a mark can renumber what follows.
 - A number stands beside its paragraph's first line in a release, in print, on the Public copy screen and on the marking screen. Only in a release is it a link, to an address such as /releases/1#document-2-paragraph-7. In the download, that line starts with its number and a space, as in "¶7 ", before any indent.
