@@ -63,7 +63,7 @@ pub State is store.Tables
 // Goes up with every change to the file.
 pub fn State.revision(self, file_id: Str) -> Int { @history.count_under(file_id) }
 
-// This doesn't search the file, so it's quick enough to ask of them all.
+// This doesn't scan the file, so it's quick enough to ask of them all.
 pub fn State.open_repeats(self, file_id: Str) -> Int {
   @files.sum_by(it => it.open_repeats, Text(file_id))
 }

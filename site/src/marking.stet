@@ -28,10 +28,10 @@ pub view Marking(file_id: Text, shown: ShownDocument, children: view()) {
   action withhold(reason: Reason) {
     overlap if running
 
-    span = @picked else return
+    span = @picking.picked else return
     if not shown.may_change { return }
     await Server.marks.add(file_id, place_in(shown, span), reason)
-    if @picked == span { @picking.unpick() }
+    if @picking.picked == span { @picking.unpick() }
   }
 
   <div
