@@ -11,7 +11,7 @@ import ./testing/scenes {
   as_it_is, as_personal, history_of, mark_as, new_file, officer, open_repeats, release_as,
   supervisor, withdraw_as,
 }
-import ./testing/stores { force_save, released_long_ago }
+import ./testing/stores { force_save, released, released_long_ago }
 
 test "an officer starts a file, and a colleague sees it appear" with scenarios, test_tabs {
   play(() => {
@@ -74,7 +74,7 @@ test "however a file came to be saved, the list counts what its own screens do" 
   saves: List<(Bool, Times, Times)>,
 ) {
   ann = backend.fake_user("ann")
-  var db = released_long_ago(file_with([]))
+  var db = released(file_with([]))
   for (is_first, times, cleared) in saves {
     var file = file_with(["Rose", "rose ".repeat(times)])
     mark(edit file, 2, "Rose")

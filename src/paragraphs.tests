@@ -12,7 +12,7 @@ import ./state { State }
 import ./testing/pointer { drag, ends_of }
 import ./testing/samples { file_with, mark, written, written_pieces }
 import ./testing/scenes { mark_as, new_file, officer, release_as, supervisor }
-import ./testing/stores { released_long_ago }
+import ./testing/stores { released, released_long_ago }
 import ./testing/typing { chars_with }
 
 // Each paragraph's first line.
@@ -80,13 +80,13 @@ fn counted_by_hand(published: Str, word: Str) -> Int? {
   panic("the word is shown")
 }
 
-// Checks each word that shows in the release "old" on the marking screen, on the Public copy
+// Checks each word that shows in the release "public" on the marking screen, on the Public copy
 // screen, in a search result and in the release that the result opens.
 fn expect_one_numbering(db: State) {
   ann = backend.fake_user("ann")
-  published = written((db.releases.get("old") else panic("it's released")).documents[1])
-  desk = documents.one(ann, db, "old", 2)
-  preview = releasing.preview(ann, db, "old").contents.documents[1]
+  published = written((db.releases.get("public") else panic("it's released")).documents[1])
+  desk = documents.one(ann, db, "public", 2)
+  preview = releasing.preview(ann, db, "public").contents.documents[1]
   expect preview.body.map(it => written_pieces(it.pieces)).join("")
     == (published.cut('\n').1 else "").trim_prefix("\n")
 
@@ -108,24 +108,20 @@ test "a word that shows has the same number everywhere, whatever is marked" (
   is_padding_cut: Bool,
 ) {
   file = drawn_file(tokens, marks[..min(marks.size, 1 + tokens.size / 6)])
-  var db = released_long_ago(file)
-  if is_padding_cut {
-    _ = db.releases.update("old", it => { it.documents = file.public_copy() })
-  }
-
+  var db = if is_padding_cut { released(file) } else { released_long_ago(file) }
   expect_one_numbering(db)
 
   // Staff see the same while it isn't public.
   ann = backend.fake_user("ann")
-  while_public = documents.one(ann, db, "old", 2).paragraphs
-  db.releases.remove("old")
-  expect documents.one(ann, db, "old", 2).paragraphs == while_public
+  while_public = documents.one(ann, db, "public", 2).paragraphs
+  db.releases.remove("public")
+  expect documents.one(ann, db, "public", 2).paragraphs == while_public
 }
 
 test "words that a mark joins to the title have no number" {
   var file = file_with(["Jo w1é.\nw2é.\n\nw3é."])
   mark(edit file, 2, "mo\n\nJo")
-  db = released_long_ago(file)
+  db = released(file)
   expect ["w1é", "w2é", "w3é"].map(
     it => reading_room.find(none, db, Text(it), 1).matches[0].paragraph
   ) == [none, 1, 2]
@@ -137,7 +133,7 @@ test "staff see an early release's numbers, though its marks would now merge int
   for phrase in ["mo\n\nJo", "Wu"] { mark(edit file, 2, phrase) }
 
   var db = released_long_ago(file)
-  _ = db.releases.update("old", release => {
+  _ = db.releases.update("public", release => {
     release.documents[1] = [
       VisibleText { text: "Me", reasons: [:personal] },
       VisibleText { text: "\u{200b}\n", reasons: [:personal] },
@@ -146,7 +142,7 @@ test "staff see an early release's numbers, though its marks would now merge int
   })
 
   expect reading_room.find(none, db, "second", 1).matches[0].paragraph == 2
-  desk = documents.one(backend.fake_user("ann"), db, "old", 2)
+  desk = documents.one(backend.fake_user("ann"), db, "public", 2)
   expect desk.paragraphs.map(it => "¶{it.number} {desk.text[it.at..].cut('\n').0}")
     == ["¶2 Second.", "¶3 Third."]
 }

@@ -10,7 +10,7 @@ import ./testing/samples { file_with, memo }
 import ./testing/scenes {
   as_personal, mark_as, new_file, open_repeats, public_body, release_as, supervisor, withdraw_as,
 }
-import ./testing/stores { released_long_ago }
+import ./testing/stores { released, released_long_ago }
 
 // Jo Wu is withheld from the title and from both documents.
 fn released_file(boss: TestClient) -> Text {
@@ -165,7 +165,7 @@ test "a visitor searches, and follows a result to its highlighted release"
 
 // Which of the queries find a release that has just this text.
 fn finding(text: Str, queries: [Str]) -> List<Text> {
-  db = released_long_ago(file_with([text]))
+  db = released(file_with([text]))
   queries.filter(it => find(none, db, Text(it), 1).total == 1).map(it => Text(it))
 }
 

@@ -144,7 +144,7 @@ test "an earlier release keeps its padding, and its preview shows what visitors 
   published = reading_room.one(none, db, 1, "").contents
   expect published.documents[1].body
     == [Paragraph { number: 1, pieces: [:withheld([:personal]), :text("    Deck")] }]
-  expect preview(backend.fake_user("ann"), db, "old").contents == published
+  expect preview(backend.fake_user("ann"), db, "public").contents == published
 }
 
 // ## Through the page

@@ -425,13 +425,13 @@ test "an earlier release's part can't be ignored until it's withdrawn, and then 
   var db = released_long_ago(file)
   var tx = saved_state.fake_tx("sam", Moment.epoch(), Role.supervisor.rank())
   (sam, shown) = (backend.fake_user("sam"), Seen.of(grounds_of(file, "Reyes")))
-  expect ignore(sam, edit db, edit tx, "old", "Reyes", shown) fails calls.CallError(e)
+  expect ignore(sam, edit db, edit tx, "public", "Reyes", shown) fails calls.CallError(e)
     and e.message.contains("has been released")
-  releasing.withdraw(sam, edit db, edit tx, "old", Seen.of(1), "A name shows.")
-  expect releasing.release(sam, edit db, edit tx, "old", Seen.of(2)) fails calls.CallError(e)
+  releasing.withdraw(sam, edit db, edit tx, "public", Seen.of(2), "A name shows.")
+  expect releasing.release(sam, edit db, edit tx, "public", Seen.of(3)) fails calls.CallError(e)
     and e.message.contains("still has 1 repeat")
-  ignore(sam, edit db, edit tx, "old", "Reyes", shown)
-  releasing.release(sam, edit db, edit tx, "old", Seen.of(3))
-  expect look_again(sam, edit db, edit tx, "old", "Reyes") fails calls.CallError(e)
+  ignore(sam, edit db, edit tx, "public", "Reyes", shown)
+  releasing.release(sam, edit db, edit tx, "public", Seen.of(4))
+  expect look_again(sam, edit db, edit tx, "public", "Reyes") fails calls.CallError(e)
     and e.message.contains("has been released")
 }

@@ -26,14 +26,19 @@ pub fn force_release(edit db: State, id: Str, file: CaseFile) {
   db.history.put((id, db.revision(id) + 1), entry_by("ann"))
 }
 
-// What an earlier version left after releasing this file as "old". It found no repeats in it, and
-// cut no padding.
-pub fn released_long_ago(file: CaseFile) -> State {
+// A store in which this file has the id "public", and is release 1.
+pub fn released(file: CaseFile) -> State {
   var db = State {}
-  force_save(edit db, "old", file)
-  documents = file.documents.map(it => redaction.redact(it.text, it.marks))
-  db.release_numbers.put("old", 1)
-  db.releases.put("old", Release { number: 1, at: Moment.epoch(), documents })
+  force_save(edit db, "public", file)
+  force_release(edit db, "public", file)
+  db
+}
+
+// The same, as an earlier version left it. That found no repeats in the file, and cut no padding.
+pub fn released_long_ago(file: CaseFile) -> State {
+  var db = released(file)
+  uncut = file.documents.map(it => redaction.redact(it.text, it.marks))
+  _ = db.releases.update("public", release => { release.documents = uncut })
   db
 }
 
